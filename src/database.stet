@@ -1,0 +1,21 @@
+// The tables.
+import server/db
+import server/idempotency_sql
+
+pub type Migrations {}
+
+// At startup the server runs any of these that it hasn't run before. To change a table, add a step
+// at the end, and never edit one that has run.
+pub Migrations is db.Schema {
+  steps = [
+    db.app_id("a659faed11ea11ee"),
+    idempotency_sql.create_table,
+    db.step(
+      "create_village",
+      """
+        create table village (id bigserial primary key, code text not null, name text not null);
+        create unique index village_code on village (lower(code))
+        """,
+    ),
+  ]
+}

@@ -1,0 +1,35 @@
+// These tests run the real server beside an empty database, on a simulated network and clock.
+import json
+import keys { FakeKeys }
+import server/db { Schema }
+import server/scenarios { Reply, TestClient, anonymous, as_user }
+import server/test_db
+
+with scenarios
+
+const admin_token: Str = "the admin's token for tests"
+
+// The test database accepts any client, so its password is empty.
+with Keys, KeyChecks =
+  FakeKeys.with_keys([("DATABASE_URL", "".bytes), ("ADMIN_TOKEN", admin_token.bytes)])
+
+fn with_server(scene: fn()) { test_db.run(main, database.Migrations.steps, scene) }
+
+fn with_token(name: Str, token: Str) -> TestClient {
+  as_user(name).with_header("authorization", "Bearer {token}")
+}
+
+fn admin() -> TestClient { with_token("admin", admin_token) }
+
+// ## The register
+
+fn named(code: Str) -> Text { json.object().put("code", code).put("name", code).finish() }
+
+test "a village is registered once, by a supervisor" {
+  with_server(() => {
+    expect anonymous().post("/villages", named("V1")).status() == 401
+    expect admin().post("/villages", named("V1")).status() == 201
+    expect admin().post("/villages", named("v1")).text_at("code") == "code_taken"
+    expect admin().post("/villages", named("V1 ")).status() == 400
+  })
+}
