@@ -1,0 +1,29 @@
+// What a household says about one parcel. Every area is in whole square meters.
+import json { Json }
+import sql { Row }
+
+// 100,000 km², which is larger than any farm.
+const max_area = 100_000_000_000
+
+pub type Area = Int where 0 <= it <= max_area
+pub type PositiveArea = Int where 1 <= it <= max_area
+
+pub type HouseholdId = Int
+pub type ParcelId = Int
+
+// A sublease isn't listed, since it's just a lease whose landlord is a tenant too.
+pub type Terms = lease | sharecrop
+pub Terms is Json
+pub Terms is Row
+
+// One side's word on a letting. `household` is the other side.
+pub data Deal is Json { household: HouseholdId, terms: Terms, area: PositiveArea }
+
+// The household cultivates whatever it holds and neither lets out nor leaves idle.
+pub data Statement {
+  household: HouseholdId,
+  owned: Area = 0,
+  taken_in: List<Deal> = [],
+  let_out: List<Deal> = [],
+  idle: Area = 0,
+}
