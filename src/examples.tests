@@ -1,5 +1,5 @@
 // Helpers for writing out what households say.
-import ./land { Deal, HouseholdId, PositiveArea }
+import ./land { Deal, HouseholdId, PositiveArea, Statement, Terms }
 
 pub const ann = 1
 pub const bo = 2
@@ -12,4 +12,51 @@ pub fn lease(household: HouseholdId, area: PositiveArea) -> Deal {
 
 pub fn sharecrop(household: HouseholdId, area: PositiveArea) -> Deal {
   Deal { household, terms: :sharecrop, area }
+}
+
+// ## Generated accounts
+// There are few households and small areas, so that they often overlap, tie and form rings.
+
+pub const household_count = 5
+pub type Who = Int where 0 <= it < household_count
+pub type Small = Int where 1 <= it <= 6
+pub type SmallParcel = Int where 1 <= it <= 20
+
+pub type Teller = both | landlord | tenant
+
+pub type Remark =
+  | owns(Who, Small)
+  | rests(Who, Small)
+  | leases(Who, Who, Small)  // Both sides say so. This makes agreement the usual case.
+  | lets(Who, Who, Terms, Small, Teller)
+
+// Returns a statement for every household, at the index of its id. A letting is left out unless
+// `may_let` allows its landlord and tenant.
+pub fn statements_of(remarks: [Remark], may_let: fn(Who, Who) -> Bool) -> List<Statement> {
+  var statements = List.filled_by(household_count, household => Statement { household })
+  for remark in remarks {
+    (landlord, tenant, terms, area, teller) = match remark {
+      :owns(who, owned) => {
+        statements[who].owned += owned
+        continue
+      }
+      :rests(who, idle) => {
+        statements[who].idle = idle
+        continue
+      }
+      :leases(from, to, leased) => (from, to, Terms.lease, leased, Teller.both)
+      :lets(from, to, on, let, told_by) => (from, to, on, let, told_by)
+    }
+
+    if not may_let(landlord, tenant) { continue }
+    if teller != :tenant {
+      statements[landlord].let_out.push(Deal { household: tenant, terms, area })
+    }
+
+    if teller != :landlord {
+      statements[tenant].taken_in.push(Deal { household: landlord, terms, area })
+    }
+  }
+
+  statements
 }

@@ -1,4 +1,7 @@
-import ./examples { ann, bo, cy, dee, lease, sharecrop }
+import ./examples {
+  Remark, SmallParcel, Who, ann, bo, cy, dee, household_count, lease, sharecrop, statements_of,
+}
+import ./land { Deal, Terms }
 import ./ledger { Areas }
 
 // The areas that Ann, Bo, Cy and Dee are counted as cultivating.
@@ -98,3 +101,126 @@ test "a chain of 20,000 subleases is followed to its end" {
 
   expect trace_parcel(7, statements).holders[last].cultivated == 7
 }
+
+// ## Against the land itself
+// These lay out a real parcel, and have the households describe it. They know none of the rules.
+
+// One square meter. It's handed down through `hands`, in order of id, from its owner to its worker.
+data Spot { first: Who, others: List<Who>, is_idle: Bool }
+
+fn Spot.hands(self) -> List<Who> { Set.of(@others + [@first]).keys().sorted() }
+fn Spot.worker(self) -> Who { @hands().last() else panic("a spot has an owner") }
+
+fn true_statements(spots: [Spot]) -> List<Statement> {
+  var statements = statements_of([], (_, _) => true)
+  for spot in spots {
+    hands = spot.hands()
+    statements[hands[0]].owned += 1
+    if spot.is_idle { statements[spot.worker()].idle += 1 }
+    for at in 1..hands.size {
+      statements[hands[at - 1]].let_out.push(lease(hands[at], 1))
+      statements[hands[at]].taken_in.push(lease(hands[at - 1], 1))
+    }
+  }
+
+  statements
+}
+
+// What a household is counted as cultivating, and as leaving idle.
+fn counted(traced: Ledger, household: HouseholdId) -> (Int, Int) {
+  holder = traced.holders.get(household) else return (0, 0)
+  (holder.cultivated, holder.idle)
+}
+
+fn really_worked(spots: [Spot], household: HouseholdId) -> (Int, Int) {
+  worked = spots.filter(spot => spot.worker() == household)
+  (worked.count(spot => not spot.is_idle), worked.count(spot => spot.is_idle))
+}
+
+test "true accounts put every square meter under its worker" (spots: List<Spot>) {
+  traced = trace_parcel(spots.size, true_statements(spots))
+  expect traced.areas().unresolved == 0
+  for who in 0..household_count { expect counted(traced, who) == really_worked(spots, who) }
+}
+
+test "a missing account unsettles only land near it" (spots: List<Spot>, absent: Who) {
+  traced = trace_parcel(spots.size, true_statements(spots).filter(each => each.household != absent))
+  expect counted(traced, absent) == (0, 0)
+  expect traced.areas().unresolved >= spots.count(spot => spot.hands().has(absent))
+  for who in 0..household_count {
+    (found, real) = (counted(traced, who), really_worked(spots, who))
+    expect found.0 <= real.0 and found.1 <= real.1
+
+    // Land is handed down in order of id, so none of theirs came through the absent household.
+    if who < absent { expect found == real }
+  }
+}
+
+// ## Against a slow model
+// It's written from the rules in README.md, for lettings with no ring.
+
+fn said(deals: [Deal], other: HouseholdId) -> List<Int> {
+  Terms.all.map(terms => {
+    deals.filter(deal => deal.household == other and deal.terms == terms).sum(deal => deal.area)
+  })
+}
+
+fn model_letting(all: [Statement], from: HouseholdId, to: HouseholdId) -> Int {
+  max(said(all[from].let_out, to).sum(), said(all[to].taken_in, from).sum())
+}
+
+fn model_let_out(all: [Statement], from: HouseholdId) -> Int {
+  all.sum(tenant => model_letting(all, from, tenant.household))
+}
+
+fn model_received(size: Int, all: [Statement], who: HouseholdId) -> Int {
+  owned_by_others = all.filter(other => other.household != who).sum(other => other.owned)
+  var received = (size - owned_by_others).clamp(0, all[who].owned)
+  for from in 0..who {
+    if said(all[from].let_out, who) != said(all[who].taken_in, from) { continue }
+    area = model_letting(all, from, who)
+    let_to_others = model_let_out(all, from) - area
+    received += (model_received(size, all, from) - let_to_others).clamp(0, area)
+  }
+
+  received
+}
+
+test "any accounts with no ring match the model" (size: SmallParcel, remarks: List<Remark>) {
+  statements = statements_of(remarks, (landlord, tenant) => landlord < tenant)
+  traced = trace_parcel(size, statements)
+  for who, statement in statements {
+    kept = max(0, model_received(size, statements, who) - model_let_out(statements, who))
+    expect counted(traced, who) == (max(0, kept - statement.idle), min(kept, statement.idle))
+  }
+}
+
+// ## Whatever is said, rings included
+
+test "nobody is counted for more than it says it keeps" (size: SmallParcel, remarks: List<Remark>) {
+  statements = statements_of(remarks, (landlord, tenant) => landlord != tenant)
+  traced = trace_parcel(size, statements)
+  for who, statement in statements {
+    taken_in = statement.taken_in.sum(deal => deal.area)
+    let_out = statement.let_out.sum(deal => deal.area)
+    (worked, idle) = counted(traced, who)
+    expect worked + idle <= max(0, statement.owned + taken_in - let_out)
+  }
+}
+
+test "order and ids make no difference" (size: SmallParcel, remarks: List<Remark>, turn: Who) {
+  statements = statements_of(remarks, (landlord, tenant) => landlord != tenant)
+  var renamed = statements.reversed()
+  for edit statement in renamed {
+    statement.household = renumbered(statement.household, turn)
+    for edit deal in statement.let_out { deal.household = renumbered(deal.household, turn) }
+    for edit deal in statement.taken_in { deal.household = renumbered(deal.household, turn) }
+  }
+
+  (before, after) = (trace_parcel(size, statements), trace_parcel(size, renamed))
+  for who in 0..household_count {
+    expect before.holders[who] == after.holders[renumbered(who, turn)]
+  }
+}
+
+fn renumbered(who: HouseholdId, turn: Who) -> HouseholdId { (2 * who + turn) % household_count }
