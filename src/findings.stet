@@ -1,0 +1,123 @@
+// Finds where the accounts of one parcel disagree, whom to ask, and how much land each case holds
+// up.
+import json { Json }
+import ./land { HouseholdId, Statement }
+import ./ledger { Ledger, Transfer }
+import ./lettings { Letting }
+
+pub type Problem =
+  | unclaimed(Ownership)    // The owners' claims don't cover the parcel.
+  | overclaimed(Ownership)  // They come to more than the parcel.
+  | disputed(Letting)       // Its two sides differ.
+  | unconfirmed(Letting)    // One side hasn't been interviewed.
+  | circular(Letting)       // It's on a ring, and its landlord is short of land.
+  | overdrawn(Balance)      // By its own account, a household uses more than it holds.
+
+pub Problem is Json { tag = :member("kind") }
+
+pub data Ownership { size: Size, claimed: Size }
+pub data Balance { household: HouseholdId, holds: Size, lets_out: Size, idle: Size }
+
+pub data Finding {
+  problem: Problem,
+  ask: List<HouseholdId>,  // It's empty if no household is known to have a part in it.
+  withheld: Size = 0,      // The unresolved land that's down to this finding alone.
+  // Those who may lack land for their lettings because of it.
+  leaves_short: List<HouseholdId> = [],
+}
+
+// `interviewed` has each household that has given an account, even if it left this parcel out.
+pub fn find(
+  traced: Ledger,
+  statements: [Statement],
+  interviewed: Set<HouseholdId>,
+) -> List<Finding> {
+  var found = List<Finding>()
+  if about_ownership(traced, statements, interviewed) is some(finding) { found.push(finding) }
+  found.append(traced.transfers.filter_map(transfer => about_letting(transfer, interviewed)))
+  found.append(statements.filter_map(statement => about_balance(statement)))
+  found
+}
+
+fn about_ownership(
+  traced: Ledger,
+  statements: [Statement],
+  interviewed: Set<HouseholdId>,
+) -> Finding? {
+  ownership = Ownership { size: traced.size, claimed: statements.sum(statement => statement.owned) }
+  if ownership.claimed == ownership.size { return none }
+
+  owners = statements.filter(statement => statement.owned > 0).map(owner => owner.household)
+  withheld = traced.unowned
+  if ownership.claimed > ownership.size {
+    return Finding { problem: :overclaimed(ownership), ask: owners, withheld, leaves_short: owners }
+  }
+
+  leads = leads_to_owner(traced.transfers, statements, interviewed)
+  Finding {
+    problem: :unclaimed(ownership),
+    ask: if leads.is_empty() { owners } else { leads },
+    withheld,
+  }
+}
+
+// A missing owner is most likely a landlord who lets more than anyone's word gives it. If that
+// landlord has been interviewed and disputes a letting, the tenant may know better.
+fn leads_to_owner(
+  transfers: [Transfer],
+  statements: [Statement],
+  interviewed: Set<HouseholdId>,
+) -> List<HouseholdId> {
+  var spare = Map.of(statements, statement => (statement.household, Int(statement.owned)))
+  for transfer in transfers {
+    spare.get_or_insert(transfer.letting.tenant, 0) += transfer.letting.area()
+    spare.get_or_insert(transfer.letting.landlord, 0) -= transfer.letting.area()
+  }
+
+  var leads = Set<HouseholdId>()
+  for transfer in transfers {
+    letting = transfer.letting
+    if spare[letting.landlord] >= 0 { continue }
+    leads.add(letting.landlord)
+    if interviewed.has(letting.landlord) and not letting.is_agreed() { leads.add(letting.tenant) }
+  }
+
+  leads.keys().sorted()
+}
+
+fn about_letting(transfer: Transfer, interviewed: Set<HouseholdId>) -> Finding? {
+  if transfer.has_passed { return none }
+
+  letting = transfer.letting
+  sides: List<HouseholdId> = [letting.landlord, letting.tenant]
+  unheard = sides.filter(side => not interviewed.has(side))
+  (problem, ask) = if letting.is_agreed() {
+    (Problem.circular(letting), sides)
+  } else if unheard.is_empty() {
+    (Problem.disputed(letting), sides)
+  } else {
+    (Problem.unconfirmed(letting), unheard)
+  }
+
+  Finding { problem, ask, withheld: transfer.area, leaves_short: sides }
+}
+
+fn about_balance(statement: Statement) -> Finding? {
+  balance = Balance {
+    household: statement.household,
+    holds: statement.owned + statement.taken_in.sum(deal => deal.area),
+    lets_out: statement.let_out.sum(deal => deal.area),
+    idle: statement.idle,
+  }
+
+  if balance.lets_out + balance.idle <= balance.holds { return none }
+
+  // Too much idle land takes nothing from the tenants.
+  leaves_short: List<HouseholdId> = if balance.lets_out > balance.holds {
+    [balance.household]
+  } else {
+    []
+  }
+
+  Finding { problem: :overdrawn(balance), ask: [balance.household], leaves_short }
+}
