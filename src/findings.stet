@@ -1,5 +1,4 @@
-// Finds where the accounts of one parcel disagree, whom to ask, and how much land each case holds
-// up.
+// Finds where the accounts of one parcel disagree, and whom to ask about it.
 import json { Json }
 import ./land { HouseholdId, Statement }
 import ./ledger { Ledger, Transfer }
