@@ -17,15 +17,25 @@ pub Role is Row
 
 pub type Supervisor = Staff<Text>
 
-const admin_id: Str = "1"
+// A migration adds this user, who is a supervisor.
+pub const admin_id = 1
 
-// The admin is a supervisor whose token is a setting.
+data TokenOwner is Row { id: Int, role: Role }
+
+// The admin's token is a setting. Every other is stored, as its hash.
 pub fn sign_in(request: http.SignInRequest, admin_token: keys.Key) -> auth.SignIn<Text> {
   proof = auth.verify_key("ADMIN_TOKEN", request.bearer(), admin_token) catch e {
     return auth.key_unavailable(e)
   }
 
-  auth.by_proof_lookup(proof, _ => :found(copy admin_id, Int(Role.supervisor)))
+  if proof is not none {
+    return auth.by_proof_lookup(proof, _ => :found("{admin_id}", Int(Role.supervisor)))
+  }
+
+  auth.by_hash(request.bearer(), hash => {
+    owner = Users.whole().find_by_token<TokenOwner>("token_hash", hash) else return :unknown
+    :found("{owner.id}", Int(owner.role))
+  })
 }
 
 // ## Tables
@@ -34,3 +44,8 @@ pub type Villages {}
 Villages is tables.Shared { name = "village" }
 
 pub fn writable_villages(_: Supervisor) -> Writable<Villages, Everyone> { Villages.rows() }
+
+pub type Users {}
+Users is tables.Shared { name = "census_user" }
+
+pub fn writable_users(_: Supervisor) -> Writable<Users, Everyone> { Users.rows() }

@@ -17,5 +17,16 @@ pub Migrations is db.Schema {
         create unique index village_code on village (lower(code))
         """,
     ),
+    db.step(
+      "create_census_user",
+      """
+        create table census_user (
+          id bigserial primary key,
+          name text not null,
+          role text not null check (role in ('enumerator', 'supervisor')),
+          token_hash bytea unique);
+        insert into census_user (name, role) values ('admin', 'supervisor')
+        """,
+    ),
   ]
 }

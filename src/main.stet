@@ -11,8 +11,10 @@ import server/http
 import ./access { Role }
 import ./database
 import ./register
+import ./users
 
 fn add_routes(edit router: http.Router<Text>) {
+  users.add_routes(edit router)
   register.add_routes(edit router)
   router.health("/healthz", () => true)
 }

@@ -1,12 +1,12 @@
 // The routes for the register of what the census covers.
 import error
 import json { Json }
-import sql { Row }
 import unicode
 import server/db { Tx }
 import server/http { Created }
 import server/verbs { Verbs }
 import ./access { Supervisor }
+import ./api { Added, Name }
 
 pub fn add_routes(edit router: http.Router<Text>) { router.change("POST /villages", add_village) }
 
@@ -15,10 +15,6 @@ pub fn add_routes(edit router: http.Router<Text>) { router.change("POST /village
 type Code = Text
   where 1 <= it.char_count() <= 40 and it == unicode.trim(it),
     "must have 1 to 40 characters, and no space at either end"
-
-type Name = Text where 1 <= it.char_count() <= 200
-
-data Added is Json, Row { id: Int }
 
 fn code_taken() -> error.Error { error.conflict("that code is taken", code: "code_taken") }
 
