@@ -3,9 +3,9 @@
 
 import json { Json }
 import keys
-import sql { Everyone, Row, Writable }
+import sql { Everyone, Row, Rows, Writable }
 import server/auth
-import server/http { Staff }
+import server/http { SignedIn, Staff }
 import server/tables
 
 // ## Callers
@@ -15,6 +15,7 @@ pub type Role = enumerator | supervisor
 pub Role is Json
 pub Role is Row
 
+pub type AnyUser = SignedIn<Text>
 pub type Supervisor = Staff<Text>
 
 // A migration adds this user, who is a supervisor.
@@ -43,7 +44,22 @@ pub fn sign_in(request: http.SignInRequest, admin_token: keys.Key) -> auth.SignI
 pub type Villages {}
 Villages is tables.Shared { name = "village" }
 
+pub fn villages() -> Rows<Villages> { Villages.rows().read_only() }
 pub fn writable_villages(_: Supervisor) -> Writable<Villages, Everyone> { Villages.rows() }
+
+pub type Parcels {}
+Parcels is tables.Shared { name = "parcel" }
+
+pub fn parcels() -> Rows<Parcels> { Parcels.rows().read_only() }
+pub fn writable_parcels(_: Supervisor) -> Writable<Parcels, Everyone> { Parcels.rows() }
+
+pub type Households {}
+Households is tables.Shared { name = "household" }
+
+pub fn households() -> Rows<Households> { Households.rows().read_only() }
+
+// Enumerators come across households as they go, so they may register them.
+pub fn writable_households(_: AnyUser) -> Writable<Households, Everyone> { Households.rows() }
 
 pub type Users {}
 Users is tables.Shared { name = "census_user" }

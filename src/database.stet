@@ -28,5 +28,25 @@ pub Migrations is db.Schema {
         insert into census_user (name, role) values ('admin', 'supervisor')
         """,
     ),
+    db.step(
+      "create_parcel_and_household",
+      """
+        create table parcel (
+          id bigserial primary key,
+          village bigint not null references village,
+          code text not null,
+          size bigint not null check (size between 1 and 100000000000));
+        create unique index parcel_code on parcel (village, lower(code));
+        create index parcel_by_village on parcel (village, id);
+
+        create table household (
+          id bigserial primary key,
+          village bigint not null references village,
+          code text not null,
+          name text not null);
+        create unique index household_code on household (village, lower(code));
+        create index household_by_village on household (village, id)
+        """,
+    ),
   ]
 }

@@ -9,6 +9,7 @@ import server/config
 import server/db { Db }
 import server/http
 import ./access { Role }
+import ./api
 import ./database
 import ./register
 import ./users
@@ -46,7 +47,7 @@ fn main() {
         port,
         http_config,
         request => access.sign_in(request, admin_token),
-        http.json_errors,
+        api.errors,
         add_routes,
       )
     }

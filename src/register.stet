@@ -1,14 +1,40 @@
-// The routes for the register of what the census covers.
+// The routes for the register of villages, and of the parcels and households in them.
 import error
 import json { Json }
+import sql { Row }
 import unicode
-import server/db { Tx }
+import server/db { Page, Tx }
 import server/http { Created }
+import server/row
 import server/verbs { Verbs }
-import ./access { Supervisor }
-import ./api { Added, Name }
+import ./access { AnyUser, Supervisor }
+import ./api { Added, Name, Paging }
+import ./land { HouseholdId, ParcelId, PositiveArea }
 
-pub fn add_routes(edit router: http.Router<Text>) { router.change("POST /villages", add_village) }
+pub fn add_routes(edit router: http.Router<Text>) {
+  router.read("GET /villages", list_villages)
+  router.change("POST /villages", add_village)
+  router.change("PUT /villages/:id", correct_village)
+  router.change("DELETE /villages/:id", remove_village)
+
+  router.query("GET /villages/:village/parcels", list_parcels)
+  router.change("POST /villages/:village/parcels", add_parcel)
+  router.query(
+    "GET /parcels/:id",
+    (_: AnyUser, edit tx: Tx, id: ParcelId) => find_parcel(edit tx, id),
+  )
+  router.change("PUT /parcels/:id", correct_parcel)
+  router.change("DELETE /parcels/:id", remove_parcel)
+
+  router.query("GET /villages/:village/households", list_households)
+  router.change("POST /villages/:village/households", add_household)
+  router.query(
+    "GET /households/:id",
+    (_: AnyUser, edit tx: Tx, id: HouseholdId) => find_household(edit tx, id),
+  )
+  router.change("PUT /households/:id", correct_household)
+  router.change("DELETE /households/:id", remove_household)
+}
 
 // The census's own label, such as a survey number. It keeps a thing from being registered twice,
 // so it can't differ from another by a stray space.
@@ -16,16 +42,112 @@ type Code = Text
   where 1 <= it.char_count() <= 40 and it == unicode.trim(it),
     "must have 1 to 40 characters, and no space at either end"
 
-fn code_taken() -> error.Error { error.conflict("that code is taken", code: "code_taken") }
+data Labels is Json { code: Code, name: Name }
+data Filter is http.Query { code: Code? = none }
 
 // ## Villages
 
-data NewVillage is Json { code: Code, name: Name }
+pub data Village is Json, Row { id: Int, code: Text, name: Text }
 
-fn add_village(supervisor: Supervisor, edit tx: Tx, new: NewVillage) -> Created<Added> {
-  added = tx.execute_one<Added>("""
+pub fn find_village(edit tx: Tx, id: Int) -> Village {
+  error.found(tx.find<Village>(access.villages(), id))
+}
+
+fn list_villages(_: AnyUser, filter: Filter, paging: Paging) -> Page<Village> {
+  var rows = access.villages()
+  if filter.code is some(code) { rows = rows.where("lower(code) = lower({code})") }
+  db.page<Village>(rows, "id", paging.page())
+}
+
+fn add_village(supervisor: Supervisor, edit tx: Tx, new: Labels) -> Created<Added> {
+  Created(row.required(tx.execute_one<Added>("""
     insert into {access.writable_villages(supervisor)} (code, name) values ({new.code}, {new.name})
-    on conflict do nothing returning id
-    """)
-  Created(added else fail code_taken())
+    returning id
+    """)))
+}
+
+fn correct_village(supervisor: Supervisor, edit tx: Tx, id: Int, new: Labels) {
+  villages = access.writable_villages(supervisor)
+  tx.must_change("update {villages} set code = {new.code}, name = {new.name} where id = {id}")
+}
+
+fn remove_village(supervisor: Supervisor, edit tx: Tx, id: Int) {
+  tx.must_change("delete from {access.writable_villages(supervisor)} where id = {id}")
+}
+
+// ## Parcels
+
+pub data Parcel is Json, Row { id: ParcelId, village: Int, code: Text, size: PositiveArea }
+data Survey is Json { code: Code, size: PositiveArea }
+
+pub fn find_parcel(edit tx: Tx, id: ParcelId) -> Parcel {
+  error.found(tx.find<Parcel>(access.parcels(), id))
+}
+
+fn list_parcels(
+  _: AnyUser,
+  edit tx: Tx,
+  village: Int,
+  filter: Filter,
+  paging: Paging,
+) -> Page<Parcel> {
+  _ = find_village(edit tx, village)
+  var rows = access.parcels().where("village = {village}")
+  if filter.code is some(code) { rows = rows.where("lower(code) = lower({code})") }
+  tx.page<Parcel>(rows, "id", paging.page())
+}
+
+fn add_parcel(supervisor: Supervisor, edit tx: Tx, village: Int, new: Survey) -> Created<Added> {
+  _ = find_village(edit tx, village)
+  Created(row.required(tx.execute_one<Added>("""
+    insert into {access.writable_parcels(supervisor)} (village, code, size)
+    values ({village}, {new.code}, {new.size}) returning id
+    """)))
+}
+
+fn correct_parcel(supervisor: Supervisor, edit tx: Tx, id: ParcelId, new: Survey) {
+  parcels = access.writable_parcels(supervisor)
+  tx.must_change("update {parcels} set code = {new.code}, size = {new.size} where id = {id}")
+}
+
+fn remove_parcel(supervisor: Supervisor, edit tx: Tx, id: ParcelId) {
+  tx.must_change("delete from {access.writable_parcels(supervisor)} where id = {id}")
+}
+
+// ## Households
+
+pub data Household is Json, Row { id: HouseholdId, village: Int, code: Text, name: Text }
+
+pub fn find_household(edit tx: Tx, id: HouseholdId) -> Household {
+  error.found(tx.find<Household>(access.households(), id))
+}
+
+fn list_households(
+  _: AnyUser,
+  edit tx: Tx,
+  village: Int,
+  filter: Filter,
+  paging: Paging,
+) -> Page<Household> {
+  _ = find_village(edit tx, village)
+  var rows = access.households().where("village = {village}")
+  if filter.code is some(code) { rows = rows.where("lower(code) = lower({code})") }
+  tx.page<Household>(rows, "id", paging.page())
+}
+
+fn add_household(user: AnyUser, edit tx: Tx, village: Int, new: Labels) -> Created<Added> {
+  _ = find_village(edit tx, village)
+  Created(row.required(tx.execute_one<Added>("""
+    insert into {access.writable_households(user)} (village, code, name)
+    values ({village}, {new.code}, {new.name}) returning id
+    """)))
+}
+
+fn correct_household(user: AnyUser, edit tx: Tx, id: HouseholdId, new: Labels) {
+  households = access.writable_households(user)
+  tx.must_change("update {households} set code = {new.code}, name = {new.name} where id = {id}")
+}
+
+fn remove_household(user: AnyUser, edit tx: Tx, id: HouseholdId) {
+  tx.must_change("delete from {access.writable_households(user)} where id = {id}")
 }
