@@ -61,6 +61,24 @@ pub fn households() -> Rows<Households> { Households.rows().read_only() }
 // Enumerators come across households as they go, so they may register them.
 pub fn writable_households(_: AnyUser) -> Writable<Households, Everyone> { Households.rows() }
 
+pub type Accounts {}
+Accounts is tables.Shared { name = "account" }
+
+pub fn accounts() -> Rows<Accounts> { Accounts.rows().read_only() }
+pub fn writable_accounts(_: AnyUser) -> Writable<Accounts, Everyone> { Accounts.rows() }
+
+pub type Statements {}
+Statements is tables.Shared { name = "statement" }
+
+pub fn statements() -> Rows<Statements> { Statements.rows().read_only() }
+pub fn writable_statements(_: AnyUser) -> Writable<Statements, Everyone> { Statements.rows() }
+
+pub type Deals {}
+Deals is tables.Shared { name = "deal" }
+
+pub fn deals() -> Rows<Deals> { Deals.rows().read_only() }
+pub fn writable_deals(_: AnyUser) -> Writable<Deals, Everyone> { Deals.rows() }
+
 pub type Users {}
 Users is tables.Shared { name = "census_user" }
 

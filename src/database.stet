@@ -48,5 +48,36 @@ pub Migrations is db.Schema {
         create index household_by_village on household (village, id)
         """,
     ),
+    // Only what households said is stored. Every total is worked out from that when it's asked for.
+    db.step(
+      "create_account",
+      """
+        create table account (
+          household bigint primary key references household on delete cascade,
+          revision bigint not null,
+          entered_by bigint not null references census_user,
+          entered_at timestamptz not null);
+
+        create table statement (
+          household bigint not null references account,
+          parcel bigint not null references parcel,
+          owned bigint not null check (owned between 0 and 100000000000),
+          idle bigint not null check (idle between 0 and 100000000000),
+          primary key (household, parcel));
+        create index statement_by_parcel on statement (parcel);
+
+        create table deal (
+          household bigint not null,
+          parcel bigint not null,
+          side text not null check (side in ('taken_in', 'let_out')),
+          other bigint not null references household check (other <> household),
+          terms text not null check (terms in ('lease', 'sharecrop')),
+          area bigint not null check (area between 1 and 100000000000),
+          primary key (household, parcel, side, other, terms),
+          foreign key (household, parcel) references statement);
+        create index deal_by_parcel on deal (parcel);
+        create index deal_by_other on deal (other)
+        """,
+    ),
   ]
 }

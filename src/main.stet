@@ -9,6 +9,7 @@ import server/config
 import server/db { Db }
 import server/http
 import ./access { Role }
+import ./accounts
 import ./api
 import ./database
 import ./register
@@ -17,6 +18,7 @@ import ./users
 fn add_routes(edit router: http.Router<Text>) {
   users.add_routes(edit router)
   register.add_routes(edit router)
+  accounts.add_routes(edit router)
   router.health("/healthz", () => true)
 }
 
