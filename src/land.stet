@@ -27,3 +27,6 @@ pub data Statement {
   let_out: List<Deal> = [],
   idle: Area = 0,
 }
+
+// A parcel, and all that has been said about it.
+pub data ReportedParcel { id: ParcelId, size: Area, statements: List<Statement> }

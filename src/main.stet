@@ -13,12 +13,14 @@ import ./accounts
 import ./api
 import ./database
 import ./register
+import ./reports
 import ./users
 
 fn add_routes(edit router: http.Router<Text>) {
   users.add_routes(edit router)
   register.add_routes(edit router)
   accounts.add_routes(edit router)
+  reports.add_routes(edit router)
   router.health("/healthz", () => true)
 }
 

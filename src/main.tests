@@ -7,6 +7,7 @@ import server/scenarios { Reply, TestClient, anonymous, as_user, kill, start }
 import server/test_db
 import ./accounts { Entry, NewAccount }
 import ./examples { lease, sharecrop }
+import ./land
 
 with scenarios
 
@@ -262,5 +263,71 @@ test "a parcel or a household can't be removed while an account needs it" {
     for path in paths { expect admin().delete(path).text_at("code") == "in_use" }
     _ = enter(eve, ann, [], replaces: 1)
     for path in paths { expect admin().delete(path).status() == 204 }
+  })
+}
+
+// ## Reports
+
+// Ann owns the field and leases 600 to Bo, who leaves 50 idle and gives 200 to Cy to sharecrop.
+// Cy says that it's `cy_says`.
+fn enter_chain(site: Site, cy_says: land.PositiveArea) {
+  Site { field, ann, bo, cy, eve, .. } = site
+  _ = enter(eve, cy, [Entry { parcel: field, taken_in: [sharecrop(bo, cy_says)] }])
+  _ = enter(eve, bo, [
+    Entry { parcel: field, taken_in: [lease(ann, 600)], let_out: [sharecrop(cy, 200)], idle: 50 },
+  ])
+  _ = enter(eve, ann, [Entry { parcel: field, owned: 1000, let_out: [lease(bo, 600)] }])
+}
+
+fn areas_in(reply: Reply) -> (Int, Int, Int) {
+  (reply.int_at("cultivated"), reply.int_at("idle"), reply.int_at("unresolved"))
+}
+
+fn village_totals(village: Int) -> Reply { admin().get("/villages/{village}/totals") }
+
+test "village totals count a field once, and follow a corrected account" {
+  with_server(() => {
+    site = set_up_site()
+    expect areas_in(village_totals(site.village)) == (0, 0, 1000)
+    enter_chain(site, cy_says: 250)
+    expect areas_in(village_totals(site.village)) == (700, 50, 250)
+
+    corrected = Entry { parcel: site.field, taken_in: [sharecrop(site.bo, 200)] }
+    _ = enter(site.eve, site.cy, [corrected], replaces: 1)
+    totals = village_totals(site.village)
+    expect totals.int_at("size") == 1000 and areas_in(totals) == (950, 50, 0)
+    expect totals.int_at("cultivators.size") == 3
+    for at, (name, cultivated, idle) in [("ann", 400, 0), ("bo", 350, 50), ("cy", 200, 0)] {
+      expect totals.text_at("cultivators.{at}.household.name") == name
+      expect totals.int_at("cultivators.{at}.cultivated") == cultivated
+      expect totals.int_at("cultivators.{at}.idle") == idle
+    }
+
+    expect site.eve.get("/villages/{site.village}/totals").status() == 403
+    expect village_totals(99).status() == 404
+  })
+}
+
+test "land counts in the village where it lies" {
+  with_server(() => {
+    Site { village, field, eve, .. } = set_up_site()
+    west = add_village("west")
+    _ = enter(eve, add_household(west, "dee"), [Entry { parcel: field, owned: 1000 }])
+    expect village_totals(village).int_at("cultivators.0.household.village") == west
+    expect areas_in(village_totals(west)) == (0, 0, 0)
+  })
+}
+
+test "totals never see half of an account" {
+  set_time_limit(5m)
+  with_server(() => {
+    Site { village, field, ann, bo, eve, .. } = set_up_site()
+    _ = enter(eve, ann, [Entry { parcel: field, owned: 1000, let_out: [lease(bo, 600)] }])
+    corrected = Entry { parcel: field, owned: 900, let_out: [lease(bo, 100)] }
+    replies = simulate(only: [], () => tasks.map_index(3, at => {
+      if at == 0 { enter(eve, ann, [corrected], replaces: 1) } else { village_totals(village) }
+    }))
+
+    for totals in replies[1..] { expect areas_in(totals) is (400, 0, 600) | (800, 0, 200) }
   })
 }

@@ -2,7 +2,8 @@
 import sql { Row, Rows }
 import server/db { Tx }
 import ./access { AnyUser, Deals, Statements }
-import ./land { Area, Deal, HouseholdId, ParcelId, PositiveArea, Statement, Terms }
+import ./land { Area, Deal, HouseholdId, ParcelId, PositiveArea, ReportedParcel, Statement, Terms }
+import ./register { Parcel }
 
 type Side = taken_in | let_out
 Side is Row
@@ -53,6 +54,22 @@ pub fn by_household(edit tx: Tx, household: HouseholdId) -> List<(ParcelId, Stat
     access.statements().where("household = {household}"),
     access.deals().where("household = {household}"),
   )
+}
+
+pub fn on_parcels(edit tx: Tx, parcels: [Parcel]) -> List<ReportedParcel> {
+  ids = parcels.map(parcel => parcel.id)
+  found = load(
+    edit tx,
+    access.statements().where("parcel = any({ids})"),
+    access.deals().where("parcel = any({ids})"),
+  )
+
+  var by_parcel = Map.of(parcels, parcel => {
+    (parcel.id, ReportedParcel { id: parcel.id, size: parcel.size, statements: [] })
+  })
+
+  for (parcel, statement) in take found { by_parcel[parcel].statements.push(statement) }
+  by_parcel.values()
 }
 
 // Returns the statements in order of parcel and then household.
