@@ -331,3 +331,46 @@ test "totals never see half of an account" {
     for totals in replies[1..] { expect areas_in(totals) is (400, 0, 600) | (800, 0, 200) }
   })
 }
+
+// Each visit's household, or "parcel" if it has none, and the area that it could settle.
+fn return_visits(village: Int) -> List<Text> {
+  reply = admin().get("/villages/{village}/visits")
+  List.filled_by(reply.int_at("visits.size"), at => {
+    is_to_parcel = reply.json_at("visits.{at}.household") == "null"
+    whom = if is_to_parcel { "parcel" } else { reply.text_at("visits.{at}.household.name") }
+    "{whom} {reply.int_at("visits.{at}.area")}"
+  })
+}
+
+test "return visits come largest first, and go once they're settled" {
+  with_server(() => {
+    site = set_up_site()
+    Site { village, field, bo, cy, eve, .. } = site
+    (garden, dee) = (add_parcel(village, "2", 300), add_household(add_village("west"), "dee"))
+    enter_chain(site, cy_says: 250)
+    expect return_visits(village) == ["parcel 300", "bo 250", "cy 250"]
+    expect admin().get("/villages/{village}/visits").json_at("visits.1.parcels")
+      == `[{"parcel":1,"area":250,"problems":[{"kind":"disputed","landlord":2,"tenant":3,`
+        + `"landlord_says":{"lease":0,"sharecrop":200},"tenant_says":{"lease":0,"sharecrop":250}}]}]`
+
+    // Cy puts the sharecrop right, and names a tenant who hasn't been interviewed.
+    _ = enter(
+      eve,
+      cy,
+      parcels: [
+        Entry { parcel: field, taken_in: [sharecrop(bo, 200)] },
+        Entry { parcel: garden, owned: 300, let_out: [lease(dee, 120)] },
+      ],
+      replaces: 1,
+    )
+    expect return_visits(village) == ["dee 120"]
+
+    // Dee says that she has no land, so now it's one word against another.
+    _ = enter(eve, dee, [])
+    expect return_visits(village) == ["cy 120", "dee 120"]
+
+    _ = enter(eve, dee, [Entry { parcel: garden, taken_in: [lease(cy, 120)] }], replaces: 1)
+    expect return_visits(village).is_empty()
+    expect eve.get("/villages/{village}/visits").status() == 403
+  })
+}

@@ -10,15 +10,21 @@ import ./land { HouseholdId, ReportedParcel }
 import ./register { Household, Parcel, Village }
 import ./statements
 import ./totals
+import ./visits { Inquiry }
 
 pub fn add_routes(edit router: http.Router<Text>) {
   router.read("GET /villages/:village/totals", village_totals)
+  router.read("GET /villages/:village/visits", village_visits)
 }
 
 // ## Loading
 
 // Some parcels, what's been said about them, and the households that have said it or are named.
-data Evidence { parcels: List<ReportedParcel>, households: Map<HouseholdId, Household> }
+data Evidence {
+  parcels: List<ReportedParcel>,
+  households: Map<HouseholdId, Household>,
+  interviewed: Set<HouseholdId>,
+}
 
 fn gather(edit tx: Tx, rows: Rows<Parcels>) -> Evidence {
   parcels = statements.on_parcels(edit tx, tx.all<Parcel>("select * from {rows} order by id"))
@@ -32,7 +38,13 @@ fn gather(edit tx: Tx, rows: Rows<Parcels>) -> Evidence {
 
   ids = involved.keys()
   households = tx.all<Household>("select * from {access.households()} where id = any({ids})")
-  Evidence { parcels, households: Map.of(households, household => (household.id, household)) }
+  interviewed =
+    tx.all<Int>("select household from {access.accounts()} where household = any({ids})")
+  Evidence {
+    parcels,
+    households: Map.of(households, household => (household.id, household)),
+    interviewed: Set.of(interviewed),
+  }
 }
 
 fn gather_village(id: Int) -> (Village, Evidence) {
@@ -82,4 +94,26 @@ fn totals_of(village: Village, evidence: Evidence) -> VillageTotals {
     unresolved: sums.unresolved,
     cultivators: cultivators.sorted_by(cultivator => cultivator.household.id),
   }
+}
+
+// ## Return visits
+
+data ReturnVisit { household: Household?, area: Size, parcels: List<Inquiry> }
+ReturnVisit is Json { writes_null = true }
+
+data VillageVisits is Json { village: Village, visits: List<ReturnVisit> }
+
+fn village_visits(_: Supervisor, request: http.Request, village: Int) -> VillageVisits {
+  (found, evidence) = gather_village(village)
+  request.compute(() => VillageVisits { village: found, visits: visits_of(evidence) })
+}
+
+fn visits_of(evidence: Evidence) -> List<ReturnVisit> {
+  claim every at in 1..result.size { result[at - 1].area >= result[at].area }
+
+  visits.plan(evidence.parcels, evidence.interviewed).map(visit => ReturnVisit {
+    household: visit.household.map(id => evidence.households[id]),
+    area: visit.area,
+    parcels: visit.parcels,
+  })
 }

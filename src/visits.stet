@@ -2,18 +2,25 @@
 import graph
 import json { Json }
 import ./findings { Finding, Problem }
-import ./land { HouseholdId, ParcelId }
+import ./land { HouseholdId, ParcelId, ReportedParcel }
 import ./ledger { Ledger }
+import ./tracing
 
 // What to ask about one parcel. `area` is the unresolved land that those problems hold up.
 pub data Inquiry is Json { parcel: ParcelId, area: Size, problems: List<Problem> }
 
 // With no household, it's a visit to one parcel, to find out whose that is.
 pub data Visit { household: HouseholdId?, area: Size, parcels: List<Inquiry> }
-pub Visit is Json { writes_null = true }
+
+pub fn plan(parcels: [ReportedParcel], interviewed: Set<HouseholdId>) -> List<Visit> {
+  rank(parcels.flat_map(parcel => {
+    traced = tracing.trace_parcel(parcel.size, parcel.statements)
+    for_parcel(parcel.id, traced, findings.find(traced, parcel.statements, interviewed))
+  }))
+}
 
 // Returns the visits that one parcel calls for.
-pub fn for_parcel(parcel: ParcelId, traced: Ledger, found: [Finding]) -> List<Visit> {
+fn for_parcel(parcel: ParcelId, traced: Ledger, found: [Finding]) -> List<Visit> {
   var by_household = Map<HouseholdId?, List<Size>>()
   for at, finding in found {
     if finding.ask.is_empty() { by_household.get_or_insert(none, []).push(at) }
@@ -49,7 +56,7 @@ fn knock_on_shortages(traced: Ledger) -> Map<HouseholdId, List<HouseholdId>> {
 }
 
 // Joins each household's visits into one, and puts those that could settle the most first.
-pub fn rank(take visits: List<Visit>) -> List<Visit> {
+fn rank(take visits: List<Visit>) -> List<Visit> {
   claim every at in 1..result.size { result[at - 1].area >= result[at].area }
 
   var ranked = List<Visit>(), by_household = Map<HouseholdId, Visit>()

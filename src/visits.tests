@@ -1,6 +1,5 @@
 import ./examples { Remark, SmallParcel, Who, ann, bo, cy, dee, lease, statements_of }
 import ./land { Area, Statement }
-import ./tracing
 
 fn visits_for(size: Area, statements: [Statement], parcel: ParcelId = 1) -> List<Visit> {
   traced = tracing.trace_parcel(size, statements)
