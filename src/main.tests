@@ -374,3 +374,50 @@ test "return visits come largest first, and go once they're settled" {
     expect eve.get("/villages/{village}/visits").status() == 403
   })
 }
+
+test "a parcel's tracing shows how far each letting got" {
+  with_server(() => {
+    site = set_up_site()
+    enter_chain(site, cy_says: 250)
+    traced = admin().get("/parcels/{site.field}/tracing")
+    expect areas_in(traced) == (700, 50, 250)
+    expect traced.json_at("holders")
+      == `[{"household":1,"owned":1000,"cultivated":400,"idle":0},`
+        + `{"household":2,"owned":0,"cultivated":300,"idle":50},`
+        + `{"household":3,"owned":0,"cultivated":0,"idle":0}]`
+
+    for at, moved in [(600, 0), (0, 250)] {
+      expect (traced.int_at("lettings.{at}.passed"), traced.int_at("lettings.{at}.withheld"))
+        == moved
+    }
+
+    expect traced.int_at("problems.size") == 1 and traced.text_at("problems.0.kind") == "disputed"
+    expect site.eve.get("/parcels/{site.field}/tracing").status() == 403
+    expect admin().get("/parcels/99/tracing").status() == 404
+
+    // A new survey finds the parcel a little larger.
+    _ = admin().put("/parcels/{site.field}", survey("1", 1010))
+    expect areas_in(admin().get("/parcels/{site.field}/tracing")) == (700, 50, 260)
+  })
+}
+
+test "a household's holding has its land in every village" {
+  with_server(() => {
+    Site { field, ann, bo, cy, eve, .. } = set_up_site()
+    far = add_parcel(add_village("west"), "1", 70)
+    _ = enter(eve, ann, [Entry { parcel: field, owned: 1000, let_out: [lease(bo, 600)] }])
+    _ = enter(eve, bo, [
+      Entry { parcel: field, taken_in: [lease(ann, 600)] },
+      Entry { parcel: far, owned: 70, idle: 20 },
+    ])
+
+    holding = admin().get("/households/{bo}/holding")
+    expect holding.int_at("cultivated") == 650 and holding.int_at("idle") == 20
+    expect holding.json_at("parcels")
+      == `[{"parcel":1,"cultivated":600,"idle":0},{"parcel":2,"cultivated":50,"idle":20}]`
+
+    expect admin().get("/households/{cy}/holding").int_at("cultivated") == 0
+    expect eve.get("/households/{bo}/holding").status() == 403
+    expect admin().get("/households/99/holding").status() == 404
+  })
+}

@@ -6,15 +6,20 @@ import server/db { Tx }
 import server/http
 import server/verbs { Verbs }
 import ./access { Parcels, Supervisor }
-import ./land { HouseholdId, ReportedParcel }
+import ./findings { Problem }
+import ./land { HouseholdId, ParcelId, ReportedParcel }
+import ./lettings { Version }
 import ./register { Household, Parcel, Village }
 import ./statements
 import ./totals
+import ./tracing
 import ./visits { Inquiry }
 
 pub fn add_routes(edit router: http.Router<Text>) {
   router.read("GET /villages/:village/totals", village_totals)
   router.read("GET /villages/:village/visits", village_visits)
+  router.read("GET /parcels/:parcel/tracing", parcel_tracing)
+  router.read("GET /households/:household/holding", household_holding)
 }
 
 // ## Loading
@@ -116,4 +121,103 @@ fn visits_of(evidence: Evidence) -> List<ReturnVisit> {
     area: visit.area,
     parcels: visit.parcels,
   })
+}
+
+// ## One parcel, letting by letting
+
+data TracedHolder is Json { household: HouseholdId, owned: Size, cultivated: Size, idle: Size }
+
+data TracedLetting is Json {
+  landlord: HouseholdId,
+  tenant: HouseholdId,
+  landlord_says: Version,
+  tenant_says: Version,
+  passed: Size,
+  withheld: Size,
+}
+
+data Tracing is Json {
+  parcel: Parcel,
+  cultivated: Size,
+  idle: Size,
+  unresolved: Size,
+  holders: List<TracedHolder>,
+  lettings: List<TracedLetting>,
+  problems: List<Problem>,
+}
+
+fn parcel_tracing(_: Supervisor, request: http.Request, parcel: ParcelId) -> Tracing {
+  (found, evidence) = db.snapshot(tx => {
+    (
+      register.find_parcel(edit tx, parcel),
+      gather(edit tx, access.parcels().where("id = {parcel}")),
+    )
+  })
+
+  [reported] = evidence.parcels else panic("the parcel was found in the same snapshot")
+  request.compute(() => tracing_of(found, reported.statements, evidence.interviewed))
+}
+
+fn tracing_of(parcel: Parcel, said: [land.Statement], interviewed: Set<HouseholdId>) -> Tracing {
+  claim result.cultivated + result.idle + result.unresolved == result.parcel.size
+
+  traced = tracing.trace_parcel(parcel.size, said)
+  areas = traced.areas()
+  holders = traced.holders.map((household, holder) => {
+    TracedHolder {
+      household,
+      owned: holder.owned,
+      cultivated: holder.cultivated,
+      idle: holder.idle,
+    }
+  })
+
+  lettings = traced.transfers.map(transfer => TracedLetting {
+    landlord: transfer.letting.landlord,
+    tenant: transfer.letting.tenant,
+    landlord_says: transfer.letting.landlord_says,
+    tenant_says: transfer.letting.tenant_says,
+    passed: transfer.passed(),
+    withheld: transfer.withheld(),
+  })
+
+  Tracing {
+    parcel,
+    cultivated: areas.cultivated,
+    idle: areas.idle,
+    unresolved: areas.unresolved,
+    holders: holders.sorted_by(holder => holder.household),
+    lettings,
+    problems: findings.find(traced, said, interviewed).map(finding => finding.problem),
+  }
+}
+
+// ## One household's land, in any village
+
+data Plot is Json { parcel: ParcelId, cultivated: Size, idle: Size }
+data Holding is Json { household: Household, cultivated: Size, idle: Size, parcels: List<Plot> }
+
+fn household_holding(_: Supervisor, request: http.Request, household: HouseholdId) -> Holding {
+  (found, evidence) = db.snapshot(tx => {
+    own = access.statements().where("household = {household}")
+    mentioned = access.parcels().where("id in (select statement.parcel from {own})")
+    (register.find_household(edit tx, household), gather(edit tx, mentioned))
+  })
+
+  request.compute(() => holding_of(found, evidence.parcels))
+}
+
+// Takes the parcels that the household's account mentions, since it's counted for no others.
+fn holding_of(household: Household, parcels: [ReportedParcel]) -> Holding {
+  plots = parcels.map(parcel => {
+    holder = tracing.trace_parcel(parcel.size, parcel.statements).holders[household.id]
+    Plot { parcel: parcel.id, cultivated: holder.cultivated, idle: holder.idle }
+  })
+
+  Holding {
+    household,
+    cultivated: plots.sum(plot => plot.cultivated),
+    idle: plots.sum(plot => plot.idle),
+    parcels: plots,
+  }
 }
