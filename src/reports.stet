@@ -16,10 +16,13 @@ import ./tracing
 import ./visits { Inquiry }
 
 pub fn add_routes(edit router: http.Router<Text>) {
-  router.read("GET /villages/:village/totals", village_totals)
-  router.read("GET /villages/:village/visits", village_visits)
-  router.read("GET /parcels/:parcel/tracing", parcel_tracing)
-  router.read("GET /households/:household/holding", household_holding)
+  // With a time limit of their own, several large reports may run on one core at once.
+  router.with(http.Options { time_limit: 60s }, group => {
+    group.read("GET /villages/:village/totals", village_totals)
+    group.read("GET /villages/:village/visits", village_visits)
+    group.read("GET /parcels/:parcel/tracing", parcel_tracing)
+    group.read("GET /households/:household/holding", household_holding)
+  })
 }
 
 // ## Loading
@@ -31,13 +34,19 @@ data Evidence {
   interviewed: Set<HouseholdId>,
 }
 
+// A large village is read in batches, so that it doesn't hold up other requests on its core.
+const batch_size = 1000
+
 fn gather(edit tx: Tx, rows: Rows<Parcels>) -> Evidence {
-  parcels = statements.on_parcels(edit tx, tx.all<Parcel>("select * from {rows} order by id"))
-  var involved = Set<HouseholdId>()
-  for parcel in parcels {
-    for statement in parcel.statements {
-      involved.add(statement.household)
-      for deal in statement.taken_in + statement.let_out { involved.add(deal.household) }
+  var parcels = List<ReportedParcel>(), involved = Set<HouseholdId>()
+  for batch in tx.all<Parcel>("select * from {rows} order by id").chunks(batch_size) {
+    for parcel in statements.on_parcels(edit tx, batch) {
+      for statement in parcel.statements {
+        involved.add(statement.household)
+        for deal in statement.taken_in + statement.let_out { involved.add(deal.household) }
+      }
+
+      parcels.push(parcel)
     }
   }
 
