@@ -16,7 +16,8 @@ pub type Paging = owned.Wanted<500>
 pub fn errors(request: http.Request, e: error.Error) -> http.Response {
   http.json_errors(request, match e.cause {
     :duplicate(_) => error.conflict("that code is taken", code: "code_taken")
-    :foreign_key(_) => error.conflict("other records still refer to it", code: "in_use")
+    :foreign_key(_) if request.method == "DELETE" =>
+      error.conflict("other records still refer to it", code: "in_use")
     else => e
   })
 }

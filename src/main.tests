@@ -266,6 +266,31 @@ test "a parcel or a household can't be removed while an account needs it" {
   })
 }
 
+test "a parcel is never removed from under an account that's being entered" {
+  set_time_limit(5m)
+  with_server(() => {
+    Site { field, ann, eve, .. } = set_up_site()
+    entries: List<Entry> = [Entry { parcel: field, owned: 1000 }]
+    _ = enter(eve, ann, [])
+    statuses = simulate(only: [], () => tasks.map_index(2, at => {
+      reply = if at == 0 {
+        enter(eve, ann, entries, replaces: 1)
+      } else {
+        admin().delete("/parcels/{field}")
+      }
+
+      reply.status()
+    }))
+
+    if statuses[0] == 200 {
+      expect statuses[1] == 409 and saved_entries(ann) == entries
+    } else {
+      // It's 400 if the parcel had gone before it was looked up, and 409 if it went just after.
+      expect statuses is [400 | 409, 204] and saved_entries(ann).is_empty()
+    }
+  })
+}
+
 // ## Reports
 
 // Ann owns the field and leases 600 to Bo, who leaves 50 idle and gives 200 to Cy to sharecrop.
