@@ -19,10 +19,8 @@ pub data Balance { household: HouseholdId, holds: Size, lets_out: Size, idle: Si
 
 pub data Finding {
   problem: Problem,
-  ask: List<HouseholdId>,  // It's empty if no household is known to have a part in it.
-  withheld: Size = 0,      // The unresolved land that's down to this finding alone.
-  // Those who may lack land for their lettings because of it.
-  leaves_short: List<HouseholdId> = [],
+  ask: List<HouseholdId>,            // It's empty if no household is known to have a part in it.
+  deprives: List<HouseholdId> = [],  // Those whom it may leave with less land than they need.
 }
 
 // `interviewed` has each household that has given an account, even if it left this parcel out.
@@ -47,17 +45,12 @@ fn about_ownership(
   if ownership.claimed == ownership.size { return none }
 
   owners = statements.filter(statement => statement.owned > 0).map(owner => owner.household)
-  withheld = traced.unowned
   if ownership.claimed > ownership.size {
-    return Finding { problem: :overclaimed(ownership), ask: owners, withheld, leaves_short: owners }
+    return Finding { problem: :overclaimed(ownership), ask: owners, deprives: owners }
   }
 
   leads = leads_to_owner(traced.transfers, statements, interviewed)
-  Finding {
-    problem: :unclaimed(ownership),
-    ask: if leads.is_empty() { owners } else { leads },
-    withheld,
-  }
+  Finding { problem: :unclaimed(ownership), ask: if leads.is_empty() { owners } else { leads } }
 }
 
 // A missing owner is most likely a landlord who lets more than anyone's word gives it. If that
@@ -85,7 +78,7 @@ fn leads_to_owner(
 }
 
 fn about_letting(transfer: Transfer, interviewed: Set<HouseholdId>) -> Finding? {
-  if transfer.has_passed { return none }
+  if not transfer.is_held { return none }
 
   letting = transfer.letting
   sides: List<HouseholdId> = [letting.landlord, letting.tenant]
@@ -98,7 +91,7 @@ fn about_letting(transfer: Transfer, interviewed: Set<HouseholdId>) -> Finding? 
     (Problem.unconfirmed(letting), unheard)
   }
 
-  Finding { problem, ask, withheld: transfer.area, leaves_short: sides }
+  Finding { problem, ask, deprives: [letting.tenant] }
 }
 
 fn about_balance(statement: Statement) -> Finding? {
@@ -112,11 +105,7 @@ fn about_balance(statement: Statement) -> Finding? {
   if balance.lets_out + balance.idle <= balance.holds { return none }
 
   // Too much idle land takes nothing from the tenants.
-  leaves_short: List<HouseholdId> = if balance.lets_out > balance.holds {
-    [balance.household]
-  } else {
-    []
-  }
-
-  Finding { problem: :overdrawn(balance), ask: [balance.household], leaves_short }
+  ask: List<HouseholdId> = [balance.household]
+  deprives = if balance.lets_out > balance.holds { ask } else { [] }
+  Finding { problem: :overdrawn(balance), ask, deprives }
 }

@@ -5,23 +5,16 @@ import ./lettings { Letting }
 import ./shares { sure_shares }
 
 pub data Holder {
-  owned: Size = 0,    // What it's credited with owning, which may be less than it claims.
-  in_hand: Size = 0,  // What has reached it, and has been neither let out nor counted.
-  owed: Size = 0,     // How much more it would take to cover its lettings.
+  owned: Size = 0,      // What it's credited with owning, which may be less than it claims.
+  in_hand: Size = 0,    // What has reached it and is neither let out nor counted, so is unresolved.
+  contested: Size = 0,  // The area of its lettings that are held.
+  shortfall: Size = 0,  // How much was cut from its other lettings, for lack of land.
   cultivated: Size = 0,
   idle: Size = 0,
 }
 
-// The land that a letting took from its landlord. It either reached the tenant or is unresolved.
-pub data Transfer { letting: Letting, area: Size, has_passed: Bool }
-
-pub fn Transfer.passed(self) -> Size {
-  if @has_passed { @area } else { 0 }
-}
-
-pub fn Transfer.withheld(self) -> Size {
-  if @has_passed { 0 } else { @area }
-}
+// What came of a letting. One that's held passes nothing, and its land stays with the landlord.
+pub data Transfer { letting: Letting, is_held: Bool, passed: Size }
 
 pub type Ledger {
   pub readonly size: Area,
@@ -31,9 +24,7 @@ pub type Ledger {
 }
   // Each square meter is in exactly one place.
   claim @size
-    == @unowned
-      + @transfers.sum(transfer => transfer.withheld())
-      + @holders.values().sum(holder => holder.in_hand + holder.cultivated + holder.idle)
+    == @unowned + @holders.values().sum(holder => holder.in_hand + holder.cultivated + holder.idle)
 
   // What a household lets out or is counted for comes out of what it owns or was passed.
   claim every household: HouseholdId {
@@ -43,21 +34,23 @@ pub type Ledger {
 
   // A tenant gets land only by a letting that both sides report alike, and no more than they say.
   claim every transfer in @transfers {
-    if transfer.has_passed {
+    if transfer.passed > 0 {
       transfer.letting.landlord_says == transfer.letting.tenant_says
-        and transfer.area
+        and transfer.passed
           <= transfer.letting.tenant_says.lease + transfer.letting.tenant_says.sharecrop
     }
   }
 
 spec fn let_out_by(transfers: [Transfer], household: HouseholdId) -> Int {
-  transfers.sum(transfer => if transfer.letting.landlord == household { transfer.area } else { 0 })
+  transfers.sum(transfer => if transfer.letting.landlord == household {
+    transfer.passed
+  } else {
+    0
+  })
 }
 
 spec fn passed_to(transfers: [Transfer], household: HouseholdId) -> Int {
-  transfers.sum(transfer => {
-    if transfer.has_passed and transfer.letting.tenant == household { transfer.area } else { 0 }
-  })
+  transfers.sum(transfer => if transfer.letting.tenant == household { transfer.passed } else { 0 })
 }
 
 spec fn owned_by(holders: Map<HouseholdId, Holder>, household: HouseholdId) -> Int {
@@ -97,8 +90,8 @@ pub fn Ledger.in_hand(self, household: HouseholdId) -> Size {
   @holders.get(household)?.in_hand else 0
 }
 
-// Takes all of a landlord's lettings out of what it has in hand. Those that are disputed stay
-// unresolved, and so do those to a tenant in `ring`.
+// Makes all of a landlord's lettings at once, from what it has in hand. Those that aren't agreed
+// are held, and so are those to a tenant in `ring`. One that's held takes nothing from the others.
 pub fn Ledger.let_out(
   edit self,
   landlord: HouseholdId,
@@ -109,34 +102,58 @@ pub fn Ledger.let_out(
   claim @size == old @size
 
   available = @in_hand(landlord)
-  shares = sure_shares(available, lettings.map(letting => letting.area()))
-  for at, letting in lettings {
-    invariant @size == old @size and @in_hand(landlord) >= available - shares[..at].sum()
+  transfers = allot(available, lettings, ring)
+  for at, transfer in transfers {
+    invariant @size == old @size
+    invariant @in_hand(landlord) >= available - transfers[..at].sum(made => made.passed)
 
-    has_passed = letting.is_agreed() and not ring.has(letting.tenant)
-    @record(Transfer { letting, area: shares[at], has_passed })
+    @record(transfer)
   }
 }
 
+fn allot(available: Size, lettings: [Letting], ring: Set<HouseholdId>) -> List<Transfer> {
+  claim result.size == lettings.size
+  claim result.sum(transfer => transfer.passed) <= available
+  claim every at, transfer in result {
+    transfer.letting == lettings[at]
+      and transfer.passed <= transfer.letting.area()
+      and (transfer.passed == 0 or transfer.letting.is_agreed())
+  }
+
+  wanted = lettings.map(letting => Size(if is_held(letting, ring) { 0 } else { letting.area() }))
+  shares = sure_shares(available, wanted)
+  List.filled_by(lettings.size, at => {
+    Transfer { letting: lettings[at], is_held: is_held(lettings[at], ring), passed: shares[at] }
+  })
+}
+
+fn is_held(letting: Letting, ring: Set<HouseholdId>) -> Bool {
+  not letting.is_agreed() or ring.has(letting.tenant)
+}
+
 fn Ledger.record(edit self, transfer: Transfer) {
-  proved require transfer.area <= @in_hand(transfer.letting.landlord)
-  proved require transfer.area <= transfer.letting.area()
-  proved require if transfer.has_passed { transfer.letting.is_agreed() }
+  proved require transfer.passed <= @in_hand(transfer.letting.landlord)
+  proved require transfer.passed <= transfer.letting.area()
+  proved require transfer.passed == 0 or transfer.letting.is_agreed()
+  claim @size == old @size and @transfers == old @transfers + [transfer]
+  claim @in_hand(transfer.letting.landlord)
+    >= (old self).in_hand(transfer.letting.landlord) - transfer.passed
 
   edit landlord = @holders.get_or_insert(transfer.letting.landlord, Holder {})
-  landlord.in_hand -= transfer.area
-  landlord.owed += transfer.letting.area() - transfer.area
-  @holders.get_or_insert(transfer.letting.tenant, Holder {}).in_hand += transfer.passed()
+  landlord.in_hand -= transfer.passed
+  unmet = transfer.letting.area() - transfer.passed
+  if transfer.is_held { landlord.contested += unmet } else { landlord.shortfall += unmet }
+  @holders.get_or_insert(transfer.letting.tenant, Holder {}).in_hand += transfer.passed
   @transfers.push(transfer)
 }
 
-// Counts the land that's left to a household once its lettings are covered. If that's less than it
-// reports, its idle land is counted first, so that what's cultivated is never overstated.
+// Counts the land that's left to a household, apart from any that a tenant may have. If that's less
+// than it reports, its idle land is counted first, so that what's cultivated is never overstated.
 pub fn Ledger.count(edit self, household: HouseholdId, reported_idle: Area) {
   claim @size == old @size
 
   edit holder = @holders.get_or_insert(household, Holder {})
-  kept = max(0, holder.in_hand - holder.owed)
+  kept = max(0, holder.in_hand - holder.contested - holder.shortfall)
   idle = min(reported_idle, kept)
   holder.in_hand -= kept
   holder.idle += idle
@@ -149,10 +166,9 @@ pub fn Ledger.areas(self) -> Areas {
   claim result.cultivated + result.idle + result.unresolved == @size
 
   holders = @holders.values()
-  withheld = @transfers.sum(transfer => transfer.withheld())
   Areas {
     cultivated: holders.sum(holder => holder.cultivated),
     idle: holders.sum(holder => holder.idle),
-    unresolved: @unowned + withheld + holders.sum(holder => holder.in_hand),
+    unresolved: @unowned + holders.sum(holder => holder.in_hand),
   }
 }

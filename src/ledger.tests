@@ -16,7 +16,9 @@ test "land is unresolved until it's counted" {
 test "an agreed letting reaches its tenant, and a disputed one reaches nobody" {
   var ledger = Ledger(1000, [Statement { household: ann, owned: 1000 }])
   ledger.let_out(ann, [from_ann(bo, 300, 300), from_ann(cy, 100, 200)], Set())
-  expect [ann, bo, cy].map(household => ledger.in_hand(household)) == [500, 300, 0]
+  for household in [ann, bo, cy] { ledger.count(household, 0) }
+  expect [ann, bo, cy].map(household => ledger.holders[household].cultivated) == [500, 300, 0]
+  expect ledger.areas().unresolved == 200
 }
 
 test "a landlord isn't counted for land that its tenants may have" {

@@ -23,7 +23,7 @@ pub data Letting {
 pub fn Letting.is_agreed(self) -> Bool { @landlord_says == @tenant_says }
 
 // The larger of the two figures, since the tenant may be working that much.
-pub fn Letting.area(self) -> Size {
+pub fn Letting.area(self) -> Int {
   max(@landlord_says.lease + @landlord_says.sharecrop, @tenant_says.lease + @tenant_says.sharecrop)
 }
 

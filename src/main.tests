@@ -407,15 +407,11 @@ test "a parcel's tracing shows how far each letting got" {
     traced = admin().get("/parcels/{site.field}/tracing")
     expect areas_in(traced) == (700, 50, 250)
     expect traced.json_at("holders")
-      == `[{"household":1,"owned":1000,"cultivated":400,"idle":0},`
-        + `{"household":2,"owned":0,"cultivated":300,"idle":50},`
-        + `{"household":3,"owned":0,"cultivated":0,"idle":0}]`
+      == `[{"household":1,"owned":1000,"cultivated":400,"idle":0,"unresolved":0},`
+        + `{"household":2,"owned":0,"cultivated":300,"idle":50,"unresolved":250},`
+        + `{"household":3,"owned":0,"cultivated":0,"idle":0,"unresolved":0}]`
 
-    for at, moved in [(600, 0), (0, 250)] {
-      expect (traced.int_at("lettings.{at}.passed"), traced.int_at("lettings.{at}.withheld"))
-        == moved
-    }
-
+    expect traced.int_at("lettings.0.passed") == 600 and traced.int_at("lettings.1.passed") == 0
     expect traced.int_at("problems.size") == 1 and traced.text_at("problems.0.kind") == "disputed"
     expect site.eve.get("/parcels/{site.field}/tracing").status() == 403
     expect admin().get("/parcels/99/tracing").status() == 404

@@ -134,7 +134,13 @@ fn visits_of(evidence: Evidence) -> List<ReturnVisit> {
 
 // ## One parcel, letting by letting
 
-data TracedHolder is Json { household: HouseholdId, owned: Size, cultivated: Size, idle: Size }
+data TracedHolder is Json {
+  household: HouseholdId,
+  owned: Size,
+  cultivated: Size,
+  idle: Size,
+  unresolved: Size,
+}
 
 data TracedLetting is Json {
   landlord: HouseholdId,
@@ -142,7 +148,6 @@ data TracedLetting is Json {
   landlord_says: Version,
   tenant_says: Version,
   passed: Size,
-  withheld: Size,
 }
 
 data Tracing is Json {
@@ -178,6 +183,7 @@ fn tracing_of(parcel: Parcel, said: [land.Statement], interviewed: Set<Household
       owned: holder.owned,
       cultivated: holder.cultivated,
       idle: holder.idle,
+      unresolved: holder.in_hand,
     }
   })
 
@@ -186,8 +192,7 @@ fn tracing_of(parcel: Parcel, said: [land.Statement], interviewed: Set<Household
     tenant: transfer.letting.tenant,
     landlord_says: transfer.letting.landlord_says,
     tenant_says: transfer.letting.tenant_says,
-    passed: transfer.passed(),
-    withheld: transfer.withheld(),
+    passed: transfer.passed,
   })
 
   Tracing {

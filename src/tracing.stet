@@ -28,12 +28,12 @@ fn landlords_first(all: [Letting]) -> List<List<HouseholdId>> {
 }
 
 // A ring needn't be a mistake, since an owner may lease a field out and sharecrop part of it back.
-// Whoever can already cover all of their lettings goes first, as more land wouldn't change those.
+// Whoever can already cover their agreed lettings goes first, as more land wouldn't change those.
 // The rest are short, and no order among them is fair, so their lettings along the ring are held.
 fn let_out_group(edit traced: Ledger, group: [HouseholdId], by_landlord: ByLandlord) {
   claim traced.size == old traced.size
 
-  var waiting = group.map(landlord => (landlord, by_landlord[landlord].sum(each => each.area())))
+  var waiting = group.map(landlord => (landlord, agreed_area(by_landlord[landlord])))
   while waiting.find_where(((landlord, needed)) => traced.in_hand(landlord) >= needed) is some(at) {
     (landlord, _) = waiting.swap_remove(at)
     traced.let_out(landlord, by_landlord[landlord], ring: Set())
@@ -41,4 +41,8 @@ fn let_out_group(edit traced: Ledger, group: [HouseholdId], by_landlord: ByLandl
 
   ring = Set.of(group)
   for (landlord, _) in waiting { traced.let_out(landlord, by_landlord[landlord], ring) }
+}
+
+fn agreed_area(own: [Letting]) -> Int {
+  own.sum(letting => if letting.is_agreed() { letting.area() } else { 0 })
 }

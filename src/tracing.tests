@@ -40,6 +40,20 @@ test "a disputed sublease leaves the land above it counted" {
   expect cultivated(traced) == [400, 350, 0, 0] and traced.areas().unresolved == 250
 }
 
+test "one tenant's inflated claim takes nothing from the agreed lettings beside it" {
+  traced = trace_parcel(900, [
+    Statement {
+      household: ann,
+      owned: 900,
+      let_out: [lease(bo, 300), lease(cy, 300), lease(dee, 300)],
+    },
+    Statement { household: bo, taken_in: [lease(ann, 300)] },
+    Statement { household: cy, taken_in: [lease(ann, 300)] },
+    Statement { household: dee, taken_in: [lease(ann, 600)] },
+  ])
+  expect cultivated(traced) == [0, 300, 300, 0] and traced.areas().unresolved == 300
+}
+
 test "a tenant's own land is counted beside what's disputed" {
   var statements = chain()
   statements[1].owned = 300
@@ -173,13 +187,17 @@ fn model_let_out(all: [Statement], from: HouseholdId) -> Int {
   all.sum(tenant => model_letting(all, from, tenant.household))
 }
 
+fn model_agreed(all: [Statement], from: HouseholdId, to: HouseholdId) -> Int {
+  given = said(all[from].let_out, to)
+  if given == said(all[to].taken_in, from) { given.sum() } else { 0 }
+}
+
 fn model_received(size: Int, all: [Statement], who: HouseholdId) -> Int {
   owned_by_others = all.filter(other => other.household != who).sum(other => other.owned)
   var received = (size - owned_by_others).clamp(0, all[who].owned)
   for from in 0..who {
-    if said(all[from].let_out, who) != said(all[who].taken_in, from) { continue }
-    area = model_letting(all, from, who)
-    let_to_others = model_let_out(all, from) - area
+    area = model_agreed(all, from, who)
+    let_to_others = all.sum(tenant => model_agreed(all, from, tenant.household)) - area
     received += (model_received(size, all, from) - let_to_others).clamp(0, area)
   }
 

@@ -3,7 +3,7 @@ import graph
 import json { Json }
 import ./findings { Finding, Problem }
 import ./land { HouseholdId, ParcelId, ReportedParcel }
-import ./ledger { Ledger }
+import ./ledger { Ledger, Transfer }
 import ./tracing
 
 // What to ask about one parcel. `area` is the unresolved land that those problems hold up.
@@ -27,12 +27,11 @@ fn for_parcel(parcel: ParcelId, traced: Ledger, found: [Finding]) -> List<Visit>
     for household in finding.ask { by_household.get_or_insert(household, []).push(at) }
   }
 
-  knock_on = knock_on_shortages(traced)
+  short_tenants = short_tenants_by_landlord(traced)
   by_household.map((household, own) => {
-    // Nobody knows which letting a short household's land went to, so that's unresolved too.
-    starts = own.flat_map(at => found[at].leaves_short)
-    short = graph.reachable(starts, landlord => knock_on.get(landlord) else [])
-    area = own.sum(at => found[at].withheld) + short.keys().sum(each => traced.in_hand(each))
+    var stake = Stake {}
+    for at in own { stake.add(found[at]) }
+    area = stake.unresolved(traced, short_tenants)
     Visit {
       household,
       area,
@@ -41,13 +40,52 @@ fn for_parcel(parcel: ParcelId, traced: Ledger, found: [Finding]) -> List<Visit>
   })
 }
 
-// For each landlord, the tenants who got less than was agreed, and can't cover their own lettings.
-fn knock_on_shortages(traced: Ledger) -> Map<HouseholdId, List<HouseholdId>> {
+// What some findings call into question. Where they overlap, land is only counted once.
+data Stake {
+  has_ownership: Bool = false,
+  contested: Map<HouseholdId, Int> = Map(),  // The area of held lettings, by landlord.
+  deprived: List<HouseholdId> = [],
+}
+
+fn Stake.add(edit self, finding: Finding) {
+  @deprived.extend(finding.deprives)
+  match finding.problem {
+    :unclaimed(_) | :overclaimed(_) => @has_ownership = true
+    :disputed(letting) | :unconfirmed(letting) | :circular(letting) => {
+      @contested.get_or_insert(letting.landlord, 0) += letting.area()
+    }
+    :overdrawn(_) => {}
+  }
+}
+
+fn Stake.unresolved(
+  self,
+  traced: Ledger,
+  short_tenants: Map<HouseholdId, List<HouseholdId>>,
+) -> Size {
+  var area: Size = if @has_ownership { traced.unowned } else { 0 }
+
+  // A short landlord's land is all wanted for its agreed lettings, so there's none to contest.
+  for landlord, claimed in @contested {
+    if not is_short(traced, landlord) { area += min(claimed, traced.in_hand(landlord)) }
+  }
+
+  starts = @deprived.filter(household => is_short(traced, household))
+  short = graph.reachable(starts, landlord => short_tenants.get(landlord) else [])
+  area + short.keys().sum(household => traced.in_hand(household))
+}
+
+// A short household can't cover its agreed lettings. What it has in hand is unresolved, since
+// nobody knows which tenant has it.
+fn is_short(traced: Ledger, household: HouseholdId) -> Bool {
+  traced.holders[household].shortfall > 0
+}
+
+// A shortage spreads to the tenants who got less than was agreed, if that leaves them short too.
+fn short_tenants_by_landlord(traced: Ledger) -> Map<HouseholdId, List<HouseholdId>> {
   var tenants = Map<HouseholdId, List<HouseholdId>>()
-  for transfer in traced.transfers {
-    letting = transfer.letting
-    is_cut = letting.is_agreed() and transfer.passed() < letting.area()
-    if is_cut and traced.holders[letting.tenant].owed > 0 {
+  for Transfer { letting, passed, .. } in traced.transfers {
+    if letting.is_agreed() and passed < letting.area() and is_short(traced, letting.tenant) {
       tenants.get_or_insert(letting.landlord, []).push(letting.tenant)
     }
   }

@@ -19,6 +19,15 @@ test "a landlord's visit covers all of its disputes, and a tenant's only its own
   expect summary(visits) == [(cy, 300), (ann, 150), (bo, 150)]
 }
 
+test "tenants who claim more than is left could each settle only their own claim" {
+  visits = visits_for(500, [
+    Statement { household: ann, owned: 500 },
+    Statement { household: bo, taken_in: [lease(ann, 450)] },
+    Statement { household: cy, taken_in: [lease(ann, 100)] },
+  ])
+  expect summary(visits) == [(ann, 500), (bo, 450), (cy, 100)]
+}
+
 test "a dispute below another has nothing to settle until that one is settled" {
   visits = visits_for(1000, [
     Statement { household: ann, owned: 1000, let_out: [lease(bo, 600)] },
