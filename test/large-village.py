@@ -1,0 +1,168 @@
+#!/usr/bin/env python3
+"""Takes a census through two copies of the built server, with many enumerators at once.
+
+One village has a chain of lettings on each of many parcels. The other is a single estate,
+whose owner's account is as large as a request may be.
+"""
+import http.client
+import itertools
+import json
+import os
+import subprocess
+import threading
+import time
+from concurrent.futures import ThreadPoolExecutor
+
+TOKEN = "a token for the large village test"
+PORTS = [int(os.environ["PORT"]), int(os.environ["PORT"]) + 1]
+HOUSEHOLDS = int(os.environ.get("HOUSEHOLDS", 2000))
+PARCELS = 3 * HOUSEHOLDS
+MAX_BODY = 1 << 20
+
+next_port = itertools.cycle(PORTS)
+local = threading.local()
+
+
+def encode(body):
+    return json.dumps(body, separators=(",", ":"))
+
+
+def call(method, path, body=None, expect=200):
+    if not hasattr(local, "connection"):
+        local.connection = http.client.HTTPConnection("127.0.0.1", next(next_port), timeout=60)
+    headers = {"authorization": f"Bearer {TOKEN}", "content-type": "application/json"}
+    local.connection.request(method, path, None if body is None else encode(body), headers)
+    reply = local.connection.getresponse()
+    text = reply.read()
+    assert reply.status == expect, (method, path, reply.status, text[:300])
+    return json.loads(text)
+
+
+def in_parallel(work, items):
+    with ThreadPoolExecutor(16) as pool:
+        return list(pool.map(work, items))
+
+
+def add(path, **fields):
+    return call("POST", path, fields, expect=201)["id"]
+
+
+def add_households(village, count):
+    path = f"/villages/{village}/households"
+    return in_parallel(lambda n: add(path, code=f"{n}", name=f"Household {n}"), range(count))
+
+
+def enter_all(accounts):
+    def enter(household):
+        call("PUT", f"/households/{household}/account", {"parcels": accounts[household]})
+
+    in_parallel(enter, accounts)
+
+
+def report(path):
+    began = time.monotonic()
+    reply = call("GET", path)
+    print(f"{path} took {time.monotonic() - began:.2f} s", flush=True)
+    return reply
+
+
+def deal(household, area, terms="lease"):
+    return {"household": household, "terms": terms, "area": area}
+
+
+def areas(reply):
+    return reply["cultivated"], reply["idle"], reply["unresolved"]
+
+
+def check_village():
+    """Each parcel is leased and then sharecropped. On one in ten, the sharecropper disagrees."""
+    village = add("/villages", code="large", name="Large")
+    households = add_households(village, HOUSEHOLDS)
+    path = f"/villages/{village}/parcels"
+    parcels = in_parallel(lambda n: add(path, code=f"{n}", size=1000), range(PARCELS))
+
+    accounts = {household: [] for household in households}
+    for n, parcel in enumerate(parcels):
+        owner, tenant, cropper = (households[(n + step) % HOUSEHOLDS] for step in range(3))
+        accounts[owner].append({"parcel": parcel, "owned": 1000, "let_out": [deal(tenant, 600)]})
+        accounts[tenant].append({
+            "parcel": parcel,
+            "taken_in": [deal(owner, 600)],
+            "let_out": [deal(cropper, 200, "sharecrop")],
+            "idle": 50,
+        })
+        said = 250 if n % 10 == 0 else 200
+        accounts[cropper].append({"parcel": parcel, "taken_in": [deal(tenant, said, "sharecrop")]})
+    enter_all(accounts)
+
+    unresolved = 250 * (PARCELS // 10)
+    expected = (950 * PARCELS - unresolved, 50 * PARCELS, unresolved)
+    for totals in in_parallel(report, [f"/villages/{village}/totals"] * 8):
+        assert areas(totals) == expected, areas(totals)
+    visits = report(f"/villages/{village}/visits")["visits"]
+    assert sum(visit["area"] for visit in visits) == 2 * unresolved
+
+    # One more household claims a square meter of as many parcels as a request has room for.
+    claimed = parcels[:(MAX_BODY - 100) // len('{"parcel":999999,"owned":1},')]
+    rival = add(f"/villages/{village}/households", code="rival", name="Rival")
+    enter_all({rival: [{"parcel": parcel, "owned": 1} for parcel in claimed]})
+    holding = report(f"/households/{rival}/holding")
+    assert len(holding["parcels"]) == len(claimed) and holding["cultivated"] == 0
+    assert report(f"/villages/{village}/visits")["visits"][0]["household"]["id"] == rival
+
+
+def check_estate():
+    """The owner lets 20 m² to each tenant, which is 10 more in all than there is.
+
+    Of the tenants, 1000 agree, 1000 disagree, and the rest haven't been interviewed.
+    """
+    village = add("/villages", code="estate", name="Estate")
+    count = (MAX_BODY - 100) // len(encode(deal(99999, 20)) + ",")
+    owner, *tenants = add_households(village, count + 1)
+    parcel = add(f"/villages/{village}/parcels", code="1", size=20 * count - 10)
+
+    accounts = {
+        tenant: [{"parcel": parcel, "taken_in": [deal(owner, 20 - n % 2)]}]
+        for n, tenant in enumerate(tenants[:2000])
+    }
+    let_out = [deal(tenant, 20) for tenant in tenants]
+    accounts[owner] = [{"parcel": parcel, "owned": 20 * count - 10, "let_out": let_out}]
+    enter_all(accounts)
+
+    cultivated = 20 * 1000
+    expected = (cultivated, 0, 20 * count - 10 - cultivated)
+    assert len(report(f"/households/{owner}/account")["parcels"][0]["let_out"]) == count
+    assert areas(report(f"/parcels/{parcel}/tracing")) == expected
+    assert areas(report(f"/villages/{village}/totals")) == expected
+    assert report(f"/households/{tenants[0]}/holding")["cultivated"] == 20
+    visits = report(f"/villages/{village}/visits")["visits"]
+    assert (visits[0]["household"]["id"], visits[0]["area"]) == (owner, 20 * 1000)
+    assert [visit["area"] for visit in visits[1:]] == [20] * (count - 1000)
+
+
+def wait_for(port):
+    for _ in range(600):
+        try:
+            connection = http.client.HTTPConnection("127.0.0.1", port)
+            connection.request("GET", "/healthz")
+            if connection.getresponse().status == 200:
+                return
+        except OSError:
+            pass
+        time.sleep(0.1)
+    raise SystemExit("the server didn't start")
+
+
+servers = [
+    subprocess.Popen(os.environ["PROGRAM"], env={**os.environ, "PORT": f"{port}", "ADMIN_TOKEN": TOKEN})
+    for port in PORTS
+]
+try:
+    for port in PORTS:
+        wait_for(port)
+    check_village()
+    check_estate()
+finally:
+    for server in servers:
+        server.terminate()
+        server.wait()
