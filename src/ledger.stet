@@ -120,11 +120,21 @@ fn allot(available: Size, lettings: [Letting], ring: Set<HouseholdId>) -> List<T
       and (transfer.passed == 0 or transfer.letting.is_agreed())
   }
 
+  // If there's land enough for the agreed lettings, no dispute stops one from passing in full.
+  claim if ring.is_empty() and lettings.sum(letting => agreed_area(letting)) <= available {
+    every transfer in result { transfer.passed == agreed_area(transfer.letting) }
+  }
+
   wanted = lettings.map(letting => Size(if is_held(letting, ring) { 0 } else { letting.area() }))
   shares = sure_shares(available, wanted)
   List.filled_by(lettings.size, at => {
     Transfer { letting: lettings[at], is_held: is_held(lettings[at], ring), passed: shares[at] }
   })
+}
+
+spec fn agreed_area(letting: Letting) -> Int {
+  if letting.landlord_says != letting.tenant_says { return 0 }
+  letting.tenant_says.lease + letting.tenant_says.sharecrop
 }
 
 fn is_held(letting: Letting, ring: Set<HouseholdId>) -> Bool {
@@ -151,6 +161,11 @@ fn Ledger.record(edit self, transfer: Transfer) {
 // than it reports, its idle land is counted first, so that what's cultivated is never overstated.
 pub fn Ledger.count(edit self, household: HouseholdId, reported_idle: Area) {
   claim @size == old @size
+
+  // Just the land that its unmet lettings could account for stays unresolved.
+  claim if (old @holders).get(household) is some(before) {
+    @in_hand(household) == min(before.in_hand, before.contested + before.shortfall)
+  }
 
   edit holder = @holders.get_or_insert(household, Holder {})
   kept = max(0, holder.in_hand - holder.contested - holder.shortfall)
