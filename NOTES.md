@@ -5,8 +5,10 @@ SPEC.md is silent on these. Each says what the program does today.
 
 1. **If the two sides of a letting differ, is the smaller figure counted?** No. The letting is disputed as a whole, at the larger figure. That's also so if they differ only on whether it's a lease or a sharecrop.
 2. **What of a landlord who can't be found?** A letting needs both sides, so the land stays unresolved until someone enters an account for that landlord.
-3. **Which village does land count in?** The one where the parcel lies, wherever its cultivator lives.
-4. **May an enumerator work in any village?** Yes. Lettings cross villages, so nobody is tied to one.
+3. **What if a landlord's agreed lettings use all its land, and someone else claims a letting too?** Two accounts that agree outweigh one. The agreed tenants are counted, and the dispute is listed with an area of 0.
+4. **Does a dispute below another count toward a visit?** Not until the upper one is settled, since no land could be counted before then. It's listed with an area of 0.
+5. **Which village does land count in?** The one where the parcel lies, wherever its cultivator lives.
+6. **May an enumerator work in any village?** Yes. Lettings cross villages, so nobody is tied to one.
 
 ## What must always hold
 1. A parcel's cultivated, idle and unresolved areas add up to its size, in whole square meters.
@@ -16,3 +18,14 @@ SPEC.md is silent on these. Each says what the program does today.
 5. All unresolved land is on the list of return visits, and the visit that could settle the most comes first.
 6. The figures depend on what the households said, and not on who was interviewed first.
 7. An account is saved whole or not at all, and nobody overwrites one that they haven't seen.
+
+## Other rules
+- An account that doesn't add up is saved, and shows as a problem. One is refused, with 400, only if it's malformed, names a parcel or household that isn't registered, repeats a parcel or a letting, or has the household deal with itself.
+- An account with no parcels means that the household was interviewed and has no land.
+- Only a household's latest account is kept, with who entered it and when. A wrong `replaces` gets 409 `stale_revision`.
+- One landlord may both lease and sharecrop to one tenant in a parcel. The two are agreed or disputed together.
+- Codes ignore case. A village's is unique, and a parcel's or a household's is unique in its village.
+- A parcel or a household can't be moved to another village. Nothing can be removed while another record refers to it, except that an empty account goes with its household.
+- Visits of equal area have those to parcels first, and then go by id.
+- The admin's token can only be changed through `ADMIN_TOKEN`.
+- An area is at most 100,000 km², a code 40 characters, a name 200, an account's body 1 MiB and any other body 64 KiB. A report may take 60 seconds and 256 MiB.

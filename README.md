@@ -2,6 +2,54 @@
 
 A census service that follows fields through leases, subleases and sharecropping, so that each piece is counted once, under the household that works it. It's an HTTP API on Postgres, written in Stet.
 
+## Running it
+It needs Postgres 14 or later. `stet release` builds the server in out/, and it creates its own tables when it starts. To try it on a development database:
+
+    export ADMIN_TOKEN=$(openssl rand -hex 16)
+    stet run
+
+`ADMIN_TOKEN` is the first supervisor's token. A release also needs `DATABASE_URL`. `HOST` and `PORT` are 127.0.0.1 and 8080 unless they're set, and `HOSTS` lists the names that it answers to.
+
+Here Ann says that she leases 600 m² of her field to Bo, and he says that it's 500:
+
+    api() { curl -s -w '\n' -H "Authorization: Bearer $ADMIN_TOKEN" "127.0.0.1:8080$@"; }
+    api /villages --json '{"code": "E1", "name": "Eastfield"}'
+    api /villages/1/parcels --json '{"code": "12/3", "size": 1000}'
+    api /villages/1/households --json '{"code": "1", "name": "Ann"}'
+    api /villages/1/households --json '{"code": "2", "name": "Bo"}'
+    api /households/1/account -X PUT --json '{"parcels": [{"parcel": 1, "owned": 1000, "idle": 100,
+      "let_out": [{"household": 2, "terms": "lease", "area": 600}]}]}'
+    api /households/2/account -X PUT --json '{"parcels": [{"parcel": 1,
+      "taken_in": [{"household": 1, "terms": "lease", "area": 500}]}]}'
+    api /villages/1/totals    # 300 cultivated, 100 idle, 600 unresolved
+    api /villages/1/visits    # Ann or Bo could settle 600
+
+On the return visit, Bo agrees:
+
+    api /households/2/account -X PUT --json '{"replaces": 1, "parcels": [{"parcel": 1,
+      "taken_in": [{"household": 1, "terms": "lease", "area": 600}]}]}'
+    api /villages/1/totals    # 900 cultivated, 100 idle, 0 unresolved
+
+## Routes
+Each needs a bearer token, apart from `GET /healthz`. A supervisor may do all that an enumerator may.
+
+| Route | Who | What |
+|-|-|-|
+| `GET`, `POST /users` | Supervisor | `{name, role}`, where the role is `enumerator` or `supervisor` |
+| `POST`, `DELETE /users/:id/token` | Supervisor | Issues a token in place of the last, or withdraws it |
+| `GET /villages`, `/villages/:id/parcels`, `/villages/:id/households` | Enumerator | Lists, which take `?code=` |
+| `GET /parcels/:id`, `/households/:id` | Enumerator | One of them |
+| `POST /villages`, and `PUT`, `DELETE /villages/:id` | Supervisor | `{code, name}` |
+| `POST /villages/:id/parcels`, and `PUT`, `DELETE /parcels/:id` | Supervisor | `{code, size}` |
+| `POST /villages/:id/households`, and `PUT`, `DELETE /households/:id` | Enumerator | `{code, name}` |
+| `GET`, `PUT /households/:id/account` | Enumerator | The whole account, as above. Terms are `lease` or `sharecrop`, and a sublease is a tenant's `let_out`. To change an account, send its `revision` as `replaces` |
+| `GET /villages/:id/totals` | Supervisor | The village's areas, and each cultivator's part of them |
+| `GET /villages/:id/visits` | Supervisor | Return visits, with the largest area first |
+| `GET /parcels/:id/tracing` | Supervisor | Each holder, letting and problem in one parcel |
+| `GET /households/:id/holding` | Supervisor | What one household works, in any village |
+
+A list has up to 500 `items`, or `?limit=`. For the following page, pass its `next` as `?after=`. A write that's retried with the same `Idempotency-Key` header is done once, apart from issuing a token. An error is `{"error": "…"}`, often with a `code`.
+
 ## How land is counted
 All areas are whole square meters. For each parcel, a household says what it owns, takes in, lets out and leaves idle. It cultivates the rest.
 
@@ -11,3 +59,30 @@ All areas are whole square meters. For each parcel, a household says what it own
 - What's left to a household after all its lettings is counted under it: first the **idle** land that it reports, and the rest as **cultivated**.
 - Land that nobody claims to own is unresolved.
 - An owner may let land out and take part of it back. But if a household on such a ring can't cover its agreed lettings without land coming back round, those along the ring are held.
+
+## Return visits
+| Problem | Meaning | Who is visited |
+|-|-|-|
+| `disputed` | A letting's two sides differ | Both |
+| `unconfirmed` | One side of a letting hasn't been interviewed | That side |
+| `circular` | A letting on a ring is held | Both sides |
+| `overdrawn` | By its own account, a household lets out and leaves idle more than it holds | That household |
+| `overclaimed` | The owners claim more than the parcel has | All of them |
+| `unclaimed` | They claim less | Landlords whose land has no source, and any tenants whom they dispute. Failing those, the known owners. Failing those, the parcel itself, and `household` is null |
+
+A visit's `area` is the unresolved land that its household's problems hold up in the village's parcels, with no piece counted twice. The two sides of a dispute could settle the same land, so the visits' areas may add up to more than is unresolved.
+
+## What's proved, and what's tested
+Proved, for any statements about a parcel:
+- Its cultivated, idle and unresolved areas add up to its size. So do a village's, and the village's cultivated and idle land is exactly the sum of its cultivators'.
+- What a household passes on, is counted for or is left with equals what it's credited with owning plus what was passed to it. So nobody passes on more than they received.
+- Land only passes by a letting whose two sides are the same, and never more than they say. Pairing up those sides from the accounts is only tested.
+- If a landlord that isn't on a ring has land enough in hand for its agreed lettings, they all pass in full, whatever else is disputed. When it's counted, no more stays unresolved than its unmet lettings come to. That all of its land has reached it by then is only tested.
+- Return visits are listed in order of area.
+
+Only tested:
+- That land ends up under the right household, as cultivated or idle, and that the order of interviews makes no difference. Generated accounts are compared with real layouts of land and with a slow model.
+- Which problems are found, who is visited, each visit's area, and that the visits cover all unresolved land.
+- Saving and loading accounts, with crashes, lost replies and enumerators who write at once. The database's keys also check each write as it's made.
+- Who may call which route.
+- Size: test/large-village.py runs 6,000 parcels and an estate of over 20,000 tenants through two copies of the server. Run by hand with 100,000 parcels, a village's report took about 3 seconds on four cores.
