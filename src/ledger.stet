@@ -41,6 +41,11 @@ pub type Ledger {
     }
   }
 
+  // A holder's record of its unmet lettings matches the lettings themselves.
+  claim every household: HouseholdId {
+    recorded_unmet(@holders, household) == unmet_by(@transfers, household)
+  }
+
 spec fn let_out_by(transfers: [Transfer], household: HouseholdId) -> Int {
   transfers.sum(transfer => if transfer.letting.landlord == household {
     transfer.passed
@@ -60,6 +65,21 @@ spec fn owned_by(holders: Map<HouseholdId, Holder>, household: HouseholdId) -> I
 spec fn kept_by(holders: Map<HouseholdId, Holder>, household: HouseholdId) -> Int {
   holder = holders.get(household) else return 0
   holder.in_hand + holder.cultivated + holder.idle
+}
+
+spec fn recorded_unmet(holders: Map<HouseholdId, Holder>, household: HouseholdId) -> Int {
+  holder = holders.get(household) else return 0
+  holder.contested + holder.shortfall
+}
+
+spec fn unmet_by(transfers: [Transfer], household: HouseholdId) -> Int {
+  transfers.sum(transfer => {
+    if transfer.letting.landlord == household {
+      transfer.letting.area() - transfer.passed
+    } else {
+      0
+    }
+  })
 }
 
 // Credits each owner with what's surely theirs.
@@ -100,11 +120,12 @@ pub fn Ledger.let_out(
 ) {
   require lettings.all(letting => letting.landlord == landlord)
   claim @size == old @size
+  claim @transfers == old @transfers + allot((old self).in_hand(landlord), lettings, ring)
 
   available = @in_hand(landlord)
   transfers = allot(available, lettings, ring)
   for at, transfer in transfers {
-    invariant @size == old @size
+    invariant @size == old @size and @transfers == old @transfers + transfers[..at]
     invariant @in_hand(landlord) >= available - transfers[..at].sum(made => made.passed)
 
     @record(transfer)

@@ -24,6 +24,9 @@ pub fn Letting.is_agreed(self) -> Bool { @landlord_says == @tenant_says }
 
 // The larger of the two figures, since the tenant may be working that much.
 pub fn Letting.area(self) -> Int {
+  claim result == @landlord_says.lease + @landlord_says.sharecrop
+    or result == @tenant_says.lease + @tenant_says.sharecrop
+
   max(@landlord_says.lease + @landlord_says.sharecrop, @tenant_says.lease + @tenant_says.sharecrop)
 }
 
