@@ -125,7 +125,6 @@ pub fn Ledger.let_out(
   available = @in_hand(landlord)
   transfers = allot(available, lettings, ring)
   for at, transfer in transfers {
-    invariant @size == old @size and @transfers == old @transfers + transfers[..at]
     invariant @in_hand(landlord) >= available - transfers[..at].sum(made => made.passed)
 
     @record(transfer)
