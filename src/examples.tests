@@ -30,6 +30,23 @@ pub type Remark =
   | leases(Who, Who, Small)  // Both sides say so. This makes agreement the usual case.
   | lets(Who, Who, Terms, Small, Teller)
 
+// Agreed leases from each household to the next, and from the last back to the first. Remarks
+// alone seldom make a long ring.
+pub type Ring = List<(Who, Small)> where it.size <= household_count
+
+// Whatever may be said about a parcel, by all the households or all but one.
+pub data Hearsay { remarks: List<Remark>, ring: Ring, absent: Who? }
+
+pub fn Hearsay.statements(self) -> List<Statement> {
+  var remarks = copy @remarks
+  for at, (who, area) in @ring {
+    remarks.push(:leases(who, @ring[(at + 1) % @ring.size].0, area))
+  }
+
+  all = statements_of(remarks, (landlord, tenant) => landlord != tenant)
+  all.filter(statement => @absent != statement.household)
+}
+
 // Returns a statement for every household, at the index of its id. A letting is left out unless
 // `may_let` allows its landlord and tenant.
 pub fn statements_of(remarks: [Remark], may_let: fn(Who, Who) -> Bool) -> List<Statement> {

@@ -1,8 +1,9 @@
 import ./examples {
-  Remark, SmallParcel, Who, ann, bo, cy, dee, household_count, lease, sharecrop, statements_of,
+  Hearsay, Remark, SmallParcel, Who, ann, bo, cy, dee, household_count, lease, sharecrop,
+  statements_of,
 }
-import ./land { Deal, Terms }
-import ./ledger { Areas }
+import ./ledger { Areas, Holder }
+import ./model { Model }
 
 // The areas that Ann, Bo, Cy and Dee are counted as cultivating.
 fn cultivated(traced: Ledger) -> List<Size> {
@@ -104,6 +105,14 @@ test "a ring of lettings can't make land" {
   expect trace_parcel(100, let_back(owned: 100, back: 600)).areas() == Areas { unresolved: 100 }
 }
 
+test "a letting that leaves a held ring is met before those along it" {
+  var statements = let_back(owned: 100, back: 1)
+  statements[0].let_out.push(lease(cy, 70))
+  statements.push(Statement { household: cy, taken_in: [lease(ann, 70)] })
+  traced = trace_parcel(100, statements)
+  expect cultivated(traced) == [0, 0, 70, 0] and traced.areas().unresolved == 30
+}
+
 test "a chain of 20,000 subleases is followed to its end" {
   last = 20_000
   statements = List.filled_by(last + 1, household => Statement {
@@ -171,45 +180,52 @@ test "a missing account unsettles only land near it" (spots: List<Spot>, absent:
 }
 
 // ## Against a slow model
-// It's written from the rules in README.md, for lettings with no ring.
 
-fn said(deals: [Deal], other: HouseholdId) -> List<Int> {
-  Terms.all.map(terms => {
-    deals.filter(deal => deal.household == other and deal.terms == terms).sum(deal => deal.area)
-  })
-}
-
-fn model_letting(all: [Statement], from: HouseholdId, to: HouseholdId) -> Int {
-  max(said(all[from].let_out, to).sum(), said(all[to].taken_in, from).sum())
-}
-
-fn model_let_out(all: [Statement], from: HouseholdId) -> Int {
-  all.sum(tenant => model_letting(all, from, tenant.household))
-}
-
-fn model_agreed(all: [Statement], from: HouseholdId, to: HouseholdId) -> Int {
-  given = said(all[from].let_out, to)
-  if given == said(all[to].taken_in, from) { given.sum() } else { 0 }
-}
-
-fn model_received(size: Int, all: [Statement], who: HouseholdId) -> Int {
-  owned_by_others = all.filter(other => other.household != who).sum(other => other.owned)
-  var received = (size - owned_by_others).clamp(0, all[who].owned)
-  for from in 0..who {
-    area = model_agreed(all, from, who)
-    let_to_others = all.sum(tenant => model_agreed(all, from, tenant.household)) - area
-    received += (model_received(size, all, from) - let_to_others).clamp(0, area)
+fn expect_as_modeled(size: Area, statements: [Statement]) {
+  (traced, model) = (trace_parcel(size, statements), Model(size, statements))
+  var lettings = List<(HouseholdId, HouseholdId, Bool, Int)>()
+  for who in 0..household_count {
+    holder = traced.holders.get(who) else Holder {}
+    expect counted(traced, who) == (model.cultivated(who), model.idle(who))
+    expect holder.owned == model.owned(who) and holder.in_hand == model.unresolved(who)
+    for to in 0..household_count {
+      if model.area(who, to) == 0 { continue }
+      lettings.push((who, to, model.is_held(who, to), model.passed(who, to)))
+    }
   }
 
-  received
+  made = traced.transfers.map(transfer => {
+    (transfer.letting.landlord, transfer.letting.tenant, transfer.is_held, Int(transfer.passed))
+  })
+
+  expect made.sorted() == lettings
 }
 
 test "any accounts with no ring match the model" (size: SmallParcel, remarks: List<Remark>) {
-  statements = statements_of(remarks, (landlord, tenant) => landlord < tenant)
-  traced = trace_parcel(size, statements)
-  for who, statement in statements {
-    kept = max(0, model_received(size, statements, who) - model_let_out(statements, who))
-    expect counted(traced, who) == (max(0, kept - statement.idle), min(kept, statement.idle))
+  expect_as_modeled(size, statements_of(remarks, (landlord, tenant) => landlord < tenant))
+}
+
+test "any accounts match the model, rings included" (size: SmallParcel, hearsay: Hearsay) {
+  expect_as_modeled(size, hearsay.statements())
+}
+
+test "every way for three households to let a little to each other matches the model" {
+  pairs: List<(Who, Who)> = [(0, 1), (0, 2), (1, 0), (1, 2), (2, 0), (2, 1)]
+  for owned in [[1, 0, 0], [2, 0, 0], [3, 0, 0], [1, 1, 0], [2, 1, 0], [1, 1, 1]] {
+    // Each digit of `world`, in base 3, is the area of one letting.
+    for world in 0..3.pow(pairs.size) {
+      var remarks = List<Remark>()
+      for who, area in owned {
+        if area > 0 { remarks.push(:owns(who, area)) }
+      }
+
+      for at, (from, to) in pairs {
+        area = world / 3.pow(at) % 3
+        if area > 0 { remarks.push(:leases(from, to, area)) }
+      }
+
+      expect_as_modeled(owned.sum(), statements_of(remarks, (_, _) => true))
+    }
   }
 }
 

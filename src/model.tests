@@ -1,0 +1,85 @@
+// A slow model of one parcel, written from the rules in README.md. It shares no code with the
+// program, and needs no order of landlords: all of them let out again and again until nothing
+// moves.
+import ./examples { household_count }
+import ./land { Deal, HouseholdId, Statement, Terms }
+
+pub fn everyone() -> List<HouseholdId> { List.filled_by(household_count, who => who) }
+
+pub type Model {
+  pub readonly size: Int,
+  pub readonly said: List<Statement>,  // By id. One who made no statement has an empty one.
+  pub readonly speakers: List<HouseholdId>,
+  agreed: List<List<Int>>,           // By landlord and then tenant.
+  pub readonly received: List<Int>,  // By id. It includes what the household owns.
+}
+
+pub fn Model.new(size: Int, statements: [Statement]) -> Model {
+  var said = everyone().map(household => Statement { household })
+  for statement in statements { said[statement.household] = statement }
+  agreed = everyone().map(from => everyone().map(to => {
+    given = by_terms(said[from].let_out, to)
+    if given == by_terms(said[to].taken_in, from) { given.sum() } else { 0 }
+  }))
+
+  // Starting from nothing keeps a ring from making land of its own.
+  speakers = statements.map(statement => statement.household)
+  var model = Model { size, said, speakers, agreed, received: everyone().map(_ => 0) }
+  loop {
+    next = everyone().map(to => model.owned(to) + everyone().sum(from => model.passed(from, to)))
+    if next == model.received { return model }
+    model.received = next
+  }
+}
+
+// ## Lettings
+
+fn by_terms(deals: [Deal], other: HouseholdId) -> List<Int> {
+  Terms.all.map(terms => {
+    deals.filter(deal => deal.household == other and deal.terms == terms).sum(deal => deal.area)
+  })
+}
+
+// The larger of the two sides' figures, or 0 if neither mentions such a letting.
+pub fn Model.area(self, from: HouseholdId, to: HouseholdId) -> Int {
+  max(by_terms(@said[from].let_out, to).sum(), by_terms(@said[to].taken_in, from).sum())
+}
+
+pub fn Model.is_agreed(self, from: HouseholdId, to: HouseholdId) -> Bool { @agreed[from][to] > 0 }
+
+// Whether what a household received is too little for its agreed lettings.
+pub fn Model.is_short(self, who: HouseholdId) -> Bool { @received[who] < @agreed[who].sum() }
+
+fn Model.leads_to(self, from: HouseholdId, to: HouseholdId, steps: Int = household_count) -> Bool {
+  if from == to { return true }
+  steps > 0 and everyone().any(next => @is_agreed(from, next) and @leads_to(next, to, steps - 1))
+}
+
+pub fn Model.is_held(self, from: HouseholdId, to: HouseholdId) -> Bool {
+  not @is_agreed(from, to) or (@is_short(from) and @leads_to(to, from))
+}
+
+pub fn Model.passed(self, from: HouseholdId, to: HouseholdId) -> Int {
+  if @is_held(from, to) { return 0 }
+  others = everyone().filter(other => other != to and not @is_held(from, other))
+  (@received[from] - others.sum(other => @agreed[from][other])).clamp(0, @agreed[from][to])
+}
+
+// ## Households
+
+pub fn Model.owned(self, who: HouseholdId) -> Int {
+  others = @said.filter(other => other.household != who)
+  (@size - others.sum(other => other.owned)).clamp(0, @said[who].owned)
+}
+
+fn Model.kept(self, who: HouseholdId) -> Int {
+  max(0, @received[who] - everyone().sum(to => @area(who, to)))
+}
+
+pub fn Model.idle(self, who: HouseholdId) -> Int { min(@kept(who), @said[who].idle) }
+pub fn Model.cultivated(self, who: HouseholdId) -> Int { @kept(who) - @idle(who) }
+
+// The land that reached a household, and that neither it nor any tenant is counted for.
+pub fn Model.unresolved(self, who: HouseholdId) -> Int {
+  @received[who] - @kept(who) - everyone().sum(to => @passed(who, to))
+}
