@@ -2,6 +2,7 @@ import ./examples {
   Hearsay, Remark, SmallParcel, Who, ann, bo, cy, dee, household_count, lease, sharecrop,
   statements_of,
 }
+import ./layouts { Spot, really_worked, true_statements }
 import ./ledger { Areas, Holder }
 import ./model { Model }
 
@@ -128,36 +129,10 @@ test "a chain of 20,000 subleases is followed to its end" {
 // ## Against the land itself
 // These lay out a real parcel, and have the households describe it. They know none of the rules.
 
-// One square meter. It's handed down through `hands`, in order of id, from its owner to its worker.
-data Spot { first: Who, others: List<Who>, is_idle: Bool }
-
-fn Spot.hands(self) -> List<Who> { Set.of(@others + [@first]).keys().sorted() }
-fn Spot.worker(self) -> Who { @hands().last() else panic("a spot has an owner") }
-
-fn true_statements(spots: [Spot]) -> List<Statement> {
-  var statements = statements_of([], (_, _) => true)
-  for spot in spots {
-    hands = spot.hands()
-    statements[hands[0]].owned += 1
-    if spot.is_idle { statements[spot.worker()].idle += 1 }
-    for at in 1..hands.size {
-      statements[hands[at - 1]].let_out.push(lease(hands[at], 1))
-      statements[hands[at]].taken_in.push(lease(hands[at - 1], 1))
-    }
-  }
-
-  statements
-}
-
 // What a household is counted as cultivating, and as leaving idle.
 fn counted(traced: Ledger, household: HouseholdId) -> (Int, Int) {
   holder = traced.holders.get(household) else return (0, 0)
   (holder.cultivated, holder.idle)
-}
-
-fn really_worked(spots: [Spot], household: HouseholdId) -> (Int, Int) {
-  worked = spots.filter(spot => spot.worker() == household)
-  (worked.count(spot => not spot.is_idle), worked.count(spot => spot.is_idle))
 }
 
 test "true accounts put every square meter under its worker" (spots: List<Spot>) {
@@ -169,13 +144,16 @@ test "true accounts put every square meter under its worker" (spots: List<Spot>)
 test "a missing account unsettles only land near it" (spots: List<Spot>, absent: Who) {
   traced = trace_parcel(spots.size, true_statements(spots).filter(each => each.household != absent))
   expect counted(traced, absent) == (0, 0)
-  expect traced.areas().unresolved >= spots.count(spot => spot.hands().has(absent))
+
+  // Land that was only let back to it may go to meet its landlord's agreed lettings instead.
+  expect traced.areas().unresolved >= spots.count(spot => spot.way_down().has(absent))
   for who in 0..household_count {
     (found, real) = (counted(traced, who), really_worked(spots, who))
     expect found.0 <= real.0 and found.1 <= real.1
 
-    // Land is handed down in order of id, so none of theirs came through the absent household.
-    if who < absent { expect found == real }
+    // Land is handed down in order of id, so unless some was let back to them, none of theirs came
+    // through the absent household.
+    if who < absent and not spots.any(spot => spot.let_back_to() == who) { expect found == real }
   }
 }
 
