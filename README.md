@@ -70,7 +70,7 @@ All areas are whole square meters. For each parcel, a household says what it own
 | `overclaimed` | The owners claim more than the parcel has | All of them |
 | `unclaimed` | They claim less | Landlords whose land has no source, and any tenants whom they dispute. Failing those, the known owners. Failing those, the parcel itself, and `household` is null |
 
-A visit's `area` is the unresolved land that its household's problems hold up in the village's parcels, with no piece counted twice. The two sides of a dispute could settle the same land, so the visits' areas may add up to more than is unresolved.
+A visit's `area` is the unresolved land that its household's problems hold up in the village's parcels, with no piece counted twice. That includes land in the hands of landlords whom they leave short of their agreed lettings, on a ring or not. The two sides of a dispute could settle the same land, so the visits' areas may add up to more than is unresolved.
 
 ## What's proved, and what's tested
 Proved, for any statements about a parcel:

@@ -82,16 +82,16 @@ fn about_letting(transfer: Transfer, interviewed: Set<HouseholdId>) -> Finding? 
 
   letting = transfer.letting
   sides: List<HouseholdId> = [letting.landlord, letting.tenant]
-  unheard = sides.filter(side => not interviewed.has(side))
-  (problem, ask) = if letting.is_agreed() {
-    (Problem.circular(letting), sides)
-  } else if unheard.is_empty() {
-    (Problem.disputed(letting), sides)
-  } else {
-    (Problem.unconfirmed(letting), unheard)
+  if letting.is_agreed() {
+    return Finding { problem: :circular(letting), ask: sides, deprives: sides }
   }
 
-  Finding { problem, ask, deprives: [letting.tenant] }
+  unheard = sides.filter(side => not interviewed.has(side))
+  if unheard.is_empty() {
+    Finding { problem: :disputed(letting), ask: sides, deprives: [letting.tenant] }
+  } else {
+    Finding { problem: :unconfirmed(letting), ask: unheard, deprives: [letting.tenant] }
+  }
 }
 
 fn about_balance(statement: Statement) -> Finding? {

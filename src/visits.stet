@@ -27,11 +27,11 @@ fn for_parcel(parcel: ParcelId, traced: Ledger, found: [Finding]) -> List<Visit>
     for household in finding.ask { by_household.get_or_insert(household, []).push(at) }
   }
 
-  short_tenants = short_tenants_by_landlord(traced)
+  shortages = shortages_in(traced)
   by_household.map((household, own) => {
     var stake = Stake {}
     for at in own { stake.add(found[at]) }
-    area = stake.unresolved(traced, short_tenants)
+    area = stake.unresolved(traced, shortages)
     Visit {
       household,
       area,
@@ -43,7 +43,7 @@ fn for_parcel(parcel: ParcelId, traced: Ledger, found: [Finding]) -> List<Visit>
 // What some findings call into question. Where they overlap, land is only counted once.
 data Stake {
   has_ownership: Bool = false,
-  contested: Map<HouseholdId, Int> = Map(),  // The area of held lettings, by landlord.
+  contested: Map<HouseholdId, Int> = Map(),  // The area of lettings in doubt, by landlord.
   deprived: List<HouseholdId> = [],
 }
 
@@ -51,46 +51,42 @@ fn Stake.add(edit self, finding: Finding) {
   @deprived.extend(finding.deprives)
   match finding.problem {
     :unclaimed(_) | :overclaimed(_) => @has_ownership = true
-    :disputed(letting) | :unconfirmed(letting) | :circular(letting) => {
+    :disputed(letting) | :unconfirmed(letting) => {
       @contested.get_or_insert(letting.landlord, 0) += letting.area()
     }
-    :overdrawn(_) => {}
+    :circular(_) | :overdrawn(_) => {}
   }
 }
 
-fn Stake.unresolved(
-  self,
-  traced: Ledger,
-  short_tenants: Map<HouseholdId, List<HouseholdId>>,
-) -> Size {
+fn Stake.unresolved(self, traced: Ledger, shortages: Shortages) -> Size {
   var area: Size = if @has_ownership { traced.unowned } else { 0 }
 
   // A short landlord's land is all wanted for its agreed lettings, so there's none to contest.
   for landlord, claimed in @contested {
-    if not is_short(traced, landlord) { area += min(claimed, traced.in_hand(landlord)) }
+    if not shortages.has(landlord) { area += min(claimed, traced.in_hand(landlord)) }
   }
 
-  starts = @deprived.filter(household => is_short(traced, household))
-  short = graph.reachable(starts, landlord => short_tenants.get(landlord) else [])
+  starts = @deprived.filter(household => shortages.has(household))
+  short = graph.reachable(starts, landlord => copy shortages[landlord])
   area + short.keys().sum(household => traced.in_hand(household))
 }
 
-// A short household can't cover its agreed lettings. What it has in hand is unresolved, since
-// nobody knows which tenant has it.
-fn is_short(traced: Ledger, household: HouseholdId) -> Bool {
-  traced.holders[household].shortfall > 0
-}
+// A short household can't cover its agreed lettings, so they're cut, or held if they're on a ring.
+// What it has in hand is unresolved, since nobody knows which tenant has it. This has each one, and
+// the tenants that its shortage spreads to, who got less than was agreed and are short too.
+type Shortages = Map<HouseholdId, List<HouseholdId>>
 
-// A shortage spreads to the tenants who got less than was agreed, if that leaves them short too.
-fn short_tenants_by_landlord(traced: Ledger) -> Map<HouseholdId, List<HouseholdId>> {
-  var tenants = Map<HouseholdId, List<HouseholdId>>()
+fn shortages_in(traced: Ledger) -> Shortages {
+  var shortages = Shortages()
   for Transfer { letting, passed, .. } in traced.transfers {
-    if letting.is_agreed() and passed < letting.area() and is_short(traced, letting.tenant) {
-      tenants.get_or_insert(letting.landlord, []).push(letting.tenant)
+    if letting.is_agreed() and passed < letting.area() {
+      shortages.get_or_insert(letting.landlord, []).push(letting.tenant)
     }
   }
 
-  tenants
+  Map.of(shortages.keys(), landlord => {
+    (landlord, shortages[landlord].filter(tenant => shortages.has(tenant)))
+  })
 }
 
 // Joins each household's visits into one, and puts those that could settle the most first.

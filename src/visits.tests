@@ -1,5 +1,6 @@
-import ./examples { Remark, SmallParcel, Who, ann, bo, cy, dee, lease, statements_of }
-import ./land { Area, Statement }
+import ./examples { Remark, Small, SmallParcel, Who, ann, bo, cy, dee, lease, statements_of }
+import ./land { Area, Deal, Statement, Terms }
+import ./layouts { Spot, true_statements }
 
 fn visits_for(size: Area, statements: [Statement], parcel: ParcelId = 1) -> List<Visit> {
   traced = tracing.trace_parcel(size, statements)
@@ -51,6 +52,20 @@ test "land that's in doubt further down counts toward the visit that could settl
   expect summary(visits) == [(ann, 100)]
 }
 
+test "a ring that's held for want of disputed land counts toward that dispute's visits" {
+  visits = visits_for(600, [
+    Statement { household: ann, owned: 100, let_out: [lease(bo, 90)] },
+    Statement {
+      household: bo,
+      owned: 500,
+      taken_in: [lease(ann, 100), lease(cy, 50)],
+      let_out: [lease(cy, 600)],
+    },
+    Statement { household: cy, taken_in: [lease(bo, 600)], let_out: [lease(bo, 50)] },
+  ])
+  expect summary(visits) == [(ann, 600), (bo, 600), (cy, 500)]
+}
+
 test "a household gets one visit for all parcels, and each unreported parcel gets its own" {
   half_owned = [Statement { household: ann, owned: 300 }]
   visits = visits_for(500, [], parcel: 1)
@@ -77,4 +92,64 @@ test "visits cover all unresolved land, and none promises more" (
   to_one = found.map(finding => Finding { ..finding, ask: [ann] })
   expect for_parcel(1, traced, to_one).sum(visit => visit.area) == unresolved
   expect visits_for(size, statements).sum(visit => visit.area) >= unresolved
+}
+
+// ## Against the land itself
+// All the accounts of a real parcel are true but one. Putting that one right would settle all the
+// unresolved land, so that's what a visit to its household could settle.
+
+fn area_of_visit(visits: [Visit], household: HouseholdId) -> Int {
+  visits.sum(visit => if visit.household == household { visit.area } else { 0 })
+}
+
+type Side = taken_in | let_out
+
+// What one side says in place of the truth about a letting. With no `deal`, it leaves it out.
+data Slip { who: Who, side: Side, other: Who, deal: (Terms, Small)? } where who != other
+
+test "a visit is for just the land that one wrong letting holds up" (
+  spots: List<Spot>,
+  slip: Slip,
+) {
+  var statements = true_statements(spots)
+  edit wrong = statements[slip.who]
+  edit deals = if slip.side == :let_out { wrong.let_out } else { wrong.taken_in }
+  deals.retain(deal => deal.household != slip.other)
+  if slip.deal is some((terms, area)) { deals.push(Deal { household: slip.other, terms, area }) }
+
+  unresolved = tracing.trace_parcel(spots.size, statements).areas().unresolved
+  visits = visits_for(spots.size, statements)
+  expect area_of_visit(visits, slip.who) == unresolved
+  expect area_of_visit(visits, slip.other) == unresolved
+
+  // Nobody else is troubled, unless it has left a ring short of land.
+  for visit in visits {
+    if visit.household == slip.who or visit.household == slip.other { continue }
+    expect visit.parcels[0].problems.all(problem => problem is :circular(_))
+  }
+}
+
+test "a visit is for just the land that one missing account holds up" (
+  spots: List<Spot>,
+  absent: Who,
+) {
+  statements = true_statements(spots).filter(statement => statement.household != absent)
+  traced = tracing.trace_parcel(spots.size, statements)
+
+  // Nobody else may know that it owns land, so that part needn't lead to it.
+  visits = visits_for(spots.size, statements).filter(visit => visit.household == absent)
+  is_lead = visits.any(visit => visit.parcels[0].problems.any(problem => problem is :unclaimed(_)))
+  untraced = if is_lead { 0 } else { traced.unowned }
+  expect area_of_visit(visits, absent) == traced.areas().unresolved - untraced
+}
+
+test "a visit is for just the land that one false claim to own holds up" (
+  spots: List<Spot>,
+  who: Who,
+  extra: Small,
+) {
+  var statements = true_statements(spots)
+  statements[who].owned += extra
+  unresolved = tracing.trace_parcel(spots.size, statements).areas().unresolved
+  expect area_of_visit(visits_for(spots.size, statements), who) == unresolved
 }
