@@ -9,9 +9,8 @@ pub fn everyone() -> List<HouseholdId> { List.filled_by(household_count, who => 
 pub type Model {
   pub readonly size: Int,
   pub readonly said: List<Statement>,  // By id. One who made no statement has an empty one.
-  pub readonly speakers: List<HouseholdId>,
-  agreed: List<List<Int>>,           // By landlord and then tenant.
-  pub readonly received: List<Int>,  // By id. It includes what the household owns.
+  agreed: List<List<Int>>,             // By landlord and then tenant.
+  pub readonly received: List<Int>,    // By id. It includes what the household owns.
 }
 
 pub fn Model.new(size: Int, statements: [Statement]) -> Model {
@@ -23,8 +22,7 @@ pub fn Model.new(size: Int, statements: [Statement]) -> Model {
   }))
 
   // Starting from nothing keeps a ring from making land of its own.
-  speakers = statements.map(statement => statement.household)
-  var model = Model { size, said, speakers, agreed, received: everyone().map(_ => 0) }
+  var model = Model { size, said, agreed, received: everyone().map(_ => 0) }
   loop {
     next = everyone().map(to => model.owned(to) + everyone().sum(from => model.passed(from, to)))
     if next == model.received { return model }
@@ -34,7 +32,8 @@ pub fn Model.new(size: Int, statements: [Statement]) -> Model {
 
 // ## Lettings
 
-fn by_terms(deals: [Deal], other: HouseholdId) -> List<Int> {
+// The area that's leased, and then the area that's sharecropped.
+pub fn by_terms(deals: [Deal], other: HouseholdId) -> List<Int> {
   Terms.all.map(terms => {
     deals.filter(deal => deal.household == other and deal.terms == terms).sum(deal => deal.area)
   })

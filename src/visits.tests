@@ -1,6 +1,10 @@
-import ./examples { Remark, Small, SmallParcel, Who, ann, bo, cy, dee, lease, statements_of }
+import ./examples {
+  Hearsay, Remark, Small, SmallParcel, Who, ann, bo, cy, dee, lease, statements_of,
+}
 import ./land { Area, Deal, Statement, Terms }
 import ./layouts { Spot, true_statements }
+import ./model { Model, everyone }
+import ./visit_model { area_held_up, problems_for }
 
 fn visits_for(size: Area, statements: [Statement], parcel: ParcelId = 1) -> List<Visit> {
   traced = tracing.trace_parcel(size, statements)
@@ -78,11 +82,9 @@ test "a household gets one visit for all parcels, and each unreported parcel get
 
 test "visits cover all unresolved land, and none promises more" (
   size: SmallParcel,
-  remarks: List<Remark>,
-  absent: Who?,
+  hearsay: Hearsay,
 ) {
-  everyone = statements_of(remarks, (landlord, tenant) => landlord != tenant)
-  statements = everyone.filter(statement => absent != statement.household)
+  statements = hearsay.statements()
   traced = tracing.trace_parcel(size, statements)
   unresolved = traced.areas().unresolved
   expect visits_for(size, statements).all(visit => visit.area <= unresolved)
@@ -152,4 +154,48 @@ test "a visit is for just the land that one false claim to own holds up" (
   statements[who].owned += extra
   unresolved = tracing.trace_parcel(spots.size, statements).areas().unresolved
   expect area_of_visit(visits_for(spots.size, statements), who) == unresolved
+}
+
+// ## Against a slow model
+
+type Village = List<(SmallParcel, Hearsay)> where it.size <= 3
+
+// `silent` has been interviewed, even if it mentions no parcel.
+test "each visit has the model's household, problems, area and place" (
+  village: Village,
+  silent: Who,
+) {
+  parcels = List.filled_by(village.size, id => {
+    ReportedParcel { id, size: village[id].0, statements: village[id].1.statements() }
+  })
+
+  speakers = parcels.flat_map(parcel => parcel.statements.map(statement => statement.household))
+  interviewed = speakers + [silent]
+  to_parcels = parcels.flat_map(parcel => modeled_visit(none, [parcel], interviewed))
+  to_households = everyone().flat_map(who => modeled_visit(who, parcels, interviewed))
+  expected = (to_parcels + to_households).sorted_by(visit => -visit.area)
+
+  var planned = plan(parcels, Set.of(interviewed))
+  for edit visit in planned {
+    for edit inquiry in visit.parcels { inquiry.problems.sort_by(problem => json.encode(problem)) }
+  }
+
+  expect planned == expected
+}
+
+// Returns one visit, or an empty list if there's nothing to ask.
+fn modeled_visit(
+  household: HouseholdId?,
+  parcels: [ReportedParcel],
+  interviewed: [HouseholdId],
+) -> List<Visit> {
+  inquiries = parcels.filter_map(parcel => {
+    model = Model(parcel.size, parcel.statements)
+    problems = problems_for(model, interviewed, household).sorted_by(each => json.encode(each))
+    if problems.is_empty() { return none }
+    Inquiry { parcel: parcel.id, area: area_held_up(model, problems), problems }
+  })
+
+  if inquiries.is_empty() { return [] }
+  [Visit { household, area: inquiries.sum(inquiry => inquiry.area), parcels: inquiries }]
 }
