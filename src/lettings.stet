@@ -1,6 +1,8 @@
 // Sets each landlord's word on a parcel beside the tenant's.
 import json { Json }
-import ./land { Deal, HouseholdId, Statement }
+import ./land { Deal, HouseholdId, Statement, Terms }
+
+part proofs/lettings
 
 // How much one side says is let. It's all zeros if that side doesn't mention the letting.
 pub data Version is Json { lease: Size = 0, sharecrop: Size = 0 }
@@ -32,20 +34,79 @@ pub fn Letting.area(self) -> Int {
 
 // Returns each letting that either side mentions, once, in order of landlord and then tenant.
 pub fn pair_up(statements: [Statement]) -> List<Letting> {
-  var lettings = Map<(HouseholdId, HouseholdId), Letting>()
-  for statement in statements {
-    for deal in statement.let_out {
-      (landlord, tenant) = (statement.household, deal.household)
-      edit letting = lettings.get_or_insert((landlord, tenant), Letting { landlord, tenant })
-      letting.landlord_says.add(deal)
-    }
+  claim result.all_distinct(letting => letting.pair())
+  claim every letting in result { is_as_said(statements, letting) }
+  claim every pair: Pair {
+    is_mentioned(statements, pair) == any letting in result { letting.pair() == pair }
+  }
 
-    for deal in statement.taken_in {
-      (landlord, tenant) = (deal.household, statement.household)
-      edit letting = lettings.get_or_insert((landlord, tenant), Letting { landlord, tenant })
-      letting.tenant_says.add(deal)
-    }
+  var lettings = Map<Pair, Letting>()
+  for at, statement in statements {
+    invariant is_well_kept(lettings)
+    invariant has_noted(lettings, statements[..at])
+
+    note(edit lettings, statement.household, :landlord, statement.let_out)
+    note(edit lettings, statement.household, :tenant, statement.taken_in)
   }
 
   lettings.values().sorted_by(letting => (letting.landlord, letting.tenant))
+}
+
+// A landlord, and then its tenant.
+pub type Pair = (HouseholdId, HouseholdId)
+type Side = landlord | tenant
+
+// Adds what one household says as a landlord, or as a tenant.
+fn note(edit lettings: Map<Pair, Letting>, household: HouseholdId, side: Side, deals: [Deal]) {
+  proved require is_well_kept(lettings)
+  claim is_well_kept(lettings)
+  claim has_added(old lettings, lettings, household, side, deals)
+
+  for at, deal in deals {
+    invariant is_well_kept(lettings)
+    invariant has_added(old lettings, lettings, household, side, deals[..at])
+
+    (landlord, tenant) = if side == :landlord {
+      (household, deal.household)
+    } else {
+      (deal.household, household)
+    }
+
+    edit letting = lettings.get_or_insert((landlord, tenant), Letting { landlord, tenant })
+    if side == :landlord { letting.landlord_says.add(deal) } else { letting.tenant_says.add(deal) }
+  }
+}
+
+// ## What the statements say, for claims
+
+pub spec fn Letting.pair(self) -> Pair { (@landlord, @tenant) }
+
+spec fn dealt(deals: [Deal], other: HouseholdId, terms: Terms) -> Int {
+  claim result >= 0
+
+  deals.sum(deal => if deal.household == other and deal.terms == terms { deal.area } else { 0 })
+}
+
+// The area that one side of a pair says is let between them.
+spec fn said(statements: [Statement], pair: Pair, side: Side, terms: Terms) -> Int {
+  statements.sum(statement => match side {
+    :landlord if statement.household == pair.0 => dealt(statement.let_out, pair.1, terms)
+    :tenant if statement.household == pair.1 => dealt(statement.taken_in, pair.0, terms)
+    else => 0
+  })
+}
+
+pub spec fn is_mentioned(statements: [Statement], pair: Pair) -> Bool {
+  said(statements, pair, :landlord, :lease) > 0
+    or said(statements, pair, :landlord, :sharecrop) > 0
+    or said(statements, pair, :tenant, :lease) > 0
+    or said(statements, pair, :tenant, :sharecrop) > 0
+}
+
+// Each side of the letting is that household's own word, and all of it.
+pub spec fn is_as_said(statements: [Statement], letting: Letting) -> Bool {
+  letting.landlord_says.lease == said(statements, letting.pair(), :landlord, :lease)
+    and letting.landlord_says.sharecrop == said(statements, letting.pair(), :landlord, :sharecrop)
+    and letting.tenant_says.lease == said(statements, letting.pair(), :tenant, :lease)
+    and letting.tenant_says.sharecrop == said(statements, letting.pair(), :tenant, :sharecrop)
 }

@@ -1,0 +1,38 @@
+// What holds of the lettings while they're being paired up.
+part of lettings
+
+spec fn is_well_kept(lettings: Map<Pair, Letting>) -> Bool {
+  every pair, letting in lettings { letting.pair() == pair and letting.area() > 0 }
+}
+
+spec fn noted(lettings: Map<Pair, Letting>, pair: Pair, side: Side, terms: Terms) -> Int {
+  letting = lettings.get(pair) else return 0
+  version = if side == :landlord { letting.landlord_says } else { letting.tenant_says }
+  if terms == :lease { version.lease } else { version.sharecrop }
+}
+
+spec fn has_noted(lettings: Map<Pair, Letting>, statements: [Statement]) -> Bool {
+  every pair: Pair {
+    every terms: Terms {
+      noted(lettings, pair, :landlord, terms) == said(statements, pair, :landlord, terms)
+        and noted(lettings, pair, :tenant, terms) == said(statements, pair, :tenant, terms)
+    }
+  }
+}
+
+spec fn has_added(
+  before: Map<Pair, Letting>,
+  after: Map<Pair, Letting>,
+  household: HouseholdId,
+  side: Side,
+  deals: [Deal],
+) -> Bool {
+  every pair: Pair {
+    every terms: Terms {
+      given = if (side, household) == (:landlord, pair.0) { dealt(deals, pair.1, terms) } else { 0 }
+      taken = if (side, household) == (:tenant, pair.1) { dealt(deals, pair.0, terms) } else { 0 }
+      noted(after, pair, :landlord, terms) == noted(before, pair, :landlord, terms) + given
+        and noted(after, pair, :tenant, terms) == noted(before, pair, :tenant, terms) + taken
+    }
+  }
+}
