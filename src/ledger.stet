@@ -2,7 +2,7 @@
 // moved from one place in the ledger to another, so none is lost or counted twice.
 import ./land { Area, HouseholdId, Statement }
 import ./lettings { Letting }
-import ./shares { sure_shares }
+import ./shares { sure_share, sure_shares }
 
 pub data Holder {
   owned: Size = 0,      // What it's credited with owning, which may be less than it claims.
@@ -82,14 +82,77 @@ spec fn unmet_by(transfers: [Transfer], household: HouseholdId) -> Int {
   })
 }
 
+// ## One household's part, for claims
+
+pub spec fn Ledger.owned(self, household: HouseholdId) -> Int { owned_by(@holders, household) }
+
+pub spec fn Ledger.cultivated(self, household: HouseholdId) -> Int {
+  if @holders.get(household) is some(holder) { holder.cultivated } else { 0 }
+}
+
+pub spec fn Ledger.idle(self, household: HouseholdId) -> Int {
+  if @holders.get(household) is some(holder) { holder.idle } else { 0 }
+}
+
+pub spec fn Ledger.received(self, household: HouseholdId) -> Int {
+  @owned(household) + passed_to(@transfers, household)
+}
+
+// What it received, less the larger figure of each of its lettings, whether that's agreed or not.
+pub spec fn Ledger.left_to(self, household: HouseholdId) -> Int {
+  max(0, @received(household) - area_let_by(@transfers, household))
+}
+
+spec fn area_let_by(transfers: [Transfer], household: HouseholdId) -> Int {
+  claim result == let_out_by(transfers, household) + unmet_by(transfers, household)
+
+  transfers.sum(transfer => {
+    if transfer.letting.landlord == household { larger_figure(transfer.letting) } else { 0 }
+  })
+}
+
+spec fn larger_figure(letting: Letting) -> Int {
+  (given, taken) = (letting.landlord_says, letting.tenant_says)
+  max(given.lease + given.sharecrop, taken.lease + taken.sharecrop)
+}
+
+// As much of what a household claims to own as the others' claims leave of the parcel.
+pub spec fn surely_owned(size: Int, statements: [Statement], household: HouseholdId) -> Int {
+  shares_of(statements, household, size, claimed: statements.sum(statement => statement.owned))
+}
+
+spec fn shares_of(statements: [Statement], household: HouseholdId, size: Int, claimed: Int) -> Int {
+  statements.sum(statement => {
+    if statement.household == household { sure_share(size, statement.owned, claimed) } else { 0 }
+  })
+}
+
+pub spec fn Ledger.has_counted_nobody(self) -> Bool {
+  every household: HouseholdId { @cultivated(household) == 0 and @idle(household) == 0 }
+}
+
+pub spec fn Ledger.has_same_owners(self, other: Ledger) -> Bool {
+  every household: HouseholdId { @owned(household) == other.owned(household) }
+}
+
+// ## Moving land
+
 // Credits each owner with what's surely theirs.
 pub fn Ledger.new(size: Area, statements: [Statement]) -> Ledger {
-  claim result.size == size
+  claim result.size == size and result.transfers.is_empty() and result.has_counted_nobody()
+  claim every household: HouseholdId {
+    result.owned(household) == surely_owned(size, statements, household)
+  }
 
   var ledger = Ledger { size, unowned: size }
   shares = sure_shares(size, statements.map(statement => Size(statement.owned)))
+  spec claimed = statements.sum(statement => statement.owned)
+  prove every at, share in shares { share == sure_share(size, statements[at].owned, claimed) }
   for at, share in shares {
     invariant ledger.size == size and ledger.unowned == size - shares[..at].sum()
+    invariant every household: HouseholdId {
+      ledger.owned(household) == shares_of(statements[..at], household, size, claimed)
+    }
 
     ledger.credit_owner(statements[at].household, share)
   }
@@ -119,7 +182,8 @@ pub fn Ledger.let_out(
   ring: Set<HouseholdId>,
 ) {
   require lettings.all(letting => letting.landlord == landlord)
-  claim @size == old @size
+  claim @size == old @size and @has_same_owners(old self)
+  claim if (old self).has_counted_nobody() { @has_counted_nobody() }
   claim @transfers == old @transfers + allot((old self).in_hand(landlord), lettings, ring)
 
   available = @in_hand(landlord)
@@ -166,6 +230,8 @@ fn Ledger.record(edit self, transfer: Transfer) {
   proved require transfer.passed <= transfer.letting.area()
   proved require transfer.passed == 0 or transfer.letting.is_agreed()
   claim @size == old @size and @transfers == old @transfers + [transfer]
+  claim @has_same_owners(old self)
+  claim if (old self).has_counted_nobody() { @has_counted_nobody() }
   claim @in_hand(transfer.letting.landlord)
     >= (old self).in_hand(transfer.letting.landlord) - transfer.passed
 
@@ -180,7 +246,18 @@ fn Ledger.record(edit self, transfer: Transfer) {
 // Counts the land that's left to a household, apart from any that a tenant may have. If that's less
 // than it reports, its idle land is counted first, so that what's cultivated is never overstated.
 pub fn Ledger.count(edit self, household: HouseholdId, reported_idle: Area) {
-  claim @size == old @size
+  claim @size == old @size and @transfers == old @transfers and @has_same_owners(old self)
+  claim every other: HouseholdId {
+    if other != household {
+      @cultivated(other) == (old self).cultivated(other) and @idle(other) == (old self).idle(other)
+    }
+  }
+
+  // It's counted for what's left to it, and counting it again adds nothing.
+  spec counted = (old self).cultivated(household) + (old self).idle(household)
+  spec uncounted = max(0, (old self).left_to(household) - counted)
+  claim @cultivated(household) + @idle(household) == counted + uncounted
+  claim @idle(household) == (old self).idle(household) + min(reported_idle, uncounted)
 
   // Just the land that its unmet lettings could account for stays unresolved.
   claim if (old @holders).get(household) is some(before) {

@@ -4,9 +4,7 @@
 // others were met first. Nobody knows whose the rest is, so it's given to none of them.
 pub fn sure_shares(available: Size, claims: [Size]) -> List<Size> {
   claim result.size == claims.size
-  claim every at, claimed in claims {
-    result[at] == max(0, min(claimed, available - (claims.sum() - claimed)))
-  }
+  claim every at, claimed in claims { result[at] == sure_share(available, claimed, claims.sum()) }
 
   // No land is made up, and none is held back if there's enough.
   claim result.sum() <= available
@@ -21,6 +19,11 @@ pub fn sure_shares(available: Size, claims: [Size]) -> List<Size> {
   }
 
   shares
+}
+
+// `total` is the sum of all the claims, this one included.
+pub spec fn sure_share(available: Int, claimed: Int, total: Int) -> Int {
+  max(0, min(claimed, available - (total - claimed)))
 }
 
 expect sure_shares(1000, [600, 300]) == [600, 300]
