@@ -1,6 +1,6 @@
 // Follows one parcel from its owners, down the lettings, to those who work it.
-import graph
 import ./land { Area, HouseholdId, Statement }
+import ./landlords
 import ./ledger { Ledger, surely_owned }
 import ./lettings { Letting }
 
@@ -18,7 +18,7 @@ pub fn trace_parcel(size: Area, statements: [Statement]) -> Ledger {
   all = lettings.pair_up(statements)
   by_landlord = all.group_by(letting => letting.landlord)
   var traced = Ledger(size, statements)
-  for group in landlords_first(all) { let_out_group(edit traced, group, by_landlord) }
+  for group in landlords.in_order(all) { let_out_group(edit traced, group, by_landlord) }
   count_everyone(edit traced, statements)
   traced
 }
@@ -44,15 +44,6 @@ fn count_everyone(edit traced: Ledger, statements: [Statement]) {
 
     traced.count(statement.household, statement.idle)
   }
-}
-
-// Returns the landlords so that each comes after those it takes land from. Those whose agreed
-// lettings go round in a ring share a group, and any other is alone in its own.
-fn landlords_first(all: [Letting]) -> List<List<HouseholdId>> {
-  landlords = Set.of(all.map(letting => letting.landlord))
-  sublet = all.filter(letting => letting.is_agreed() and landlords.has(letting.tenant))
-  edges = sublet.map(letting => (letting.tenant, letting.landlord))
-  graph.strongly_connected_components(landlords.keys(), edges)
 }
 
 // A ring needn't be a mistake, since an owner may lease a field out and sharecrop part of it back.
