@@ -127,6 +127,10 @@ spec fn shares_of(statements: [Statement], household: HouseholdId, size: Int, cl
   })
 }
 
+pub spec fn Ledger.made_by(self, landlord: HouseholdId) -> [Transfer] {
+  @transfers.filter(transfer => transfer.letting.landlord == landlord)
+}
+
 pub spec fn Ledger.has_counted_nobody(self) -> Bool {
   every household: HouseholdId { @cultivated(household) == 0 and @idle(household) == 0 }
 }
@@ -170,6 +174,10 @@ fn Ledger.credit_owner(edit self, household: HouseholdId, area: Size) {
 }
 
 pub fn Ledger.in_hand(self, household: HouseholdId) -> Size {
+  claim if @made_by(household).is_empty() and @has_counted_nobody() {
+    result == @received(household)
+  }
+
   @holders.get(household)?.in_hand else 0
 }
 
@@ -185,6 +193,21 @@ pub fn Ledger.let_out(
   claim @size == old @size and @has_same_owners(old self)
   claim if (old self).has_counted_nobody() { @has_counted_nobody() }
   claim @transfers == old @transfers + allot((old self).in_hand(landlord), lettings, ring)
+  claim if (old self).made_by(landlord).is_empty() and (old self).has_counted_nobody() {
+    is_allotted(@made_by(landlord), (old self).received(landlord), lettings, ring)
+  }
+
+  claim every other: HouseholdId {
+    if other != landlord { @made_by(other) == (old self).made_by(other) }
+  }
+
+  // Nobody loses what they've received, and only the tenants of lettings that aren't held gain.
+  claim every household: HouseholdId {
+    @received(household) == (old self).received(household)
+      or (@received(household) > (old self).received(household)
+        and not ring.has(household)
+        and any letting in lettings { letting.tenant == household and letting.is_agreed() })
+  }
 
   available = @in_hand(landlord)
   transfers = allot(available, lettings, ring)
@@ -196,6 +219,7 @@ pub fn Ledger.let_out(
 }
 
 fn allot(available: Size, lettings: [Letting], ring: Set<HouseholdId>) -> List<Transfer> {
+  claim is_allotted(result, available, lettings, ring)
   claim result.size == lettings.size
   claim result.sum(transfer => transfer.passed) <= available
   claim every at, transfer in result {
@@ -216,7 +240,33 @@ fn allot(available: Size, lettings: [Letting], ring: Set<HouseholdId>) -> List<T
   })
 }
 
-spec fn agreed_area(letting: Letting) -> Int {
+// A transfer for each letting, which is held just if it isn't agreed or its tenant is in `ring`.
+pub spec fn is_allotted(
+  made: [Transfer],
+  available: Int,
+  lettings: [Letting],
+  ring: Set<HouseholdId>,
+) -> Bool {
+  made.map(transfer => transfer.letting) == lettings
+    and is_shared_out(made, available)
+    and every transfer in made {
+      transfer.is_held == (not transfer.letting.is_agreed() or ring.has(transfer.letting.tenant))
+    }
+}
+
+// A letting that's held passes nothing. Any other passes what's surely its own.
+pub spec fn is_shared_out(made: [Transfer], available: Int) -> Bool {
+  total = made.sum(transfer => wanted_by(transfer))
+  every transfer in made {
+    transfer.passed == sure_share(available, wanted_by(transfer), total)
+  }
+}
+
+pub spec fn wanted_by(transfer: Transfer) -> Int {
+  if transfer.is_held { 0 } else { agreed_area(transfer.letting) }
+}
+
+pub spec fn agreed_area(letting: Letting) -> Int {
   if letting.landlord_says != letting.tenant_says { return 0 }
   letting.tenant_says.lease + letting.tenant_says.sharecrop
 }
