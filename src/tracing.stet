@@ -1,8 +1,10 @@
 // Follows one parcel from its owners, down the lettings, to those who work it.
 import ./land { Area, HouseholdId, Statement }
-import ./landlords
-import ./ledger { Ledger, surely_owned }
+import ./landlords { is_among }
+import ./ledger { Ledger, Transfer, is_shared_out, surely_owned }
 import ./lettings { Letting }
+
+part proofs/tracing
 
 type ByLandlord = Map<HouseholdId, List<Letting>>
 
@@ -13,14 +15,37 @@ pub fn trace_parcel(size: Area, statements: [Statement]) -> Ledger {
     result.owned(household) == surely_owned(size, statements, household)
   }
 
+  claim is_permutation(lettings_in(result.transfers), lettings.pair_up(statements))
+  claim every landlord: HouseholdId { has_let_fairly(result, landlord) }
   claim every household: HouseholdId { is_counted(result, statements, household) }
 
-  all = lettings.pair_up(statements)
-  by_landlord = all.group_by(letting => letting.landlord)
   var traced = Ledger(size, statements)
-  for group in landlords.in_order(all) { let_out_group(edit traced, group, by_landlord) }
+  let_out_all(edit traced, lettings.pair_up(statements))
   count_everyone(edit traced, statements)
   traced
+}
+
+spec fn lettings_in(transfers: [Transfer]) -> [Letting] {
+  transfers.map(transfer => transfer.letting)
+}
+
+// If all that a landlord ever receives covers its agreed lettings, they pass in full, whatever else
+// is disputed. Otherwise each one that isn't held passes its sure share of that.
+spec fn has_let_fairly(traced: Ledger, landlord: HouseholdId) -> Bool {
+  made = traced.made_by(landlord)
+  if made.sum(transfer => ledger.agreed_area(transfer.letting)) <= traced.received(landlord) {
+    is_met_in_full(made)
+  } else {
+    is_shared_out(made, traced.received(landlord))
+      and every transfer in made { transfer.is_held or transfer.letting.is_agreed() }
+  }
+}
+
+spec fn is_met_in_full(made: [Transfer]) -> Bool {
+  every transfer in made {
+    transfer.is_held == not transfer.letting.is_agreed()
+      and transfer.passed == ledger.agreed_area(transfer.letting)
+  }
 }
 
 // A household is counted for all that's left to it after its lettings, first as the idle land that
@@ -46,23 +71,150 @@ fn count_everyone(edit traced: Ledger, statements: [Statement]) {
   }
 }
 
+fn let_out_all(edit traced: Ledger, all: [Letting]) {
+  proved require traced.transfers.is_empty() and traced.has_counted_nobody()
+  claim has_only_let_out(traced, old traced)
+  claim is_permutation(lettings_in(traced.transfers), all)
+  claim every landlord: HouseholdId { has_let_fairly(traced, landlord) }
+
+  by_landlord = all.group_by(letting => letting.landlord)
+  prove every landlord: HouseholdId { listed(by_landlord, landlord) == lettings_by(all, landlord) }
+  groups = landlords.in_order(all)
+  for at, group in groups {
+    invariant has_only_let_out(traced, old traced)
+    invariant every landlord: HouseholdId {
+      if is_among(groups[..at], landlord) {
+        is_done(traced, by_landlord, landlord)
+      } else {
+        traced.made_by(landlord).is_empty()
+      }
+    }
+
+    prove every household: HouseholdId {
+      if is_among(groups[..at], household) { not lets_to(group, by_landlord, household) }
+    }
+
+    let_out_group(edit traced, group, by_landlord)
+  }
+
+  prove every landlord: HouseholdId {
+    lettings_in(traced.made_by(landlord)) == lettings_by(all, landlord)
+  }
+
+  proof same_for_each_landlord(traced.transfers, all)
+}
+
 // A ring needn't be a mistake, since an owner may lease a field out and sharecrop part of it back.
 // Whoever can already cover their agreed lettings goes first, as more land wouldn't change those.
 // The rest are short, and no order among them is fair, so their lettings along the ring are held.
 fn let_out_group(edit traced: Ledger, group: [HouseholdId], by_landlord: ByLandlord) {
-  claim traced.size == old traced.size and traced.has_same_owners(old traced)
-  claim if (old traced).has_counted_nobody() { traced.has_counted_nobody() }
+  proved require is_ready(traced, group)
+  claim has_only_let_out(traced, old traced)
+  claim has_left_others_alone(traced, old traced, group, by_landlord)
+  claim every landlord in group { is_done(traced, by_landlord, landlord) }
+
+  short = let_out_covered(edit traced, group, by_landlord)
+  spec before = traced
+  ring = Set.of(group)
+  for at, landlord in short {
+    invariant has_only_let_out(traced, old traced)
+    invariant has_left_others_alone(traced, old traced, group, by_landlord)
+    invariant every member in group { traced.received(member) == before.received(member) }
+    invariant every member in group {
+      if short[at..].has(member) {
+        traced.made_by(member).is_empty()
+      } else {
+        is_done(traced, by_landlord, member)
+      }
+    }
+
+    let_out_one(edit traced, landlord, by_landlord, ring)
+  }
+}
+
+// Returns the landlords that are left, none of whom can cover its agreed lettings.
+fn let_out_covered(
+  edit traced: Ledger,
+  group: [HouseholdId],
+  by_landlord: ByLandlord,
+) -> List<HouseholdId> {
+  proved require is_ready(traced, group)
+  claim has_only_let_out(traced, old traced)
+  claim has_left_others_alone(traced, old traced, group, by_landlord)
+  claim is_ready(traced, result)
+  claim every landlord in result {
+    group.has(landlord) and not is_covered(traced, by_landlord, landlord)
+  }
+
+  claim every landlord in group {
+    result.has(landlord) or is_done(traced, by_landlord, landlord)
+  }
 
   var waiting = group.map(landlord => (landlord, agreed_area(by_landlord[landlord])))
   while waiting.find_where(((landlord, needed)) => traced.in_hand(landlord) >= needed) is some(at) {
+    invariant has_only_let_out(traced, old traced)
+    invariant has_left_others_alone(traced, old traced, group, by_landlord)
+    invariant waiting.all_distinct(entry => entry.0)
+    invariant every entry in waiting {
+      group.has(entry.0)
+        and traced.made_by(entry.0).is_empty()
+        and entry.1 == needed_by(by_landlord, entry.0)
+    }
+
+    invariant every member in group {
+      waiting.any(entry => entry.0 == member)
+        or (is_covered(traced, by_landlord, member) and is_done(traced, by_landlord, member))
+    }
+
     (landlord, _) = waiting.swap_remove(at)
-    traced.let_out(landlord, by_landlord[landlord], ring: Set())
+    let_out_one(edit traced, landlord, by_landlord, ring: Set())
   }
 
-  ring = Set.of(group)
-  for (landlord, _) in waiting { traced.let_out(landlord, by_landlord[landlord], ring) }
+  waiting.map(((landlord, _)) => landlord)
+}
+
+fn let_out_one(
+  edit traced: Ledger,
+  landlord: HouseholdId,
+  by_landlord: ByLandlord,
+  ring: Set<HouseholdId>,
+) {
+  proved require traced.has_counted_nobody() and traced.made_by(landlord).is_empty()
+  proved require if is_covered(traced, by_landlord, landlord) {
+    ring.is_empty()
+  } else {
+    ring.has(landlord)
+  }
+
+  claim has_only_let_out(traced, old traced)
+  claim has_left_others_alone(traced, old traced, [landlord], by_landlord)
+  claim is_done(traced, by_landlord, landlord)
+  claim every other: HouseholdId { traced.received(other) >= (old traced).received(other) }
+  claim every other in ring { traced.received(other) == (old traced).received(other) }
+  claim every other: HouseholdId {
+    if other != landlord
+        and is_done(old traced, by_landlord, other)
+        and (is_covered(old traced, by_landlord, other) or ring.has(other)) {
+      is_done(traced, by_landlord, other)
+    }
+  }
+
+  spec before = traced
+  traced.let_out(landlord, by_landlord[landlord], ring)
+  proof allotted_fairly(
+    traced.made_by(landlord),
+    before.received(landlord),
+    listed(by_landlord, landlord),
+    ring,
+  )
+  prove every other: HouseholdId {
+    traced.made_by(other).sum(transfer => ledger.agreed_area(transfer.letting))
+      == lettings_in(traced.made_by(other)).sum(letting => ledger.agreed_area(letting))
+  }
 }
 
 fn agreed_area(own: [Letting]) -> Int {
+  claim result == own.sum(letting => ledger.agreed_area(letting))
+
   own.sum(letting => if letting.is_agreed() { letting.area() } else { 0 })
 }
