@@ -46,6 +46,26 @@ pub type Ledger {
     recorded_unmet(@holders, household) == unmet_by(@transfers, household)
   }
 
+  // Land has to come from an owner, so even households on a ring can't make any between them.
+  claim every below: Set<HouseholdId> {
+    if is_cut_off(@holders, @transfers, below) {
+      every household in below { kept_by(@holders, household) == 0 }
+    }
+  }
+
+// None of these is credited with owning land, or was passed any from outside.
+pub spec fn is_cut_off(
+  holders: Map<HouseholdId, Holder>,
+  transfers: [Transfer],
+  below: Set<HouseholdId>,
+) -> Bool {
+  (every household in below { owned_by(holders, household) == 0 }) and every transfer in transfers {
+    if below.has(transfer.letting.tenant) and transfer.passed > 0 {
+      below.has(transfer.letting.landlord)
+    }
+  }
+}
+
 spec fn let_out_by(transfers: [Transfer], household: HouseholdId) -> Int {
   transfers.sum(transfer => if transfer.letting.landlord == household {
     transfer.passed

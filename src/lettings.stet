@@ -103,6 +103,13 @@ pub spec fn is_mentioned(statements: [Statement], pair: Pair) -> Bool {
     or said(statements, pair, :tenant, :sharecrop) > 0
 }
 
+// Both households say that there's a letting, for the same area on the same terms.
+pub spec fn is_agreed_in(statements: [Statement], pair: Pair) -> Bool {
+  is_mentioned(statements, pair)
+    and said(statements, pair, :landlord, :lease) == said(statements, pair, :tenant, :lease)
+    and said(statements, pair, :landlord, :sharecrop) == said(statements, pair, :tenant, :sharecrop)
+}
+
 // Each side of the letting is that household's own word, and all of it.
 pub spec fn is_as_said(statements: [Statement], letting: Letting) -> Bool {
   letting.landlord_says.lease == said(statements, letting.pair(), :landlord, :lease)

@@ -19,10 +19,37 @@ pub fn trace_parcel(size: Area, statements: [Statement]) -> Ledger {
   claim every landlord: HouseholdId { has_let_fairly(result, landlord) }
   claim every household: HouseholdId { is_counted(result, statements, household) }
 
+  // Nobody below a disputed letting is counted for its land, however far down they are.
+  claim every below: Set<HouseholdId> {
+    if has_no_agreed_source(statements, below) {
+      every household in below { result.cultivated(household) + result.idle(household) == 0 }
+    }
+  }
+
   var traced = Ledger(size, statements)
-  let_out_all(edit traced, lettings.pair_up(statements))
+  all = lettings.pair_up(statements)
+  let_out_all(edit traced, all)
   count_everyone(edit traced, statements)
+  proof agreed_as_said(traced, statements, all)
+  prove every below: Set<HouseholdId> {
+    if has_no_agreed_source(statements, below) {
+      ledger.is_cut_off(traced.holders, traced.transfers, below)
+    }
+  } by {
+    prove every household in below { surely_owned(size, statements, household) == 0 } by {
+      owns_nothing(size, statements, household)
+    }
+  }
+
   traced
+}
+
+// None of these says that it owns land, or has an agreed letting from anyone but another of them.
+spec fn has_no_agreed_source(statements: [Statement], below: Set<HouseholdId>) -> Bool {
+  (every statement in statements { statement.owned == 0 or not below.has(statement.household) })
+    and every pair: lettings.Pair {
+      if below.has(pair.1) and lettings.is_agreed_in(statements, pair) { below.has(pair.0) }
+    }
 }
 
 spec fn lettings_in(transfers: [Transfer]) -> [Letting] {

@@ -82,3 +82,18 @@ proof fn allotted_fairly(made: [Transfer], available: Int, own: [Letting], ring:
     is_met_in_full(made)
   }
 }
+
+proof fn agreed_as_said(traced: Ledger, statements: [Statement], all: [Letting]) {
+  require is_permutation(lettings_in(traced.transfers), all)
+  require every letting in all { lettings.is_as_said(statements, letting) }
+  claim every transfer in traced.transfers {
+    if transfer.passed > 0 { lettings.is_agreed_in(statements, transfer.letting.pair()) }
+  }
+
+  prove every transfer in traced.transfers { lettings.is_as_said(statements, transfer.letting) }
+}
+
+proof fn owns_nothing(size: Int, statements: [Statement], household: HouseholdId) {
+  require every statement in statements { statement.owned == 0 or statement.household != household }
+  claim surely_owned(size, statements, household) == 0
+}
