@@ -11,7 +11,7 @@ import ./land { HouseholdId, ParcelId, ReportedParcel }
 import ./lettings { Version }
 import ./register { Household, Parcel, Village }
 import ./statements
-import ./totals
+import ./totals { cultivated_in, idle_in }
 import ./tracing
 import ./visits { Inquiry }
 
@@ -28,11 +28,12 @@ pub fn add_routes(edit router: http.Router<Text>) {
 // ## Loading
 
 // Some parcels, what's been said about them, and the households that have said it or are named.
-data Evidence {
+type Evidence {
   parcels: List<ReportedParcel>,
   households: Map<HouseholdId, Household>,
   interviewed: Set<HouseholdId>,
 }
+  claim every id, household in @households { household.id == id }
 
 // A large village is read in batches, so that it doesn't hold up other requests on its core.
 const batch_size = 1000
@@ -90,6 +91,19 @@ fn totals_of(village: Village, evidence: Evidence) -> VillageTotals {
   claim result.cultivated + result.idle + result.unresolved == result.size
   claim result.cultivated == result.cultivators.sum(cultivator => cultivator.cultivated)
   claim result.idle == result.cultivators.sum(cultivator => cultivator.idle)
+
+  // Each household is listed once with what the parcels' tracings count it for, if that's anything.
+  claim result.cultivators.all_distinct(cultivator => cultivator.household.id)
+  claim every cultivator in result.cultivators {
+    cultivator.cultivated == cultivated_in(evidence.parcels, cultivator.household.id)
+      and cultivator.idle == idle_in(evidence.parcels, cultivator.household.id)
+  }
+
+  claim every id: HouseholdId {
+    if cultivated_in(evidence.parcels, id) + idle_in(evidence.parcels, id) > 0 {
+      any cultivator in result.cultivators { cultivator.household.id == id }
+    }
+  }
 
   sums = totals.add_up(evidence.parcels)
   cultivators = sums.by_household.map((id, worked) => {
@@ -174,6 +188,21 @@ fn parcel_tracing(_: Supervisor, request: http.Request, parcel: ParcelId) -> Tra
 
 fn tracing_of(parcel: Parcel, said: [land.Statement], interviewed: Set<HouseholdId>) -> Tracing {
   claim result.cultivated + result.idle + result.unresolved == result.parcel.size
+  claim result.cultivated == result.holders.sum(holder => holder.cultivated)
+  claim result.idle == result.holders.sum(holder => holder.idle)
+  spec ledger = tracing.trace_parcel(parcel.size, said)
+  claim result.holders.all_distinct(holder => holder.household)
+  claim every holder in result.holders {
+    holder.owned == ledger.owned(holder.household)
+      and holder.cultivated == ledger.cultivated(holder.household)
+      and holder.idle == ledger.idle(holder.household)
+  }
+
+  claim every id: HouseholdId {
+    if ledger.cultivated(id) + ledger.idle(id) > 0 {
+      any holder in result.holders { holder.household == id }
+    }
+  }
 
   traced = tracing.trace_parcel(parcel.size, said)
   areas = traced.areas()
@@ -221,8 +250,18 @@ fn household_holding(_: Supervisor, request: http.Request, household: HouseholdI
   request.compute(() => holding_of(found, evidence.parcels))
 }
 
-// Takes the parcels that the household's account mentions, since it's counted for no others.
+// Takes the parcels that the household's account mentions, since it's counted for no others, as
+// `totals.unmentioned_add_nothing` proves.
 fn holding_of(household: Household, parcels: [ReportedParcel]) -> Holding {
+  claim result.cultivated == cultivated_in(parcels, household.id)
+  claim result.idle == idle_in(parcels, household.id)
+  claim result.parcels.size == parcels.size
+  claim every at, plot in result.parcels {
+    plot.parcel == parcels[at].id
+      and plot.cultivated == cultivated_in([parcels[at]], household.id)
+      and plot.idle == idle_in([parcels[at]], household.id)
+  }
+
   plots = parcels.map(parcel => {
     holder = tracing.trace_parcel(parcel.size, parcel.statements).holders[household.id]
     Plot { parcel: parcel.id, cultivated: holder.cultivated, idle: holder.idle }

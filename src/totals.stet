@@ -21,9 +21,18 @@ pub type Totals {
 
 pub fn add_up(parcels: [ReportedParcel]) -> Totals {
   claim result.size == parcels.sum(parcel => parcel.size)
+  claim every household: HouseholdId {
+    cultivated_by(result.by_household, household) == cultivated_in(parcels, household)
+      and idle_by(result.by_household, household) == idle_in(parcels, household)
+  }
 
   var totals = Totals {}
-  for parcel in parcels {
+  for at, parcel in parcels {
+    invariant every household: HouseholdId {
+      cultivated_by(totals.by_household, household) == cultivated_in(parcels[..at], household)
+        and idle_by(totals.by_household, household) == idle_in(parcels[..at], household)
+    }
+
     totals.add(tracing.trace_parcel(parcel.size, parcel.statements))
   }
 
@@ -32,6 +41,12 @@ pub fn add_up(parcels: [ReportedParcel]) -> Totals {
 
 fn Totals.add(edit self, traced: Ledger) {
   claim @size == old @size + traced.size
+  claim every household: HouseholdId {
+    cultivated_by(@by_household, household)
+        == cultivated_by(old @by_household, household) + traced.cultivated(household)
+      and idle_by(@by_household, household)
+        == idle_by(old @by_household, household) + traced.idle(household)
+  }
 
   areas = traced.areas()
   @size += traced.size
@@ -48,6 +63,12 @@ fn credit_workers(edit by_household: Map<HouseholdId, Worked>, holders: Map<Hous
   claim by_household.values().sum(worked => worked.idle)
     == (old by_household).values().sum(worked => worked.idle)
       + holders.values().sum(holder => holder.idle)
+  claim every household: HouseholdId {
+    holder = holders.get(household) else Holder {}
+    cultivated_by(by_household, household)
+        == cultivated_by(old by_household, household) + holder.cultivated
+      and idle_by(by_household, household) == idle_by(old by_household, household) + holder.idle
+  }
 
   for household, holder in holders {
     if holder.cultivated == 0 and holder.idle == 0 { continue }
@@ -55,4 +76,41 @@ fn credit_workers(edit by_household: Map<HouseholdId, Worked>, holders: Map<Hous
     worked.cultivated += holder.cultivated
     worked.idle += holder.idle
   }
+}
+
+// ## One household's land, for claims
+
+pub spec fn cultivated_by(by_household: Map<HouseholdId, Worked>, household: HouseholdId) -> Int {
+  by_household.get(household)?.cultivated else 0
+}
+
+pub spec fn idle_by(by_household: Map<HouseholdId, Worked>, household: HouseholdId) -> Int {
+  by_household.get(household)?.idle else 0
+}
+
+// What tracing each of these parcels counts a household for.
+pub spec fn cultivated_in(parcels: [ReportedParcel], household: HouseholdId) -> Int {
+  parcels.sum(parcel => if ledger_of(parcel) is some(traced) {
+    traced.cultivated(household)
+  } else {
+    0
+  })
+}
+
+pub spec fn idle_in(parcels: [ReportedParcel], household: HouseholdId) -> Int {
+  parcels.sum(parcel => if ledger_of(parcel) is some(traced) { traced.idle(household) } else { 0 })
+}
+
+// A claim can only add up calls that are known to return. To a proof, this is none if one doesn't.
+pub fn ledger_of(parcel: ReportedParcel) -> Ledger? {
+  tracing.trace_parcel(parcel.size, parcel.statements)
+}
+
+// A household's holding and a village's totals start from different parcels. They still agree,
+// since a parcel that the household doesn't mention adds nothing to its land.
+pub proof fn unmentioned_add_nothing(parcels: [ReportedParcel], household: HouseholdId) {
+  spec mentioned =
+    parcels.filter(parcel => parcel.statements.any(said => said.household == household))
+  claim cultivated_in(mentioned, household) == cultivated_in(parcels, household)
+  claim idle_in(mentioned, household) == idle_in(parcels, household)
 }
