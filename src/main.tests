@@ -7,8 +7,10 @@ import server/db { Schema }
 import server/scenarios { Reply, TestClient, anonymous, as_user, kill, start }
 import server/test_db
 import ./accounts { Entry, NewAccount }
-import ./examples { lease, sharecrop }
-import ./land
+import ./examples { Hearsay, SmallParcel, Who, lease, sharecrop }
+import ./land { Deal, Terms }
+import ./model { Model, everyone }
+import ./visit_model { area_held_up, problems_for }
 
 with scenarios
 
@@ -441,6 +443,137 @@ test "a household's holding has its land in every village" {
     expect admin().get("/households/{cy}/holding").int_at("cultivated") == 0
     expect eve.get("/households/{bo}/holding").status() == 403
     expect admin().get("/households/99/holding").status() == 404
+  })
+}
+
+// ## All four reports, against the slow models
+// The models number households from 0, and the server from 1.
+
+data Field { is_west: Bool, size: SmallParcel, hearsay: Hearsay }
+type Fields = List<Field> where it.size <= 3
+
+// A parcel as the server numbers it, and as the model counts it.
+data Entered { id: Int, village: Int, model: Model }
+
+// An account has one deal at most for each household and terms.
+fn as_entered(deals: [Deal]) -> List<Deal> {
+  everyone().flat_map(who => Terms.all.filter_map(terms => {
+    area = model.by_terms(deals, who)[Int(terms)]
+    if area == 0 { none } else { Deal { household: who + 1, terms, area } }
+  }))
+}
+
+// Leaves out the parcels that the household has nothing to say about.
+fn account_of(who: Int, parcels: [Entered]) -> List<Entry> {
+  parcels.filter_map(parcel => {
+    said = parcel.model.said[who]
+    (taken_in, let_out) = (as_entered(said.taken_in), as_entered(said.let_out))
+    entry = Entry { parcel: parcel.id, owned: said.owned, taken_in, let_out, idle: said.idle }
+    if entry == Entry { parcel: parcel.id } { none } else { entry }
+  })
+}
+
+// Each item of a list in a reply, as the numbers in some of its fields.
+fn rows_in(reply: Reply, list: Str, fields: [Str]) -> List<List<Int>> {
+  List.filled_by(reply.int_at("{list}.size"), at => {
+    fields.map(field => reply.int_at("{list}.{at}.{field}"))
+  })
+}
+
+fn worked_in(parcels: [Entered], who: Int) -> List<Int> {
+  [parcels.sum(each => each.model.cultivated(who)), parcels.sum(each => each.model.idle(who))]
+}
+
+fn areas_of(parcels: [Entered]) -> (Int, Int, Int) {
+  cultivated = everyone().sum(who => worked_in(parcels, who)[0])
+  idle = everyone().sum(who => worked_in(parcels, who)[1])
+  (cultivated, idle, parcels.sum(parcel => parcel.model.size) - cultivated - idle)
+}
+
+fn expect_tracing(parcel: Entered) {
+  (reply, model) = (admin().get("/parcels/{parcel.id}/tracing"), parcel.model)
+  expect areas_in(reply) == areas_of([parcel])
+  holders = rows_in(reply, "holders", ["household", "owned", "cultivated", "idle", "unresolved"])
+  for who in everyone() {
+    row = holders.first_where(holder => holder[0] == who + 1) else [who + 1, 0, 0, 0, 0]
+    expect row[1..]
+      == [model.owned(who), model.cultivated(who), model.idle(who), model.unresolved(who)]
+  }
+
+  expected = everyone().flat_map(from => everyone().filter_map(to => {
+    if model.area(from, to) == 0 { return none }
+    row: List<Int> = [from + 1, to + 1, model.passed(from, to)]
+    row
+  }))
+
+  expect rows_in(reply, "lettings", ["landlord", "tenant", "passed"]).sorted() == expected
+}
+
+fn expect_holding(who: Int, parcels: [Entered]) {
+  reply = admin().get("/households/{who + 1}/holding")
+  expect [reply.int_at("cultivated"), reply.int_at("idle")] == worked_in(parcels, who)
+  mentioned = parcels.filter(parcel => not account_of(who, [parcel]).is_empty())
+  expect rows_in(reply, "parcels", ["parcel", "cultivated", "idle"])
+    == mentioned.map(parcel => [parcel.id] + worked_in([parcel], who))
+}
+
+fn expect_totals(village: Int, parcels: [Entered]) {
+  reply = village_totals(village)
+  expect areas_in(reply) == areas_of(parcels)
+  cultivators = everyone().filter(who => worked_in(parcels, who).sum() > 0)
+  expect rows_in(reply, "cultivators", ["household.id", "cultivated", "idle"])
+    == cultivators.map(who => [who + 1] + worked_in(parcels, who))
+}
+
+fn expect_visits(village: Int, parcels: [Entered], interviewed: [Int]) {
+  var expected = List<(Text, Int)>()
+  for parcel in parcels {
+    problems = problems_for(parcel.model, interviewed, none)
+    if not problems.is_empty() {
+      expected.push(("parcel", area_held_up(parcel.model, problems)))
+    }
+  }
+
+  for who in everyone() {
+    problems = parcels.map(parcel => (parcel.model, problems_for(parcel.model, interviewed, who)))
+    if problems.all(((_, own)) => own.is_empty()) { continue }
+    expected.push(("h{who}", problems.sum(((model, own)) => area_held_up(model, own))))
+  }
+
+  expect return_visits(village)
+    == expected.sorted_by(((_, area)) => -area).map(((whom, area)) => "{whom} {area}")
+}
+
+test "every report matches the models, whoever is interviewed first" (fields: Fields, first: Who) {
+  set_time_limit(5m)
+  with_server(() => {
+    villages = [add_village("east"), add_village("west")]
+    for who in everyone() { expect add_household(villages[who % 2], "h{who}") == who + 1 }
+    parcels = List.filled_by(fields.size, at => {
+      Field { is_west, size, hearsay } = fields[at]
+      village = villages[if is_west { 1 } else { 0 }]
+      Entered {
+        id: add_parcel(village, "{at}", size),
+        village,
+        model: Model(size, hearsay.statements()),
+      }
+    })
+
+    // One who has nothing to say isn't interviewed, unless it's the first.
+    interviewed = (everyone()[first..] + everyone()[..first]).filter(
+      who => who == first or not account_of(who, parcels).is_empty()
+    )
+    for who in interviewed {
+      expect enter(admin(), who + 1, account_of(who, parcels)).status() == 200
+    }
+
+    for parcel in parcels { expect_tracing(parcel) }
+    for who in everyone() { expect_holding(who, parcels) }
+    for village in villages {
+      own = parcels.filter(parcel => parcel.village == village)
+      expect_totals(village, own)
+      expect_visits(village, own, interviewed)
+    }
   })
 }
 
