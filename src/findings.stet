@@ -29,11 +29,36 @@ pub fn find(
   statements: [Statement],
   interviewed: Set<HouseholdId>,
 ) -> List<Finding> {
+  // No letting is held without someone being asked about it.
+  claim every transfer in traced.transfers {
+    if transfer.is_held {
+      any finding in result { is_asked_about(finding, transfer.letting, interviewed) }
+    }
+  }
+
+  // Nor does land go unowned, or get claimed twice, without a finding.
+  spec claimed = statements.sum(statement => statement.owned)
+  claim (claimed < traced.size) == any finding in result { finding.problem is :unclaimed(_) }
+  claim (claimed > traced.size) == any finding in result { finding.problem is :overclaimed(_) }
+
   var found = List<Finding>()
   if about_ownership(traced, statements, interviewed) is some(finding) { found.push(finding) }
   found.append(traced.transfers.filter_map(transfer => about_letting(transfer, interviewed)))
   found.append(statements.filter_map(statement => about_balance(statement)))
   found
+}
+
+// If the sides differ and one hasn't been interviewed, that one is asked. Otherwise both are.
+spec fn is_asked_about(finding: Finding, letting: Letting, interviewed: Set<HouseholdId>) -> Bool {
+  sides: List<HouseholdId> = [letting.landlord, letting.tenant]
+  if letting.landlord_says == letting.tenant_says {
+    finding.problem == :circular(letting) and finding.ask == sides
+  } else if interviewed.has(letting.landlord) and interviewed.has(letting.tenant) {
+    finding.problem == :disputed(letting) and finding.ask == sides
+  } else {
+    finding.problem == :unconfirmed(letting)
+      and every side in sides { finding.ask.has(side) != interviewed.has(side) }
+  }
 }
 
 fn about_ownership(

@@ -93,8 +93,21 @@ fn shortages_in(traced: Ledger) -> Shortages {
 fn rank(take visits: List<Visit>) -> List<Visit> {
   claim every at in 1..result.size { result[at - 1].area >= result[at].area }
 
+  // A household gets one visit, for all the land that it could settle in each parcel.
+  claim every household: HouseholdId { result.count(visit => visit.household == household) <= 1 }
+  claim every household: HouseholdId? {
+    area_for(result, household) == area_for(old visits, household)
+  }
+
   var ranked = List<Visit>(), by_household = Map<HouseholdId, Visit>()
-  for visit in take visits {
+  for at, visit in take visits {
+    invariant every each in ranked { each.household is none }
+    invariant every household, joined in by_household { joined.household == household }
+    invariant area_for(ranked, none) == area_for((old visits)[..at], none)
+    invariant every household: HouseholdId {
+      (by_household.get(household)?.area else 0) == area_for((old visits)[..at], household)
+    }
+
     household = visit.household else {
       ranked.push(visit)
       continue
@@ -106,7 +119,22 @@ fn rank(take visits: List<Visit>) -> List<Visit> {
   }
 
   // The sort is stable. So in a tie, households go by id, and come after the visits to parcels.
-  for household in by_household.keys().sorted() { ranked.push(by_household[household]) }
+  households = by_household.keys().sorted()
+  for at, household in households {
+    invariant area_for(ranked, none) == area_for(old visits, none)
+    invariant every each: HouseholdId {
+      is_listed = households[..at].has(each)
+      ranked.count(visit => visit.household == each) == (if is_listed { 1 } else { 0 })
+        and area_for(ranked, each) == (if is_listed { area_for(old visits, each) } else { 0 })
+    }
+
+    ranked.push(by_household[household])
+  }
+
   ranked.sort_by(visit => -visit.area)
   ranked
+}
+
+spec fn area_for(visits: [Visit], household: HouseholdId?) -> Int {
+  visits.sum(visit => if visit.household == household { visit.area } else { 0 })
 }
