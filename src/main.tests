@@ -6,6 +6,7 @@ import server/access_test { Customer }
 import server/db { Schema }
 import server/scenarios { Reply, TestClient, anonymous, as_user, kill, start }
 import server/test_db
+import server/two_worlds
 import ./accounts { Entry, NewAccount }
 import ./examples { Hearsay, SmallParcel, Who, lease, sharecrop }
 import ./land { Deal, Terms }
@@ -57,6 +58,27 @@ test "the admin's token can't be changed by a request" {
   with_server(() => {
     expect admin().post("/users/1/token", "").status() == 409
     expect admin().delete("/users/1/token").status() == 409
+  })
+}
+
+test "no reply to anyone else depends on a user's token" {
+  set_time_limit(5m)
+  two_worlds.run(with_server, worlds => {
+    (eve, sam) = (add_user("eve", "enumerator"), add_user("sam", "supervisor"))
+    _ = worlds.secretly(
+      owner: add_user("tom", "supervisor"),
+      outsiders: [eve, sam, anonymous()],
+      () => admin().post("/users/4/token", ""),
+    )
+  })
+}
+
+test "a token isn't kept for a retry, which gets a new one" {
+  with_server(() => {
+    _ = add_user("eve", "enumerator")
+    retrying = admin().with_header("idempotency-key", "eve's token")
+    tokens = List.filled_by(2, _ => retrying.post("/users/2/token", "").text_at("token"))
+    expect tokens.map(token => with_token("eve", token).get("/villages").status()) == [401, 200]
   })
 }
 
