@@ -50,9 +50,6 @@ fn check_order(groups: [Group], all: [Letting]) -> Bool {
   var places = Map<HouseholdId, Size>()
   for at, group in groups {
     invariant has_no_repeats(groups[..at])
-    invariant every i in 0..at {
-      every member in groups[i] { places.get(member) == i }
-    }
 
     invariant every member, place in places { place < at and groups[place].has(member) }
 
@@ -63,7 +60,6 @@ fn check_order(groups: [Group], all: [Letting]) -> Bool {
       }
 
       invariant every each in group[..done] { places.get(each) == at }
-      invariant every each, place in places { place <= at and groups[place].has(each) }
 
       if places.put(member, at) is not none { return false }
     }

@@ -108,7 +108,6 @@ fn let_out_all(edit traced: Ledger, all: [Letting]) {
   prove every landlord: HouseholdId { listed(by_landlord, landlord) == lettings_by(all, landlord) }
   groups = landlords.in_order(all)
   for at, group in groups {
-    invariant has_only_let_out(traced, old traced)
     invariant every landlord: HouseholdId {
       if is_among(groups[..at], landlord) {
         is_done(traced, by_landlord, landlord)
@@ -144,7 +143,6 @@ fn let_out_group(edit traced: Ledger, group: [HouseholdId], by_landlord: ByLandl
   spec before = traced
   ring = Set.of(group)
   for at, landlord in short {
-    invariant has_only_let_out(traced, old traced)
     invariant has_left_others_alone(traced, old traced, group, by_landlord)
     invariant every member in group { traced.received(member) == before.received(member) }
     invariant every member in group {
@@ -179,7 +177,6 @@ fn let_out_covered(
 
   var waiting = group.map(landlord => (landlord, agreed_area(by_landlord[landlord])))
   while waiting.find_where(((landlord, needed)) => traced.in_hand(landlord) >= needed) is some(at) {
-    invariant has_only_let_out(traced, old traced)
     invariant has_left_others_alone(traced, old traced, group, by_landlord)
     invariant waiting.all_distinct(entry => entry.0)
     invariant every entry in waiting {

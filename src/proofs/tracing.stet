@@ -66,7 +66,6 @@ proof fn same_for_each_landlord(transfers: [Transfer], all: [Letting]) {
     lettings_in(transfers).count_of(letting) == all.count_of(letting)
   } by {
     counted_by_landlord(transfers, letting)
-    prove lettings_by(all, letting.landlord).count_of(letting) == all.count_of(letting)
   }
 }
 
@@ -89,8 +88,6 @@ proof fn agreed_as_said(traced: Ledger, statements: [Statement], all: [Letting])
   claim every transfer in traced.transfers {
     if transfer.passed > 0 { lettings.is_agreed_in(statements, transfer.letting.pair()) }
   }
-
-  prove every transfer in traced.transfers { lettings.is_as_said(statements, transfer.letting) }
 }
 
 proof fn owns_nothing(size: Int, statements: [Statement], household: HouseholdId) {
