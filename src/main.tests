@@ -566,8 +566,8 @@ fn expect_visits(village: Int, parcels: [Entered], interviewed: [Int]) {
     == expected.sorted_by(((_, area)) => -area).map(((whom, area)) => "{whom} {area}")
 }
 
-test "every report matches the models, whoever is interviewed first" (fields: Fields, first: Who) {
-  set_time_limit(5m)
+// Enters the accounts, beginning with `first`'s, and then reads every report.
+fn expect_reports(fields: Fields, first: Who) {
   with_server(() => {
     villages = [add_village("east"), add_village("west")]
     for who in everyone() { expect add_household(villages[who % 2], "h{who}") == who + 1 }
@@ -597,6 +597,34 @@ test "every report matches the models, whoever is interviewed first" (fields: Fi
       expect_visits(village, own, interviewed)
     }
   })
+}
+
+test "every report matches the models, whoever is interviewed first" (fields: Fields, first: Who) {
+  set_time_limit(5m)
+  expect_reports(fields, first)
+}
+
+// Few generated cases fit in a run, so this one has many things in it at once.
+test "every report matches the models for cut, disputed and circular lettings" {
+  cut = Hearsay {
+    remarks: [:owns(0, 6), :leases(0, 1, 5), :leases(0, 2, 3), :rests(1, 1), :rests(3, 2)],
+    ring: [],
+    absent: none,
+  }
+
+  held = Hearsay {
+    remarks: [:owns(1, 4), :owns(3, 5), :lets(3, 4, :sharecrop, 2, :landlord), :leases(1, 0, 1)],
+    ring: [(1, 6), (2, 1)],
+    absent: 4,
+  }
+
+  fields: Fields = [
+    Field { is_west: false, size: 7, hearsay: cut },
+    Field { is_west: true, size: 9, hearsay: held },
+    Field { is_west: false, size: 8, hearsay: held },
+  ]
+
+  expect_reports(fields, first: each(0, 4))
 }
 
 // ## Every route

@@ -70,6 +70,29 @@ test "a ring that's held for want of disputed land counts toward that dispute's 
   expect summary(visits) == [(ann, 600), (bo, 600), (cy, 500)]
 }
 
+test "a held ring's tenant could settle its landlord's land, though it isn't short itself" {
+  visits = visits_for(600, [
+    Statement { household: bo, owned: 550, taken_in: [lease(cy, 20)], let_out: [lease(cy, 600)] },
+    Statement { household: cy, owned: 50, taken_in: [lease(bo, 600)], let_out: [lease(bo, 20)] },
+  ])
+  expect summary(visits) == [(bo, 570), (cy, 570)]
+}
+
+test "too much idle land isn't why a landlord is short" {
+  visits = visits_for(300, [
+    Statement {
+      household: bo,
+      owned: 300,
+      taken_in: [lease(ann, 100)],
+      let_out: [lease(cy, 200), lease(dee, 200)],
+      idle: 1,
+    },
+    Statement { household: cy, taken_in: [lease(bo, 200)] },
+    Statement { household: dee, taken_in: [lease(bo, 200)] },
+  ])
+  expect summary(visits) == [(ann, 100), (bo, 0)]
+}
+
 test "a household gets one visit for all parcels, and each unreported parcel gets its own" {
   half_owned = [Statement { household: ann, owned: 300 }]
   visits = visits_for(500, [], parcel: 1)
