@@ -15,6 +15,8 @@ pub fn trace_parcel(size: Area, statements: [Statement]) -> Ledger {
     result.owned(household) == surely_owned(size, statements, household)
   }
 
+  // Each letting is dealt with once. These don't say that an agreed one which is held is on a ring,
+  // only that its landlord is short. tracing.tests checks that against a model.
   claim is_permutation(lettings_in(result.transfers), lettings.pair_up(statements))
   claim every landlord: HouseholdId { has_let_fairly(result, landlord) }
   claim every household: HouseholdId { is_counted(result, statements, household) }
@@ -30,17 +32,7 @@ pub fn trace_parcel(size: Area, statements: [Statement]) -> Ledger {
   all = lettings.pair_up(statements)
   let_out_all(edit traced, all)
   count_everyone(edit traced, statements)
-  proof agreed_as_said(traced, statements, all)
-  prove every below: Set<HouseholdId> {
-    if has_no_agreed_source(statements, below) {
-      ledger.is_cut_off(traced.holders, traced.transfers, below)
-    }
-  } by {
-    prove every household in below { surely_owned(size, statements, household) == 0 } by {
-      owns_nothing(size, statements, household)
-    }
-  }
-
+  proof cut_off_as_said(traced, statements, all)
   traced
 }
 
@@ -197,6 +189,8 @@ fn let_out_covered(
   waiting.map(((landlord, _)) => landlord)
 }
 
+// Makes one landlord's lettings. A landlord that's short has to be in `ring`, so that no more land
+// reaches it afterward.
 fn let_out_one(
   edit traced: Ledger,
   landlord: HouseholdId,

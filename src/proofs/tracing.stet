@@ -82,11 +82,25 @@ proof fn allotted_fairly(made: [Transfer], available: Int, own: [Letting], ring:
   }
 }
 
-proof fn agreed_as_said(traced: Ledger, statements: [Statement], all: [Letting]) {
+proof fn cut_off_as_said(traced: Ledger, statements: [Statement], all: [Letting]) {
   require is_permutation(lettings_in(traced.transfers), all)
   require every letting in all { lettings.is_as_said(statements, letting) }
-  claim every transfer in traced.transfers {
-    if transfer.passed > 0 { lettings.is_agreed_in(statements, transfer.letting.pair()) }
+  require every household: HouseholdId {
+    traced.owned(household) == surely_owned(traced.size, statements, household)
+  }
+
+  claim every below: Set<HouseholdId> {
+    if has_no_agreed_source(statements, below) {
+      ledger.is_cut_off(traced.holders, traced.transfers, below)
+    }
+  } by {
+    prove every household in below { traced.owned(household) == 0 } by {
+      owns_nothing(traced.size, statements, household)
+    }
+
+    prove every transfer in traced.transfers {
+      if transfer.passed > 0 { lettings.is_agreed_in(statements, transfer.letting.pair()) }
+    }
   }
 }
 
