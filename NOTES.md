@@ -9,6 +9,8 @@ SPEC.md is silent on these. Each says what the program does today.
 4. **Does a dispute below another count toward a visit?** Not until the upper one is settled, since no land could be counted before then. It's listed with an area of 0.
 5. **Which village does land count in?** The one where the parcel lies, wherever its cultivator lives.
 6. **May an enumerator work in any village?** Yes. Lettings cross villages, so nobody is tied to one.
+7. **Should a letting that's held on a ring still compete with its landlord's other agreed lettings?** Today it doesn't. If Ann has 100 and lets 100 each to Bo and Cy, neither is counted. But if Bo also lets 1 back to her, his letting is held and Cy is counted for all 100. Having it compete would be more cautious, but would leave more of a true ring unresolved.
+8. **How is a ring settled if all its accounts are true?** It may not be. If Ann lets all her land to Bo, takes some back and sublets that, she needs land that comes back round. Her letting to Bo stays `circular` however often they're visited.
 
 ## What must always hold
 1. A parcel's cultivated, idle and unresolved areas add up to its size, in whole square meters.
@@ -17,7 +19,8 @@ SPEC.md is silent on these. Each says what the program does today.
 4. Land below a disputed letting stays unresolved, and the rest of the parcel is still counted.
 5. All unresolved land is on the list of return visits, and the visit that could settle the most comes first.
 6. The figures depend on what the households said, and not on who was interviewed first.
-7. An account is saved whole or not at all, and nobody overwrites one that they haven't seen.
+7. A household's holding, a village's totals and a parcel's tracing count each household for the same land.
+8. An account is saved whole or not at all, and nobody overwrites one that they haven't seen.
 
 ## Other rules
 - An account that doesn't add up is saved, and shows as a problem. One is refused, with 400, only if it's malformed, names a parcel or household that isn't registered, repeats a parcel or a letting, or has the household deal with itself.
@@ -26,6 +29,7 @@ SPEC.md is silent on these. Each says what the program does today.
 - One landlord may both lease and sharecrop to one tenant in a parcel. The two are agreed or disputed together.
 - Codes ignore case. A village's is unique, and a parcel's or a household's is unique in its village.
 - A parcel or a household can't be moved to another village. Nothing can be removed while another record refers to it, except that an empty account goes with its household.
+- If a landlord's ring is held, a dispute over another of its lettings holds up none of its land, as in question 3.
 - Visits of equal area have those to parcels first, and then go by id.
 - The admin's token can only be changed through `ADMIN_TOKEN`.
 - An area is at most 100,000 km², a code 40 characters, a name 200, an account's body 1 MiB and any other body 64 KiB. A report may take 60 seconds and 256 MiB.

@@ -58,7 +58,7 @@ All areas are whole square meters. For each parcel, a household says what it own
 - If owners claim more than the parcel has, or a household's agreed lettings come to more than it received, each claim gets only what would be left if all the others were met first. So if 1000 is let as 700 and 500, the tenants get 500 and 300, and 200 is unresolved.
 - What's left to a household after all its lettings is counted under it: first the **idle** land that it reports, and the rest as **cultivated**.
 - Land that nobody claims to own is unresolved.
-- An owner may let land out and take part of it back. But if a household on such a ring can't cover its agreed lettings without land coming back round, those along the ring are held.
+- An owner may let land out and take part of it back. But if a household on such a ring can't cover its agreed lettings without land coming back round, those along the ring are held. Its lettings to households off the ring are met first.
 
 ## Return visits
 | Problem | Meaning | Who is visited |
@@ -73,16 +73,32 @@ All areas are whole square meters. For each parcel, a household says what it own
 A visit's `area` is the unresolved land that its household's problems hold up in the village's parcels, with no piece counted twice. That includes land in the hands of landlords whom they leave short of their agreed lettings, on a ring or not. The two sides of a dispute could settle the same land, so the visits' areas may add up to more than is unresolved.
 
 ## What's proved, and what's tested
-Proved, for any statements about a parcel:
-- Its cultivated, idle and unresolved areas add up to its size. So do a village's, and the village's cultivated and idle land is exactly the sum of its cultivators'.
+The proofs start from the statements as they were loaded, and stop before a reply is written. They cover the calls that return, so they don't rule out a report that fails or runs out of time.
+
+Proved of tracing a parcel, whatever each household's statement says:
+- Its cultivated, idle and unresolved areas add up to its size.
+- Each letting that either side mentions is dealt with once, and its two sides are just what those households said.
+- Each household is credited with as much of the land that it claims to own as the others' claims leave.
 - What a household passes on, is counted for or is left with equals what it's credited with owning plus what was passed to it. So nobody passes on more than they received.
-- Land only passes by a letting whose two sides are the same, and never more than they say. Pairing up those sides from the accounts is only tested.
-- If a landlord that isn't on a ring has land enough in hand for its agreed lettings, they all pass in full, whatever else is disputed. When it's counted, no more stays unresolved than its unmet lettings come to. That all of its land has reached it by then is only tested.
-- Return visits are listed in order of area.
+- Land only passes by a letting whose two sides are the same, and never more than they say. If none of a group of households claims to own land or has an agreed letting from outside the group, none is counted for any, however far below a dispute it is.
+- If a landlord receives enough for its agreed lettings, they all pass in full, whatever else is disputed. If not, each one that isn't held passes what the others that aren't held would leave. That a short landlord's agreed letting is held just when it's on a ring is only tested.
+- A household that made a statement is counted for what it received, less the larger figure of each of its lettings, if that leaves any. The idle land that it reports comes first. So a disputed letting isn't counted for its landlord either, and the rest of that landlord's land is. A household that made no statement is counted for nothing.
+
+Proved of the reports:
+- A village's areas add up to its parcels' sizes, and its cultivated and idle land is exactly the sum of its cultivators'.
+- A village's totals, a parcel's tracing and a household's holding each give a household the cultivated and idle land that tracing their parcels counts it for. A parcel that it doesn't mention adds nothing. So they agree if they load the right parcels, which is only tested.
+- Each held letting is found as a problem, with the sides to ask that the table above gives. Land is found unclaimed or overclaimed just when the owners' claims don't match the parcel's size.
+- Joining the parcels' visits gives a household one at most, for the sum of their areas, and the report lists visits in order of area. Turning a parcel's problems into visits with areas, and putting those problems and visits in a report, is only tested.
+
+Checked as it runs:
+- A library puts each parcel's landlords in order. A proved check confirms that each is there once and that no agreed letting leads back to an earlier one, except within a group that the library calls a ring. If it didn't hold, the report would fail with 500.
+- The database's keys check each write.
 
 Only tested:
-- That land ends up under the right household, as cultivated or idle, and that the order of interviews makes no difference. Generated accounts are compared with real layouts of land and with a slow model.
-- Which problems are found, who is visited, each visit's area, and that the visits cover all unresolved land.
-- Saving and loading accounts, with crashes, lost replies and enumerators who write at once. The database's keys also check each write as it's made.
-- Who may call which route.
+- Rings, including that land going round one never counts toward covering the lettings that it came by. Generated accounts, and every way for three households to let up to 2 m² to each other, are compared with a slow model in src/model.tests.
+- That the rules put land under the household that really works it, on generated layouts of land, and that the order of interviews makes no difference.
+- Each visit's household, problems and area, against a slow model in src/visit_model.tests, and that the visits cover all unresolved land. When one account of a real layout misstates a letting or claims to own too much, its household's visit is for just the land that this left unresolved.
+- Loading the four reports and writing them as JSON. Generated accounts are entered through the server, and the replies' areas are compared with the models.
+- Saving and loading accounts, with crashes, lost replies and enumerators who write at once.
+- Who may call which route, and that no reply to anyone else depends on a user's token.
 - Size: test/large-village.py runs 6,000 parcels and an estate of over 20,000 tenants through two copies of the server. Run by hand with 100,000 parcels, a village's report took about 3 seconds on four cores.
