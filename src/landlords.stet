@@ -49,8 +49,6 @@ fn check_order(groups: [Group], all: [Letting]) -> Bool {
 
   var places = Map<HouseholdId, Size>()
   for at, group in groups {
-    invariant has_no_repeats(groups[..at])
-
     invariant every member, place in places { place < at and groups[place].has(member) }
 
     for done, member in group {

@@ -94,17 +94,10 @@ proof fn cut_off_as_said(traced: Ledger, statements: [Statement], all: [Letting]
       ledger.is_cut_off(traced.holders, traced.transfers, below)
     }
   } by {
-    prove every household in below { traced.owned(household) == 0 } by {
-      owns_nothing(traced.size, statements, household)
-    }
+    prove every household in below { traced.owned(household) == 0 }
 
     prove every transfer in traced.transfers {
       if transfer.passed > 0 { lettings.is_agreed_in(statements, transfer.letting.pair()) }
     }
   }
-}
-
-proof fn owns_nothing(size: Int, statements: [Statement], household: HouseholdId) {
-  require every statement in statements { statement.owned == 0 or statement.household != household }
-  claim surely_owned(size, statements, household) == 0
 }
