@@ -82,6 +82,21 @@ test "a token isn't kept for a retry, which gets a new one" {
   })
 }
 
+test "a supervisor can't outlast a withdrawal by replacing its own token" {
+  set_time_limit(5m)
+  with_server(() => {
+    sam = add_user("sam", "supervisor")
+    replies = simulate(only: [], () => tasks.map_index(2, at => {
+      if at == 0 { admin().delete("/users/2/token") } else { sam.post("/users/2/token", "") }
+    }))
+
+    expect replies[0].status() == 204 and sam.get("/users").status() == 401
+    if replies[1].status() != 401 {
+      expect with_token("sam", replies[1].text_at("token")).get("/users").status() == 401
+    }
+  })
+}
+
 // ## The register
 
 fn named(code: Str) -> Text { json.object().put("code", code).put("name", code).finish() }
