@@ -97,6 +97,52 @@ test "a supervisor can't outlast a withdrawal by replacing its own token" {
   })
 }
 
+// Sam is user 2 and Tom is user 3, and both are supervisors.
+type Colleague = Int where 2 <= it <= 3
+data TokenCall { by: Colleague, target: Colleague, is_withdrawal: Bool }
+
+// Which tokens work if the calls are made one after the other: Sam's, Tom's, and any that each call
+// issues.
+fn working_after(calls: [TokenCall], order: [Size]) -> List<Bool> {
+  var owners: List<Int?> = [2, 3, none, none]
+  for at in order {
+    call = calls[at]
+    if owners[call.by - 2] is none { continue }
+    owners = owners.map(owner => if owner == call.target { none } else { owner })
+    if not call.is_withdrawal { owners[2 + at] = call.target }
+  }
+
+  owners.map(owner => owner is not none)
+}
+
+test "two changes to tokens at once leave the tokens that one after the other would" {
+  set_time_limit(5m)
+  calls = [
+    TokenCall { by: 3, target: 2, is_withdrawal: each(true, false) },
+    TokenCall { by: 2, target: each(2, 3), is_withdrawal: each(true, false) },
+  ]
+
+  with_server(() => {
+    clients = [add_user("sam", "supervisor"), add_user("tom", "supervisor")]
+    replies = simulate(only: [], () => tasks.map_index(2, at => {
+      (client, path) = (clients[calls[at].by - 2], "/users/{calls[at].target}/token")
+      if calls[at].is_withdrawal { client.delete(path) } else { client.post(path, "") }
+    }))
+
+    var working = clients.map(client => client.get("/users").status() == 200)
+    for at, reply in replies {
+      expect reply.status() == 401
+        or reply.status() == if calls[at].is_withdrawal { 204 } else { 201 }
+      working.push(
+        reply.status() == 201
+          and with_token("new", reply.text_at("token")).get("/users").status() == 200
+      )
+    }
+
+    expect working == working_after(calls, [0, 1]) or working == working_after(calls, [1, 0])
+  })
+}
+
 // ## The register
 
 fn named(code: Str) -> Text { json.object().put("code", code).put("name", code).finish() }
