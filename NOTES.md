@@ -21,6 +21,7 @@ SPEC.md is silent on these. Each says what the program does today.
 6. The figures depend on what the households said, and not on who was interviewed first.
 7. A household's holding, a village's totals and a parcel's tracing count each household for the same land.
 8. An account is saved whole or not at all, and nobody overwrites one that they haven't seen.
+9. Once a token has been withdrawn or replaced, it can't add a user or change a token, even by a request that was already under way.
 
 ## Other rules
 - An account that doesn't add up is saved, and shows as a problem. One is refused, with 400, only if it's malformed, names a parcel or household that isn't registered, repeats a parcel or a letting, or has the household deal with itself.

@@ -100,5 +100,5 @@ Only tested:
 - Each visit's household, problems and area, against a slow model in src/visit_model.tests, and that the visits cover all unresolved land. When one account of a real layout misstates a letting or claims to own too much, its household's visit is for just the land that this left unresolved.
 - Loading the four reports and writing them as JSON. Generated accounts are entered through the server, and the replies' areas are compared with the models.
 - Saving and loading accounts, with crashes, lost replies and enumerators who write at once.
-- Who may call which route, and that no reply to anyone else depends on a user's token.
+- Who may call which route, that two changes to tokens at once act as if one came first, and that no reply to anyone else depends on a user's token.
 - Size: test/large-village.py runs 6,000 parcels and an estate of over 20,000 tenants through two copies of the server. Run by hand with 100,000 parcels, a village's report took about 3 seconds on four cores.

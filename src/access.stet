@@ -1,10 +1,12 @@
 // Who is calling, and which tables they may read or write. A statement can only take a table from
 // one of these functions.
 
+import error
 import json { Json }
 import keys
 import sql { Everyone, Row, Rows, Writable }
 import server/auth
+import server/db { Tx }
 import server/http { SignedIn, Staff }
 import server/tables
 
@@ -15,8 +17,11 @@ pub type Role = enumerator | supervisor
 pub Role is Json
 pub Role is Row
 
-pub type AnyUser = SignedIn<Text>
-pub type Supervisor = Staff<Text>
+// `token_hash` is that of the token that came with the request. The admin's isn't stored.
+pub type Caller { pub readonly user: Int, token_hash: [u8; 32]? }
+
+pub type AnyUser = SignedIn<Caller>
+pub type Supervisor = Staff<Caller>
 
 // A migration adds this user, who is a supervisor.
 pub const admin_id = 1
@@ -24,19 +29,25 @@ pub const admin_id = 1
 data TokenOwner is Row { id: Int, role: Role }
 
 // The admin's token is a setting. Every other is stored, as its hash.
-pub fn sign_in(request: http.SignInRequest, admin_token: keys.Key) -> auth.SignIn<Text> {
+pub fn sign_in(request: http.SignInRequest, admin_token: keys.Key) -> auth.SignIn<Caller> {
   proof = auth.verify_key("ADMIN_TOKEN", request.bearer(), admin_token) catch e {
     return auth.key_unavailable(e)
   }
 
   if proof is not none {
-    return auth.by_proof_lookup(proof, _ => :found("{admin_id}", Int(Role.supervisor)))
+    return auth.by_proof_lookup_with_id(
+      proof,
+      _ => :found(Caller { user: admin_id, token_hash: none }, Int(Role.supervisor)),
+      caller => "{caller.user}",
+    )
   }
 
-  auth.by_hash(request.bearer(), hash => {
-    owner = Users.whole().find_by_token<TokenOwner>("token_hash", hash) else return :unknown
-    :found("{owner.id}", Int(owner.role))
-  })
+  auth.by_hash_with_id(request.bearer(), hash => find_caller(hash), caller => "{caller.user}")
+}
+
+fn find_caller(hash: [u8; 32]) -> auth.LookupResult<Caller> {
+  owner = Users.whole().find_by_token<TokenOwner>("token_hash", hash) else return :unknown
+  :found(Caller { user: owner.id, token_hash: hash }, Int(owner.role))
 }
 
 // ## Tables
@@ -82,4 +93,16 @@ pub fn writable_deals(_: AnyUser) -> Writable<Deals, Everyone> { Deals.rows() }
 pub type Users {}
 Users is tables.Shared { name = "census_user" }
 
-pub fn writable_users(_: Supervisor) -> Writable<Users, Everyone> { Users.rows() }
+pub fn users(_: Supervisor) -> Rows<Users> { Users.rows().read_only() }
+
+// The supervisor's token may have ended since it was looked up. So changes to users take turns, by
+// locking the admin's row, and each looks at its own token again when its turn comes.
+pub fn writable_users(edit tx: Tx, supervisor: Supervisor) -> Writable<Users, Everyone> {
+  _ = tx.one<Int>("select id from {Users.rows()} where id = {admin_id} for no key update")
+  if supervisor.id.token_hash is some(hash)
+      and tx.one<Int>("select id from {Users.rows()} where token_hash = {hash}") is none {
+    fail error.new(401, "sign in to do this")
+  }
+
+  Users.rows()
+}

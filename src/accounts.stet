@@ -11,7 +11,7 @@ import ./land { Area, Deal, HouseholdId, ParcelId, Statement }
 import ./register
 import ./statements
 
-pub fn add_routes(edit router: http.Router<Text>) {
+pub fn add_routes(edit router: http.Router<access.Caller>) {
   router.query("GET /households/:household/account", show_account)
 
   // An estate may have thousands of tenants.
@@ -77,7 +77,7 @@ fn enter_account(user: AnyUser, edit tx: Tx, household: HouseholdId, new: NewAcc
 // requests that replace the same revision, only one can pass.
 fn next_revision(edit tx: Tx, user: AnyUser, household: HouseholdId, replaces: Int?) -> Saved? {
   accounts = access.writable_accounts(user)
-  user_id = user.id.to_int() else panic("sign_in gives each user's number")
+  user_id = user.id.user
   last = replaces else return tx.execute_one<Saved>("""
     insert into {accounts} (household, revision, entered_by, entered_at)
     values ({household}, 1, {user_id}, now()) on conflict do nothing returning revision

@@ -16,7 +16,7 @@ import ./register
 import ./reports
 import ./users
 
-fn add_routes(edit router: http.Router<Text>) {
+fn add_routes(edit router: http.Router<access.Caller>) {
   users.add_routes(edit router)
   register.add_routes(edit router)
   accounts.add_routes(edit router)

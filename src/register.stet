@@ -11,7 +11,7 @@ import ./access { AnyUser, Supervisor }
 import ./api { Added, Name, Paging }
 import ./land { HouseholdId, ParcelId, PositiveArea }
 
-pub fn add_routes(edit router: http.Router<Text>) {
+pub fn add_routes(edit router: http.Router<access.Caller>) {
   router.read("GET /villages", list_villages)
   router.change("POST /villages", add_village)
   router.change("PUT /villages/:id", correct_village)

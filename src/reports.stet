@@ -15,7 +15,7 @@ import ./totals { cultivated_in, idle_in }
 import ./tracing
 import ./visits { Inquiry }
 
-pub fn add_routes(edit router: http.Router<Text>) {
+pub fn add_routes(edit router: http.Router<access.Caller>) {
   // With a time limit of their own, several large reports may run on one core at once.
   router.with(http.Options { time_limit: 60s }, group => {
     group.read("GET /villages/:village/totals", village_totals)

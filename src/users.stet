@@ -10,7 +10,7 @@ import server/verbs { Verbs }
 import ./access { Role, Supervisor }
 import ./api { Added, Name, Paging }
 
-pub fn add_routes(edit router: http.Router<Text>) {
+pub fn add_routes(edit router: http.Router<access.Caller>) {
   router.read("GET /users", list_users)
   router.change("POST /users", add_user)
 
@@ -22,31 +22,35 @@ pub fn add_routes(edit router: http.Router<Text>) {
 data User is Json, Row { id: Int, name: Text, role: Role }
 
 fn list_users(supervisor: Supervisor, paging: Paging) -> Page<User> {
-  db.page<User>(access.writable_users(supervisor), "id", paging.page())
+  db.page<User>(access.users(supervisor), "id", paging.page())
 }
 
 data NewUser is Json { name: Name, role: Role }
 
 fn add_user(supervisor: Supervisor, edit tx: Tx, new: NewUser) -> Created<Added> {
-  Created(row.required(tx.execute_one<Added>("""
-    insert into {access.writable_users(supervisor)} (name, role) values ({new.name}, {new.role})
-    returning id
-    """)))
+  users = access.writable_users(edit tx, supervisor)
+  Created(
+    row.required(
+      tx.execute_one<Added>(
+        "insert into {users} (name, role) values ({new.name}, {new.role}) returning id"
+      )
+    )
+  )
 }
 
 // The user's last token stops working.
 fn replace_token(supervisor: Supervisor, edit tx: Tx, id: Int) -> http.Response {
   refuse_admin(id)
+  users = access.writable_users(edit tx, supervisor)
   token = auth.new_token()
-  tx.must_change(
-    "update {access.writable_users(supervisor)} set token_hash = {token.hash} where id = {id}"
-  )
+  tx.must_change("update {users} set token_hash = {token.hash} where id = {id}")
   http.json_with_token(201, "token", token)
 }
 
 fn withdraw_token(supervisor: Supervisor, edit tx: Tx, id: Int) {
   refuse_admin(id)
-  tx.must_change("update {access.writable_users(supervisor)} set token_hash = null where id = {id}")
+  users = access.writable_users(edit tx, supervisor)
+  tx.must_change("update {users} set token_hash = null where id = {id}")
 }
 
 // Otherwise a request would seem to have ended the admin's token, which would go on working.
