@@ -102,6 +102,13 @@ test "an owner may sharecrop part of its own field back" {
   expect cultivated(trace_parcel(1000, let_back(owned: 1000, back: 200))) == [600, 400, 0, 0]
 }
 
+test "an owner may sublet land that it has taken back" {
+  var statements = let_back(owned: 600, back: 200)
+  statements[0].let_out.push(lease(cy, 150))
+  statements.push(Statement { household: cy, taken_in: [lease(ann, 150)] })
+  expect cultivated(trace_parcel(600, statements)) == [50, 400, 150, 0]
+}
+
 test "a ring of lettings can't make land" {
   expect trace_parcel(100, let_back(owned: 100, back: 600)).areas() == Areas { unresolved: 100 }
 }
