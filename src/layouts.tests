@@ -13,20 +13,35 @@ pub fn Spot.let_back_to(self) -> Who? {
   if @way_down().any(who => who > back) { back } else { none }
 }
 
-// The households that it passes through, from its owner to its worker.
-fn Spot.hands(self) -> List<Who> {
-  if @let_back_to() is some(back) { @way_down() + [back] } else { @way_down() }
+fn Spot.journey(self) -> Journey {
+  way = if @let_back_to() is some(back) { @way_down() + [back] } else { @way_down() }
+  Journey { owner: way[0], tenants: way[1..], is_idle: @is_idle }
 }
 
-fn Spot.worker(self) -> Who { @hands().last() else panic("a spot has an owner") }
+// One square meter that may be let to anyone in any order, and so come back and go out again.
+pub data Journey { owner: Who, tenants: List<Who>, is_idle: Bool }
+
+// The households that it passes through, from its owner to its worker. A step is left out if it's
+// already been taken, since one letting can't hold the same piece of land twice.
+fn Journey.hands(self) -> List<Who> {
+  var hands: List<Who> = [@owner], steps = Set<(Who, Who)>()
+  for tenant in @tenants {
+    landlord = hands[hands.size - 1]
+    if landlord != tenant and steps.add((landlord, tenant)) { hands.push(tenant) }
+  }
+
+  hands
+}
+
+fn Journey.worker(self) -> Who { @hands().last() else panic("a journey has an owner") }
 
 // Returns a statement for every household, at the index of its id.
-pub fn true_statements(spots: [Spot]) -> List<Statement> {
+pub fn statements_about(journeys: [Journey]) -> List<Statement> {
   var statements = statements_of([], (_, _) => true)
-  for spot in spots {
-    hands = spot.hands()
-    statements[hands[0]].owned += 1
-    if spot.is_idle { statements[spot.worker()].idle += 1 }
+  for journey in journeys {
+    hands = journey.hands()
+    statements[journey.owner].owned += 1
+    if journey.is_idle { statements[journey.worker()].idle += 1 }
     for at in 1..hands.size {
       statements[hands[at - 1]].let_out.push(lease(hands[at], 1))
       statements[hands[at]].taken_in.push(lease(hands[at - 1], 1))
@@ -37,7 +52,15 @@ pub fn true_statements(spots: [Spot]) -> List<Statement> {
 }
 
 // What a household cultivates, and what it leaves idle.
+pub fn worked_after(journeys: [Journey], household: HouseholdId) -> (Int, Int) {
+  worked = journeys.filter(journey => journey.worker() == household)
+  (worked.count(journey => not journey.is_idle), worked.count(journey => journey.is_idle))
+}
+
+pub fn true_statements(spots: [Spot]) -> List<Statement> {
+  statements_about(spots.map(spot => spot.journey()))
+}
+
 pub fn really_worked(spots: [Spot], household: HouseholdId) -> (Int, Int) {
-  worked = spots.filter(spot => spot.worker() == household)
-  (worked.count(spot => not spot.is_idle), worked.count(spot => spot.is_idle))
+  worked_after(spots.map(spot => spot.journey()), household)
 }

@@ -2,7 +2,7 @@ import ./examples {
   Hearsay, Remark, SmallParcel, Who, ann, bo, cy, dee, household_count, lease, sharecrop,
   statements_of,
 }
-import ./layouts { Spot, really_worked, true_statements }
+import ./layouts { Journey, Spot, really_worked, statements_about, true_statements, worked_after }
 import ./ledger { Areas, Holder }
 import ./model { Model }
 
@@ -146,6 +146,12 @@ test "true accounts put every square meter under its worker" (spots: List<Spot>)
   traced = trace_parcel(spots.size, true_statements(spots))
   expect traced.areas().unresolved == 0
   for who in 0..household_count { expect counted(traced, who) == really_worked(spots, who) }
+}
+
+test "true accounts leave nothing unresolved, however land goes round" (journeys: List<Journey>) {
+  traced = trace_parcel(journeys.size, statements_about(journeys))
+  expect traced.areas().unresolved == 0 and not traced.transfers.any(made => made.is_held)
+  for who in 0..household_count { expect counted(traced, who) == worked_after(journeys, who) }
 }
 
 test "a missing account unsettles only land near it" (spots: List<Spot>, absent: Who) {
