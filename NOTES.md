@@ -10,13 +10,13 @@ SPEC.md is silent on these. Each says what the program does today.
 5. **Which village does land count in?** The one where the parcel lies, wherever its cultivator lives.
 6. **May an enumerator work in any village?** Yes. Lettings cross villages, so nobody is tied to one.
 7. **Should a letting that's held on a ring still compete with its landlord's other agreed lettings?** Today it doesn't. If Ann has 100 and lets 100 each to Bo and Cy, neither is counted. But if Bo also lets 1 back to her, his letting is held and Cy is counted for all 100. Having it compete would be more cautious, but would leave more of a true ring unresolved.
-8. **How is a ring settled if all its accounts are true?** It may not be. If Ann lets all her land to Bo, takes some back and sublets that, she needs land that comes back round. Her letting to Bo stays `circular` however often they're visited.
+8. **How much of a ring should be held if it doesn't add up?** Today, all the lettings along it whose landlords need land from each other, however little is missing. If Bo has 550, lets 600 to Cy and takes 20 back, 570 is unresolved. Passing what's sure would count more, but the answer would depend on how often land may go round.
 
 ## What must always hold
 1. A parcel's cultivated, idle and unresolved areas add up to its size, in whole square meters.
 2. Each piece of land is counted once, under the household that works it.
 3. Nobody is credited with passing on more than they received.
-4. Land below a disputed letting stays unresolved, and the rest of the parcel is still counted.
+4. Land below a disputed letting stays unresolved, and the rest of the parcel is still counted. If every account is true, nothing is unresolved.
 5. All unresolved land is on the list of return visits, and the visit that could settle the most comes first.
 6. The figures depend on what the households said, and not on who was interviewed first.
 7. A household's holding, a village's totals and a parcel's tracing count each household for the same land.

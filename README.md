@@ -58,7 +58,7 @@ All areas are whole square meters. For each parcel, a household says what it own
 - If owners claim more than the parcel has, or a household's agreed lettings come to more than it received, each claim gets only what would be left if all the others were met first. So if 1000 is let as 700 and 500, the tenants get 500 and 300, and 200 is unresolved.
 - What's left to a household after all its lettings is counted under it: first the **idle** land that it reports, and the rest as **cultivated**.
 - Land that nobody claims to own is unresolved.
-- An owner may let land out and take part of it back. But if a household on such a ring can't cover its agreed lettings without land coming back round, those along the ring are held. Its lettings to households off the ring are met first.
+- An owner may let land out and take part of it back. It may let that out again, too. Those on such a ring who need land from each other to cover their lettings pass them all in full, if that would cover every one of them and no letting is larger than the land that they have between them. Otherwise their lettings along the ring are held, and those to households off the ring are met first.
 
 ## Return visits
 | Problem | Meaning | Who is visited |
@@ -95,8 +95,8 @@ Checked as it runs:
 - The database's keys check each write.
 
 Only tested:
-- Rings, including that land going round one never counts toward covering the lettings that it came by. Generated accounts, and every way for three households to let up to 2 m² to each other, are compared with a slow model in src/model.tests.
-- That the rules put land under the household that really works it, on generated layouts of land, and that the order of interviews makes no difference.
+- Rings, including which of them add up. Generated accounts, and every way for three households to let up to 2 m² to each other, are compared with a slow model in src/model.tests.
+- That the rules put land under the household that really works it, on generated layouts of land that may be let back and out again any number of times, and that the order of interviews makes no difference.
 - Each visit's household, problems and area, against a slow model in src/visit_model.tests, and that the visits cover all unresolved land. When one account of a real layout misstates a letting or claims to own too much, its household's visit is for just the land that this left unresolved.
 - Loading the four reports and writing them as JSON. Generated accounts are entered through the server, and the replies' areas are compared with the models.
 - Saving and loading accounts, with crashes, lost replies and enumerators who write at once.

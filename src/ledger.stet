@@ -313,6 +313,28 @@ fn Ledger.record(edit self, transfer: Transfer) {
   @transfers.push(transfer)
 }
 
+// Makes the lettings of several landlords at one stroke, so that what they let to each other can go
+// toward covering them. The agreed ones pass in full.
+pub fn Ledger.let_out_together(edit self, lettings: [Letting]) {
+  made = lettings.map(letting => Transfer {
+    letting,
+    is_held: not letting.is_agreed(),
+    passed: letting.agreed_area(),
+  })
+
+  for Transfer { letting, passed, .. } in made {
+    @holders.get_or_insert(letting.tenant, Holder {}).in_hand += passed
+  }
+
+  for Transfer { letting, passed, .. } in made {
+    edit landlord = @holders.get_or_insert(letting.landlord, Holder {})
+    landlord.in_hand -= passed
+    landlord.contested += letting.area() - passed
+  }
+
+  @transfers.append(made)
+}
+
 // Counts the land that's left to a household, apart from any that a tenant may have. If that's less
 // than it reports, its idle land is counted first, so that what's cultivated is never overstated.
 pub fn Ledger.count(edit self, household: HouseholdId, reported_idle: Area) {

@@ -32,6 +32,10 @@ pub fn Letting.area(self) -> Int {
   max(@landlord_says.lease + @landlord_says.sharecrop, @tenant_says.lease + @tenant_says.sharecrop)
 }
 
+pub fn Letting.agreed_area(self) -> Int {
+  if @is_agreed() { @area() } else { 0 }
+}
+
 // Returns each letting that either side mentions, once, in order of landlord and then tenant.
 pub fn pair_up(statements: [Statement]) -> List<Letting> {
   claim result.all_distinct(letting => letting.pair())

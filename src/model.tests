@@ -11,6 +11,7 @@ pub type Model {
   pub readonly said: List<Statement>,  // By id. One who made no statement has an empty one.
   agreed: List<List<Int>>,             // By landlord and then tenant.
   pub readonly received: List<Int>,    // By id. It includes what the household owns.
+  together: List<HouseholdId> = [],    // Those on rings that were found to add up.
 }
 
 pub fn Model.new(size: Int, statements: [Statement]) -> Model {
@@ -25,9 +26,30 @@ pub fn Model.new(size: Int, statements: [Statement]) -> Model {
   var model = Model { size, said, agreed, received: everyone().map(_ => 0) }
   loop {
     next = everyone().map(to => model.owned(to) + everyone().sum(from => model.passed(from, to)))
-    if next == model.received { return model }
-    model.received = next
+    if next != model.received {
+      model.received = next
+      continue
+    }
+
+    // A ring waits for any above it, which may yet pass it more land.
+    ready = everyone().filter(who => model.adds_up(model.short_on_ring(who)))
+    first = ready.first_where(who => {
+      ready.all(other => not model.leads_to(other, who) or model.leads_to(who, other))
+    }) else return model
+
+    model.together += model.short_on_ring(first)
   }
+}
+
+fn Model.short_on_ring(self, who: HouseholdId) -> List<HouseholdId> {
+  everyone().filter(other => @is_short(other) and @leads_to(who, other) and @leads_to(other, who))
+}
+
+fn Model.adds_up(self, short: [HouseholdId]) -> Bool {
+  not short.is_empty() and short.all(who => {
+    @received[who] + short.sum(from => @agreed[from][who]) >= @agreed[who].sum()
+      and @agreed[who].all(area => area <= short.sum(each => @received[each]))
+  })
 }
 
 // ## Lettings
@@ -59,6 +81,7 @@ pub fn Model.is_held(self, from: HouseholdId, to: HouseholdId) -> Bool {
 }
 
 pub fn Model.passed(self, from: HouseholdId, to: HouseholdId) -> Int {
+  if @together.has(from) { return @agreed[from][to] }
   if @is_held(from, to) { return 0 }
   others = everyone().filter(other => other != to and not @is_held(from, other))
   (@received[from] - others.sum(other => @agreed[from][other])).clamp(0, @agreed[from][to])

@@ -124,7 +124,8 @@ fn let_out_all(edit traced: Ledger, all: [Letting]) {
 
 // A ring needn't be a mistake, since an owner may lease a field out and sharecrop part of it back.
 // Whoever can already cover their agreed lettings goes first, as more land wouldn't change those.
-// The rest are short, and no order among them is fair, so their lettings along the ring are held.
+// The rest need land from each other. If their accounts add up, they let out together. Otherwise no
+// order among them is fair, so their lettings along the ring are held.
 fn let_out_group(edit traced: Ledger, group: [HouseholdId], by_landlord: ByLandlord) {
   proved require is_ready(traced, group)
   claim has_only_let_out(traced, old traced)
@@ -132,6 +133,9 @@ fn let_out_group(edit traced: Ledger, group: [HouseholdId], by_landlord: ByLandl
   claim every landlord in group { is_done(traced, by_landlord, landlord) }
 
   short = let_out_covered(edit traced, group, by_landlord)
+  waiting = short.flat_map(landlord => copy by_landlord[landlord])
+  if adds_up(traced, short, waiting) { return traced.let_out_together(waiting) }
+
   spec before = traced
   ring = Set.of(group)
   for at, landlord in short {
@@ -147,6 +151,20 @@ fn let_out_group(edit traced: Ledger, group: [HouseholdId], by_landlord: ByLandl
 
     let_out_one(edit traced, landlord, by_landlord, ring)
   }
+}
+
+// Whether each of these landlords could cover its lettings, if they all passed in full. One that's
+// larger than all the land in their hands would have to hold the same piece twice.
+fn adds_up(traced: Ledger, short: [HouseholdId], waiting: [Letting]) -> Bool {
+  var gains = Map<HouseholdId, Int>()
+  for letting in waiting {
+    gains.get_or_insert(letting.landlord, 0) -= letting.agreed_area()
+    gains.get_or_insert(letting.tenant, 0) += letting.agreed_area()
+  }
+
+  in_hand = short.sum(landlord => traced.in_hand(landlord))
+  gains.all((household, gain) => traced.in_hand(household) + gain >= 0)
+    and waiting.all(letting => letting.agreed_area() <= in_hand)
 }
 
 // Returns the landlords that are left, none of whom can cover its agreed lettings.
@@ -234,5 +252,5 @@ fn let_out_one(
 fn agreed_area(own: [Letting]) -> Int {
   claim result == own.sum(letting => ledger.agreed_area(letting))
 
-  own.sum(letting => if letting.is_agreed() { letting.area() } else { 0 })
+  own.sum(letting => letting.agreed_area())
 }
