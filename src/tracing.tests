@@ -56,6 +56,29 @@ test "one tenant's inflated claim takes nothing from the agreed lettings beside 
   expect cultivated(traced) == [0, 300, 300, 0] and traced.areas().unresolved == 300
 }
 
+// Ann has 100, and lets all of it to Cy and all of it to Bo.
+fn let_twice() -> List<Statement> {
+  [
+    Statement { household: ann, owned: 100, let_out: [lease(bo, 100), lease(cy, 100)] },
+    Statement { household: bo, taken_in: [lease(ann, 100)] },
+    Statement { household: cy, taken_in: [lease(ann, 100)] },
+  ]
+}
+
+test "land that both sides of a dispute say is let isn't counted for another tenant" {
+  var statements = let_twice()
+  statements[1].taken_in = [lease(ann, 99)]
+  traced = trace_parcel(100, statements)
+  expect cultivated(traced) == [0, 0, 1, 0] and traced.areas().unresolved == 99
+}
+
+test "land that's let along a held ring isn't counted for another tenant" {
+  var statements = let_twice()
+  statements[1].let_out = [lease(ann, 1)]
+  statements[0].taken_in = [lease(bo, 1)]
+  expect trace_parcel(100, statements).areas() == Areas { unresolved: 100 }
+}
+
 test "a tenant's own land is counted beside what's disputed" {
   var statements = chain()
   statements[1].owned = 300
