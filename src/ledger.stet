@@ -136,6 +136,11 @@ spec fn larger_figure(letting: Letting) -> Int {
   max(given.lease + given.sharecrop, taken.lease + taken.sharecrop)
 }
 
+pub spec fn smaller_figure(letting: Letting) -> Int {
+  (given, taken) = (letting.landlord_says, letting.tenant_says)
+  min(given.lease + given.sharecrop, taken.lease + taken.sharecrop)
+}
+
 // As much of what a household claims to own as the others' claims leave of the parcel.
 pub spec fn surely_owned(size: Int, statements: [Statement], household: HouseholdId) -> Int {
   shares_of(statements, household, size, claimed: statements.sum(statement => statement.owned))

@@ -21,6 +21,11 @@ pub fn trace_parcel(size: Area, statements: [Statement]) -> Ledger {
   claim every landlord: HouseholdId { has_let_fairly(result, landlord) }
   claim every household: HouseholdId { is_counted(result, statements, household) }
 
+  // No tenant is passed land that both sides of another letting, held or not, say is let there.
+  claim every landlord: HouseholdId {
+    leaves_room(result.made_by(landlord), result.received(landlord))
+  }
+
   // Nobody below a disputed letting is counted for its land, however far down they are.
   claim every below: Set<HouseholdId> {
     if has_no_agreed_source(statements, below) {
@@ -42,6 +47,14 @@ spec fn has_no_agreed_source(statements: [Statement], below: Set<HouseholdId>) -
     and every pair: lettings.Pair {
       if below.has(pair.1) and lettings.is_agreed_in(statements, pair) { below.has(pair.0) }
     }
+}
+
+spec fn leaves_room(made: [Transfer], received: Int) -> Bool {
+  let_by_both = made.sum(transfer => ledger.smaller_figure(transfer.letting))
+  every transfer in made {
+    transfer.passed == 0
+      or transfer.passed + let_by_both - ledger.smaller_figure(transfer.letting) <= received
+  }
 }
 
 spec fn lettings_in(transfers: [Transfer]) -> [Letting] {

@@ -1,5 +1,5 @@
 import ./examples {
-  Hearsay, Remark, SmallParcel, Who, ann, bo, cy, dee, household_count, lease, sharecrop,
+  Hearsay, Remark, Small, SmallParcel, Who, ann, bo, cy, dee, household_count, lease, sharecrop,
   statements_of,
 }
 import ./layouts { Journey, Spot, really_worked, statements_about, true_statements, worked_after }
@@ -190,6 +190,36 @@ test "a missing account unsettles only land near it" (spots: List<Spot>, absent:
     // Land is handed down in order of id, so unless some was let back to them, none of theirs came
     // through the absent household.
     if who < absent and not spots.any(spot => spot.let_back_to() == who) { expect found == real }
+  }
+}
+
+// ## Disagreeing gains nobody anything
+
+// Whichever side of an agreed lease overstates it, or calls it a sharecrop.
+data Quibble { from: Who, to: Who, area: Small, is_landlords: Bool, is_about_terms: Bool }
+  where from < to
+
+test "a dispute never gets anyone counted for more than agreement would" (
+  size: SmallParcel,
+  remarks: List<Remark>,
+  quibble: Quibble,
+) {
+  Quibble { from, to, area, is_landlords, is_about_terms } = quibble
+  var statements = statements_of(remarks, (landlord, tenant) => {
+    landlord < tenant and (landlord, tenant) != (from, to)
+  })
+
+  statements[from].let_out.push(lease(to, area))
+  statements[to].taken_in.push(lease(from, area))
+  agreed = trace_parcel(size, statements)
+
+  edit deals = if is_landlords { statements[from].let_out } else { statements[to].taken_in }
+  edit deal = deals[deals.size - 1]
+  if is_about_terms { deal.terms = :sharecrop } else { deal.area += 1 }
+  disputed = trace_parcel(size, statements)
+  for who in 0..household_count {
+    expect disputed.holders[who].cultivated <= agreed.holders[who].cultivated
+    expect disputed.holders[who].idle <= agreed.holders[who].idle
   }
 }
 
