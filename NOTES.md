@@ -5,12 +5,11 @@ SPEC.md is silent on these. Each says what the program does today.
 
 1. **If the two sides of a letting differ, is the smaller figure counted?** No. The letting is disputed as a whole, at the larger figure. That's also so if they differ only on whether it's a lease or a sharecrop.
 2. **What of a landlord who can't be found?** A letting needs both sides, so the land stays unresolved until someone enters an account for that landlord.
-3. **What if a landlord's agreed lettings use all its land, and someone else claims a letting too?** Two accounts that agree outweigh one. The agreed tenants are counted, and the dispute is listed with an area of 0.
+3. **What if a landlord's agreed lettings use all its land, and only one side reports a further letting?** Two accounts that agree outweigh one. The agreed tenants are counted, and the dispute is listed with an area of 0.
 4. **Does a dispute below another count toward a visit?** Not until the upper one is settled, since no land could be counted before then. It's listed with an area of 0.
 5. **Which village does land count in?** The one where the parcel lies, wherever its cultivator lives.
 6. **May an enumerator work in any village?** Yes. Lettings cross villages, so nobody is tied to one.
-7. **Should a letting that's held on a ring still compete with its landlord's other agreed lettings?** Today it doesn't. If Ann has 100 and lets 100 each to Bo and Cy, neither is counted. But if Bo also lets 1 back to her, his letting is held and Cy is counted for all 100. Having it compete would be more cautious, but would leave more of a true ring unresolved.
-8. **How much of a ring should be held if it doesn't add up?** Today, all the lettings along it whose landlords need land from each other, however little is missing. If Bo has 550, lets 600 to Cy and takes 20 back, 570 is unresolved. Passing what's sure would count more, but the answer would depend on how often land may go round.
+7. **How much of a ring should be held if it doesn't add up?** Today, all the lettings along it whose landlords need land from each other, however little is missing. If Bo has 550, lets 600 to Cy and takes 20 back, 570 is unresolved. Passing what's sure would count more, but the answer would depend on how often land may go round.
 
 ## What must always hold
 1. A parcel's cultivated, idle and unresolved areas add up to its size, in whole square meters.
@@ -30,7 +29,6 @@ SPEC.md is silent on these. Each says what the program does today.
 - One landlord may both lease and sharecrop to one tenant in a parcel. The two are agreed or disputed together.
 - Codes ignore case. A village's is unique, and a parcel's or a household's is unique in its village.
 - A parcel or a household can't be moved to another village. Nothing can be removed while another record refers to it, except that an empty account goes with its household.
-- If a landlord's ring is held, a dispute over another of its lettings holds up none of its land, as in question 3.
 - Visits of equal area have those to parcels first, and then go by id.
 - The admin's token can only be changed through `ADMIN_TOKEN`.
 - An area is at most 100,000 km², a code 40 characters, a name 200, an account's body 1 MiB and any other body 64 KiB. A report may take 60 seconds and 256 MiB.

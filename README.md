@@ -55,10 +55,10 @@ All areas are whole square meters. For each parcel, a household says what it own
 
 - A letting is **agreed** if landlord and tenant report the same area on the same terms. Land only passes down agreed lettings.
 - Any other letting is held. The larger of its two figures stays **unresolved**, out of what the landlord has left after its agreed lettings, and none of that is counted for anyone below.
-- If owners claim more than the parcel has, or a household's agreed lettings come to more than it received, each claim gets only what would be left if all the others were met first. So if 1000 is let as 700 and 500, the tenants get 500 and 300, and 200 is unresolved.
+- If owners claim more than the parcel has, or a household's lettings come to more than it received, each claim gets only what would be left if all the others were met first. So if 1000 is let as 700 and 500, the tenants get 500 and 300, and 200 is unresolved. A held letting is one of those others, for the smaller of its two figures.
 - What's left to a household after all its lettings is counted under it: first the **idle** land that it reports, and the rest as **cultivated**.
 - Land that nobody claims to own is unresolved.
-- An owner may let land out and take part of it back. It may let that out again, too. Those on such a ring who need land from each other to cover their lettings pass them all in full, if that would cover every one of them and no letting is larger than the land that they have between them. Otherwise their lettings along the ring are held, and those to households off the ring are met first.
+- An owner may let land out and take part of it back. It may let that out again, too. Those on such a ring who need land from each other to cover their lettings pass them all in full, if that would cover every one of them and no letting is larger than the land that they have between them. Otherwise their lettings along the ring are held.
 
 ## Return visits
 | Problem | Meaning | Who is visited |
@@ -81,7 +81,7 @@ Proved of tracing a parcel, whatever each household's statement says:
 - Each household is credited with as much of the land that it claims to own as the others' claims leave.
 - What a household passes on, is counted for or is left with equals what it's credited with owning plus what was passed to it. So nobody passes on more than they received.
 - Land only passes by a letting whose two sides are the same, and never more than they say. If none of a group of households claims to own land or has an agreed letting from outside the group, none is counted for any, however far below a dispute it is.
-- If a landlord receives enough for its agreed lettings, they all pass in full, whatever else is disputed. If not, each one that isn't held passes what the others that aren't held would leave. That a short landlord's agreed letting is held just when it's on a ring is only tested.
+- If a landlord receives enough for the smaller figure of each of its lettings, the agreed ones all pass in full. If not, each one that isn't held passes what the others' smaller figures would leave. So no tenant is passed land that both sides of another letting say is let there. That a short landlord's agreed letting is held just when it's on a ring is only tested.
 - A household that made a statement is counted for what it received, less the larger figure of each of its lettings, if that leaves any. The idle land that it reports comes first. So a disputed letting isn't counted for its landlord either, and the rest of that landlord's land is. A household that made no statement is counted for nothing.
 
 Proved of the reports:

@@ -113,7 +113,9 @@ fn about_letting(transfer: Transfer, interviewed: Set<HouseholdId>) -> Finding? 
 
   unheard = sides.filter(side => not interviewed.has(side))
   if unheard.is_empty() {
-    Finding { problem: :disputed(letting), ask: sides, deprives: [letting.tenant] }
+    // What both sides say is let may leave the landlord short for its other lettings.
+    deprives: List<HouseholdId> = if letting.least_area() > 0 { sides } else { [letting.tenant] }
+    Finding { problem: :disputed(letting), ask: sides, deprives }
   } else {
     Finding { problem: :unconfirmed(letting), ask: unheard, deprives: [letting.tenant] }
   }

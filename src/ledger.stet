@@ -207,7 +207,8 @@ pub fn Ledger.in_hand(self, household: HouseholdId) -> Size {
 }
 
 // Makes all of a landlord's lettings at once, from what it has in hand. Those that aren't agreed
-// are held, and so are those to a tenant in `ring`. One that's held takes nothing from the others.
+// are held, and so are those to a tenant in `ring`. One that's held still competes with the others,
+// for as much as both its sides say is let.
 pub fn Ledger.let_out(
   edit self,
   landlord: HouseholdId,
@@ -253,15 +254,17 @@ fn allot(available: Size, lettings: [Letting], ring: Set<HouseholdId>) -> List<T
       and (transfer.passed == 0 or transfer.letting.is_agreed())
   }
 
-  // If there's land enough for the agreed lettings, no dispute stops one from passing in full.
-  claim if ring.is_empty() and lettings.sum(letting => agreed_area(letting)) <= available {
+  // If there's land enough for what both sides say, no dispute stops a letting from passing in
+  // full.
+  claim if ring.is_empty() and lettings.sum(letting => smaller_figure(letting)) <= available {
     every transfer in result { transfer.passed == agreed_area(transfer.letting) }
   }
 
-  wanted = lettings.map(letting => Size(if is_held(letting, ring) { 0 } else { letting.area() }))
-  shares = sure_shares(available, wanted)
+  shares = sure_shares(available, lettings.map(letting => Size(letting.least_area())))
   List.filled_by(lettings.size, at => {
-    Transfer { letting: lettings[at], is_held: is_held(lettings[at], ring), passed: shares[at] }
+    letting = lettings[at]
+    is_held = not letting.is_agreed() or ring.has(letting.tenant)
+    Transfer { letting, is_held, passed: if is_held { 0 } else { shares[at] } }
   })
 }
 
@@ -281,23 +284,19 @@ pub spec fn is_allotted(
 
 // A letting that's held passes nothing. Any other passes what's surely its own.
 pub spec fn is_shared_out(made: [Transfer], available: Int) -> Bool {
-  total = made.sum(transfer => wanted_by(transfer))
+  total = made.sum(transfer => smaller_figure(transfer.letting))
   every transfer in made {
     transfer.passed == sure_share(available, wanted_by(transfer), total)
   }
 }
 
-pub spec fn wanted_by(transfer: Transfer) -> Int {
+spec fn wanted_by(transfer: Transfer) -> Int {
   if transfer.is_held { 0 } else { agreed_area(transfer.letting) }
 }
 
 pub spec fn agreed_area(letting: Letting) -> Int {
   if letting.landlord_says != letting.tenant_says { return 0 }
   letting.tenant_says.lease + letting.tenant_says.sharecrop
-}
-
-fn is_held(letting: Letting, ring: Set<HouseholdId>) -> Bool {
-  not letting.is_agreed() or ring.has(letting.tenant)
 }
 
 fn Ledger.record(edit self, transfer: Transfer) {

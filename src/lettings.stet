@@ -32,6 +32,11 @@ pub fn Letting.area(self) -> Int {
   max(@landlord_says.lease + @landlord_says.sharecrop, @tenant_says.lease + @tenant_says.sharecrop)
 }
 
+// The smaller of the two figures. Both sides say that at least this much is let.
+pub fn Letting.least_area(self) -> Int {
+  min(@landlord_says.lease + @landlord_says.sharecrop, @tenant_says.lease + @tenant_says.sharecrop)
+}
+
 pub fn Letting.agreed_area(self) -> Int {
   if @is_agreed() { @area() } else { 0 }
 }

@@ -10,6 +10,7 @@ pub type Model {
   pub readonly size: Int,
   pub readonly said: List<Statement>,  // By id. One who made no statement has an empty one.
   agreed: List<List<Int>>,             // By landlord and then tenant.
+  least: List<List<Int>>,              // The smaller of the two sides' figures, likewise.
   pub readonly received: List<Int>,    // By id. It includes what the household owns.
   together: List<HouseholdId> = [],    // Those on rings that were found to add up.
 }
@@ -22,8 +23,12 @@ pub fn Model.new(size: Int, statements: [Statement]) -> Model {
     if given == by_terms(said[to].taken_in, from) { given.sum() } else { 0 }
   }))
 
+  least = everyone().map(from => everyone().map(to => {
+    min(by_terms(said[from].let_out, to).sum(), by_terms(said[to].taken_in, from).sum())
+  }))
+
   // Starting from nothing keeps a ring from making land of its own.
-  var model = Model { size, said, agreed, received: everyone().map(_ => 0) }
+  var model = Model { size, said, agreed, least, received: everyone().map(_ => 0) }
   loop {
     next = everyone().map(to => model.owned(to) + everyone().sum(from => model.passed(from, to)))
     if next != model.received {
@@ -47,7 +52,7 @@ fn Model.short_on_ring(self, who: HouseholdId) -> List<HouseholdId> {
 
 fn Model.adds_up(self, short: [HouseholdId]) -> Bool {
   not short.is_empty() and short.all(who => {
-    @received[who] + short.sum(from => @agreed[from][who]) >= @agreed[who].sum()
+    @received[who] + short.sum(from => @agreed[from][who]) >= @least[who].sum()
       and @agreed[who].all(area => area <= short.sum(each => @received[each]))
   })
 }
@@ -68,8 +73,8 @@ pub fn Model.area(self, from: HouseholdId, to: HouseholdId) -> Int {
 
 pub fn Model.is_agreed(self, from: HouseholdId, to: HouseholdId) -> Bool { @agreed[from][to] > 0 }
 
-// Whether what a household received is too little for its agreed lettings.
-pub fn Model.is_short(self, who: HouseholdId) -> Bool { @received[who] < @agreed[who].sum() }
+// Whether what a household received is too little for what both sides say that it lets.
+pub fn Model.is_short(self, who: HouseholdId) -> Bool { @received[who] < @least[who].sum() }
 
 fn Model.leads_to(self, from: HouseholdId, to: HouseholdId, steps: Int = household_count) -> Bool {
   if from == to { return true }
@@ -83,8 +88,8 @@ pub fn Model.is_held(self, from: HouseholdId, to: HouseholdId) -> Bool {
 pub fn Model.passed(self, from: HouseholdId, to: HouseholdId) -> Int {
   if @together.has(from) { return @agreed[from][to] }
   if @is_held(from, to) { return 0 }
-  others = everyone().filter(other => other != to and not @is_held(from, other))
-  (@received[from] - others.sum(other => @agreed[from][other])).clamp(0, @agreed[from][to])
+  others = everyone().filter(other => other != to)
+  (@received[from] - others.sum(other => @least[from][other])).clamp(0, @agreed[from][to])
 }
 
 // ## Households

@@ -61,11 +61,11 @@ spec fn lettings_in(transfers: [Transfer]) -> [Letting] {
   transfers.map(transfer => transfer.letting)
 }
 
-// If all that a landlord ever receives covers its agreed lettings, they pass in full, whatever else
-// is disputed. Otherwise each one that isn't held passes its sure share of that.
+// If all that a landlord ever receives covers the smaller figure of each of its lettings, the
+// agreed ones pass in full. Otherwise each one that isn't held passes its sure share of that.
 spec fn has_let_fairly(traced: Ledger, landlord: HouseholdId) -> Bool {
   made = traced.made_by(landlord)
-  if made.sum(transfer => ledger.agreed_area(transfer.letting)) <= traced.received(landlord) {
+  if made.sum(transfer => ledger.smaller_figure(transfer.letting)) <= traced.received(landlord) {
     is_met_in_full(made)
   } else {
     is_shared_out(made, traced.received(landlord))
@@ -136,7 +136,7 @@ fn let_out_all(edit traced: Ledger, all: [Letting]) {
 }
 
 // A ring needn't be a mistake, since an owner may lease a field out and sharecrop part of it back.
-// Whoever can already cover their agreed lettings goes first, as more land wouldn't change those.
+// Whoever can already cover their lettings goes first, as more land wouldn't change those.
 // The rest need land from each other. If their accounts add up, they let out together. Otherwise no
 // order among them is fair, so their lettings along the ring are held.
 fn let_out_group(edit traced: Ledger, group: [HouseholdId], by_landlord: ByLandlord) {
@@ -171,7 +171,7 @@ fn let_out_group(edit traced: Ledger, group: [HouseholdId], by_landlord: ByLandl
 fn adds_up(traced: Ledger, short: [HouseholdId], waiting: [Letting]) -> Bool {
   var gains = Map<HouseholdId, Int>()
   for letting in waiting {
-    gains.get_or_insert(letting.landlord, 0) -= letting.agreed_area()
+    gains.get_or_insert(letting.landlord, 0) -= letting.least_area()
     gains.get_or_insert(letting.tenant, 0) += letting.agreed_area()
   }
 
@@ -180,7 +180,7 @@ fn adds_up(traced: Ledger, short: [HouseholdId], waiting: [Letting]) -> Bool {
     and waiting.all(letting => letting.agreed_area() <= in_hand)
 }
 
-// Returns the landlords that are left, none of whom can cover its agreed lettings.
+// Returns the landlords that are left, none of whom can cover its lettings.
 fn let_out_covered(
   edit traced: Ledger,
   group: [HouseholdId],
@@ -198,7 +198,7 @@ fn let_out_covered(
     result.has(landlord) or is_done(traced, by_landlord, landlord)
   }
 
-  var waiting = group.map(landlord => (landlord, agreed_area(by_landlord[landlord])))
+  var waiting = group.map(landlord => (landlord, needed_for(by_landlord[landlord])))
   while waiting.find_where(((landlord, needed)) => traced.in_hand(landlord) >= needed) is some(at) {
     invariant has_left_others_alone(traced, old traced, group, by_landlord)
     invariant waiting.all_distinct(entry => entry.0)
@@ -257,13 +257,14 @@ fn let_out_one(
     ring,
   )
   prove every other: HouseholdId {
-    traced.made_by(other).sum(transfer => ledger.agreed_area(transfer.letting))
-      == lettings_in(traced.made_by(other)).sum(letting => ledger.agreed_area(letting))
+    traced.made_by(other).sum(transfer => ledger.smaller_figure(transfer.letting))
+      == lettings_in(traced.made_by(other)).sum(letting => ledger.smaller_figure(letting))
   }
 }
 
-fn agreed_area(own: [Letting]) -> Int {
-  claim result == own.sum(letting => ledger.agreed_area(letting))
+// The land that it takes to cover a landlord's lettings. One side's word alone adds nothing to it.
+fn needed_for(own: [Letting]) -> Int {
+  claim result == own.sum(letting => ledger.smaller_figure(letting))
 
-  own.sum(letting => letting.agreed_area())
+  own.sum(letting => letting.least_area())
 }

@@ -136,12 +136,12 @@ test "a ring of lettings can't make land" {
   expect trace_parcel(100, let_back(owned: 100, back: 600)).areas() == Areas { unresolved: 100 }
 }
 
-test "a letting that leaves a held ring is met before those along it" {
-  var statements = let_back(owned: 100, back: 1)
+test "a letting that leaves a held ring passes what those along it would leave" {
+  var statements = let_back(owned: 650, back: 1)
   statements[0].let_out.push(lease(cy, 70))
   statements.push(Statement { household: cy, taken_in: [lease(ann, 70)] })
-  traced = trace_parcel(100, statements)
-  expect cultivated(traced) == [0, 0, 70, 0] and traced.areas().unresolved == 30
+  traced = trace_parcel(650, statements)
+  expect cultivated(traced) == [0, 0, 50, 0] and traced.areas().unresolved == 600
 }
 
 test "a chain of 20,000 subleases is followed to its end" {

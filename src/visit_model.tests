@@ -88,11 +88,22 @@ pub fn problems_for(
 
 // ## How much they hold up
 
+// Whether a household is too short of land for some agreed letting of its own.
+fn is_cut(parcel: Model, who: HouseholdId) -> Bool {
+  parcel.is_short(who) and everyone().any(to => parcel.is_agreed(who, to))
+}
+
+fn smaller_figure(letting: Letting) -> Int {
+  (given, taken) = (letting.landlord_says, letting.tenant_says)
+  min(given.lease + given.sharecrop, taken.lease + taken.sharecrop)
+}
+
 // Whether a problem may be why a short household is short, through no more than `steps` landlords.
 fn explains(parcel: Model, problem: Problem, who: HouseholdId, steps: Int) -> Bool {
-  if not parcel.is_short(who) { return false }
+  if not is_cut(parcel, who) { return false }
   is_direct = match problem {
-    :disputed(letting) | :unconfirmed(letting) => who == letting.tenant
+    :disputed(letting) | :unconfirmed(letting) =>
+      who == letting.tenant or (who == letting.landlord and smaller_figure(letting) > 0)
     :circular(letting) => who == letting.landlord or who == letting.tenant
     :overdrawn(balance) => who == balance.household and balance.lets_out > balance.holds
     :overclaimed(_) => parcel.said[who].owned > 0
@@ -117,7 +128,7 @@ pub fn area_held_up(parcel: Model, problems: [Problem]) -> Int {
   for who in everyone() {
     if problems.any(problem => explains(parcel, problem, who, household_count)) {
       area += parcel.unresolved(who)
-    } else if not parcel.is_short(who) {
+    } else if not is_cut(parcel, who) {
       in_doubt = problems.sum(problem => match problem {
         :disputed(letting) | :unconfirmed(letting) if letting.landlord == who =>
           parcel.area(who, letting.tenant)

@@ -33,6 +33,15 @@ test "tenants who claim more than is left could each settle only their own claim
   expect summary(visits) == [(ann, 500), (bo, 450), (cy, 100)]
 }
 
+test "a dispute that leaves its landlord short for another letting has that land to settle" {
+  visits = visits_for(100, [
+    Statement { household: ann, owned: 100, let_out: [lease(bo, 100), lease(cy, 100)] },
+    Statement { household: bo, taken_in: [lease(ann, 99)] },
+    Statement { household: cy, taken_in: [lease(ann, 100)] },
+  ])
+  expect summary(visits) == [(ann, 99), (bo, 99)]
+}
+
 test "a dispute below another has nothing to settle until that one is settled" {
   visits = visits_for(1000, [
     Statement { household: ann, owned: 1000, let_out: [lease(bo, 600)] },

@@ -10,7 +10,7 @@ spec fn listed(by_landlord: ByLandlord, landlord: HouseholdId) -> [Letting] {
 }
 
 spec fn needed_by(by_landlord: ByLandlord, landlord: HouseholdId) -> Int {
-  listed(by_landlord, landlord).sum(letting => ledger.agreed_area(letting))
+  listed(by_landlord, landlord).sum(letting => ledger.smaller_figure(letting))
 }
 
 spec fn is_covered(traced: Ledger, by_landlord: ByLandlord, landlord: HouseholdId) -> Bool {
@@ -77,7 +77,7 @@ proof fn counted_by_landlord(transfers: [Transfer], letting: Letting) {
 
 proof fn allotted_fairly(made: [Transfer], available: Int, own: [Letting], ring: Set<HouseholdId>) {
   require ledger.is_allotted(made, available, own, ring)
-  claim if ring.is_empty() and own.sum(letting => ledger.agreed_area(letting)) <= available {
+  claim if ring.is_empty() and own.sum(letting => ledger.smaller_figure(letting)) <= available {
     is_met_in_full(made)
   }
 }
