@@ -65,6 +65,27 @@ test "land that's in doubt further down counts toward the visit that could settl
   expect summary(visits) == [(ann, 100)]
 }
 
+test "a dispute over 1 m² doesn't rank with all the land that its tenant has let twice" {
+  visits = visits_for(1001, [
+    Statement { household: ann, owned: 1, let_out: [lease(bo, 1)] },
+    Statement { household: bo, owned: 1000, let_out: [lease(cy, 800), lease(dee, 800)] },
+    Statement { household: cy, taken_in: [lease(bo, 800)] },
+    Statement { household: dee, taken_in: [lease(bo, 800)] },
+  ])
+
+  // Ann's is for that square meter, and one more for each of Bo's lettings that it could add to.
+  expect summary(visits) == [(bo, 601), (ann, 3)]
+}
+
+test "a claim to own 1 m² doesn't rank with rival claims to the whole parcel" {
+  visits = visits_for(1000, [
+    Statement { household: ann, owned: 1 },
+    Statement { household: bo, owned: 1000 },
+    Statement { household: cy, owned: 1000 },
+  ])
+  expect summary(visits) == [(bo, 1000), (cy, 1000), (ann, 3)]
+}
+
 test "a ring that's held for want of disputed land counts toward that dispute's visits" {
   visits = visits_for(600, [
     Statement { household: ann, owned: 100, let_out: [lease(bo, 90)] },
