@@ -1,5 +1,5 @@
 import ./examples {
-  Hearsay, Remark, Small, SmallParcel, Who, ann, bo, cy, dee, lease, statements_of,
+  Hearsay, Remark, Small, SmallParcel, Who, ann, bo, cy, dee, lease, sharecrop, statements_of,
 }
 import ./land { Area, Deal, Statement, Terms }
 import ./layouts { Spot, true_statements }
@@ -147,6 +147,42 @@ test "visits cover all unresolved land, and none promises more" (
   to_one = found.map(finding => Finding { ..finding, ask: [ann] })
   expect for_parcel(1, traced, to_one).sum(visit => visit.area) == unresolved
   expect visits_for(size, statements).sum(visit => visit.area) >= unresolved
+}
+
+// What a newcomer to the parcel has to do with a single square meter of it.
+type Trifle = owns | lets_to(Who) | takes_from(Who) | overdraws_to(Who)
+
+// A held ring is left out, since a square meter may be all that it lacks.
+test "a visit about one square meter is small, however much else is wrong" (
+  size: SmallParcel,
+  remarks: List<Remark>,
+  trifle: Trifle,
+) {
+  var statements = statements_of(remarks, (landlord, tenant) => landlord < tenant)
+  for edit statement in statements {
+    statement.owned *= 1000
+    for edit deal in statement.let_out { deal.area *= 1000 }
+    for edit deal in statement.taken_in { deal.area *= 1000 }
+  }
+
+  // The parcel has no unclaimed land, which an owner of any part might know about.
+  parcel_size = min(1000 * size, statements.sum(statement => statement.owned))
+  var newcomer = Statement { household: statements.size }
+  match trifle {
+    :owns => newcomer.owned = 1
+    :lets_to(tenant) => newcomer.let_out = [lease(tenant, 1)]
+    :takes_from(landlord) => {
+      newcomer.taken_in = [sharecrop(landlord, 1)]
+      statements[landlord].let_out.push(lease(newcomer.household, 1))
+    }
+    :overdraws_to(tenant) => {
+      newcomer.let_out = [lease(tenant, 1)]
+      statements[tenant].taken_in.push(lease(newcomer.household, 1))
+    }
+  }
+
+  visits = visits_for(parcel_size, statements + [newcomer])
+  expect area_of_visit(visits, newcomer.household) < 1000
 }
 
 // ## Against the land itself
