@@ -70,7 +70,7 @@ All areas are whole square meters. For each parcel, a household says what it own
 | `overclaimed` | The owners claim more than the parcel has | All of them |
 | `unclaimed` | They claim less | Landlords whose land has no source, and any tenants whom they dispute. Failing those, the known owners. Failing those, the parcel itself, and `household` is null |
 
-A visit's `area` is the unresolved land that its household's problems hold up in the village's parcels, with no piece counted twice. That includes land in the hands of landlords whom they leave short of their agreed lettings, on a ring or not. The two sides of a dispute could settle the same land, so the visits' areas may add up to more than is unresolved.
+A visit's `area` is the unresolved land that its household's problems hold up in the village's parcels, with no piece counted twice. That includes land in the hands of landlords whom they leave short, but no more than the problems' own area for each letting that was cut. Likewise, an owner's visit has no more than its own claim for each owner of an overclaimed parcel. A held ring counts in full toward any problem that takes land from it. So the area is the most that a visit might settle. The two sides of a dispute could settle the same land, so the visits' areas may add up to more than is unresolved.
 
 ## What's proved, and what's tested
 The proofs start from the statements as they were loaded, and stop before a reply is written. They cover the calls that return, so they don't rule out a report that fails or runs out of time.
@@ -97,7 +97,7 @@ Checked as it runs:
 Only tested:
 - Rings, including which of them add up. Generated accounts, and every way for three households to let up to 2 m² to each other, are compared with a slow model in src/model.tests.
 - That the rules put land under the household that really works it, on generated layouts of land that may be let back and out again any number of times, and that the order of interviews makes no difference.
-- Each visit's household, problems and area, against a slow model in src/visit_model.tests, and that the visits cover all unresolved land. When one account of a real layout misstates a letting or claims to own too much, its household's visit is for just the land that this left unresolved.
+- Each visit's household, problems and area, against a slow model in src/visit_model.tests. The visits cover all unresolved land, and off a held ring, one about a small area stays small. When one account of a real layout misstates a letting or claims to own too much, its household's visit is for just the land that this left unresolved.
 - Loading the four reports and writing them as JSON. Generated accounts are entered through the server, and the replies' areas are compared with the models.
 - Saving and loading accounts, with crashes, lost replies and enumerators who write at once.
 - Who may call which route, that two changes to tokens at once act as if one came first, and that no reply to anyone else depends on a user's token.

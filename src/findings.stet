@@ -19,9 +19,12 @@ pub data Balance { household: HouseholdId, holds: Size, lets_out: Size, idle: Si
 
 pub data Finding {
   problem: Problem,
-  ask: List<HouseholdId>,            // It's empty if no household is known to have a part in it.
-  deprives: List<HouseholdId> = [],  // Those whom it may leave with less land than they need.
+  ask: List<HouseholdId>,  // It's empty if no household is known to have a part in it.
+  losses: List<Loss> = [],
 }
+
+// The most by which a problem may leave a household short of the land that it needs.
+pub data Loss { household: HouseholdId, area: Int }
 
 // `interviewed` has each household that has given an account, even if it left this parcel out.
 pub fn find(
@@ -69,9 +72,13 @@ fn about_ownership(
   ownership = Ownership { size: traced.size, claimed: statements.sum(statement => statement.owned) }
   if ownership.claimed == ownership.size { return none }
 
-  owners = statements.filter(statement => statement.owned > 0).map(owner => owner.household)
+  claims = statements.filter(statement => statement.owned > 0)
+  owners = claims.map(owner => owner.household)
   if ownership.claimed > ownership.size {
-    return Finding { problem: :overclaimed(ownership), ask: owners, deprives: owners }
+    excess = ownership.claimed - ownership.size
+    losses =
+      claims.map(owner => Loss { household: owner.household, area: min(owner.owned, excess) })
+    return Finding { problem: :overclaimed(ownership), ask: owners, losses }
   }
 
   leads = leads_to_owner(traced.transfers, statements, interviewed)
@@ -107,17 +114,22 @@ fn about_letting(transfer: Transfer, interviewed: Set<HouseholdId>) -> Finding? 
 
   letting = transfer.letting
   sides: List<HouseholdId> = [letting.landlord, letting.tenant]
+
+  // The tenant goes without the land, and the landlord's other lettings have to leave room for it.
+  losses: List<Loss> = [
+    Loss { household: letting.tenant, area: letting.area() },
+    Loss { household: letting.landlord, area: letting.least_area() },
+  ]
+
   if letting.is_agreed() {
-    return Finding { problem: :circular(letting), ask: sides, deprives: sides }
+    return Finding { problem: :circular(letting), ask: sides, losses }
   }
 
   unheard = sides.filter(side => not interviewed.has(side))
   if unheard.is_empty() {
-    // What both sides say is let may leave the landlord short for its other lettings.
-    deprives: List<HouseholdId> = if letting.least_area() > 0 { sides } else { [letting.tenant] }
-    Finding { problem: :disputed(letting), ask: sides, deprives }
+    Finding { problem: :disputed(letting), ask: sides, losses }
   } else {
-    Finding { problem: :unconfirmed(letting), ask: unheard, deprives: [letting.tenant] }
+    Finding { problem: :unconfirmed(letting), ask: unheard, losses }
   }
 }
 
@@ -132,7 +144,6 @@ fn about_balance(statement: Statement) -> Finding? {
   if balance.lets_out + balance.idle <= balance.holds { return none }
 
   // Too much idle land takes nothing from the tenants.
-  ask: List<HouseholdId> = [balance.household]
-  deprives = if balance.lets_out > balance.holds { ask } else { [] }
-  Finding { problem: :overdrawn(balance), ask, deprives }
+  loss = Loss { household: balance.household, area: max(0, balance.lets_out - balance.holds) }
+  Finding { problem: :overdrawn(balance), ask: [balance.household], losses: [loss] }
 }

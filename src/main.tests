@@ -613,14 +613,14 @@ fn expect_visits(village: Int, parcels: [Entered], interviewed: [Int]) {
   for parcel in parcels {
     problems = problems_for(parcel.model, interviewed, none)
     if not problems.is_empty() {
-      expected.push(("parcel", area_held_up(parcel.model, problems)))
+      expected.push(("parcel", area_held_up(parcel.model, none, problems)))
     }
   }
 
   for who in everyone() {
     problems = parcels.map(parcel => (parcel.model, problems_for(parcel.model, interviewed, who)))
     if problems.all(((_, own)) => own.is_empty()) { continue }
-    expected.push(("h{who}", problems.sum(((model, own)) => area_held_up(model, own))))
+    expected.push(("h{who}", problems.sum(((model, own)) => area_held_up(model, who, own))))
   }
 
   expect return_visits(village)

@@ -88,9 +88,9 @@ pub fn problems_for(
 
 // ## How much they hold up
 
-// Whether a household is too short of land for some agreed letting of its own.
-fn is_cut(parcel: Model, who: HouseholdId) -> Bool {
-  parcel.is_short(who) and everyone().any(to => parcel.is_agreed(who, to))
+// What an agreed letting didn't pass.
+fn cut_from(parcel: Model, from: HouseholdId, to: HouseholdId) -> Int {
+  if parcel.is_agreed(from, to) { parcel.area(from, to) - parcel.passed(from, to) } else { 0 }
 }
 
 fn smaller_figure(letting: Letting) -> Int {
@@ -98,45 +98,64 @@ fn smaller_figure(letting: Letting) -> Int {
   min(given.lease + given.sharecrop, taken.lease + taken.sharecrop)
 }
 
-// Whether a problem may be why a short household is short, through no more than `steps` landlords.
-fn explains(parcel: Model, problem: Problem, who: HouseholdId, steps: Int) -> Bool {
-  if not is_cut(parcel, who) { return false }
-  is_direct = match problem {
-    :disputed(letting) | :unconfirmed(letting) =>
-      who == letting.tenant or (who == letting.landlord and smaller_figure(letting) > 0)
-    :circular(letting) => who == letting.landlord or who == letting.tenant
-    :overdrawn(balance) => who == balance.household and balance.lets_out > balance.holds
-    :overclaimed(_) => parcel.said[who].owned > 0
-    :unclaimed(_) => false
-  }
+// One household's problems in a parcel.
+data Asked { parcel: Model, household: HouseholdId?, problems: List<Problem> }
 
-  is_direct
-    or (steps > 0 and everyone().any(from => {
-      parcel.is_agreed(from, who)
-        and parcel.passed(from, who) < parcel.area(from, who)
-        and explains(parcel, problem, from, steps - 1)
-    }))
+// What an owner would gain, at most, if the visited owner gave up its claim.
+fn Asked.taken_from(self, owner: HouseholdId) -> Int {
+  visited = @household else return 0
+  min(@parcel.said[visited].owned, @parcel.said[owner].owned - @parcel.owned(owner))
+}
+
+// How much the problems may cost a household, through no more than `steps` landlords.
+fn Asked.loss(self, who: HouseholdId, steps: Int) -> Int {
+  direct = @problems.sum(problem => match problem {
+    :disputed(letting) | :unconfirmed(letting) | :circular(letting) => if who == letting.tenant {
+      @parcel.area(letting.landlord, who)
+    } else if who == letting.landlord {
+      smaller_figure(letting)
+    } else {
+      0
+    }
+    :overdrawn(balance) if who == balance.household => max(0, balance.lets_out - balance.holds)
+    :overclaimed(_) => @taken_from(who)
+    else => 0
+  })
+
+  direct + everyone().sum(from => @cut_explained(from, who, steps - 1))
+}
+
+fn Asked.cut_explained(self, from: HouseholdId, to: HouseholdId, steps: Int) -> Int {
+  cut = cut_from(@parcel, from, to)
+  if cut == 0 or steps < 0 { return 0 }
+  loss = @loss(from, steps)
+  is_on_ring = everyone().any(who => @parcel.is_agreed(from, who) and @parcel.is_held(from, who))
+  if is_on_ring and loss > 0 { cut } else { min(cut, loss) }
 }
 
 // Goes through each place where land can be unresolved, so no piece is counted twice.
-pub fn area_held_up(parcel: Model, problems: [Problem]) -> Int {
-  var area = 0
-  if problems.any(problem => problem is :unclaimed(_) | :overclaimed(_)) {
-    area += parcel.size - everyone().sum(who => parcel.owned(who))
-  }
+pub fn area_held_up(parcel: Model, household: HouseholdId?, problems: [Problem]) -> Int {
+  asked = Asked { parcel, household, problems }
+  unowned = parcel.size - everyone().sum(who => parcel.owned(who))
+  var area = problems.sum(problem => match problem {
+    :unclaimed(_) => unowned
+    :overclaimed(_) => min(unowned, everyone().sum(owner => asked.taken_from(owner)))
+    else => 0
+  })
 
   for who in everyone() {
-    if problems.any(problem => explains(parcel, problem, who, household_count)) {
-      area += parcel.unresolved(who)
-    } else if not is_cut(parcel, who) {
-      in_doubt = problems.sum(problem => match problem {
-        :disputed(letting) | :unconfirmed(letting) if letting.landlord == who =>
-          parcel.area(who, letting.tenant)
-        else => 0
-      })
+    is_cut = everyone().any(to => cut_from(parcel, who, to) > 0)
+    in_doubt = problems.sum(problem => match problem {
+      :disputed(letting) | :unconfirmed(letting) if letting.landlord == who => if is_cut {
+        smaller_figure(letting)
+      } else {
+        parcel.area(who, letting.tenant)
+      }
+      else => 0
+    })
 
-      area += min(in_doubt, parcel.unresolved(who))
-    }
+    cuts = everyone().sum(to => asked.cut_explained(who, to, steps: household_count - 1))
+    area += min(in_doubt + cuts, parcel.unresolved(who))
   }
 
   area

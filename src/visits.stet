@@ -1,7 +1,7 @@
 // Turns findings into return visits, and works out how much land each could settle.
 import graph
 import json { Json }
-import ./findings { Finding, Problem }
+import ./findings { Finding, Loss, Problem }
 import ./land { HouseholdId, ParcelId, ReportedParcel }
 import ./ledger { Ledger, Transfer }
 import ./tracing
@@ -30,7 +30,7 @@ fn for_parcel(parcel: ParcelId, traced: Ledger, found: [Finding]) -> List<Visit>
   shortages = shortages_in(traced)
   by_household.map((household, own) => {
     var stake = Stake {}
-    for at in own { stake.add(found[at]) }
+    for at in own { stake.add(found[at], household, shortages) }
     area = stake.unresolved(traced, shortages)
     Visit {
       household,
@@ -40,53 +40,79 @@ fn for_parcel(parcel: ParcelId, traced: Ledger, found: [Finding]) -> List<Visit>
   })
 }
 
-// What some findings call into question. Where they overlap, land is only counted once.
+// What one household's findings call into question. Where they overlap, land is only counted once.
 data Stake {
-  has_ownership: Bool = false,
+  unowned: Int = 0,                          // How much of the land that has no owner they explain.
   contested: Map<HouseholdId, Int> = Map(),  // The area of lettings in doubt, by landlord.
-  deprived: List<HouseholdId> = [],
+  losses: Map<HouseholdId, Int> = Map(),     // How much of a landlord's shortage they may explain.
 }
 
-fn Stake.add(edit self, finding: Finding) {
-  @deprived.extend(finding.deprives)
+fn Stake.add(edit self, finding: Finding, visited: HouseholdId?, shortages: Shortages) {
+  var most = Int.max_value()
   match finding.problem {
-    :unclaimed(_) | :overclaimed(_) => @has_ownership = true
+    :unclaimed(ownership) => @unowned = ownership.size - ownership.claimed
+    :overclaimed(_) => {
+      // One owner's claim takes no more from any other than the others take from it.
+      own = finding.losses.first_where(loss => loss.household == visited)
+        else panic("only owners are asked")
+      most = own.area
+      @unowned = finding.losses.sum(loss => min(loss.area, most))
+    }
     :disputed(letting) | :unconfirmed(letting) => {
-      @contested.get_or_insert(letting.landlord, 0) += letting.area()
+      // A short landlord has no land to spare for what only one side says is let.
+      area = if shortages.has(letting.landlord) { letting.least_area() } else { letting.area() }
+      @contested.get_or_insert(letting.landlord, 0) += area
     }
     :circular(_) | :overdrawn(_) => {}
   }
-}
 
-fn Stake.unresolved(self, traced: Ledger, shortages: Shortages) -> Size {
-  var area: Size = if @has_ownership { traced.unowned } else { 0 }
-
-  // A short landlord's land is all wanted for its agreed lettings, so there's none to contest.
-  for landlord, claimed in @contested {
-    if not shortages.has(landlord) { area += min(claimed, traced.in_hand(landlord)) }
-  }
-
-  starts = @deprived.filter(household => shortages.has(household))
-  short = graph.reachable(starts, landlord => copy shortages[landlord])
-  area + short.keys().sum(household => traced.in_hand(household))
-}
-
-// A short household can't cover its agreed lettings, so they're cut, or held if they're on a ring.
-// What it has in hand is unresolved, since nobody knows which tenant has it. This has each one, and
-// the tenants that its shortage spreads to, who got less than was agreed and are short too.
-type Shortages = Map<HouseholdId, List<HouseholdId>>
-
-fn shortages_in(traced: Ledger) -> Shortages {
-  var shortages = Shortages()
-  for Transfer { letting, passed, .. } in traced.transfers {
-    if letting.is_agreed() and passed < letting.area() {
-      shortages.get_or_insert(letting.landlord, []).push(letting.tenant)
+  for Loss { household, area } in finding.losses {
+    if area > 0 and shortages.has(household) {
+      @losses.get_or_insert(household, 0) += min(area, most)
     }
   }
+}
 
-  Map.of(shortages.keys(), landlord => {
-    (landlord, shortages[landlord].filter(tenant => shortages.has(tenant)))
-  })
+// Each square meter that a landlord lacks is cut from every one of its agreed lettings, and so is
+// lost to each of those tenants in turn. It may be all that holds a ring, so that counts in full.
+fn Stake.unresolved(take self, traced: Ledger, shortages: Shortages) -> Size {
+  short = graph.reachable(@losses.keys(), landlord => shortages[landlord].spreads_to.keys())
+  for landlord in short.keys().sorted_by(landlord => shortages[landlord].place) {
+    shortage = shortages[landlord]
+    lacking = if shortage.is_on_ring { Int.max_value() } else { @losses[landlord] }
+    @contested.get_or_insert(landlord, 0) += shortage.cuts.sum(cut => min(cut, lacking))
+    for tenant, cut in shortage.spreads_to { @losses.get_or_insert(tenant, 0) += min(cut, lacking) }
+  }
+
+  var area = min(@unowned, traced.unowned)
+  for landlord, claimed in @contested { area += min(claimed, traced.in_hand(landlord)) }
+  area
+}
+
+// A short landlord can't cover its lettings, so the agreed ones are cut, or held if they're on a
+// ring. What it has in hand is unresolved, since nobody knows which tenant has it.
+data Shortage {
+  place: Size,  // Unless it's on a ring, a landlord comes after those that it takes land from.
+  is_on_ring: Bool = false,
+  cuts: List<Int> = [],                       // What each agreed letting didn't pass.
+  spreads_to: Map<HouseholdId, Int> = Map(),  // The cuts to those tenants who are short too.
+}
+
+type Shortages = Map<HouseholdId, Shortage>
+
+fn shortages_in(traced: Ledger) -> Shortages {
+  unmet = traced.transfers.filter(transfer => transfer.passed < transfer.letting.agreed_area())
+  short = Set.of(unmet.map(transfer => transfer.letting.landlord))
+  var shortages = Shortages()
+  for place, Transfer { letting, is_held, passed } in unmet {
+    edit shortage = shortages.get_or_insert(letting.landlord, Shortage { place })
+    cut = letting.area() - passed
+    shortage.cuts.push(cut)
+    if is_held { shortage.is_on_ring = true }
+    if short.has(letting.tenant) { shortage.spreads_to[letting.tenant] = cut }
+  }
+
+  shortages
 }
 
 // Joins each household's visits into one, and puts those that could settle the most first.

@@ -142,9 +142,10 @@ test "visits cover all unresolved land, and none promises more" (
   unresolved = traced.areas().unresolved
   expect visits_for(size, statements).all(visit => visit.area <= unresolved)
 
-  // If one household could answer for every finding, its visit would be for just that land.
+  // If the largest owner could answer for every finding, its visit would be for just that land.
   found = findings.find(traced, statements, Set.of(statements.map(each => each.household)))
-  to_one = found.map(finding => Finding { ..finding, ask: [ann] })
+  largest = statements.max_by(each => each.owned) else panic("only one household is absent")
+  to_one = found.map(finding => Finding { ..finding, ask: [largest.household] })
   expect for_parcel(1, traced, to_one).sum(visit => visit.area) == unresolved
   expect visits_for(size, statements).sum(visit => visit.area) >= unresolved
 }
@@ -282,7 +283,7 @@ fn modeled_visit(
     model = Model(parcel.size, parcel.statements)
     problems = problems_for(model, interviewed, household).sorted_by(each => json.encode(each))
     if problems.is_empty() { return none }
-    Inquiry { parcel: parcel.id, area: area_held_up(model, problems), problems }
+    Inquiry { parcel: parcel.id, area: area_held_up(model, household, problems), problems }
   })
 
   if inquiries.is_empty() { return [] }
