@@ -46,7 +46,7 @@ pub fn Model.new(size: Int, statements: [Statement]) -> Model {
   }
 }
 
-fn Model.short_on_ring(self, who: HouseholdId) -> List<HouseholdId> {
+pub fn Model.short_on_ring(self, who: HouseholdId) -> List<HouseholdId> {
   everyone().filter(other => @is_short(other) and @leads_to(who, other) and @leads_to(other, who))
 }
 

@@ -193,6 +193,18 @@ test "a missing account unsettles only land near it" (spots: List<Spot>, absent:
   }
 }
 
+test "a missing account gets nobody counted for more, however land goes round" (
+  journeys: List<Journey>,
+  absent: Who,
+) {
+  statements = statements_about(journeys).filter(each => each.household != absent)
+  traced = trace_parcel(journeys.size, statements)
+  for who in 0..household_count {
+    (found, real) = (counted(traced, who), worked_after(journeys, who))
+    expect found.0 <= real.0 and found.1 <= real.1
+  }
+}
+
 // ## Disagreeing gains nobody anything
 
 // Whichever side of an agreed lease overstates it, or calls it a sharecrop.

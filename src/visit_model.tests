@@ -1,5 +1,4 @@
 // A slow model of the return visits, written from README.md. It shares only types with the program.
-import ./examples { household_count }
 import ./findings { Balance, Ownership, Problem }
 import ./land { HouseholdId }
 import ./lettings { Letting, Version }
@@ -107,8 +106,8 @@ fn Asked.taken_from(self, owner: HouseholdId) -> Int {
   min(@parcel.said[visited].owned, @parcel.said[owner].owned - @parcel.owned(owner))
 }
 
-// How much the problems may cost a household, through no more than `steps` landlords.
-fn Asked.loss(self, who: HouseholdId, steps: Int) -> Int {
+// How much the problems may cost a household, directly or by landlords who aren't in `ring`.
+fn Asked.loss(self, who: HouseholdId, ring: [HouseholdId]) -> Int {
   direct = @problems.sum(problem => match problem {
     :disputed(letting) | :unconfirmed(letting) | :circular(letting) => if who == letting.tenant {
       @parcel.area(letting.landlord, who)
@@ -122,15 +121,16 @@ fn Asked.loss(self, who: HouseholdId, steps: Int) -> Int {
     else => 0
   })
 
-  direct + everyone().sum(from => @cut_explained(from, who, steps - 1))
+  direct + everyone().filter(from => not ring.has(from)).sum(from => @cut_explained(from, who))
 }
 
-fn Asked.cut_explained(self, from: HouseholdId, to: HouseholdId, steps: Int) -> Int {
+fn Asked.cut_explained(self, from: HouseholdId, to: HouseholdId) -> Int {
   cut = cut_from(@parcel, from, to)
-  if cut == 0 or steps < 0 { return 0 }
-  loss = @loss(from, steps)
+  if cut == 0 { return 0 }
   is_on_ring = everyone().any(who => @parcel.is_agreed(from, who) and @parcel.is_held(from, who))
-  if is_on_ring and loss > 0 { cut } else { min(cut, loss) }
+  if not is_on_ring { return min(cut, @loss(from, ring: [])) }
+  ring = @parcel.short_on_ring(from)
+  if ring.any(who => @loss(who, ring) > 0) { cut } else { 0 }
 }
 
 // Goes through each place where land can be unresolved, so no piece is counted twice.
@@ -154,7 +154,7 @@ pub fn area_held_up(parcel: Model, household: HouseholdId?, problems: [Problem])
       else => 0
     })
 
-    cuts = everyone().sum(to => asked.cut_explained(who, to, steps: household_count - 1))
+    cuts = everyone().sum(to => asked.cut_explained(who, to))
     area += min(in_doubt + cuts, parcel.unresolved(who))
   }
 

@@ -3,6 +3,7 @@ import graph
 import json { Json }
 import ./findings { Finding, Loss, Problem }
 import ./land { HouseholdId, ParcelId, ReportedParcel }
+import ./landlords
 import ./ledger { Ledger, Transfer }
 import ./tracing
 
@@ -95,7 +96,7 @@ data Shortage {
   place: Size,  // Unless it's on a ring, a landlord comes after those that it takes land from.
   is_on_ring: Bool = false,
   cuts: List<Int> = [],                       // What each agreed letting didn't pass.
-  spreads_to: Map<HouseholdId, Int> = Map(),  // The cuts to those tenants who are short too.
+  spreads_to: Map<HouseholdId, Int> = Map(),  // Who's short too because of it, and by how much.
 }
 
 type Shortages = Map<HouseholdId, Shortage>
@@ -112,7 +113,18 @@ fn shortages_in(traced: Ledger) -> Shortages {
     if short.has(letting.tenant) { shortage.spreads_to[letting.tenant] = cut }
   }
 
+  if unmet.any(transfer => transfer.is_held) { link_rings(edit shortages, traced) }
   shortages
+}
+
+// A ring's short landlords only let out together, so what holds one of them holds them all.
+fn link_rings(edit shortages: Shortages, traced: Ledger) {
+  for group in landlords.in_order(traced.transfers.map(transfer => transfer.letting)) {
+    held = group.filter(landlord => shortages.get(landlord)?.is_on_ring else false)
+    for at, landlord in held {
+      _ = shortages[landlord].spreads_to.get_or_insert(held[(at + 1) % held.size], 0)
+    }
+  }
 }
 
 // Joins each household's visits into one, and puts those that could settle the most first.

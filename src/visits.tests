@@ -2,7 +2,7 @@ import ./examples {
   Hearsay, Remark, Small, SmallParcel, Who, ann, bo, cy, dee, lease, sharecrop, statements_of,
 }
 import ./land { Area, Deal, Statement, Terms }
-import ./layouts { Spot, true_statements }
+import ./layouts { Journey, statements_about }
 import ./model { Model, everyone }
 import ./visit_model { area_held_up, problems_for }
 
@@ -108,6 +108,14 @@ test "a held ring's tenant could settle its landlord's land, though it isn't sho
   expect summary(visits) == [(bo, 570), (cy, 570)]
 }
 
+test "a dispute that keeps a ring from adding up counts all the land that's held on it" {
+  // One square meter goes from Cy to Dee, Cy, Ann, Bo, Ann, Dee and household 0.
+  journey = Journey { owner: cy, tenants: [dee, cy, ann, bo, ann, dee, 0], is_idle: false }
+  var statements = statements_about([journey])
+  statements[cy].let_out.retain(deal => deal.household != dee)
+  expect summary(visits_for(1, statements)) == [(ann, 1), (bo, 1), (cy, 1), (dee, 1)]
+}
+
 test "too much idle land isn't why a landlord is short" {
   visits = visits_for(300, [
     Statement {
@@ -200,17 +208,17 @@ type Side = taken_in | let_out
 data Slip { who: Who, side: Side, other: Who, deal: (Terms, Small)? } where who != other
 
 test "a visit is for just the land that one wrong letting holds up" (
-  spots: List<Spot>,
+  journeys: List<Journey>,
   slip: Slip,
 ) {
-  var statements = true_statements(spots)
+  var statements = statements_about(journeys)
   edit wrong = statements[slip.who]
   edit deals = if slip.side == :let_out { wrong.let_out } else { wrong.taken_in }
   deals.retain(deal => deal.household != slip.other)
   if slip.deal is some((terms, area)) { deals.push(Deal { household: slip.other, terms, area }) }
 
-  unresolved = tracing.trace_parcel(spots.size, statements).areas().unresolved
-  visits = visits_for(spots.size, statements)
+  unresolved = tracing.trace_parcel(journeys.size, statements).areas().unresolved
+  visits = visits_for(journeys.size, statements)
   expect area_of_visit(visits, slip.who) == unresolved
   expect area_of_visit(visits, slip.other) == unresolved
 
@@ -222,28 +230,28 @@ test "a visit is for just the land that one wrong letting holds up" (
 }
 
 test "a visit is for just the land that one missing account holds up" (
-  spots: List<Spot>,
+  journeys: List<Journey>,
   absent: Who,
 ) {
-  statements = true_statements(spots).filter(statement => statement.household != absent)
-  traced = tracing.trace_parcel(spots.size, statements)
+  statements = statements_about(journeys).filter(statement => statement.household != absent)
+  traced = tracing.trace_parcel(journeys.size, statements)
 
   // Nobody else may know that it owns land, so that part needn't lead to it.
-  visits = visits_for(spots.size, statements).filter(visit => visit.household == absent)
+  visits = visits_for(journeys.size, statements).filter(visit => visit.household == absent)
   is_lead = visits.any(visit => visit.parcels[0].problems.any(problem => problem is :unclaimed(_)))
   untraced = if is_lead { 0 } else { traced.unowned }
   expect area_of_visit(visits, absent) == traced.areas().unresolved - untraced
 }
 
 test "a visit is for just the land that one false claim to own holds up" (
-  spots: List<Spot>,
+  journeys: List<Journey>,
   who: Who,
   extra: Small,
 ) {
-  var statements = true_statements(spots)
+  var statements = statements_about(journeys)
   statements[who].owned += extra
-  unresolved = tracing.trace_parcel(spots.size, statements).areas().unresolved
-  expect area_of_visit(visits_for(spots.size, statements), who) == unresolved
+  unresolved = tracing.trace_parcel(journeys.size, statements).areas().unresolved
+  expect area_of_visit(visits_for(journeys.size, statements), who) == unresolved
 }
 
 // ## Against a slow model
