@@ -4,6 +4,8 @@ import ./land { Area, HouseholdId, Statement }
 import ./lettings { Letting }
 import ./shares { sure_share, sure_shares }
 
+part proofs/ledger
+
 pub data Holder {
   owned: Size = 0,      // What it's credited with owning, which may be less than it claims.
   in_hand: Size = 0,    // What has reached it and is neither let out nor counted, so is unresolved.
@@ -320,23 +322,87 @@ fn Ledger.record(edit self, transfer: Transfer) {
 // Makes the lettings of several landlords at one stroke, so that what they let to each other can go
 // toward covering them. The agreed ones pass in full.
 pub fn Ledger.let_out_together(edit self, lettings: [Letting]) {
-  made = lettings.map(letting => Transfer {
-    letting,
-    is_held: not letting.is_agreed(),
-    passed: letting.agreed_area(),
-  })
-
-  for Transfer { letting, passed, .. } in made {
-    @holders.get_or_insert(letting.tenant, Holder {}).in_hand += passed
+  proved require every household: HouseholdId {
+    agreed_by(lettings, household) <= @in_hand(household) + agreed_to(lettings, household)
   }
 
-  for Transfer { letting, passed, .. } in made {
-    edit landlord = @holders.get_or_insert(letting.landlord, Holder {})
+  claim @size == old @size and @has_same_owners(old self)
+  claim if (old self).has_counted_nobody() { @has_counted_nobody() }
+  claim @transfers == old @transfers + in_full(lettings)
+  claim every landlord: HouseholdId {
+    @made_by(landlord)
+      == (old self).made_by(landlord)
+        + in_full(lettings).filter(transfer => transfer.letting.landlord == landlord)
+  }
+
+  claim every household: HouseholdId {
+    @received(household) == (old self).received(household) + agreed_to(lettings, household)
+  }
+
+  made = in_full(lettings)
+  prove every household: HouseholdId {
+    let_out_by(made, household) == agreed_by(lettings, household)
+      and passed_to(made, household) == agreed_to(lettings, household)
+  }
+
+  spec before = @holders
+  take_in_all(edit @holders, made)
+  give_up_all(edit @holders, made)
+  @transfers.extend(made)
+  prove every below: Set<HouseholdId> {
+    if is_cut_off(@holders, @transfers, below) {
+      every household in below { kept_by(@holders, household) == 0 }
+    }
+  } by {
+    prove if is_cut_off(@holders, @transfers, below) {
+      every household in below { kept_by(@holders, household) == 0 }
+    } by {
+      prove is_cut_off(before, old @transfers, below)
+      cut_off_keep_nothing(before, @holders, made, below)
+    }
+  }
+}
+
+pub fn in_full(lettings: [Letting]) -> List<Transfer> {
+  claim result.size == lettings.size and result.map(transfer => transfer.letting) == lettings
+  claim every transfer in result {
+    transfer.is_held == not transfer.letting.is_agreed()
+      and transfer.passed == agreed_area(transfer.letting)
+  }
+
+  lettings.map(letting => {
+    Transfer { letting, is_held: not letting.is_agreed(), passed: letting.agreed_area() }
+  })
+}
+
+fn take_in_all(edit holders: Map<HouseholdId, Holder>, made: [Transfer]) {
+  claim has_moved(old holders, holders, made, [])
+
+  for at, Transfer { letting, passed, .. } in made {
+    invariant has_moved(old holders, holders, made[..at], [])
+
+    holders.get_or_insert(letting.tenant, Holder {}).in_hand += passed
+  }
+}
+
+fn give_up_all(edit holders: Map<HouseholdId, Holder>, made: [Transfer]) {
+  claim has_moved(old holders, holders, [], made)
+
+  for at, Transfer { letting, passed, .. } in made {
+    invariant has_moved(old holders, holders, [], made[..at])
+
+    edit landlord = holders.get_or_insert(letting.landlord, Holder {})
     landlord.in_hand -= passed
     landlord.contested += letting.area() - passed
   }
+}
 
-  @transfers.append(made)
+pub spec fn agreed_by(lettings: [Letting], landlord: HouseholdId) -> Int {
+  lettings.sum(letting => if letting.landlord == landlord { agreed_area(letting) } else { 0 })
+}
+
+pub spec fn agreed_to(lettings: [Letting], tenant: HouseholdId) -> Int {
+  lettings.sum(letting => if letting.tenant == tenant { agreed_area(letting) } else { 0 })
 }
 
 // Counts the land that's left to a household, apart from any that a tenant may have. If that's less

@@ -140,14 +140,13 @@ fn let_out_all(edit traced: Ledger, all: [Letting]) {
 // The rest need land from each other. If their accounts add up, they let out together. Otherwise no
 // order among them is fair, so their lettings along the ring are held.
 fn let_out_group(edit traced: Ledger, group: [HouseholdId], by_landlord: ByLandlord) {
-  proved require is_ready(traced, group)
+  proved require is_ready(traced, group) and is_grouped(by_landlord)
   claim has_only_let_out(traced, old traced)
   claim has_left_others_alone(traced, old traced, group, by_landlord)
   claim every landlord in group { is_done(traced, by_landlord, landlord) }
 
   short = let_out_covered(edit traced, group, by_landlord)
-  waiting = short.flat_map(landlord => copy by_landlord[landlord])
-  if adds_up(traced, short, waiting) { return traced.let_out_together(waiting) }
+  if let_out_together(edit traced, short, by_landlord) { return }
 
   spec before = traced
   ring = Set.of(group)
@@ -166,11 +165,86 @@ fn let_out_group(edit traced: Ledger, group: [HouseholdId], by_landlord: ByLandl
   }
 }
 
+// Returns false, and does nothing, if the landlords' lettings don't add up.
+fn let_out_together(edit traced: Ledger, short: [HouseholdId], by_landlord: ByLandlord) -> Bool {
+  proved require is_ready(traced, short) and is_grouped(by_landlord)
+  claim if not result { identical(traced, old traced) }
+  claim has_only_let_out(traced, old traced)
+  claim has_left_others_alone(traced, old traced, short, by_landlord)
+  claim every household: HouseholdId {
+    traced.received(household) >= (old traced).received(household)
+  }
+
+  claim if result {
+    every landlord in short { is_done(traced, by_landlord, landlord) }
+  }
+
+  var waiting = List<Letting>()
+  for at, landlord in short {
+    invariant every each: HouseholdId {
+      lettings_by(waiting, each)
+        == if short[..at].has(each) { listed(by_landlord, each) } else { [] }
+    }
+
+    invariant every letting in waiting {
+      short.has(letting.landlord) and listed(by_landlord, letting.landlord).has(letting)
+    }
+
+    waiting.extend(by_landlord[landlord])
+  }
+
+  if not adds_up(traced, short, waiting) { return false }
+  spec before = traced
+  traced.let_out_together(waiting)
+  prove every household: HouseholdId {
+    lets_to(short, by_landlord, household) or ledger.agreed_to(waiting, household) == 0
+  }
+
+  prove every household: HouseholdId { ledger.agreed_to(waiting, household) >= 0 }
+  prove every landlord in short {
+    lettings_in(traced.made_by(landlord)) == listed(by_landlord, landlord)
+  } by {
+    filtered_alike(ledger.in_full(waiting), landlord)
+  }
+
+  prove every landlord in short { is_covered(traced, by_landlord, landlord) } by {
+    least_is_needed(waiting, landlord)
+    prove before.in_hand(landlord) == before.received(landlord)
+  }
+
+  prove every other: HouseholdId {
+    short.has(other) or traced.made_by(other) == before.made_by(other)
+  } by {
+    filtered_alike(ledger.in_full(waiting), other)
+  }
+
+  prove every landlord in short { is_met_in_full(traced.made_by(landlord)) }
+  prove every other: HouseholdId {
+    traced.made_by(other).sum(transfer => ledger.smaller_figure(transfer.letting))
+      == lettings_in(traced.made_by(other)).sum(letting => ledger.smaller_figure(letting))
+  }
+
+  true
+}
+
 // Whether each of these landlords could cover its lettings, if they all passed in full. One that's
 // larger than all the land in their hands would have to hold the same piece twice.
 fn adds_up(traced: Ledger, short: [HouseholdId], waiting: [Letting]) -> Bool {
+  claim if result {
+    every household: HouseholdId {
+      ledger.agreed_by(waiting, household) <= least_by(waiting, household)
+        and least_by(waiting, household)
+          <= traced.in_hand(household) + ledger.agreed_to(waiting, household)
+    }
+  }
+
   var gains = Map<HouseholdId, Int>()
-  for letting in waiting {
+  for at, letting in waiting {
+    invariant every household: HouseholdId {
+      (gains.get(household) else 0)
+        == ledger.agreed_to(waiting[..at], household) - least_by(waiting[..at], household)
+    }
+
     gains.get_or_insert(letting.landlord, 0) -= letting.least_area()
     gains.get_or_insert(letting.tenant, 0) += letting.agreed_area()
   }
@@ -195,7 +269,8 @@ fn let_out_covered(
   }
 
   claim every landlord in group {
-    result.has(landlord) or is_done(traced, by_landlord, landlord)
+    result.has(landlord)
+      or (is_covered(traced, by_landlord, landlord) and is_done(traced, by_landlord, landlord))
   }
 
   var waiting = group.map(landlord => (landlord, needed_for(by_landlord[landlord])))

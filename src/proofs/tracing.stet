@@ -9,6 +9,16 @@ spec fn listed(by_landlord: ByLandlord, landlord: HouseholdId) -> [Letting] {
   if by_landlord.get(landlord) is some(own) { own } else { [] }
 }
 
+spec fn is_grouped(by_landlord: ByLandlord) -> Bool {
+  every landlord: HouseholdId {
+    every letting in listed(by_landlord, landlord) { letting.landlord == landlord }
+  }
+}
+
+spec fn least_by(all: [Letting], landlord: HouseholdId) -> Int {
+  all.sum(letting => if letting.landlord == landlord { ledger.smaller_figure(letting) } else { 0 })
+}
+
 spec fn needed_by(by_landlord: ByLandlord, landlord: HouseholdId) -> Int {
   listed(by_landlord, landlord).sum(letting => ledger.smaller_figure(letting))
 }
@@ -100,4 +110,14 @@ proof fn cut_off_as_said(traced: Ledger, statements: [Statement], all: [Letting]
       if transfer.passed > 0 { lettings.is_agreed_in(statements, transfer.letting.pair()) }
     }
   }
+}
+
+proof fn filtered_alike(made: [Transfer], landlord: HouseholdId) {
+  claim lettings_in(made.filter(transfer => transfer.letting.landlord == landlord))
+    == lettings_by(lettings_in(made), landlord)
+}
+
+proof fn least_is_needed(all: [Letting], landlord: HouseholdId) {
+  claim least_by(all, landlord)
+    == lettings_by(all, landlord).sum(letting => ledger.smaller_figure(letting))
 }

@@ -1,0 +1,91 @@
+// Why landlords who let out together can't make land between them.
+part of ledger
+
+// The tenants of `taken` have gained its land, and the landlords of `given` have parted with it.
+spec fn has_moved(
+  before: Map<HouseholdId, Holder>,
+  after: Map<HouseholdId, Holder>,
+  taken: [Transfer],
+  given: [Transfer],
+) -> Bool {
+  all_kept(after)
+      == all_kept(before) + taken.sum(each => each.passed) - given.sum(each => each.passed)
+    and (every household: HouseholdId {
+      (was, now) = (before.get(household) else Holder {}, after.get(household) else Holder {})
+      now.in_hand == was.in_hand + passed_to(taken, household) - let_out_by(given, household)
+        and now.contested == was.contested + unmet_by(given, household)
+        and now.owned == was.owned
+        and now.shortfall == was.shortfall
+        and now.cultivated == was.cultivated
+        and now.idle == was.idle
+    })
+    and every group: Set<HouseholdId> {
+      kept_in(after, group)
+        == kept_in(before, group) + passed_into(taken, group) - passed_from(given, group)
+    }
+}
+
+spec fn all_kept(holders: Map<HouseholdId, Holder>) -> Int {
+  holders.values().sum(holder => holder.in_hand + holder.cultivated + holder.idle)
+}
+
+spec fn kept_in(holders: Map<HouseholdId, Holder>, group: Set<HouseholdId>) -> Int {
+  holders.entry_list().sum(entry => {
+    if group.has(entry.key) {
+      entry.value.in_hand + entry.value.cultivated + entry.value.idle
+    } else {
+      0
+    }
+  })
+}
+
+spec fn passed_into(made: [Transfer], group: Set<HouseholdId>) -> Int {
+  made.sum(transfer => if group.has(transfer.letting.tenant) { transfer.passed } else { 0 })
+}
+
+spec fn passed_from(made: [Transfer], group: Set<HouseholdId>) -> Int {
+  made.sum(transfer => if group.has(transfer.letting.landlord) { transfer.passed } else { 0 })
+}
+
+proof fn none_kept(holders: Map<HouseholdId, Holder>, group: Set<HouseholdId>) {
+  claim kept_in(holders, group) >= 0
+  claim if kept_in(holders, group) == 0 {
+    every household in group { kept_by(holders, household) == 0 }
+  }
+
+  claim if every household in group { kept_by(holders, household) == 0 } {
+    kept_in(holders, group) == 0
+  }
+}
+
+proof fn nothing_enters(made: [Transfer], group: Set<HouseholdId>) {
+  require every transfer in made {
+    if group.has(transfer.letting.tenant) and transfer.passed > 0 {
+      group.has(transfer.letting.landlord)
+    }
+  }
+
+  claim passed_into(made, group) <= passed_from(made, group)
+}
+
+proof fn cut_off_keep_nothing(
+  before: Map<HouseholdId, Holder>,
+  after: Map<HouseholdId, Holder>,
+  made: [Transfer],
+  below: Set<HouseholdId>,
+) {
+  require kept_in(after, below)
+    == kept_in(before, below) + passed_into(made, below) - passed_from(made, below)
+  require every household in below { kept_by(before, household) == 0 }
+  require every transfer in made {
+    if below.has(transfer.letting.tenant) and transfer.passed > 0 {
+      below.has(transfer.letting.landlord)
+    }
+  }
+
+  claim every household in below { kept_by(after, household) == 0 }
+
+  none_kept(before, below)
+  nothing_enters(made, below)
+  none_kept(after, below)
+}
