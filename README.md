@@ -79,7 +79,7 @@ Proved of tracing a parcel, whatever each household's statement says:
 - Its cultivated, idle and unresolved areas add up to its size.
 - Each letting that either side mentions is dealt with once, and its two sides are just what those households said.
 - Each household is credited with as much of the land that it claims to own as the others' claims leave.
-- What a household passes on, is counted for or is left with equals what it's credited with owning plus what was passed to it. So nobody passes on more than they received.
+- What a household passes on, is counted for or is left with equals what it's credited with owning plus what was passed to it. So nobody passes on more than they received. On a ring, that includes land that came back, but no letting passes more than the parcel has.
 - Land only passes by a letting whose two sides are the same, and never more than they say. If none of a group of households claims to own land or has an agreed letting from outside the group, none is counted for any, however far below a dispute it is.
 - If a landlord receives enough for the smaller figure of each of its lettings, the agreed ones all pass in full. If not, each one that isn't held passes what the others' smaller figures would leave. So no tenant is passed land that both sides of another letting say is let there. That a short landlord's agreed letting is held just when it's on a ring is only tested.
 - A household that made a statement is counted for what it received, less the larger figure of each of its lettings, if that leaves any. The idle land that it reports comes first. So a disputed letting isn't counted for its landlord either, and the rest of that landlord's land is. A household that made no statement is counted for nothing.

@@ -43,6 +43,9 @@ pub type Ledger {
     }
   }
 
+  // However often land may go round a ring, no letting passes more than the parcel has.
+  claim every transfer in @transfers { transfer.passed <= @size }
+
   // A holder's record of its unmet lettings matches the lettings themselves.
   claim every household: HouseholdId {
     recorded_unmet(@holders, household) == unmet_by(@transfers, household)
@@ -326,6 +329,7 @@ pub fn Ledger.let_out_together(edit self, lettings: [Letting]) {
     agreed_by(lettings, household) <= @in_hand(household) + agreed_to(lettings, household)
   }
 
+  proved require every letting in lettings { agreed_area(letting) <= @size }
   claim @size == old @size and @has_same_owners(old self)
   claim if (old self).has_counted_nobody() { @has_counted_nobody() }
   claim @transfers == old @transfers + in_full(lettings)

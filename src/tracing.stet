@@ -230,6 +230,11 @@ fn let_out_together(edit traced: Ledger, short: [HouseholdId], by_landlord: ByLa
 // Whether each of these landlords could cover its lettings, if they all passed in full. One that's
 // larger than all the land in their hands would have to hold the same piece twice.
 fn adds_up(traced: Ledger, short: [HouseholdId], waiting: [Letting]) -> Bool {
+  proved require short.all_distinct(landlord => landlord)
+  claim if result {
+    every letting in waiting { ledger.agreed_area(letting) <= traced.size }
+  }
+
   claim if result {
     every household: HouseholdId {
       ledger.agreed_by(waiting, household) <= least_by(waiting, household)
@@ -249,6 +254,7 @@ fn adds_up(traced: Ledger, short: [HouseholdId], waiting: [Letting]) -> Bool {
     gains.get_or_insert(letting.tenant, 0) += letting.agreed_area()
   }
 
+  proof ledger.in_hand_fits(traced, short)
   in_hand = short.sum(landlord => traced.in_hand(landlord))
   gains.all((household, gain) => traced.in_hand(household) + gain >= 0)
     and waiting.all(letting => letting.agreed_area() <= in_hand)

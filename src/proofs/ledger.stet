@@ -89,3 +89,30 @@ proof fn cut_off_keep_nothing(
   nothing_enters(made, below)
   none_kept(after, below)
 }
+
+// Different households can't have more in hand between them than the parcel has.
+pub proof fn in_hand_fits(traced: Ledger, households: [HouseholdId]) {
+  require households.all_distinct(household => household)
+  claim households.sum(household => traced.in_hand(household)) <= traced.size
+
+  in_hand_by_entry(traced, households)
+  prove in_hand_among(traced.holders, households) <= all_kept(traced.holders)
+}
+
+spec fn in_hand_among(holders: Map<HouseholdId, Holder>, households: [HouseholdId]) -> Int {
+  holders.entry_list().sum(entry => if households.has(entry.key) { entry.value.in_hand } else { 0 })
+}
+
+proof fn in_hand_by_entry(traced: Ledger, households: [HouseholdId]) {
+  require households.all_distinct(household => household)
+  claim households.sum(household => traced.in_hand(household))
+    <= in_hand_among(traced.holders, households)
+
+  if households.last() is some(last) {
+    rest = households[..households.size - 1]
+    in_hand_by_entry(traced, rest)
+    prove traced.in_hand(last) <= in_hand_among(traced.holders, [last])
+    prove in_hand_among(traced.holders, households)
+      == in_hand_among(traced.holders, rest) + in_hand_among(traced.holders, [last])
+  }
+}
