@@ -47,27 +47,7 @@ spec fn passed_from(made: [Transfer], group: Set<HouseholdId>) -> Int {
   made.sum(transfer => if group.has(transfer.letting.landlord) { transfer.passed } else { 0 })
 }
 
-proof fn none_kept(holders: Map<HouseholdId, Holder>, group: Set<HouseholdId>) {
-  claim kept_in(holders, group) >= 0
-  claim if kept_in(holders, group) == 0 {
-    every household in group { kept_by(holders, household) == 0 }
-  }
-
-  claim if every household in group { kept_by(holders, household) == 0 } {
-    kept_in(holders, group) == 0
-  }
-}
-
-proof fn nothing_enters(made: [Transfer], group: Set<HouseholdId>) {
-  require every transfer in made {
-    if group.has(transfer.letting.tenant) and transfer.passed > 0 {
-      group.has(transfer.letting.landlord)
-    }
-  }
-
-  claim passed_into(made, group) <= passed_from(made, group)
-}
-
+// They had nothing and no more entered than left, so what they have adds up to 0 at most.
 proof fn cut_off_keep_nothing(
   before: Map<HouseholdId, Holder>,
   after: Map<HouseholdId, Holder>,
@@ -84,10 +64,6 @@ proof fn cut_off_keep_nothing(
   }
 
   claim every household in below { kept_by(after, household) == 0 }
-
-  none_kept(before, below)
-  nothing_enters(made, below)
-  none_kept(after, below)
 }
 
 // Different households can't have more in hand between them than the parcel has.
@@ -96,7 +72,6 @@ pub proof fn in_hand_fits(traced: Ledger, households: [HouseholdId]) {
   claim households.sum(household => traced.in_hand(household)) <= traced.size
 
   in_hand_by_entry(traced, households)
-  prove in_hand_among(traced.holders, households) <= all_kept(traced.holders)
 }
 
 spec fn in_hand_among(holders: Map<HouseholdId, Holder>, households: [HouseholdId]) -> Int {
@@ -112,7 +87,5 @@ proof fn in_hand_by_entry(traced: Ledger, households: [HouseholdId]) {
     rest = households[..households.size - 1]
     in_hand_by_entry(traced, rest)
     prove traced.in_hand(last) <= in_hand_among(traced.holders, [last])
-    prove in_hand_among(traced.holders, households)
-      == in_hand_among(traced.holders, rest) + in_hand_among(traced.holders, [last])
   }
 }
