@@ -92,6 +92,10 @@ fn cut_from(parcel: Model, from: HouseholdId, to: HouseholdId) -> Int {
   if parcel.is_agreed(from, to) { parcel.area(from, to) - parcel.passed(from, to) } else { 0 }
 }
 
+fn is_on_held_ring(parcel: Model, who: HouseholdId) -> Bool {
+  everyone().any(to => parcel.is_agreed(who, to) and parcel.is_held(who, to))
+}
+
 fn smaller_figure(letting: Letting) -> Int {
   (given, taken) = (letting.landlord_says, letting.tenant_says)
   min(given.lease + given.sharecrop, taken.lease + taken.sharecrop)
@@ -127,8 +131,7 @@ fn Asked.loss(self, who: HouseholdId, ring: [HouseholdId]) -> Int {
 fn Asked.cut_explained(self, from: HouseholdId, to: HouseholdId) -> Int {
   cut = cut_from(@parcel, from, to)
   if cut == 0 { return 0 }
-  is_on_ring = everyone().any(who => @parcel.is_agreed(from, who) and @parcel.is_held(from, who))
-  if not is_on_ring { return min(cut, @loss(from, ring: [])) }
+  if not is_on_held_ring(@parcel, from) { return min(cut, @loss(from, ring: [])) }
   ring = @parcel.short_on_ring(from)
   if ring.any(who => @loss(who, ring) > 0) { cut } else { 0 }
 }
@@ -155,7 +158,12 @@ pub fn area_held_up(parcel: Model, household: HouseholdId?, problems: [Problem])
     })
 
     cuts = everyone().sum(to => asked.cut_explained(who, to))
-    area += min(in_doubt + cuts, parcel.unresolved(who))
+    is_all = cuts > 0 and is_on_held_ring(parcel, who)
+    area += if is_all {
+      parcel.unresolved(who)
+    } else {
+      min(in_doubt + cuts, parcel.unresolved(who))
+    }
   }
 
   area

@@ -1,5 +1,4 @@
 // Turns findings into return visits, and works out how much land each could settle.
-import graph
 import json { Json }
 import ./findings { Finding, Loss, Problem }
 import ./land { HouseholdId, ParcelId, ReportedParcel }
@@ -44,8 +43,9 @@ fn for_parcel(parcel: ParcelId, traced: Ledger, found: [Finding]) -> List<Visit>
 // What one household's findings call into question. Where they overlap, land is only counted once.
 data Stake {
   unowned: Int = 0,                          // How much of the land that has no owner they explain.
-  contested: Map<HouseholdId, Int> = Map(),  // The area of lettings in doubt, by landlord.
-  losses: Map<HouseholdId, Int> = Map(),     // How much of a landlord's shortage they may explain.
+  contested: Map<HouseholdId, Int> = Map(),  // Lettings in doubt, by landlord, if it isn't short.
+  reserved: Map<Place, Int> = Map(),         // The same if it is, but only what both sides say.
+  losses: Map<Place, Int> = Map(),           // How much of a shortage they may explain.
 }
 
 fn Stake.add(edit self, finding: Finding, visited: HouseholdId?, shortages: Shortages) {
@@ -60,16 +60,18 @@ fn Stake.add(edit self, finding: Finding, visited: HouseholdId?, shortages: Shor
       @unowned = finding.losses.sum(loss => min(loss.area, most))
     }
     :disputed(letting) | :unconfirmed(letting) => {
-      // A short landlord has no land to spare for what only one side says is let.
-      area = if shortages.has(letting.landlord) { letting.least_area() } else { letting.area() }
-      @contested.get_or_insert(letting.landlord, 0) += area
+      if shortages.places.get(letting.landlord) is some(place) {
+        @reserved.get_or_insert(place, 0) += letting.least_area()
+      } else {
+        @contested.get_or_insert(letting.landlord, 0) += letting.area()
+      }
     }
     :circular(_) | :overdrawn(_) => {}
   }
 
   for Loss { household, area } in finding.losses {
-    if area > 0 and shortages.has(household) {
-      @losses.get_or_insert(household, 0) += min(area, most)
+    if area > 0 and shortages.places.get(household) is some(place) {
+      @losses.get_or_insert(place, 0) += min(area, most)
     }
   }
 }
@@ -77,54 +79,66 @@ fn Stake.add(edit self, finding: Finding, visited: HouseholdId?, shortages: Shor
 // Each square meter that a landlord lacks is cut from every one of its agreed lettings, and so is
 // lost to each of those tenants in turn. It may be all that holds a ring, so that counts in full.
 fn Stake.unresolved(take self, traced: Ledger, shortages: Shortages) -> Size {
-  short = graph.reachable(@losses.keys(), landlord => shortages[landlord].spreads_to.keys())
-  for landlord in short.keys().sorted_by(landlord => shortages[landlord].place) {
-    shortage = shortages[landlord]
-    lacking = if shortage.is_on_ring { Int.max_value() } else { @losses[landlord] }
-    @contested.get_or_insert(landlord, 0) += shortage.cuts.sum(cut => min(cut, lacking))
-    for tenant, cut in shortage.spreads_to { @losses.get_or_insert(tenant, 0) += min(cut, lacking) }
-  }
-
   var area = min(@unowned, traced.unowned)
   for landlord, claimed in @contested { area += min(claimed, traced.in_hand(landlord)) }
+
+  var waiting = Heap<Place>()
+  for place, _ in @losses { waiting.push(place, (a, b) => a < b) }
+  while waiting.pop((a, b) => a < b) is some(place) {
+    shortage = shortages.all[place]
+    lacking = if shortage.is_ring { Int.max_value() } else { @losses[place] }
+    area += if shortage.is_ring {
+      shortage.in_hand
+    } else {
+      explained = (@reserved.get(place) else 0) + shortage.cuts.sum(cut => min(cut, lacking))
+      min(explained, shortage.in_hand)
+    }
+
+    for (below, cut) in shortage.spreads_to {
+      if not @losses.has(below) { waiting.push(below, (a, b) => a < b) }
+      @losses.get_or_insert(below, 0) += min(cut, lacking)
+    }
+  }
+
   area
 }
 
-// A short landlord can't cover its lettings, so the agreed ones are cut, or held if they're on a
-// ring. What it has in hand is unresolved, since nobody knows which tenant has it.
+// A landlord who can't cover its lettings, or all such landlords on one ring, since what holds one
+// of those holds them all. Their land is unresolved, as nobody knows which tenant has it.
 data Shortage {
-  place: Size,  // Unless it's on a ring, a landlord comes after those that it takes land from.
-  is_on_ring: Bool = false,
-  cuts: List<Int> = [],                       // What each agreed letting didn't pass.
-  spreads_to: Map<HouseholdId, Int> = Map(),  // Who's short too because of it, and by how much.
+  in_hand: Int,
+  is_ring: Bool,
+  cuts: List<Int> = [],                 // What each agreed letting didn't pass.
+  spreads_to: List<(Place, Int)> = [],  // The cuts to tenants who are short too.
 }
 
-type Shortages = Map<HouseholdId, Shortage>
+// In `all`, a shortage comes before those that it spreads to.
+data Shortages { all: List<Shortage> = [], places: Map<HouseholdId, Place> = Map() }
+type Place = Size
 
 fn shortages_in(traced: Ledger) -> Shortages {
+  var shortages = Shortages {}
   unmet = traced.transfers.filter(transfer => transfer.passed < transfer.letting.agreed_area())
+  if unmet.is_empty() { return shortages }
+
   short = Set.of(unmet.map(transfer => transfer.letting.landlord))
-  var shortages = Shortages()
-  for place, Transfer { letting, is_held, passed } in unmet {
-    edit shortage = shortages.get_or_insert(letting.landlord, Shortage { place })
-    cut = letting.area() - passed
-    shortage.cuts.push(cut)
-    if is_held { shortage.is_on_ring = true }
-    if short.has(letting.tenant) { shortage.spreads_to[letting.tenant] = cut }
+  for group in landlords.in_order(traced.transfers.map(transfer => transfer.letting)) {
+    members = group.filter(landlord => short.has(landlord))
+    if members.is_empty() { continue }
+    for landlord in members { shortages.places[landlord] = shortages.all.size }
+    in_hand = members.sum(landlord => traced.in_hand(landlord))
+    shortages.all.push(Shortage { in_hand, is_ring: group.size > 1 })
   }
 
-  if unmet.any(transfer => transfer.is_held) { link_rings(edit shortages, traced) }
-  shortages
-}
-
-// A ring's short landlords only let out together, so what holds one of them holds them all.
-fn link_rings(edit shortages: Shortages, traced: Ledger) {
-  for group in landlords.in_order(traced.transfers.map(transfer => transfer.letting)) {
-    held = group.filter(landlord => shortages.get(landlord)?.is_on_ring else false)
-    for at, landlord in held {
-      _ = shortages[landlord].spreads_to.get_or_insert(held[(at + 1) % held.size], 0)
+  for Transfer { letting, passed, .. } in unmet {
+    (place, cut) = (shortages.places[letting.landlord], letting.area() - passed)
+    shortages.all[place].cuts.push(cut)
+    if shortages.places.get(letting.tenant) is some(below) and below != place {
+      shortages.all[place].spreads_to.push((below, cut))
     }
   }
+
+  shortages
 }
 
 // Joins each household's visits into one, and puts those that could settle the most first.

@@ -116,6 +116,18 @@ test "a dispute that keeps a ring from adding up counts all the land that's held
   expect summary(visits_for(1, statements)) == [(ann, 1), (bo, 1), (cy, 1), (dee, 1)]
 }
 
+test "each of 20,000 households on a held ring gets a visit for its land" {
+  count = 20_000
+  visits = visits_for(100, List.filled_by(count, household => Statement {
+    household,
+    owned: if household == 0 { 100 } else { 0 },
+    taken_in: [lease((household + count - 1) % count, 200)],
+    let_out: [lease((household + 1) % count, 200)],
+  }))
+
+  expect visits.size == count and visits.all(visit => visit.area == 100)
+}
+
 test "too much idle land isn't why a landlord is short" {
   visits = visits_for(300, [
     Statement {
