@@ -95,7 +95,7 @@ def check_village():
         accounts[cropper].append({"parcel": parcel, "taken_in": [deal(tenant, said, "sharecrop")]})
     enter_all(accounts)
 
-    unresolved = 250 * (PARCELS // 10)
+    unresolved = 250 * len(range(0, PARCELS, 10))
     expected = (950 * PARCELS - unresolved, 50 * PARCELS, unresolved)
     for totals in in_parallel(report, [f"/villages/{village}/totals"] * 8):
         assert areas(totals) == expected, areas(totals)
