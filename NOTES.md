@@ -9,13 +9,17 @@ SPEC.md is silent on these. Each says what the program does today.
 4. **Does a dispute below another count toward a visit?** Not until the upper one is settled, since no land could be counted before then. It's listed with an area of 0.
 5. **Which village does land count in?** The one where the parcel lies, wherever its cultivator lives.
 6. **May an enumerator work in any village?** Yes. Lettings cross villages, so nobody is tied to one.
-7. **How much of a ring should be held if it doesn't add up?** Today, all the lettings along it whose landlords need land from each other, however little is missing. If Bo has 550, lets 600 to Cy and takes 20 back, 570 is unresolved. Passing what's sure would count more, but the answer would depend on how often land may go round.
+7. **How much of a ring should be held if it doesn't add up?** Today, all the lettings along it whose landlords need land from each other, however little is missing. If Bo has 550, lets 600 to Cy and takes 20 back, 570 is unresolved. Passing what's sure would count more, but the answer would depend on how often land may go round. The held ring also counts in full toward the visit for any dispute that takes land from it, however small.
+8. **What of land that's let by someone with no source for it, in a parcel that its owners fully account for?** The owners' word stands. If Ann says that she works all her field, while Bo and Cy agree that Bo lets half of it to Cy, Ann is counted for it all, and Bo's visit has an area of 0. Holding that half would be more cautious, but any two households could then unsettle anyone's land.
+9. **Are two codes the same if they look the same?** Only if they differ just by case. An accent that's typed as a separate character, or an invisible character, makes another code, so one parcel could be registered and counted twice. Treating those alike would need a migration, which could fail on codes that are already there.
+10. **Should there be a limit on the lettings in one parcel?** There's none, beyond the size of each account. An enumerator who enters 40 of the largest accounts about one parcel, or 800,000 lettings, makes its village's reports fail until they're corrected. Half as many work. Visits also take time by the square of an overclaimed parcel's owners (1 s for 20,000), and of a chain of overdrawn landlords (2.5 s for 10,000).
+11. **Should withdrawing a supervisor's token end the tokens that it issued?** It doesn't. A supervisor can issue a token for any user but the admin, and keep a copy. So after a dismissal, the others' tokens need replacing too.
 
 ## What must always hold
 1. A parcel's cultivated, idle and unresolved areas add up to its size, in whole square meters.
 2. Each piece of land is counted once, under the household that works it.
 3. Nobody is credited with passing on more than they received.
-4. Land below a disputed letting stays unresolved, and the rest of the parcel is still counted. If every account is true, nothing is unresolved.
+4. Land below a disputed letting stays unresolved, and the rest of the parcel is still counted. If every household has given a true account, nothing is unresolved.
 5. All unresolved land is on the list of return visits, and the visit that could settle the most comes first.
 6. The figures depend on what the households said, and not on who was interviewed first.
 7. A household's holding, a village's totals and a parcel's tracing count each household for the same land.

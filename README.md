@@ -101,4 +101,4 @@ Only tested:
 - Loading the four reports and writing them as JSON. Generated accounts are entered through the server, and the replies' areas are compared with the models.
 - Saving and loading accounts, with crashes, lost replies and enumerators who write at once.
 - Who may call which route, that two changes to tokens at once act as if one came first, and that no reply to anyone else depends on a user's token.
-- Size: test/large-village.py runs 6,000 parcels and an estate of over 20,000 tenants through two copies of the server. Run by hand with 100,000 parcels, a village's report took about 3 seconds on four cores.
+- Size: test/large-village.py runs 6,000 parcels and an estate of over 20,000 tenants through two copies of the server. Run by hand with 100,000 parcels on four cores, a village's visits took 2 seconds, and eight requests at once for its totals took 3 to 5.
