@@ -70,7 +70,7 @@ All areas are whole square meters. For each parcel, a household says what it own
 | `overclaimed` | The owners claim more than the parcel has | All of them |
 | `unclaimed` | They claim less | Landlords whose land has no source, and any tenants whom they dispute. Failing those, the known owners. Failing those, the parcel itself, and `household` is null |
 
-A visit's `area` is the unresolved land that its household's problems hold up in the village's parcels, with no piece counted twice. That includes land in the hands of landlords whom they leave short, but no more than the problems' own area for each letting that was cut. Likewise, an owner's visit has no more than its own claim for each owner of an overclaimed parcel. A held ring counts in full toward any problem that takes land from it. So the area is the most that a visit might settle. The two sides of a dispute could settle the same land, so the visits' areas may add up to more than is unresolved.
+A visit's `area` is the unresolved land that its household's problems hold up in the village's parcels, with no piece counted twice. That includes land in the hands of landlords whom they leave short, but no more than the problems' own area for each letting that was cut. Likewise, an owner's visit has no more than its own claim for each owner of an overclaimed parcel. A held ring counts in full toward any problem that takes land from it. So the area is an estimate, and a visit may settle less. The two sides of a dispute could settle the same land, so the visits' areas may add up to more than is unresolved.
 
 ## What's proved, and what's tested
 The proofs start from the statements as they were loaded, and stop before a reply is written. They cover the calls that return, so they don't rule out a report that fails or runs out of time.
