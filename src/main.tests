@@ -1,6 +1,7 @@
 // These tests run the real server beside an empty database, on a simulated network and clock.
 import json
 import keys { FakeKeys }
+import sql { Sql }
 import tasks
 import server/access_test { Customer }
 import server/db { Schema }
@@ -233,6 +234,123 @@ test "an enumerator registers households, but not villages or parcels" {
     expect eve.post("/villages/{village}/parcels", survey("2", 10)).status() == 403
     expect eve.put("/parcels/{parcel}", survey("1", 20)).status() == 403
     expect eve.delete("/parcels/{parcel}").status() == 403
+  })
+}
+
+// ## Codes that read the same
+
+fn is_taken(reply: Reply) -> Bool {
+  reply.status() == 409 and reply.text_at("code") == "code_taken"
+}
+
+// The id and the code of each record that a lookup lists.
+fn look_up(list: Str, code: Str) -> List<(Int, Text)> {
+  reply = admin().get("{list}?code={code.percent_encode()}")
+  List.filled_by(reply.int_at("items.size"), at => {
+    (reply.int_at("items.{at}.id"), reply.text_at("items.{at}.code"))
+  })
+}
+
+test "an invisible character doesn't let a parcel be counted twice" {
+  with_server(() => {
+    village = add_village("east")
+    (parcels, field) = ("/villages/{village}/parcels", add_parcel(village, "12/3", 1000))
+    for code in ["12/3\u{200b}", "\u{feff}12/3", "12\u{ad}/3", "12/3 \u{200b}"] {
+      expect is_taken(admin().post(parcels, survey(code, 1000)))
+      expect look_up(parcels, code) == [(field, "12/3")]
+    }
+
+    expect village_totals(village).int_at("size") == 1000
+  })
+}
+
+test "a household is found however its accent is typed, but not without it" {
+  with_server(() => {
+    (east, west) = (add_village("east"), add_village("west"))
+    (households, bo) = ("/villages/{east}/households", add_household(east, "R\u{e9}-7"))
+    expect look_up(households, "RE\u{301}-7") == [(bo, "R\u{e9}-7")]
+    expect is_taken(admin().post(households, named("RE\u{301}-7")))
+    expect admin().post("/villages/{west}/households", named("RE\u{301}-7")).status() == 201
+    expect admin().post(households, named("Re-7")).status() == 201
+  })
+}
+
+test "a letter and its mark are read alike in other scripts too" {
+  with_server(() => {
+    _ = add_village("\u{95b}1")
+    expect is_taken(admin().post("/villages", named("\u{91c}\u{93c}1")))
+    expect admin().post("/villages", named("\u{91c}1")).status() == 201
+  })
+}
+
+test "any white space is one space, but a letter that only looks like another differs" {
+  with_server(() => {
+    village = add_village("east")
+    _ = add_parcel(village, "12 A", 10)
+    parcels = "/villages/{village}/parcels"
+    for code in ["12\u{a0}a", "12  A"] { expect is_taken(admin().post(parcels, survey(code, 10))) }
+    for code in ["12A", "12 \u{410}"] {
+      expect admin().post(parcels, survey(code, 10)).status() == 201
+    }
+  })
+}
+
+test "a code can be corrected to another spelling of itself, but not of another's" {
+  with_server(() => {
+    village = add_village("east")
+    (first, second) = (add_parcel(village, "12/3", 10), add_parcel(village, "12/4", 10))
+    before = admin().get("/parcels/{second}").body
+    expect is_taken(admin().put("/parcels/{second}", survey("12/3\u{200b}", 20)))
+    expect admin().get("/parcels/{second}").body == before
+
+    expect admin().put("/parcels/{first}", survey("12/3\u{200b}", 10)).status() == 204
+    expect look_up("/villages/{village}/parcels", "12/3") == [(first, "12/3\u{200b}")]
+  })
+}
+
+test "a new code needs something that can be seen" {
+  with_server(() => {
+    village = add_village("east")
+    for code in ["\u{200b}", "\u{200b} \u{200b}"] {
+      expect admin().post("/villages", named(code)).status() == 400
+      expect admin().post("/villages/{village}/parcels", survey(code, 10)).status() == 400
+      expect admin().post("/villages/{village}/households", named(code)).status() == 400
+    }
+  })
+}
+
+test "of twenty spellings of a code that are added at once, one is saved" {
+  with_server(() => {
+    households = "/villages/{add_village("east")}/households"
+    replies = tasks.map_index(20, at => {
+      admin().post(households, named("77" + "\u{200b}".repeat(at + 1)))
+    })
+
+    expect replies.count(reply => reply.status() == 201) == 1 and replies.count(is_taken) == 19
+  })
+}
+
+// Starts the server on rows that were saved when only case was ignored.
+fn with_old_rows(inserts: [Sql], scene: fn()) {
+  test_db.run(main, database.Migrations.steps[..6], inserts: inserts, scene)
+}
+
+test "twins that were already saved are kept, and no more can be made" {
+  old_rows: [Sql; 2] = [
+    "insert into village (code, name) values ('east', 'east')",
+    "insert into parcel (village, code, size) values (1, '5', 1000), (1, '5\u{200b}', 1000)",
+  ]
+
+  with_old_rows(old_rows, () => {
+    parcels = "/villages/1/parcels"
+    expect village_totals(1).int_at("size") == 2000
+    expect look_up(parcels, "5") == [(1, "5"), (2, "5\u{200b}")]
+    expect is_taken(admin().post(parcels, survey("\u{feff}5", 1000)))
+
+    expect admin().put("/parcels/2", survey("5\u{200b}", 900)).status() == 204
+    expect admin().delete("/parcels/1").status() == 204
+    expect village_totals(1).int_at("size") == 900
+    expect is_taken(admin().post(parcels, survey("5", 1000)))
   })
 }
 
