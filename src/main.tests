@@ -9,6 +9,7 @@ import server/scenarios { Reply, TestClient, anonymous, as_user, kill, start }
 import server/test_db
 import server/two_worlds
 import ./accounts { Entry, NewAccount }
+import ./code_model { Codes, Piece, Spelling, spell }
 import ./examples { Hearsay, SmallParcel, Who, lease, sharecrop }
 import ./land { Deal, Terms }
 import ./model { Model, everyone }
@@ -243,12 +244,15 @@ fn is_taken(reply: Reply) -> Bool {
   reply.status() == 409 and reply.text_at("code") == "code_taken"
 }
 
-// The id and the code of each record that a lookup lists.
-fn look_up(list: Str, code: Str) -> List<(Int, Text)> {
-  reply = admin().get("{list}?code={code.percent_encode()}")
+// The id and the code of each record in a list.
+fn codes_in(reply: Reply) -> List<(Int, Text)> {
   List.filled_by(reply.int_at("items.size"), at => {
     (reply.int_at("items.{at}.id"), reply.text_at("items.{at}.code"))
   })
+}
+
+fn look_up(list: Str, code: Str) -> List<(Int, Text)> {
+  codes_in(admin().get("{list}?code={code.percent_encode()}"))
 }
 
 test "an invisible character doesn't let a parcel be counted twice" {
@@ -351,6 +355,162 @@ test "twins that were already saved are kept, and no more can be made" {
     expect admin().delete("/parcels/1").status() == 204
     expect village_totals(1).int_at("size") == 900
     expect is_taken(admin().post(parcels, survey("5", 1000)))
+  })
+}
+
+// ## The register, against the model of codes
+
+table Register | list: Str                | records: Str {
+  villages     | "/villages"              | "/villages"
+  parcels      | "/villages/1/parcels"    | "/parcels"
+  households   | "/villages/1/households" | "/households"
+}
+
+fn Register.body(self, code: Str) -> Text {
+  if self == :parcels { survey(code, 10) } else { named(code) }
+}
+
+// These have twins, triplets, and codes with nothing to see.
+const old_codes: List<Text> = [
+  "e",
+  "E\u{200b}",
+  "\u{feff}e",
+  "\u{e9}",
+  "e\u{301}",
+  "\u{130}",
+  "\u{200b}",
+  "\u{200b}\u{200b}",
+]
+
+// Saves the old codes with ids from 1. A second village has them too, which must make no
+// difference.
+fn Register.old_rows(self) -> List<Sql> {
+  codes: Sql = "unnest({old_codes}::text[]) with ordinality as old (code, at)"
+  two_villages: Sql = "insert into village (code, name) values ('east', 'east'), ('west', 'west')"
+  in_each: Sql = "from village, {codes} order by village.id, at"
+  match self {
+    :villages => ["insert into village (code, name) select code, code from {codes} order by at"]
+    :parcels => [
+      two_villages,
+      "insert into parcel (village, code, size) select id, old.code, 10 {in_each}",
+    ]
+    :households => [
+      two_villages,
+      "insert into household (village, code, name) select id, old.code, old.code {in_each}",
+    ]
+  }
+}
+
+// A record is chosen by its place in the list.
+type CodeStep =
+  | add(Spelling)
+  | recode(u8, Spelling)
+  | copy_code(u8, u8)
+  | keep_code(u8)
+  | remove(u8)
+
+type CodeSteps = List<CodeStep> where it.size <= 20
+
+// Gives the code to the record at that place, or to a new one.
+fn give_code(edit model: Codes, register: Register, place: Size?, code: Str) {
+  expect look_up(register.list, code) == model.same_as(code)
+  if place is some(at) {
+    id = model.records[at].0
+    status = admin().put("{register.records}/{id}", register.body(code)).status()
+    expect status == (model.refusal(id, code) else 204)
+    if status == 204 { model.records[at] = (id, code) }
+  } else {
+    reply = admin().post(register.list, register.body(code))
+    expect reply.status() == (model.refusal(none, code) else 201)
+    if reply.status() == 201 { model.records.push((reply.int_at("id"), code)) }
+  }
+}
+
+fn expect_codes(register: Register, steps: [CodeStep]) {
+  with_old_rows(register.old_rows(), () => {
+    var model = Codes { records: List.filled_by(old_codes.size, at => (at + 1, old_codes[at])) }
+    for step in steps {
+      size = model.records.size
+      match step {
+        :add(pieces) => give_code(edit model, register, none, spell(pieces))
+        _ if size == 0 => {}
+        :recode(n, pieces) => give_code(edit model, register, Int(n) % size, spell(pieces))
+        :copy_code(n, from) =>
+          give_code(edit model, register, Int(n) % size, model.records[Int(from) % size].1)
+        :keep_code(n) =>
+          give_code(edit model, register, Int(n) % size, model.records[Int(n) % size].1)
+        :remove(n) => {
+          (id, _) = model.records.remove(Int(n) % size)
+          expect admin().delete("{register.records}/{id}").status() == 204
+        }
+      }
+    }
+
+    expect codes_in(admin().get(register.list)) == model.records
+  })
+}
+
+test "codes are found and refused as the model says" (register: Register, steps: CodeSteps) {
+  set_time_limit(5m)
+  expect_codes(register, steps)
+}
+
+test "every short spelling is found and refused as the model says" {
+  set_time_limit(5m)
+  pairs = Piece.all.flat_map(first => Piece.all.map(second => CodeStep.add([first, second])))
+  expect_codes(each(Register.all), Piece.all.map(piece => CodeStep.add([piece])) + pairs)
+}
+
+test "an old twin may keep its code or take a free one, and can't go back" {
+  steps = List.filled_by(old_codes.size, at => CodeStep.keep_code(u8(at))) + [
+    :recode(1, [:e, :joiner]),  // Another spelling of the twins' code isn't free.
+    :recode(0, [:e, :e]),
+    :add([:e]),
+    :recode(1, [:e, :e, :e]),
+    :recode(1, [:e]),
+    :recode(0, [:e, :e, :e]),
+    :recode(2, [:e]),  // It's the last of the three, so the code is its own.
+    :remove(2),
+    :add([:e]),
+    :recode(5, [:joiner]),
+    :recode(5, [:acute]),
+    :recode(5, [:zero_width]),
+  ]
+
+  expect_codes(each(Register.all), steps)
+}
+
+// The second is an old twin, and the sixth isn't.
+test "a code goes to one of the additions and corrections that ask for it at once" {
+  set_time_limit(5m)
+  register = each(Register.all)
+  with_old_rows(register.old_rows(), () => {
+    replies = simulate(only: [], () => tasks.map_index(3, at => match at {
+      0 => admin().post(register.list, register.body("\u{f1} 1"))
+      1 => admin().put("{register.records}/2", register.body("N\u{303}  1"))
+      else => admin().put("{register.records}/6", register.body("\u{d1}\u{a0}1\u{ad}"))
+    }))
+
+    expect replies.count(is_taken) == 2 and replies.count(reply => reply.status() < 300) == 1
+    expect look_up(register.list, "\u{f1} 1").size == 1
+  })
+}
+
+test "a twin that's leaving its code can't end up sharing it with a new record" {
+  set_time_limit(5m)
+  register = each(Register.all)
+  with_old_rows(register.old_rows(), () => {
+    expect admin().delete("{register.records}/4").status() == 204
+    replies = simulate(only: [], () => tasks.map_index(3, at => match at {
+      0 => admin().put("{register.records}/5", register.body("free"))
+      1 => admin().put("{register.records}/5", register.body(old_codes[4]))
+      else => admin().post(register.list, register.body("\u{c9}"))
+    }))
+
+    expect replies[0].status() == 204
+    expect replies[1].status() == 204 or is_taken(replies[1])
+    expect replies[2].status() == 201 or is_taken(replies[2])
+    expect Codes { records: codes_in(admin().get(register.list)) }.same_as("\u{e9}").size <= 1
   })
 }
 
