@@ -11,7 +11,7 @@ SPEC.md is silent on these. Each says what the program does today.
 6. **May an enumerator work in any village?** Yes. Lettings cross villages, so nobody is tied to one.
 7. **How much of a ring should be held if it doesn't add up?** Today, all the lettings along it whose landlords need land from each other, however little is missing. If Bo has 550, lets 600 to Cy and takes 20 back, 570 is unresolved. Passing what's sure would count more, but the answer would depend on how often land may go round. The held ring also counts in full toward the visit for any dispute that takes land from it, however small.
 8. **What of land that's let by someone with no source for it, in a parcel that its owners fully account for?** The owners' word stands. If Ann says that she works all her field, while Bo and Cy agree that Bo lets half of it to Cy, Ann is counted for it all, and Bo's visit has an area of 0. Holding that half would be more cautious, but any two households could then unsettle anyone's land.
-9. **Are two codes the same if they look the same?** Only if they differ just by case. An accent that's typed as a separate character, or an invisible character, makes another code, so one parcel could be registered and counted twice. Treating those alike would need a migration, which could fail on codes that are already there.
+9. **May a twin's code be changed to another spelling of itself?** Not while another twin has that code. "Keeping the code that it has" is read as exactly as it was typed, since any other spelling would give it a code that's the same as another's. It gets 409 `code_taken`.
 10. **Should there be a limit on the lettings in one parcel?** There's none, beyond the size of each account. An enumerator who enters 40 of the largest accounts about one parcel, or 800,000 lettings, makes its village's reports fail until they're corrected. Half as many work. Visits also take time by the square of an overclaimed parcel's owners (1 s for 20,000), and of a chain of overdrawn landlords (2.5 s for 10,000).
 11. **Should withdrawing a supervisor's token end the tokens that it issued?** It doesn't. A supervisor can issue a token for any user but the admin, and keep a copy. So after a dismissal, the others' tokens need replacing too.
 
@@ -25,13 +25,17 @@ SPEC.md is silent on these. Each says what the program does today.
 7. A household's holding, a village's totals and a parcel's tracing count each household for the same land.
 8. An account is saved whole or not at all, and nobody overwrites one that they haven't seen.
 9. Once a token has been withdrawn or replaced, it can't add a user or change a token, even by a request that was already under way.
+10. No request, alone or at the same moment as others, gives a village, a parcel or a household a code that's the same as another's where it has to be unique.
+11. A lookup by a well-formed code finds a record just when adding that code there would be refused as taken.
+12. Data that an older service saved still opens, with every record and every report as before. Twins are never merged, renamed or dropped.
 
 ## Other rules
 - An account that doesn't add up is saved, and shows as a problem. One is refused, with 400, only if it's malformed, names a parcel or household that isn't registered, repeats a parcel or a letting, or has the household deal with itself.
 - An account with no parcels means that the household was interviewed and has no land.
 - Only a household's latest account is kept, with who entered it and when. A wrong `replaces` gets 409 `stale_revision`.
 - One landlord may both lease and sharecrop to one tenant in a parcel. The two are agreed or disputed together.
-- Codes ignore case. A village's is unique, and a parcel's or a household's is unique in its village.
+- A record that already has a code with nothing to see may keep it, and a lookup by any such code lists it.
+- Case is ignored as the database's `lower` ignores it, so ß isn't ss. İ is a capital of i, and is also I with a dot, so a dot above an i makes no difference.
 - A parcel or a household can't be moved to another village. Nothing can be removed while another record refers to it, except that an empty account goes with its household.
 - Visits of equal area have those to parcels first, and then go by id.
 - The admin's token can only be changed through `ADMIN_TOKEN`.

@@ -50,6 +50,19 @@ Each needs a bearer token, apart from `GET /healthz`. A supervisor may do all th
 
 A list has up to 500 `items`, or `?limit=`. For the following page, pass its `next` as `?after=`. A write that's retried with the same `Idempotency-Key` header is done once, apart from issuing a token. An error is `{"error": "…"}`, often with a `code`.
 
+## Codes
+A village's code is unique, and a parcel's or a household's is unique in its village. A code is kept and shown as it was typed. When one is added, corrected or looked up, two codes are the same if they match when:
+- invisible characters, which Unicode calls default ignorable, are left out;
+- each run of white space is read as one space, and as none at either end;
+- a letter and its marks are read alike, whether they're typed as one character or several;
+- case is ignored.
+
+A code that's taken gets 409 `code_taken`, and a new one with nothing left after those steps gets 400.
+
+Accents still count. **Letters or digits that only look alike make different codes,** such as Latin A and Cyrillic А, or 0 and O, so one field could still be registered under both. Letters and marks are matched by Postgres, which doesn't know those that are newer than its version of Unicode.
+
+A census that began when only case was ignored may hold **twins**, whose codes are the same. They're all kept and counted, since only a supervisor can tell whether they're one field, and `?code=` lists them all. Each may be corrected with its code exactly as it is, given a free code, or removed by the usual rules. No further twin can be made. The first start on such data locks each of the register's tables while it's indexed again, which took 4 seconds for 700,000 records. So on a census that large, stop the older copies first.
+
 ## How land is counted
 All areas are whole square meters. For each parcel, a household says what it owns, takes in, lets out and leaves idle. It cultivates the rest.
 
@@ -92,7 +105,7 @@ Proved of the reports:
 
 Checked as it runs:
 - A library puts each parcel's landlords in order. A proved check confirms that each is there once and that no agreed letting leads back to an earlier one, except within a group that the library calls a ring. If it didn't hold, the report would fail with 500.
-- The database's keys check each write.
+- The database's keys check each write, and a trigger checks each new code.
 
 Only tested:
 - Rings, including which of them add up. Generated accounts, and every way for three households to let up to 2 m² to each other, are compared with a slow model in src/model.tests.
@@ -100,5 +113,6 @@ Only tested:
 - Each visit's household, problems and area, against a slow model in src/visit_model.tests. The visits cover all unresolved land, and off a held ring, one about a small area stays small. When one account of a real layout misstates a letting or claims to own too much, its household's visit is for just the land that this left unresolved.
 - Loading the four reports and writing them as JSON. Generated accounts are entered through the server, and the replies' areas are compared with the models.
 - Saving and loading accounts, with crashes, lost replies and enumerators who write at once.
+- Codes. Generated additions, corrections, removals and lookups, on data that has twins, are compared with a model in src/code_model.tests. Some requests race for one code, and every character is tried as an invisible one and as white space.
 - Who may call which route, that two changes to tokens at once act as if one came first, and that no reply to anyone else depends on a user's token.
 - Size: test/large-village.py runs 6,000 parcels and an estate of over 20,000 tenants through two copies of the server. Run by hand with 100,000 parcels on four cores, a village's visits took 2 seconds, and eight requests at once for its totals took 3 to 5.

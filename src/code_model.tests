@@ -52,10 +52,10 @@ pub table Piece   | typed: Str {
   joiner          | "\u{34f}"
 }
 
-pub type Spelling = List<Piece> where 1 <= it.size <= 4
+pub type Spelling = List<Piece> where it.size <= 4
 
-// A code can't begin or end with a space, so an invisible character hides one that's there.
+// A code can't be empty or have a space at either end, so invisible characters hide that.
 pub fn spell(pieces: [Piece]) -> Text {
   code = pieces.map(piece => piece.typed).join("")
-  if code == unicode.trim(code) { code } else { "\u{feff}{code}\u{2060}" }
+  if code != "" and code == unicode.trim(code) { code } else { "\u{feff}{code}\u{2060}" }
 }

@@ -79,5 +79,100 @@ pub Migrations is db.Schema {
         create index deal_by_other on deal (other)
         """,
     ),
+    // Two codes are the same if they have the same reading. From the inside out, this leaves out
+    // Unicode's default ignorable characters, makes each run of white space one space, splits
+    // letters from their marks, and ignores case. Last it drops a dot on an i, even over a mark
+    // below, since İ is a capital of i but splits into I and a dot. The `cost` makes lookups use an
+    // index even before a table has statistics. It would be ignored in `language sql`.
+    db.step(
+      "create_reading_of",
+      """
+        create function reading_of(code text) returns text
+        language plpgsql immutable strict cost 1000 as $$ begin return regexp_replace(
+          lower(normalize(
+            btrim(regexp_replace(
+              regexp_replace(
+                code,
+                '[\\u00ad\\u034f\\u061c\\u115f\\u1160\\u17b4\\u17b5\\u180b-\\u180f\\u200b-\\u200f'
+                  '\\u202a-\\u202e\\u2060-\\u206f\\u3164\\ufe00-\\ufe0f\\ufeff\\uffa0\\ufff0-\\ufff8'
+                  '\\U0001bca0-\\U0001bca3\\U0001d173-\\U0001d17a\\U000e0000-\\U000e0fff]',
+                '', 'g'),
+              '[\\t-\\r \\u0085\\u00a0\\u1680\\u2000-\\u200a\\u2028\\u2029\\u202f\\u205f\\u3000]+',
+              ' ', 'g')),
+            nfd)),
+          '(i[\\u0316-\\u033c]*)\\u0307+', '\\1', 'g');
+        end $$
+        """,
+    ),
+    // Rows that were saved before readings were compared may share one. The steps after this give
+    // all but the first of those a `twin` number, so that they fit in a unique key. A row that gets
+    // a new code has the number 0, so that key decides between requests at the same moment. It
+    // can't see the numbered rows, so this looks for them, which needs no lock since they can only
+    // leave a reading. A row that keeps its code, exactly as it was typed, is left alone.
+    db.step(
+      "create_check_new_code",
+      """
+        create function check_new_code() returns trigger language plpgsql as $$
+        declare
+          reading text := reading_of(new.code);
+        begin
+          if tg_op = 'UPDATE' and new.code = old.code then return new; end if;
+          if reading = '' then raise check_violation using constraint = 'blank_code'; end if;
+
+          if tg_table_name = 'village' then
+            perform from village where reading_of(code) = reading and id <> new.id;
+          elsif tg_table_name = 'parcel' then
+            perform from parcel
+              where village = new.village and reading_of(code) = reading and id <> new.id;
+          else
+            perform from household
+              where village = new.village and reading_of(code) = reading and id <> new.id;
+          end if;
+          if found then raise unique_violation using constraint = tg_table_name || '_code'; end if;
+
+          new.twin := 0;
+          return new;
+        end $$
+        """,
+    ),
+    db.step(
+      "key_village_by_reading",
+      """
+        alter table village add column twin bigint not null default 0;
+        update village set twin = id
+          where id in (select unnest((array_agg(id order by id))[2:]) from village
+            group by reading_of(code));
+        drop index village_code;
+        create unique index village_code on village (reading_of(code), twin);
+        create trigger check_new_code before insert or update of code on village
+          for each row execute function check_new_code()
+        """,
+    ),
+    db.step(
+      "key_parcel_by_reading",
+      """
+        alter table parcel add column twin bigint not null default 0;
+        update parcel set twin = id
+          where id in (select unnest((array_agg(id order by id))[2:]) from parcel
+            group by village, reading_of(code));
+        drop index parcel_code;
+        create unique index parcel_code on parcel (village, reading_of(code), twin);
+        create trigger check_new_code before insert or update of code on parcel
+          for each row execute function check_new_code()
+        """,
+    ),
+    db.step(
+      "key_household_by_reading",
+      """
+        alter table household add column twin bigint not null default 0;
+        update household set twin = id
+          where id in (select unnest((array_agg(id order by id))[2:]) from household
+            group by village, reading_of(code));
+        drop index household_code;
+        create unique index household_code on household (village, reading_of(code), twin);
+        create trigger check_new_code before insert or update of code on household
+          for each row execute function check_new_code()
+        """,
+    ),
   ]
 }

@@ -3,6 +3,7 @@ import json
 import keys { FakeKeys }
 import sql { Sql }
 import tasks
+import unicode
 import server/access_test { Customer }
 import server/db { Schema }
 import server/scenarios { Reply, TestClient, anonymous, as_user, kill, start }
@@ -355,6 +356,38 @@ test "twins that were already saved are kept, and no more can be made" {
     expect admin().delete("/parcels/1").status() == 204
     expect village_totals(1).int_at("size") == 900
     expect is_taken(admin().post(parcels, survey("5", 1000)))
+  })
+}
+
+// The numbers of the characters `c` for which the database finds a condition true.
+fn characters_where(condition: Sql) -> List<Int> {
+  rows = test_db.rows("""
+    select n from (select generate_series(1, 55295) union all select generate_series(57344, 1114111))
+      as all_but_surrogates (n), chr(n) as c
+    where {condition} order by n
+    """)
+  rows.map(row => row[0]?.to_int() else panic("it's a number"))
+}
+
+test "the database leaves out just the invisible characters, and knows each white space" {
+  set_time_limit(5m)
+  every_character = List.filled_by(0x110000, n => n).filter_map(n => Char.of(u32(n)))
+  with_server(() => {
+    expect characters_where("reading_of('a' || c || 'b') = 'ab'")
+      == every_character.filter(c => unicode.is_default_ignorable(c)).map(c => Int(c))
+    expect characters_where("reading_of('a' || c || 'b') = 'a b'")
+      == every_character.filter(c => c.is_space()).map(c => Int(c))
+  })
+}
+
+test "every letter still matches its lower case, with or without an accent" {
+  set_time_limit(5m)
+  with_server(() => {
+    expect characters_where("""
+      c <> lower(c) and exists (select from unnest(array['', '\u{301}', '\u{307}', '\u{323}']) mark
+        where reading_of(c || mark) <> reading_of(lower(c) || mark))
+      """)
+      == []
   })
 }
 

@@ -36,8 +36,9 @@ pub fn add_routes(edit router: http.Router<access.Caller>) {
   router.change("DELETE /households/:id", remove_household)
 }
 
-// The census's own label, such as a survey number. It keeps a thing from being registered twice,
-// so it can't differ from another by a stray space.
+// The census's own label, such as a survey number, as it was typed. It keeps a thing from being
+// registered twice, so compare codes only by `reading_of`, which is in src/database.stet. The
+// database refuses a new one that's taken or has nothing to read.
 type Code = Text
   where 1 <= it.char_count() <= 40 and it == unicode.trim(it),
     "must have 1 to 40 characters, and no space at either end"
@@ -55,7 +56,7 @@ pub fn find_village(edit tx: Tx, id: Int) -> Village {
 
 fn list_villages(_: AnyUser, filter: Filter, paging: Paging) -> Page<Village> {
   var rows = access.villages()
-  if filter.code is some(code) { rows = rows.where("lower(code) = lower({code})") }
+  if filter.code is some(code) { rows = rows.where("reading_of(code) = reading_of({code})") }
   db.page<Village>(rows, "id", paging.page())
 }
 
@@ -93,7 +94,7 @@ fn list_parcels(
 ) -> Page<Parcel> {
   _ = find_village(edit tx, village)
   var rows = access.parcels().where("village = {village}")
-  if filter.code is some(code) { rows = rows.where("lower(code) = lower({code})") }
+  if filter.code is some(code) { rows = rows.where("reading_of(code) = reading_of({code})") }
   tx.page<Parcel>(rows, "id", paging.page())
 }
 
@@ -131,7 +132,7 @@ fn list_households(
 ) -> Page<Household> {
   _ = find_village(edit tx, village)
   var rows = access.households().where("village = {village}")
-  if filter.code is some(code) { rows = rows.where("lower(code) = lower({code})") }
+  if filter.code is some(code) { rows = rows.where("reading_of(code) = reading_of({code})") }
   tx.page<Household>(rows, "id", paging.page())
 }
 
