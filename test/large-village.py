@@ -1,8 +1,8 @@
 #!/usr/bin/env python3
 """Takes a census through two copies of the built server, with many enumerators at once.
 
-One village has a chain of lettings on each of many parcels. The other is a single estate,
-whose owner's account is as large as a request may be.
+One village has a chain of lettings on each of many parcels. Another is a single estate,
+whose owner's account is as large as a request may be. In a third, they race for each code.
 """
 import http.client
 import itertools
@@ -11,6 +11,8 @@ import os
 import subprocess
 import threading
 import time
+import unicodedata
+import urllib.parse
 from concurrent.futures import ThreadPoolExecutor
 
 TOKEN = "a token for the large village test"
@@ -27,14 +29,18 @@ def encode(body):
     return json.dumps(body, separators=(",", ":"))
 
 
-def call(method, path, body=None, expect=200):
+def send(method, path, body=None):
     if not hasattr(local, "connection"):
         local.connection = http.client.HTTPConnection("127.0.0.1", next(next_port), timeout=60)
     headers = {"authorization": f"Bearer {TOKEN}", "content-type": "application/json"}
     local.connection.request(method, path, None if body is None else encode(body), headers)
     reply = local.connection.getresponse()
-    text = reply.read()
-    assert reply.status == expect, (method, path, reply.status, text[:300])
+    return reply.status, reply.read()
+
+
+def call(method, path, body=None, expect=200):
+    status, text = send(method, path, body)
+    assert status == expect, (method, path, status, text[:300])
     return json.loads(text)
 
 
@@ -140,6 +146,20 @@ def check_estate():
     assert [visit["area"] for visit in visits[1:]] == [20] * (count - 1000)
 
 
+def check_codes():
+    """Twenty spellings of each code are added at once. The longest has all of its 40 characters."""
+    path = f"/villages/{add('/villages', code='codes', name='Codes')}/households"
+    for n in range(100):
+        code = f"{n:02}" + "\u1f82" * 18  # Each is a letter with three marks.
+        spellings = [code + "\u200b" * count for count in range(2, 21)]
+        spellings.append(code[:-6] + unicodedata.normalize("NFD", code[-6:]))
+        replies = in_parallel(lambda typed: send("POST", path, {"code": typed, "name": "Bo"}), spellings)
+        statuses = [status for status, _ in replies]
+        assert sorted(statuses) == [201] + [409] * 19, statuses
+        found = call("GET", f"{path}?code={urllib.parse.quote(code)}")["items"]
+        assert [household["code"] for household in found] == [spellings[statuses.index(201)]]
+
+
 def wait_for(port):
     for _ in range(600):
         try:
@@ -162,6 +182,7 @@ try:
         wait_for(port)
     check_village()
     check_estate()
+    check_codes()
 finally:
     for server in servers:
         server.terminate()
