@@ -1,19 +1,7 @@
 # Notes
 
 ## Open questions
-SPEC.md is silent on these. Each says what the program does today.
-
-1. **If the two sides of a letting differ, is the smaller figure counted?** No. The letting is disputed as a whole, at the larger figure. That's also so if they differ only on whether it's a lease or a sharecrop.
-2. **What of a landlord who can't be found?** A letting needs both sides, so the land stays unresolved until someone enters an account for that landlord.
-3. **What if a landlord's agreed lettings use all its land, and only one side reports a further letting?** Two accounts that agree outweigh one. The agreed tenants are counted, and the dispute is listed with an area of 0.
-4. **Does a dispute below another count toward a visit?** Not until the upper one is settled, since no land could be counted before then. It's listed with an area of 0.
-5. **Which village does land count in?** The one where the parcel lies, wherever its cultivator lives.
-6. **May an enumerator work in any village?** Yes. Lettings cross villages, so nobody is tied to one.
-7. **How much of a ring should be held if it doesn't add up?** Today, all the lettings along it whose landlords need land from each other, however little is missing. If Bo has 550, lets 600 to Cy and takes 20 back, 570 is unresolved. Passing what's sure would count more, but the answer would depend on how often land may go round. The held ring also counts in full toward the visit for any dispute that takes land from it, however small.
-8. **What of land that's let by someone with no source for it, in a parcel that its owners fully account for?** The owners' word stands. If Ann says that she works all her field, while Bo and Cy agree that Bo lets half of it to Cy, Ann is counted for it all, and Bo's visit has an area of 0. Holding that half would be more cautious, but any two households could then unsettle anyone's land.
-9. **May a twin's code be changed to another spelling of itself?** Not while another twin has that code. "Keeping the code that it has" is read as exactly as it was typed, since any other spelling would give it a code that's the same as another's. It gets 409 `code_taken`.
-10. **Should there be a limit on the lettings in one parcel?** There's none, beyond the size of each account. An enumerator who enters 40 of the largest accounts about one parcel, or 800,000 lettings, makes its village's reports fail until they're corrected. Half as many work. Visits also take time by the square of an overclaimed parcel's owners (1 s for 20,000), and of a chain of overdrawn landlords (2.5 s for 10,000).
-11. **Should withdrawing a supervisor's token end the tokens that it issued?** It doesn't. A supervisor can issue a token for any user but the admin, and keep a copy. So after a dismissal, the others' tokens need replacing too.
+1. **May a twin's code be changed to another spelling of itself?** Not while another twin has that code. "Keeping the code that it has" is read as exactly as it was typed, since any other spelling would give it a code that's the same as another's. It gets 409 `code_taken`.
 
 ## What must always hold
 1. A parcel's cultivated, idle and unresolved areas add up to its size, in whole square meters.
@@ -30,6 +18,14 @@ SPEC.md is silent on these. Each says what the program does today.
 12. Data that an older service saved still opens, with every record and every report as before. Twins are never merged, renamed or dropped.
 
 ## Other rules
+- If the two sides of a letting differ, it's disputed as a whole, and the smaller figure isn't counted. That's also so if they differ only on whether it's a lease or a sharecrop.
+- A letting needs both sides, so the land of a landlord who can't be found stays unresolved until someone enters an account for that landlord.
+- Two accounts that agree outweigh one. If a landlord's agreed lettings use all its land, and only one side reports a further letting, the agreed tenants are counted, and the dispute is listed with an area of 0.
+- A dispute below another is listed with an area of 0 until the upper one is settled.
+- Land counts in the village where the parcel lies, wherever its cultivator lives.
+- An enumerator may work in any village.
+- If a ring doesn't add up, all the lettings along it whose landlords need land from each other are held, however little is missing. If Bo has 550, lets 600 to Cy and takes 20 back, 570 is unresolved. The held ring counts in full toward the visit for any dispute that takes land from it, however small.
+- If a parcel's owners fully account for it, their word stands against land that's let by someone with no source for it. If Ann says that she works all her field, while Bo and Cy agree that Bo lets half of it to Cy, Ann is counted for it all, and Bo's visit has an area of 0.
 - An account that doesn't add up is saved, and shows as a problem. One is refused, with 400, only if it's malformed, names a parcel or household that isn't registered, repeats a parcel or a letting, or has the household deal with itself.
 - An account with no parcels means that the household was interviewed and has no land.
 - Only a household's latest account is kept, with who entered it and when. A wrong `replaces` gets 409 `stale_revision`.
@@ -39,4 +35,4 @@ SPEC.md is silent on these. Each says what the program does today.
 - A parcel or a household can't be moved to another village. Nothing can be removed while another record refers to it, except that an empty account goes with its household.
 - Visits of equal area have those to parcels first, and then go by id.
 - The admin's token can only be changed through `ADMIN_TOKEN`.
-- An area is at most 100,000 km², a code 40 characters, a name 200, an account's body 1 MiB and any other body 64 KiB. A report may take 60 seconds and 256 MiB.
+- An area is at most 100,000 km², a code 40 characters, a name 200, an account's body 1 MiB and any other body 64 KiB.

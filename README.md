@@ -50,6 +50,8 @@ Each needs a bearer token, apart from `GET /healthz`. A supervisor may do all th
 
 A list has up to 500 `items`, or `?limit=`. For the following page, pass its `next` as `?after=`. A write that's retried with the same `Idempotency-Key` header is done once, apart from issuing a token. An error is `{"error": "…"}`, often with a `code`.
 
+**After a supervisor is dismissed, replace any token that it may have issued.** A supervisor can issue a token for any user but the admin, and keep a copy. Withdrawing its own token doesn't end those.
+
 ## Codes
 A village's code is unique, and a parcel's or a household's is unique in its village. A code is kept and shown as it was typed. When one is added, corrected or looked up, two codes are the same if they match when:
 - invisible characters, which Unicode calls default ignorable, are left out;
@@ -84,6 +86,11 @@ All areas are whole square meters. For each parcel, a household says what it own
 | `unclaimed` | They claim less | Landlords whose land has no source, and any tenants whom they dispute. Failing those, the known owners. Failing those, the parcel itself, and `household` is null |
 
 A visit's `area` is the unresolved land that its household's problems hold up in the village's parcels, with no piece counted twice. That includes land in the hands of landlords whom they leave short, but no more than the problems' own area for each letting that was cut. Likewise, an owner's visit has no more than its own claim for each owner of an overclaimed parcel. A held ring counts in full toward any problem that takes land from it. So the area is an estimate, and a visit may settle less. The two sides of a dispute could settle the same land, so the visits' areas may add up to more than is unresolved.
+
+## Where reports stop working
+There's no limit on the lettings in one parcel, beyond the size of each account. But a report fails if it takes over 60 seconds, 256 MiB of memory, or 250 ms of processor time without a pause. With 400,000 lettings in one parcel, reports work. With about 850,000, those that include the parcel can fail within a second or so, until the accounts are corrected: with 500 for processor time, or 507 for memory. Where that begins depends on the machine and the accounts.
+
+Visits also take time by the square of an overclaimed parcel's owners (1 s for 20,000), and of a chain of overdrawn landlords (2.5 s for 10,000).
 
 ## What's proved, and what's tested
 The proofs start from the statements as they were loaded, and stop before a reply is written. They cover the calls that return, so they don't rule out a report that fails or runs out of time.
