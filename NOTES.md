@@ -30,7 +30,7 @@
 - An account with no parcels means that the household was interviewed and has no land.
 - Only a household's latest account is kept, with who entered it and when. A wrong `replaces` gets 409 `stale_revision`.
 - One landlord may both lease and sharecrop to one tenant in a parcel. The two are agreed or disputed together.
-- A record that already has a code with nothing to see may keep it, and a lookup by any such code lists it.
+- A code with nothing to see isn't well-formed. But a record that already has one may keep it, and a lookup by any such code lists that record.
 - Case is ignored as the database's `lower` ignores it, so ß isn't ss. İ is a capital of i, and is also I with a dot, so a dot above an i makes no difference.
 - A parcel or a household can't be moved to another village. Nothing can be removed while another record refers to it, except that an empty account goes with its household.
 - Visits of equal area have those to parcels first, and then go by id.
