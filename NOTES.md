@@ -1,25 +1,31 @@
 # Notes
 
 ## Open questions
-1. **May a twin's code be changed to another spelling of itself?** Not while another twin has that code. "Keeping the code that it has" is read as exactly as it was typed, since any other spelling would give it a code that's the same as another's. It gets 409 `code_taken`.
+1. **Can a household that hasn't been interviewed be `overdrawn`?** Yes, if it's ruled to let out more than it's ruled to hold. Rulings count as if it had said so, and otherwise the land that it's short of would be on no visit.
+2. **Which refusal do owners get if they don't add up and the stamp is stale too?** 409 `stale_stamp`, since the size may be what has changed. Every other 400 comes before the 409.
 
 ## What must always hold
 1. A parcel's cultivated, idle and unresolved areas add up to its size, in whole square meters.
 2. Each piece of land is counted once, under the household that works it.
 3. Nobody is credited with passing on more than they received.
-4. Land below a disputed letting stays unresolved, and the rest of the parcel is still counted. If every household has given a true account, nothing is unresolved.
+4. Land below a disputed letting stays unresolved until a ruling stands on that letting, and the rest of the parcel is still counted. If every household has given a true account, and no ruling says otherwise, nothing is unresolved.
 5. All unresolved land is on the list of return visits, and the visit that could settle the most comes first.
-6. The figures depend on what the households said, and not on who was interviewed first.
+6. The figures depend on what the households said and on the rulings that stand, and not on who was interviewed first.
 7. A household's holding, a village's totals and a parcel's tracing count each household for the same land.
 8. An account is saved whole or not at all, and nobody overwrites one that they haven't seen.
 9. Once a token has been withdrawn or replaced, it can't add a user or change a token, even by a request that was already under way.
 10. No request, alone or at the same moment as others, gives a village, a parcel or a household a code that's the same as another's where it has to be unique.
 11. A lookup by a well-formed code finds a record just when adding that code there would be refused as taken.
 12. Data that an older service saved still opens, with every record and every report as before. Twins are never merged, renamed or dropped.
+13. No ruling changes an account, and with none standing, every figure is from the accounts alone.
+14. No ruling overrides a statement or a ruling that its supervisor hadn't seen, even when requests race.
+15. Whatever is ruled, rules 1, 3, 5 and 7 hold.
+16. A request's rulings are saved all or none, and one that's replaced or withdrawn never stands again.
+17. A household that hasn't been interviewed is counted for no land.
 
 ## Other rules
 - If the two sides of a letting differ, it's disputed as a whole, and the smaller figure isn't counted. That's also so if they differ only on whether it's a lease or a sharecrop.
-- A letting needs both sides, so the land of a landlord who can't be found stays unresolved until someone enters an account for that landlord.
+- A letting needs both sides, so the land of a landlord who can't be found stays unresolved until someone enters an account for that landlord, or a supervisor rules on its land and the letting.
 - Two accounts that agree outweigh one. If a landlord's agreed lettings use all its land, and only one side reports a further letting, the agreed tenants are counted, and the dispute is listed with an area of 0.
 - A dispute below another is listed with an area of 0 until the upper one is settled.
 - Land counts in the village where the parcel lies, wherever its cultivator lives.
@@ -31,8 +37,13 @@
 - Only a household's latest account is kept, with who entered it and when. A wrong `replaces` gets 409 `stale_revision`.
 - One landlord may both lease and sharecrop to one tenant in a parcel. The two are agreed or disputed together.
 - A code with nothing to see isn't well-formed. But a record that already has one may keep it, and a lookup by any such code lists that record.
+- A twin keeps its code only exactly as it was typed. While another twin has that code, any other spelling of it gets 409 `code_taken`.
 - Case is ignored as the database's `lower` ignores it, so ß isn't ss. İ is a capital of i, and is also I with a dot, so a dot above an i makes no difference.
-- A parcel or a household can't be moved to another village. Nothing can be removed while another record refers to it, except that an empty account goes with its household.
+- A parcel or a household can't be moved to another village. Nothing can be removed while another record refers to it, except that an empty account goes with its household, and a ruling that's replaced or withdrawn keeps nothing. Such a ruling goes with its parcel, and still shows the id of a household that's gone.
+- A stamp goes by what's said now. Saving an account again as it was leaves the stamp alone, and undoing a change brings the old stamp back. Making or withdrawing a ruling always gives a new one.
+- A ruled letting may be larger than the parcel, or than its landlord has. It's saved, and shows as a problem.
+- A letting from Ann to Bo and one from Bo to Ann are different matters. `"owners": []` gets 400, since it doesn't add up.
+- A holding lists each parcel that the household's account mentions, or in which a standing ruling has it own, take in or let out land. That's so even if it hasn't been interviewed, and is counted for none.
 - Visits of equal area have those to parcels first, and then go by id.
 - The admin's token can only be changed through `ADMIN_TOKEN`.
-- An area is at most 100,000 km², a code 40 characters, a name 200, an account's body 1 MiB and any other body 64 KiB.
+- An area is at most 100,000 km², a code 40 characters, a name 200, a reason 500, the body of an account or of a request for rulings 1 MiB, and any other body 64 KiB.
