@@ -1,16 +1,15 @@
 // The routes for supervisors. Each reads the accounts as they were at one moment, and then gives up
 // its database connection before it works anything out.
 import json { Json }
-import sql { Rows }
 import server/db { Tx }
 import server/http
 import server/verbs { Verbs }
-import ./access { Parcels, Supervisor }
+import ./access { Supervisor }
 import ./findings { Problem }
+import ./gathering { Evidence, gather }
 import ./land { HouseholdId, ParcelId, ReportedParcel }
 import ./lettings { Version }
 import ./register { Household, Parcel, Village }
-import ./statements
 import ./totals { cultivated_in, idle_in }
 import ./tracing
 import ./visits { Inquiry }
@@ -23,43 +22,6 @@ pub fn add_routes(edit router: http.Router<access.Caller>) {
     group.read("GET /parcels/:parcel/tracing", parcel_tracing)
     group.read("GET /households/:household/holding", household_holding)
   })
-}
-
-// ## Loading
-
-// Some parcels, what's been said about them, and the households that have said it or are named.
-type Evidence {
-  parcels: List<ReportedParcel>,
-  households: Map<HouseholdId, Household>,
-  interviewed: Set<HouseholdId>,
-}
-  claim every id, household in @households { household.id == id }
-
-// A large village is read in batches, so that it doesn't hold up other requests on its core.
-const batch_size = 1000
-
-fn gather(edit tx: Tx, rows: Rows<Parcels>) -> Evidence {
-  var parcels = List<ReportedParcel>(), involved = Set<HouseholdId>()
-  for batch in tx.all<Parcel>("select * from {rows} order by id").chunks(batch_size) {
-    for parcel in statements.on_parcels(edit tx, batch) {
-      for statement in parcel.statements {
-        involved.add(statement.household)
-        for deal in statement.taken_in + statement.let_out { involved.add(deal.household) }
-      }
-
-      parcels.push(parcel)
-    }
-  }
-
-  ids = involved.keys()
-  households = tx.all<Household>("select * from {access.households()} where id = any({ids})")
-  interviewed =
-    tx.all<Int>("select household from {access.accounts()} where household = any({ids})")
-  Evidence {
-    parcels,
-    households: Map.of(households, household => (household.id, household)),
-    interviewed: Set.of(interviewed),
-  }
 }
 
 fn gather_village(id: Int) -> (Village, Evidence) {
