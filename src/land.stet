@@ -20,7 +20,7 @@ pub Terms is Row
 pub data Deal is Json { household: HouseholdId, terms: Terms, area: PositiveArea }
 
 // The household cultivates whatever it holds and neither lets out nor leaves idle.
-pub data Statement {
+pub data Statement is Json {
   household: HouseholdId,
   owned: Area = 0,
   taken_in: List<Deal> = [],

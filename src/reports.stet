@@ -10,6 +10,7 @@ import ./gathering { Evidence, gather }
 import ./land { HouseholdId, ParcelId, ReportedParcel }
 import ./lettings { Version }
 import ./register { Household, Parcel, Village }
+import ./stamps
 import ./totals { cultivated_in, idle_in }
 import ./tracing
 import ./visits { Inquiry }
@@ -134,6 +135,7 @@ data Tracing is Json {
   holders: List<TracedHolder>,
   lettings: List<TracedLetting>,
   problems: List<Problem>,
+  stamp: Text,
 }
 
 fn parcel_tracing(_: Supervisor, request: http.Request, parcel: ParcelId) -> Tracing {
@@ -145,10 +147,17 @@ fn parcel_tracing(_: Supervisor, request: http.Request, parcel: ParcelId) -> Tra
   })
 
   [reported] = evidence.parcels else panic("the parcel was found in the same snapshot")
-  request.compute(() => tracing_of(found, reported.statements, evidence.interviewed))
+  request.compute(() => {
+    tracing_of(found, reported.statements, evidence.interviewed, stamps.stamp_of(evidence))
+  })
 }
 
-fn tracing_of(parcel: Parcel, said: [land.Statement], interviewed: Set<HouseholdId>) -> Tracing {
+fn tracing_of(
+  parcel: Parcel,
+  said: [land.Statement],
+  interviewed: Set<HouseholdId>,
+  stamp: Str,
+) -> Tracing {
   claim result.cultivated + result.idle + result.unresolved == result.parcel.size
   claim result.cultivated == result.holders.sum(holder => holder.cultivated)
   claim result.idle == result.holders.sum(holder => holder.idle)
@@ -194,6 +203,7 @@ fn tracing_of(parcel: Parcel, said: [land.Statement], interviewed: Set<Household
     holders: holders.sorted_by(holder => holder.household),
     lettings,
     problems: findings.find(traced, said, interviewed).map(finding => finding.problem),
+    stamp,
   }
 }
 
