@@ -1,5 +1,6 @@
-// Helpers for writing out what households say.
-import ./land { Deal, HouseholdId, PositiveArea, Statement, Terms }
+// Helpers for writing out what households say, and what supervisors rule.
+import ./land { Area, Deal, HouseholdId, PositiveArea, Statement, Terms }
+import ./verdicts { RuledLetting, Share, Verdict }
 
 pub const ann = 1
 pub const bo = 2
@@ -12,6 +13,14 @@ pub fn lease(household: HouseholdId, area: PositiveArea) -> Deal {
 
 pub fn sharecrop(household: HouseholdId, area: PositiveArea) -> Deal {
   Deal { household, terms: :sharecrop, area }
+}
+
+pub fn owning(shares: [(HouseholdId, PositiveArea)]) -> Verdict {
+  :owners(shares.map(((household, area)) => Share { household, area }))
+}
+
+pub fn leasing(landlord: HouseholdId, tenant: HouseholdId, area: Area) -> Verdict {
+  :letting(RuledLetting { landlord, tenant, lease: area })
 }
 
 // ## Generated accounts

@@ -86,6 +86,26 @@ fn note(edit lettings: Map<Pair, Letting>, household: HouseholdId, side: Side, d
   }
 }
 
+// Returns each side's word on just these lettings, whether or not anyone mentions them.
+pub fn look_up(statements: [Statement], pairs: [Pair]) -> Map<Pair, Letting> {
+  var found = Map.of(pairs, pair => (pair, Letting { landlord: pair.0, tenant: pair.1 }))
+  for Statement { household, let_out, taken_in, .. } in statements {
+    for deal in let_out {
+      if edit found.get((household, deal.household)) is some(letting) {
+        letting.landlord_says.add(deal)
+      }
+    }
+
+    for deal in taken_in {
+      if edit found.get((deal.household, household)) is some(letting) {
+        letting.tenant_says.add(deal)
+      }
+    }
+  }
+
+  found
+}
+
 // ## What the statements say, for claims
 
 pub spec fn Letting.pair(self) -> Pair { (@landlord, @tenant) }
