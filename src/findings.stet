@@ -11,11 +11,13 @@ pub type Problem =
   | unconfirmed(Letting)    // One side hasn't been interviewed.
   | circular(Letting)       // It's on a ring, and its landlord is short of land.
   | overdrawn(Balance)      // By its own account, a household uses more than it holds.
+  | unheard(Remainder)      // Rulings leave land to a household that hasn't been interviewed.
 
 pub Problem is Json { tag = :member("kind") }
 
 pub data Ownership { size: Size, claimed: Size }
 pub data Balance { household: HouseholdId, holds: Size, lets_out: Size, idle: Size }
+pub data Remainder { household: HouseholdId, area: Size }
 
 pub data Finding {
   problem: Problem,
@@ -48,6 +50,7 @@ pub fn find(
   if about_ownership(traced, statements, interviewed) is some(finding) { found.push(finding) }
   found.append(traced.transfers.filter_map(transfer => about_letting(transfer, interviewed)))
   found.append(statements.filter_map(statement => about_balance(statement)))
+  found.append(statements.filter_map(statement => about_remainder(traced, statement)))
   found
 }
 
@@ -146,4 +149,16 @@ fn about_balance(statement: Statement) -> Finding? {
   // Too much idle land takes nothing from the tenants.
   loss = Loss { household: balance.household, area: max(0, balance.lets_out - balance.holds) }
   Finding { problem: :overdrawn(balance), ask: [balance.household], losses: [loss] }
+}
+
+fn about_remainder(traced: Ledger, statement: Statement) -> Finding? {
+  if statement.is_heard { return none }
+
+  remainder = Remainder {
+    household: statement.household,
+    area: traced.uncounted(statement.household),
+  }
+
+  if remainder.area == 0 { return none }
+  Finding { problem: :unheard(remainder), ask: [remainder.household] }
 }

@@ -7,7 +7,8 @@ fn problems(
   statements: [Statement],
   silent: [HouseholdId] = [],
 ) -> List<(Problem, List<HouseholdId>)> {
-  interviewed = Set.of(statements.map(statement => statement.household) + silent)
+  heard = statements.filter(statement => statement.is_heard)
+  interviewed = Set.of(heard.map(statement => statement.household) + silent)
   found = find(tracing.trace_parcel(1000, statements), statements, interviewed)
   found.map(finding => (finding.problem, finding.ask))
 }
@@ -60,4 +61,10 @@ test "a ring that needs more land than enters it is circular" {
     Statement { ..bo_takes(1200), let_out: [lease(ann, 1200)] },
   ])
   expect found is [(:circular(_), _), (:circular(_), _)]
+}
+
+test "a household that hasn't been heard is asked about any land that's left to it" {
+  expect problems([Statement { ..ann_lets(600), is_heard: false }, bo_takes(600)])
+    == [(:unheard(Remainder { household: ann, area: 400 }), [ann])]
+  expect problems([Statement { ..ann_lets(1000), is_heard: false }, bo_takes(1000)]).is_empty()
 }

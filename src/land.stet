@@ -26,6 +26,7 @@ pub data Statement is Json {
   taken_in: List<Deal> = [],
   let_out: List<Deal> = [],
   idle: Area = 0,
+  is_heard: Bool = true,  // It's false if only rulings speak for a household with no account.
 }
 
 // A parcel, and all that has been said about it.

@@ -409,6 +409,14 @@ pub spec fn agreed_to(lettings: [Letting], tenant: HouseholdId) -> Int {
   lettings.sum(letting => if letting.tenant == tenant { agreed_area(letting) } else { 0 })
 }
 
+// The land that's left to a household after its lettings, and that it hasn't been counted for.
+pub fn Ledger.uncounted(self, household: HouseholdId) -> Size {
+  claim result == max(0, @left_to(household) - @cultivated(household) - @idle(household))
+
+  holder = @holders.get(household) else return 0
+  max(0, holder.in_hand - holder.contested - holder.shortfall)
+}
+
 // Counts the land that's left to a household, apart from any that a tenant may have. If that's less
 // than it reports, its idle land is counted first, so that what's cultivated is never overstated.
 pub fn Ledger.count(edit self, household: HouseholdId, reported_idle: Area) {

@@ -99,8 +99,12 @@ pub fn Model.owned(self, who: HouseholdId) -> Int {
   (@size - others.sum(other => other.owned)).clamp(0, @said[who].owned)
 }
 
-fn Model.kept(self, who: HouseholdId) -> Int {
+pub fn Model.left_to(self, who: HouseholdId) -> Int {
   max(0, @received[who] - everyone().sum(to => @area(who, to)))
+}
+
+fn Model.kept(self, who: HouseholdId) -> Int {
+  if @said[who].is_heard { @left_to(who) } else { 0 }
 }
 
 pub fn Model.idle(self, who: HouseholdId) -> Int { min(@kept(who), @said[who].idle) }

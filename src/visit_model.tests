@@ -1,5 +1,5 @@
 // A slow model of the return visits, written from README.md. It shares only types with the program.
-import ./findings { Balance, Ownership, Problem }
+import ./findings { Balance, Ownership, Problem, Remainder }
 import ./land { HouseholdId }
 import ./lettings { Letting, Version }
 import ./model { Model, by_terms, everyone }
@@ -43,6 +43,10 @@ fn problems_in(parcel: Model, interviewed: [HouseholdId]) -> List<Problem> {
     if lets_out + said.idle > holds {
       problems.push(:overdrawn(Balance { household: from, holds, lets_out, idle: said.idle }))
     }
+
+    if not said.is_heard and parcel.left_to(from) > 0 {
+      problems.push(:unheard(Remainder { household: from, area: parcel.left_to(from) }))
+    }
   }
 
   problems
@@ -62,6 +66,7 @@ fn is_asked(parcel: Model, interviewed: [HouseholdId], problem: Problem, who: Ho
     :unconfirmed(letting) =>
       (who == letting.landlord or who == letting.tenant) and not interviewed.has(who)
     :overdrawn(balance) => who == balance.household
+    :unheard(remainder) => who == remainder.household
     :overclaimed(_) => is_owner
     :unclaimed(_) => {
       landlords = everyone().filter(landlord => has_no_source(parcel, landlord))
@@ -143,6 +148,7 @@ pub fn area_held_up(parcel: Model, household: HouseholdId?, problems: [Problem])
   var area = problems.sum(problem => match problem {
     :unclaimed(_) => unowned
     :overclaimed(_) => min(unowned, everyone().sum(owner => asked.taken_from(owner)))
+    :unheard(remainder) => remainder.area
     else => 0
   })
 

@@ -43,7 +43,7 @@ fn for_parcel(parcel: ParcelId, traced: Ledger, found: [Finding]) -> List<Visit>
 // What one household's findings call into question. Where they overlap, land is only counted once.
 data Stake {
   unowned: Int = 0,                          // How much of the land that has no owner they explain.
-  contested: Map<HouseholdId, Int> = Map(),  // Lettings in doubt, by landlord, if it isn't short.
+  contested: Map<HouseholdId, Int> = Map(),  // Land in doubt, by its holder, if that isn't short.
   reserved: Map<Place, Int> = Map(),         // The same if it is, but only what both sides say.
   losses: Map<Place, Int> = Map(),           // How much of a shortage they may explain.
 }
@@ -66,6 +66,7 @@ fn Stake.add(edit self, finding: Finding, visited: HouseholdId?, shortages: Shor
         @contested.get_or_insert(letting.landlord, 0) += letting.area()
       }
     }
+    :unheard(remainder) => @contested.get_or_insert(remainder.household, 0) += remainder.area
     :circular(_) | :overdrawn(_) => {}
   }
 

@@ -8,7 +8,8 @@ import ./visit_model { area_held_up, problems_for }
 
 fn visits_for(size: Area, statements: [Statement], parcel: ParcelId = 1) -> List<Visit> {
   traced = tracing.trace_parcel(size, statements)
-  interviewed = Set.of(statements.map(statement => statement.household))
+  heard = statements.filter(statement => statement.is_heard)
+  interviewed = Set.of(heard.map(statement => statement.household))
   for_parcel(parcel, traced, findings.find(traced, statements, interviewed))
 }
 
@@ -141,6 +142,16 @@ test "too much idle land isn't why a landlord is short" {
     Statement { household: dee, taken_in: [lease(bo, 200)] },
   ])
   expect summary(visits) == [(ann, 100), (bo, 0)]
+}
+
+test "a visit to a household that hasn't been heard is for its own land and its held lettings" {
+  visits = visits_for(1000, [
+    Statement { household: ann, owned: 1000, let_out: [lease(bo, 600)], is_heard: false },
+    Statement { household: bo, taken_in: [lease(ann, 600)] },
+    Statement { household: cy, taken_in: [lease(ann, 150)] },
+  ])
+  expect summary(visits) == [(ann, 400)]
+  expect visits[0].parcels[0].problems is [:unconfirmed(_), :unheard(left)] and left.area == 250
 }
 
 test "a household gets one visit for all parcels, and each unreported parcel gets its own" {
