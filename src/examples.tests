@@ -1,6 +1,7 @@
 // Helpers for writing out what households say, and what supervisors rule.
-import ./land { Area, Deal, HouseholdId, PositiveArea, Statement, Terms }
-import ./verdicts { RuledLetting, Share, Verdict }
+import ./land { Area, Deal, HouseholdId, ParcelId, PositiveArea, ReportedParcel, Statement, Terms }
+import ./overruling
+import ./verdicts { RuledLetting, Ruling, Share, Verdict }
 
 pub const ann = 1
 pub const bo = 2
@@ -21,6 +22,21 @@ pub fn owning(shares: [(HouseholdId, PositiveArea)]) -> Verdict {
 
 pub fn leasing(landlord: HouseholdId, tenant: HouseholdId, area: Area) -> Verdict {
   :letting(RuledLetting { landlord, tenant, lease: area })
+}
+
+// A parcel on which these have just been ruled.
+pub fn ruled_parcel(
+  id: ParcelId,
+  size: Area,
+  statements: [Statement],
+  ruled: [Verdict],
+  interviewed: Set<HouseholdId>,
+) -> ReportedParcel {
+  parcel = ReportedParcel { id, size, statements }
+  grounds = verdicts.grounds_for(ruled, parcel, interviewed)
+  standing =
+    List.filled_by(ruled.size, at => Ruling { id: at, verdict: ruled[at], grounds: grounds[at] })
+  ReportedParcel { ..parcel, ruled: overruling.apply(statements, standing, interviewed) }
 }
 
 // ## Generated accounts

@@ -1,15 +1,15 @@
 // Finds where the accounts of one parcel disagree, and whom to ask about it.
 import json { Json }
-import ./land { HouseholdId, Statement }
+import ./land { HouseholdId, ReportedParcel, Statement }
 import ./ledger { Ledger, Transfer }
-import ./lettings { Letting }
+import ./lettings { Letting, ShownLetting }
 
 pub type Problem =
   | unclaimed(Ownership)    // The owners' claims don't cover the parcel.
   | overclaimed(Ownership)  // They come to more than the parcel.
   | disputed(Letting)       // Its two sides differ.
   | unconfirmed(Letting)    // One side hasn't been interviewed.
-  | circular(Letting)       // It's on a ring, and its landlord is short of land.
+  | circular(ShownLetting)  // It's on a ring, and its landlord is short of land.
   | overdrawn(Balance)      // By its own account, a household uses more than it holds.
   | unheard(Remainder)      // Rulings leave land to a household that hasn't been interviewed.
 
@@ -31,34 +31,44 @@ pub data Loss { household: HouseholdId, area: Int }
 // `interviewed` has each household that has given an account, even if it left this parcel out.
 pub fn find(
   traced: Ledger,
-  statements: [Statement],
+  parcel: ReportedParcel,
   interviewed: Set<HouseholdId>,
 ) -> List<Finding> {
   // No letting is held without someone being asked about it.
   claim every transfer in traced.transfers {
     if transfer.is_held {
-      any finding in result { is_asked_about(finding, transfer.letting, interviewed) }
+      any finding in result {
+        is_asked_about(finding, transfer.letting, parcel, interviewed)
+      }
     }
   }
 
   // Nor does land go unowned, or get claimed twice, without a finding.
-  spec claimed = statements.sum(statement => statement.owned)
+  spec claimed = parcel.counted().sum(statement => statement.owned)
   claim (claimed < traced.size) == any finding in result { finding.problem is :unclaimed(_) }
   claim (claimed > traced.size) == any finding in result { finding.problem is :overclaimed(_) }
 
+  statements = parcel.counted()
   var found = List<Finding>()
   if about_ownership(traced, statements, interviewed) is some(finding) { found.push(finding) }
-  found.append(traced.transfers.filter_map(transfer => about_letting(transfer, interviewed)))
+  found.append(
+    traced.transfers.filter_map(transfer => about_letting(transfer, parcel, interviewed))
+  )
   found.append(statements.filter_map(statement => about_balance(statement)))
   found.append(statements.filter_map(statement => about_remainder(traced, statement)))
   found
 }
 
 // If the sides differ and one hasn't been interviewed, that one is asked. Otherwise both are.
-spec fn is_asked_about(finding: Finding, letting: Letting, interviewed: Set<HouseholdId>) -> Bool {
+spec fn is_asked_about(
+  finding: Finding,
+  letting: Letting,
+  parcel: ReportedParcel,
+  interviewed: Set<HouseholdId>,
+) -> Bool {
   sides: List<HouseholdId> = [letting.landlord, letting.tenant]
   if letting.landlord_says == letting.tenant_says {
-    finding.problem == :circular(letting) and finding.ask == sides
+    finding.problem == :circular(parcel.show(letting)) and finding.ask == sides
   } else if interviewed.has(letting.landlord) and interviewed.has(letting.tenant) {
     finding.problem == :disputed(letting) and finding.ask == sides
   } else {
@@ -112,7 +122,11 @@ fn leads_to_owner(
   leads.keys().sorted()
 }
 
-fn about_letting(transfer: Transfer, interviewed: Set<HouseholdId>) -> Finding? {
+fn about_letting(
+  transfer: Transfer,
+  parcel: ReportedParcel,
+  interviewed: Set<HouseholdId>,
+) -> Finding? {
   if not transfer.is_held { return none }
 
   letting = transfer.letting
@@ -125,7 +139,7 @@ fn about_letting(transfer: Transfer, interviewed: Set<HouseholdId>) -> Finding? 
   ]
 
   if letting.is_agreed() {
-    return Finding { problem: :circular(letting), ask: sides, losses }
+    return Finding { problem: :circular(parcel.show(letting)), ask: sides, losses }
   }
 
   unheard = sides.filter(side => not interviewed.has(side))

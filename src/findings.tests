@@ -9,7 +9,8 @@ fn problems(
 ) -> List<(Problem, List<HouseholdId>)> {
   heard = statements.filter(statement => statement.is_heard)
   interviewed = Set.of(heard.map(statement => statement.household) + silent)
-  found = find(tracing.trace_parcel(1000, statements), statements, interviewed)
+  parcel = ReportedParcel { id: 1, size: 1000, statements }
+  found = find(tracing.trace_parcel(1000, statements), parcel, interviewed)
   found.map(finding => (finding.problem, finding.ask))
 }
 

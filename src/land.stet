@@ -1,6 +1,8 @@
 // What a household says about one parcel. Every area is in whole square meters.
 import json { Json }
 import sql { Row }
+import ./lettings { Letting, ShownLetting }
+import ./overruling { Ruled }
 
 // 100,000 km², which is larger than any farm.
 const max_area = 100_000_000_000
@@ -29,5 +31,25 @@ pub data Statement is Json {
   is_heard: Bool = true,  // It's false if only rulings speak for a household with no account.
 }
 
-// A parcel, and all that has been said about it.
-pub data ReportedParcel { id: ParcelId, size: Area, statements: List<Statement> }
+// A parcel, and all that has been said about it. `ruled` is none unless a ruling stands on it.
+pub data ReportedParcel {
+  id: ParcelId,
+  size: Area,
+  statements: List<Statement>,
+  ruled: Ruled? = none,
+}
+
+// The statements that the reports go by.
+pub fn ReportedParcel.counted(self) -> [Statement] {
+  if @ruled is some(ruled) { ruled.statements } else { @statements }
+}
+
+// Takes a letting from the counted statements, and puts the households' own words back.
+pub fn ReportedParcel.show(self, letting: Letting) -> ShownLetting {
+  if @ruled is some(ruled)
+      and ruled.lettings.get((letting.landlord, letting.tenant)) is some(shown) {
+    return shown
+  }
+
+  letting.shown(ruled: none)
+}

@@ -22,6 +22,20 @@ pub data Letting {
   tenant_says: Version = Version {},
 }
 
+// A letting as a report has it. The two sides are the households' own words, even if it's ruled.
+pub data ShownLetting is Json {
+  landlord: HouseholdId,
+  tenant: HouseholdId,
+  landlord_says: Version,
+  tenant_says: Version,
+  ruled: Version? = none,
+}
+
+pub fn Letting.shown(self, ruled: Version?) -> ShownLetting {
+  Letting { landlord, tenant, landlord_says, tenant_says } = self
+  ShownLetting { landlord, tenant, landlord_says, tenant_says, ruled }
+}
+
 pub fn Letting.is_agreed(self) -> Bool { @landlord_says == @tenant_says }
 
 // The larger of the two figures, since the tenant may be working that much.

@@ -148,20 +148,20 @@ fn parcel_tracing(_: Supervisor, request: http.Request, parcel: ParcelId) -> Tra
 
   [reported] = evidence.parcels else panic("the parcel was found in the same snapshot")
   request.compute(() => {
-    tracing_of(found, reported.statements, evidence.interviewed, stamps.stamp_of(evidence))
+    tracing_of(found, reported, evidence.interviewed, stamps.stamp_of(evidence))
   })
 }
 
 fn tracing_of(
   parcel: Parcel,
-  said: [land.Statement],
+  reported: ReportedParcel,
   interviewed: Set<HouseholdId>,
   stamp: Str,
 ) -> Tracing {
   claim result.cultivated + result.idle + result.unresolved == result.parcel.size
   claim result.cultivated == result.holders.sum(holder => holder.cultivated)
   claim result.idle == result.holders.sum(holder => holder.idle)
-  spec ledger = tracing.trace_parcel(parcel.size, said)
+  spec ledger = tracing.trace_parcel(parcel.size, reported.counted())
   claim result.holders.all_distinct(holder => holder.household)
   claim every holder in result.holders {
     holder.owned == ledger.owned(holder.household)
@@ -175,7 +175,7 @@ fn tracing_of(
     }
   }
 
-  traced = tracing.trace_parcel(parcel.size, said)
+  traced = tracing.trace_parcel(parcel.size, reported.counted())
   areas = traced.areas()
   holders = traced.holders.map((household, holder) => {
     TracedHolder {
@@ -202,7 +202,7 @@ fn tracing_of(
     unresolved: areas.unresolved,
     holders: holders.sorted_by(holder => holder.household),
     lettings,
-    problems: findings.find(traced, said, interviewed).map(finding => finding.problem),
+    problems: findings.find(traced, reported, interviewed).map(finding => finding.problem),
     stamp,
   }
 }
@@ -235,7 +235,7 @@ fn holding_of(household: Household, parcels: [ReportedParcel]) -> Holding {
   }
 
   plots = parcels.map(parcel => {
-    holder = tracing.trace_parcel(parcel.size, parcel.statements).holders[household.id]
+    holder = tracing.trace_parcel(parcel.size, parcel.counted()).holders[household.id]
     Plot { parcel: parcel.id, cultivated: holder.cultivated, idle: holder.idle }
   })
 

@@ -33,7 +33,7 @@ pub fn add_up(parcels: [ReportedParcel]) -> Totals {
         and idle_by(totals.by_household, household) == idle_in(parcels[..at], household)
     }
 
-    totals.add(tracing.trace_parcel(parcel.size, parcel.statements))
+    totals.add(tracing.trace_parcel(parcel.size, parcel.counted()))
   }
 
   totals
@@ -103,14 +103,14 @@ pub spec fn idle_in(parcels: [ReportedParcel], household: HouseholdId) -> Int {
 
 // A claim can only add up calls that are known to return. To a proof, this is none if one doesn't.
 pub fn ledger_of(parcel: ReportedParcel) -> Ledger? {
-  tracing.trace_parcel(parcel.size, parcel.statements)
+  tracing.trace_parcel(parcel.size, parcel.counted())
 }
 
 // A household's holding and a village's totals start from different parcels. They still agree,
 // since a parcel that the household doesn't mention adds nothing to its land.
 pub proof fn unmentioned_add_nothing(parcels: [ReportedParcel], household: HouseholdId) {
   spec mentioned =
-    parcels.filter(parcel => parcel.statements.any(said => said.household == household))
+    parcels.filter(parcel => parcel.counted().any(said => said.household == household))
   claim cultivated_in(mentioned, household) == cultivated_in(parcels, household)
   claim idle_in(mentioned, household) == idle_in(parcels, household)
 }

@@ -1,7 +1,7 @@
 // A slow model of the return visits, written from README.md. It shares only types with the program.
 import ./findings { Balance, Ownership, Problem, Remainder }
 import ./land { HouseholdId }
-import ./lettings { Letting, Version }
+import ./lettings { Letting, ShownLetting, Version }
 import ./model { Model, by_terms, everyone }
 
 // ## Problems
@@ -17,6 +17,11 @@ fn letting_of(parcel: Model, landlord: HouseholdId, tenant: HouseholdId) -> Lett
   }
 }
 
+pub fn shown_of(parcel: Model, from: HouseholdId, to: HouseholdId) -> ShownLetting {
+  Letting { landlord, tenant, landlord_says, tenant_says } = letting_of(parcel, from, to)
+  ShownLetting { landlord, tenant, landlord_says, tenant_says }
+}
+
 fn problems_in(parcel: Model, interviewed: [HouseholdId]) -> List<Problem> {
   var problems = List<Problem>()
   ownership = Ownership { size: parcel.size, claimed: parcel.said.sum(said => said.owned) }
@@ -29,7 +34,7 @@ fn problems_in(parcel: Model, interviewed: [HouseholdId]) -> List<Problem> {
       letting = letting_of(parcel, from, to)
       problems.push(
         if parcel.is_agreed(from, to) {
-          :circular(letting)
+          :circular(shown_of(parcel, from, to))
         } else if interviewed.has(from) and interviewed.has(to) {
           :disputed(letting)
         } else {
@@ -62,7 +67,8 @@ fn has_no_source(parcel: Model, who: HouseholdId) -> Bool {
 fn is_asked(parcel: Model, interviewed: [HouseholdId], problem: Problem, who: HouseholdId) -> Bool {
   is_owner = parcel.said[who].owned > 0
   match problem {
-    :disputed(letting) | :circular(letting) => who == letting.landlord or who == letting.tenant
+    :disputed(letting) => who == letting.landlord or who == letting.tenant
+    :circular(letting) => who == letting.landlord or who == letting.tenant
     :unconfirmed(letting) =>
       (who == letting.landlord or who == letting.tenant) and not interviewed.has(who)
     :overdrawn(balance) => who == balance.household
@@ -118,7 +124,9 @@ fn Asked.taken_from(self, owner: HouseholdId) -> Int {
 // How much the problems may cost a household, directly or by landlords who aren't in `ring`.
 fn Asked.loss(self, who: HouseholdId, ring: [HouseholdId]) -> Int {
   direct = @problems.sum(problem => match problem {
-    :disputed(letting) | :unconfirmed(letting) | :circular(letting) => if who == letting.tenant {
+    :circular(letting) if who == letting.landlord or who == letting.tenant =>
+      @parcel.area(letting.landlord, letting.tenant)
+    :disputed(letting) | :unconfirmed(letting) => if who == letting.tenant {
       @parcel.area(letting.landlord, who)
     } else if who == letting.landlord {
       smaller_figure(letting)

@@ -14,8 +14,8 @@ pub data Visit { household: HouseholdId?, area: Size, parcels: List<Inquiry> }
 
 pub fn plan(parcels: [ReportedParcel], interviewed: Set<HouseholdId>) -> List<Visit> {
   rank(parcels.flat_map(parcel => {
-    traced = tracing.trace_parcel(parcel.size, parcel.statements)
-    for_parcel(parcel.id, traced, findings.find(traced, parcel.statements, interviewed))
+    traced = tracing.trace_parcel(parcel.size, parcel.counted())
+    for_parcel(parcel.id, traced, findings.find(traced, parcel, interviewed))
   }))
 }
 

@@ -10,7 +10,8 @@ fn visits_for(size: Area, statements: [Statement], parcel: ParcelId = 1) -> List
   traced = tracing.trace_parcel(size, statements)
   heard = statements.filter(statement => statement.is_heard)
   interviewed = Set.of(heard.map(statement => statement.household))
-  for_parcel(parcel, traced, findings.find(traced, statements, interviewed))
+  reported = ReportedParcel { id: parcel, size, statements }
+  for_parcel(parcel, traced, findings.find(traced, reported, interviewed))
 }
 
 fn summary(visits: List<Visit>) -> List<(HouseholdId?, Int)> {
@@ -174,7 +175,8 @@ test "visits cover all unresolved land, and none promises more" (
   expect visits_for(size, statements).all(visit => visit.area <= unresolved)
 
   // If the largest owner could answer for every finding, its visit would be for just that land.
-  found = findings.find(traced, statements, Set.of(statements.map(each => each.household)))
+  parcel = ReportedParcel { id: 1, size, statements }
+  found = findings.find(traced, parcel, Set.of(statements.map(each => each.household)))
   largest = statements.max_by(each => each.owned) else panic("only one household is absent")
   to_one = found.map(finding => Finding { ..finding, ask: [largest.household] })
   expect for_parcel(1, traced, to_one).sum(visit => visit.area) == unresolved
