@@ -102,3 +102,52 @@ pub fn statements_of(remarks: [Remark], may_let: fn(Who, Who) -> Bool) -> List<S
 
   statements
 }
+
+// ## Generated rulings
+
+pub type Figure = Int where 0 <= it <= 4
+pub type Absentees = List<Who> where it.size <= 2
+
+// Whatever may be said about a parcel and then ruled. The `owners` are dealt a square meter each in
+// turn, and ownership isn't ruled if there are none. The lettings that are `struck_out` are ruled
+// to be none.
+pub data Case {
+  size: SmallParcel,
+  hearsay: Hearsay,
+  owners: List<Who> = [],
+  lettings: List<(Who, Who, Figure, Figure)> = [],
+  struck_out: List<(Who, Who)> = [],
+}
+
+// Leaves out those who haven't been interviewed, or have nothing to say.
+pub fn Case.statements(self, interviewed: [HouseholdId]) -> List<Statement> {
+  @hearsay.statements().filter(said => {
+    interviewed.has(said.household) and said != Statement { household: said.household }
+  })
+}
+
+// There's one at most on each matter, and any on ownership comes first.
+pub fn Case.verdicts(self) -> List<Verdict> {
+  var found = List<Verdict>(), shares = Map<HouseholdId, Int>(), pairs = Set<(Who, Who)>()
+  if not @owners.is_empty() {
+    for at in 0..@size { shares.increment(@owners[at % @owners.size]) }
+    found.push(:owners(shares.map((household, area) => Share { household, area })))
+  }
+
+  for (landlord, tenant, lease, sharecrop) in @lettings {
+    if landlord == tenant or not pairs.add((landlord, tenant)) { continue }
+    found.push(:letting(RuledLetting { landlord, tenant, lease, sharecrop }))
+  }
+
+  for (landlord, tenant) in @struck_out {
+    if landlord != tenant and pairs.add((landlord, tenant)) {
+      found.push(leasing(landlord, tenant, 0))
+    }
+  }
+
+  found
+}
+
+pub fn Case.parcel(self, id: ParcelId, interviewed: [HouseholdId]) -> ReportedParcel {
+  ruled_parcel(id, @size, @statements(interviewed), @verdicts(), Set.of(interviewed))
+}

@@ -1,23 +1,31 @@
 // A slow model of one parcel, written from the rules in README.md. It shares no code with the
 // program, and needs no order of landlords: all of them let out again and again until nothing
 // moves.
-import ./examples { household_count }
+import ./examples { Case, household_count }
 import ./land { Deal, HouseholdId, Statement, Terms }
+import ./verdicts { RuledLetting, Verdict }
 
 pub fn everyone() -> List<HouseholdId> { List.filled_by(household_count, who => who) }
 
 pub type Model {
   pub readonly size: Int,
-  pub readonly said: List<Statement>,  // By id. One who made no statement has an empty one.
-  agreed: List<List<Int>>,             // By landlord and then tenant.
-  least: List<List<Int>>,              // The smaller of the two sides' figures, likewise.
-  pub readonly received: List<Int>,    // By id. It includes what the household owns.
-  together: List<HouseholdId> = [],    // Those on rings that were found to add up.
+  pub readonly said: List<Statement>,       // By id. One who made no statement has an empty one.
+  agreed: List<List<Int>>,                  // By landlord and then tenant.
+  least: List<List<Int>>,                   // The smaller of the two sides' figures, likewise.
+  pub readonly received: List<Int>,         // By id. It includes what the household owns.
+  together: List<HouseholdId> = [],         // Those on rings that were found to add up.
+  pub readonly own_words: List<Statement>,  // Like `said`, but without the rulings.
+  pub readonly verdicts: List<Verdict> = [],
+}
+
+fn by_id(statements: [Statement]) -> List<Statement> {
+  var said = everyone().map(household => Statement { household })
+  for statement in statements { said[statement.household] = statement }
+  said
 }
 
 pub fn Model.new(size: Int, statements: [Statement]) -> Model {
-  var said = everyone().map(household => Statement { household })
-  for statement in statements { said[statement.household] = statement }
+  said = by_id(statements)
   agreed = everyone().map(from => everyone().map(to => {
     given = by_terms(said[from].let_out, to)
     if given == by_terms(said[to].taken_in, from) { given.sum() } else { 0 }
@@ -28,7 +36,7 @@ pub fn Model.new(size: Int, statements: [Statement]) -> Model {
   }))
 
   // Starting from nothing keeps a ring from making land of its own.
-  var model = Model { size, said, agreed, least, received: everyone().map(_ => 0) }
+  var model = Model { size, said, own_words: said, agreed, least, received: everyone().map(_ => 0) }
   loop {
     next = everyone().map(to => model.owned(to) + everyone().sum(from => model.passed(from, to)))
     if next != model.received {
@@ -55,6 +63,50 @@ fn Model.adds_up(self, short: [HouseholdId]) -> Bool {
     @received[who] + short.sum(from => @agreed[from][who]) >= @least[who].sum()
       and @agreed[who].all(area => area <= short.sum(each => @received[each]))
   })
+}
+
+// ## Rulings
+
+// Takes the standing rulings one by one, and rewrites the accounts to say what each says.
+pub fn Model.ruled(
+  size: Int,
+  statements: [Statement],
+  verdicts: [Verdict],
+  interviewed: [HouseholdId],
+) -> Model {
+  var said = by_id(statements)
+  for who in everyone() { said[who].is_heard = interviewed.has(who) }
+  for verdict in verdicts {
+    match verdict {
+      :owners(shares) => for who in everyone() {
+        said[who].owned = shares.first_where(share => share.household == who)?.area else 0
+      }
+      :letting(ruled) => {
+        rewrite(edit said[ruled.landlord].let_out, ruled.tenant, ruled)
+        rewrite(edit said[ruled.tenant].taken_in, ruled.landlord, ruled)
+      }
+    }
+  }
+
+  Model { ..Model(size, said), own_words: by_id(statements), verdicts }
+}
+
+pub fn Model.of_case(case: Case, interviewed: [HouseholdId]) -> Model {
+  Model.ruled(case.size, case.statements(interviewed), case.verdicts(), interviewed)
+}
+
+fn rewrite(edit deals: List<Deal>, other: HouseholdId, ruled: RuledLetting) {
+  deals.retain(deal => deal.household != other)
+  if ruled.lease > 0 { deals.push(examples.lease(other, ruled.lease)) }
+  if ruled.sharecrop > 0 { deals.push(examples.sharecrop(other, ruled.sharecrop)) }
+}
+
+pub fn Model.ruling_on(self, from: HouseholdId, to: HouseholdId) -> RuledLetting? {
+  for verdict in @verdicts {
+    if verdict is :letting(ruled) and (ruled.landlord, ruled.tenant) == (from, to) { return ruled }
+  }
+
+  none
 }
 
 // ## Lettings

@@ -1,10 +1,12 @@
 import ./examples {
-  Hearsay, Remark, Small, SmallParcel, Who, ann, bo, cy, dee, household_count, lease, sharecrop,
-  statements_of,
+  Absentees, Case, Hearsay, Remark, Small, SmallParcel, Who, ann, bo, cy, dee, household_count,
+  lease, leasing, owning, ruled_parcel, sharecrop, statements_of,
 }
+import ./land { PositiveArea }
+import ./verdicts { Verdict }
 import ./layouts { Journey, Spot, really_worked, statements_about, true_statements, worked_after }
 import ./ledger { Areas, Holder }
-import ./model { Model }
+import ./model { Model, everyone }
 
 // The areas that Ann, Bo, Cy and Dee are counted as cultivating.
 fn cultivated(traced: Ledger) -> List<Size> {
@@ -212,6 +214,29 @@ test "a missing account gets nobody counted for more, however land goes round" (
   }
 }
 
+test "ruling the truth puts every square meter under its worker, whatever was said" (
+  journeys: List<Journey>,
+  remarks: List<Remark>,
+) {
+  truth = statements_about(journeys)
+  owners = truth.filter(each => each.owned > 0)
+  var ruled: List<Verdict> = [
+    owning(owners.map(owner => (owner.household, PositiveArea(owner.owned)))),
+  ]
+  var said = statements_of(remarks, (landlord, tenant) => landlord != tenant)
+  for from in everyone() {
+    said[from].idle = truth[from].idle  // Idle land can't be ruled.
+    for to in everyone().filter(other => other != from) {
+      ruled.push(leasing(from, to, truth[from].let_out.count(deal => deal.household == to)))
+    }
+  }
+
+  parcel = ruled_parcel(1, journeys.size, said, ruled, Set.of(everyone()))
+  traced = trace_parcel(parcel.size, parcel.counted())
+  expect traced.areas().unresolved == 0
+  for who in everyone() { expect counted(traced, who) == worked_after(journeys, who) }
+}
+
 // ## Disagreeing gains nobody anything
 
 // Whichever side of an agreed lease overstates it, or calls it a sharecrop.
@@ -245,7 +270,10 @@ test "a dispute never gets anyone counted for more than agreement would" (
 // ## Against a slow model
 
 fn expect_as_modeled(size: Area, statements: [Statement]) {
-  (traced, model) = (trace_parcel(size, statements), Model(size, statements))
+  expect_to_match(trace_parcel(size, statements), Model(size, statements))
+}
+
+fn expect_to_match(traced: Ledger, model: Model) {
   var lettings = List<(HouseholdId, HouseholdId, Bool, Int)>()
   for who in 0..household_count {
     holder = traced.holders.get(who) else Holder {}
@@ -270,6 +298,13 @@ test "any accounts with no ring match the model" (size: SmallParcel, remarks: Li
 
 test "any accounts match the model, rings included" (size: SmallParcel, hearsay: Hearsay) {
   expect_as_modeled(size, hearsay.statements())
+}
+
+test "any rulings on any accounts match the model" (case: Case, absent: Absentees) {
+  interviewed = everyone().filter(who => not absent.has(who))
+  traced = trace_parcel(case.size, case.parcel(1, interviewed).counted())
+  expect_to_match(traced, Model.of_case(case, interviewed))
+  for who in absent { expect counted(traced, who) == (0, 0) }
 }
 
 test "every way for three households to let a little to each other matches the model" {

@@ -7,8 +7,8 @@ import ./model { Model, by_terms, everyone }
 // ## Problems
 
 fn letting_of(parcel: Model, landlord: HouseholdId, tenant: HouseholdId) -> Letting {
-  given = by_terms(parcel.said[landlord].let_out, tenant)
-  taken = by_terms(parcel.said[tenant].taken_in, landlord)
+  given = by_terms(parcel.own_words[landlord].let_out, tenant)
+  taken = by_terms(parcel.own_words[tenant].taken_in, landlord)
   Letting {
     landlord,
     tenant,
@@ -19,7 +19,9 @@ fn letting_of(parcel: Model, landlord: HouseholdId, tenant: HouseholdId) -> Lett
 
 pub fn shown_of(parcel: Model, from: HouseholdId, to: HouseholdId) -> ShownLetting {
   Letting { landlord, tenant, landlord_says, tenant_says } = letting_of(parcel, from, to)
-  ShownLetting { landlord, tenant, landlord_says, tenant_says }
+  ruled = parcel.ruling_on(from, to)
+    .map(found => Version { lease: found.lease, sharecrop: found.sharecrop })
+  ShownLetting { landlord, tenant, landlord_says, tenant_says, ruled }
 }
 
 fn problems_in(parcel: Model, interviewed: [HouseholdId]) -> List<Problem> {

@@ -1,5 +1,6 @@
 import ./examples {
-  Hearsay, Remark, Small, SmallParcel, Who, ann, bo, cy, dee, lease, sharecrop, statements_of,
+  Absentees, Case, Hearsay, Remark, Small, SmallParcel, Who, ann, bo, cy, dee, lease, sharecrop,
+  statements_of,
 }
 import ./land { Area, Deal, Statement, Terms }
 import ./layouts { Journey, statements_about }
@@ -183,6 +184,21 @@ test "visits cover all unresolved land, and none promises more" (
   expect visits_for(size, statements).sum(visit => visit.area) >= unresolved
 }
 
+test "whatever is ruled, the visits cover all unresolved land" (case: Case, absent: Absentees) {
+  interviewed = everyone().filter(who => not absent.has(who))
+  parcel = case.parcel(1, interviewed)
+  traced = tracing.trace_parcel(parcel.size, parcel.counted())
+  unresolved = traced.areas().unresolved
+  visits = plan([parcel], Set.of(interviewed))
+  expect visits.all(visit => visit.area <= unresolved)
+  expect visits.sum(visit => visit.area) >= unresolved
+
+  found = findings.find(traced, parcel, Set.of(interviewed))
+  largest = parcel.counted().max_by(each => each.owned)?.household else 0
+  to_one = found.map(finding => Finding { ..finding, ask: [largest] })
+  expect for_parcel(1, traced, to_one).sum(visit => visit.area) == unresolved
+}
+
 // What a newcomer to the parcel has to do with a single square meter of it.
 type Trifle = owns | lets_to(Who) | takes_from(Who) | overdraws_to(Who)
 
@@ -294,8 +310,26 @@ test "each visit has the model's household, problems, area and place" (
 
   speakers = parcels.flat_map(parcel => parcel.statements.map(statement => statement.household))
   interviewed = speakers + [silent]
-  to_parcels = parcels.flat_map(parcel => modeled_visit(none, [parcel], interviewed))
-  to_households = everyone().flat_map(who => modeled_visit(who, parcels, interviewed))
+  expect_as_modeled(
+    parcels,
+    parcels.map(parcel => Model(parcel.size, parcel.statements)),
+    interviewed,
+  )
+}
+
+type Cases = List<Case> where it.size <= 3
+
+test "each visit is as the model has it, whatever is ruled" (cases: Cases, absent: Absentees) {
+  interviewed = everyone().filter(who => not absent.has(who))
+  parcels = List.filled_by(cases.size, id => cases[id].parcel(id, interviewed))
+  expect_as_modeled(parcels, cases.map(case => Model.of_case(case, interviewed)), interviewed)
+}
+
+// A parcel's id is its place in both lists.
+fn expect_as_modeled(parcels: [ReportedParcel], models: [Model], interviewed: [HouseholdId]) {
+  numbered = List.filled_by(models.size, id => (id, models[id]))
+  to_parcels = numbered.flat_map(parcel => modeled_visit(none, [parcel], interviewed))
+  to_households = everyone().flat_map(who => modeled_visit(who, numbered, interviewed))
   expected = (to_parcels + to_households).sorted_by(visit => -visit.area)
 
   var planned = plan(parcels, Set.of(interviewed))
@@ -309,14 +343,13 @@ test "each visit has the model's household, problems, area and place" (
 // Returns one visit, or an empty list if there's nothing to ask.
 fn modeled_visit(
   household: HouseholdId?,
-  parcels: [ReportedParcel],
+  parcels: [(ParcelId, Model)],
   interviewed: [HouseholdId],
 ) -> List<Visit> {
-  inquiries = parcels.filter_map(parcel => {
-    model = Model(parcel.size, parcel.statements)
+  inquiries = parcels.filter_map(((parcel, model)) => {
     problems = problems_for(model, interviewed, household).sorted_by(each => json.encode(each))
     if problems.is_empty() { return none }
-    Inquiry { parcel: parcel.id, area: area_held_up(model, household, problems), problems }
+    Inquiry { parcel, area: area_held_up(model, household, problems), problems }
   })
 
   if inquiries.is_empty() { return [] }
