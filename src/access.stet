@@ -72,6 +72,9 @@ pub fn households() -> Rows<Households> { Households.rows().read_only() }
 // Enumerators come across households as they go, so they may register them.
 pub fn writable_households(_: AnyUser) -> Writable<Households, Everyone> { Households.rows() }
 
+// A ruling locks the households that it names, and only writable rows can be locked.
+pub fn lockable_households(_: Supervisor) -> Writable<Households, Everyone> { Households.rows() }
+
 pub type Accounts {}
 Accounts is tables.Shared { name = "account" }
 
@@ -89,6 +92,18 @@ Deals is tables.Shared { name = "deal" }
 
 pub fn deals() -> Rows<Deals> { Deals.rows().read_only() }
 pub fn writable_deals(_: AnyUser) -> Writable<Deals, Everyone> { Deals.rows() }
+
+pub type Rulings {}
+Rulings is tables.Shared { name = "ruling" }
+
+pub fn rulings() -> Rows<Rulings> { Rulings.rows().read_only() }
+pub fn writable_rulings(_: Supervisor) -> Writable<Rulings, Everyone> { Rulings.rows() }
+
+pub type Parties {}
+Parties is tables.Shared { name = "party" }
+
+pub fn parties() -> Rows<Parties> { Parties.rows().read_only() }
+pub fn writable_parties(_: Supervisor) -> Writable<Parties, Everyone> { Parties.rows() }
 
 pub type Users {}
 Users is tables.Shared { name = "census_user" }

@@ -174,5 +174,30 @@ pub Migrations is db.Schema {
           for each row execute function check_new_code()
         """,
     ),
+    // A ruling is kept after it has `ended`, even if a household that it names is removed. Until
+    // then it has a `party` for each of those, which keeps that household and the parcel.
+    db.step(
+      "create_ruling",
+      """
+        create table ruling (
+          id bigserial primary key,
+          parcel bigint not null references parcel on delete cascade,
+          verdict json not null,
+          grounds json not null,
+          reason text not null,
+          ruled_by bigint not null references census_user,
+          ruled_at timestamptz not null,
+          ended text check (ended in ('replaced', 'withdrawn')));
+        create index ruling_by_parcel on ruling (parcel, id);
+
+        create table party (
+          ruling bigint not null,
+          parcel bigint not null references parcel,
+          household bigint not null references household,
+          primary key (ruling, household));
+        create index party_by_parcel on party (parcel);
+        create index party_by_household on party (household)
+        """,
+    ),
   ]
 }

@@ -36,7 +36,7 @@ pub fn ruled_parcel(
   grounds = verdicts.grounds_for(ruled, parcel, interviewed)
   standing =
     List.filled_by(ruled.size, at => Ruling { id: at, verdict: ruled[at], grounds: grounds[at] })
-  ReportedParcel { ..parcel, ruled: overruling.apply(statements, standing, interviewed) }
+  ReportedParcel { ..parcel, ruled: overruling.apply(statements, standing) }
 }
 
 // ## Generated accounts

@@ -2,11 +2,14 @@
 import sql { Rows }
 import server/db { Tx }
 import ./access { Parcels }
+import ./docket
 import ./land { HouseholdId, ReportedParcel }
+import ./overruling
 import ./register { Household, Parcel }
 import ./statements
 
-// Some parcels, what's been said about them, and the households that have said it or are named.
+// Some parcels, what's been said and ruled about them, and the households that have said it or are
+// named.
 pub type Evidence {
   pub readonly parcels: List<ReportedParcel>,
   pub readonly households: Map<HouseholdId, Household>,
@@ -20,23 +23,30 @@ const batch_size = 1000
 pub fn gather(edit tx: Tx, rows: Rows<Parcels>) -> Evidence {
   var parcels = List<ReportedParcel>(), involved = Set<HouseholdId>()
   for batch in tx.all<Parcel>("select * from {rows} order by id").chunks(batch_size) {
-    for parcel in statements.on_parcels(edit tx, batch) {
+    reported = statements.on_parcels(edit tx, batch)
+    standing = docket.standing_on(edit tx, reported, access.rulings())
+    for parcel in take reported {
       for statement in parcel.statements {
         involved.add(statement.household)
         for deal in statement.taken_in + statement.let_out { involved.add(deal.household) }
       }
 
-      parcels.push(parcel)
+      own = standing.get(parcel.id) else {
+        parcels.push(parcel)
+        continue
+      }
+
+      for ruling in own { involved.extend(ruling.verdict.named()) }
+      ruled = overruling.apply(parcel.statements, own)
+      parcels.push(ReportedParcel { ..parcel, ruled })
     }
   }
 
   ids = involved.keys()
   households = tx.all<Household>("select * from {access.households()} where id = any({ids})")
-  interviewed =
-    tx.all<Int>("select household from {access.accounts()} where household = any({ids})")
   Evidence {
     parcels,
     households: Map.of(households, household => (household.id, household)),
-    interviewed: Set.of(interviewed),
+    interviewed: statements.interviewed_among(edit tx, ids),
   }
 }

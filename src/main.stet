@@ -14,6 +14,7 @@ import ./api
 import ./database
 import ./register
 import ./reports
+import ./rulings
 import ./users
 
 fn add_routes(edit router: http.Router<access.Caller>) {
@@ -21,6 +22,7 @@ fn add_routes(edit router: http.Router<access.Caller>) {
   register.add_routes(edit router)
   accounts.add_routes(edit router)
   reports.add_routes(edit router)
+  rulings.add_routes(edit router)
   router.health("/healthz", () => true)
 }
 
@@ -40,7 +42,8 @@ fn main() {
   http_config.validate(host)
 
   // Neighbors' accounts share index pages, so serializable transactions would often conflict. They
-  // aren't needed: keys enforce the register's rules, and an account's own row is its lock.
+  // aren't needed: keys enforce the register's rules, an account's own row is its lock, and a
+  // parcel's is the lock for its rulings.
   var opened = db.open_from_settings(db.all_read_committed())
   opened.migrate<database.Migrations>()
 

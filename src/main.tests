@@ -11,9 +11,11 @@ import server/test_db
 import server/two_worlds
 import ./accounts { Entry, NewAccount }
 import ./code_model { Codes, Piece, Spelling, spell }
-import ./examples { Hearsay, SmallParcel, Who, lease, sharecrop }
+import ./examples { Hearsay, SmallParcel, Who, lease, leasing, owning, sharecrop }
 import ./land { Deal, Terms }
 import ./model { Model, everyone }
+import ./rulings { NewRulings }
+import ./verdicts { Verdict }
 import ./visit_model { area_held_up, problems_for }
 
 with scenarios
@@ -73,6 +75,13 @@ test "no reply to anyone else depends on a user's token" {
       outsiders: [eve, sam, anonymous()],
       () => admin().post("/users/4/token", ""),
     )
+
+    // A ruling needs a stamp, which the library can't guess.
+    village = add_village("east")
+    (field, ann) = (add_parcel(village, "1", 10), add_household(village, "ann"))
+    for client in [eve, sam, anonymous()] {
+      _ = rule_on(field, stamp_of(field), [owning([(ann, 10)])], client)
+    }
   })
 }
 
@@ -902,6 +911,133 @@ test "a stamp doesn't change with other parcels, with labels, or with a restart"
   })
 }
 
+// ## Rulings
+
+fn rule_on(parcel: Int, seen: Str, ruled: [Verdict], client: TestClient = admin()) -> Reply {
+  var new = NewRulings { seen, reason: "I checked" }
+  for verdict in ruled {
+    match verdict {
+      :owners(shares) => new.owners = shares
+      :letting(letting) => new.lettings.push(letting)
+    }
+  }
+
+  client.post("/parcels/{parcel}/rulings", json.encode(new))
+}
+
+// Rules with the latest stamp, and returns the ids.
+fn rule(parcel: Int, ruled: [Verdict]) -> List<Int> {
+  reply = rule_on(parcel, stamp_of(parcel), ruled)
+  expect reply.status() == 201
+  json.decode<List<Int>>(reply.json_at("ids"))
+}
+
+fn is_stale(reply: Reply) -> Bool {
+  reply.status() == 409 and reply.text_at("code") == "stale_stamp"
+}
+
+fn anns_field(site: Site) -> Entry {
+  Entry { parcel: site.field, owned: 1000, idle: 100, let_out: [lease(site.bo, 600)] }
+}
+
+fn bos_field(site: Site, area: land.PositiveArea) -> Entry {
+  Entry { parcel: site.field, taken_in: [lease(site.ann, area)] }
+}
+
+// Ann owns the field, leaves 100 idle, and says that she leases 600 to Bo. He says 500.
+fn set_up_dispute() -> Site {
+  site = set_up_site()
+  say(site.ann, [anns_field(site)])
+  say(site.bo, [bos_field(site, 500)])
+  site
+}
+
+fn cultivators_of(village: Int) -> List<List<Int>> {
+  rows_in(village_totals(village), "cultivators", ["household.id", "cultivated"])
+}
+
+test "a ruling settles a dispute, and changes neither account" {
+  with_server(() => {
+    Site { village, field, ann, bo, .. } = set_up_dispute()
+    accounts = [ann, bo].map(who => admin().get("/households/{who}/account").body)
+    expect rule(field, [leasing(ann, bo, 550)]) == [1]
+    kill()
+    start([])
+
+    expect areas_in(village_totals(village)) == (900, 100, 0)
+    expect cultivators_of(village) == [[ann, 350], [bo, 550]]
+    expect return_visits(village).is_empty()
+    expect [ann, bo].map(who => admin().get("/households/{who}/account").body) == accounts
+  })
+}
+
+test "a ruling that can't be understood saves nothing" {
+  with_server(() => {
+    Site { field, ann, bo, eve, .. } = set_up_dispute()
+    (seen, good) = (stamp_of(field), leasing(ann, bo, 550))
+    refusals: List<(Str, List<Verdict>)> = [
+      ("wrong_total", [owning([(ann, 999)]), good]),
+      ("wrong_total", [owning([(ann, 1000), (bo, 1)])]),
+      ("wrong_total", [owning([]), good]),
+      ("repeated_owner", [owning([(ann, 500), (ann, 500)])]),
+      ("repeated_letting", [good, good]),
+      ("own_letting", [good, leasing(bo, bo, 1)]),
+      ("unknown_household", [good, leasing(ann, 99, 0)]),
+      ("unknown_household", [owning([(Int.min_value(), 1000)])]),
+      ("nothing_ruled", []),
+    ]
+
+    for (code, ruled) in refusals {
+      reply = rule_on(field, seen, ruled)
+      expect reply.status() == 400 and reply.text_at("code") == code
+    }
+
+    body = `{"seen":"`
+      + seen
+      + `","reason":"why","owners":[{"household":1,"area":1000}],`
+      + `"lettings":[{"landlord":1,"tenant":2,"lease":5}]}`
+    slips: List<(Text, Text)> = [
+      ("why", ""),
+      ("why", "é".repeat(501)),
+      ("why", `a\u0000`),
+      (`"seen":"` + seen + `",`, ""),
+      (":5}", ":-5}"),
+      (":5}", ":0.5}"),
+      ("1000}", `1000},{"household":2,"area":0}`),
+    ]
+
+    for (part, wrong) in slips {
+      expect admin().post("/parcels/{field}/rulings", body.replace(part, wrong)).status() == 400
+    }
+
+    expect rule_on(field, seen, [good], client: eve).status() == 403
+    expect rule_on(99, seen, [good]).status() == 404
+    expect stamp_of(field) == seen
+    expect admin().post("/parcels/{field}/rulings", body.replace("why", "é".repeat(500))).status()
+      == 201
+  })
+}
+
+test "a ruling needs the latest stamp" {
+  with_server(() => {
+    site = set_up_dispute()
+    Site { field, ann, bo, cy, .. } = site
+    change = each(0..5)
+    _ = rule(field, [leasing(ann, cy, 0)])
+    seen = stamp_of(field)
+    match change {
+      0 => say(bo, [bos_field(site, 520)])
+      1 => say(cy, [])  // Only the ruling names Cy.
+      2 => _ = rule(field, [leasing(ann, cy, 0)])
+      3 => _ = rule(field, [owning([(ann, 1000)])])
+      else => _ = admin().put("/parcels/{field}", survey("1", 1100))
+    }
+
+    expect is_stale(rule_on(field, seen, [owning([(ann, 1000)]), leasing(ann, bo, 550)]))
+    expect is_stale(rule_on(field, "", [leasing(ann, bo, 550)]))
+  })
+}
+
 // ## All four reports, against the slow models
 // The models number households from 0, and the server from 1.
 
@@ -1092,6 +1228,7 @@ fn set_up_team(name: Str) -> Customer {
       (enumerator, "/villages/:village/totals"),
       (enumerator, "/villages/:village/visits"),
       (enumerator, "/parcels/:parcel/tracing"),
+      (enumerator, "/parcels/:parcel/rulings"),
       (enumerator, "/households/:household/holding"),
     ],
   }

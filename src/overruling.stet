@@ -11,10 +11,11 @@ pub data Ruled {
   lettings: Map<Pair, ShownLetting>,  // Each that's ruled, even if it's ruled to be none.
 }
 
-// Takes at most one ruling on each matter.
-pub fn apply(said: [Statement], standing: [Ruling], interviewed: Set<HouseholdId>) -> Ruled {
-  var owners = List<Share>(), ruled = List<RuledLetting>()
+// Takes at most one ruling on each matter. Since they stand, their grounds say who's interviewed.
+pub fn apply(said: [Statement], standing: [Ruling]) -> Ruled {
+  var owners = List<Share>(), ruled = List<RuledLetting>(), interviewed = Set<HouseholdId>()
   for ruling in standing {
+    interviewed.extend(ruling.grounds.interviewed)
     match ruling.verdict {
       :owners(shares) => owners.extend(shares)
       :letting(letting) => ruled.push(letting)

@@ -5,6 +5,7 @@ import server/db { Tx }
 import server/http
 import server/verbs { Verbs }
 import ./access { Supervisor }
+import ./docket
 import ./findings { Problem }
 import ./gathering { Evidence, gather }
 import ./land { HouseholdId, ParcelId, ReportedParcel }
@@ -139,16 +140,17 @@ data Tracing is Json {
 }
 
 fn parcel_tracing(_: Supervisor, request: http.Request, parcel: ParcelId) -> Tracing {
-  (found, evidence) = db.snapshot(tx => {
+  (found, evidence, history) = db.snapshot(tx => {
     (
       register.find_parcel(edit tx, parcel),
       gather(edit tx, access.parcels().where("id = {parcel}")),
+      docket.history(edit tx, parcel),
     )
   })
 
   [reported] = evidence.parcels else panic("the parcel was found in the same snapshot")
   request.compute(() => {
-    tracing_of(found, reported, evidence.interviewed, stamps.stamp_of(evidence))
+    tracing_of(found, reported, evidence.interviewed, stamps.stamp_of(evidence, history))
   })
 }
 

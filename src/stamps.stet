@@ -3,14 +3,19 @@
 import codec
 import json
 import sha256 { Sha256 }
+import ./docket { History }
 import ./gathering { Evidence }
 
 // Takes the evidence on just one parcel.
-pub fn stamp_of(evidence: Evidence) -> Text {
+pub fn stamp_of(evidence: Evidence, history: History) -> Text {
   [parcel] = evidence.parcels else panic("a stamp is for one parcel")
   var hash = Sha256()
   hash.add(json.encode([parcel.id, parcel.size]))
   hash.add(json.encode(evidence.interviewed.keys().sorted()))
+  hash.add(json.encode(history))
+
+  // A first interview may make a ruling lapse, and so take its household out of the evidence.
+  if parcel.ruled is some(ruled) { hash.add(json.encode(ruled.ids)) }
   for statement in parcel.statements { hash.add(json.encode(statement)) }
   codec.hex(hash.digest())
 }

@@ -72,6 +72,12 @@ pub fn on_parcels(edit tx: Tx, parcels: [Parcel]) -> List<ReportedParcel> {
   by_parcel.values()
 }
 
+pub fn interviewed_among(edit tx: Tx, households: [HouseholdId]) -> Set<HouseholdId> {
+  Set.of(
+    tx.all<Int>("select household from {access.accounts()} where household = any({households})")
+  )
+}
+
 // Returns the statements in order of parcel and then household.
 fn load(
   edit tx: Tx,
