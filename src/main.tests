@@ -15,7 +15,7 @@ import ./examples { Hearsay, SmallParcel, Who, lease, leasing, owning, sharecrop
 import ./land { Deal, Terms }
 import ./model { Model, everyone }
 import ./rulings { NewRulings }
-import ./verdicts { Verdict }
+import ./verdicts { RuledLetting, Verdict }
 import ./visit_model { area_held_up, problems_for }
 
 with scenarios
@@ -966,8 +966,77 @@ test "a ruling settles a dispute, and changes neither account" {
 
     expect areas_in(village_totals(village)) == (900, 100, 0)
     expect cultivators_of(village) == [[ann, 350], [bo, 550]]
+    expect village_totals(village).int_at("unresolved_without_rulings") == 600
     expect return_visits(village).is_empty()
+    expect tracing_of(field).json_at("rulings") == "[1]"
+    expect tracing_of(field).json_at("lettings")
+      == `[{"landlord":1,"tenant":2,"landlord_says":{"lease":600,"sharecrop":0},`
+        + `"tenant_says":{"lease":500,"sharecrop":0},"ruled":{"lease":550,"sharecrop":0},"passed":550}]`
     expect [ann, bo].map(who => admin().get("/households/{who}/account").body) == accounts
+  })
+}
+
+test "an absent landlord passes land on by a ruling, and is visited for the rest" {
+  with_server(() => {
+    Site { village, field, ann, bo, .. } = set_up_site()
+    say(bo, [Entry { parcel: field, taken_in: [sharecrop(ann, 600)] }])
+    letting = RuledLetting { landlord: ann, tenant: bo, sharecrop: 600 }
+    expect rule(field, [:letting(letting), owning([(ann, 1000)])]) == [1, 2]
+    expect areas_in(village_totals(village)) == (600, 0, 400)
+    expect tracing_of(field).json_at("problems") == `[{"kind":"unheard","household":1,"area":400}]`
+    expect return_visits(village) == ["ann 400"]
+    expect admin().get("/households/{ann}/account").text_at("code") == "no_account"
+
+    say(ann, [])
+    expect tracing_of(field).json_at("rulings") == "[]"
+    expect areas_in(village_totals(village)) == (0, 0, 1000)
+    expect admin().get("/households/{ann}/holding").json_at("parcels") == "[]"
+  })
+}
+
+test "a tenant who named the wrong landlord is put right by one request" {
+  with_server(() => {
+    Site { village, field, ann, bo, cy, .. } = set_up_site()
+    say(ann, [Entry { parcel: field, owned: 1000, let_out: [lease(bo, 600)] }])
+    say(bo, [Entry { parcel: field, taken_in: [lease(ann, 600)], let_out: [lease(cy, 200)] }])
+    say(cy, [Entry { parcel: field, taken_in: [lease(ann, 200)] }])
+    expect areas_in(village_totals(village)) == (600, 0, 400)
+
+    _ = rule(field, [leasing(ann, cy, 0), leasing(bo, cy, 200)])
+    expect cultivators_of(village) == [[ann, 400], [bo, 400], [cy, 200]]
+    expect return_visits(village).is_empty()
+    expect tracing_of(field).int_at("lettings.size") == 3
+    expect tracing_of(field).json_at("lettings.2")
+      == `{"landlord":1,"tenant":3,"landlord_says":{"lease":0,"sharecrop":0},`
+        + `"tenant_says":{"lease":200,"sharecrop":0},"ruled":{"lease":0,"sharecrop":0},"passed":0}`
+  })
+}
+
+test "a ruling can leave a landlord overdrawn" {
+  with_server(() => {
+    Site { village, field, ann, bo, cy, .. } = set_up_site()
+    say(ann, [Entry { parcel: field, owned: 1000, let_out: [lease(bo, 700), lease(cy, 200)] }])
+    say(bo, [Entry { parcel: field, taken_in: [lease(ann, 700)] }])
+    say(cy, [Entry { parcel: field, taken_in: [lease(ann, 500)] }])
+    _ = rule(field, [leasing(ann, cy, 500)])
+    expect cultivators_of(village) == [[bo, 500], [cy, 300]]
+    expect areas_in(village_totals(village)) == (800, 0, 200)
+    expect village_totals(village).int_at("unresolved_without_rulings") == 300
+    expect tracing_of(field).json_at("problems")
+      == `[{"kind":"overdrawn","household":1,"holds":1000,"lets_out":1200,"idle":0}]`
+    expect return_visits(village) == ["ann 200"]
+  })
+}
+
+test "a ruled letting on a held ring shows the households' own words in its problem" {
+  with_server(() => {
+    Site { village, field, ann, bo, .. } = set_up_dispute()
+    _ = rule(field, [leasing(ann, bo, 1200), leasing(bo, ann, 1200)])
+    problem =
+      `{"kind":"circular","landlord":1,"tenant":2,"landlord_says":{"lease":600,"sharecrop":0},`
+        + `"tenant_says":{"lease":500,"sharecrop":0},"ruled":{"lease":1200,"sharecrop":0}}`
+    expect tracing_of(field).json_at("problems").contains(problem)
+    expect admin().get("/villages/{village}/visits").json_at("visits.0.parcels").contains(problem)
   })
 }
 

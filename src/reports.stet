@@ -1,5 +1,6 @@
 // The routes for supervisors. Each reads the accounts as they were at one moment, and then gives up
 // its database connection before it works anything out.
+import format { Flat }
 import json { Json }
 import server/db { Tx }
 import server/http
@@ -9,7 +10,8 @@ import ./docket
 import ./findings { Problem }
 import ./gathering { Evidence, gather }
 import ./land { HouseholdId, ParcelId, ReportedParcel }
-import ./lettings { Version }
+import ./ledger { Ledger }
+import ./lettings { ShownLetting, Version }
 import ./register { Household, Parcel, Village }
 import ./stamps
 import ./totals { cultivated_in, idle_in }
@@ -42,6 +44,7 @@ data VillageTotals is Json {
   cultivated: Size,
   idle: Size,
   unresolved: Size,
+  unresolved_without_rulings: Size,
   cultivators: List<Cultivator>,
 }
 
@@ -84,6 +87,7 @@ fn totals_of(village: Village, evidence: Evidence) -> VillageTotals {
     cultivated: sums.cultivated,
     idle: sums.idle,
     unresolved: sums.unresolved,
+    unresolved_without_rulings: sums.unresolved_without_rulings,
     cultivators: cultivators.sorted_by(cultivator => cultivator.household.id),
   }
 }
@@ -120,13 +124,7 @@ data TracedHolder is Json {
   unresolved: Size,
 }
 
-data TracedLetting is Json {
-  landlord: HouseholdId,
-  tenant: HouseholdId,
-  landlord_says: Version,
-  tenant_says: Version,
-  passed: Size,
-}
+data TracedLetting is Json { letting: Flat<ShownLetting>, passed: Size }
 
 data Tracing is Json {
   parcel: Parcel,
@@ -136,6 +134,7 @@ data Tracing is Json {
   holders: List<TracedHolder>,
   lettings: List<TracedLetting>,
   problems: List<Problem>,
+  rulings: List<Int>,
   stamp: Text,
 }
 
@@ -189,24 +188,34 @@ fn tracing_of(
     }
   })
 
-  lettings = traced.transfers.map(transfer => TracedLetting {
-    landlord: transfer.letting.landlord,
-    tenant: transfer.letting.tenant,
-    landlord_says: transfer.letting.landlord_says,
-    tenant_says: transfer.letting.tenant_says,
-    passed: transfer.passed,
-  })
-
   Tracing {
     parcel,
     cultivated: areas.cultivated,
     idle: areas.idle,
     unresolved: areas.unresolved,
     holders: holders.sorted_by(holder => holder.household),
-    lettings,
+    lettings: lettings_of(traced, reported),
     problems: findings.find(traced, reported, interviewed).map(finding => finding.problem),
+    rulings: if reported.ruled is some(ruled) { ruled.ids } else { [] },
     stamp,
   }
+}
+
+// Those that are ruled to be none come last. They're in no counted statement, so weren't traced.
+fn lettings_of(traced: Ledger, reported: ReportedParcel) -> List<TracedLetting> {
+  var lettings = traced.transfers.map(transfer => {
+    TracedLetting { letting: Flat(reported.show(transfer.letting)), passed: transfer.passed }
+  })
+
+  if reported.ruled is some(ruled) {
+    for _, shown in ruled.lettings {
+      if shown.ruled == Version {} {
+        lettings.push(TracedLetting { letting: Flat(shown), passed: 0 })
+      }
+    }
+  }
+
+  lettings
 }
 
 // ## One household's land, in any village
@@ -217,15 +226,20 @@ data Holding is Json { household: Household, cultivated: Size, idle: Size, parce
 fn household_holding(_: Supervisor, request: http.Request, household: HouseholdId) -> Holding {
   (found, evidence) = db.snapshot(tx => {
     own = access.statements().where("household = {household}")
-    mentioned = access.parcels().where("id in (select statement.parcel from {own})")
+    named = access.parties().where("household = {household}")
+    mentioned = access.parcels()
+      .where("id in (select statement.parcel from {own} union select party.parcel from {named})")
     (register.find_household(edit tx, household), gather(edit tx, mentioned))
   })
 
-  request.compute(() => holding_of(found, evidence.parcels))
+  // A ruling that names it may have lapsed, or may give it nothing.
+  request.compute(() => holding_of(found, evidence.parcels.filter(parcel => {
+    parcel.counted().any(said => said.household == household)
+  })))
 }
 
-// Takes the parcels that the household's account mentions, since it's counted for no others, as
-// `totals.unmentioned_add_nothing` proves.
+// Takes the parcels where the household has a statement, whether its own or from a ruling. It's
+// counted for no others, as `totals.unmentioned_add_nothing` proves.
 fn holding_of(household: Household, parcels: [ReportedParcel]) -> Holding {
   claim result.cultivated == cultivated_in(parcels, household.id)
   claim result.idle == idle_in(parcels, household.id)

@@ -11,6 +11,7 @@ pub type Totals {
   pub readonly cultivated: Size = 0,
   pub readonly idle: Size = 0,
   pub readonly unresolved: Size = 0,
+  pub readonly unresolved_without_rulings: Size = 0,
   pub readonly by_household: Map<HouseholdId, Worked> = Map(),  // Only those who have some land.
 }
   claim @cultivated + @idle + @unresolved == @size
@@ -33,7 +34,13 @@ pub fn add_up(parcels: [ReportedParcel]) -> Totals {
         and idle_by(totals.by_household, household) == idle_in(parcels[..at], household)
     }
 
-    totals.add(tracing.trace_parcel(parcel.size, parcel.counted()))
+    traced = tracing.trace_parcel(parcel.size, parcel.counted())
+    totals.add(traced)
+    totals.unresolved_without_rulings += if parcel.ruled is none {
+      traced.areas().unresolved
+    } else {
+      tracing.trace_parcel(parcel.size, parcel.statements).areas().unresolved
+    }
   }
 
   totals
