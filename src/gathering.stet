@@ -1,7 +1,7 @@
 // Loads what's known about some parcels.
 import sql { Rows }
 import server/db { Tx }
-import ./access { Parcels }
+import ./access { Parcels, Rulings }
 import ./docket
 import ./land { HouseholdId, ReportedParcel }
 import ./overruling
@@ -49,4 +49,21 @@ pub fn gather(edit tx: Tx, rows: Rows<Parcels>) -> Evidence {
     households: Map.of(households, household => (household.id, household)),
     interviewed: statements.interviewed_among(edit tx, ids),
   }
+}
+
+// Returns which of these rulings stand.
+pub fn standing_ids(edit tx: Tx, rulings: Rows<Rulings>) -> Set<Int> {
+  parcels = tx.all<Parcel>("""
+    select * from {access.parcels()}
+    where id in (select ruling.parcel from {rulings} where ruling.ended is null)
+    """)
+
+  var ids = Set<Int>()
+  for batch in parcels.chunks(batch_size) {
+    for _, own in docket.standing_on(edit tx, statements.on_parcels(edit tx, batch), rulings) {
+      ids.extend(own.map(ruling => ruling.id))
+    }
+  }
+
+  ids
 }

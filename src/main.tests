@@ -1042,7 +1042,7 @@ test "a ruled letting on a held ring shows the households' own words in its prob
 
 test "a ruling that can't be understood saves nothing" {
   with_server(() => {
-    Site { field, ann, bo, eve, .. } = set_up_dispute()
+    Site { village, field, ann, bo, eve, .. } = set_up_dispute()
     (seen, good) = (stamp_of(field), leasing(ann, bo, 550))
     refusals: List<(Str, List<Verdict>)> = [
       ("wrong_total", [owning([(ann, 999)]), good]),
@@ -1081,7 +1081,7 @@ test "a ruling that can't be understood saves nothing" {
 
     expect rule_on(field, seen, [good], client: eve).status() == 403
     expect rule_on(99, seen, [good]).status() == 404
-    expect stamp_of(field) == seen
+    expect stamp_of(field) == seen and rulings_in(village).is_empty()
     expect admin().post("/parcels/{field}/rulings", body.replace("why", "é".repeat(500))).status()
       == 201
   })
@@ -1104,6 +1104,60 @@ test "a ruling needs the latest stamp" {
 
     expect is_stale(rule_on(field, seen, [owning([(ann, 1000)]), leasing(ann, bo, 550)]))
     expect is_stale(rule_on(field, "", [leasing(ann, bo, 550)]))
+  })
+}
+
+// Each listed ruling's id and status.
+fn listed_in(reply: Reply) -> List<(Int, Text)> {
+  List.filled_by(reply.int_at("items.size"), at => {
+    (reply.int_at("items.{at}.id"), reply.text_at("items.{at}.status"))
+  })
+}
+
+fn rulings_in(village: Int, query: Str = "") -> List<(Int, Text)> {
+  listed_in(admin().get("/villages/{village}/rulings{query}"))
+}
+
+test "the list shows what was ruled, why, by whom and when" {
+  with_server(() => {
+    Site { village, field, ann, bo, eve, .. } = set_up_dispute()
+    sam = add_user("sam", "supervisor")
+    _ = rule_on(field, stamp_of(field), [leasing(ann, bo, 550), owning([(bo, 1), (ann, 999)])], sam)
+    reply = admin().get("/villages/{village}/rulings")
+    ruled_at = reply.text_at("items.0.ruled_at")
+    rest = `"reason":"I checked","ruled_by":3,"ruled_at":"` + ruled_at + `","status":"standing"}`
+    expect ruled_at.starts_with("2027-03-01T09:")
+    expect reply.json_at("items.0")
+      == `{"id":1,"parcel":1,"owners":[{"household":2,"area":1},{"household":1,"area":999}],` + rest
+    expect reply.json_at("items.1")
+      == `{"id":2,"parcel":1,"letting":{"landlord":1,"tenant":2,"lease":550,"sharecrop":0},` + rest
+
+    expect eve.get("/villages/{village}/rulings").status() == 403
+    expect admin().get("/villages/99/rulings").status() == 404
+    expect admin().get("/villages/{village}/rulings?status=void").status() == 400
+  })
+}
+
+test "the list is narrowed by village, parcel and status before it's paged" {
+  with_server(() => {
+    site = set_up_dispute()
+    Site { village, field, ann, bo, cy, .. } = site
+    (garden, far) = (add_parcel(village, "2", 10), add_parcel(add_village("west"), "1", 10))
+    for parcel in [field, far, garden, field] {
+      _ = rule(parcel, [leasing(ann, bo, 5), leasing(bo, cy, 5)])
+    }
+
+    say(cy, [])
+    expect rulings_in(village).map(((id, _)) => id) == [1, 2, 5, 6, 7, 8]
+    expect rulings_in(village, "?parcel={garden}") == [(5, "standing"), (6, "lapsed")]
+    expect rulings_in(village, "?parcel={field}&status=lapsed") == [(8, "lapsed")]
+    expect rulings_in(village, "?parcel={far}").is_empty()
+    for (status, ids) in [("replaced", [1, 2]), ("standing", [5, 7]), ("lapsed", [6, 8])] {
+      first = admin().get("/villages/{village}/rulings?status={status}&limit=1")
+      expect listed_in(first) == [(ids[0], status)]
+      expect rulings_in(village, "?status={status}&after={first.text_at("next")}")
+        == [(ids[1], status)]
+    }
   })
 }
 
@@ -1288,6 +1342,12 @@ fn set_up_team(name: Str) -> Customer {
   village = add_village(name)
   (field, owner) = (add_parcel(village, name, 1000), add_household(village, name))
   _ = enter(enumerator, owner, [Entry { parcel: field, owned: 900 }])
+  for _ in 0..2 {
+    _ = rule_on(field, stamp_of(field), [owning([(owner, 1000)])], supervisor)
+  }
+
+  page = supervisor.get("/villages/{village}/rulings?limit=1")
+  _ = supervisor.get("/villages/{village}/rulings?after={page.text_at("next")}")
   Customer {
     people: [supervisor, enumerator],
     refused: [
@@ -1298,6 +1358,7 @@ fn set_up_team(name: Str) -> Customer {
       (enumerator, "/villages/:village/visits"),
       (enumerator, "/parcels/:parcel/tracing"),
       (enumerator, "/parcels/:parcel/rulings"),
+      (enumerator, "/villages/:village/rulings"),
       (enumerator, "/households/:household/holding"),
     ],
   }

@@ -1,14 +1,17 @@
 // The routes for a supervisor's rulings on a letting, or on who owns a parcel.
 import error
-import json { Json }
-import server/db { Tx }
+import json { AsText, Json }
+import sql { Row, Rows }
+import server/db { Page, Tx }
 import server/http { Created }
 import server/verbs { Verbs }
-import ./access { Supervisor }
-import ./docket
+import ./access { Rulings, Supervisor }
+import ./api { Paging }
+import ./docket { Ending }
 import ./gathering
 import ./land { HouseholdId, ParcelId }
 import ./lettings { Pair }
+import ./register
 import ./stamps
 import ./statements
 import ./verdicts { RuledLetting, Share, Verdict }
@@ -16,6 +19,7 @@ import ./verdicts { RuledLetting, Share, Verdict }
 pub fn add_routes(edit router: http.Router<access.Caller>) {
   router.with(http.Options { max_body: 1 << 20, time_limit: 60s }, group => {
     group.change("POST /parcels/:parcel/rulings", rule)
+    group.query("GET /villages/:village/rulings", list_rulings)
   })
 }
 
@@ -96,5 +100,78 @@ fn check_registered(edit tx: Tx, supervisor: Supervisor, named: [HouseholdId]) {
   known = Set.of(tx.all<Int>("select id from {households} where id = any({named}) for key share"))
   for id in named {
     error.check(known.has(id), "household {id} isn't registered", code: "unknown_household")
+  }
+}
+
+// ## Listing
+
+type Status = standing | lapsed | replaced | withdrawn
+data Filter is http.Query { parcel: ParcelId? = none, status: Status? = none }
+
+data RulingRow is Row {
+  id: Int,
+  parcel: ParcelId,
+  verdict: AsText<Verdict>,
+  reason: Text,
+  ruled_by: Int,
+  ruled_at: Moment,
+  ended: Ending?,
+}
+
+data Listed is Json {
+  id: Int,
+  parcel: ParcelId,
+  owners: List<Share>? = none,
+  letting: RuledLetting? = none,
+  reason: Text,
+  ruled_by: Int,
+  ruled_at: Moment,
+  status: Status,
+}
+
+fn list_rulings(
+  _: Supervisor,
+  edit tx: Tx,
+  village: Int,
+  filter: Filter,
+  paging: Paging,
+) -> Page<Listed> {
+  _ = register.find_village(edit tx, village)
+  var parcels = access.parcels().where("village = {village}")
+  if filter.parcel is some(id) { parcels = parcels.where("id = {id}") }
+
+  var rows = access.rulings().where("parcel in (select parcel.id from {parcels})")
+  if filter.status is some(status) { rows = with_status(edit tx, rows, status) }
+  page = tx.page<RulingRow>(rows, "id", paging.page())
+
+  ids = page.items.map(row => row.id)
+  standing = gathering.standing_ids(edit tx, access.rulings().where("id = any({ids})"))
+  Page { items: page.items.map(row => listed(row, standing.has(row.id))), next: page.next }
+}
+
+fn with_status(edit tx: Tx, rows: Rows<Rulings>, status: Status) -> Rows<Rulings> {
+  match status {
+    :replaced => rows.where("ended = 'replaced'")
+    :withdrawn => rows.where("ended = 'withdrawn'")
+    :standing | :lapsed => {
+      standing = gathering.standing_ids(edit tx, rows)
+      live = tx.all<Int>("select id from {rows} where ended is null")
+      wanted = live.filter(id => standing.has(id) == (status == :standing))
+      rows.where("id = any({wanted})")
+    }
+  }
+}
+
+fn listed(row: RulingRow, is_standing: Bool) -> Listed {
+  RulingRow { id, parcel, verdict, reason, ruled_by, ruled_at, ended } = row
+  status: Status = match ended {
+    some(:replaced) => :replaced
+    some(:withdrawn) => :withdrawn
+    none => if is_standing { :standing } else { :lapsed }
+  }
+
+  match verdict.value {
+    :owners(owners) => Listed { id, parcel, owners, reason, ruled_by, ruled_at, status }
+    :letting(letting) => Listed { id, parcel, letting, reason, ruled_by, ruled_at, status }
   }
 }
