@@ -1161,6 +1161,77 @@ test "the list is narrowed by village, parcel and status before it's paged" {
   })
 }
 
+fn withdraw(ruling: Int) -> Reply { admin().delete("/rulings/{ruling}") }
+
+test "a ruling lapses and stands again with its grounds, until it's replaced or withdrawn" {
+  with_server(() => {
+    site = set_up_dispute()
+    Site { village, field, ann, bo, eve, .. } = site
+    _ = rule(field, [leasing(ann, bo, 550)])
+    say(bo, [Entry { ..bos_field(site, 500), idle: 50 }])
+    expect rulings_in(village) == [(1, "standing")]
+    expect areas_in(village_totals(village)) == (850, 150, 0)
+
+    say(bo, [Entry { ..bos_field(site, 520), idle: 50 }])
+    expect rulings_in(village, "?status=lapsed") == [(1, "lapsed")]
+    expect tracing_of(field).text_at("problems.0.kind") == "disputed"
+    expect not tracing_of(field).contains("ruled")
+    expect areas_in(village_totals(village)) == (300, 100, 600)
+
+    say(bo, [Entry { ..bos_field(site, 500), idle: 50 }])
+    expect rulings_in(village) == [(1, "standing")]
+    _ = rule(field, [leasing(ann, bo, 600)])
+    expect eve.delete("/rulings/2").status() == 403
+    expect withdraw(2).status() == 204
+    expect rulings_in(village) == [(1, "replaced"), (2, "withdrawn")]
+    expect areas_in(village_totals(village)) == (300, 100, 600)
+    for id in [1, 2] {
+      expect withdraw(id).status() == 409 and withdraw(id).text_at("code") == "ruling_ended"
+    }
+
+    expect withdraw(3).status() == 404
+  })
+}
+
+test "ruled owners are counted, and can't be removed until the ruling ends" {
+  with_server(() => {
+    Site { village, field, ann, bo, cy, .. } = set_up_site()
+    for rival in [ann, bo] { say(rival, [Entry { parcel: field, owned: 1000 }]) }
+    say(cy, [])
+    _ = rule(field, [owning([(ann, 700), (cy, 300)])])
+    expect areas_in(village_totals(village)) == (1000, 0, 0)
+    expect cultivators_of(village) == [[ann, 700], [cy, 300]]
+    expect tracing_of(field).json_at("problems") == "[]"
+    expect admin().get("/households/{cy}/holding").json_at("parcels")
+      == `[{"parcel":1,"cultivated":300,"idle":0}]`
+
+    _ = admin().put("/parcels/{field}", survey("1", 1100))
+    expect rulings_in(village) == [(1, "lapsed")]
+    expect areas_in(village_totals(village)) == (200, 0, 900)
+    expect admin().delete("/households/{cy}").text_at("code") == "in_use"
+
+    seen = stamp_of(field)
+    expect withdraw(1).status() == 204 and stamp_of(field) != seen
+    expect admin().delete("/households/{cy}").status() == 204
+    expect rulings_in(village) == [(1, "withdrawn")]
+  })
+}
+
+test "a parcel is kept by its live rulings, and takes the others with it" {
+  with_server(() => {
+    Site { village, field, ann, bo, .. } = set_up_site()
+    unruled = stamp_of(field)
+    _ = rule(field, [owning([(ann, 1000)])])
+    _ = rule(field, [owning([(bo, 1000)])])
+    expect admin().delete("/households/{ann}").status() == 204
+    expect admin().delete("/parcels/{field}").text_at("code") == "in_use"
+
+    expect withdraw(2).status() == 204 and stamp_of(field) != unruled
+    expect admin().delete("/parcels/{field}").status() == 204
+    expect rulings_in(village).is_empty() and withdraw(1).status() == 404
+  })
+}
+
 // ## All four reports, against the slow models
 // The models number households from 0, and the server from 1.
 
@@ -1358,6 +1429,7 @@ fn set_up_team(name: Str) -> Customer {
       (enumerator, "/villages/:village/visits"),
       (enumerator, "/parcels/:parcel/tracing"),
       (enumerator, "/parcels/:parcel/rulings"),
+      (enumerator, "/rulings/*"),
       (enumerator, "/villages/:village/rulings"),
       (enumerator, "/households/:household/holding"),
     ],

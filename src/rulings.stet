@@ -21,6 +21,8 @@ pub fn add_routes(edit router: http.Router<access.Caller>) {
     group.change("POST /parcels/:parcel/rulings", rule)
     group.query("GET /villages/:village/rulings", list_rulings)
   })
+
+  router.change("DELETE /rulings/:id", withdraw)
 }
 
 // ## Ruling
@@ -100,6 +102,16 @@ fn check_registered(edit tx: Tx, supervisor: Supervisor, named: [HouseholdId]) {
   known = Set.of(tx.all<Int>("select id from {households} where id = any({named}) for key share"))
   for id in named {
     error.check(known.has(id), "household {id} isn't registered", code: "unknown_household")
+  }
+}
+
+// ## Withdrawing
+
+fn withdraw(supervisor: Supervisor, edit tx: Tx, id: Int) {
+  parcel = error.found(tx.one<Int>("select parcel from {access.rulings()} where id = {id}"))
+  docket.lock_parcel(edit tx, supervisor, parcel)
+  if docket.end_all(edit tx, supervisor, [id], :withdrawn) == 0 {
+    fail error.conflict("it has been replaced or withdrawn", code: "ruling_ended")
   }
 }
 
