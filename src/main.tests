@@ -11,12 +11,14 @@ import server/test_db
 import server/two_worlds
 import ./accounts { Entry, NewAccount }
 import ./code_model { Codes, Piece, Spelling, spell }
-import ./examples { Hearsay, SmallParcel, Who, lease, leasing, owning, sharecrop }
-import ./land { Deal, Terms }
+import ./examples { Case, Figure, Hearsay, SmallParcel, Who, lease, leasing, owning, sharecrop }
+import ./land { Deal, Statement, Terms }
+import ./lettings { ShownLetting }
 import ./model { Model, everyone }
+import ./ruling_model { Docket, Scene }
 import ./rulings { NewRulings }
 import ./verdicts { RuledLetting, Verdict }
-import ./visit_model { area_held_up, problems_for }
+import ./visit_model { area_held_up, problems_for, shown_of }
 
 with scenarios
 
@@ -1362,12 +1364,13 @@ fn as_entered(deals: [Deal]) -> List<Deal> {
 
 // Leaves out the parcels that the household has nothing to say about.
 fn account_of(who: Int, parcels: [Entered]) -> List<Entry> {
-  parcels.filter_map(parcel => {
-    said = parcel.model.said[who]
-    (taken_in, let_out) = (as_entered(said.taken_in), as_entered(said.let_out))
-    entry = Entry { parcel: parcel.id, owned: said.owned, taken_in, let_out, idle: said.idle }
-    if entry == Entry { parcel: parcel.id } { none } else { entry }
-  })
+  parcels.filter_map(parcel => entry_of(parcel.id, parcel.model.own_words[who]))
+}
+
+fn entry_of(parcel: Int, said: Statement) -> Entry? {
+  (taken_in, let_out) = (as_entered(said.taken_in), as_entered(said.let_out))
+  entry = Entry { parcel, owned: said.owned, taken_in, let_out, idle: said.idle }
+  if entry == Entry { parcel } { none } else { entry }
 }
 
 // Each item of a list in a reply, as the numbers in some of its fields.
@@ -1398,18 +1401,30 @@ fn expect_tracing(parcel: Entered) {
   }
 
   expected = everyone().flat_map(from => everyone().filter_map(to => {
-    if model.area(from, to) == 0 { return none }
-    row: List<Int> = [from + 1, to + 1, model.passed(from, to)]
-    row
+    if model.area(from, to) == 0 and model.ruling_on(from, to) is none { return none }
+    shown = ShownLetting { ..shown_of(model, from, to), landlord: from + 1, tenant: to + 1 }
+    (shown, model.passed(from, to))
   }))
 
-  expect rows_in(reply, "lettings", ["landlord", "tenant", "passed"]).sorted() == expected
+  lettings = List.filled_by(reply.int_at("lettings.size"), at => {
+    (
+      json.decode<ShownLetting>(reply.json_at("lettings.{at}")),
+      reply.int_at("lettings.{at}.passed"),
+    )
+  })
+
+  expect lettings.sorted_by(((shown, _)) => (shown.landlord, shown.tenant)) == expected
 }
 
 fn expect_holding(who: Int, parcels: [Entered]) {
   reply = admin().get("/households/{who + 1}/holding")
   expect [reply.int_at("cultivated"), reply.int_at("idle")] == worked_in(parcels, who)
-  mentioned = parcels.filter(parcel => not account_of(who, [parcel]).is_empty())
+  mentioned = parcels.filter(parcel => {
+    [parcel.model.own_words[who], parcel.model.said[who]].any(
+      said => entry_of(parcel.id, said) is not none
+    )
+  })
+
   expect rows_in(reply, "parcels", ["parcel", "cultivated", "idle"])
     == mentioned.map(parcel => [parcel.id] + worked_in([parcel], who))
 }
@@ -1417,6 +1432,12 @@ fn expect_holding(who: Int, parcels: [Entered]) {
 fn expect_totals(village: Int, parcels: [Entered]) {
   reply = village_totals(village)
   expect areas_in(reply) == areas_of(parcels)
+  unruled = parcels.map(parcel => Entered {
+    ..parcel,
+    model: Model(parcel.model.size, parcel.model.own_words),
+  })
+
+  expect reply.int_at("unresolved_without_rulings") == areas_of(unruled).2
   cultivators = everyone().filter(who => worked_in(parcels, who).sum() > 0)
   expect rows_in(reply, "cultivators", ["household.id", "cultivated", "idle"])
     == cultivators.map(who => [who + 1] + worked_in(parcels, who))
@@ -1500,6 +1521,124 @@ test "every report matches the models for cut, disputed and circular lettings" {
   ]
 
   expect_reports(fields, first: each(0, 4))
+}
+
+// ## Rulings over time, against the slow models
+
+// Each household that's interviewed gives its part of one of two versions of the parcel, so that it
+// often goes back to what it said before. A ruling is chosen by its place in the list.
+type CensusStep =
+  | interview(Who, is_second: Bool)
+  | resize(is_second: Bool)
+  | rule_owners(Who, List<Who>)
+  | rule_lettings(List<(Who, Who, Figure, Figure)>)
+  | withdraw(u8)
+
+data Telling { size: SmallParcel, hearsay: Hearsay }
+type CensusSteps = List<CensusStep> where it.size <= 16
+
+fn as_numbered(verdict: Verdict) -> Verdict {
+  match verdict {
+    :owners(shares) => owning(shares.map(share => (share.household + 1, share.area)))
+    :letting(ruled) =>
+      :letting(RuledLetting { ..ruled, landlord: ruled.landlord + 1, tenant: ruled.tenant + 1 })
+  }
+}
+
+fn rule_in_both(edit docket: Docket, field: Int, case: Case) {
+  ruled = case.verdicts()
+  if ruled.is_empty() { return }
+  ids = List.filled_by(ruled.size, at => docket.entries.size + at + 1)
+  expect rule(field, ruled.map(as_numbered)) == ids
+  for verdict in ruled { docket.rule(verdict) }
+}
+
+fn expect_census(first: Telling, second: Telling, steps: [CensusStep]) {
+  with_server(() => {
+    village = add_village("east")
+    for who in everyone() { expect add_household(village, "h{who}") == who + 1 }
+    field = add_parcel(village, "1", first.size)
+    var docket = Docket { now: Scene { size: first.size, said: Model(first.size, []).said } }
+    for step in steps {
+      blank = Case { size: docket.now.size, hearsay: first.hearsay }
+      match step {
+        :interview(who, is_second) => {
+          version = if is_second { second } else { first }
+          docket.now.said[who] = Model(version.size, version.hearsay.statements()).said[who]
+          docket.now.interviewed.push_unique(who)
+          say(who + 1, [docket.now.said[who]].filter_map(said => entry_of(field, said)))
+        }
+        :resize(is_second) => {
+          docket.now.size = if is_second { second.size } else { first.size }
+          expect admin().put("/parcels/{field}", survey("1", docket.now.size)).status() == 204
+        }
+        :rule_owners(owner, others) =>
+          rule_in_both(edit docket, field, Case { ..blank, owners: others + [owner] })
+        :rule_lettings(lettings) => rule_in_both(edit docket, field, Case { ..blank, lettings })
+        :withdraw(_) if docket.entries.is_empty() => {}
+        :withdraw(n) => {
+          at = Int(n) % docket.entries.size
+          expect withdraw(at + 1).status() == if docket.withdraw(at) { 204 } else { 409 }
+        }
+      }
+
+      expect statuses_in(village) == docket.entries.map(entry => docket.status(entry))
+    }
+
+    Scene { size, said, interviewed } = docket.now
+    parcel = Entered {
+      id: field,
+      village,
+      model: Model.ruled(size, said, docket.standing(), interviewed),
+    }
+
+    expect_tracing(parcel)
+    for who in everyone() { expect_holding(who, [parcel]) }
+    expect_totals(village, [parcel])
+    expect_visits(village, [parcel], interviewed)
+  })
+}
+
+test "rulings stand as the model says, and every report follows them" (
+  first: Telling,
+  second: Telling,
+  steps: CensusSteps,
+) {
+  set_time_limit(5m)
+  expect_census(first, second, steps)
+}
+
+// Few generated cases fit in a run, so this stops a busy census after each of its steps.
+test "rulings on rings and absent households stand as the model says" {
+  set_time_limit(5m)
+  first = Hearsay {
+    remarks: [:owns(0, 6), :leases(0, 1, 5), :lets(1, 2, :sharecrop, 2, :tenant), :rests(1, 1)],
+    ring: [],
+    absent: none,
+  }
+
+  second = Hearsay { ..first, remarks: [:owns(1, 2), :leases(0, 1, 4)], ring: [(1, 6), (2, 1)] }
+  steps: CensusSteps = [
+    :interview(1, false),
+    :interview(2, false),
+    :rule_owners(0, [3, 0]),
+    :rule_lettings([(0, 1, 3, 1), (1, 2, 0, 0), (3, 4, 1, 0), (4, 2, 0, 4), (2, 3, 0, 0)]),
+    :interview(1, true),
+    :interview(1, false),
+    :rule_lettings([(1, 0, 4, 4), (0, 1, 4, 4)]),
+    :resize(true),
+    :withdraw(6),
+    :resize(false),
+    :interview(4, false),
+    :withdraw(1),
+    :interview(0, false),
+  ]
+
+  expect_census(
+    Telling { size: 7, hearsay: first },
+    Telling { size: 9, hearsay: second },
+    steps[..each(3..=steps.size)],
+  )
 }
 
 // ## Every route
