@@ -2,7 +2,8 @@
 """Takes a census through two copies of the built server, with many enumerators at once.
 
 One village has a chain of lettings on each of many parcels. Another is a single estate,
-whose owner's account is as large as a request may be. In a third, they race for each code.
+whose owner's account is as large as a request may be. Supervisors rule on both. In a third,
+they race for each code, and in a fourth, rulings race with accounts.
 """
 import http.client
 import itertools
@@ -80,6 +81,26 @@ def areas(reply):
     return reply["cultivated"], reply["idle"], reply["unresolved"]
 
 
+def stamp_of(parcel):
+    return call("GET", f"/parcels/{parcel}/tracing")["stamp"]
+
+
+def rule(parcel, reason="I checked", **ruled):
+    body = {"seen": stamp_of(parcel), "reason": reason, **ruled}
+    return call("POST", f"/parcels/{parcel}/rulings", body, expect=201)["ids"]
+
+
+def listed(village, status):
+    """The ids on every page."""
+    path = f"/villages/{village}/rulings?status={status}"
+    page = report(path)
+    ids = [ruling["id"] for ruling in page["items"]]
+    while page.get("next"):
+        page = call("GET", f"{path}&after={page['next']}")
+        ids += [ruling["id"] for ruling in page["items"]]
+    return ids
+
+
 def check_village():
     """Each parcel is leased and then sharecropped. On one in ten, the sharecropper disagrees."""
     village = add("/villages", code="large", name="Large")
@@ -107,6 +128,16 @@ def check_village():
         assert areas(totals) == expected, areas(totals)
     visits = report(f"/villages/{village}/visits")["visits"]
     assert sum(visit["area"] for visit in visits) == 2 * unresolved
+
+    def settle(n):
+        tenant, cropper = (households[(n + step) % HOUSEHOLDS] for step in (1, 2))
+        return rule(parcels[n], lettings=[{"landlord": tenant, "tenant": cropper, "sharecrop": 220}])[0]
+
+    ids = in_parallel(settle, range(0, PARCELS, 10))
+    totals = report(f"/villages/{village}/totals")
+    assert areas(totals) == (950 * PARCELS, 50 * PARCELS, 0)
+    assert totals["unresolved_without_rulings"] == unresolved
+    assert listed(village, "standing") == sorted(ids)
 
     # One more household claims a square meter of as many parcels as a request has room for.
     claimed = parcels[:(MAX_BODY - 100) // len('{"parcel":999999,"owned":1},')]
@@ -145,6 +176,31 @@ def check_estate():
     assert (visits[0]["household"]["id"], visits[0]["area"]) == (owner, 20 * 1000)
     assert [visit["area"] for visit in visits[1:]] == [20] * (count - 1000)
 
+    # Each request is nearly as large as it may be, and has the longest reason.
+    reason = "\U0001f33e" * 500
+    lettings = [{"landlord": owner, "tenant": tenant, "lease": 19} for tenant in tenants]
+    lettings = lettings[:(MAX_BODY - 7000) // len(encode(lettings[-1]) + ",")]
+    began = time.monotonic()
+    replaced, standing = (rule(parcel, reason, lettings=lettings) for _ in range(2))
+    print(f"{len(lettings)} lettings were ruled twice in {time.monotonic() - began:.2f} s", flush=True)
+    assert len(replaced) == len(lettings) and replaced + standing == sorted(replaced + standing)
+
+    totals = report(f"/villages/{village}/totals")
+    assert sum(each["cultivated"] for each in totals["cultivators"] if each["household"]["id"] != owner) == 19 * 2000
+    assert totals["unresolved_without_rulings"] == expected[2]
+    assert report(f"/parcels/{parcel}/tracing")["rulings"] == standing
+    assert report(f"/households/{tenants[1]}/holding")["cultivated"] == 19
+    visits = report(f"/villages/{village}/visits")["visits"]
+    assert len(visits) == count - 2000 and sum(visit["area"] for visit in visits) == totals["unresolved"]
+    assert listed(village, "replaced") == replaced and listed(village, "lapsed") == []
+
+    owners = [{"household": tenant, "area": 1} for tenant in tenants]
+    owners.append({"household": owner, "area": 19 * count - 10})
+    [ruling] = rule(parcel, reason, owners=owners)
+    assert report(f"/parcels/{parcel}/tracing")["rulings"] == standing + [ruling]
+    assert send("DELETE", f"/rulings/{ruling}")[0] == 204
+    assert report(f"/villages/{village}/rulings?status=withdrawn")["items"][0]["owners"] == owners
+
 
 def check_codes():
     """Twenty spellings of each code are added at once. The longest has all of its 40 characters."""
@@ -158,6 +214,23 @@ def check_codes():
         assert sorted(statuses) == [201] + [409] * 19, statuses
         found = call("GET", f"{path}?code={urllib.parse.quote(code)}")["items"]
         assert [household["code"] for household in found] == [spellings[statuses.index(201)]]
+
+
+def check_racing_rulings():
+    """Ten supervisors rule on one stamp while the tenant changes its figure, or drops the parcel."""
+    village = add("/villages", code="rulings", name="Rulings")
+    ann, bo = add_households(village, 2)
+    parcel = add(f"/villages/{village}/parcels", code="1", size=1000)
+    enter_all({ann: [{"parcel": parcel, "owned": 1000, "let_out": [deal(bo, 600)]}], bo: []})
+    for turn in range(1, 101):
+        entries = [{"parcel": parcel, "taken_in": [deal(ann, turn)]}] if turn % 2 else []
+        body = {"seen": stamp_of(parcel), "reason": "I checked", "lettings": [{"landlord": ann, "tenant": bo}]}
+        requests = [("POST", f"/parcels/{parcel}/rulings", body)] * 10
+        requests.insert(turn % 11, ("PUT", f"/households/{bo}/account", {"replaces": turn, "parcels": entries}))
+        statuses = sorted(status for status, _ in in_parallel(lambda request: send(*request), requests))
+        assert statuses in ([200, 201] + [409] * 9, [200] + [409] * 10), statuses
+        if 201 in statuses:
+            assert call("GET", f"/parcels/{parcel}/tracing")["rulings"] == []
 
 
 def wait_for(port):
@@ -183,6 +256,7 @@ try:
     check_village()
     check_estate()
     check_codes()
+    check_racing_rulings()
 finally:
     for server in servers:
         server.terminate()
