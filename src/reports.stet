@@ -232,25 +232,26 @@ fn household_holding(_: Supervisor, request: http.Request, household: HouseholdI
     (register.find_household(edit tx, household), gather(edit tx, mentioned))
   })
 
-  // A ruling that names it may have lapsed, or may give it nothing.
-  request.compute(() => holding_of(found, evidence.parcels.filter(parcel => {
-    parcel.counted().any(said => said.household == household)
-  })))
+  request.compute(() => holding_of(found, evidence.parcels))
 }
 
-// Takes the parcels where the household has a statement, whether its own or from a ruling. It's
-// counted for no others, as `totals.unmentioned_add_nothing` proves.
+// Takes the parcels where the household's account or a live ruling names it, and lists those where
+// it has a counted statement. It's counted for no others, as `totals.unmentioned_add_nothing`
+// proves.
 fn holding_of(household: Household, parcels: [ReportedParcel]) -> Holding {
   claim result.cultivated == cultivated_in(parcels, household.id)
   claim result.idle == idle_in(parcels, household.id)
-  claim result.parcels.size == parcels.size
+  spec listed =
+    parcels.filter(parcel => parcel.counted().any(said => said.household == household.id))
+  claim result.parcels.size == listed.size
   claim every at, plot in result.parcels {
-    plot.parcel == parcels[at].id
-      and plot.cultivated == cultivated_in([parcels[at]], household.id)
-      and plot.idle == idle_in([parcels[at]], household.id)
+    plot.parcel == listed[at].id
+      and plot.cultivated == cultivated_in([listed[at]], household.id)
+      and plot.idle == idle_in([listed[at]], household.id)
   }
 
-  plots = parcels.map(parcel => {
+  plots = parcels.filter_map(parcel => {
+    if not parcel.counted().any(said => said.household == household.id) { return none }
     holder = tracing.trace_parcel(parcel.size, parcel.counted()).holders[household.id]
     Plot { parcel: parcel.id, cultivated: holder.cultivated, idle: holder.idle }
   })
