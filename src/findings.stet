@@ -48,6 +48,20 @@ pub fn find(
   claim (claimed < traced.size) == any finding in result { finding.problem is :unclaimed(_) }
   claim (claimed > traced.size) == any finding in result { finding.problem is :overclaimed(_) }
 
+  // Nor is land left with a household that hasn't been heard, without a visit to it for that land.
+  claim every statement in parcel.counted() {
+    who = statement.household
+    left = traced.left_to(who) - traced.cultivated(who) - traced.idle(who)
+    if not statement.is_heard and left > 0 {
+      any finding in result {
+        finding.problem is :unheard(remainder)
+          and remainder.household == who
+          and remainder.area == left
+          and finding.ask == [who]
+      }
+    }
+  }
+
   statements = parcel.counted()
   var found = List<Finding>()
   if about_ownership(traced, statements, interviewed) is some(finding) { found.push(finding) }

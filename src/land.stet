@@ -31,6 +31,10 @@ pub data Statement is Json {
   is_heard: Bool = true,  // It's false if only rulings speak for a household with no account.
 }
 
+pub spec fn claimed_by(statements: [Statement], household: HouseholdId) -> Int {
+  statements.sum(statement => if statement.household == household { statement.owned } else { 0 })
+}
+
 // A parcel, and all that has been said about it. `ruled` is none unless a ruling stands on it.
 pub data ReportedParcel {
   id: ParcelId,

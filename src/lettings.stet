@@ -77,7 +77,7 @@ pub fn pair_up(statements: [Statement]) -> List<Letting> {
 
 // A landlord, and then its tenant.
 pub type Pair = (HouseholdId, HouseholdId)
-type Side = landlord | tenant
+pub type Side = landlord | tenant
 
 // Adds what one household says as a landlord, or as a tenant.
 fn note(edit lettings: Map<Pair, Letting>, household: HouseholdId, side: Side, deals: [Deal]) {
@@ -102,36 +102,53 @@ fn note(edit lettings: Map<Pair, Letting>, household: HouseholdId, side: Side, d
 
 // Returns each side's word on just these lettings, whether or not anyone mentions them.
 pub fn look_up(statements: [Statement], pairs: [Pair]) -> Map<Pair, Letting> {
+  claim every pair in pairs { result.has(pair) }
+  claim every pair, letting in result { letting.pair() == pair and is_as_said(statements, letting) }
+
   var found = Map.of(pairs, pair => (pair, Letting { landlord: pair.0, tenant: pair.1 }))
-  for Statement { household, let_out, taken_in, .. } in statements {
-    for deal in let_out {
-      if edit found.get((household, deal.household)) is some(letting) {
-        letting.landlord_says.add(deal)
-      }
+  for at, statement in statements {
+    invariant every pair in pairs { found.has(pair) }
+    invariant every pair, letting in found {
+      letting.pair() == pair and is_as_said(statements[..at], letting)
     }
 
-    for deal in taken_in {
-      if edit found.get((deal.household, household)) is some(letting) {
-        letting.tenant_says.add(deal)
-      }
-    }
+    note_wanted(edit found, statement.household, :landlord, statement.let_out)
+    note_wanted(edit found, statement.household, :tenant, statement.taken_in)
   }
 
   found
+}
+
+// Like `note`, but only for the lettings that are there already.
+fn note_wanted(
+  edit lettings: Map<Pair, Letting>,
+  household: HouseholdId,
+  side: Side,
+  deals: [Deal],
+) {
+  claim has_added_to_same(old lettings, lettings, household, side, deals)
+
+  for at, deal in deals {
+    invariant has_added_to_same(old lettings, lettings, household, side, deals[..at])
+
+    pair = if side == :landlord { (household, deal.household) } else { (deal.household, household) }
+    edit letting = lettings.get(pair) else continue
+    if side == :landlord { letting.landlord_says.add(deal) } else { letting.tenant_says.add(deal) }
+  }
 }
 
 // ## What the statements say, for claims
 
 pub spec fn Letting.pair(self) -> Pair { (@landlord, @tenant) }
 
-spec fn dealt(deals: [Deal], other: HouseholdId, terms: Terms) -> Int {
+pub spec fn dealt(deals: [Deal], other: HouseholdId, terms: Terms) -> Int {
   claim result >= 0
 
   deals.sum(deal => if deal.household == other and deal.terms == terms { deal.area } else { 0 })
 }
 
 // The area that one side of a pair says is let between them.
-spec fn said(statements: [Statement], pair: Pair, side: Side, terms: Terms) -> Int {
+pub spec fn said(statements: [Statement], pair: Pair, side: Side, terms: Terms) -> Int {
   statements.sum(statement => match side {
     :landlord if statement.household == pair.0 => dealt(statement.let_out, pair.1, terms)
     :tenant if statement.household == pair.1 => dealt(statement.taken_in, pair.0, terms)

@@ -58,6 +58,8 @@ fn totals_of(village: Village, evidence: Evidence) -> VillageTotals {
   claim result.cultivated + result.idle + result.unresolved == result.size
   claim result.cultivated == result.cultivators.sum(cultivator => cultivator.cultivated)
   claim result.idle == result.cultivators.sum(cultivator => cultivator.idle)
+  claim result.unresolved_without_rulings
+    == evidence.parcels.sum(parcel => totals.unresolved_as_said(parcel))
 
   // Each household is listed once with what the parcels' tracings count it for, if that's anything.
   claim result.cultivators.all_distinct(cultivator => cultivator.household.id)
@@ -241,25 +243,43 @@ fn household_holding(_: Supervisor, request: http.Request, household: HouseholdI
 fn holding_of(household: Household, parcels: [ReportedParcel]) -> Holding {
   claim result.cultivated == cultivated_in(parcels, household.id)
   claim result.idle == idle_in(parcels, household.id)
-  spec listed =
-    parcels.filter(parcel => parcel.counted().any(said => said.household == household.id))
-  claim result.parcels.size == listed.size
-  claim every at, plot in result.parcels {
-    plot.parcel == listed[at].id
-      and plot.cultivated == cultivated_in([listed[at]], household.id)
-      and plot.idle == idle_in([listed[at]], household.id)
-  }
+  claim are_plots_of(
+    result.parcels,
+    parcels.filter(parcel => has_statement(parcel, household.id)),
+    household.id,
+  )
 
-  plots = parcels.filter_map(parcel => {
-    if not parcel.counted().any(said => said.household == household.id) { return none }
+  var plots = List<Plot>()
+  for at, parcel in parcels {
+    invariant plots.sum(plot => plot.cultivated) == cultivated_in(parcels[..at], household.id)
+    invariant plots.sum(plot => plot.idle) == idle_in(parcels[..at], household.id)
+    invariant are_plots_of(
+      plots,
+      parcels[..at].filter(each => has_statement(each, household.id)),
+      household.id,
+    )
+
+    if not parcel.counted().any(said => said.household == household.id) { continue }
     holder = tracing.trace_parcel(parcel.size, parcel.counted()).holders[household.id]
-    Plot { parcel: parcel.id, cultivated: holder.cultivated, idle: holder.idle }
-  })
+    plots.push(Plot { parcel: parcel.id, cultivated: holder.cultivated, idle: holder.idle })
+  }
 
   Holding {
     household,
     cultivated: plots.sum(plot => plot.cultivated),
     idle: plots.sum(plot => plot.idle),
     parcels: plots,
+  }
+}
+
+spec fn has_statement(parcel: ReportedParcel, household: HouseholdId) -> Bool {
+  any said in parcel.counted() { said.household == household }
+}
+
+spec fn are_plots_of(plots: [Plot], parcels: [ReportedParcel], household: HouseholdId) -> Bool {
+  plots.size == parcels.size and every at, plot in plots {
+    plot.parcel == parcels[at].id
+      and plot.cultivated == cultivated_in([parcels[at]], household)
+      and plot.idle == idle_in([parcels[at]], household)
   }
 }

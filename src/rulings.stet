@@ -40,6 +40,10 @@ pub data NewRulings is Json {
 data Made is Json { ids: List<Int> }
 
 fn rule(supervisor: Supervisor, edit tx: Tx, parcel: ParcelId, new: NewRulings) -> Created<Made> {
+  // Nothing is saved unless the stamp was found to be the latest, with the parcel locked.
+  claim before gathering.gather(_, _) { docket.lock_parcel(_, _, parcel) returned _ }
+  claim before docket.add_all(_, _, _, _, _, _) { last stamps.stamp_of(_, _) returned new.seen }
+
   docket.lock_parcel(edit tx, supervisor, parcel)
   ruled = verdicts_in(new)
   named = Set.of(ruled.flat_map(verdict => verdict.named())).keys()

@@ -27,8 +27,12 @@ pub fn add_up(parcels: [ReportedParcel]) -> Totals {
       and idle_by(result.by_household, household) == idle_in(parcels, household)
   }
 
+  claim result.unresolved_without_rulings == parcels.sum(parcel => unresolved_as_said(parcel))
+
   var totals = Totals {}
   for at, parcel in parcels {
+    invariant totals.unresolved_without_rulings
+      == parcels[..at].sum(each => unresolved_as_said(each))
     invariant every household: HouseholdId {
       cultivated_by(totals.by_household, household) == cultivated_in(parcels[..at], household)
         and idle_by(totals.by_household, household) == idle_in(parcels[..at], household)
@@ -48,6 +52,7 @@ pub fn add_up(parcels: [ReportedParcel]) -> Totals {
 
 fn Totals.add(edit self, traced: Ledger) {
   claim @size == old @size + traced.size
+  claim @unresolved_without_rulings == old @unresolved_without_rulings
   claim every household: HouseholdId {
     cultivated_by(@by_household, household)
         == cultivated_by(old @by_household, household) + traced.cultivated(household)
@@ -111,6 +116,16 @@ pub spec fn idle_in(parcels: [ReportedParcel], household: HouseholdId) -> Int {
 // A claim can only add up calls that are known to return. To a proof, this is none if one doesn't.
 pub fn ledger_of(parcel: ReportedParcel) -> Ledger? {
   tracing.trace_parcel(parcel.size, parcel.counted())
+}
+
+// What the accounts alone leave unresolved.
+pub spec fn unresolved_as_said(parcel: ReportedParcel) -> Int {
+  traced = unruled_ledger_of(parcel) else return 0
+  traced.unowned + traced.holders.values().sum(holder => holder.in_hand)
+}
+
+pub fn unruled_ledger_of(parcel: ReportedParcel) -> Ledger? {
+  tracing.trace_parcel(parcel.size, parcel.statements)
 }
 
 // A household's holding and a village's totals start from different parcels. They still agree,

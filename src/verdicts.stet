@@ -43,6 +43,9 @@ pub fn grounds_for(
   parcel: ReportedParcel,
   interviewed: Set<HouseholdId>,
 ) -> List<Grounds> {
+  claim result.size == verdicts.size
+  claim every at, verdict in verdicts { are_grounds(result[at], verdict, parcel, interviewed) }
+
   own_words = lettings.look_up(parcel.statements, verdicts.filter_map(verdict => verdict.matter()))
   verdicts.map(verdict => Grounds {
     interviewed: verdict.named().filter(household => interviewed.has(household)),
@@ -53,7 +56,39 @@ pub fn grounds_for(
   })
 }
 
+spec fn are_grounds(
+  grounds: Grounds,
+  verdict: Verdict,
+  parcel: ReportedParcel,
+  interviewed: Set<HouseholdId>,
+) -> Bool {
+  match verdict {
+    :owners(shares) => grounds.figures is :ownership(size, claims)
+      and size == parcel.size
+      and are_claims(claims, parcel)
+      and grounds.interviewed
+        == shares.map(share => share.household).filter(owner => interviewed.has(owner))
+    :letting(ruled) => grounds.figures is :letting(letting)
+      and letting.pair() == (ruled.landlord, ruled.tenant)
+      and lettings.is_as_said(parcel.statements, letting)
+      and grounds.interviewed
+        == [ruled.landlord, ruled.tenant].filter(side => interviewed.has(side))
+  }
+}
+
+spec fn are_claims(claims: [Share], parcel: ReportedParcel) -> Bool {
+  every household: HouseholdId {
+    share_of(claims, household) == land.claimed_by(parcel.statements, household)
+  }
+}
+
+pub spec fn share_of(shares: [Share], household: HouseholdId) -> Int {
+  shares.sum(share => if share.household == household { share.area } else { 0 })
+}
+
 fn claims_to_own(parcel: ReportedParcel) -> List<Share> {
+  claim are_claims(result, parcel)
+
   claims = parcel.statements.filter_map(said => {
     Share { household: said.household, area: try PositiveArea.of(said.owned) }
   })
@@ -70,6 +105,11 @@ pub fn standing(
   parcel: ReportedParcel,
   interviewed: Set<HouseholdId>,
 ) -> List<Ruling> {
+  // None stands over figures, or a first interview, that it wasn't made on.
+  claim every ruling in result {
+    rulings.has(ruling) and are_grounds(ruling.grounds, ruling.verdict, parcel, interviewed)
+  }
+
   now = grounds_for(rulings.map(ruling => ruling.verdict), parcel, interviewed)
   var found = List<Ruling>()
   for at, ruling in rulings {

@@ -36,3 +36,22 @@ spec fn has_added(
     }
   }
 }
+
+spec fn has_added_to_same(
+  before: Map<Pair, Letting>,
+  after: Map<Pair, Letting>,
+  household: HouseholdId,
+  side: Side,
+  deals: [Deal],
+) -> Bool {
+  every pair: Pair {
+    before.get(pair)?.pair() == after.get(pair)?.pair() and every terms: Terms {
+      given = if (side, household) == (:landlord, pair.0) { dealt(deals, pair.1, terms) } else { 0 }
+      taken = if (side, household) == (:tenant, pair.1) { dealt(deals, pair.0, terms) } else { 0 }
+      if before.has(pair) {
+        noted(after, pair, :landlord, terms) == noted(before, pair, :landlord, terms) + given
+          and noted(after, pair, :tenant, terms) == noted(before, pair, :tenant, terms) + taken
+      }
+    }
+  }
+}
