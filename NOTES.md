@@ -42,7 +42,8 @@
 - A parcel or a household can't be moved to another village. Nothing can be removed while another record refers to it, except that an empty account goes with its household, and a ruling that's replaced or withdrawn keeps nothing. Such a ruling goes with its parcel, and still shows the id of a household that's gone.
 - A stamp goes by what's said now. Saving an account again as it was leaves the stamp alone, and undoing a change brings the old stamp back. Making or withdrawing a ruling always gives a new one.
 - A ruled letting may be larger than the parcel, or than its landlord has. It's saved, and shows as a problem.
-- A letting from Ann to Bo and one from Bo to Ann are different matters. `"owners": []` gets 400, since it doesn't add up.
+- A letting from Ann to Bo and one from Bo to Ann are different matters.
+- `"owners": []` gets 400, since it doesn't add up.
 - A holding lists each parcel that the household's account mentions, or in which a standing ruling has it own, take in or let out land. That's so even if it hasn't been interviewed, and is counted for none.
 - Visits of equal area have those to parcels first, and then go by id.
 - The admin's token can only be changed through `ADMIN_TOKEN`.

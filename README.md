@@ -30,6 +30,12 @@ On the return visit, Bo agrees:
       "taken_in": [{"household": 1, "terms": "lease", "area": 600}]}]}'
     api /villages/1/totals    # 900 cultivated, 100 idle, 0 unresolved
 
+Or, had he not agreed, a supervisor who has measured the field could rule on it:
+
+    stamp=$(api /parcels/1/tracing | jq .stamp)
+    api /parcels/1/rulings --json '{"seen": '$stamp', "reason": "Measured on 3 May",
+      "lettings": [{"landlord": 1, "tenant": 2, "lease": 550}]}'
+
 ## Routes
 Each needs a bearer token, apart from `GET /healthz`. A supervisor may do all that an enumerator may.
 
@@ -43,10 +49,13 @@ Each needs a bearer token, apart from `GET /healthz`. A supervisor may do all th
 | `POST /villages/:id/parcels`, and `PUT`, `DELETE /parcels/:id` | Supervisor | `{code, size}` |
 | `POST /villages/:id/households`, and `PUT`, `DELETE /households/:id` | Enumerator | `{code, name}` |
 | `GET`, `PUT /households/:id/account` | Enumerator | The whole account, as above. Terms are `lease` or `sharecrop`, and a sublease is a tenant's `let_out`. To change an account, send its `revision` as `replaces` |
-| `GET /villages/:id/totals` | Supervisor | The village's areas, and each cultivator's part of them |
+| `GET /villages/:id/totals` | Supervisor | The village's areas, each cultivator's part of them, and `unresolved_without_rulings`, from the accounts alone |
 | `GET /villages/:id/visits` | Supervisor | Return visits, with the largest area first |
-| `GET /parcels/:id/tracing` | Supervisor | Each holder, letting and problem in one parcel |
+| `GET /parcels/:id/tracing` | Supervisor | Each holder, letting and problem in one parcel, the ids of its standing `rulings`, and its `stamp` |
 | `GET /households/:id/holding` | Supervisor | What one household works, in any village |
+| `POST /parcels/:id/rulings` | Supervisor | `{seen, reason, owners, lettings}`, as under Rulings |
+| `GET /villages/:id/rulings` | Supervisor | All rulings on the village's parcels, by id. It takes `?parcel=` and `?status=` |
+| `DELETE /rulings/:id` | Supervisor | Withdraws one |
 
 A list has up to 500 `items`, or `?limit=`. For the following page, pass its `next` as `?after=`. A write that's retried with the same `Idempotency-Key` header is done once, apart from issuing a token. An error is `{"error": "…"}`, often with a `code`.
 
@@ -75,13 +84,41 @@ All areas are whole square meters. For each parcel, a household says what it own
 - Land that nobody claims to own is unresolved.
 - An owner may let land out and take part of it back. It may let that out again, too. Those on such a ring who need land from each other to cover their lettings pass them all in full, if that would cover every one of them and no letting is larger than the land that they have between them. Otherwise their lettings along the ring are held.
 
+## Rulings
+A supervisor may rule on who owns a parcel, or on any letting in it, without changing an account. A request has a `reason` of 1 to 500 characters, and one or both of:
+- `owners`: `[{household, area}]`, with positive areas that add up to the parcel's size. This is one ruling.
+- `lettings`: `[{landlord, tenant, lease, sharecrop}]`, each a ruling. An omitted area is 0, and two zeros mean no letting. It may be held, agreed, or mentioned by nobody.
+
+It saves all or none, and answers 201 with `ids`, in order, ownership first. It gets 400 if it's malformed, rules nothing, names an unregistered household, repeats an owner or a letting, or has a household let to itself.
+
+`seen` is the `stamp` from the parcel's tracing, and a wrong one gets 409 `stale_stamp`. A stamp changes with the parcel's size, its rulings, what anyone says of it, or the first interview of anyone in that tracing, but not with other parcels.
+
+A ruling's **grounds** are which of the households that it names have been interviewed, and:
+- for a letting, both sides' own figures for it;
+- for ownership, the parcel's size and everyone's claims to own it.
+
+| Status | When |
+|-|-|
+| `standing` | Whenever its grounds are as when it was made |
+| `lapsed` | Whenever they aren't |
+| `replaced` | A later ruling has been made on the same matter |
+| `withdrawn` | It has been deleted |
+
+The last two are final, and deleting then gets 409 `ruling_ended`. Until then, a ruling keeps its parcel and the households that it names from being removed. A removed parcel's rulings go with it. The list gives each one's `id`, `parcel`, `owners` or `letting`, `reason`, `ruled_by`, `ruled_at` and `status`.
+
+All four reports take standing rulings as if the households had said so. A ruled letting replaces both sides' figures, and ruled owners replace everyone's claims to own. The rules above and below then apply.
+- An interviewed household is counted for ruled land even if its account leaves the parcel out.
+- One that hasn't been interviewed may pass land on, but is counted for none. What's left to it after its lettings stays unresolved, as `unheard`. Its lettings without a ruling stay `unconfirmed`.
+- Wherever a letting is shown, `landlord_says` and `tenant_says` are the households' own words, and a standing ruling adds `ruled: {lease, sharecrop}`. A tracing also shows the lettings that are ruled to be none, after the others.
+
 ## Return visits
 | Problem | Meaning | Who is visited |
 |-|-|-|
 | `disputed` | A letting's two sides differ | Both |
 | `unconfirmed` | One side of a letting hasn't been interviewed | That side |
 | `circular` | A letting on a ring is held | Both sides |
-| `overdrawn` | By its own account, a household lets out and leaves idle more than it holds | That household |
+| `overdrawn` | By its own account and any rulings, a household lets out and leaves idle more than it holds | That household |
+| `unheard` | Rulings leave an `area` with a `household` that hasn't been interviewed | That household |
 | `overclaimed` | The owners claim more than the parcel has | All of them |
 | `unclaimed` | They claim less | Landlords whose land has no source, and any tenants whom they dispute. Failing those, the known owners. Failing those, the parcel itself, and `household` is null |
 
@@ -90,24 +127,32 @@ A visit's `area` is the unresolved land that its household's problems hold up in
 ## Where reports stop working
 There's no limit on the lettings in one parcel, beyond the size of each account. But a report fails if it takes over 60 seconds, 256 MiB of memory, or 250 ms of processor time without a pause. With 400,000 lettings in one parcel, reports work. With about 850,000, those that include the parcel can fail within a second or so, until the accounts are corrected: with 500 for processor time, or 507 for memory. Where that begins depends on the machine and the accounts.
 
+Nor is there a limit on a parcel's rulings. With 200,000 standing or lapsed ones, its reports work, but they come near the limit on processor time. Ruling on a parcel, and listing its rulings, load its accounts as a report does, and so stop working at about the same size. A page of the list for `?status=standing` or `lapsed` looks at every such ruling in the village, or in `?parcel=`, which took 1 s for 100,000.
+
 Visits also take time by the square of an overclaimed parcel's owners (1 s for 20,000), and of a chain of overdrawn landlords (2.5 s for 10,000).
 
 ## What's proved, and what's tested
-The proofs start from the statements as they were loaded, and stop before a reply is written. They cover the calls that return, so they don't rule out a report that fails or runs out of time.
+The proofs start from the statements and rulings as they were loaded, and stop before a reply is written. They cover the calls that return, so they don't rule out a report that fails or runs out of time.
 
-Proved of tracing a parcel, whatever each household's statement says:
+Proved of rulings:
+- A ruling is found to stand only if its grounds are as they were: the same of its households interviewed, and the same figures from both sides, or the same size and claims to own. That it does stand whenever they are is only tested.
+- In the statements that are counted, both sides of a ruled letting say just what's ruled, and ruled owners take the place of all claims to own. Every other letting and claim, and all idle land, is as the households said. A household that a ruling brings in is taken as heard only if the ruling's grounds have it as interviewed. That the reports are given those statements is only tested.
+- The two sides that are kept for showing a ruled letting are just what the households said. Putting them in a reply is only tested.
+- A request for rulings loads the parcel's statements only after it has asked for the parcel's lock, and saves only if `seen` is the stamp that it last worked out. What the stamp covers, and that the lock does its job, are only tested.
+
+Proved of tracing a parcel, whatever each household's statement says. Here, what's said includes what standing rulings have put in its place:
 - Its cultivated, idle and unresolved areas add up to its size.
 - Each letting that either side mentions is dealt with once, and its two sides are just what those households said.
 - Each household is credited with as much of the land that it claims to own as the others' claims leave.
 - What a household passes on, is counted for or is left with equals what it's credited with owning plus what was passed to it. So nobody passes on more than they received. On a ring, that includes land that came back, but no letting passes more than the parcel has.
 - Land only passes by a letting whose two sides are the same, and never more than they say. If none of a group of households claims to own land or has an agreed letting from outside the group, none is counted for any, however far below a dispute it is.
 - If a landlord receives enough for the smaller figure of each of its lettings, the agreed ones all pass in full. If not, each one that isn't held passes what the others' smaller figures would leave. So no tenant is passed land that both sides of another letting say is let there. That a short landlord's agreed letting is held just when it's on a ring is only tested.
-- A household that made a statement is counted for what it received, less the larger figure of each of its lettings, if that leaves any. The idle land that it reports comes first. So a disputed letting isn't counted for its landlord either, and the rest of that landlord's land is. A household that made no statement is counted for nothing.
+- An interviewed household with a statement is counted for what it received, less the larger figure of each of its lettings, if that leaves any. The idle land that it reports comes first. So a disputed letting isn't counted for its landlord either, and the rest of that landlord's land is. A household that has no statement, or isn't taken as heard, is counted for nothing.
 
 Proved of the reports:
-- A village's areas add up to its parcels' sizes, and its cultivated and idle land is exactly the sum of its cultivators'.
-- A village's totals, a parcel's tracing and a household's holding each give a household the cultivated and idle land that tracing their parcels counts it for. A parcel that it doesn't mention adds nothing. So they agree if they load the right parcels, which is only tested.
-- Each held letting is found as a problem, with the sides to ask that the table above gives. Land is found unclaimed or overclaimed just when the owners' claims don't match the parcel's size.
+- A village's areas add up to its parcels' sizes, and its cultivated and idle land is exactly the sum of its cultivators'. Its `unresolved_without_rulings` is what tracing the accounts alone leaves unresolved.
+- A village's totals, a parcel's tracing and a household's holding each give a household the cultivated and idle land that tracing their parcels counts it for. A parcel where it has no statement, of its own or by a ruling, adds nothing. So they agree if they load the right parcels, which is only tested.
+- Each held letting is found as a problem, with the sides to ask that the table above gives. Land is found unclaimed or overclaimed just when the owners' claims don't match the parcel's size. Any land that's left to a household that hasn't been heard is found as a problem, for that household to be asked about.
 - Joining the parcels' visits gives a household one at most, for the sum of their areas, and the report lists visits in order of area. Turning a parcel's problems into visits with areas, and putting those problems and visits in a report, is only tested.
 
 Checked as it runs:
@@ -119,7 +164,8 @@ Only tested:
 - That the rules put land under the household that really works it, on generated layouts of land that may be let back and out again any number of times, and that the order of interviews makes no difference.
 - Each visit's household, problems and area, against a slow model in src/visit_model.tests. The visits cover all unresolved land, and off a held ring, one about a small area stays small. When one account of a real layout misstates a letting or claims to own too much, its household's visit is for just the land that this left unresolved.
 - Loading the four reports and writing them as JSON. Generated accounts are entered through the server, and the replies' areas are compared with the models.
+- Rulings. Generated ones are counted and visited as the models say, the visits cover all unresolved land, and ruling the truth about a real layout puts all its land under those who work it. Generated interviews, surveys, rulings and withdrawals go through the server, and the statuses are compared with a model in src/ruling_model.tests. Rulings race with accounts, removals, withdrawals and each other, and are saved with crashes and lost replies.
 - Saving and loading accounts, with crashes, lost replies and enumerators who write at once.
 - Codes. Generated additions, corrections, removals and lookups, on data that has twins, are compared with a model in src/code_model.tests. Some requests race for one code, and every character is tried as an invisible one and as white space.
 - Who may call which route, that two changes to tokens at once act as if one came first, and that no reply to anyone else depends on a user's token.
-- Size: test/large-village.py runs 6,000 parcels and an estate of over 20,000 tenants through two copies of the server, which also race for codes. Run by hand with 100,000 parcels on four cores, a village's visits took 2 seconds, and eight requests at once for its totals took 3 to 5.
+- Size: test/large-village.py runs 6,000 parcels and an estate of over 20,000 tenants through two copies of the server, which also race for codes and rulings. It also rules on that estate, in requests of nearly 1 MiB. Run by hand with 100,000 parcels on four cores, a village's visits took 2 seconds, and eight requests at once for its totals took 3 to 5.

@@ -95,10 +95,8 @@ pub fn standing_on(
 ) -> Map<ParcelId, List<Ruling>> {
   ids = parcels.map(parcel => parcel.id)
   var by_parcel = Map<ParcelId, List<Ruling>>(), named = Set<HouseholdId>()
-  for LiveRow { id, parcel, verdict, grounds } in take live(
-    edit tx,
-    rows.where("parcel = any({ids})"),
-  ) {
+  found = live(edit tx, rows.where("parcel = any({ids})"))
+  for LiveRow { id, parcel, verdict, grounds } in take found {
     named.extend(verdict.value.named())
     by_parcel.get_or_insert(parcel, [])
       .push(Ruling { id, verdict: verdict.value, grounds: grounds.value })

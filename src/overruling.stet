@@ -19,7 +19,7 @@ pub fn apply(said: [Statement], standing: [Ruling]) -> Ruled {
   claim replaces_lettings(result.statements, said, standing.flat_map(ruling => lettings_in(ruling)))
   claim replaces_claims(result.statements, said, standing.flat_map(ruling => owners_in(ruling)))
 
-  // Only rulings speak for a household that's brought in, unless it has been interviewed.
+  // A ruling doesn't stand in for an interview.
   claim every statement in result.statements {
     statement.is_heard
       == if said.first_where(each => each.household == statement.household) is some(own) {
