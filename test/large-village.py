@@ -232,6 +232,18 @@ def check_racing_rulings():
         if 201 in statuses:
             assert call("GET", f"/parcels/{parcel}/tracing")["rulings"] == []
 
+    # Whichever of a withdrawal and a replacement comes second is refused. A withdrawal is quicker,
+    # so it's sent a little later each time, to arrive at every stage of the replacement.
+    lettings = [{"landlord": ann, "tenant": bo, "lease": 5}]
+    with ThreadPoolExecutor(1) as pool:
+        for turn in range(200):
+            [ruling] = rule(parcel, lettings=lettings)
+            body = {"seen": stamp_of(parcel), "reason": "I checked", "lettings": lettings}
+            replacement = pool.submit(send, "POST", f"/parcels/{parcel}/rulings", body)
+            time.sleep(turn / 50_000)
+            statuses = send("DELETE", f"/rulings/{ruling}")[0], replacement.result()[0]
+            assert statuses in ((204, 409), (409, 201)), statuses
+
 
 def wait_for(port):
     for _ in range(600):
