@@ -1,8 +1,8 @@
 # Notes
 
 ## Open questions
-1. **Can a household that hasn't been interviewed be `overdrawn`?** Yes, if it's ruled to let out more than it's ruled to hold. Rulings count as if it had said so, and otherwise the land that it's short of would be on no visit.
-2. **Which refusal do owners get if they don't add up and the stamp is stale too?** 409 `stale_stamp`, since the size may be what has changed. Every other 400 comes before the 409.
+1. **What if a tolerated difference leaves land unresolved?** Ann says 560, Bo says 600, and he sublets 300 each to Cy and Dee. They get 260 each, and 40 is unresolved. The difference alone should send nobody on a visit, but rule 5 outranks that. So Bo is `overdrawn` just when his shortage leaves land unresolved, with him or below him, that the other problems don't account for. Likewise, a ring that the difference leaves short is held, and is `circular`.
+2. **Is a tenant `overdrawn` if it uses more than it says it took in, but no more than its landlord says?** No, since the letting counts at the landlord's figures. Apart from the case above, it has to use more than it holds by both its own figures and its landlords'. The problem's `holds` is at the landlords'.
 
 ## What must always hold
 1. A parcel's cultivated, idle and unresolved areas add up to its size, in whole square meters.
@@ -10,21 +10,26 @@
 3. Nobody is credited with passing on more than they received.
 4. Land below a disputed letting stays unresolved until a ruling stands on that letting, and the rest of the parcel is still counted. If every household has given a true account, and no ruling says otherwise, nothing is unresolved.
 5. All unresolved land is on the list of return visits, and the visit that could settle the most comes first.
-6. The figures depend on what the households said and on the rulings that stand, and not on who was interviewed first.
+6. The figures depend on what the households said, on the rulings that stand and on the village's tolerance, and not on who was interviewed first.
 7. A household's holding, a village's totals and a parcel's tracing count each household for the same land.
 8. An account is saved whole or not at all, and nobody overwrites one that they haven't seen.
 9. Once a token has been withdrawn or replaced, it can't add a user or change a token, even by a request that was already under way.
 10. No request, alone or at the same moment as others, gives a village, a parcel or a household a code that's the same as another's where it has to be unique.
 11. A lookup by a well-formed code finds a record just when adding that code there would be refused as taken.
 12. Data that an older service saved still opens, with every record and every report as before. Twins are never merged, renamed or dropped.
-13. No ruling changes an account, and with none standing, every figure is from the accounts alone.
+13. No ruling changes an account, and with none standing, every figure is from the accounts and the tolerance alone.
 14. No ruling overrides a statement or a ruling that its supervisor hadn't seen, even when requests race.
-15. Whatever is ruled, rules 1, 3, 5 and 7 hold.
+15. Whatever is ruled or tolerated, rules 1, 3, 5 and 7 hold.
 16. A request's rulings are saved all or none, and one that's replaced or withdrawn never stands again.
 17. A household that hasn't been interviewed is counted for no land.
+18. With a tolerance of 0, every figure, problem and visit is as it was before there were tolerances, also on data that was saved then.
+19. The tolerance changes no account, never outweighs a standing ruling, and makes none lapse.
 
 ## Other rules
-- If the two sides of a letting differ, it's disputed as a whole, and the smaller figure isn't counted. That's also so if they differ only on whether it's a lease or a sharecrop.
+- A letting is within tolerance if both sides report it on the same terms, and on each of those they differ by no more than the tolerance of the parcel's village. It then counts as agreed, at the landlord's figures. Claims to own have no tolerance.
+- A `tolerance` of `null` gets 400, like any other value that isn't a whole number from 0 to 1000.
+- A tenant who sublets all that it says it took in isn't, for a tolerated difference, taken as a lead to unclaimed land.
+- If the two sides of a letting differ, and it isn't within tolerance, it's disputed as a whole, and the smaller figure isn't counted. That's also so if they differ only on whether it's a lease or a sharecrop.
 - A letting needs both sides, so the land of a landlord who can't be found stays unresolved until someone enters an account for that landlord, or a supervisor rules on its land and the letting.
 - Two accounts that agree outweigh one. If a landlord's agreed lettings use all its land, and only one side reports a further letting, the agreed tenants are counted, and the dispute is listed with an area of 0.
 - A dispute below another is listed with an area of 0 until the upper one is settled.
@@ -40,7 +45,9 @@
 - A twin keeps its code only exactly as it was typed. While another twin has that code, any other spelling of it gets 409 `code_taken`.
 - Case is ignored as the database's `lower` ignores it, so ß isn't ss. İ is a capital of i, and is also I with a dot, so a dot above an i makes no difference.
 - A parcel or a household can't be moved to another village. Nothing can be removed while another record refers to it, except that an empty account goes with its household, and a ruling that's replaced or withdrawn keeps nothing. Such a ruling goes with its parcel, and still shows the id of a household that's gone.
-- A stamp goes by what's said now. Saving an account again as it was leaves the stamp alone, and undoing a change brings the old stamp back. Making or withdrawing a ruling always gives a new one.
+- A stamp goes by what's said now. Saving an account again as it was leaves the stamp alone, and undoing a change, even to the tolerance, brings the old stamp back. Making or withdrawing a ruling always gives a new one.
+- A household that hasn't been interviewed is `overdrawn` if it's ruled to let out more than it's ruled to hold.
+- Ruled owners who don't add up get 409 `stale_stamp` if the stamp is stale too. Every other 400 comes before the 409.
 - A ruled letting may be larger than the parcel, or than its landlord has. It's saved, and shows as a problem.
 - A letting from Ann to Bo and one from Bo to Ann are different matters.
 - `"owners": []` gets 400, since it doesn't add up.
