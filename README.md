@@ -45,7 +45,7 @@ Each needs a bearer token, apart from `GET /healthz`. A supervisor may do all th
 | `POST`, `DELETE /users/:id/token` | Supervisor | Issues a token in place of the last, or withdraws it |
 | `GET /villages`, `/villages/:id/parcels`, `/villages/:id/households` | Enumerator | Lists, which take `?code=` |
 | `GET /parcels/:id`, `/households/:id` | Enumerator | One of them |
-| `POST /villages`, and `PUT`, `DELETE /villages/:id` | Supervisor | `{code, name}` |
+| `POST /villages`, and `PUT`, `DELETE /villages/:id` | Supervisor | `{code, name, tolerance}`. A `tolerance` is from 0 to 1000. If it's omitted, a new village has 0, and a `PUT` leaves it as it was |
 | `POST /villages/:id/parcels`, and `PUT`, `DELETE /parcels/:id` | Supervisor | `{code, size}` |
 | `POST /villages/:id/households`, and `PUT`, `DELETE /households/:id` | Enumerator | `{code, name}` |
 | `GET`, `PUT /households/:id/account` | Enumerator | The whole account, as above. Terms are `lease` or `sharecrop`, and a sublease is a tenant's `let_out`. To change an account, send its `revision` as `replaces` |

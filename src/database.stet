@@ -199,5 +199,12 @@ pub Migrations is db.Schema {
         create index party_by_household on party (household)
         """,
     ),
+    db.step(
+      "add_village_tolerance",
+      """
+        alter table village
+          add column tolerance bigint not null default 0 check (tolerance between 0 and 1000)
+        """,
+    ),
   ]
 }

@@ -10,6 +10,9 @@ const max_area = 100_000_000_000
 pub type Area = Int where 0 <= it <= max_area
 pub type PositiveArea = Int where 1 <= it <= max_area
 
+// How far a letting's two sides may differ, on each of its terms, and still count as agreed.
+pub type Tolerance = Int where 0 <= it <= 1000
+
 pub type HouseholdId = Int
 pub type ParcelId = Int
 

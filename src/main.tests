@@ -1345,6 +1345,65 @@ test "whatever fails, a request's rulings are saved all or none, and a retry sav
   })
 }
 
+// ## A village's tolerance
+
+// The body for a village whose tolerance is written as `value`.
+fn tolerating(code: Str, value: Str) -> Text {
+  named(code).trim_suffix("}") + `,"tolerance":` + value + "}"
+}
+
+fn set_tolerance(village: Int, tolerance: Int) {
+  code = village_totals(village).text_at("village.code")
+  expect admin().put("/villages/{village}", tolerating(code, "{tolerance}")).status() == 204
+}
+
+fn tolerances() -> List<Int> {
+  rows_in(admin().get("/villages"), "items", ["tolerance"]).map(row => row[0])
+}
+
+test "a tolerance is from 0 to 1000, and stays until a supervisor gives another" {
+  with_server(() => {
+    (east, eve) = (add_village("east"), add_user("eve", "enumerator"))
+    for value in ["-1", "1001", "1.5", `"50"`, "null", "true"] {
+      expect admin().post("/villages", tolerating("west", value)).status() == 400
+      expect admin().put("/villages/{east}", tolerating("east", value)).status() == 400
+    }
+
+    expect admin().post("/villages", tolerating("west", "1000")).status() == 201
+    expect tolerances() == [0, 1000]
+    set_tolerance(east, 1000)
+    expect admin().put("/villages/{east}", `{"code":"east","name":"Eastfield"}`).status() == 204
+    expect eve.put("/villages/{east}", tolerating("east", "5")).status() == 403
+
+    shown = `{"id":1,"code":"east","name":"Eastfield","tolerance":1000}`
+    expect eve.get("/villages").json_at("items.0") == shown
+    for report in ["totals", "visits"] {
+      expect admin().get("/villages/{east}/{report}").json_at("village") == shown
+    }
+
+    set_tolerance(east, 0)
+    expect tolerances() == [0, 1000]
+    expect eve.post("/villages/{east}/households", tolerating("ann", "5")).status() == 400
+  })
+}
+
+test "renaming a village doesn't undo a tolerance that's set at the same moment" {
+  set_time_limit(5m)
+  with_server(() => {
+    path = "/villages/{add_village("east")}"
+    bodies = [named("west"), tolerating("east", "50")]
+    statuses =
+      simulate(only: [], () => tasks.map_index(2, at => { admin().put(path, bodies[at]).status() }))
+
+    expect statuses == [204, 204] and tolerances() == [50]
+  })
+}
+
+test "a village that was saved before there were tolerances has one of 0" {
+  old_rows: [Sql; 1] = ["insert into village (code, name) values ('east', 'east')"]
+  with_old_rows(old_rows, () => { expect tolerances() == [0] })
+}
+
 // ## All four reports, against the slow models
 // The models number households from 0, and the server from 1.
 

@@ -9,7 +9,7 @@ import server/row
 import server/verbs { Verbs }
 import ./access { AnyUser, Supervisor }
 import ./api { Added, Name, Paging }
-import ./land { HouseholdId, ParcelId, PositiveArea }
+import ./land { HouseholdId, ParcelId, PositiveArea, Tolerance }
 
 pub fn add_routes(edit router: http.Router<access.Caller>) {
   router.read("GET /villages", list_villages)
@@ -48,7 +48,10 @@ data Filter is http.Query { code: Code? = none }
 
 // ## Villages
 
-pub data Village is Json, Row { id: Int, code: Text, name: Text }
+pub data Village is Json, Row { id: Int, code: Text, name: Text, tolerance: Tolerance }
+
+data NewVillage { code: Code, name: Name, tolerance: Tolerance? = none }
+NewVillage is Json { null_is_none = false }
 
 pub fn find_village(edit tx: Tx, id: Int) -> Village {
   error.found(tx.find<Village>(access.villages(), id))
@@ -60,16 +63,19 @@ fn list_villages(_: AnyUser, filter: Filter, paging: Paging) -> Page<Village> {
   db.page<Village>(rows, "id", paging.page())
 }
 
-fn add_village(supervisor: Supervisor, edit tx: Tx, new: Labels) -> Created<Added> {
+fn add_village(supervisor: Supervisor, edit tx: Tx, new: NewVillage) -> Created<Added> {
   Created(row.required(tx.execute_one<Added>("""
-    insert into {access.writable_villages(supervisor)} (code, name) values ({new.code}, {new.name})
-    returning id
+    insert into {access.writable_villages(supervisor)} (code, name, tolerance)
+    values ({new.code}, {new.name}, {new.tolerance else 0}) returning id
     """)))
 }
 
-fn correct_village(supervisor: Supervisor, edit tx: Tx, id: Int, new: Labels) {
-  villages = access.writable_villages(supervisor)
-  tx.must_change("update {villages} set code = {new.code}, name = {new.name} where id = {id}")
+fn correct_village(supervisor: Supervisor, edit tx: Tx, id: Int, new: NewVillage) {
+  tx.must_change("""
+    update {access.writable_villages(supervisor)}
+    set code = {new.code}, name = {new.name}, tolerance = coalesce({new.tolerance}, tolerance)
+    where id = {id}
+    """)
 }
 
 fn remove_village(supervisor: Supervisor, edit tx: Tx, id: Int) {
