@@ -81,7 +81,7 @@ spec fn is_asked_about(
   interviewed: Set<HouseholdId>,
 ) -> Bool {
   sides: List<HouseholdId> = [letting.landlord, letting.tenant]
-  if letting.landlord_says == letting.tenant_says {
+  if letting.landlord_says == letting.tenant_says or letting.is_tolerated {
     finding.problem == :circular(parcel.show(letting)) and finding.ask == sides
   } else if interviewed.has(letting.landlord) and interviewed.has(letting.tenant) {
     finding.problem == :disputed(letting) and finding.ask == sides

@@ -1,7 +1,7 @@
 // Where each square meter of one parcel has got to. Land starts out unresolved, and can only be
 // moved from one place in the ledger to another, so none is lost or counted twice.
 import ./land { Area, HouseholdId, Statement }
-import ./lettings { Letting }
+import ./lettings { Letting, Version }
 import ./shares { sure_share, sure_shares }
 
 part proofs/ledger
@@ -34,12 +34,14 @@ pub type Ledger {
       == owned_by(@holders, household) + passed_to(@transfers, household)
   }
 
-  // A tenant gets land only by a letting that both sides report alike, and no more than they say.
+  // A tenant gets land only by a letting that both sides report alike, or within tolerance, and no
+  // more than the landlord says.
   claim every transfer in @transfers {
     if transfer.passed > 0 {
-      transfer.letting.landlord_says == transfer.letting.tenant_says
+      (transfer.letting.landlord_says == transfer.letting.tenant_says
+          or transfer.letting.is_tolerated)
         and transfer.passed
-          <= transfer.letting.tenant_says.lease + transfer.letting.tenant_says.sharecrop
+          <= transfer.letting.landlord_says.lease + transfer.letting.landlord_says.sharecrop
     }
   }
 
@@ -136,13 +138,18 @@ spec fn area_let_by(transfers: [Transfer], household: HouseholdId) -> Int {
   })
 }
 
+// Within tolerance, the tenant is taken to say what the landlord does.
+spec fn tenants_side(letting: Letting) -> Version {
+  if letting.is_tolerated { letting.landlord_says } else { letting.tenant_says }
+}
+
 spec fn larger_figure(letting: Letting) -> Int {
-  (given, taken) = (letting.landlord_says, letting.tenant_says)
+  (given, taken) = (letting.landlord_says, tenants_side(letting))
   max(given.lease + given.sharecrop, taken.lease + taken.sharecrop)
 }
 
 pub spec fn smaller_figure(letting: Letting) -> Int {
-  (given, taken) = (letting.landlord_says, letting.tenant_says)
+  (given, taken) = (letting.landlord_says, tenants_side(letting))
   min(given.lease + given.sharecrop, taken.lease + taken.sharecrop)
 }
 
@@ -300,8 +307,8 @@ spec fn wanted_by(transfer: Transfer) -> Int {
 }
 
 pub spec fn agreed_area(letting: Letting) -> Int {
-  if letting.landlord_says != letting.tenant_says { return 0 }
-  letting.tenant_says.lease + letting.tenant_says.sharecrop
+  if letting.landlord_says != tenants_side(letting) { return 0 }
+  letting.landlord_says.lease + letting.landlord_says.sharecrop
 }
 
 fn Ledger.record(edit self, transfer: Transfer) {

@@ -1,6 +1,6 @@
 // Sets each landlord's word on a parcel beside the tenant's.
 import json { Json }
-import ./land { Deal, HouseholdId, Statement, Terms }
+import ./land { Deal, HouseholdId, Statement, Terms, Tolerance }
 
 part proofs/lettings
 
@@ -20,7 +20,10 @@ pub data Letting {
   tenant: HouseholdId,
   landlord_says: Version = Version {},
   tenant_says: Version = Version {},
+  is_tolerated: Bool = false,  // The two sides differ, but are within tolerance.
 }
+
+pub Letting is Json { skip is_tolerated }
 
 // A letting as a report has it. The two sides are the households' own words, even if it's ruled.
 pub data ShownLetting is Json {
@@ -29,26 +32,41 @@ pub data ShownLetting is Json {
   landlord_says: Version,
   tenant_says: Version,
   ruled: Version? = none,
+  within_tolerance: Bool? = none,  // It's true, or else left out.
 }
 
 pub fn Letting.shown(self, ruled: Version?) -> ShownLetting {
-  Letting { landlord, tenant, landlord_says, tenant_says } = self
-  ShownLetting { landlord, tenant, landlord_says, tenant_says, ruled }
+  Letting { landlord, tenant, landlord_says, tenant_says, is_tolerated } = self
+  within_tolerance = if is_tolerated { some(true) } else { none }
+  ShownLetting { landlord, tenant, landlord_says, tenant_says, ruled, within_tolerance }
 }
 
-pub fn Letting.is_agreed(self) -> Bool { @landlord_says == @tenant_says }
+fn Letting.is_within(self, tolerance: Tolerance) -> Bool {
+  are_close(@landlord_says.lease, @tenant_says.lease, tolerance)
+    and are_close(@landlord_says.sharecrop, @tenant_says.sharecrop, tolerance)
+}
 
-// The larger of the two figures, since the tenant may be working that much.
+// Terms that only one side reports are never close, however small the area.
+fn are_close(given: Size, taken: Size, tolerance: Tolerance) -> Bool {
+  (given == 0) == (taken == 0) and (given - taken).abs() <= tolerance
+}
+
+pub fn Letting.is_agreed(self) -> Bool { @is_tolerated or @landlord_says == @tenant_says }
+
+// The larger of the two figures, since the tenant may be working that much. Within tolerance, only
+// the landlord's figure counts, here and below.
 pub fn Letting.area(self) -> Int {
   claim result == @landlord_says.lease + @landlord_says.sharecrop
     or result == @tenant_says.lease + @tenant_says.sharecrop
 
-  max(@landlord_says.lease + @landlord_says.sharecrop, @tenant_says.lease + @tenant_says.sharecrop)
+  given = @landlord_says.lease + @landlord_says.sharecrop
+  if @is_tolerated { given } else { max(given, @tenant_says.lease + @tenant_says.sharecrop) }
 }
 
 // The smaller of the two figures. Both sides say that at least this much is let.
 pub fn Letting.least_area(self) -> Int {
-  min(@landlord_says.lease + @landlord_says.sharecrop, @tenant_says.lease + @tenant_says.sharecrop)
+  given = @landlord_says.lease + @landlord_says.sharecrop
+  if @is_tolerated { given } else { min(given, @tenant_says.lease + @tenant_says.sharecrop) }
 }
 
 pub fn Letting.agreed_area(self) -> Int {
@@ -56,9 +74,15 @@ pub fn Letting.agreed_area(self) -> Int {
 }
 
 // Returns each letting that either side mentions, once, in order of landlord and then tenant.
-pub fn pair_up(statements: [Statement]) -> List<Letting> {
+pub fn pair_up(statements: [Statement], tolerance: Tolerance = 0) -> List<Letting> {
   claim result.all_distinct(letting => letting.pair())
   claim every letting in result { is_as_said(statements, letting) }
+  claim every letting in result {
+    letting.is_tolerated
+      == (letting.landlord_says != letting.tenant_says
+        and is_agreed_in(statements, letting.pair(), tolerance))
+  }
+
   claim every pair: Pair {
     is_mentioned(statements, pair) == any letting in result { letting.pair() == pair }
   }
@@ -72,7 +96,13 @@ pub fn pair_up(statements: [Statement]) -> List<Letting> {
     note(edit lettings, statement.household, :tenant, statement.taken_in)
   }
 
-  lettings.values().sorted_by(letting => (letting.landlord, letting.tenant))
+  var all = lettings.values().sorted_by(letting => (letting.landlord, letting.tenant))
+  for edit letting in all {
+    letting.is_tolerated =
+      letting.landlord_says != letting.tenant_says and letting.is_within(tolerance)
+  }
+
+  all
 }
 
 // A landlord, and then its tenant.
@@ -163,11 +193,19 @@ pub spec fn is_mentioned(statements: [Statement], pair: Pair) -> Bool {
     or said(statements, pair, :tenant, :sharecrop) > 0
 }
 
-// Both households say that there's a letting, for the same area on the same terms.
-pub spec fn is_agreed_in(statements: [Statement], pair: Pair) -> Bool {
+// Both households say that there's a letting, on the same terms, and on each of those their figures
+// differ by no more than the tolerance.
+pub spec fn is_agreed_in(statements: [Statement], pair: Pair, tolerance: Int) -> Bool {
   is_mentioned(statements, pair)
-    and said(statements, pair, :landlord, :lease) == said(statements, pair, :tenant, :lease)
-    and said(statements, pair, :landlord, :sharecrop) == said(statements, pair, :tenant, :sharecrop)
+    and is_agreed_on(statements, pair, :lease, tolerance)
+    and is_agreed_on(statements, pair, :sharecrop, tolerance)
+}
+
+spec fn is_agreed_on(statements: [Statement], pair: Pair, terms: Terms, tolerance: Int) -> Bool {
+  given = said(statements, pair, :landlord, terms)
+  taken = said(statements, pair, :tenant, terms)
+  (given == 0 and taken == 0)
+    or (given > 0 and taken > 0 and given - tolerance <= taken <= given + tolerance)
 }
 
 // Each side of the letting is that household's own word, and all of it.

@@ -1,5 +1,5 @@
 // Follows one parcel from its owners, down the lettings, to those who work it.
-import ./land { Area, HouseholdId, Statement }
+import ./land { Area, HouseholdId, Statement, Tolerance }
 import ./landlords { is_among }
 import ./ledger { Ledger, Transfer, is_shared_out, surely_owned }
 import ./lettings { Letting }
@@ -9,7 +9,7 @@ part proofs/tracing
 type ByLandlord = Map<HouseholdId, List<Letting>>
 
 // Takes at most one statement from each household.
-pub fn trace_parcel(size: Area, statements: [Statement]) -> Ledger {
+pub fn trace_parcel(size: Area, statements: [Statement], tolerance: Tolerance = 0) -> Ledger {
   claim result.size == size
   claim every household: HouseholdId {
     result.owned(household) == surely_owned(size, statements, household)
@@ -17,7 +17,7 @@ pub fn trace_parcel(size: Area, statements: [Statement]) -> Ledger {
 
   // Each letting is dealt with once. These don't say that an agreed one which is held is on a ring,
   // only that its landlord is short. tracing.tests checks that against a model.
-  claim is_permutation(lettings_in(result.transfers), lettings.pair_up(statements))
+  claim is_permutation(lettings_in(result.transfers), lettings.pair_up(statements, tolerance))
   claim every landlord: HouseholdId { has_let_fairly(result, landlord) }
   claim every household: HouseholdId { is_counted(result, statements, household) }
 
@@ -28,24 +28,30 @@ pub fn trace_parcel(size: Area, statements: [Statement]) -> Ledger {
 
   // Nobody below a disputed letting is counted for its land, however far down they are.
   claim every below: Set<HouseholdId> {
-    if has_no_agreed_source(statements, below) {
+    if has_no_agreed_source(statements, tolerance, below) {
       every household in below { result.cultivated(household) + result.idle(household) == 0 }
     }
   }
 
   var traced = Ledger(size, statements)
-  all = lettings.pair_up(statements)
+  all = lettings.pair_up(statements, tolerance)
   let_out_all(edit traced, all)
   count_everyone(edit traced, statements)
-  proof cut_off_as_said(traced, statements, all)
+  proof cut_off_as_said(traced, statements, tolerance, all)
   traced
 }
 
 // None of these says that it owns land, or has an agreed letting from anyone but another of them.
-spec fn has_no_agreed_source(statements: [Statement], below: Set<HouseholdId>) -> Bool {
+spec fn has_no_agreed_source(
+  statements: [Statement],
+  tolerance: Int,
+  below: Set<HouseholdId>,
+) -> Bool {
   (every statement in statements { statement.owned == 0 or not below.has(statement.household) })
     and every pair: lettings.Pair {
-      if below.has(pair.1) and lettings.is_agreed_in(statements, pair) { below.has(pair.0) }
+      if below.has(pair.1) and lettings.is_agreed_in(statements, pair, tolerance) {
+        below.has(pair.0)
+      }
     }
 }
 

@@ -37,6 +37,14 @@ test "an agreed sublease below a disputed lease stays unresolved" {
   expect cultivated(traced) == [400, 0, 0, 0] and traced.areas().unresolved == 600
 }
 
+test "land passes down lettings that are within tolerance, at the landlords' figures" {
+  var statements = chain()
+  statements[1].taken_in = [lease(ann, 650)]
+  statements[2].taken_in = [sharecrop(bo, 151)]
+  expect cultivated(trace_parcel(1000, statements, tolerance: 50)) == [400, 400, 200, 0]
+  expect cultivated(trace_parcel(1000, statements, tolerance: 49)) == [350, 0, 0, 0]
+}
+
 test "a disputed sublease leaves the land above it counted" {
   var statements = chain()
   statements[2].taken_in = [sharecrop(bo, 250)]

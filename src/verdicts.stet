@@ -1,7 +1,7 @@
 // What a supervisor may rule, and the grounds on which a ruling stands.
 import json { Json }
 import ./land { Area, HouseholdId, PositiveArea, ReportedParcel }
-import ./lettings { Letting, Pair }
+import ./lettings { Letting, Pair, Version }
 
 pub data Share is Json { household: HouseholdId, area: PositiveArea }
 
@@ -35,7 +35,20 @@ pub fn Verdict.named(self) -> List<HouseholdId> {
 pub data Grounds { interviewed: List<HouseholdId>, figures: Figures }
 pub Grounds is Json { is_saved = true }
 
-pub type Figures = ownership(size: Area, claims: List<Share>) | letting(Letting)
+pub type Figures = ownership(size: Area, claims: List<Share>) | letting(Sides)
+
+// Just the households' own words, so a change of tolerance can't make a ruling lapse.
+pub data Sides {
+  landlord: HouseholdId,
+  tenant: HouseholdId,
+  landlord_says: Version = Version {},
+  tenant_says: Version = Version {},
+}
+
+fn sides_of(letting: Letting) -> Sides {
+  Letting { landlord, tenant, landlord_says, tenant_says, .. } = letting
+  Sides { landlord, tenant, landlord_says, tenant_says }
+}
 
 // The grounds that each of these would have, if it were ruled now.
 pub fn grounds_for(
@@ -50,7 +63,7 @@ pub fn grounds_for(
   verdicts.map(verdict => Grounds {
     interviewed: verdict.named().filter(household => interviewed.has(household)),
     figures: match verdict.matter() {
-      some(pair) => :letting(own_words[pair])
+      some(pair) => :letting(sides_of(own_words[pair]))
       none => :ownership(parcel.size, claims_to_own(parcel))
     },
   })
@@ -68,9 +81,15 @@ spec fn are_grounds(
       and are_claims(claims, parcel)
       and grounds.interviewed
         == shares.map(share => share.household).filter(owner => interviewed.has(owner))
-    :letting(ruled) => grounds.figures is :letting(letting)
-      and letting.pair() == (ruled.landlord, ruled.tenant)
-      and lettings.is_as_said(parcel.statements, letting)
+    :letting(ruled) => grounds.figures
+        is :letting(Sides { landlord, tenant, landlord_says, tenant_says })
+      and (landlord, tenant) == (ruled.landlord, ruled.tenant)
+      and lettings.is_as_said(parcel.statements, Letting {
+        landlord,
+        tenant,
+        landlord_says,
+        tenant_says,
+      })
       and grounds.interviewed
         == [ruled.landlord, ruled.tenant].filter(side => interviewed.has(side))
   }

@@ -18,7 +18,7 @@ fn letting_of(parcel: Model, landlord: HouseholdId, tenant: HouseholdId) -> Lett
 }
 
 pub fn shown_of(parcel: Model, from: HouseholdId, to: HouseholdId) -> ShownLetting {
-  Letting { landlord, tenant, landlord_says, tenant_says } = letting_of(parcel, from, to)
+  Letting { landlord, tenant, landlord_says, tenant_says, .. } = letting_of(parcel, from, to)
   ruled = parcel.ruling_on(from, to)
     .map(found => Version { lease: found.lease, sharecrop: found.sharecrop })
   ShownLetting { landlord, tenant, landlord_says, tenant_says, ruled }

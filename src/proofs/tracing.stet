@@ -92,22 +92,29 @@ proof fn allotted_fairly(made: [Transfer], available: Int, own: [Letting], ring:
   }
 }
 
-proof fn cut_off_as_said(traced: Ledger, statements: [Statement], all: [Letting]) {
+proof fn cut_off_as_said(traced: Ledger, statements: [Statement], tolerance: Int, all: [Letting]) {
   require is_permutation(lettings_in(traced.transfers), all)
   require every letting in all { lettings.is_as_said(statements, letting) }
+  require every letting in all {
+    if letting.is_tolerated { lettings.is_agreed_in(statements, letting.pair(), tolerance) }
+  }
+
+  require tolerance >= 0
   require every household: HouseholdId {
     traced.owned(household) == surely_owned(traced.size, statements, household)
   }
 
   claim every below: Set<HouseholdId> {
-    if has_no_agreed_source(statements, below) {
+    if has_no_agreed_source(statements, tolerance, below) {
       ledger.is_cut_off(traced.holders, traced.transfers, below)
     }
   } by {
     prove every household in below { traced.owned(household) == 0 }
 
     prove every transfer in traced.transfers {
-      if transfer.passed > 0 { lettings.is_agreed_in(statements, transfer.letting.pair()) }
+      if transfer.passed > 0 {
+        lettings.is_agreed_in(statements, transfer.letting.pair(), tolerance)
+      }
     }
   }
 }
