@@ -23,7 +23,9 @@ const batch_size = 1000
 pub fn gather(edit tx: Tx, rows: Rows<Parcels>) -> Evidence {
   var parcels = List<ReportedParcel>(), involved = Set<HouseholdId>()
   for batch in tx.all<Parcel>("select * from {rows} order by id").chunks(batch_size) {
-    reported = statements.on_parcels(edit tx, batch)
+    tolerances = register.tolerances_for(edit tx, batch)
+    var reported = statements.on_parcels(edit tx, batch)
+    for at, parcel in batch { reported[at].tolerance = tolerances[parcel.village] }
     standing = docket.standing_on(edit tx, reported, access.rulings())
     for parcel in take reported {
       for statement in parcel.statements {

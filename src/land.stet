@@ -44,9 +44,11 @@ pub data ReportedParcel {
   size: Area,
   statements: List<Statement>,
   ruled: Ruled? = none,
+  tolerance: Tolerance = 0,  // That of the village where it lies.
 }
 
-// The statements that the reports go by.
+// The statements that the reports go by. A ruled letting's two sides are the same in these, so the
+// tolerance has no effect on it.
 pub fn ReportedParcel.counted(self) -> [Statement] {
   if @ruled is some(ruled) { ruled.statements } else { @statements }
 }

@@ -1404,6 +1404,153 @@ test "a village that was saved before there were tolerances has one of 0" {
   with_old_rows(old_rows, () => { expect tolerances() == [0] })
 }
 
+fn anns_rounded_field(site: Site) -> Entry {
+  Entry { ..anns_field(site), let_out: [lease(site.bo, 560)] }
+}
+
+// Ann owns the field, leaves 100 idle, and says that she leases 560 to Bo. He says 600.
+fn set_up_rounding(tolerance: Int = 50) -> Site {
+  site = set_up_site()
+  if tolerance > 0 { set_tolerance(site.village, tolerance) }
+  say(site.ann, [anns_rounded_field(site)])
+  say(site.bo, [bos_field(site, 600)])
+  site
+}
+
+fn problem_kinds(parcel: Int) -> List<Text> {
+  reply = tracing_of(parcel)
+  List.filled_by(reply.int_at("problems.size"), at => reply.text_at("problems.{at}.kind"))
+}
+
+fn is_untroubled(site: Site) -> Bool {
+  problem_kinds(site.field).is_empty() and return_visits(site.village).is_empty()
+}
+
+test "a tolerance settles a small difference at once, and changes neither account" {
+  with_server(() => {
+    site = set_up_rounding(tolerance: 0)
+    Site { village, field, ann, bo, .. } = site
+    accounts = [ann, bo].map(who => admin().get("/households/{who}/account").body)
+    seen = stamp_of(field)
+    expect areas_in(village_totals(village)) == (300, 100, 600)
+
+    set_tolerance(village, 50)
+    expect areas_in(village_totals(village)) == (900, 100, 0) and is_untroubled(site)
+    expect cultivators_of(village) == [[ann, 340], [bo, 560]]
+    expect village_totals(village).int_at("unresolved_without_rulings") == 0
+    expect tracing_of(field).json_at("lettings")
+      == `[{"landlord":1,"tenant":2,"landlord_says":{"lease":560,"sharecrop":0},`
+        + `"tenant_says":{"lease":600,"sharecrop":0},"within_tolerance":true,"passed":560}]`
+    expect stamp_of(field) != seen and is_stale(rule_on(field, seen, [leasing(ann, bo, 580)]))
+    expect [ann, bo].map(who => admin().get("/households/{who}/account").body) == accounts
+
+    set_tolerance(village, 0)
+    expect areas_in(village_totals(village)) == (300, 100, 600)
+  })
+}
+
+test "a tenant may differ by the tolerance either way, but no more, and not on the terms" {
+  with_server(() => {
+    site = set_up_rounding()
+    Site { village, field, ann, bo, .. } = site
+    for area in [510, 610, 560] {
+      say(bo, [bos_field(site, area)])
+      expect cultivators_of(village) == [[ann, 340], [bo, 560]] and is_untroubled(site)
+      expect tracing_of(field).contains("within_tolerance") == (area != 560)
+    }
+
+    for (deal, areas) in [
+      (lease(ann, 509), (340, 100, 560)),
+      (lease(ann, 611), (289, 100, 611)),
+      (sharecrop(ann, 560), (340, 100, 560)),
+    ] {
+      say(bo, [Entry { parcel: field, taken_in: [deal] }])
+      expect problem_kinds(field) == ["disputed"] and areas_in(village_totals(village)) == areas
+      expect not tracing_of(field).contains("tolera")
+    }
+  })
+}
+
+test "the tolerance is for each of the terms, and not for one side's word or a claim to own" {
+  with_server(() => {
+    Site { village, field, ann, bo, .. } = set_up_rounding()
+    say(ann, [Entry { parcel: field, owned: 1000, let_out: [lease(bo, 300), sharecrop(bo, 200)] }])
+    say(bo, [Entry { parcel: field, taken_in: [lease(ann, 340), sharecrop(ann, 240)] }])
+    expect cultivators_of(village) == [[ann, 500], [bo, 500]]
+
+    say(ann, [Entry { parcel: field, owned: 1000, let_out: [lease(bo, 30)] }])
+    say(bo, [])
+    expect problem_kinds(field) == ["disputed"]
+    expect areas_in(village_totals(village)) == (970, 0, 30)
+
+    say(ann, [Entry { parcel: field, owned: 980 }])
+    expect problem_kinds(field) == ["unclaimed"]
+    expect areas_in(village_totals(village)) == (980, 0, 20)
+  })
+}
+
+test "a sublease may be within tolerance too" {
+  with_server(() => {
+    site = set_up_rounding()
+    Site { village, field, ann, bo, cy, .. } = site
+    say(bo, [Entry { ..bos_field(site, 600), let_out: [lease(cy, 200)] }])
+    say(cy, [Entry { parcel: field, taken_in: [lease(bo, 230)] }])
+    expect cultivators_of(village) == [[ann, 340], [bo, 360], [cy, 200]] and is_untroubled(site)
+    for at in 0..2 {
+      expect tracing_of(field).json_at("lettings.{at}.within_tolerance") == "true"
+    }
+  })
+}
+
+test "a ruling outweighs the tolerance, and stands when that changes" {
+  with_server(() => {
+    site = set_up_rounding()
+    Site { village, field, ann, bo, .. } = site
+    _ = rule(field, [leasing(ann, bo, 580)])
+    for (tolerance, unresolved) in [(50, 0), (0, 600), (1000, 0)] {
+      set_tolerance(village, tolerance)
+      expect statuses_in(village) == ["standing"]
+      expect cultivators_of(village) == [[ann, 320], [bo, 580]]
+      expect tracing_of(field).int_at("lettings.0.ruled.lease") == 580
+      expect not tracing_of(field).contains("within_tolerance")
+      expect village_totals(village).int_at("unresolved_without_rulings") == unresolved
+    }
+
+    // Once it has lapsed, the tolerance applies again.
+    say(bo, [bos_field(site, 590)])
+    expect cultivators_of(village) == [[ann, 340], [bo, 560]]
+    expect tracing_of(field).contains("within_tolerance")
+  })
+}
+
+test "the tolerance is that of the village where the parcel lies" {
+  with_server(() => {
+    (east, west) = (add_village("east"), add_village("west"))
+    (ann, bo) = (add_household(west, "ann"), add_household(west, "bo"))
+    fields = [add_parcel(east, "1", 1000), add_parcel(west, "1", 1000)]
+    say(ann, fields.map(parcel => Entry {
+      parcel,
+      owned: 1000,
+      idle: 100,
+      let_out: [lease(bo, 560)],
+    }))
+
+    say(bo, fields.map(parcel => Entry { parcel, taken_in: [lease(ann, 600)] }))
+
+    var stamps = Set.of(fields.map(stamp_of))
+    for tolerance in [49, 50] {
+      set_tolerance(east, tolerance)
+      expect stamps.add(stamp_of(fields[0])) and stamps.has(stamp_of(fields[1]))
+    }
+
+    expect areas_in(village_totals(east)) == (900, 100, 0)
+    expect areas_in(village_totals(west)) == (300, 100, 600)
+    holding = admin().get("/households/{bo}/holding")
+    expect holding.int_at("cultivated") == 560
+    expect rows_in(holding, "parcels", ["parcel", "cultivated"]) == [[1, 560], [2, 0]]
+  })
+}
+
 // ## All four reports, against the slow models
 // The models number households from 0, and the server from 1.
 

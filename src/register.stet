@@ -91,6 +91,13 @@ pub fn find_parcel(edit tx: Tx, id: ParcelId) -> Parcel {
   error.found(tx.find<Parcel>(access.parcels(), id))
 }
 
+// Returns the tolerance of each village where one of these lies, by the village's id.
+pub fn tolerances_for(edit tx: Tx, parcels: [Parcel]) -> Map<Int, Tolerance> {
+  ids = Set.of(parcels.map(parcel => parcel.village)).keys()
+  villages = tx.all<Village>("select * from {access.villages()} where id = any({ids})")
+  Map.of(villages, village => (village.id, village.tolerance))
+}
+
 fn list_parcels(
   _: AnyUser,
   edit tx: Tx,

@@ -164,7 +164,7 @@ fn tracing_of(
   claim result.cultivated + result.idle + result.unresolved == result.parcel.size
   claim result.cultivated == result.holders.sum(holder => holder.cultivated)
   claim result.idle == result.holders.sum(holder => holder.idle)
-  spec ledger = tracing.trace_parcel(parcel.size, reported.counted())
+  spec ledger = tracing.trace_parcel(parcel.size, reported.counted(), reported.tolerance)
   claim result.holders.all_distinct(holder => holder.household)
   claim every holder in result.holders {
     holder.owned == ledger.owned(holder.household)
@@ -178,7 +178,7 @@ fn tracing_of(
     }
   }
 
-  traced = tracing.trace_parcel(parcel.size, reported.counted())
+  traced = tracing.trace_parcel(parcel.size, reported.counted(), reported.tolerance)
   areas = traced.areas()
   holders = traced.holders.map((household, holder) => {
     TracedHolder {
@@ -260,7 +260,8 @@ fn holding_of(household: Household, parcels: [ReportedParcel]) -> Holding {
     )
 
     if not parcel.counted().any(said => said.household == household.id) { continue }
-    holder = tracing.trace_parcel(parcel.size, parcel.counted()).holders[household.id]
+    traced = tracing.trace_parcel(parcel.size, parcel.counted(), parcel.tolerance)
+    holder = traced.holders[household.id]
     plots.push(Plot { parcel: parcel.id, cultivated: holder.cultivated, idle: holder.idle })
   }
 

@@ -11,6 +11,9 @@ pub fn stamp_of(evidence: Evidence, history: History) -> Text {
   [parcel] = evidence.parcels else panic("a stamp is for one parcel")
   var hash = Sha256()
   hash.add(json.encode([parcel.id, parcel.size]))
+
+  // Leaving out a 0 keeps the stamps that were given before there were tolerances.
+  if parcel.tolerance > 0 { hash.add(json.encode(parcel.tolerance)) }
   hash.add(json.encode(evidence.interviewed.keys().sorted()))
   hash.add(json.encode(history))
 

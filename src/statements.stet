@@ -56,6 +56,7 @@ pub fn by_household(edit tx: Tx, household: HouseholdId) -> List<(ParcelId, Stat
   )
 }
 
+// Returns the parcels in the same order.
 pub fn on_parcels(edit tx: Tx, parcels: [Parcel]) -> List<ReportedParcel> {
   ids = parcels.map(parcel => parcel.id)
   found = load(

@@ -38,12 +38,12 @@ pub fn add_up(parcels: [ReportedParcel]) -> Totals {
         and idle_by(totals.by_household, household) == idle_in(parcels[..at], household)
     }
 
-    traced = tracing.trace_parcel(parcel.size, parcel.counted())
+    traced = tracing.trace_parcel(parcel.size, parcel.counted(), parcel.tolerance)
     totals.add(traced)
     totals.unresolved_without_rulings += if parcel.ruled is none {
       traced.areas().unresolved
     } else {
-      tracing.trace_parcel(parcel.size, parcel.statements).areas().unresolved
+      tracing.trace_parcel(parcel.size, parcel.statements, parcel.tolerance).areas().unresolved
     }
   }
 
@@ -115,17 +115,17 @@ pub spec fn idle_in(parcels: [ReportedParcel], household: HouseholdId) -> Int {
 
 // A claim can only add up calls that are known to return. To a proof, this is none if one doesn't.
 pub fn ledger_of(parcel: ReportedParcel) -> Ledger? {
-  tracing.trace_parcel(parcel.size, parcel.counted())
+  tracing.trace_parcel(parcel.size, parcel.counted(), parcel.tolerance)
 }
 
-// What the accounts alone leave unresolved.
+// What the accounts leave unresolved, with the tolerance but no rulings.
 pub spec fn unresolved_as_said(parcel: ReportedParcel) -> Int {
   traced = unruled_ledger_of(parcel) else return 0
   traced.unowned + traced.holders.values().sum(holder => holder.in_hand)
 }
 
 pub fn unruled_ledger_of(parcel: ReportedParcel) -> Ledger? {
-  tracing.trace_parcel(parcel.size, parcel.statements)
+  tracing.trace_parcel(parcel.size, parcel.statements, parcel.tolerance)
 }
 
 // A household's holding and a village's totals start from different parcels. They still agree,

@@ -14,7 +14,7 @@ pub data Visit { household: HouseholdId?, area: Size, parcels: List<Inquiry> }
 
 pub fn plan(parcels: [ReportedParcel], interviewed: Set<HouseholdId>) -> List<Visit> {
   rank(parcels.flat_map(parcel => {
-    traced = tracing.trace_parcel(parcel.size, parcel.counted())
+    traced = tracing.trace_parcel(parcel.size, parcel.counted(), parcel.tolerance)
     for_parcel(parcel.id, traced, findings.find(traced, parcel, interviewed))
   }))
 }
