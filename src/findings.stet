@@ -23,12 +23,14 @@ pub data Finding {
   problem: Problem,
   ask: List<HouseholdId>,  // It's empty if no household is known to have a part in it.
   losses: List<Loss> = [],
+  is_excused: Bool = false,  // It's only due to a difference that's within tolerance.
 }
 
 // The most by which a problem may leave a household short of the land that it needs.
 pub data Loss { household: HouseholdId, area: Int }
 
 // `interviewed` has each household that has given an account, even if it left this parcel out.
+// `visits.to_report` decides whether an excused finding is reported.
 pub fn find(
   traced: Ledger,
   parcel: ReportedParcel,
@@ -63,12 +65,16 @@ pub fn find(
   }
 
   statements = parcel.counted()
+  overstated = overstated_in(traced.transfers)
   var found = List<Finding>()
-  if about_ownership(traced, statements, interviewed) is some(finding) { found.push(finding) }
+  if about_ownership(traced, statements, overstated, interviewed) is some(finding) {
+    found.push(finding)
+  }
+
   found.append(
     traced.transfers.filter_map(transfer => about_letting(transfer, parcel, interviewed))
   )
-  found.append(statements.filter_map(statement => about_balance(statement)))
+  found.append(statements.filter_map(statement => about_balance(statement, overstated)))
   found.append(statements.filter_map(statement => about_remainder(traced, statement)))
   found
 }
@@ -91,9 +97,23 @@ spec fn is_asked_about(
   }
 }
 
+// How much more each tenant says it takes in, within tolerance, than its landlords say. It's
+// negative if the tenant says less.
+fn overstated_in(transfers: [Transfer]) -> Map<HouseholdId, Int> {
+  var overstated = Map<HouseholdId, Int>()
+  for Transfer { letting, .. } in transfers {
+    if not letting.is_tolerated { continue }
+    taken = letting.tenant_says.lease + letting.tenant_says.sharecrop
+    overstated.get_or_insert(letting.tenant, 0) += taken - letting.area()
+  }
+
+  overstated
+}
+
 fn about_ownership(
   traced: Ledger,
   statements: [Statement],
+  overstated: Map<HouseholdId, Int>,
   interviewed: Set<HouseholdId>,
 ) -> Finding? {
   ownership = Ownership { size: traced.size, claimed: statements.sum(statement => statement.owned) }
@@ -108,7 +128,7 @@ fn about_ownership(
     return Finding { problem: :overclaimed(ownership), ask: owners, losses }
   }
 
-  leads = leads_to_owner(traced.transfers, statements, interviewed)
+  leads = leads_to_owner(traced.transfers, statements, overstated, interviewed)
   Finding { problem: :unclaimed(ownership), ask: if leads.is_empty() { owners } else { leads } }
 }
 
@@ -117,6 +137,7 @@ fn about_ownership(
 fn leads_to_owner(
   transfers: [Transfer],
   statements: [Statement],
+  overstated: Map<HouseholdId, Int>,
   interviewed: Set<HouseholdId>,
 ) -> List<HouseholdId> {
   var spare = Map.of(statements, statement => (statement.household, Int(statement.owned)))
@@ -124,6 +145,8 @@ fn leads_to_owner(
     spare.get_or_insert(transfer.letting.tenant, 0) += transfer.letting.area()
     spare.get_or_insert(transfer.letting.landlord, 0) -= transfer.letting.area()
   }
+
+  for tenant, area in overstated { spare[tenant] += max(0, area) }
 
   var leads = Set<HouseholdId>()
   for transfer in transfers {
@@ -164,10 +187,11 @@ fn about_letting(
   }
 }
 
-fn about_balance(statement: Statement) -> Finding? {
+fn about_balance(statement: Statement, overstated: Map<HouseholdId, Int>) -> Finding? {
+  says_it_holds = statement.owned + statement.taken_in.sum(deal => deal.area)
   balance = Balance {
     household: statement.household,
-    holds: statement.owned + statement.taken_in.sum(deal => deal.area),
+    holds: says_it_holds - (overstated.get(statement.household) else 0),
     lets_out: statement.let_out.sum(deal => deal.area),
     idle: statement.idle,
   }
@@ -176,7 +200,8 @@ fn about_balance(statement: Statement) -> Finding? {
 
   // Too much idle land takes nothing from the tenants.
   loss = Loss { household: balance.household, area: max(0, balance.lets_out - balance.holds) }
-  Finding { problem: :overdrawn(balance), ask: [balance.household], losses: [loss] }
+  is_excused = balance.lets_out + balance.idle <= says_it_holds
+  Finding { problem: :overdrawn(balance), ask: [balance.household], losses: [loss], is_excused }
 }
 
 fn about_remainder(traced: Ledger, statement: Statement) -> Finding? {

@@ -1489,6 +1489,50 @@ test "the tolerance is for each of the terms, and not for one side's word or a c
   })
 }
 
+test "a tenant may leave idle all that it says it has" {
+  with_server(() => {
+    site = set_up_rounding()
+    say(site.bo, [Entry { ..bos_field(site, 600), idle: 600 }])
+    totals = village_totals(site.village)
+    expect areas_in(totals) == (340, 660, 0) and is_untroubled(site)
+    expect rows_in(totals, "cultivators", ["household.id", "idle"])
+      == [[site.ann, 100], [site.bo, 560]]
+  })
+}
+
+test "land that a tolerated difference leaves unresolved is still on a visit" {
+  with_server(() => {
+    site = set_up_rounding()
+    Site { village, field, ann, bo, cy, .. } = site
+    dee = add_household(village, "dee")
+    say(bo, [Entry { ..bos_field(site, 600), let_out: [lease(cy, 300), lease(dee, 300)] }])
+    for who in [cy, dee] {
+      say(who, [Entry { parcel: field, taken_in: [lease(bo, 300)] }])
+    }
+
+    expect cultivators_of(village) == [[ann, 340], [cy, 260], [dee, 260]]
+    expect return_visits(village) == ["bo 40"]
+    expect tracing_of(field).json_at("problems")
+      == `[{"kind":"overdrawn","household":2,"holds":560,"lets_out":600,"idle":0}]`
+  })
+}
+
+test "a tolerated letting on a held ring shows the households' own words in its problem" {
+  with_server(() => {
+    site = set_up_rounding()
+    Site { village, field, ann, bo, .. } = site
+    say(ann, [Entry { ..anns_rounded_field(site), taken_in: [lease(bo, 590)] }])
+    say(bo, [Entry { ..bos_field(site, 600), let_out: [lease(ann, 600)] }])
+    problems =
+      `[{"kind":"circular","landlord":2,"tenant":1,"landlord_says":{"lease":600,"sharecrop":0},`
+        + `"tenant_says":{"lease":590,"sharecrop":0},"within_tolerance":true}]`
+    expect tracing_of(field).json_at("problems") == problems
+    expect admin().get("/villages/{village}/visits").json_at("visits.0.parcels.0.problems")
+      == problems
+    expect return_visits(village) == ["ann 560", "bo 560"]
+  })
+}
+
 test "a sublease may be within tolerance too" {
   with_server(() => {
     site = set_up_rounding()

@@ -179,6 +179,7 @@ fn tracing_of(
   }
 
   traced = tracing.trace_parcel(parcel.size, reported.counted(), reported.tolerance)
+  found = visits.to_report(traced, findings.find(traced, reported, interviewed))
   areas = traced.areas()
   holders = traced.holders.map((household, holder) => {
     TracedHolder {
@@ -197,7 +198,7 @@ fn tracing_of(
     unresolved: areas.unresolved,
     holders: holders.sorted_by(holder => holder.household),
     lettings: lettings_of(traced, reported),
-    problems: findings.find(traced, reported, interviewed).map(finding => finding.problem),
+    problems: found.map(finding => finding.problem),
     rulings: if reported.ruled is some(ruled) { ruled.ids } else { [] },
     stamp,
   }

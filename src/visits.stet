@@ -15,8 +15,51 @@ pub data Visit { household: HouseholdId?, area: Size, parcels: List<Inquiry> }
 pub fn plan(parcels: [ReportedParcel], interviewed: Set<HouseholdId>) -> List<Visit> {
   rank(parcels.flat_map(parcel => {
     traced = tracing.trace_parcel(parcel.size, parcel.counted(), parcel.tolerance)
-    for_parcel(parcel.id, traced, findings.find(traced, parcel, interviewed))
+    for_parcel(parcel.id, traced, to_report(traced, findings.find(traced, parcel, interviewed)))
   }))
+}
+
+// Leaves out the excused findings, unless that would leave unresolved land on no visit. A tenant
+// who rounds up, and sublets it all in several pieces, may leave some in doubt between them.
+pub fn to_report(traced: Ledger, take found: List<Finding>) -> List<Finding> {
+  if not found.any(finding => finding.is_excused) { return found }
+
+  shortages = shortages_in(traced)
+  is_unexplained = unexplained_by(found, shortages)
+  found.retain(finding => {
+    not finding.is_excused or finding.losses.any(loss => {
+      loss.area > 0
+        and shortages.places.get(loss.household) is some(place)
+        and is_unexplained[place]
+    })
+  })
+
+  found
+}
+
+// For each shortage, whether it holds up land, there or further down, that the findings which
+// aren't excused don't account for.
+fn unexplained_by(found: [Finding], shortages: Shortages) -> List<Bool> {
+  var stake = Stake {}
+  for finding in found {
+    if finding.is_excused { continue }
+
+    // Of rival owners, the one with the largest claim answers for the most.
+    stake.add(finding, finding.losses.max_by(loss => loss.area)?.household, shortages)
+  }
+
+  var is_unexplained = shortages.all.map(shortage => shortage.in_hand > 0)
+  stake.follow(shortages, (place, area) => {
+    is_unexplained[place] = area < shortages.all[place].in_hand
+  })
+
+  for place, shortage in reverse shortages.all {
+    if shortage.spreads_to.any(((below, _)) => is_unexplained[below]) {
+      is_unexplained[place] = true
+    }
+  }
+
+  is_unexplained
 }
 
 // Returns the visits that one parcel calls for.
@@ -77,31 +120,35 @@ fn Stake.add(edit self, finding: Finding, visited: HouseholdId?, shortages: Shor
   }
 }
 
-// Each square meter that a landlord lacks is cut from every one of its agreed lettings, and so is
-// lost to each of those tenants in turn. It may be all that holds a ring, so that counts in full.
 fn Stake.unresolved(take self, traced: Ledger, shortages: Shortages) -> Size {
   var area = min(@unowned, traced.unowned)
   for landlord, claimed in @contested { area += min(claimed, traced.in_hand(landlord)) }
+  @follow(shortages, (_, explained) => area += explained)
+  area
+}
 
+// Calls `explains` with each shortage that the losses reach, and how much of its land they explain.
+// Each square meter that a landlord lacks is cut from every one of its agreed lettings, and so is
+// lost to each of those tenants in turn. It may be all that holds a ring, so that counts in full.
+fn Stake.follow(take self, shortages: Shortages, explains: fn(Place, Int)) {
   var waiting = Heap<Place>()
   for place, _ in @losses { waiting.push(place, (a, b) => a < b) }
   while waiting.pop((a, b) => a < b) is some(place) {
     shortage = shortages.all[place]
     lacking = if shortage.is_ring { Int.max_value() } else { @losses[place] }
-    area += if shortage.is_ring {
+    area = if shortage.is_ring {
       shortage.in_hand
     } else {
       explained = (@reserved.get(place) else 0) + shortage.cuts.sum(cut => min(cut, lacking))
       min(explained, shortage.in_hand)
     }
 
+    explains(place, area)
     for (below, cut) in shortage.spreads_to {
       if not @losses.has(below) { waiting.push(below, (a, b) => a < b) }
       @losses.get_or_insert(below, 0) += min(cut, lacking)
     }
   }
-
-  area
 }
 
 // A landlord who can't cover its lettings, or all such landlords on one ring, since what holds one

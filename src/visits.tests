@@ -235,6 +235,70 @@ test "a visit about one square meter is small, however much else is wrong" (
   expect area_of_visit(visits, newcomer.household) < 1000
 }
 
+// ## Within a tolerance of 50
+
+// Ann owns `owned` of 1000, and says that she leases 560 to Bo. Returns each visit's household,
+// area and problems.
+fn below_rounding(
+  tenants: [Statement],
+  owned: Area = 1000,
+) -> List<(HouseholdId?, Int, List<Problem>)> {
+  statements = tenants + [Statement { household: ann, owned, let_out: [lease(bo, 560)] }]
+  parcel = ReportedParcel { id: 1, size: 1000, statements, tolerance: 50 }
+  plan([parcel], Set.of(statements.map(statement => statement.household)))
+    .map(visit => (visit.household, Int(visit.area), visit.parcels[0].problems))
+}
+
+fn taking(
+  tenant: HouseholdId,
+  from: HouseholdId,
+  area: Area,
+  sublets: List<Deal> = [],
+) -> Statement {
+  Statement { household: tenant, taken_in: [lease(from, area)], let_out: sublets }
+}
+
+fn overdrawn(holds: Size, lets_out: Size = 0, idle: Size = 0) -> List<Problem> {
+  [:overdrawn(findings.Balance { household: bo, holds, lets_out, idle })]
+}
+
+test "a tenant is overdrawn if it uses more than both it and its landlord say that it has" {
+  (said, most) = each((600, 600), (520, 560))
+  expect below_rounding([Statement { ..taking(bo, ann, said), idle: most }]).is_empty()
+  expect below_rounding([Statement { ..taking(bo, ann, said), idle: most + 1 }])
+    == [(bo, 0, overdrawn(holds: 560, idle: most + 1))]
+}
+
+test "a tenant who rounds up and sublets it all in one piece isn't visited" {
+  tenants = [taking(bo, ann, 600, [lease(cy, 600)]), taking(cy, bo, 600)]
+  expect below_rounding(tenants).is_empty()
+
+  // Nor is it taken for a landlord whose land has no source.
+  expect below_rounding(tenants, owned: 980) is [(whom, 20, [:unclaimed(_)])] and whom == ann
+}
+
+test "a tenant who rounds up is visited for land that this leaves in doubt, however far down" {
+  halves = [lease(dee, 300), lease(0, 300)]
+  expect below_rounding([taking(bo, ann, 600, halves), taking(dee, bo, 300), taking(0, bo, 300)])
+    == [(bo, 40, overdrawn(holds: 560, lets_out: 600))]
+
+  expect below_rounding([
+    taking(bo, ann, 600, [lease(cy, 600)]),
+    taking(cy, bo, 600, halves),
+    taking(dee, cy, 300),
+    taking(0, cy, 300),
+  ]) == [(bo, 40, overdrawn(holds: 560, lets_out: 600))]
+}
+
+test "a tenant who rounds up isn't overdrawn if a dispute accounts for the land in doubt" {
+  visits = below_rounding([
+    taking(bo, ann, 600, [lease(cy, 300), lease(dee, 300)]),
+    taking(cy, bo, 300),
+    taking(dee, bo, 400),
+  ])
+  expect visits is [(_, 300, [:disputed(_)]), (_, 300, [:disputed(_)])]
+}
+
 // ## Against the land itself
 // All the accounts of a real parcel are true but one. Putting that one right would settle all the
 // unresolved land, so that's what a visit to its household could settle.
