@@ -117,6 +117,7 @@ pub data Case {
   owners: List<Who> = [],
   lettings: List<(Who, Who, Figure, Figure)> = [],
   struck_out: List<(Who, Who)> = [],
+  tolerance: Figure = 0,
 }
 
 // Leaves out those who haven't been interviewed, or have nothing to say.
@@ -149,5 +150,6 @@ pub fn Case.verdicts(self) -> List<Verdict> {
 }
 
 pub fn Case.parcel(self, id: ParcelId, interviewed: [HouseholdId]) -> ReportedParcel {
-  ruled_parcel(id, @size, @statements(interviewed), @verdicts(), Set.of(interviewed))
+  parcel = ruled_parcel(id, @size, @statements(interviewed), @verdicts(), Set.of(interviewed))
+  ReportedParcel { ..parcel, tolerance: @tolerance }
 }

@@ -1,5 +1,5 @@
 // Lays out a real parcel, and has the households describe it. This knows none of the rules.
-import ./examples { Who, lease, statements_of }
+import ./examples { Case, Figure, Hearsay, Remark, Teller, Who, lease, statements_of }
 import ./land { HouseholdId, Statement }
 
 // One square meter. It's handed down in order of id, and its last tenant may then let it `back` to
@@ -63,4 +63,30 @@ pub fn true_statements(spots: [Spot]) -> List<Statement> {
 
 pub fn really_worked(spots: [Spot], household: HouseholdId) -> (Int, Int) {
   worked_after(spots.map(spot => spot.journey()), household)
+}
+
+// ## Rounded accounts
+
+pub type Pieces = List<Journey> where 1 <= it.size <= 6
+pub type Tellers = List<Teller> where it.size > 0
+
+// Each journey is of 3 m². At each step, the next of the `tellers` reports all 3, and any other
+// side says 2. Remarks alone seldom come as close as that.
+pub data Rounded { pieces: Pieces, tellers: Tellers, tolerance: Figure }
+
+pub fn Rounded.case(self, besides: [Remark] = []) -> Case {
+  var remarks = copy besides, step = 0
+  for piece in @pieces {
+    hands = piece.hands()
+    remarks.push(:owns(piece.owner, 3))
+    if piece.is_idle { remarks.push(:rests(piece.worker(), 3)) }
+    for at in 1..hands.size {
+      remarks.push(:leases(hands[at - 1], hands[at], 2))
+      remarks.push(:lets(hands[at - 1], hands[at], :lease, 1, @tellers[step % @tellers.size]))
+      step += 1
+    }
+  }
+
+  hearsay = Hearsay { remarks, ring: [], absent: none }
+  Case { size: 3 * @pieces.size, hearsay, tolerance: @tolerance }
 }

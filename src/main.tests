@@ -13,6 +13,7 @@ import ./accounts { Entry, NewAccount }
 import ./code_model { Codes, Piece, Spelling, spell }
 import ./examples { Case, Figure, Hearsay, SmallParcel, Who, lease, leasing, owning, sharecrop }
 import ./land { Deal, Statement, Terms }
+import ./layouts { Journey, Pieces, Rounded }
 import ./lettings { ShownLetting }
 import ./model { Model, everyone }
 import ./ruling_model { Docket, Scene }
@@ -1684,7 +1685,7 @@ fn expect_totals(village: Int, parcels: [Entered]) {
   expect areas_in(reply) == areas_of(parcels)
   unruled = parcels.map(parcel => Entered {
     ..parcel,
-    model: Model(parcel.model.size, parcel.model.own_words),
+    model: Model(parcel.model.size, parcel.model.own_words, parcel.model.tolerance),
   })
 
   expect reply.int_at("unresolved_without_rulings") == areas_of(unruled).2
@@ -1783,6 +1784,7 @@ type CensusStep =
   | rule_owners(Who, List<Who>)
   | rule_lettings(List<(Who, Who, Figure, Figure)>)
   | withdraw(u8)
+  | tolerate(Figure)
 
 data Telling { size: SmallParcel, hearsay: Hearsay }
 type CensusSteps = List<CensusStep> where it.size <= 16
@@ -1809,6 +1811,7 @@ fn expect_census(first: Telling, second: Telling, steps: [CensusStep]) {
     for who in everyone() { expect add_household(village, "h{who}") == who + 1 }
     field = add_parcel(village, "1", first.size)
     var docket = Docket { now: Scene { size: first.size, said: Model(first.size, []).said } }
+    var tolerance = 0
     for step in steps {
       blank = Case { size: docket.now.size, hearsay: first.hearsay }
       match step {
@@ -1825,6 +1828,10 @@ fn expect_census(first: Telling, second: Telling, steps: [CensusStep]) {
         :rule_owners(owner, others) =>
           rule_in_both(edit docket, field, Case { ..blank, owners: others + [owner] })
         :rule_lettings(lettings) => rule_in_both(edit docket, field, Case { ..blank, lettings })
+        :tolerate(figure) => {
+          tolerance = figure
+          set_tolerance(village, tolerance)
+        }
         :withdraw(_) if docket.entries.is_empty() => {}
         :withdraw(n) => {
           at = Int(n) % docket.entries.size
@@ -1839,7 +1846,7 @@ fn expect_census(first: Telling, second: Telling, steps: [CensusStep]) {
     parcel = Entered {
       id: field,
       village,
-      model: Model.ruled(size, said, docket.standing(), interviewed),
+      model: Model.ruled(size, said, docket.standing(), interviewed, tolerance),
     }
 
     expect_tracing(parcel)
@@ -1889,6 +1896,29 @@ test "rulings on rings and absent households stand as the model says" {
     Telling { size: 9, hearsay: second },
     steps[..each(3..=steps.size)],
   )
+}
+
+test "every report follows the models as tolerances and rulings come and go" {
+  set_time_limit(5m)
+  pieces: Pieces = [
+    Journey { owner: 0, tenants: [1, 2], is_idle: false },
+    Journey { owner: 0, tenants: [1, 3, 4], is_idle: true },
+  ]
+
+  case =
+    Rounded { pieces, tellers: [:tenant, :both, :tenant, :landlord, :tenant], tolerance: 0 }.case()
+  telling = Telling { size: case.size, hearsay: case.hearsay }
+  steps: CensusSteps = everyone().map(who => CensusStep.interview(who, false)) + [
+    :tolerate(1),
+    :tolerate(2),
+    :rule_owners(0, []),
+    :rule_lettings([(1, 2, 1, 0)]),
+    :rule_lettings([(0, 1, 4, 1)]),
+    :withdraw(2),
+    :tolerate(0),
+  ]
+
+  expect_census(telling, telling, steps[..each(6..=steps.size)])
 }
 
 // ## Every route

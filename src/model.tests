@@ -9,13 +9,16 @@ pub fn everyone() -> List<HouseholdId> { List.filled_by(household_count, who => 
 
 pub type Model {
   pub readonly size: Int,
-  pub readonly said: List<Statement>,       // By id. One who made no statement has an empty one.
-  agreed: List<List<Int>>,                  // By landlord and then tenant.
-  least: List<List<Int>>,                   // The smaller of the two sides' figures, likewise.
-  pub readonly received: List<Int>,         // By id. It includes what the household owns.
-  together: List<HouseholdId> = [],         // Those on rings that were found to add up.
-  pub readonly own_words: List<Statement>,  // Like `said`, but without the rulings.
+  pub readonly said: List<Statement>,  // By id. One who made no statement has an empty one.
+  agreed: List<List<Int>>,             // By landlord and then tenant.
+  least: List<List<Int>>,              // The smaller of the two sides' figures, likewise.
+  pub readonly received: List<Int>,    // By id. It includes what the household owns.
+  together: List<HouseholdId> = [],    // Those on rings that were found to add up.
+  // Like `said`, but without the rulings or the tolerance.
+  pub readonly own_words: List<Statement>,
+  pub readonly as_ruled: List<Statement>,  // Like `said`, but without the tolerance.
   pub readonly verdicts: List<Verdict> = [],
+  pub readonly tolerance: Int,
 }
 
 fn by_id(statements: [Statement]) -> List<Statement> {
@@ -24,8 +27,25 @@ fn by_id(statements: [Statement]) -> List<Statement> {
   said
 }
 
-pub fn Model.new(size: Int, statements: [Statement]) -> Model {
-  said = by_id(statements)
+// Rewrites each tenant's side of a letting that's within tolerance to say what its landlord does.
+fn tolerating(take said: List<Statement>, tolerance: Int) -> List<Statement> {
+  for from in everyone() {
+    for to in everyone() {
+      (given, taken) = (by_terms(said[from].let_out, to), by_terms(said[to].taken_in, from))
+      has_same_terms = given.map(area => area > 0) == taken.map(area => area > 0)
+      gap = max((given[0] - taken[0]).abs(), (given[1] - taken[1]).abs())
+      if not has_same_terms or gap > tolerance { continue }
+      letting = RuledLetting { landlord: from, tenant: to, lease: given[0], sharecrop: given[1] }
+      rewrite(edit said[to].taken_in, from, letting)
+    }
+  }
+
+  said
+}
+
+pub fn Model.new(size: Int, statements: [Statement], tolerance: Int = 0) -> Model {
+  own_words = by_id(statements)
+  said = tolerating(own_words, tolerance)
   agreed = everyone().map(from => everyone().map(to => {
     given = by_terms(said[from].let_out, to)
     if given == by_terms(said[to].taken_in, from) { given.sum() } else { 0 }
@@ -36,7 +56,17 @@ pub fn Model.new(size: Int, statements: [Statement]) -> Model {
   }))
 
   // Starting from nothing keeps a ring from making land of its own.
-  var model = Model { size, said, own_words: said, agreed, least, received: everyone().map(_ => 0) }
+  var model = Model {
+    size,
+    said,
+    own_words,
+    as_ruled: own_words,
+    tolerance,
+    agreed,
+    least,
+    received: everyone().map(_ => 0),
+  }
+
   loop {
     next = everyone().map(to => model.owned(to) + everyone().sum(from => model.passed(from, to)))
     if next != model.received {
@@ -73,6 +103,7 @@ pub fn Model.ruled(
   statements: [Statement],
   verdicts: [Verdict],
   interviewed: [HouseholdId],
+  tolerance: Int,
 ) -> Model {
   var said = by_id(statements)
   for who in everyone() { said[who].is_heard = interviewed.has(who) }
@@ -88,11 +119,11 @@ pub fn Model.ruled(
     }
   }
 
-  Model { ..Model(size, said), own_words: by_id(statements), verdicts }
+  Model { ..Model(size, said, tolerance), own_words: by_id(statements), verdicts }
 }
 
 pub fn Model.of_case(case: Case, interviewed: [HouseholdId]) -> Model {
-  Model.ruled(case.size, case.statements(interviewed), case.verdicts(), interviewed)
+  Model.ruled(case.size, case.statements(interviewed), case.verdicts(), interviewed, case.tolerance)
 }
 
 fn rewrite(edit deals: List<Deal>, other: HouseholdId, ruled: RuledLetting) {

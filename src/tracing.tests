@@ -4,7 +4,9 @@ import ./examples {
 }
 import ./land { PositiveArea }
 import ./verdicts { Verdict }
-import ./layouts { Journey, Spot, really_worked, statements_about, true_statements, worked_after }
+import ./layouts {
+  Journey, Rounded, Spot, really_worked, statements_about, true_statements, worked_after,
+}
 import ./ledger { Areas, Holder }
 import ./model { Model, everyone }
 
@@ -225,6 +227,7 @@ test "a missing account gets nobody counted for more, however land goes round" (
 test "ruling the truth puts every square meter under its worker, whatever was said" (
   journeys: List<Journey>,
   remarks: List<Remark>,
+  tolerance: Tolerance,
 ) {
   truth = statements_about(journeys)
   owners = truth.filter(each => each.owned > 0)
@@ -240,7 +243,7 @@ test "ruling the truth puts every square meter under its worker, whatever was sa
   }
 
   parcel = ruled_parcel(1, journeys.size, said, ruled, Set.of(everyone()))
-  traced = trace_parcel(parcel.size, parcel.counted())
+  traced = trace_parcel(parcel.size, parcel.counted(), tolerance)
   expect traced.areas().unresolved == 0
   for who in everyone() { expect counted(traced, who) == worked_after(journeys, who) }
 }
@@ -308,11 +311,20 @@ test "any accounts match the model, rings included" (size: SmallParcel, hearsay:
   expect_as_modeled(size, hearsay.statements())
 }
 
-test "any rulings on any accounts match the model" (case: Case, absent: Absentees) {
+test "any rulings on any accounts match the model, whatever the tolerance" (
+  case: Case,
+  absent: Absentees,
+) {
   interviewed = everyone().filter(who => not absent.has(who))
-  traced = trace_parcel(case.size, case.parcel(1, interviewed).counted())
+  traced = trace_parcel(case.size, case.parcel(1, interviewed).counted(), case.tolerance)
   expect_to_match(traced, Model.of_case(case, interviewed))
   for who in absent { expect counted(traced, who) == (0, 0) }
+}
+
+test "rounded accounts match the model" (rounded: Rounded) {
+  case = rounded.case()
+  traced = trace_parcel(case.size, case.statements(everyone()), case.tolerance)
+  expect_to_match(traced, Model.of_case(case, everyone()))
 }
 
 test "every way for three households to let a little to each other matches the model" {

@@ -21,10 +21,40 @@ pub fn shown_of(parcel: Model, from: HouseholdId, to: HouseholdId) -> ShownLetti
   Letting { landlord, tenant, landlord_says, tenant_says, .. } = letting_of(parcel, from, to)
   ruled = parcel.ruling_on(from, to)
     .map(found => Version { lease: found.lease, sharecrop: found.sharecrop })
-  ShownLetting { landlord, tenant, landlord_says, tenant_says, ruled }
+  var shown = ShownLetting { landlord, tenant, landlord_says, tenant_says, ruled }
+  if ruled is none and landlord_says != tenant_says and parcel.is_agreed(from, to) {
+    shown.within_tolerance = true
+  }
+
+  shown
 }
 
+// How much more a household takes in by its own figures than by those that are counted.
+fn rounded_up_by(parcel: Model, who: HouseholdId) -> Int {
+  parcel.as_ruled[who].taken_in.sum(deal => deal.area)
+    - parcel.said[who].taken_in.sum(deal => deal.area)
+}
+
+// The household that a tolerated difference alone would make overdrawn.
+fn excused_by(parcel: Model, problem: Problem) -> Balance? {
+  :overdrawn(balance) = problem else return none
+  lacking = balance.lets_out + balance.idle - balance.holds
+  if lacking <= rounded_up_by(parcel, balance.household) { balance } else { none }
+}
+
+// A tolerated difference makes nobody overdrawn, except that all unresolved land needs a visit.
 fn problems_in(parcel: Model, interviewed: [HouseholdId]) -> List<Problem> {
+  all = problems_as_counted(parcel, interviewed)
+  largest = parcel.said.max_by(said => said.owned)?.household
+  others = all.filter(problem => excused_by(parcel, problem) is none)
+  asked = Asked { parcel, household: largest, problems: others }
+  all.filter(problem => {
+    balance = excused_by(parcel, problem) else return true
+    balance.lets_out > balance.holds and asked.misses_land_below(balance.household)
+  })
+}
+
+fn problems_as_counted(parcel: Model, interviewed: [HouseholdId]) -> List<Problem> {
   var problems = List<Problem>()
   ownership = Ownership { size: parcel.size, claimed: parcel.said.sum(said => said.owned) }
   if ownership.claimed < parcel.size { problems.push(:unclaimed(ownership)) }
@@ -62,7 +92,7 @@ fn problems_in(parcel: Model, interviewed: [HouseholdId]) -> List<Problem> {
 // ## Who is visited
 
 fn has_no_source(parcel: Model, who: HouseholdId) -> Bool {
-  taken_in = everyone().sum(from => parcel.area(from, who))
+  taken_in = everyone().sum(from => parcel.area(from, who)) + max(0, rounded_up_by(parcel, who))
   everyone().sum(to => parcel.area(who, to)) > parcel.said[who].owned + taken_in
 }
 
@@ -155,32 +185,51 @@ fn Asked.cut_explained(self, from: HouseholdId, to: HouseholdId) -> Int {
 pub fn area_held_up(parcel: Model, household: HouseholdId?, problems: [Problem]) -> Int {
   asked = Asked { parcel, household, problems }
   unowned = parcel.size - everyone().sum(who => parcel.owned(who))
-  var area = problems.sum(problem => match problem {
+  area = problems.sum(problem => match problem {
     :unclaimed(_) => unowned
     :overclaimed(_) => min(unowned, everyone().sum(owner => asked.taken_from(owner)))
     :unheard(remainder) => remainder.area
     else => 0
   })
 
-  for who in everyone() {
-    is_cut = everyone().any(to => cut_from(parcel, who, to) > 0)
-    in_doubt = problems.sum(problem => match problem {
-      :disputed(letting) | :unconfirmed(letting) if letting.landlord == who => if is_cut {
-        smaller_figure(letting)
-      } else {
-        parcel.area(who, letting.tenant)
-      }
-      else => 0
-    })
+  area + everyone().sum(who => asked.held_up_with(who))
+}
 
-    cuts = everyone().sum(to => asked.cut_explained(who, to))
-    is_all = cuts > 0 and is_on_held_ring(parcel, who)
-    area += if is_all {
-      parcel.unresolved(who)
+fn is_cut(parcel: Model, who: HouseholdId) -> Bool {
+  everyone().any(to => cut_from(parcel, who, to) > 0)
+}
+
+// What the problems hold up in one landlord's hands.
+fn Asked.held_up_with(self, who: HouseholdId) -> Int {
+  in_doubt = @problems.sum(problem => match problem {
+    :disputed(letting) | :unconfirmed(letting) if letting.landlord == who => if is_cut(
+      @parcel, who,
+    ) {
+      smaller_figure(letting)
     } else {
-      min(in_doubt + cuts, parcel.unresolved(who))
+      @parcel.area(who, letting.tenant)
     }
+    else => 0
+  })
+
+  cuts = everyone().sum(to => @cut_explained(who, to))
+  is_all = cuts > 0 and is_on_held_ring(@parcel, who)
+  if is_all { @parcel.unresolved(who) } else { min(in_doubt + cuts, @parcel.unresolved(who)) }
+}
+
+// Whether the problems leave out land that's with this landlord, if it's short, or with one that it
+// leaves short in turn.
+fn Asked.misses_land_below(self, who: HouseholdId) -> Bool {
+  var reached: List<HouseholdId> = [who]
+  for _ in everyone() {
+    reached = everyone().filter(
+      to => is_cut(@parcel, to) and reached.any(from => {
+        from == to
+          or cut_from(@parcel, from, to) > 0
+          or (is_cut(@parcel, from) and @parcel.short_on_ring(from).has(to))
+      })
+    )
   }
 
-  area
+  reached.any(each => @held_up_with(each) < @parcel.unresolved(each))
 }

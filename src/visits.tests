@@ -3,7 +3,7 @@ import ./examples {
   statements_of,
 }
 import ./land { Area, Deal, Statement, Terms }
-import ./layouts { Journey, statements_about }
+import ./layouts { Journey, Pieces, Rounded, Tellers, statements_about }
 import ./model { Model, everyone }
 import ./visit_model { area_held_up, problems_for }
 
@@ -185,15 +185,27 @@ test "visits cover all unresolved land, and none promises more" (
 }
 
 test "whatever is ruled, the visits cover all unresolved land" (case: Case, absent: Absentees) {
-  interviewed = everyone().filter(who => not absent.has(who))
+  expect_covered(case, everyone().filter(who => not absent.has(who)))
+}
+
+type FewRemarks = List<Remark> where it.size <= 2
+
+test "whatever is tolerated, the visits cover all unresolved land" (
+  rounded: Rounded,
+  besides: FewRemarks,
+) {
+  expect_covered(rounded.case(besides), everyone())
+}
+
+fn expect_covered(case: Case, interviewed: [HouseholdId]) {
   parcel = case.parcel(1, interviewed)
-  traced = tracing.trace_parcel(parcel.size, parcel.counted())
+  traced = tracing.trace_parcel(parcel.size, parcel.counted(), parcel.tolerance)
   unresolved = traced.areas().unresolved
   visits = plan([parcel], Set.of(interviewed))
   expect visits.all(visit => visit.area <= unresolved)
   expect visits.sum(visit => visit.area) >= unresolved
 
-  found = findings.find(traced, parcel, Set.of(interviewed))
+  found = to_report(traced, findings.find(traced, parcel, Set.of(interviewed)))
   largest = parcel.counted().max_by(each => each.owned)?.household else 0
   to_one = found.map(finding => Finding { ..finding, ask: [largest] })
   expect for_parcel(1, traced, to_one).sum(visit => visit.area) == unresolved
@@ -359,6 +371,21 @@ test "a visit is for just the land that one false claim to own holds up" (
   expect area_of_visit(visits_for(journeys.size, statements), who) == unresolved
 }
 
+// Only landlords understate here, so each account adds up by its own figures.
+test "rounding alone sends nobody on a visit, unless it leaves land unresolved" (
+  pieces: Pieces,
+  tellers: Tellers,
+) {
+  by_tenants =
+    tellers.map(teller => if teller == :landlord { examples.Teller.tenant } else { teller })
+  case = Rounded { pieces, tellers: by_tenants, tolerance: 0 }.case()
+  parcel = ReportedParcel { ..case.parcel(1, everyone()), tolerance: pieces.size }
+  unresolved =
+    tracing.trace_parcel(parcel.size, parcel.statements, parcel.tolerance).areas().unresolved
+  visits = plan([parcel], Set.of(everyone()))
+  expect visits.is_empty() == (unresolved == 0)
+}
+
 // ## Against a slow model
 
 type Village = List<(SmallParcel, Hearsay)> where it.size <= 3
@@ -387,6 +414,14 @@ test "each visit is as the model has it, whatever is ruled" (cases: Cases, absen
   interviewed = everyone().filter(who => not absent.has(who))
   parcels = List.filled_by(cases.size, id => cases[id].parcel(id, interviewed))
   expect_as_modeled(parcels, cases.map(case => Model.of_case(case, interviewed)), interviewed)
+}
+
+test "each visit is as the model has it, whatever is rounded" (
+  rounded: Rounded,
+  besides: FewRemarks,
+) {
+  case = rounded.case(besides)
+  expect_as_modeled([case.parcel(0, everyone())], [Model.of_case(case, everyone())], everyone())
 }
 
 // A parcel's id is its place in both lists.
