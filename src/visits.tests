@@ -302,6 +302,21 @@ test "a tenant who rounds up is visited for land that this leaves in doubt, howe
   ]) == [(bo, 40, overdrawn(holds: 560, lets_out: 600))]
 }
 
+test "a tenant who rounds up is visited if other problems account for only part of the land" {
+  visits = below_rounding([
+    taking(bo, ann, 600, [lease(cy, 600)]),
+    taking(cy, bo, 600, [lease(dee, 310), lease(0, 310)]),
+    taking(dee, cy, 310),
+    taking(0, cy, 310),
+  ])
+  expect visits.map(((whom, area, _)) => (whom, area)) == [(bo, 60), (cy, 40)]
+}
+
+test "a tenant who rounds down has a source for all that its landlord says" {
+  visits = below_rounding([taking(bo, ann, 520, [lease(cy, 560)]), taking(cy, bo, 560)], owned: 980)
+  expect visits is [(whom, 20, [:unclaimed(_)])] and whom == ann
+}
+
 test "a tenant who rounds up isn't overdrawn if a dispute accounts for the land in doubt" {
   visits = below_rounding([
     taking(bo, ann, 600, [lease(cy, 300), lease(dee, 300)]),
