@@ -64,6 +64,9 @@ pub fn find(
     }
   }
 
+  // The tolerance excuses nothing but a household's being overdrawn.
+  claim every finding in result { not finding.is_excused or finding.problem is :overdrawn(_) }
+
   statements = parcel.counted()
   overstated = overstated_in(traced.transfers)
   var found = List<Finding>()

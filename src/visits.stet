@@ -22,6 +22,8 @@ pub fn plan(parcels: [ReportedParcel], interviewed: Set<HouseholdId>) -> List<Vi
 // Leaves out the excused findings, unless that would leave unresolved land on no visit. A tenant
 // who rounds up, and sublets it all in several pieces, may leave some in doubt between them.
 pub fn to_report(traced: Ledger, take found: List<Finding>) -> List<Finding> {
+  claim every finding in old found { finding.is_excused or result.has(finding) }
+
   if not found.any(finding => finding.is_excused) { return found }
 
   shortages = shortages_in(traced)
