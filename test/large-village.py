@@ -3,7 +3,8 @@
 
 One village has a chain of lettings on each of many parcels. Another is a single estate,
 whose owner's account is as large as a request may be. Supervisors rule on both. In a third,
-they race for each code, and in a fourth, rulings race with accounts.
+they race for each code, and in a fourth, rulings race with accounts. The first two are also
+counted with a tolerance.
 """
 import http.client
 import itertools
@@ -90,6 +91,11 @@ def rule(parcel, reason="I checked", **ruled):
     return call("POST", f"/parcels/{parcel}/rulings", body, expect=201)["ids"]
 
 
+def tolerate(village, code, tolerance):
+    body = {"code": code, "name": code, "tolerance": tolerance}
+    assert send("PUT", f"/villages/{village}", body)[0] == 204
+
+
 def listed(village, status):
     """The ids on every page."""
     path = f"/villages/{village}/rulings?status={status}"
@@ -128,6 +134,11 @@ def check_village():
         assert areas(totals) == expected, areas(totals)
     visits = report(f"/villages/{village}/visits")["visits"]
     assert sum(visit["area"] for visit in visits) == 2 * unresolved
+
+    tolerate(village, "large", 50)
+    assert areas(report(f"/villages/{village}/totals")) == (950 * PARCELS, 50 * PARCELS, 0)
+    assert report(f"/villages/{village}/visits")["visits"] == []
+    tolerate(village, "large", 49)
 
     def settle(n):
         tenant, cropper = (households[(n + step) % HOUSEHOLDS] for step in (1, 2))
@@ -175,6 +186,16 @@ def check_estate():
     visits = report(f"/villages/{village}/visits")["visits"]
     assert (visits[0]["household"]["id"], visits[0]["area"]) == (owner, 20 * 1000)
     assert [visit["area"] for visit in visits[1:]] == [20] * (count - 1000)
+
+    # A tolerance settles the disputes. The owner is still overdrawn, and the rest still unheard.
+    tolerate(village, "estate", 1000)
+    tracing = report(f"/parcels/{parcel}/tracing")
+    assert sum(letting.get("within_tolerance", False) for letting in tracing["lettings"]) == 1000
+    assert areas(tracing) == areas(report(f"/villages/{village}/totals")) == (40_000, 0, 20 * count - 40_010)
+    assert report(f"/households/{tenants[1]}/holding")["cultivated"] == 20
+    visits = report(f"/villages/{village}/visits")["visits"]
+    assert [visit["area"] for visit in visits] == [20] * (count - 2000) + [0]
+    tolerate(village, "estate", 0)
 
     # Each request is nearly as large as it may be, and has the longest reason.
     reason = "\U0001f33e" * 500
