@@ -84,7 +84,9 @@ pub fn pair_up(statements: [Statement], tolerance: Tolerance = 0) -> List<Lettin
   }
 
   // Without a tolerance, no difference is let through.
-  claim if tolerance == 0 { every letting in result { not letting.is_tolerated } }
+  claim if tolerance == 0 {
+    every letting in result { not letting.is_tolerated }
+  }
 
   claim every pair: Pair {
     is_mentioned(statements, pair) == any letting in result { letting.pair() == pair }

@@ -1400,9 +1400,27 @@ test "renaming a village doesn't undo a tolerance that's set at the same moment"
   })
 }
 
-test "a village that was saved before there were tolerances has one of 0" {
-  old_rows: [Sql; 1] = ["insert into village (code, name) values ('east', 'east')"]
-  with_old_rows(old_rows, () => { expect tolerances() == [0] })
+// The ruling and the stamp are as that service wrote them.
+test "what was saved before there were tolerances has one of 0, and its rulings and stamps" {
+  verdict: Text = `{"letting":{"landlord":1,"tenant":2,"lease":580,"sharecrop":0}}`
+  grounds = `{"interviewed":[1,2],"figures":{"letting":{"landlord":1,"tenant":2,`
+    + `"landlord_says":{"lease":560,"sharecrop":0},"tenant_says":{"lease":561,"sharecrop":0}}}}`
+  old_rows: List<Sql> = [
+    "insert into village (code, name) values ('east', 'east')",
+    "insert into parcel (village, code, size) values (1, '1', 1000)",
+    "insert into household (village, code, name) values (1, 'ann', 'ann'), (1, 'bo', 'bo')",
+    "insert into account select id, 1, 1, now() from household",
+    "insert into statement values (1, 1, 1000, 0), (2, 1, 0, 0)",
+    "insert into deal values (1, 1, 'let_out', 2, 'lease', 560), (2, 1, 'taken_in', 1, 'lease', 561)",
+    "insert into ruling values (1, 1, {verdict}::text::json, {grounds}::text::json, 'why', 1, now())",
+    "insert into party values (1, 1, 1), (1, 1, 2)",
+  ]
+
+  test_db.run(main, database.Migrations.steps[..12], inserts: old_rows, () => {
+    expect tolerances() == [0] and statuses_in(1) == ["standing"]
+    expect village_totals(1).int_at("unresolved_without_rulings") == 561
+    expect stamp_of(1) == "b78303409ebc197f3588232ea504c02e1034229016a2164c8252fdd1da53ddba"
+  })
 }
 
 fn anns_rounded_field(site: Site) -> Entry {
