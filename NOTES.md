@@ -26,9 +26,8 @@
 19. The tolerance changes no account, never outweighs a standing ruling, and makes none lapse.
 
 ## Other rules
-- A letting is within tolerance if both sides report it on the same terms, and on each of those they differ by no more than the tolerance of the parcel's village. It then counts as agreed, at the landlord's figures. Claims to own have no tolerance.
 - A `tolerance` of `null` gets 400, like any other value that isn't a whole number from 0 to 1000.
-- A tenant who sublets all that it says it took in isn't, for a tolerated difference, taken as a lead to unclaimed land.
+- A tolerated difference doesn't make a tenant a landlord whose land has no source, so it isn't visited about unclaimed land for that.
 - If the two sides of a letting differ, and it isn't within tolerance, it's disputed as a whole, and the smaller figure isn't counted. That's also so if they differ only on whether it's a lease or a sharecrop.
 - A letting needs both sides, so the land of a landlord who can't be found stays unresolved until someone enters an account for that landlord, or a supervisor rules on its land and the letting.
 - Two accounts that agree outweigh one. If a landlord's agreed lettings use all its land, and only one side reports a further letting, the agreed tenants are counted, and the dispute is listed with an area of 0.

@@ -45,11 +45,11 @@ Each needs a bearer token, apart from `GET /healthz`. A supervisor may do all th
 | `POST`, `DELETE /users/:id/token` | Supervisor | Issues a token in place of the last, or withdraws it |
 | `GET /villages`, `/villages/:id/parcels`, `/villages/:id/households` | Enumerator | Lists, which take `?code=` |
 | `GET /parcels/:id`, `/households/:id` | Enumerator | One of them |
-| `POST /villages`, and `PUT`, `DELETE /villages/:id` | Supervisor | `{code, name, tolerance}`. A `tolerance` is from 0 to 1000. If it's omitted, a new village has 0, and a `PUT` leaves it as it was |
+| `POST /villages`, and `PUT`, `DELETE /villages/:id` | Supervisor | `{code, name, tolerance}`. A `tolerance` is from 0 to 1000, and is shown wherever a village is. If it's omitted, a new village has 0, and a `PUT` leaves it as it was |
 | `POST /villages/:id/parcels`, and `PUT`, `DELETE /parcels/:id` | Supervisor | `{code, size}` |
 | `POST /villages/:id/households`, and `PUT`, `DELETE /households/:id` | Enumerator | `{code, name}` |
 | `GET`, `PUT /households/:id/account` | Enumerator | The whole account, as above. Terms are `lease` or `sharecrop`, and a sublease is a tenant's `let_out`. To change an account, send its `revision` as `replaces` |
-| `GET /villages/:id/totals` | Supervisor | The village's areas, each cultivator's part of them, and `unresolved_without_rulings`, from the accounts alone |
+| `GET /villages/:id/totals` | Supervisor | The village's areas, each cultivator's part of them, and `unresolved_without_rulings`, from the accounts and the tolerance alone |
 | `GET /villages/:id/visits` | Supervisor | Return visits, with the largest area first |
 | `GET /parcels/:id/tracing` | Supervisor | Each holder, letting and problem in one parcel, the ids of its standing `rulings`, and its `stamp` |
 | `GET /households/:id/holding` | Supervisor | What one household works, in any village |
@@ -77,12 +77,20 @@ A census that began when only case was ignored may hold **twins**, whose codes a
 ## How land is counted
 All areas are whole square meters. For each parcel, a household says what it owns, takes in, lets out and leaves idle. It cultivates the rest.
 
-- A letting is **agreed** if landlord and tenant report the same area on the same terms. Land only passes down agreed lettings.
+- A letting is **agreed** if landlord and tenant report the same area on the same terms, or it's within the village's tolerance. Land only passes down agreed lettings.
 - Any other letting is held. The larger of its two figures stays **unresolved**, out of what the landlord has left after its agreed lettings, and none of that is counted for anyone below.
 - If owners claim more than the parcel has, or a household's lettings come to more than it received, each claim gets only what would be left if all the others were met first. So if 1000 is let as 700 and 500, the tenants get 500 and 300, and 200 is unresolved. A held letting is one of those others, for the smaller of its two figures.
 - What's left to a household after all its lettings is counted under it: first the **idle** land that it reports, and the rest as **cultivated**.
 - Land that nobody claims to own is unresolved.
 - An owner may let land out and take part of it back. It may let that out again, too. Those on such a ring who need land from each other to cover their lettings pass them all in full, if that would cover every one of them and no letting is larger than the land that they have between them. Otherwise their lettings along the ring are held.
+
+## Tolerance
+Tenants often round, so a village has a `tolerance`, in square meters. A letting is within it if both sides report it on the same terms (lease, sharecrop or both), and on each of those their figures differ by no more than the tolerance of the village where the parcel lies. One that only one side reports never is, and claims to own have no tolerance.
+
+- All four reports count such a letting as agreed, at the landlord's figures. A standing ruling on it comes first.
+- `landlord_says` and `tenant_says` are still the households' own words. If they differ, and no ruling stands on it, the letting is shown with `"within_tolerance": true`.
+- A change takes effect at once, and changes the stamps of the village's parcels. It changes no account, and makes no ruling lapse.
+- The difference alone sends nobody on a visit, and doesn't make the tenant `overdrawn`, **unless it leaves land unresolved that no other problem accounts for.** If Ann says 560, and Bo says 600 and sublets it all to Cy, Cy gets 560 and nobody is visited. But if he sublets 300 each to Cy and Dee, they get 260 each, and Bo is `overdrawn`, with a visit for the other 40. A ring that the difference leaves short is held like any other.
 
 ## Rulings
 A supervisor may rule on who owns a parcel, or on any letting in it, without changing an account. A request has a `reason` of 1 to 500 characters, and one or both of:
@@ -91,7 +99,7 @@ A supervisor may rule on who owns a parcel, or on any letting in it, without cha
 
 It saves all or none, and answers 201 with `ids`, in order, ownership first. It gets 400 if it's malformed, rules nothing, names an unregistered household, repeats an owner or a letting, or has a household let to itself.
 
-`seen` is the `stamp` from the parcel's tracing, and a wrong one gets 409 `stale_stamp`. A stamp changes with the parcel's size, its rulings, what anyone says of it, or the first interview of anyone in that tracing, but not with other parcels.
+`seen` is the `stamp` from the parcel's tracing, and a wrong one gets 409 `stale_stamp`. A stamp changes with the parcel's size, its village's tolerance, its rulings, what anyone says of it, or the first interview of anyone in that tracing, but not with other parcels.
 
 A ruling's **grounds** are which of the households that it names have been interviewed, and:
 - for a letting, both sides' own figures for it;
@@ -114,10 +122,10 @@ All four reports take standing rulings as if the households had said so. A ruled
 ## Return visits
 | Problem | Meaning | Who is visited |
 |-|-|-|
-| `disputed` | A letting's two sides differ | Both |
+| `disputed` | A letting's two sides differ, and it isn't within tolerance | Both |
 | `unconfirmed` | One side of a letting hasn't been interviewed | That side |
 | `circular` | A letting on a ring is held | Both sides |
-| `overdrawn` | By its own account and any rulings, a household lets out and leaves idle more than it holds | That household |
+| `overdrawn` | By its own account and any rulings, a household lets out and leaves idle more than it holds. Within tolerance, `holds` has its landlords' figures, and the difference is excused as above | That household |
 | `unheard` | Rulings leave an `area` with a `household` that hasn't been interviewed | That household |
 | `overclaimed` | The owners claim more than the parcel has | All of them |
 | `unclaimed` | They claim less | Landlords whose land has no source, and any tenants whom they dispute. Failing those, the known owners. Failing those, the parcel itself, and `household` is null |
@@ -140,17 +148,21 @@ Proved of rulings:
 - The two sides that are kept for showing a ruled letting are just what the households said. Putting them in a reply is only tested.
 - A request for rulings loads the parcel's statements only after it has asked for the parcel's lock, and saves only if `seen` is the stamp that it last worked out. What the stamp covers, and that the lock does its job, are only tested.
 
-Proved of tracing a parcel, whatever each household's statement says. Here, what's said includes what standing rulings have put in its place:
+Proved of the tolerance:
+- A letting is taken as within tolerance just when its sides differ, both report the same terms, and on each of those they're no further apart than the tolerance. So none is with a tolerance of 0, and nor is one whose sides a ruling has made the same. That a parcel is given its own village's tolerance is only tested.
+- It excuses no problem but `overdrawn`, and every problem that isn't excused is kept. Which tenants are excused, and which of those are visited anyway, is only tested.
+
+Proved of tracing a parcel, whatever each household's statement says. Here, what's said includes what standing rulings have put in its place, and a letting within tolerance has the landlord's figure as both its smaller and its larger one:
 - Its cultivated, idle and unresolved areas add up to its size.
 - Each letting that either side mentions is dealt with once, and its two sides are just what those households said.
 - Each household is credited with as much of the land that it claims to own as the others' claims leave.
 - What a household passes on, is counted for or is left with equals what it's credited with owning plus what was passed to it. So nobody passes on more than they received. On a ring, that includes land that came back, but no letting passes more than the parcel has.
-- Land only passes by a letting whose two sides are the same, and never more than they say. If none of a group of households claims to own land or has an agreed letting from outside the group, none is counted for any, however far below a dispute it is.
+- Land only passes by a letting whose two sides are the same or within tolerance, and never more than its landlord says. If none of a group of households claims to own land or has an agreed letting from outside the group, none is counted for any, however far below a dispute it is.
 - If a landlord receives enough for the smaller figure of each of its lettings, the agreed ones all pass in full. If not, each one that isn't held passes what the others' smaller figures would leave. So no tenant is passed land that both sides of another letting say is let there. That a short landlord's agreed letting is held just when it's on a ring is only tested.
 - An interviewed household with a statement is counted for what it received, less the larger figure of each of its lettings, if that leaves any. The idle land that it reports comes first. So a disputed letting isn't counted for its landlord either, and the rest of that landlord's land is. A household that has no statement, or isn't taken as heard, is counted for nothing.
 
 Proved of the reports:
-- A village's areas add up to its parcels' sizes, and its cultivated and idle land is exactly the sum of its cultivators'. Its `unresolved_without_rulings` is what tracing the accounts alone leaves unresolved.
+- A village's areas add up to its parcels' sizes, and its cultivated and idle land is exactly the sum of its cultivators'. Its `unresolved_without_rulings` is what tracing the accounts, with the tolerance but no rulings, leaves unresolved.
 - A village's totals, a parcel's tracing and a household's holding each give a household the cultivated and idle land that tracing their parcels counts it for. A parcel where it has no statement, of its own or by a ruling, adds nothing. So they agree if they load the right parcels, which is only tested.
 - Each held letting is found as a problem, with the sides to ask that the table above gives. Land is found unclaimed or overclaimed just when the owners' claims don't match the parcel's size. Any land that's left to a household that hasn't been heard is found as a problem, for that household to be asked about.
 - Joining the parcels' visits gives a household one at most, for the sum of their areas, and the report lists visits in order of area. Turning a parcel's problems into visits with areas, and putting those problems and visits in a report, is only tested.
@@ -165,7 +177,8 @@ Only tested:
 - Each visit's household, problems and area, against a slow model in src/visit_model.tests. The visits cover all unresolved land, and off a held ring, one about a small area stays small. When one account of a real layout misstates a letting or claims to own too much, its household's visit is for just the land that this left unresolved.
 - Loading the four reports and writing them as JSON. Generated accounts are entered through the server, and the replies' areas are compared with the models.
 - Rulings. Generated ones are counted and visited as the models say, the visits cover all unresolved land, and ruling the truth about a real layout puts all its land under those who work it. Generated interviews, surveys, rulings and withdrawals go through the server, and the statuses are compared with a model in src/ruling_model.tests. Rulings race with accounts, removals, withdrawals and each other, and are saved with crashes and lost replies.
+- Tolerances. Generated accounts that nearly agree are counted and visited as the models say, and the visits cover all unresolved land. When landlords only understate within tolerance, there are visits just if land is unresolved. Tolerances are also changed through the server, among rulings, and on data that was saved before there were any.
 - Saving and loading accounts, with crashes, lost replies and enumerators who write at once.
 - Codes. Generated additions, corrections, removals and lookups, on data that has twins, are compared with a model in src/code_model.tests. Some requests race for one code, and every character is tried as an invisible one and as white space.
 - Who may call which route, that two changes to tokens at once act as if one came first, and that no reply to anyone else depends on a user's token.
-- Size: test/large-village.py runs 6,000 parcels and an estate of over 20,000 tenants through two copies of the server, which also race for codes and rulings. It also rules on that estate, in requests of nearly 1 MiB. Run by hand with 100,000 parcels on four cores, a village's visits took 2 seconds, and eight requests at once for its totals took 3 to 5.
+- Size: test/large-village.py runs 6,000 parcels and an estate of over 20,000 tenants through two copies of the server, which also race for codes and rulings. It also counts both with a tolerance, and rules on that estate, in requests of nearly 1 MiB. Run by hand with 100,000 parcels on four cores, a village's visits took 2 seconds, and eight requests at once for its totals took 3 to 5.
