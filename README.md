@@ -140,32 +140,36 @@ Nor is there a limit on a parcel's rulings. With 200,000 standing or lapsed ones
 Visits also take time by the square of an overclaimed parcel's owners (1 s for 20,000), and of a chain of overdrawn landlords (2.5 s for 10,000).
 
 ## What's proved, and what's tested
-The proofs start from the statements and rulings as they were loaded, and stop before a reply is written. They cover the calls that return, so they don't rule out a report that fails or runs out of time.
+The proofs start from the accounts, rulings and tolerance as they were loaded, and stop before a reply is written. That each report loads the right ones, and counts with the rulings that stand, is only tested. The proofs don't rule out a report that fails or runs out of time.
 
 Proved of rulings:
-- A ruling is found to stand only if its grounds are as they were: the same of its households interviewed, and the same figures from both sides, or the same size and claims to own. That it does stand whenever they are is only tested.
-- In the statements that are counted, both sides of a ruled letting say just what's ruled, and ruled owners take the place of all claims to own. Every other letting and claim, and all idle land, is as the households said. A household that a ruling brings in is taken as heard only if the ruling's grounds have it as interviewed. That the reports are given those statements is only tested.
-- The two sides that are kept for showing a ruled letting are just what the households said. Putting them in a reply is only tested.
-- A request for rulings loads the parcel's statements only after it has asked for the parcel's lock, and saves only if `seen` is the stamp that it last worked out. What the stamp covers, and that the lock does its job, are only tested.
+- A ruling stands only if its grounds are as they were. That it does stand whenever they are is only tested.
+- A ruled letting is counted as if both sides had said just what's ruled, and ruled owners take the place of all claims to own. Every other letting and claim, and all idle land, is as the households said. That a new ruling replaces the last on the same matter is only tested.
+- A ruling doesn't stand in for an interview. A household that only rulings mention counts as interviewed only if their grounds say that it was.
+- The two sides that are kept for showing a ruled letting are the households' own words.
+- A request for rulings asks for the parcel's lock before it reads the accounts, and saves only if `seen` matches the stamp that it then works out. What the stamp covers, and that the lock does its job, are only tested.
 
 Proved of the tolerance:
-- A letting is taken as within tolerance just when its sides differ, both report the same terms, and on each of those they're no further apart than the tolerance. So none is with a tolerance of 0, and nor is one whose sides a ruling has made the same. That a parcel is given its own village's tolerance is only tested.
-- It excuses no problem but `overdrawn`, and every problem that isn't excused is kept. Which tenants are excused, and which of those are visited anyway, is only tested.
+- A letting whose sides differ is within tolerance just when both report the same terms, and on each of those they're no further apart than the tolerance. So a tolerance of 0 lets no difference through, and no tolerance changes a ruled letting.
+- `overdrawn` is the only problem that's ever left out as excused. Which tenants are excused, and which of those are visited anyway, is only tested.
 
-Proved of tracing a parcel, whatever each household's statement says. Here, what's said includes what standing rulings have put in its place, and a letting within tolerance has the landlord's figure as both its smaller and its larger one:
+Proved of tracing a parcel, whatever the households say. Here, standing rulings count as what was said, and a letting within tolerance has just the landlord's figure:
 - Its cultivated, idle and unresolved areas add up to its size.
-- Each letting that either side mentions is dealt with once, and its two sides are just what those households said.
+- Each letting that either side mentions is traced once, with the figures that those households gave.
 - Each household is credited with as much of the land that it claims to own as the others' claims leave.
-- What a household passes on, is counted for or is left with equals what it's credited with owning plus what was passed to it. So nobody passes on more than they received. On a ring, that includes land that came back, but no letting passes more than the parcel has.
-- Land only passes by a letting whose two sides are the same or within tolerance, and never more than its landlord says. If none of a group of households claims to own land or has an agreed letting from outside the group, none is counted for any, however far below a dispute it is.
-- If a landlord receives enough for the smaller figure of each of its lettings, the agreed ones all pass in full. If not, each one that isn't held passes what the others' smaller figures would leave. So no tenant is passed land that both sides of another letting say is let there. That a short landlord's agreed letting is held just when it's on a ring is only tested.
-- An interviewed household with a statement is counted for what it received, less the larger figure of each of its lettings, if that leaves any. The idle land that it reports comes first. So a disputed letting isn't counted for its landlord either, and the rest of that landlord's land is. A household that has no statement, or isn't taken as heard, is counted for nothing.
+- Nobody passes on more than they received. All that a household is credited with owning or is passed is either passed on, counted for it, or left with it as unresolved. On a ring, that includes land that came back, but no letting passes more than the parcel has.
+- Land only passes by an agreed letting, and never more than its landlord says.
+- Households that claim to own nothing, and have agreed lettings only from each other, are counted for nothing, however far below a dispute they are.
+- A landlord's agreed lettings pass in full if it receives enough for all its lettings together, each at its smaller figure. Otherwise, each one that isn't held passes what the others would leave. So no tenant is passed land that its landlord and another tenant both say is let between them. Which agreed lettings are held, and so whether land goes round a ring at all, is only tested.
+- An interviewed household is counted for what it received, less the larger figure of each of its lettings, if that leaves any. The idle land that it reports comes first. So a disputed letting isn't counted for its landlord either, and the rest of that landlord's land is.
+- A household that hasn't been interviewed is counted for nothing. Nor is one counted in a parcel where neither its own account nor a ruling puts it.
 
 Proved of the reports:
-- A village's areas add up to its parcels' sizes, and its cultivated and idle land is exactly the sum of its cultivators'. Its `unresolved_without_rulings` is what tracing the accounts, with the tolerance but no rulings, leaves unresolved.
-- A village's totals, a parcel's tracing and a household's holding each give a household the cultivated and idle land that tracing their parcels counts it for. A parcel where it has no statement, of its own or by a ruling, adds nothing. So they agree if they load the right parcels, which is only tested.
-- Each held letting is found as a problem, with the sides to ask that the table above gives. Land is found unclaimed or overclaimed just when the owners' claims don't match the parcel's size. Any land that's left to a household that hasn't been heard is found as a problem, for that household to be asked about.
-- Joining the parcels' visits gives a household one at most, for the sum of their areas, and the report lists visits in order of area. Turning a parcel's problems into visits with areas, and putting those problems and visits in a report, is only tested.
+- A village's areas add up to its parcels' sizes, and its cultivated and idle land is exactly the sum of its cultivators'. Its `unresolved_without_rulings` is what the accounts leave unresolved, with the tolerance but no rulings.
+- A village's totals, a parcel's tracing and a household's holding count a household for the same cultivated and idle land in each parcel. The lettings that a tracing lists, with their `passed`, `ruled` and `within_tolerance`, are only tested.
+- Each held letting is found as a problem, with the sides to visit that the table above gives. So is any land that rulings leave to a household that hasn't been interviewed.
+- Land is found `unclaimed` or `overclaimed` just when the owners' claims don't match the parcel's size. Who is visited about that is only tested, and so is finding who is `overdrawn`.
+- A household gets at most one visit, for the sum of its areas in each parcel, and visits are listed with the largest area first. Those areas, and that every problem and all unresolved land is on a visit, are only tested.
 
 Checked as it runs:
 - A library puts each parcel's landlords in order. A proved check confirms that each is there once and that no agreed letting leads back to an earlier one, except within a group that the library calls a ring. If it didn't hold, the report would fail with 500.
@@ -174,7 +178,7 @@ Checked as it runs:
 Only tested:
 - Rings, including which of them add up. Generated accounts, and every way for three households to let up to 2 m² to each other, are compared with a slow model in src/model.tests.
 - That the rules put land under the household that really works it, on generated layouts of land that may be let back and out again any number of times, and that the order of interviews makes no difference.
-- Each visit's household, problems and area, against a slow model in src/visit_model.tests. The visits cover all unresolved land, and off a held ring, one about a small area stays small. When one account of a real layout misstates a letting or claims to own too much, its household's visit is for just the land that this left unresolved.
+- Each visit's household, problems and area, against a slow model in src/visit_model.tests. The visits cover all unresolved land. One about a small area stays small, unless a ring is held or some of the parcel is unclaimed. When one account of a real layout misstates a letting or claims to own too much, its household's visit is for just the land that this left unresolved.
 - Loading the four reports and writing them as JSON. Generated accounts are entered through the server, and the replies' areas are compared with the models.
 - Rulings. Generated ones are counted and visited as the models say, the visits cover all unresolved land, and ruling the truth about a real layout puts all its land under those who work it. Generated interviews, surveys, rulings and withdrawals go through the server, and the statuses are compared with a model in src/ruling_model.tests. Rulings race with accounts, removals, withdrawals and each other, and are saved with crashes and lost replies.
 - Tolerances. Generated accounts that nearly agree are counted and visited as the models say, and the visits cover all unresolved land. When landlords only understate within tolerance, there are visits just if land is unresolved. Tolerances are also changed through the server, among rulings, and on data that was saved before there were any.
