@@ -30,3 +30,26 @@ These were seen too, and the owner has already accepted them:
 - A token that a supervisor issued still works after that supervisor's own is withdrawn.
 - 43 accounts that put 860,000 lettings in one parcel make the village's totals and visits fail with 500. With 400,000 they work.
 - Latin `A1` and Cyrillic `А1` are different codes.
+
+## 2027-01-09, at a0fb5be
+**No bug found.** This review looked where the one above didn't. It adds five cases for the owner, and those above are still open.
+
+### What I tried
+All of it went through built servers, on Postgres 15.
+- **Upgrades.** Four older builds each saved 1,500 generated parcels, with twins, a token and a retry key, and the last also 2,151 rulings. With those from before codes, rulings and tolerances, every record, report and stamp was as before. With the first build's data, 114 tracings changed. Each has a ring or a dispute, and changes in the same way under the build that mended those.
+- **The life of a ruling.** 20,000 generated accounts, rulings, withdrawals, surveys, tolerances and removals went through two copies, against my own model. Statuses, filtered and paged lists, and the parcels in each holding matched it. Two stamps were equal just when they should be.
+- **Whether a visit finds the mistake.** 5,856 true layouts each had one of twelve slips in one account, such as the wrong landlord, swapped sides or a tenant who says that he owns. Nobody was counted for more than they cultivate. The household that slipped had a visit for all the unresolved land, unless it left out the parcel or land that it owns, or wasn't interviewed.
+- **A failing database.** Connections were cut 149 times during 19,000 requests to two copies. Each failure was a 503, and its retry saved it once and whole. After a dump and a restore, reports, stamps and rulings were the same.
+- **Input that could be misread.** Nulls, a ruling written like an account's letting, and one retry key among several users. None saved anything unmeant.
+- **Size.** Other shapes than before, in cases 7 and 10. A small village in a census of 620,000 parcels answered in 10 ms, and eight slow requests for visits didn't hold up another village's reports.
+
+I didn't try another version of Postgres, or another locale.
+
+### For the owner to decide
+The parcel has 1000 m², and the tolerance is 0, unless they're given.
+
+6. **A ruling can override an interview that its supervisor never saw.** Nobody has mentioned the parcel, and a supervisor reads its stamp. Ann is then interviewed, and says that she has no land. With that stamp, the supervisor rules that she owns it all, and gets 201. She's counted as cultivating 1000, with no visit. Had the interview come just after the ruling, that would have lapsed, with 1000 unresolved. The stamp is as the ticket defined it, since Ann wasn't in the tracing, but NOTES.md's rule 14 seems to promise more. Should a ruling also say which of its households were known to be interviewed?
+7. **Visits can take over 20 times as long as README.md says.** It gives 1 s for an overclaimed parcel with 20,000 owners. If each owns 100 and lets it to one of 50 tenants, who agree, and the survey is 1 m² short, they take 22 to 27 s. They take 1.5 s for 5,000 owners, and for 32,000 the whole village's visits get 504 after 60 s. The totals take 0.2 s. With the survey corrected, the visits for 20,000 take 0.1 s. This is the nearest to a bug, but I doubt that a real parcel has so many owners.
+8. **An older copy gives other totals, with no warning.** Ann owns 1000, leaves 100 idle and says that she leases 560 to Bo, who says 600. With a tolerance of 50, or a ruling, the totals are 900 / 100 / 0. A build from before that feature still starts on the same database, and gives 300 / 100 / 600. That matters in a rollback, or while copies are replaced one by one. README.md only says to stop older copies on a large census.
+9. **A ruling on a letting that neither side reports outlasts its correction.** Ann says that she works it all, and Bo that he has no land. It's ruled that she leases 400 to Bo. Ann and Cy then agree that she leases 400 to Cy. The ruling's grounds haven't changed, so Bo and Cy each get 400 and Ann 200, with no problem and no visit. If Cy's 400 is the same land, nothing tells the supervisor to look again.
+10. **Reports stop sooner than README.md's figures suggest,** though it warns that they depend on the accounts. With 400,000 lettings in one parcel that both sides report, totals and visits get 500, and a holding 507. With 200,000 they work. A village of 300,000 parcels, with one letting each, gets 507 for totals and visits, and one of 200,000 works.
