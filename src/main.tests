@@ -809,6 +809,45 @@ test "return visits come largest first, and go once they're settled" {
   })
 }
 
+// The kind of each problem on the visit at that place in the list, in its first parcel.
+fn asked_about(village: Int, place: Int) -> List<Text> {
+  (reply, path) = (admin().get("/villages/{village}/visits"), "visits.{place}.parcels.0.problems")
+  List.filled_by(reply.int_at("{path}.size"), at => reply.text_at("{path}.{at}.kind"))
+}
+
+test "an owner who may have slipped is visited, though a dispute below it lacks a little land" {
+  with_server(() => {
+    Site { village, field, ann, bo, cy, .. } = set_up_site()
+    say(ann, [Entry { parcel: field, owned: 100, let_out: [lease(bo, 100)] }])
+    say(bo, [Entry { parcel: field, taken_in: [lease(ann, 100)], let_out: [lease(cy, 100)] }])
+    say(cy, [Entry { parcel: field, taken_in: [lease(bo, 101)] }])
+    expect areas_in(village_totals(village)) == (0, 0, 1000)
+    expect return_visits(village) == ["bo 1000", "cy 1000", "ann 900"]
+    expect asked_about(village, 2) == ["unclaimed"]
+  })
+}
+
+test "the owners are spared a visit only if landlords with no source lack all that's unclaimed" {
+  with_server(() => {
+    Site { village, field, ann, bo, cy, .. } = set_up_site()
+    (zed, yan) = (add_household(village, "zed"), add_household(village, "yan"))
+    say(bo, [Entry { parcel: field, taken_in: [lease(zed, 50)] }])
+    expect return_visits(village) == ["zed 1000"]
+
+    say(ann, [Entry { parcel: field, owned: 100 }])
+    say(bo, [Entry { parcel: field, taken_in: [lease(zed, 899)] }])
+    expect areas_in(village_totals(village)) == (100, 0, 900)
+    expect return_visits(village) == ["ann 900", "zed 900"]
+
+    say(bo, [Entry { parcel: field, taken_in: [lease(zed, 900)] }])
+    expect return_visits(village) == ["zed 900"]
+
+    say(bo, [Entry { parcel: field, taken_in: [lease(zed, 500)] }])
+    say(cy, [Entry { parcel: field, taken_in: [lease(yan, 400)] }])
+    expect return_visits(village) == ["zed 900", "yan 900"]
+  })
+}
+
 test "a parcel's tracing shows how far each letting got" {
   with_server(() => {
     site = set_up_site()
