@@ -91,9 +91,10 @@ fn problems_as_counted(parcel: Model, interviewed: [HouseholdId]) -> List<Proble
 
 // ## Who is visited
 
-fn has_no_source(parcel: Model, who: HouseholdId) -> Bool {
+// How much of the land that a household lets has no source.
+fn lacked_by(parcel: Model, who: HouseholdId) -> Int {
   taken_in = everyone().sum(from => parcel.area(from, who)) + max(0, rounded_up_by(parcel, who))
-  everyone().sum(to => parcel.area(who, to)) > parcel.said[who].owned + taken_in
+  max(0, everyone().sum(to => parcel.area(who, to)) - parcel.said[who].owned - taken_in)
 }
 
 fn is_asked(parcel: Model, interviewed: [HouseholdId], problem: Problem, who: HouseholdId) -> Bool {
@@ -106,9 +107,10 @@ fn is_asked(parcel: Model, interviewed: [HouseholdId], problem: Problem, who: Ho
     :overdrawn(balance) => who == balance.household
     :unheard(remainder) => who == remainder.household
     :overclaimed(_) => is_owner
-    :unclaimed(_) => {
-      landlords = everyone().filter(landlord => has_no_source(parcel, landlord))
-      if landlords.is_empty() { return is_owner }
+    :unclaimed(Ownership { size, claimed }) => {
+      landlords = everyone().filter(landlord => lacked_by(parcel, landlord) > 0)
+      lacking = landlords.sum(landlord => lacked_by(parcel, landlord))
+      if is_owner and lacking < size - claimed { return true }
       landlords.has(who) or landlords.any(from => {
         interviewed.has(from) and parcel.area(from, who) > 0 and not parcel.is_agreed(from, who)
       })

@@ -211,6 +211,17 @@ fn expect_covered(case: Case, interviewed: [HouseholdId]) {
   expect for_parcel(1, traced, to_one).sum(visit => visit.area) == unresolved
 }
 
+// Makes each claim to own, and each letting, 1000 times as large.
+fn enlarged(take statements: List<Statement>) -> List<Statement> {
+  for edit statement in statements {
+    statement.owned *= 1000
+    for edit deal in statement.let_out { deal.area *= 1000 }
+    for edit deal in statement.taken_in { deal.area *= 1000 }
+  }
+
+  statements
+}
+
 // What a newcomer to the parcel has to do with a single square meter of it.
 type Trifle = owns | lets_to(Who) | takes_from(Who) | overdraws_to(Who)
 
@@ -220,12 +231,7 @@ test "a visit about one square meter is small, however much else is wrong" (
   remarks: List<Remark>,
   trifle: Trifle,
 ) {
-  var statements = statements_of(remarks, (landlord, tenant) => landlord < tenant)
-  for edit statement in statements {
-    statement.owned *= 1000
-    for edit deal in statement.let_out { deal.area *= 1000 }
-    for edit deal in statement.taken_in { deal.area *= 1000 }
-  }
+  var statements = enlarged(statements_of(remarks, (landlord, tenant) => landlord < tenant))
 
   // The parcel has no unclaimed land, which an owner of any part might know about.
   parcel_size = min(1000 * size, statements.sum(statement => statement.owned))
@@ -384,6 +390,24 @@ test "a visit is for just the land that one false claim to own holds up" (
   statements[who].owned += extra
   unresolved = tracing.trace_parcel(journeys.size, statements).areas().unresolved
   expect area_of_visit(visits_for(journeys.size, statements), who) == unresolved
+}
+
+// Here other accounts are wrong too, but all together by less than the owner's.
+test "an owner who claims too little is asked about it, whatever small slips others make" (
+  pieces: Pieces,
+  slips: FewRemarks,
+) {
+  var statements = enlarged(statements_about(pieces))
+  owner = pieces[0].owner
+  statements[owner].owned -= 900
+  for who, slip in statements_of(slips, (landlord, tenant) => landlord != tenant) {
+    statements[who].owned += slip.owned
+    statements[who].let_out.extend(slip.let_out)
+    statements[who].taken_in.extend(slip.taken_in)
+  }
+
+  visits = visits_for(1000 * pieces.size, statements).filter(visit => visit.household == owner)
+  expect visits is [visit] and visit.parcels[0].problems.count(each => each is :unclaimed(_)) == 1
 }
 
 // Only landlords understate here, so each account adds up by its own figures.
