@@ -27,7 +27,7 @@
 
 ## Other rules
 - A `tolerance` of `null` gets 400, like any other value that isn't a whole number from 0 to 1000.
-- A tolerated difference doesn't make a tenant a landlord whose land has no source, so it isn't visited about unclaimed land for that.
+- A tolerated difference doesn't make a tenant a landlord whose land has no source, so it isn't visited about unclaimed land for that. Nor does it add to what such a landlord lacks.
 - If the two sides of a letting differ, and it isn't within tolerance, it's disputed as a whole, and the smaller figure isn't counted. That's also so if they differ only on whether it's a lease or a sharecrop.
 - A letting needs both sides, so the land of a landlord who can't be found stays unresolved until someone enters an account for that landlord, or a supervisor rules on its land and the letting.
 - Two accounts that agree outweigh one. If a landlord's agreed lettings use all its land, and only one side reports a further letting, the agreed tenants are counted, and the dispute is listed with an area of 0.

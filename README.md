@@ -128,7 +128,7 @@ All four reports take standing rulings as if the households had said so. A ruled
 | `overdrawn` | By its own account and any rulings, a household lets out and leaves idle more than it holds. Within tolerance, `holds` has its landlords' figures, and the difference is excused as above | That household |
 | `unheard` | Rulings leave an `area` with a `household` that hasn't been interviewed | That household |
 | `overclaimed` | The owners claim more than the parcel has | All of them |
-| `unclaimed` | They claim less | Landlords whose land has no source, and any tenants whom they dispute. Failing those, the known owners. Failing those, the parcel itself, and `household` is null |
+| `unclaimed` | They claim less | Landlords whose land has no source, and any tenants whom they dispute. The known owners too, if those landlords lack, all together, less than is unclaimed. If that's nobody, the parcel itself, and `household` is null |
 
 A visit's `area` is the unresolved land that its household's problems hold up in the village's parcels, with no piece counted twice. That includes land in the hands of landlords whom they leave short, but no more than the problems' own area for each letting that was cut. Likewise, an owner's visit has no more than its own claim for each owner of an overclaimed parcel. A held ring counts in full toward any problem that takes land from it. So the area is an estimate, and a visit may settle less. The two sides of a dispute could settle the same land, so the visits' areas may add up to more than is unresolved.
 
@@ -178,7 +178,7 @@ Checked as it runs:
 Only tested:
 - Rings, including which of them add up. Generated accounts, and every way for three households to let up to 2 m² to each other, are compared with a slow model in src/model.tests.
 - That the rules put land under the household that really works it, on generated layouts of land that may be let back and out again any number of times, and that the order of interviews makes no difference.
-- Each visit's household, problems and area, against a slow model in src/visit_model.tests. The visits cover all unresolved land. One about a small area stays small, unless a ring is held or some of the parcel is unclaimed. When one account of a real layout misstates a letting or claims to own too much, its household's visit is for just the land that this left unresolved.
+- Each visit's household, problems and area, against a slow model in src/visit_model.tests. The visits cover all unresolved land. One about a small area stays small, unless a ring is held or some of the parcel is unclaimed. When one account of a real layout misstates a letting or claims to own too much, its household's visit is for just the land that this left unresolved. An owner who claims too little is visited, though others make small slips too.
 - Loading the four reports and writing them as JSON. Generated accounts are entered through the server, and the replies' areas are compared with the models.
 - Rulings. Generated ones are counted and visited as the models say, the visits cover all unresolved land, and ruling the truth about a real layout puts all its land under those who work it. Generated interviews, surveys, rulings and withdrawals go through the server, and the statuses are compared with a model in src/ruling_model.tests. Rulings race with accounts, removals, withdrawals and each other, and are saved with crashes and lost replies.
 - Tolerances. Generated accounts that nearly agree are counted and visited as the models say, and the visits cover all unresolved land. When landlords only understate within tolerance, there are visits just if land is unresolved. Tolerances are also changed through the server, among rulings, and on data that was saved before there were any.

@@ -131,18 +131,19 @@ fn about_ownership(
     return Finding { problem: :overclaimed(ownership), ask: owners, losses }
   }
 
-  leads = leads_to_owner(traced.transfers, statements, overstated, interviewed)
-  Finding { problem: :unclaimed(ownership), ask: if leads.is_empty() { owners } else { leads } }
+  // If the land that has no source can't explain it all, an owner may have claimed too little.
+  lacking = without_source(traced.transfers, statements, overstated)
+  var ask = leads_to_owner(traced.transfers, lacking, interviewed)
+  if lacking.values().sum() < ownership.size - ownership.claimed { ask.extend(owners) }
+  Finding { problem: :unclaimed(ownership), ask: ask.keys().sorted() }
 }
 
-// A missing owner is most likely a landlord who lets more than anyone's word gives it. If that
-// landlord has been interviewed and disputes a letting, the tenant may know better.
-fn leads_to_owner(
+// Each landlord who lets more than anyone's word gives it, and how much more.
+fn without_source(
   transfers: [Transfer],
   statements: [Statement],
   overstated: Map<HouseholdId, Int>,
-  interviewed: Set<HouseholdId>,
-) -> List<HouseholdId> {
+) -> Map<HouseholdId, Int> {
   var spare = Map.of(statements, statement => (statement.household, Int(statement.owned)))
   for transfer in transfers {
     spare.get_or_insert(transfer.letting.tenant, 0) += transfer.letting.area()
@@ -150,16 +151,29 @@ fn leads_to_owner(
   }
 
   for tenant, area in overstated { spare[tenant] += max(0, area) }
+  Map.of_pairs(spare.filter_map((landlord, area) => if area < 0 {
+    (landlord, -area)
+  } else {
+    none
+  }))
+}
 
+// A missing owner is most likely a landlord whose land has no source. If that landlord has been
+// interviewed and disputes a letting, the tenant may know better.
+fn leads_to_owner(
+  transfers: [Transfer],
+  lacking: Map<HouseholdId, Int>,
+  interviewed: Set<HouseholdId>,
+) -> Set<HouseholdId> {
   var leads = Set<HouseholdId>()
   for transfer in transfers {
     letting = transfer.letting
-    if spare[letting.landlord] >= 0 { continue }
+    if not lacking.has(letting.landlord) { continue }
     leads.add(letting.landlord)
     if interviewed.has(letting.landlord) and not letting.is_agreed() { leads.add(letting.tenant) }
   }
 
-  leads.keys().sorted()
+  leads
 }
 
 fn about_letting(
