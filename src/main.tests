@@ -955,7 +955,7 @@ test "a stamp doesn't change with other parcels, with labels, or with a restart"
 
 // ## Rulings
 
-fn rule_on(parcel: Int, seen: Str, ruled: [Verdict], client: TestClient = admin()) -> Reply {
+fn ruling(seen: Str, ruled: [Verdict]) -> Text {
   var new = NewRulings { seen, reason: "I checked" }
   for verdict in ruled {
     match verdict {
@@ -964,7 +964,17 @@ fn rule_on(parcel: Int, seen: Str, ruled: [Verdict], client: TestClient = admin(
     }
   }
 
-  client.post("/parcels/{parcel}/rulings", json.encode(new))
+  json.encode(new)
+}
+
+fn rule_on(parcel: Int, seen: Str, ruled: [Verdict], client: TestClient = admin()) -> Reply {
+  client.post("/parcels/{parcel}/rulings", ruling(seen, ruled))
+}
+
+// `heard` is written as JSON.
+fn rule_having_heard(parcel: Int, seen: Str, ruled: [Verdict], heard: Str) -> Reply {
+  body = ruling(seen, ruled).trim_suffix("}") + `,"heard":` + heard + "}"
+  admin().post("/parcels/{parcel}/rulings", body)
 }
 
 // Rules with the latest stamp, and returns the ids.
@@ -1273,6 +1283,60 @@ test "a parcel is kept by its live rulings, and takes the others with it" {
     expect withdraw(2).status() == 204 and stamp_of(field) != unruled
     expect admin().delete("/parcels/{field}").status() == 204
     expect rulings_in(village).is_empty() and withdraw(1).status() == 404
+  })
+}
+
+// ## Accounts that a tracing doesn't show
+
+// The household whose account the supervisor is told to read, if that's why it's refused.
+fn unseen_in(reply: Reply) -> Int? {
+  if reply.status() != 409 or reply.text_at("code") != "unseen_account" { return none }
+  reply.text_at("error").words().filter_map(word => word.to_int()).first()
+}
+
+test "a ruling on a household that has no land needs the supervisor's word that it was heard" {
+  with_server(() => {
+    Site { village, field, ann, bo, cy, .. } = set_up_site()
+    say(ann, [Entry { parcel: field, owned: 1000 }])
+    (seen, ruled) = (stamp_of(field), [leasing(ann, bo, 400)])
+    say(bo, [])
+    expect stamp_of(field) == seen
+    expect unseen_in(rule_on(field, seen, ruled)) == bo
+    expect unseen_in(rule_having_heard(field, seen, ruled, "[{ann},{cy},99]")) == bo
+
+    expect is_stale(rule_on(field, "wrong", ruled))
+    expect rule_having_heard(field, seen, ruled, `"Bo"`).status() == 400
+    expect rule_on(field, seen, [owning([(bo, 999)])]).text_at("code") == "wrong_total"
+    expect rule_on(field, seen, [leasing(bo, 99, 1)]).text_at("code") == "unknown_household"
+    expect rulings_in(village).is_empty()
+
+    expect rule_having_heard(field, seen, ruled, "[{bo},{cy},99,{bo}]").status() == 201
+    expect cultivators_of(village) == [[ann, 600], [bo, 400]]
+
+    // Now a standing ruling names him.
+    expect rule_on(field, stamp_of(field), [leasing(ann, bo, 300)]).status() == 201
+  })
+}
+
+test "a household that has no land isn't made an owner unheard" {
+  with_server(() => {
+    Site { village, field, ann, .. } = set_up_site()
+    seen = stamp_of(field)
+    say(ann, [])
+    expect unseen_in(rule_on(field, seen, [owning([(ann, 1000)])])) == ann
+    expect areas_in(village_totals(village)) == (0, 0, 1000)
+  })
+}
+
+test "a ruling needs no `heard` for one who hasn't been interviewed, or whom an account names" {
+  with_server(() => {
+    Site { village, field, ann, bo, .. } = set_up_site()
+    is_named = each(false, true)
+    let_out: List<Deal> = if is_named { [lease(bo, 400)] } else { [] }
+    say(ann, [Entry { parcel: field, owned: 1000, let_out }])
+    if is_named { say(bo, []) }
+    expect rule_on(field, stamp_of(field), [leasing(ann, bo, 400)]).status() == 201
+    expect areas_in(village_totals(village)) == if is_named { (1000, 0, 0) } else { (600, 0, 400) }
   })
 }
 
