@@ -1340,6 +1340,49 @@ test "a ruling needs no `heard` for one who hasn't been interviewed, or whom an 
   })
 }
 
+// All that there is about Cy, before his first interview.
+type Mention = nothing | by_account | in_other_parcel | by_ruling | by_lapsed | by_withdrawn
+
+fn mention_cy(site: Site, garden: Int, mention: Mention) {
+  Site { field, ann, bo, cy, .. } = site
+  match mention {
+    :nothing => {}
+    :by_account => say(bo, [Entry { parcel: field, let_out: [lease(cy, 5)] }])
+    :in_other_parcel => {
+      say(bo, [Entry { parcel: garden, let_out: [lease(cy, 5)] }])
+      _ = rule(garden, [leasing(ann, cy, 5)])
+    }
+    :by_ruling | :by_lapsed | :by_withdrawn => {
+      ids = rule(field, [leasing(bo, cy, 5)])
+      if mention == :by_lapsed { say(bo, [bos_field(site, 500)]) }
+      if mention == :by_withdrawn { _ = withdraw(ids[0]) }
+    }
+  }
+}
+
+test "nothing is ruled of a household that was first interviewed after the stamp was read" {
+  set_time_limit(5m)
+  (mention, has_land_in) = (each(Mention.all), each(0..3))
+  with_server(() => {
+    site = set_up_site()
+    Site { village, field, ann, cy, .. } = site
+    garden = add_parcel(village, "2", 300)
+    say(ann, [Entry { parcel: field, owned: 1000 }])
+    mention_cy(site, garden, mention)
+    seen = stamp_of(field)
+    say(cy, [garden, field][..has_land_in].map(parcel => Entry { parcel, owned: 1 }))
+
+    before = rulings_in(village)
+    for ruled in [
+      [owning([(ann, 999), (cy, 1)]), leasing(ann, site.bo, 1)],
+      [leasing(ann, site.bo, 1), leasing(ann, cy, 400)],
+      [owning([(ann, 1000)]), leasing(cy, ann, 0)],
+    ] {
+      expect rule_on(field, seen, ruled).status() == 409 and rulings_in(village) == before
+    }
+  })
+}
+
 // ## Rulings that race
 
 test "of twenty rulings that are made at once on one stamp, one is saved" {
@@ -1388,6 +1431,24 @@ test "a ruling never stands over a change that raced it" {
       expect rulings_in(village) == [(1, "lapsed")]
     } else {
       expect is_stale(replies[0]) and rulings_in(village).is_empty()
+    }
+  })
+}
+
+test "a ruling never stands over an interview that raced it and reports no land" {
+  set_time_limit(5m)
+  with_server(() => {
+    Site { village, field, ann, cy, eve, .. } = set_up_dispute()
+    seen = stamp_of(field)
+    replies = simulate(only: [], () => tasks.map_index(2, at => {
+      if at == 0 { rule_on(field, seen, [leasing(ann, cy, 50)]) } else { enter(eve, cy, []) }
+    }))
+
+    expect replies[1].status() == 200
+    if replies[0].status() == 201 {
+      expect rulings_in(village) == [(1, "lapsed")]
+    } else {
+      expect unseen_in(replies[0]) == cy and rulings_in(village).is_empty()
     }
   })
 }
@@ -1922,7 +1983,20 @@ fn rule_in_both(edit docket: Docket, field: Int, case: Case) {
   ruled = case.verdicts()
   if ruled.is_empty() { return }
   ids = List.filled_by(ruled.size, at => docket.entries.size + at + 1)
-  expect rule(field, ruled.map(as_numbered)) == ids
+  (seen, numbered) = (stamp_of(field), ruled.map(as_numbered))
+  unseen = docket.unseen(ruled).map(who => who + 1)
+  for who in unseen {
+    others = json.encode(unseen.filter(other => other != who))
+    expect unseen_in(rule_having_heard(field, seen, numbered, others)) == who
+  }
+
+  reply = if unseen.is_empty() {
+    rule_on(field, seen, numbered)
+  } else {
+    rule_having_heard(field, seen, numbered, json.encode(unseen))
+  }
+
+  expect reply.status() == 201 and reply.json_at("ids") == json.encode(ids)
   for verdict in ruled { docket.rule(verdict) }
 }
 
@@ -2016,6 +2090,27 @@ test "rulings on rings and absent households stand as the model says" {
     Telling { size: 7, hearsay: first },
     Telling { size: 9, hearsay: second },
     steps[..each(3..=steps.size)],
+  )
+}
+
+test "households that have no land are heard before they're ruled on, as the model says" {
+  hearsay = Hearsay {
+    remarks: [:owns(0, 6), :lets(0, 1, :lease, 2, :landlord)],
+    ring: [],
+    absent: none,
+  }
+
+  telling = Telling { size: 6, hearsay }
+  expect_census(
+    telling,
+    telling,
+    everyone()[..4].map(who => CensusStep.interview(who, false)) + [
+      :rule_lettings([(1, 2, 1, 0), (3, 4, 0, 0)]),
+      :rule_owners(3, [2]),
+      :withdraw(2),
+      :interview(4, false),
+      :rule_owners(4, [3, 2]),
+    ],
   )
 }
 

@@ -60,3 +60,21 @@ pub fn Docket.status(self, entry: Entry) -> Text {
 pub fn Docket.standing(self) -> List<Verdict> {
   @entries.filter(entry => @status(entry) == "standing").map(entry => entry.verdict)
 }
+
+// Those whom the verdicts name, and whose accounts the supervisor can't have seen in the tracing.
+pub fn Docket.unseen(self, verdicts: [Verdict]) -> List<HouseholdId> {
+  everyone().filter(who => {
+    verdicts.any(verdict => names(verdict, who))
+      and @now.interviewed.has(who)
+      and @now.said[who] == Statement { household: who }
+      and @now.said.all(said => (said.taken_in + said.let_out).all(deal => deal.household != who))
+      and not @standing().any(verdict => names(verdict, who))
+  })
+}
+
+fn names(verdict: Verdict, who: HouseholdId) -> Bool {
+  match verdict {
+    :owners(shares) => shares.any(share => share.household == who)
+    :letting(ruled) => who == ruled.landlord or who == ruled.tenant
+  }
+}
