@@ -18,7 +18,7 @@
 11. A lookup by a well-formed code finds a record just when adding that code there would be refused as taken.
 12. Data that an older service saved still opens, with every record and every report as before. Twins are never merged, renamed or dropped.
 13. No ruling changes an account, and with none standing, every figure is from the accounts and the tolerance alone.
-14. No ruling overrides a statement or a ruling that its supervisor hadn't seen, even when requests race.
+14. No ruling overrides an interview or a ruling that its supervisor hadn't seen, even an interview that reports no land, and even when requests race.
 15. Whatever is ruled or tolerated, rules 1, 3, 5 and 7 hold.
 16. A request's rulings are saved all or none, and one that's replaced or withdrawn never stands again.
 17. A household that hasn't been interviewed is counted for no land.
@@ -46,7 +46,8 @@
 - A parcel or a household can't be moved to another village. Nothing can be removed while another record refers to it, except that an empty account goes with its household, and a ruling that's replaced or withdrawn keeps nothing. Such a ruling goes with its parcel, and still shows the id of a household that's gone.
 - A stamp goes by what's said now. Saving an account again as it was leaves the stamp alone, and undoing a change, even to the tolerance, brings the old stamp back. Making or withdrawing a ruling always gives a new one.
 - A household that hasn't been interviewed is `overdrawn` if it's ruled to let out more than it's ruled to hold.
-- Ruled owners who don't add up get 409 `stale_stamp` if the stamp is stale too. Every other 400 comes before the 409.
+- Ruled owners who don't add up get 409 `stale_stamp` if the stamp is stale too. Every other 400 comes before that.
+- `heard` is taken on the supervisor's word. It doesn't say which revision of an account was read, and isn't saved.
 - A ruled letting may be larger than the parcel, or than its landlord has. It's saved, and shows as a problem.
 - A letting from Ann to Bo and one from Bo to Ann are different matters.
 - `"owners": []` gets 400, since it doesn't add up.

@@ -53,7 +53,7 @@ Each needs a bearer token, apart from `GET /healthz`. A supervisor may do all th
 | `GET /villages/:id/visits` | Supervisor | Return visits, with the largest area first |
 | `GET /parcels/:id/tracing` | Supervisor | Each holder, letting and problem in one parcel, the ids of its standing `rulings`, and its `stamp` |
 | `GET /households/:id/holding` | Supervisor | What one household works, in any village |
-| `POST /parcels/:id/rulings` | Supervisor | `{seen, reason, owners, lettings}`, as under Rulings |
+| `POST /parcels/:id/rulings` | Supervisor | `{seen, reason, owners, lettings, heard}`, as under Rulings |
 | `GET /villages/:id/rulings` | Supervisor | All rulings on the village's parcels, by id. It takes `?parcel=` and `?status=` |
 | `DELETE /rulings/:id` | Supervisor | Withdraws one |
 
@@ -100,6 +100,8 @@ A supervisor may rule on who owns a parcel, or on any letting in it, without cha
 It saves all or none, and answers 201 with `ids`, in order, ownership first. It gets 400 if it's malformed, rules nothing, names an unregistered household, repeats an owner or a letting, or has a household let to itself.
 
 `seen` is the `stamp` from the parcel's tracing, and a wrong one gets 409 `stale_stamp`. A stamp changes with the parcel's size, its village's tolerance, its rulings, what anyone says of it, or the first interview of anyone in that tracing, but not with other parcels.
+
+A tracing doesn't show an interviewed household whose own account leaves the parcel out, and which no other account or standing ruling names there. A request that names one gets 409 `unseen_account`, with one such household's id in the `error`, and saves nothing. To rule anyway, read each one's account, and list it in the optional `heard: [ids]`. Other ids there make no difference. Every 400, and `stale_stamp`, come first.
 
 A ruling's **grounds** are which of the households that it names have been interviewed, and:
 - for a letting, both sides' own figures for it;
@@ -148,6 +150,7 @@ Proved of rulings:
 - A ruling doesn't stand in for an interview. A household that only rulings mention counts as interviewed only if their grounds say that it was.
 - The two sides that are kept for showing a ruled letting are the households' own words.
 - A request for rulings asks for the parcel's lock before it reads the accounts, and saves only if `seen` matches the stamp that it then works out. What the stamp covers, and that the lock does its job, are only tested.
+- It also saves only after a check against `heard`, which passes just when each interviewed household that it's given is in `heard` or was loaded with the parcel. Which households those are is only tested.
 
 Proved of the tolerance:
 - A letting whose sides differ is within tolerance just when both report the same terms, and on each of those they're no further apart than the tolerance. So a tolerance of 0 lets no difference through, and no tolerance changes a ruled letting.
@@ -180,7 +183,7 @@ Only tested:
 - That the rules put land under the household that really works it, on generated layouts of land that may be let back and out again any number of times, and that the order of interviews makes no difference.
 - Each visit's household, problems and area, against a slow model in src/visit_model.tests. The visits cover all unresolved land. One about a small area stays small, unless a ring is held or some of the parcel is unclaimed. When one account of a real layout misstates a letting or claims to own too much, its household's visit is for just the land that this left unresolved. An owner who claims too little is visited, though others make small slips too.
 - Loading the four reports and writing them as JSON. Generated accounts are entered through the server, and the replies' areas are compared with the models.
-- Rulings. Generated ones are counted and visited as the models say, the visits cover all unresolved land, and ruling the truth about a real layout puts all its land under those who work it. Generated interviews, surveys, rulings and withdrawals go through the server, and the statuses are compared with a model in src/ruling_model.tests. Rulings race with accounts, removals, withdrawals and each other, and are saved with crashes and lost replies.
+- Rulings. Generated ones are counted and visited as the models say, the visits cover all unresolved land, and ruling the truth about a real layout puts all its land under those who work it. Generated interviews, surveys, rulings and withdrawals go through the server, and the statuses, and who has to be in `heard`, are compared with a model in src/ruling_model.tests. Rulings race with accounts, removals, withdrawals and each other, and are saved with crashes and lost replies.
 - Tolerances. Generated accounts that nearly agree are counted and visited as the models say, and the visits cover all unresolved land. When landlords only understate within tolerance, there are visits just if land is unresolved. Tolerances are also changed through the server, among rulings, and on data that was saved before there were any.
 - Saving and loading accounts, with crashes, lost replies and enumerators who write at once.
 - Codes. Generated additions, corrections, removals and lookups, on data that has twins, are compared with a model in src/code_model.tests. Some requests race for one code, and every character is tried as an invisible one and as white space.

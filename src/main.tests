@@ -955,8 +955,14 @@ test "a stamp doesn't change with other parcels, with labels, or with a restart"
 
 // ## Rulings
 
-fn ruling(seen: Str, ruled: [Verdict]) -> Text {
-  var new = NewRulings { seen, reason: "I checked" }
+fn rule_on(
+  parcel: Int,
+  seen: Str,
+  ruled: [Verdict],
+  client: TestClient = admin(),
+  heard: [Int] = [],
+) -> Reply {
+  var new = NewRulings { seen, reason: "I checked", heard }
   for verdict in ruled {
     match verdict {
       :owners(shares) => new.owners = shares
@@ -964,22 +970,13 @@ fn ruling(seen: Str, ruled: [Verdict]) -> Text {
     }
   }
 
-  json.encode(new)
-}
-
-fn rule_on(parcel: Int, seen: Str, ruled: [Verdict], client: TestClient = admin()) -> Reply {
-  client.post("/parcels/{parcel}/rulings", ruling(seen, ruled))
-}
-
-// `heard` is written as JSON.
-fn rule_having_heard(parcel: Int, seen: Str, ruled: [Verdict], heard: Str) -> Reply {
-  body = ruling(seen, ruled).trim_suffix("}") + `,"heard":` + heard + "}"
-  admin().post("/parcels/{parcel}/rulings", body)
+  // `heard` is optional, so it's left out when there's nobody in it.
+  client.post("/parcels/{parcel}/rulings", json.encode(new).replace(`,"heard":[]`, ""))
 }
 
 // Rules with the latest stamp, and returns the ids.
-fn rule(parcel: Int, ruled: [Verdict]) -> List<Int> {
-  reply = rule_on(parcel, stamp_of(parcel), ruled)
+fn rule(parcel: Int, ruled: [Verdict], heard: [Int] = []) -> List<Int> {
+  reply = rule_on(parcel, stamp_of(parcel), ruled, heard: heard)
   expect reply.status() == 201
   json.decode<List<Int>>(reply.json_at("ids"))
 }
@@ -1198,7 +1195,7 @@ test "the list is narrowed by village, parcel and status before it's paged" {
     Site { village, field, ann, bo, cy, .. } = site
     (garden, far) = (add_parcel(village, "2", 10), add_parcel(add_village("west"), "1", 10))
     for parcel in [field, far, garden, field] {
-      _ = rule(parcel, [leasing(ann, bo, 5), leasing(bo, cy, 5)])
+      _ = rule(parcel, [leasing(ann, bo, 5), leasing(bo, cy, 5)], heard: [ann, bo])
     }
 
     say(cy, [])
@@ -1252,7 +1249,7 @@ test "ruled owners are counted, and can't be removed until the ruling ends" {
     Site { village, field, ann, bo, cy, .. } = set_up_site()
     for rival in [ann, bo] { say(rival, [Entry { parcel: field, owned: 1000 }]) }
     say(cy, [])
-    _ = rule(field, [owning([(ann, 700), (cy, 300)])])
+    _ = rule(field, [owning([(ann, 700), (cy, 300)])], heard: [cy])
     expect areas_in(village_totals(village)) == (1000, 0, 0)
     expect cultivators_of(village) == [[ann, 700], [cy, 300]]
     expect tracing_of(field).json_at("problems") == "[]"
@@ -1302,15 +1299,21 @@ test "a ruling on a household that has no land needs the supervisor's word that 
     say(bo, [])
     expect stamp_of(field) == seen
     expect unseen_in(rule_on(field, seen, ruled)) == bo
-    expect unseen_in(rule_having_heard(field, seen, ruled, "[{ann},{cy},99]")) == bo
+    expect unseen_in(rule_on(field, seen, ruled, heard: [ann, cy, 99])) == bo
 
     expect is_stale(rule_on(field, "wrong", ruled))
-    expect rule_having_heard(field, seen, ruled, `"Bo"`).status() == 400
+    by_name = json.encode(NewRulings {
+      seen,
+      reason: "why",
+      lettings: [RuledLetting { landlord: ann, tenant: bo, lease: 400 }],
+    }).replace(`"heard":[]`, `"heard":"Bo"`)
+
+    expect admin().post("/parcels/{field}/rulings", by_name).status() == 400
     expect rule_on(field, seen, [owning([(bo, 999)])]).text_at("code") == "wrong_total"
     expect rule_on(field, seen, [leasing(bo, 99, 1)]).text_at("code") == "unknown_household"
     expect rulings_in(village).is_empty()
 
-    expect rule_having_heard(field, seen, ruled, "[{bo},{cy},99,{bo}]").status() == 201
+    expect rule_on(field, seen, ruled, heard: [bo, cy, 99, bo]).status() == 201
     expect cultivators_of(village) == [[ann, 600], [bo, 400]]
 
     // Now a standing ruling names him.
@@ -1350,7 +1353,7 @@ fn mention_cy(site: Site, garden: Int, mention: Mention) {
     :by_account => say(bo, [Entry { parcel: field, let_out: [lease(cy, 5)] }])
     :in_other_parcel => {
       say(bo, [Entry { parcel: garden, let_out: [lease(cy, 5)] }])
-      _ = rule(garden, [leasing(ann, cy, 5)])
+      _ = rule(garden, [leasing(ann, cy, 5)], heard: [ann])
     }
     :by_ruling | :by_lapsed | :by_withdrawn => {
       ids = rule(field, [leasing(bo, cy, 5)])
@@ -1983,20 +1986,14 @@ fn rule_in_both(edit docket: Docket, field: Int, case: Case) {
   ruled = case.verdicts()
   if ruled.is_empty() { return }
   ids = List.filled_by(ruled.size, at => docket.entries.size + at + 1)
-  (seen, numbered) = (stamp_of(field), ruled.map(as_numbered))
+  numbered = ruled.map(as_numbered)
   unseen = docket.unseen(ruled).map(who => who + 1)
   for who in unseen {
-    others = json.encode(unseen.filter(other => other != who))
-    expect unseen_in(rule_having_heard(field, seen, numbered, others)) == who
+    others = unseen.filter(other => other != who)
+    expect unseen_in(rule_on(field, stamp_of(field), numbered, heard: others)) == who
   }
 
-  reply = if unseen.is_empty() {
-    rule_on(field, seen, numbered)
-  } else {
-    rule_having_heard(field, seen, numbered, json.encode(unseen))
-  }
-
-  expect reply.status() == 201 and reply.json_at("ids") == json.encode(ids)
+  expect rule(field, numbered, heard: unseen) == ids
   for verdict in ruled { docket.rule(verdict) }
 }
 

@@ -8,7 +8,7 @@ import server/verbs { Verbs }
 import ./access { Rulings, Supervisor }
 import ./api { Paging }
 import ./docket { Ending }
-import ./gathering
+import ./gathering { Evidence }
 import ./land { HouseholdId, ParcelId }
 import ./lettings { Pair }
 import ./register
@@ -29,12 +29,14 @@ pub fn add_routes(edit router: http.Router<access.Caller>) {
 
 type Reason = Text where 1 <= it.char_count() <= 500
 
-// `seen` is the stamp of the tracing that the supervisor last saw.
+// `seen` is the stamp of the tracing that the supervisor last saw, and `heard` has households whose
+// accounts it has read besides.
 pub data NewRulings is Json {
   seen: Text,
   reason: Reason,
   owners: List<Share>? = none,
   lettings: List<RuledLetting> = [],
+  heard: List<HouseholdId> = [],
 }
 
 data Made is Json { ids: List<Int> }
@@ -43,6 +45,9 @@ fn rule(supervisor: Supervisor, edit tx: Tx, parcel: ParcelId, new: NewRulings) 
   // Nothing is saved unless the stamp was found to be the latest, with the parcel locked.
   claim before gathering.gather(_, _) { docket.lock_parcel(_, _, parcel) returned _ }
   claim before docket.add_all(_, _, _, _, _, _) { last stamps.stamp_of(_, _) returned new.seen }
+
+  // Nor unless the households that aren't in that tracing were checked against `heard`.
+  claim before docket.add_all(_, _, _, _, _, _) { check_heard(_, _, new.heard) returned _ }
 
   docket.lock_parcel(edit tx, supervisor, parcel)
   ruled = verdicts_in(new)
@@ -66,6 +71,7 @@ fn rule(supervisor: Supervisor, edit tx: Tx, parcel: ParcelId, new: NewRulings) 
     )
   }
 
+  check_heard(interviewed, evidence, new.heard)
   grounds = verdicts.grounds_for(ruled, reported, interviewed)
   Created(Made { ids: docket.add_all(edit tx, supervisor, parcel, ruled, grounds, new.reason) })
 }
@@ -106,6 +112,21 @@ fn check_registered(edit tx: Tx, supervisor: Supervisor, named: [HouseholdId]) {
   known = Set.of(tx.all<Int>("select id from {households} where id = any({named}) for key share"))
   for id in named {
     error.check(known.has(id), "household {id} isn't registered", code: "unknown_household")
+  }
+}
+
+// A stamp only vouches for the households in the evidence. Any other may have been interviewed
+// since it was read, and have said that it has no land here.
+fn check_heard(interviewed: Set<HouseholdId>, evidence: Evidence, heard: [HouseholdId]) {
+  claim succeeds == every id in interviewed { evidence.households.has(id) or heard.has(id) }
+
+  listed = Set.of(heard)
+  for id in interviewed {
+    if evidence.households.has(id) or listed.has(id) { continue }
+    fail error.conflict(
+      "household {id} has an account that leaves this parcel out, and isn't in `heard`",
+      code: "unseen_account",
+    )
   }
 }
 
