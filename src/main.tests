@@ -415,6 +415,8 @@ fn Register.body(self, code: Str) -> Text {
   if self == :parcels { survey(code, 10) } else { named(code) }
 }
 
+fn Register.add(self, code: Str) -> Reply { admin().post(@list, @body(code)) }
+
 // These have twins, triplets, and codes with nothing to see.
 const old_codes: List<Text> = [
   "e",
@@ -465,7 +467,7 @@ fn give_code(edit model: Codes, register: Register, place: Size?, code: Str) {
     expect status == (model.refusal(id, code) else 204)
     if status == 204 { model.records[at] = (id, code) }
   } else {
-    reply = admin().post(register.list, register.body(code))
+    reply = register.add(code)
     expect reply.status() == (model.refusal(none, code) else 201)
     if reply.status() == 201 { model.records.push((reply.int_at("id"), code)) }
   }
@@ -556,6 +558,46 @@ test "a twin that's leaving its code can't end up sharing it with a new record" 
     expect replies[1].status() == 204 or is_taken(replies[1])
     expect replies[2].status() == 201 or is_taken(replies[2])
     expect Codes { records: codes_in(admin().get(register.list)) }.same_as("\u{e9}").size <= 1
+  })
+}
+
+// ## Small letters that share a capital
+
+test "a final sigma, or a micro sign, doesn't let a record be registered twice" {
+  register = each(Register.all)
+  with_server(() => {
+    _ = add_village("east")
+    id = register.add("ΟΔΟΣ 1").int_at("id")
+    for code in ["Οδος 1", "οδοσ 1"] {
+      expect is_taken(register.add(code)) and look_up(register.list, code) == [(id, "ΟΔΟΣ 1")]
+    }
+
+    for code in ["Οδός 1", "\u{39c}1", "ilik", "ılık", "ss", "ß"] {
+      expect register.add(code).status() == 201
+    }
+
+    expect is_taken(register.add("\u{b5}1"))
+  })
+}
+
+test "parcels that were saved with either sigma are kept as twins" {
+  old_rows: List<Sql> = [
+    "insert into village (code, name) values ('east', 'east')",
+    "insert into parcel (village, code, size) values (1, 'ΟΔΟΣ 1', 1000), (1, 'Οδος 1', 1000)",
+    "insert into household (village, code, name) values (1, 'ann', 'ann'), (1, 'bo', 'bo')",
+    "insert into account select id, 1, 1, now() from household",
+    "insert into statement values (1, 1, 1000, 0), (2, 2, 1000, 0)",
+  ]
+
+  test_db.run(main, database.Migrations.steps[..13], inserts: old_rows, () => {
+    twins: List<(Int, Text)> = [(1, "ΟΔΟΣ 1"), (2, "Οδος 1")]
+    expect areas_in(village_totals(1)) == (2000, 0, 0)
+    expect look_up(Register.parcels.list, "οδοσ 1") == twins
+    for (id, code) in twins {
+      expect admin().put("/parcels/{id}", survey(code, 900)).status() == 204
+    }
+
+    expect is_taken(Register.parcels.add("οδοσ 1"))
   })
 }
 
