@@ -14,10 +14,15 @@ pub fn reading(code: Str) -> Text {
     // İ is a capital of i, so a dot on an i is the letter's own, even if it has a mark below.
     if is_on_i and c == '\u{307}' { continue }
     is_on_i = c == 'i' or (is_on_i and c is '\u{316}'..='\u{33c}')
-    letters.push_char(c)
+    letters.push_char(by_capital(c))
   }
 
   letters
+}
+
+// Small letters that have the same one-letter capital are the same letter, but ı isn't i.
+fn by_capital(c: Char) -> Char {
+  if unicode.is_letter(c) and c != 'ı' { unicode.lower_char(unicode.upper_char(c)) } else { c }
 }
 
 // Each record's id and code, in order of id.
@@ -43,6 +48,10 @@ pub table Piece   | typed: Str {
   e_dot_below     | "\u{1eb9}"
   i               | "i"
   capital_i_dot   | "\u{130}"
+  dotless_i       | "\u{131}"
+  sigma           | "\u{3c3}"
+  final_sigma     | "\u{3c2}"
+  capital_sigma   | "\u{3a3}"
   acute           | "\u{301}"
   dot_above       | "\u{307}"
   dot_below       | "\u{323}"

@@ -417,7 +417,8 @@ fn Register.body(self, code: Str) -> Text {
 
 fn Register.add(self, code: Str) -> Reply { admin().post(@list, @body(code)) }
 
-// These have twins, triplets, and codes with nothing to see.
+// These have twins, triplets, and codes with nothing to see. The last four are two pairs of twins
+// by one migration, and all the same by a later one.
 const old_codes: List<Text> = [
   "e",
   "E\u{200b}",
@@ -427,6 +428,10 @@ const old_codes: List<Text> = [
   "\u{130}",
   "\u{200b}",
   "\u{200b}\u{200b}",
+  "ς",
+  "Σ",
+  "σ\u{200b}",
+  "ς\u{200b}",
 ]
 
 // Saves the old codes with ids from 1. A second village has them too, which must make no
@@ -577,6 +582,27 @@ test "a final sigma, or a micro sign, doesn't let a record be registered twice" 
     }
 
     expect is_taken(register.add("\u{b5}1"))
+  })
+}
+
+test "of all small letters, the database reads alike just those that the model does" {
+  set_time_limit(5m)
+  small = List
+    .filled_by(0x110000, n => n)
+    .filter_map(n => Char.of(u32(n)))
+    .filter(c => unicode.category(c).label == "Ll")
+
+  // An iota that's written under a letter is a mark, though Unicode gives it a capital.
+  codes = small.map(c => "{c}") + ["\u{3b1}\u{345}", "\u{3b1}\u{3b9}", "ss"]
+  with_server(() => {
+    rows = test_db.rows("""
+      select code, reading_of(code) from unnest({codes}::text[]) with ordinality as given (code, at)
+      order by at
+      """)
+
+    alike = rows.group_by(row => row[1]).map((_, same) => same.filter_map(row => row[0]))
+    expected = codes.group_by(code => code_model.reading(code)).values()
+    expect alike.filter(same => same.size > 1) == expected.filter(same => same.size > 1)
   })
 }
 
