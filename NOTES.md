@@ -42,7 +42,7 @@
 - One landlord may both lease and sharecrop to one tenant in a parcel. The two are agreed or disputed together.
 - A code with nothing to see isn't well-formed. But a record that already has one may keep it, and a lookup by any such code lists that record.
 - A twin keeps its code only exactly as it was typed. While another twin has that code, any other spelling of it gets 409 `code_taken`.
-- Case is ignored as the database's `lower` ignores it, so ß isn't ss. İ is a capital of i, and is also I with a dot, so a dot above an i makes no difference.
+- A capital is matched with its small letter by the database's `lower`, so I is i and never ı. An iota under a letter is a mark, and not a small letter, so ᾳ is ᾼ but isn't αι. İ is a capital of i, and is also I with a dot, so a dot above an i makes no difference.
 - A parcel or a household can't be moved to another village. Nothing can be removed while another record refers to it, except that an empty account goes with its household, and a ruling that's replaced or withdrawn keeps nothing. Such a ruling goes with its parcel, and still shows the id of a household that's gone.
 - A stamp goes by what's said now. Saving an account again as it was leaves the stamp alone, and undoing a change, even to the tolerance, brings the old stamp back. Making or withdrawing a ruling always gives a new one.
 - A household that hasn't been interviewed is `overdrawn` if it's ruled to let out more than it's ruled to hold.

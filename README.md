@@ -66,13 +66,13 @@ A village's code is unique, and a parcel's or a household's is unique in its vil
 - invisible characters, which Unicode calls default ignorable, are left out;
 - each run of white space is read as one space, and as none at either end;
 - a letter and its marks are read alike, whether they're typed as one character or several;
-- case is ignored.
+- case is ignored, so small letters that have the same one-letter capital are the same letter, like σ and ς.
 
 A code that's taken gets 409 `code_taken`, and a new one with nothing left after those steps gets 400.
 
-Accents still count. **Letters or digits that only look alike make different codes,** such as Latin A and Cyrillic А, or 0 and O, so one field could still be registered under both. Letters and marks are matched by Postgres, which doesn't know those that are newer than its version of Unicode.
+Accents still count. Dotless ı isn't i, though both have the capital I, and ß isn't ss. **Letters or digits that only look alike make different codes,** such as Latin A and Cyrillic А, or 0 and O, so one field could still be registered under both. Letters and marks are matched by Postgres, which doesn't know those that are newer than its version of Unicode.
 
-A census that began when only case was ignored may hold **twins**, whose codes are the same. They're all kept and counted, since only a supervisor can tell whether they're one field, and `?code=` lists them all. Each may be corrected with its code exactly as it is, given a free code, or removed by the usual rules. No further twin can be made. The first start on such data locks each of the register's tables while it's indexed again, which took 4 seconds for 700,000 records. So on a census that large, stop the older copies first.
+A census that began when fewer codes were the same may hold **twins**, whose codes are the same now. They're all kept and counted, since only a supervisor can tell whether they're one field, and `?code=` lists them all. Each may be corrected with its code exactly as it is, given a free code, or removed by the usual rules. No further twin can be made. The first start on such data locks each of the register's tables while it's indexed again, which took 4 seconds for 700,000 records. So on a census that large, stop the older copies first.
 
 ## How land is counted
 All areas are whole square meters. For each parcel, a household says what it owns, takes in, lets out and leaves idle. It cultivates the rest.
@@ -186,6 +186,6 @@ Only tested:
 - Rulings. Generated ones are counted and visited as the models say, the visits cover all unresolved land, and ruling the truth about a real layout puts all its land under those who work it. Generated interviews, surveys, rulings and withdrawals go through the server, and the statuses, and who has to be in `heard`, are compared with a model in src/ruling_model.tests. Rulings race with accounts, removals, withdrawals and each other, and are saved with crashes and lost replies.
 - Tolerances. Generated accounts that nearly agree are counted and visited as the models say, and the visits cover all unresolved land. When landlords only understate within tolerance, there are visits just if land is unresolved. Tolerances are also changed through the server, among rulings, and on data that was saved before there were any.
 - Saving and loading accounts, with crashes, lost replies and enumerators who write at once.
-- Codes. Generated additions, corrections, removals and lookups, on data that has twins, are compared with a model in src/code_model.tests. Some requests race for one code, and every character is tried as an invisible one and as white space.
+- Codes. Generated additions, corrections, removals and lookups, on data that has twins, are compared with a model in src/code_model.tests. Some requests race for one code, every character is tried as an invisible one and as white space, and every small letter against every other.
 - Who may call which route, that two changes to tokens at once act as if one came first, and that no reply to anyone else depends on a user's token.
 - Size: test/large-village.py runs 6,000 parcels and an estate of over 20,000 tenants through two copies of the server, which also race for codes and rulings. It also counts both with a tolerance, and rules on that estate, in requests of nearly 1 MiB. Run by hand with 100,000 parcels on four cores, a village's visits took 2 seconds, and eight requests at once for its totals took 3 to 5.

@@ -79,11 +79,7 @@ pub Migrations is db.Schema {
         create index deal_by_other on deal (other)
         """,
     ),
-    // Two codes are the same if they have the same reading. From the inside out, this leaves out
-    // Unicode's default ignorable characters, makes each run of white space one space, splits
-    // letters from their marks, and ignores case. Last it drops a dot on an i, even over a mark
-    // below, since İ is a capital of i but splits into I and a dot. The `cost` makes lookups use an
-    // index even before a table has statistics. It would be ignored in `language sql`.
+    // `read_letters_by_capital`, below, replaces this.
     db.step(
       "create_reading_of",
       """
@@ -206,5 +202,71 @@ pub Migrations is db.Schema {
           add column tolerance bigint not null default 0 check (tolerance between 0 and 1000)
         """,
     ),
+    // Two codes are the same if they have the same reading. From the inside out, this leaves out
+    // Unicode's default ignorable characters, makes each run of white space one space, splits
+    // letters from their marks, and ignores case. Then it drops a dot on an i, even over a mark
+    // below, since İ is a capital of i but splits into I and a dot. Last, each small letter that
+    // shares its capital with another, as ς does with σ, becomes that one. They're listed, since
+    // `upper` would also make ı an i, and in some locales ß an ss.
+    //
+    // The `cost` makes lookups use an index even before a table has statistics. It would be ignored
+    // in `language sql`. Each key goes on using the old function until its own step, below.
+    db.step(
+      "read_letters_by_capital",
+      """
+        alter function reading_of rename to old_reading_of;
+        create function reading_of(code text) returns text
+        language plpgsql immutable strict cost 1000 as $$ begin return translate(
+          regexp_replace(
+            lower(normalize(
+              btrim(regexp_replace(
+                regexp_replace(
+                  code,
+                  '[\\u00ad\\u034f\\u061c\\u115f\\u1160\\u17b4\\u17b5\\u180b-\\u180f\\u200b-\\u200f'
+                    '\\u202a-\\u202e\\u2060-\\u206f\\u3164\\ufe00-\\ufe0f\\ufeff\\uffa0\\ufff0-\\ufff8'
+                    '\\U0001bca0-\\U0001bca3\\U0001d173-\\U0001d17a\\U000e0000-\\U000e0fff]',
+                  '', 'g'),
+                '[\\t-\\r \\u0085\\u00a0\\u1680\\u2000-\\u200a\\u2028\\u2029\\u202f\\u205f\\u3000]+',
+                ' ', 'g')),
+              nfd)),
+            '(i[\\u0316-\\u033c]*)\\u0307+', '\\1', 'g'),
+          U&'\\00b5\\017f\\03c2\\03d0\\03d1\\03d5\\03d6\\03f0\\03f1\\03f5'
+            '\\1c80\\1c81\\1c82\\1c83\\1c84\\1c85\\1c86\\1c87\\1c88',
+          U&'\\03bc\\0073\\03c3\\03b2\\03b8\\03c6\\03c0\\03ba\\03c1\\03b5'
+            '\\0432\\0434\\043e\\0441\\0442\\0442\\044a\\0463\\a64b');
+        end $$
+        """,
+    ),
+    db.step(
+      "key_village_by_capitals",
+      """
+        drop index village_code;
+        update village set twin = id
+          where id in (select unnest((array_agg(id order by id))[2:]) from village
+            group by reading_of(code));
+        create unique index village_code on village (reading_of(code), twin)
+        """,
+    ),
+    db.step(
+      "key_parcel_by_capitals",
+      """
+        drop index parcel_code;
+        update parcel set twin = id
+          where id in (select unnest((array_agg(id order by id))[2:]) from parcel
+            group by village, reading_of(code));
+        create unique index parcel_code on parcel (village, reading_of(code), twin)
+        """,
+    ),
+    db.step(
+      "key_household_by_capitals",
+      """
+        drop index household_code;
+        update household set twin = id
+          where id in (select unnest((array_agg(id order by id))[2:]) from household
+            group by village, reading_of(code));
+        create unique index household_code on household (village, reading_of(code), twin)
+        """,
+    ),
+    db.step("drop_old_reading_of", "drop function old_reading_of"),
   ]
 }
