@@ -2202,6 +2202,38 @@ test "every report follows the models as tolerances and rulings come and go" {
   expect_census(telling, telling, steps[..each(6..=steps.size)])
 }
 
+// ## Older builds
+
+type BeforeRulings {}
+BeforeRulings is Schema { steps = database.Migrations.steps[..11] }
+
+type BeforeTolerances {}
+BeforeTolerances is Schema { steps = database.Migrations.steps[..12] }
+
+// Whether a build that has just these migrations would start on the scene's database.
+fn would_start<Build: Schema>() -> Bool {
+  var opened = test_db.of_scene()
+  with db.Pool = db.new_pool() {
+    opened.migrate<Build>() catch _ { return false }
+  }
+
+  true
+}
+
+test "builds from before tolerances won't start on a database that this one has opened" {
+  // The database is new, or was saved by the first build that had tolerances.
+  test_db.run(main, database.Migrations.steps[..each(0, 13)], () => {
+    site = set_up_rounding()
+    before = village_totals(site.village).body
+    kill()
+    expect not would_start<BeforeTolerances>()
+    expect not would_start<BeforeRulings>()
+    expect would_start<database.Migrations>()
+    start([])
+    expect village_totals(site.village).body == before
+  })
+}
+
 // ## Every route
 
 test "text that Postgres can't store, and ids that don't exist, are the caller's mistakes" {
