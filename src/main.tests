@@ -6,7 +6,7 @@ import tasks
 import unicode
 import server/access_test { Customer }
 import server/db { Schema }
-import server/scenarios { Reply, TestClient, anonymous, as_user, kill, start }
+import server/scenarios { Reply, TestClient, anonymous, as_user, becomes_true, kill, start }
 import server/test_db
 import server/two_worlds
 import ./accounts { Entry, NewAccount }
@@ -2231,6 +2231,27 @@ test "builds from before tolerances won't start on a database that this one has 
     expect would_start<database.Migrations>()
     start([])
     expect village_totals(site.village).body == before
+  })
+}
+
+fn saved_columns() -> List<List<Text?>> {
+  test_db.rows("""
+    select table_name, column_name from information_schema.columns
+    where table_schema = current_schema() order by 1, 2
+    """)
+}
+
+// A build would report as if such a column weren't there, so a migration that adds one has to
+// block.
+test "any build that lacks one of today's columns also lacks a migration that blocks it" {
+  set_time_limit(5m)
+  steps = database.Migrations.steps
+  test_db.run(main, steps[..each(1..=steps.size)], autostart: false, () => {
+    (columns, known) = (saved_columns(), test_db.rows("select name from st_step"))
+    start([])
+    expect becomes_true(1m, () => anonymous().get("/healthz").end is :status(200))
+    blocking = test_db.rows("select name from st_step where blocks_rollback")
+    expect saved_columns() == columns or not blocking.all(name => known.has(name))
   })
 }
 
