@@ -24,6 +24,7 @@
 17. A household that hasn't been interviewed is counted for no land.
 18. With a tolerance of 0, every figure, problem and visit is as it was before there were tolerances, also on data that was saved then.
 19. The tolerance changes no account, never outweighs a standing ruling, and makes none lapse.
+20. Once this service has opened a database, no build from before tolerances starts on it.
 
 ## Other rules
 - A `tolerance` of `null` gets 400, like any other value that isn't a whole number from 0 to 1000.

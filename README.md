@@ -36,6 +36,11 @@ Or, had he not agreed, a supervisor who has measured the field could rule on it:
     api /parcels/1/rulings --json '{"seen": '$stamp', "reason": "Measured on 3 May",
       "lettings": [{"landlord": 1, "tenant": 2, "lease": 550}]}'
 
+## Upgrading
+**Stop all older copies before any upgrade.** One that's already running isn't stopped for you, and goes on answering by its own rules, with no warning.
+
+Once this service has opened a database, builds from before tolerances refuse to start on it, since they would give wrong totals. Later builds still start, but one from before `heard` doesn't refuse a ruling for an `unseen_account`.
+
 ## Routes
 Each needs a bearer token, apart from `GET /healthz`. A supervisor may do all that an enumerator may.
 
@@ -72,7 +77,7 @@ A code that's taken gets 409 `code_taken`, and a new one with nothing left after
 
 Accents still count. Dotless ı isn't i, though both have the capital I, and ß isn't ss. **Letters or digits that only look alike make different codes,** such as Latin A and Cyrillic А, or 0 and O, so one field could still be registered under both. Letters and marks are matched by Postgres, which doesn't know those that are newer than its version of Unicode.
 
-A census that began when fewer codes were the same may hold **twins**, whose codes are the same now. They're all kept and counted, since only a supervisor can tell whether they're one field, and `?code=` lists them all. Each may be corrected with its code exactly as it is, given a free code, or removed by the usual rules. No further twin can be made. The first start on such data locks each of the register's tables while it's indexed again, which took 4 seconds for 700,000 records. So on a census that large, stop the older copies first.
+A census that began when fewer codes were the same may hold **twins**, whose codes are the same now. They're all kept and counted, since only a supervisor can tell whether they're one field, and `?code=` lists them all. Each may be corrected with its code exactly as it is, given a free code, or removed by the usual rules. No further twin can be made. The first start on such data locks each of the register's tables while it's indexed again, which took 4 seconds for 700,000 records.
 
 ## How land is counted
 All areas are whole square meters. For each parcel, a household says what it owns, takes in, lets out and leaves idle. It cultivates the rest.
@@ -185,6 +190,7 @@ Only tested:
 - Loading the four reports and writing them as JSON. Generated accounts are entered through the server, and the replies' areas are compared with the models.
 - Rulings. Generated ones are counted and visited as the models say, the visits cover all unresolved land, and ruling the truth about a real layout puts all its land under those who work it. Generated interviews, surveys, rulings and withdrawals go through the server, and the statuses, and who has to be in `heard`, are compared with a model in src/ruling_model.tests. Rulings race with accounts, removals, withdrawals and each other, and are saved with crashes and lost replies.
 - Tolerances. Generated accounts that nearly agree are counted and visited as the models say, and the visits cover all unresolved land. When landlords only understate within tolerance, there are visits just if land is unresolved. Tolerances are also changed through the server, among rulings, and on data that was saved before there were any.
+- That each older list of migrations which lacks one of today's tables or columns is kept from starting.
 - Saving and loading accounts, with crashes, lost replies and enumerators who write at once.
 - Codes. Generated additions, corrections, removals and lookups, on data that has twins, are compared with a model in src/code_model.tests. Some requests race for one code, every character is tried as an invisible one and as white space, and every small letter against every other.
 - Who may call which route, that two changes to tokens at once act as if one came first, and that no reply to anyone else depends on a user's token.

@@ -5,7 +5,8 @@ import server/idempotency_sql
 pub type Migrations {}
 
 // At startup the server runs any of these that it hasn't run before. To change a table, add a step
-// at the end, and never edit one that has run.
+// at the end, and never edit one that has run. An older build ignores the steps that it lacks, so
+// if it would miscount without one, add `.block_rollback()`.
 pub Migrations is db.Schema {
   steps = [
     db.app_id("a659faed11ea11ee"),
@@ -195,13 +196,14 @@ pub Migrations is db.Schema {
         create index party_by_household on party (household)
         """,
     ),
+    // A build without this would count as if there were no tolerances, or even no rulings.
     db.step(
       "add_village_tolerance",
       """
         alter table village
           add column tolerance bigint not null default 0 check (tolerance between 0 and 1000)
         """,
-    ),
+    ).block_rollback(),
     // Two codes are the same if they have the same reading. From the inside out, this leaves out
     // Unicode's default ignorable characters, makes each run of white space one space, splits
     // letters from their marks, and ignores case. Then it drops a dot on an i, even over a mark

@@ -2210,6 +2210,9 @@ BeforeRulings is Schema { steps = database.Migrations.steps[..11] }
 type BeforeTolerances {}
 BeforeTolerances is Schema { steps = database.Migrations.steps[..12] }
 
+type WithTolerances {}
+WithTolerances is Schema { steps = database.Migrations.steps[..13] }
+
 // Whether a build that has just these migrations would start on the scene's database.
 fn would_start<Build: Schema>() -> Bool {
   var opened = test_db.of_scene()
@@ -2228,7 +2231,7 @@ test "builds from before tolerances won't start on a database that this one has 
     kill()
     expect not would_start<BeforeTolerances>()
     expect not would_start<BeforeRulings>()
-    expect would_start<database.Migrations>()
+    expect would_start<WithTolerances>()
     start([])
     expect village_totals(site.village).body == before
   })
