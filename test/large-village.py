@@ -4,7 +4,7 @@
 One village has a chain of lettings on each of many parcels. Another is a single estate,
 whose owner's account is as large as a request may be. Supervisors rule on both. In a third,
 they race for each code, and in a fourth, rulings race with accounts. The first two are also
-counted with a tolerance.
+counted with a tolerance. A fifth is one parcel that 20,000 owners overclaim.
 """
 import http.client
 import itertools
@@ -223,6 +223,31 @@ def check_estate():
     assert report(f"/villages/{village}/rulings?status=withdrawn")["items"][0]["owners"] == owners
 
 
+def check_overclaimed():
+    """Each of 20,000 owners lets its 100 m² to one of 50 tenants, and the survey is 1 m² short."""
+    village = add("/villages", code="overclaimed", name="Overclaimed")
+    households = add_households(village, 20_050)
+    tenants, owners = households[:50], households[50:]
+    parcel = add(f"/villages/{village}/parcels", code="1", size=1_999_999)
+
+    accounts = {}
+    for n, tenant in enumerate(tenants):
+        accounts[tenant] = [{"parcel": parcel, "taken_in": [deal(owner, 100) for owner in owners[n::50]]}]
+        for owner in owners[n::50]:
+            accounts[owner] = [{"parcel": parcel, "owned": 100, "let_out": [deal(tenant, 100)]}]
+    enter_all(accounts)
+    assert areas(report(f"/villages/{village}/totals")) == (1_980_000, 0, 19_999)
+
+    began = time.monotonic()
+    visits = report(f"/villages/{village}/visits")["visits"]
+    assert time.monotonic() - began < 5
+    problem = {"kind": "overclaimed", "size": 1_999_999, "claimed": 2_000_000}
+    inquiry = {"parcel": parcel, "area": 19_999, "problems": [problem]}
+    assert [(visit["household"]["id"], visit["area"], visit["parcels"]) for visit in visits] == [
+        (owner, 19_999, [inquiry]) for owner in sorted(owners)
+    ]
+
+
 def check_codes():
     """Twenty spellings of each code are added at once. The longest has all of its 40 characters."""
     path = f"/villages/{add('/villages', code='codes', name='Codes')}/households"
@@ -288,6 +313,7 @@ try:
         wait_for(port)
     check_village()
     check_estate()
+    check_overclaimed()
     check_codes()
     check_racing_rulings()
 finally:
