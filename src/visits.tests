@@ -131,6 +131,52 @@ test "each of 20,000 households on a held ring gets a visit for its land" {
   expect visits.size == count and visits.all(visit => visit.area == 100)
 }
 
+// Whom each of many owners lets all its land to, and what else is wrong with its account.
+type Outlet = nobody | few_tenants | few_subletters | next_owner | ring
+type Besides = nothing | dispute | too_much_idle
+
+fn many_owners(count: Size, outlet: Outlet, besides: Besides) -> List<Statement> {
+  var statements = List.filled_by(2 * count + 100, household => Statement { household })
+  for owner in 0..count {
+    statements[owner].owned = 100 + owner % 7
+    (tenant, area) = (count + owner % 50, statements[owner].owned)
+    match outlet {
+      :nobody => {}
+      :few_tenants => agree(edit statements, owner, tenant, area)
+      :few_subletters => {
+        agree(edit statements, owner, tenant, area)
+        agree(edit statements, tenant, tenant + 50, area)
+      }
+      :next_owner => {
+        held = area + statements[owner].taken_in.sum(deal => deal.area)
+        agree(edit statements, owner, owner + 1, held)
+      }
+      :ring => agree(edit statements, owner, (owner + 1) % count, 1000 * count)
+    }
+
+    match besides {
+      :nothing => {}
+      :dispute => statements[count + 100 + owner].taken_in.push(lease(owner, 5))
+      :too_much_idle => statements[owner].idle = 1000
+    }
+  }
+
+  statements
+}
+
+fn agree(edit statements: List<Statement>, landlord: HouseholdId, tenant: HouseholdId, area: Int) {
+  statements[landlord].let_out.push(lease(tenant, area))
+  statements[tenant].taken_in.push(lease(landlord, area))
+}
+
+// A test may only take so many steps, and work by the square of the owners would take far more.
+test "each of 20,000 rival owners gets a visit in good time, whatever they do with their land" {
+  statements = many_owners(20_000, each(Outlet.all), each(Besides.all))
+  claimed = statements.sum(statement => statement.owned)
+  visits = visits_for(each(claimed - 1, claimed / 2), statements)
+  expect visits.count(visit => visit.parcels[0].problems[0] is :overclaimed(_)) == 20_000
+}
+
 test "too much idle land isn't why a landlord is short" {
   visits = visits_for(300, [
     Statement {
