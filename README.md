@@ -144,7 +144,9 @@ There's no limit on the lettings in one parcel, beyond the size of each account.
 
 Nor is there a limit on a parcel's rulings. With 200,000 standing or lapsed ones, its reports work, but they come near the limit on processor time. Ruling on a parcel, and listing its rulings, load its accounts as a report does, and so stop working at about the same size. A page of the list for `?status=standing` or `lapsed` looks at every such ruling in the village, or in `?parcel=`, which took 1 s for 100,000.
 
-Visits also take time by the square of an overclaimed parcel's owners (1 s for 20,000), and of a chain of overdrawn landlords (2.5 s for 10,000).
+The visits for a parcel that's 1 m² overclaimed by 20,000 owners, who each let their share, take 0.3 s, and 1 s for 100,000. Two things still take time by the square of their number:
+- Owners whose claims all differ, if each is less than the parcel is overclaimed by. For 20,000, that took 3 s if they let their land, and 8 s if it was sublet too.
+- Households whose own problems each leave many landlords short, whether or not the parcel is overclaimed. A chain of 10,000 overdrawn landlords took 1.3 s. **The slowest overclaimed parcel that was found took 25 s.** It has 20,000 overdrawn owners, who all let to one tenant, whose 20,000 subtenants are each short in turn. With 32,000 of each it took 57 s, and past 60 s the whole village's visits get 504.
 
 ## What's proved, and what's tested
 The proofs start from the accounts, rulings and tolerance as they were loaded, and stop before a reply is written. That each report loads the right ones, and counts with the rulings that stand, is only tested. The proofs don't rule out a report that fails or runs out of time.
@@ -194,4 +196,4 @@ Only tested:
 - Saving and loading accounts, with crashes, lost replies and enumerators who write at once.
 - Codes. Generated additions, corrections, removals and lookups, on data that has twins, are compared with a model in src/code_model.tests. Some requests race for one code, every character is tried as an invisible one and as white space, and every small letter against every other.
 - Who may call which route, that two changes to tokens at once act as if one came first, and that no reply to anyone else depends on a user's token.
-- Size: test/large-village.py runs 6,000 parcels and an estate of over 20,000 tenants through two copies of the server, which also race for codes and rulings. It also counts both with a tolerance, and rules on that estate, in requests of nearly 1 MiB. Run by hand with 100,000 parcels on four cores, a village's visits took 2 seconds, and eight requests at once for its totals took 3 to 5.
+- Size: test/large-village.py runs 6,000 parcels and an estate of over 20,000 tenants through two copies of the server, which also race for codes and rulings. It also counts both with a tolerance, rules on that estate, in requests of nearly 1 MiB, and times the visits for 20,000 rival owners. Run by hand with 100,000 parcels on four cores, a village's visits took 2 seconds, and eight requests at once for its totals took 3 to 5.

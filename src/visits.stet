@@ -44,16 +44,17 @@ pub fn to_report(traced: Ledger, take found: List<Finding>) -> List<Finding> {
 fn unexplained_by(found: [Finding], shortages: Shortages) -> List<Bool> {
   var stake = Stake {}
   for finding in found {
-    if finding.is_excused { continue }
-
-    // Of rival owners, the one with the largest claim answers for the most.
-    stake.add(finding, finding.losses.max_by(loss => loss.area)?.household, shortages)
+    if not finding.is_excused { stake.add(finding, shortages) }
   }
 
-  var is_unexplained = shortages.all.map(shortage => shortage.in_hand > 0)
-  stake.follow(shortages, (place, area) => {
-    is_unexplained[place] = area < shortages.all[place].in_hand
-  })
+  // Of rival owners, the one with the largest claim answers for the most.
+  rivals = rivals_in(found, shortages)
+  overclaim = rivals.overclaim(most: rivals.losses.values().max() else 0, shortages)
+  var explained = copy overclaim.explained
+  stake.follow(overclaim, shortages, (place, more) => explained[place] += more)
+
+  var is_unexplained =
+    List.filled_by(explained.size, place => explained[place] < shortages.all[place].in_hand)
 
   for place, shortage in reverse shortages.all {
     if shortage.spreads_to.any(((below, _)) => is_unexplained[below]) {
@@ -73,19 +74,68 @@ fn for_parcel(parcel: ParcelId, traced: Ledger, found: [Finding]) -> List<Visit>
   }
 
   shortages = shortages_in(traced)
-  by_household.map((household, own) => {
-    var stake = Stake {}
-    for at in own { stake.add(found[at], household, shortages) }
-    area = stake.unresolved(traced, shortages)
-    Visit {
-      household,
-      area,
-      parcels: [Inquiry { parcel, area, problems: own.map(at => found[at].problem) }],
+  rivals = rivals_in(found, shortages)
+  var visits = List<Visit>()
+  for most, households in by_household.keys().group_by(household => rivals.loss_of(household)) {
+    overclaim = rivals.overclaim(most, shortages)
+    for household in households {
+      own = by_household[household]
+      var stake = Stake {}
+      for at in own { stake.add(found[at], shortages) }
+      area = stake.unresolved(traced, overclaim, shortages)
+      inquiry = Inquiry { parcel, area, problems: own.map(at => found[at].problem) }
+      visits.push(Visit { household, area, parcels: [inquiry] })
     }
-  })
+  }
+
+  visits
 }
 
-// What one household's findings call into question. Where they overlap, land is only counted once.
+// What each owner of an overclaimed parcel loses to the others. Any other parcel has no rivals.
+data Rivals { losses: Map<HouseholdId, Int>, by_place: List<Int> }
+
+fn rivals_in(found: [Finding], shortages: Shortages) -> Rivals {
+  var rivals = Rivals { losses: Map(), by_place: List.filled(shortages.all.size, 0) }
+  for finding in found {
+    if finding.problem is not :overclaimed(_) { continue }
+    for Loss { household, area } in finding.losses {
+      rivals.losses[household] = area
+      if shortages.places.get(household) is some(place) { rivals.by_place[place] += area }
+    }
+  }
+
+  rivals
+}
+
+fn Rivals.loss_of(self, household: HouseholdId?) -> Int {
+  @losses.get(household else return 0) else 0
+}
+
+// What one rival's claim calls into question. That takes in the whole parcel, so it's worked out
+// just once for all who lose the same, and each one's other findings are then added to it.
+data Overclaim {
+  unowned: Int,          // How much of the land that has no owner it explains.
+  losses: List<Int>,     // How much of each shortage it may explain.
+  explained: List<Int>,  // How much of each shortage's land it explains.
+  in_hand: Int,          // The sum of those.
+}
+
+// One owner's claim takes no more from any other than the `most` that the others take from it.
+fn Rivals.overclaim(self, most: Int, shortages: Shortages) -> Overclaim {
+  var unowned = 0, losses = @by_place.map(loss => min(loss, most))
+  for _, loss in @losses { unowned += min(loss, most) }
+  for place, shortage in shortages.all {
+    for (below, cut) in shortage.spreads_to {
+      losses[below] += shortage.part_of(cut, losses[place])
+    }
+  }
+
+  explained = List.filled_by(losses.size, place => shortages.all[place].explained_by(losses[place]))
+  Overclaim { unowned, losses, explained, in_hand: explained.sum() }
+}
+
+// What one household's findings call into question, besides any Overclaim. Where they overlap, land
+// is only counted once.
 data Stake {
   unowned: Int = 0,                          // How much of the land that has no owner they explain.
   contested: Map<HouseholdId, Int> = Map(),  // Land in doubt, by its holder, if that isn't short.
@@ -93,17 +143,10 @@ data Stake {
   losses: Map<Place, Int> = Map(),           // How much of a shortage they may explain.
 }
 
-fn Stake.add(edit self, finding: Finding, visited: HouseholdId?, shortages: Shortages) {
-  var most = Int.max_value()
+fn Stake.add(edit self, finding: Finding, shortages: Shortages) {
   match finding.problem {
     :unclaimed(ownership) => @unowned = ownership.size - ownership.claimed
-    :overclaimed(_) => {
-      // One owner's claim takes no more from any other than the others take from it.
-      own = finding.losses.first_where(loss => loss.household == visited)
-        else panic("only owners are asked")
-      most = own.area
-      @unowned = finding.losses.sum(loss => min(loss.area, most))
-    }
+    :overclaimed(_) => return
     :disputed(letting) | :unconfirmed(letting) => {
       if shortages.places.get(letting.landlord) is some(place) {
         @reserved.get_or_insert(place, 0) += letting.least_area()
@@ -117,38 +160,33 @@ fn Stake.add(edit self, finding: Finding, visited: HouseholdId?, shortages: Shor
 
   for Loss { household, area } in finding.losses {
     if area > 0 and shortages.places.get(household) is some(place) {
-      @losses.get_or_insert(place, 0) += min(area, most)
+      @losses.get_or_insert(place, 0) += area
     }
   }
 }
 
-fn Stake.unresolved(take self, traced: Ledger, shortages: Shortages) -> Size {
-  var area = min(@unowned, traced.unowned)
+fn Stake.unresolved(take self, traced: Ledger, overclaim: Overclaim, shortages: Shortages) -> Size {
+  var area = min(@unowned + overclaim.unowned, traced.unowned) + overclaim.in_hand
   for landlord, claimed in @contested { area += min(claimed, traced.in_hand(landlord)) }
-  @follow(shortages, (_, explained) => area += explained)
+  @follow(overclaim, shortages, (_, more) => area += more)
   area
 }
 
-// Calls `explains` with each shortage that the losses reach, and how much of its land they explain.
-// Each square meter that a landlord lacks is cut from every one of its agreed lettings, and so is
-// lost to each of those tenants in turn. It may be all that holds a ring, so that counts in full.
-fn Stake.follow(take self, shortages: Shortages, explains: fn(Place, Int)) {
+// Calls `explains` with each shortage that the losses reach, and how much more of its land they
+// explain than the overclaim does alone.
+fn Stake.follow(take self, overclaim: Overclaim, shortages: Shortages, explains: fn(Place, Int)) {
   var waiting = Heap<Place>()
   for place, _ in @losses { waiting.push(place, (a, b) => a < b) }
   while waiting.pop((a, b) => a < b) is some(place) {
     shortage = shortages.all[place]
-    lacking = if shortage.is_ring { Int.max_value() } else { @losses[place] }
-    area = if shortage.is_ring {
-      shortage.in_hand
-    } else {
-      explained = (@reserved.get(place) else 0) + shortage.cuts.sum(cut => min(cut, lacking))
-      min(explained, shortage.in_hand)
-    }
-
-    explains(place, area)
+    loss = overclaim.losses[place] + @losses[place]
+    area = shortage.explained_by(loss, reserved: @reserved.get(place) else 0)
+    explains(place, area - overclaim.explained[place])
     for (below, cut) in shortage.spreads_to {
+      more = shortage.part_of(cut, loss) - shortage.part_of(cut, overclaim.losses[place])
+      if more == 0 { continue }
       if not @losses.has(below) { waiting.push(below, (a, b) => a < b) }
-      @losses.get_or_insert(below, 0) += min(cut, lacking)
+      @losses.get_or_insert(below, 0) += more
     }
   }
 }
@@ -160,6 +198,18 @@ data Shortage {
   is_ring: Bool,
   cuts: List<Int> = [],                 // What each agreed letting didn't pass.
   spreads_to: List<(Place, Int)> = [],  // The cuts to tenants who are short too.
+}
+
+// Each square meter that a landlord lacks is cut from every one of its agreed lettings, and so is
+// lost to each of those tenants in turn. It may be all that holds a ring, so that counts in full.
+fn Shortage.part_of(self, cut: Int, loss: Int) -> Int {
+  if @is_ring and loss > 0 { cut } else { min(cut, loss) }
+}
+
+// How much of its land is unresolved because of this loss, or is `reserved` for held lettings.
+fn Shortage.explained_by(self, loss: Int, reserved: Int = 0) -> Int {
+  if @is_ring and loss > 0 { return @in_hand }
+  min(reserved + @cuts.sum(cut => min(cut, loss)), @in_hand)
 }
 
 // In `all`, a shortage comes before those that it spreads to.
