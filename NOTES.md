@@ -1,8 +1,8 @@
 # Notes
 
 ## Open questions
-1. **What if a tolerated difference leaves land unresolved?** Ann says 560, Bo says 600, and he sublets 300 each to Cy and Dee. They get 260 each, and 40 is unresolved. The difference alone should send nobody on a visit, but rule 5 outranks that. So Bo is `overdrawn` just when his shortage leaves land unresolved, with him or below him, that the other problems don't account for. Likewise, a ring that the difference leaves short is held, and is `circular`.
-2. **Is a tenant `overdrawn` if it uses more than it says it took in, but no more than its landlord says?** No, since the letting counts at the landlord's figures. Apart from the case above, it has to use more than it holds by both its own figures and its landlords'. The problem's `holds` is at the landlords'.
+1. **Is ᾳ the same as αι?** Unicode gives the iota under a letter the capital Ι, but it's a mark and not a small letter, and accents still count. So for now ᾳ is ᾼ, and isn't αι.
+2. **Should the build that has tolerances, but not `heard`, refuse to start too?** Only those from before tolerances have to, so it still starts, and a rollback to it is possible. Its totals are right, but it doesn't keep rule 14 for an interview that reports no land.
 
 ## What must always hold
 1. A parcel's cultivated, idle and unresolved areas add up to its size, in whole square meters.
@@ -28,6 +28,9 @@
 
 ## Other rules
 - A `tolerance` of `null` gets 400, like any other value that isn't a whole number from 0 to 1000.
+- Rule 5 outranks the tolerance. A tenant is `overdrawn` if a tolerated difference leaves land unresolved, with it or below it, that the other problems don't account for. That may be all of its land. Likewise, a ring that the difference leaves short is held, and is `circular`.
+- Apart from that, a tenant is `overdrawn` only if it uses more than it holds by both its own figures and its landlords'.
+- Raising the tolerance can unsettle land, since a letting that it lets through counts at the landlord's figure, which may leave that landlord short.
 - A tolerated difference doesn't make a tenant a landlord whose land has no source, so it isn't visited about unclaimed land for that. Nor does it add to what such a landlord lacks.
 - If the two sides of a letting differ, and it isn't within tolerance, it's disputed as a whole, and the smaller figure isn't counted. That's also so if they differ only on whether it's a lease or a sharecrop.
 - A letting needs both sides, so the land of a landlord who can't be found stays unresolved until someone enters an account for that landlord, or a supervisor rules on its land and the letting.
@@ -43,12 +46,13 @@
 - One landlord may both lease and sharecrop to one tenant in a parcel. The two are agreed or disputed together.
 - A code with nothing to see isn't well-formed. But a record that already has one may keep it, and a lookup by any such code lists that record.
 - A twin keeps its code only exactly as it was typed. While another twin has that code, any other spelling of it gets 409 `code_taken`.
-- A capital is matched with its small letter by the database's `lower`, so I is i and never ı. An iota under a letter is a mark, and not a small letter, so ᾳ is ᾼ but isn't αι. İ is a capital of i, and is also I with a dot, so a dot above an i makes no difference.
+- A capital is matched with its small letter by the database's `lower`, so I is i and never ı. İ is a capital of i, and is also I with a dot, so a dot above an i makes no difference.
 - A parcel or a household can't be moved to another village. Nothing can be removed while another record refers to it, except that an empty account goes with its household, and a ruling that's replaced or withdrawn keeps nothing. Such a ruling goes with its parcel, and still shows the id of a household that's gone.
 - A stamp goes by what's said now. Saving an account again as it was leaves the stamp alone, and undoing a change, even to the tolerance, brings the old stamp back. Making or withdrawing a ruling always gives a new one.
 - A household that hasn't been interviewed is `overdrawn` if it's ruled to let out more than it's ruled to hold.
 - Ruled owners who don't add up get 409 `stale_stamp` if the stamp is stale too. Every other 400 comes before that.
 - `heard` is taken on the supervisor's word. It doesn't say which revision of an account was read, and isn't saved.
+- A ruling on a letting that neither side reports still stands if the landlord then agrees a letting with someone else, and both tenants are counted.
 - A ruled letting may be larger than the parcel, or than its landlord has. It's saved, and shows as a problem.
 - A letting from Ann to Bo and one from Bo to Ann are different matters.
 - `"owners": []` gets 400, since it doesn't add up.

@@ -140,7 +140,7 @@ All four reports take standing rulings as if the households had said so. A ruled
 A visit's `area` is the unresolved land that its household's problems hold up in the village's parcels, with no piece counted twice. That includes land in the hands of landlords whom they leave short, but no more than the problems' own area for each letting that was cut. Likewise, an owner's visit has no more than its own claim for each owner of an overclaimed parcel. A held ring counts in full toward any problem that takes land from it. So the area is an estimate, and a visit may settle less. The two sides of a dispute could settle the same land, so the visits' areas may add up to more than is unresolved.
 
 ## Where reports stop working
-There's no limit on the lettings in one parcel, beyond the size of each account. But a report fails if it takes over 60 seconds, 256 MiB of memory, or 250 ms of processor time without a pause. With 400,000 lettings in one parcel, reports work. With about 850,000, those that include the parcel can fail within a second or so, until the accounts are corrected: with 500 for processor time, or 507 for memory. Where that begins depends on the machine and the accounts.
+There's no limit on the lettings in one parcel, beyond the size of each account. But a report fails if it takes over 60 seconds, 256 MiB of memory, or 250 ms of processor time without a pause. With 200,000 lettings in one parcel, reports work. From about 400,000 that both sides report, or 850,000 that one does, those that include the parcel can fail within a second or so, until the accounts are corrected: with 500 for processor time, or 507 for memory. Where that begins depends on the machine and the accounts. A village of 200,000 parcels works, and one of 300,000 got 507.
 
 Nor is there a limit on a parcel's rulings. With 200,000 standing or lapsed ones, its reports work, but they come near the limit on processor time. Ruling on a parcel, and listing its rulings, load its accounts as a report does, and so stop working at about the same size. A page of the list for `?status=standing` or `lapsed` looks at every such ruling in the village, or in `?parcel=`, which took 1 s for 100,000.
 
