@@ -196,4 +196,4 @@ Only tested:
 - Saving and loading accounts, with crashes, lost replies and enumerators who write at once.
 - Codes. Generated additions, corrections, removals and lookups, on data that has twins, are compared with a model in src/code_model.tests. Some requests race for one code, every character is tried as an invisible one and as white space, and every small letter against every other.
 - Who may call which route, that two changes to tokens at once act as if one came first, and that no reply to anyone else depends on a user's token.
-- Size: test/large-village.py runs 6,000 parcels and an estate of over 20,000 tenants through two copies of the server, which also race for codes and rulings. It also counts both with a tolerance, rules on that estate, in requests of nearly 1 MiB, and times the visits for 20,000 rival owners. Run by hand with 100,000 parcels on four cores, a village's visits took 2 seconds, and eight requests at once for its totals took 3 to 5.
+- Size: test/large-village.py runs 6,000 parcels and an estate of over 20,000 tenants through two copies of the server, which also race for codes and rulings. It also counts both with a tolerance, and rules on that estate, in requests of nearly 1 MiB. test/overclaimed-parcel.py times the visits for 20,000 rival owners. Run by hand with 100,000 parcels on four cores, a village's visits took 2 seconds, and eight requests at once for its totals took 3 to 5.

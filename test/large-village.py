@@ -4,82 +4,21 @@
 One village has a chain of lettings on each of many parcels. Another is a single estate,
 whose owner's account is as large as a request may be. Supervisors rule on both. In a third,
 they race for each code, and in a fourth, rulings race with accounts. The first two are also
-counted with a tolerance. A fifth is one parcel that 20,000 owners overclaim.
+counted with a tolerance.
 """
-import http.client
-import itertools
-import json
 import os
-import subprocess
-import threading
 import time
 import unicodedata
 import urllib.parse
 from concurrent.futures import ThreadPoolExecutor
 
-TOKEN = "a token for the large village test"
-PORTS = [int(os.environ["PORT"]), int(os.environ["PORT"]) + 1]
+from census import (
+    add, add_households, areas, call, deal, encode, enter_all, in_parallel, report, send, two_servers,
+)
+
 HOUSEHOLDS = int(os.environ.get("HOUSEHOLDS", 2000))
 PARCELS = 3 * HOUSEHOLDS
 MAX_BODY = 1 << 20
-
-next_port = itertools.cycle(PORTS)
-local = threading.local()
-
-
-def encode(body):
-    return json.dumps(body, separators=(",", ":"))
-
-
-def send(method, path, body=None):
-    if not hasattr(local, "connection"):
-        local.connection = http.client.HTTPConnection("127.0.0.1", next(next_port), timeout=60)
-    headers = {"authorization": f"Bearer {TOKEN}", "content-type": "application/json"}
-    local.connection.request(method, path, None if body is None else encode(body), headers)
-    reply = local.connection.getresponse()
-    return reply.status, reply.read()
-
-
-def call(method, path, body=None, expect=200):
-    status, text = send(method, path, body)
-    assert status == expect, (method, path, status, text[:300])
-    return json.loads(text)
-
-
-def in_parallel(work, items):
-    with ThreadPoolExecutor(16) as pool:
-        return list(pool.map(work, items))
-
-
-def add(path, **fields):
-    return call("POST", path, fields, expect=201)["id"]
-
-
-def add_households(village, count):
-    path = f"/villages/{village}/households"
-    return in_parallel(lambda n: add(path, code=f"{n}", name=f"Household {n}"), range(count))
-
-
-def enter_all(accounts):
-    def enter(household):
-        call("PUT", f"/households/{household}/account", {"parcels": accounts[household]})
-
-    in_parallel(enter, accounts)
-
-
-def report(path):
-    began = time.monotonic()
-    reply = call("GET", path)
-    print(f"{path} took {time.monotonic() - began:.2f} s", flush=True)
-    return reply
-
-
-def deal(household, area, terms="lease"):
-    return {"household": household, "terms": terms, "area": area}
-
-
-def areas(reply):
-    return reply["cultivated"], reply["idle"], reply["unresolved"]
 
 
 def stamp_of(parcel):
@@ -223,31 +162,6 @@ def check_estate():
     assert report(f"/villages/{village}/rulings?status=withdrawn")["items"][0]["owners"] == owners
 
 
-def check_overclaimed():
-    """Each of 20,000 owners lets its 100 m² to one of 50 tenants, and the survey is 1 m² short."""
-    village = add("/villages", code="overclaimed", name="Overclaimed")
-    households = add_households(village, 20_050)
-    tenants, owners = households[:50], households[50:]
-    parcel = add(f"/villages/{village}/parcels", code="1", size=1_999_999)
-
-    accounts = {}
-    for n, tenant in enumerate(tenants):
-        accounts[tenant] = [{"parcel": parcel, "taken_in": [deal(owner, 100) for owner in owners[n::50]]}]
-        for owner in owners[n::50]:
-            accounts[owner] = [{"parcel": parcel, "owned": 100, "let_out": [deal(tenant, 100)]}]
-    enter_all(accounts)
-    assert areas(report(f"/villages/{village}/totals")) == (1_980_000, 0, 19_999)
-
-    began = time.monotonic()
-    visits = report(f"/villages/{village}/visits")["visits"]
-    assert time.monotonic() - began < 5
-    problem = {"kind": "overclaimed", "size": 1_999_999, "claimed": 2_000_000}
-    inquiry = {"parcel": parcel, "area": 19_999, "problems": [problem]}
-    assert [(visit["household"]["id"], visit["area"], visit["parcels"]) for visit in visits] == [
-        (owner, 19_999, [inquiry]) for owner in sorted(owners)
-    ]
-
-
 def check_codes():
     """Twenty spellings of each code are added at once. The longest has all of its 40 characters."""
     path = f"/villages/{add('/villages', code='codes', name='Codes')}/households"
@@ -291,32 +205,8 @@ def check_racing_rulings():
             assert statuses in ((204, 409), (409, 201)), statuses
 
 
-def wait_for(port):
-    for _ in range(600):
-        try:
-            connection = http.client.HTTPConnection("127.0.0.1", port)
-            connection.request("GET", "/healthz")
-            if connection.getresponse().status == 200:
-                return
-        except OSError:
-            pass
-        time.sleep(0.1)
-    raise SystemExit("the server didn't start")
-
-
-servers = [
-    subprocess.Popen(os.environ["PROGRAM"], env={**os.environ, "PORT": f"{port}", "ADMIN_TOKEN": TOKEN})
-    for port in PORTS
-]
-try:
-    for port in PORTS:
-        wait_for(port)
+with two_servers():
     check_village()
     check_estate()
-    check_overclaimed()
     check_codes()
     check_racing_rulings()
-finally:
-    for server in servers:
-        server.terminate()
-        server.wait()
