@@ -37,7 +37,7 @@ Or, had he not agreed, a supervisor who has measured the field could rule on it:
       "lettings": [{"landlord": 1, "tenant": 2, "lease": 550}]}'
 
 ## Upgrading
-**Stop all older copies before any upgrade.** One that's already running isn't stopped for you, and goes on answering by its own rules, with no warning.
+**Stop all older copies before any upgrade.** One that's already running isn't stopped for you, and goes on answering by its own rules, with no warning. The first start on older data locks each of the register's tables while its codes are indexed again, which took 8 seconds for 700,000 records.
 
 Once this service has opened a database, builds from before tolerances refuse to start on it, since they would give wrong totals. Later builds still start, but one from before `heard` doesn't refuse a ruling for an `unseen_account`.
 
@@ -77,7 +77,7 @@ A code that's taken gets 409 `code_taken`, and a new one with nothing left after
 
 Accents still count. Dotless ı isn't i, though both have the capital I, and ß isn't ss. **Letters or digits that only look alike make different codes,** such as Latin A and Cyrillic А, or 0 and O, so one field could still be registered under both. Letters and marks are matched by Postgres, which doesn't know those that are newer than its version of Unicode.
 
-A census that began when fewer codes were the same may hold **twins**, whose codes are the same now. They're all kept and counted, since only a supervisor can tell whether they're one field, and `?code=` lists them all. Each may be corrected with its code exactly as it is, given a free code, or removed by the usual rules. No further twin can be made. The first start on such data locks each of the register's tables while it's indexed again, which took 4 seconds for 700,000 records.
+A census that began when fewer codes were the same may hold **twins**, whose codes are the same now. They're all kept and counted, since only a supervisor can tell whether they're one field, and `?code=` lists them all. Each may be corrected with its code exactly as it is, given a free code, or removed by the usual rules. No further twin can be made.
 
 ## How land is counted
 All areas are whole square meters. For each parcel, a household says what it owns, takes in, lets out and leaves idle. It cultivates the rest.
