@@ -1,30 +1,22 @@
 # Notes
 
-## Open questions
-1. **Is ᾳ the same as αι?** Unicode gives the iota under a letter the capital Ι, but it's a mark and not a small letter, and accents still count. So for now ᾳ is ᾼ, and isn't αι.
-2. **Should the build that has tolerances, but not `heard`, refuse to start too?** Only those from before tolerances have to, so it still starts, and a rollback to it is possible. Its totals are right, but it doesn't keep rule 14 for an interview that reports no land.
-
 ## What must always hold
+These hold whatever is said, ruled or tolerated.
 1. A parcel's cultivated, idle and unresolved areas add up to its size, in whole square meters.
-2. Each piece of land is counted once, under the household that works it.
+2. Each piece of land is counted once, under the household that works it. A household that hasn't been interviewed is counted for none.
 3. Nobody is credited with passing on more than they received.
 4. Land below a disputed letting stays unresolved until a ruling stands on that letting, and the rest of the parcel is still counted. If every household has given a true account, and no ruling says otherwise, nothing is unresolved.
 5. All unresolved land is on the list of return visits, and the visit that could settle the most comes first.
-6. The figures depend on what the households said, on the rulings that stand and on the village's tolerance, and not on who was interviewed first.
+6. The figures depend only on the parcel's size, what the households said, the rulings that stand and the village's tolerance, and not on who was interviewed first.
 7. A household's holding, a village's totals and a parcel's tracing count each household for the same land.
-8. An account is saved whole or not at all, and nobody overwrites one that they haven't seen.
-9. Once a token has been withdrawn or replaced, it can't add a user or change a token, even by a request that was already under way.
-10. No request, alone or at the same moment as others, gives a village, a parcel or a household a code that's the same as another's where it has to be unique.
-11. A lookup by a well-formed code finds a record just when adding that code there would be refused as taken.
-12. Data that an older service saved still opens, with every record and every report as before. Twins are never merged, renamed or dropped.
-13. No ruling changes an account, and with none standing, every figure is from the accounts and the tolerance alone.
-14. No ruling overrides an interview or a ruling that its supervisor hadn't seen, even an interview that reports no land, and even when requests race.
-15. Whatever is ruled or tolerated, rules 1, 3, 5 and 7 hold.
-16. A request's rulings are saved all or none, and one that's replaced or withdrawn never stands again.
-17. A household that hasn't been interviewed is counted for no land.
-18. With a tolerance of 0, every figure, problem and visit is as it was before there were tolerances, also on data that was saved then.
-19. The tolerance changes no account, never outweighs a standing ruling, and makes none lapse.
-20. Once this service has opened a database, no build from before tolerances starts on it.
+8. An account is saved whole or not at all, and nobody overwrites one that they haven't seen. No ruling or tolerance changes an account.
+9. A request's rulings are saved all or none, and one that's replaced or withdrawn never stands again.
+10. No ruling overrides an interview or a ruling that its supervisor hadn't seen, even an interview that reports no land, and even when requests race.
+11. The tolerance never outweighs a standing ruling, and makes none lapse.
+12. No request, alone or at the same moment as others, gives a village, a parcel or a household a code that's the same as another's where it has to be unique. A lookup by a well-formed code finds a record just when adding that code there would be refused as taken.
+13. Once a token has been withdrawn or replaced, it can't add a user or change a token, even by a request that was already under way.
+14. Data that an older service saved still opens, with the same records, reports and stamps. Twins are never merged, renamed or dropped.
+15. Once this service has opened a database, no build from before tolerances starts on it.
 
 ## Other rules
 - A `tolerance` of `null` gets 400, like any other value that isn't a whole number from 0 to 1000.
@@ -38,7 +30,7 @@
 - A dispute below another is listed with an area of 0 until the upper one is settled.
 - Land counts in the village where the parcel lies, wherever its cultivator lives.
 - An enumerator may work in any village.
-- If a ring doesn't add up, all the lettings along it whose landlords need land from each other are held, however little is missing. If Bo has 550, lets 600 to Cy and takes 20 back, 570 is unresolved. The held ring counts in full toward the visit for any dispute that takes land from it, however small.
+- If a ring doesn't add up, all the lettings along it whose landlords need land from each other are held, however little is missing. If Bo has 550, lets 600 to Cy and takes 20 back, all 550 is unresolved. The held ring counts in full toward the visit for any dispute that takes land from it, however small.
 - If a parcel's owners fully account for it, their word stands against land that's let by someone with no source for it. If Ann says that she works all her field, while Bo and Cy agree that Bo lets half of it to Cy, Ann is counted for it all, and Bo's visit has an area of 0.
 - An account that doesn't add up is saved, and shows as a problem. One is refused, with 400, only if it's malformed, names a parcel or household that isn't registered, repeats a parcel or a letting, or has the household deal with itself.
 - An account with no parcels means that the household was interviewed and has no land.
@@ -47,6 +39,7 @@
 - A code with nothing to see isn't well-formed. But a record that already has one may keep it, and a lookup by any such code lists that record.
 - A twin keeps its code only exactly as it was typed. While another twin has that code, any other spelling of it gets 409 `code_taken`.
 - A capital is matched with its small letter by the database's `lower`, so I is i and never ı. İ is a capital of i, and is also I with a dot, so a dot above an i makes no difference.
+- An iota that's written under a letter is a mark, so ᾳ is ᾼ, and isn't αι.
 - A parcel or a household can't be moved to another village. Nothing can be removed while another record refers to it, except that an empty account goes with its household, and a ruling that's replaced or withdrawn keeps nothing. Such a ruling goes with its parcel, and still shows the id of a household that's gone.
 - A stamp goes by what's said now. Saving an account again as it was leaves the stamp alone, and undoing a change, even to the tolerance, brings the old stamp back. Making or withdrawing a ruling always gives a new one.
 - A household that hasn't been interviewed is `overdrawn` if it's ruled to let out more than it's ruled to hold.
