@@ -6,10 +6,10 @@ import tasks
 import unicode
 import server/access_test { Customer }
 import server/db { Schema }
-import server/scenarios { Reply, TestClient, anonymous, as_user, becomes_true, kill, start }
+import server/scenarios { Reply, anonymous, becomes_true, kill, start }
 import server/test_db
 import server/two_worlds
-import ./accounts { Entry, NewAccount }
+import ./accounts { Entry }
 import ./code_model { Codes, Piece, Spelling, spell }
 import ./examples { Case, Figure, Hearsay, SmallParcel, Who, lease, leasing, owning, sharecrop }
 import ./land { Deal, Statement, Terms }
@@ -20,31 +20,25 @@ import ./ruling_model { Docket, Scene }
 import ./rulings { NewRulings }
 import ./verdicts { RuledLetting, Verdict }
 import ./visit_model { area_held_up, problems_for, shown_of }
+import ./scenes/helpers {
+  Site, add_household, add_parcel, add_user, add_village, admin, anns_rounded_field, areas_in,
+  asked_about, bos_field, cultivators_of, enter, ids_with, is_stale, is_taken, items_in, look_up,
+  named, problem_kinds, return_visits, rows_in, rule, rule_on, rulings_in, say, set_tolerance,
+  set_up_dispute, set_up_rounding, set_up_site, stamp_of, statuses_in, survey, tolerances,
+  tolerating, tracing_of, unseen_in, village_totals, with_token, withdraw,
+}
 
 with scenarios
 
-const admin_token: Str = "the admin's token for tests"
+pub const admin_token: Str = "the admin's token for tests"
 
 // The test database accepts any client, so its password is empty.
 with Keys, KeyChecks =
   FakeKeys.with_keys([("DATABASE_URL", "".bytes), ("ADMIN_TOKEN", admin_token.bytes)])
 
-fn with_server(scene: fn()) { test_db.run(main, database.Migrations.steps, scene) }
-
-fn with_token(name: Str, token: Str) -> TestClient {
-  as_user(name).with_header("authorization", "Bearer {token}")
-}
-
-fn admin() -> TestClient { with_token("admin", admin_token) }
+pub fn with_server(scene: fn()) { test_db.run(main, database.Migrations.steps, scene) }
 
 // ## Users
-
-fn add_user(name: Str, role: Str) -> TestClient {
-  id = admin()
-    .post("/users", json.object().put("name", name).put("role", role).finish())
-    .int_at("id")
-  with_token(name, admin().post("/users/{id}/token", "").text_at("token"))
-}
 
 test "only supervisors manage users, and a token ends when it's replaced or withdrawn" {
   with_server(() => {
@@ -160,8 +154,6 @@ test "two changes to tokens at once leave the tokens that one after the other wo
 
 // ## The register
 
-fn named(code: Str) -> Text { json.object().put("code", code).put("name", code).finish() }
-
 test "a village is registered once, by a supervisor" {
   with_server(() => {
     expect anonymous().post("/villages", named("V1")).status() == 401
@@ -169,20 +161,6 @@ test "a village is registered once, by a supervisor" {
     expect admin().post("/villages", named("v1")).text_at("code") == "code_taken"
     expect admin().post("/villages", named("V1 ")).status() == 400
   })
-}
-
-fn survey(code: Str, size: Int) -> Text {
-  json.object().put("code", code).put("size", size).finish()
-}
-
-fn add_village(code: Str) -> Int { admin().post("/villages", named(code)).int_at("id") }
-
-fn add_parcel(village: Int, code: Str, size: Int) -> Int {
-  admin().post("/villages/{village}/parcels", survey(code, size)).int_at("id")
-}
-
-fn add_household(village: Int, code: Str) -> Int {
-  admin().post("/villages/{village}/households", named(code)).int_at("id")
 }
 
 test "parcels and households have codes that are unique in their village" {
@@ -252,21 +230,6 @@ test "an enumerator registers households, but not villages or parcels" {
 }
 
 // ## Codes that read the same
-
-fn is_taken(reply: Reply) -> Bool {
-  reply.status() == 409 and reply.text_at("code") == "code_taken"
-}
-
-// The id and the code of each record in a list.
-fn codes_in(reply: Reply) -> List<(Int, Text)> {
-  List.filled_by(reply.int_at("items.size"), at => {
-    (reply.int_at("items.{at}.id"), reply.text_at("items.{at}.code"))
-  })
-}
-
-fn look_up(list: Str, code: Str) -> List<(Int, Text)> {
-  codes_in(admin().get("{list}?code={code.percent_encode()}"))
-}
 
 test "an invisible character doesn't let a parcel be counted twice" {
   with_server(() => {
@@ -498,7 +461,7 @@ fn expect_codes(register: Register, steps: [CodeStep]) {
       }
     }
 
-    expect codes_in(admin().get(register.list)) == model.records
+    expect ids_with(admin().get(register.list), "code") == model.records
   })
 }
 
@@ -562,7 +525,8 @@ test "a twin that's leaving its code can't end up sharing it with a new record" 
     expect replies[0].status() == 204
     expect replies[1].status() == 204 or is_taken(replies[1])
     expect replies[2].status() == 201 or is_taken(replies[2])
-    expect Codes { records: codes_in(admin().get(register.list)) }.same_as("\u{e9}").size <= 1
+    expect Codes { records: ids_with(admin().get(register.list), "code") }.same_as("\u{e9}").size
+      <= 1
   })
 }
 
@@ -628,25 +592,6 @@ test "parcels that were saved with either sigma are kept as twins" {
 }
 
 // ## Accounts
-
-// A village with one parcel of 1000 m² and three households, and an enumerator.
-data Site { village: Int, field: Int, ann: Int, bo: Int, cy: Int, eve: TestClient }
-
-fn set_up_site() -> Site {
-  village = add_village("east")
-  Site {
-    village,
-    field: add_parcel(village, "1", 1000),
-    ann: add_household(village, "ann"),
-    bo: add_household(village, "bo"),
-    cy: add_household(village, "cy"),
-    eve: add_user("eve", "enumerator"),
-  }
-}
-
-fn enter(client: TestClient, household: Int, parcels: List<Entry>, replaces: Int? = none) -> Reply {
-  client.put("/households/{household}/account", json.encode(NewAccount { replaces, parcels }))
-}
 
 fn saved_entries(household: Int) -> List<Entry> {
   json.decode<List<Entry>>(admin().get("/households/{household}/account").json_at("parcels"))
@@ -781,12 +726,6 @@ fn enter_chain(site: Site, cy_says: land.PositiveArea) {
   _ = enter(eve, ann, [Entry { parcel: field, owned: 1000, let_out: [lease(bo, 600)] }])
 }
 
-fn areas_in(reply: Reply) -> (Int, Int, Int) {
-  (reply.int_at("cultivated"), reply.int_at("idle"), reply.int_at("unresolved"))
-}
-
-fn village_totals(village: Int) -> Reply { admin().get("/villages/{village}/totals") }
-
 test "village totals count a field once, and follow a corrected account" {
   with_server(() => {
     site = set_up_site()
@@ -834,16 +773,6 @@ test "totals never see half of an account" {
   })
 }
 
-// Each visit's household, or "parcel" if it has none, and the area that it could settle.
-fn return_visits(village: Int) -> List<Text> {
-  reply = admin().get("/villages/{village}/visits")
-  List.filled_by(reply.int_at("visits.size"), at => {
-    is_to_parcel = reply.json_at("visits.{at}.household") == "null"
-    whom = if is_to_parcel { "parcel" } else { reply.text_at("visits.{at}.household.name") }
-    "{whom} {reply.int_at("visits.{at}.area")}"
-  })
-}
-
 test "return visits come largest first, and go once they're settled" {
   with_server(() => {
     site = set_up_site()
@@ -875,12 +804,6 @@ test "return visits come largest first, and go once they're settled" {
     expect return_visits(village).is_empty()
     expect eve.get("/villages/{village}/visits").status() == 403
   })
-}
-
-// The kind of each problem on the visit at that place in the list, in its first parcel.
-fn asked_about(village: Int, place: Int) -> List<Text> {
-  (reply, path) = (admin().get("/villages/{village}/visits"), "visits.{place}.parcels.0.problems")
-  List.filled_by(reply.int_at("{path}.size"), at => reply.text_at("{path}.{at}.kind"))
 }
 
 test "an owner who may have slipped is visited, though a dispute below it lacks a little land" {
@@ -961,16 +884,6 @@ test "a household's holding has its land in every village" {
 
 // ## Stamps
 
-fn tracing_of(parcel: Int) -> Reply { admin().get("/parcels/{parcel}/tracing") }
-fn stamp_of(parcel: Int) -> Text { tracing_of(parcel).text_at("stamp") }
-
-// Enters a household's account in place of any that it has.
-fn say(household: Int, parcels: List<Entry>) {
-  last = admin().get("/households/{household}/account")
-  replaces = if last.status() == 404 { none } else { some(last.int_at("revision")) }
-  expect enter(admin(), household, parcels, replaces).status() == 200
-}
-
 test "a stamp changes with the size, with all that's said, and with a first interview" {
   with_server(() => {
     Site { village, field, ann, bo, cy, .. } = set_up_site()
@@ -1022,56 +935,6 @@ test "a stamp doesn't change with other parcels, with labels, or with a restart"
 }
 
 // ## Rulings
-
-fn rule_on(
-  parcel: Int,
-  seen: Str,
-  ruled: [Verdict],
-  client: TestClient = admin(),
-  heard: [Int] = [],
-) -> Reply {
-  var new = NewRulings { seen, reason: "I checked", heard }
-  for verdict in ruled {
-    match verdict {
-      :owners(shares) => new.owners = shares
-      :letting(letting) => new.lettings.push(letting)
-    }
-  }
-
-  // `heard` is optional, so it's left out when there's nobody in it.
-  client.post("/parcels/{parcel}/rulings", json.encode(new).replace(`,"heard":[]`, ""))
-}
-
-// Rules with the latest stamp, and returns the ids.
-fn rule(parcel: Int, ruled: [Verdict], heard: [Int] = []) -> List<Int> {
-  reply = rule_on(parcel, stamp_of(parcel), ruled, heard: heard)
-  expect reply.status() == 201
-  json.decode<List<Int>>(reply.json_at("ids"))
-}
-
-fn is_stale(reply: Reply) -> Bool {
-  reply.status() == 409 and reply.text_at("code") == "stale_stamp"
-}
-
-fn anns_field(site: Site) -> Entry {
-  Entry { parcel: site.field, owned: 1000, idle: 100, let_out: [lease(site.bo, 600)] }
-}
-
-fn bos_field(site: Site, area: land.PositiveArea) -> Entry {
-  Entry { parcel: site.field, taken_in: [lease(site.ann, area)] }
-}
-
-// Ann owns the field, leaves 100 idle, and says that she leases 600 to Bo. He says 500.
-fn set_up_dispute() -> Site {
-  site = set_up_site()
-  say(site.ann, [anns_field(site)])
-  say(site.bo, [bos_field(site, 500)])
-  site
-}
-
-fn cultivators_of(village: Int) -> List<List<Int>> {
-  rows_in(village_totals(village), "cultivators", ["household.id", "cultivated"])
-}
 
 test "a ruling settles a dispute, and changes neither account" {
   with_server(() => {
@@ -1224,19 +1087,6 @@ test "a ruling needs the latest stamp" {
   })
 }
 
-// Each listed ruling's id and status.
-fn listed_in(reply: Reply) -> List<(Int, Text)> {
-  List.filled_by(reply.int_at("items.size"), at => {
-    (reply.int_at("items.{at}.id"), reply.text_at("items.{at}.status"))
-  })
-}
-
-fn rulings_in(village: Int, query: Str = "") -> List<(Int, Text)> {
-  listed_in(admin().get("/villages/{village}/rulings{query}"))
-}
-
-fn statuses_in(village: Int) -> List<Text> { rulings_in(village).map(((_, status)) => status) }
-
 test "the list shows what was ruled, why, by whom and when" {
   with_server(() => {
     Site { village, field, ann, bo, eve, .. } = set_up_dispute()
@@ -1273,14 +1123,12 @@ test "the list is narrowed by village, parcel and status before it's paged" {
     expect rulings_in(village, "?parcel={far}").is_empty()
     for (status, ids) in [("replaced", [1, 2]), ("standing", [5, 7]), ("lapsed", [6, 8])] {
       first = admin().get("/villages/{village}/rulings?status={status}&limit=1")
-      expect listed_in(first) == [(ids[0], status)]
+      expect ids_with(first, "status") == [(ids[0], status)]
       expect rulings_in(village, "?status={status}&after={first.text_at("next")}")
         == [(ids[1], status)]
     }
   })
 }
-
-fn withdraw(ruling: Int) -> Reply { admin().delete("/rulings/{ruling}") }
 
 test "a ruling lapses and stands again with its grounds, until it's replaced or withdrawn" {
   with_server(() => {
@@ -1352,12 +1200,6 @@ test "a parcel is kept by its live rulings, and takes the others with it" {
 }
 
 // ## Accounts that a tracing doesn't show
-
-// The household whose account the supervisor is told to read, if that's why it's refused.
-fn unseen_in(reply: Reply) -> Int? {
-  if reply.status() != 409 or reply.text_at("code") != "unseen_account" { return none }
-  reply.text_at("error").words().filter_map(word => word.to_int()).first()
-}
 
 test "a ruling on a household that has no land needs the supervisor's word that it was heard" {
   with_server(() => {
@@ -1583,20 +1425,6 @@ test "whatever fails, a request's rulings are saved all or none, and a retry sav
 
 // ## A village's tolerance
 
-// The body for a village whose tolerance is written as `value`.
-fn tolerating(code: Str, value: Str) -> Text {
-  named(code).trim_suffix("}") + `,"tolerance":` + value + "}"
-}
-
-fn set_tolerance(village: Int, tolerance: Int) {
-  code = village_totals(village).text_at("village.code")
-  expect admin().put("/villages/{village}", tolerating(code, "{tolerance}")).status() == 204
-}
-
-fn tolerances() -> List<Int> {
-  rows_in(admin().get("/villages"), "items", ["tolerance"]).map(row => row[0])
-}
-
 test "a tolerance is from 0 to 1000, and stays until a supervisor gives another" {
   with_server(() => {
     (east, eve) = (add_village("east"), add_user("eve", "enumerator"))
@@ -1656,24 +1484,6 @@ test "what was saved before there were tolerances has one of 0, and its rulings 
     expect village_totals(1).int_at("unresolved_without_rulings") == 561
     expect stamp_of(1) == "b78303409ebc197f3588232ea504c02e1034229016a2164c8252fdd1da53ddba"
   })
-}
-
-fn anns_rounded_field(site: Site) -> Entry {
-  Entry { ..anns_field(site), let_out: [lease(site.bo, 560)] }
-}
-
-// Ann owns the field, leaves 100 idle, and says that she leases 560 to Bo. He says 600.
-fn set_up_rounding(tolerance: Int = 50) -> Site {
-  site = set_up_site()
-  if tolerance > 0 { set_tolerance(site.village, tolerance) }
-  say(site.ann, [anns_rounded_field(site)])
-  say(site.bo, [bos_field(site, 600)])
-  site
-}
-
-fn problem_kinds(parcel: Int) -> List<Text> {
-  reply = tracing_of(parcel)
-  List.filled_by(reply.int_at("problems.size"), at => reply.text_at("problems.{at}.kind"))
 }
 
 fn is_untroubled(site: Site) -> Bool {
@@ -1877,13 +1687,6 @@ fn entry_of(parcel: Int, said: Statement) -> Entry? {
   if entry == Entry { parcel } { none } else { entry }
 }
 
-// Each item of a list in a reply, as the numbers in some of its fields.
-fn rows_in(reply: Reply, list: Str, fields: [Str]) -> List<List<Int>> {
-  List.filled_by(reply.int_at("{list}.size"), at => {
-    fields.map(field => reply.int_at("{list}.{at}.{field}"))
-  })
-}
-
 fn worked_in(parcels: [Entered], who: Int) -> List<Int> {
   [parcels.sum(each => each.model.cultivated(who)), parcels.sum(each => each.model.idle(who))]
 }
@@ -1910,11 +1713,8 @@ fn expect_tracing(parcel: Entered) {
     (shown, model.passed(from, to))
   }))
 
-  lettings = List.filled_by(reply.int_at("lettings.size"), at => {
-    (
-      json.decode<ShownLetting>(reply.json_at("lettings.{at}")),
-      reply.int_at("lettings.{at}.passed"),
-    )
+  lettings = items_in(reply, "lettings").map(letting => {
+    (json.decode<ShownLetting>(letting.body), letting.int_at("passed"))
   })
 
   expect lettings.sorted_by(((shown, _)) => (shown.landlord, shown.tenant)) == expected
