@@ -1,14 +1,11 @@
 // These tests run the real server beside an empty database, on a simulated network and clock.
 import json
-import keys { FakeKeys }
 import sql { Sql }
 import tasks
 import unicode
-import server/access_test { Customer }
 import server/db { Schema }
 import server/scenarios { Reply, anonymous, becomes_true, kill, start }
 import server/test_db
-import server/two_worlds
 import ./accounts { Entry }
 import ./code_model { Codes, Piece, Spelling, spell }
 import ./examples { Case, Figure, Hearsay, SmallParcel, Who, lease, leasing, owning, sharecrop }
@@ -25,209 +22,10 @@ import ./scenes/helpers {
   asked_about, bos_field, cultivators_of, enter, ids_with, is_stale, is_taken, items_in, look_up,
   named, problem_kinds, return_visits, rows_in, rule, rule_on, rulings_in, say, set_tolerance,
   set_up_dispute, set_up_rounding, set_up_site, stamp_of, statuses_in, survey, tolerances,
-  tolerating, tracing_of, unseen_in, village_totals, with_token, withdraw,
+  tolerating, tracing_of, unseen_in, village_totals, withdraw,
 }
 
-with scenarios
-
-pub const admin_token: Str = "the admin's token for tests"
-
-// The test database accepts any client, so its password is empty.
-with Keys, KeyChecks =
-  FakeKeys.with_keys([("DATABASE_URL", "".bytes), ("ADMIN_TOKEN", admin_token.bytes)])
-
-pub fn with_server(scene: fn()) { test_db.run(main, database.Migrations.steps, scene) }
-
-// ## Users
-
-test "only supervisors manage users, and a token ends when it's replaced or withdrawn" {
-  with_server(() => {
-    (eve, sam) = (add_user("eve", "enumerator"), add_user("sam", "supervisor"))
-    expect eve.get("/users").status() == 403
-    expect eve.post("/users", `{"name":"eve","role":"supervisor"}`).status() == 403
-    expect eve.post("/users/3/token", "").status() == 403
-    expect eve.delete("/users/3/token").status() == 403
-
-    expect sam.post("/users/2/token", "").status() == 201
-    expect eve.get("/users").status() == 401
-    expect admin().delete("/users/3/token").status() == 204
-    expect sam.get("/users").status() == 401
-    expect admin().get("/users").json_at("items.2") == `{"id":3,"name":"sam","role":"supervisor"}`
-  })
-}
-
-test "the admin's token can't be changed by a request" {
-  with_server(() => {
-    expect admin().post("/users/1/token", "").status() == 409
-    expect admin().delete("/users/1/token").status() == 409
-  })
-}
-
-test "no reply to anyone else depends on a user's token" {
-  set_time_limit(5m)
-  two_worlds.run(with_server, worlds => {
-    (eve, sam) = (add_user("eve", "enumerator"), add_user("sam", "supervisor"))
-    _ = worlds.secretly(
-      owner: add_user("tom", "supervisor"),
-      outsiders: [eve, sam, anonymous()],
-      () => admin().post("/users/4/token", ""),
-    )
-
-    // A ruling needs a stamp, which the library can't guess.
-    village = add_village("east")
-    (field, ann) = (add_parcel(village, "1", 10), add_household(village, "ann"))
-    for client in [eve, sam, anonymous()] {
-      _ = rule_on(field, stamp_of(field), [owning([(ann, 10)])], client)
-    }
-  })
-}
-
-test "a token isn't kept for a retry, which gets a new one" {
-  with_server(() => {
-    _ = add_user("eve", "enumerator")
-    retrying = admin().with_header("idempotency-key", "eve's token")
-    tokens = List.filled_by(2, _ => retrying.post("/users/2/token", "").text_at("token"))
-    expect tokens.map(token => with_token("eve", token).get("/villages").status()) == [401, 200]
-  })
-}
-
-test "a supervisor can't outlast a withdrawal by replacing its own token" {
-  set_time_limit(5m)
-  with_server(() => {
-    sam = add_user("sam", "supervisor")
-    replies = simulate(only: [], () => tasks.map_index(2, at => {
-      if at == 0 { admin().delete("/users/2/token") } else { sam.post("/users/2/token", "") }
-    }))
-
-    expect replies[0].status() == 204 and sam.get("/users").status() == 401
-    if replies[1].status() != 401 {
-      expect with_token("sam", replies[1].text_at("token")).get("/users").status() == 401
-    }
-  })
-}
-
-// Sam is user 2 and Tom is user 3, and both are supervisors.
-type Colleague = Int where 2 <= it <= 3
-data TokenCall { by: Colleague, target: Colleague, is_withdrawal: Bool }
-
-// Which tokens work if the calls are made one after the other: Sam's, Tom's, and any that each call
-// issues.
-fn working_after(calls: [TokenCall], order: [Size]) -> List<Bool> {
-  var owners: List<Int?> = [2, 3, none, none]
-  for at in order {
-    call = calls[at]
-    if owners[call.by - 2] is none { continue }
-    owners = owners.map(owner => if owner == call.target { none } else { owner })
-    if not call.is_withdrawal { owners[2 + at] = call.target }
-  }
-
-  owners.map(owner => owner is not none)
-}
-
-test "two changes to tokens at once leave the tokens that one after the other would" {
-  set_time_limit(5m)
-  calls = [
-    TokenCall { by: 3, target: 2, is_withdrawal: each(true, false) },
-    TokenCall { by: 2, target: each(2, 3), is_withdrawal: each(true, false) },
-  ]
-
-  with_server(() => {
-    clients = [add_user("sam", "supervisor"), add_user("tom", "supervisor")]
-    replies = simulate(only: [], () => tasks.map_index(2, at => {
-      (client, path) = (clients[calls[at].by - 2], "/users/{calls[at].target}/token")
-      if calls[at].is_withdrawal { client.delete(path) } else { client.post(path, "") }
-    }))
-
-    var working = clients.map(client => client.get("/users").status() == 200)
-    for at, reply in replies {
-      expect reply.status() == 401
-        or reply.status() == if calls[at].is_withdrawal { 204 } else { 201 }
-      working.push(
-        reply.status() == 201
-          and with_token("new", reply.text_at("token")).get("/users").status() == 200
-      )
-    }
-
-    expect working == working_after(calls, [0, 1]) or working == working_after(calls, [1, 0])
-  })
-}
-
-// ## The register
-
-test "a village is registered once, by a supervisor" {
-  with_server(() => {
-    expect anonymous().post("/villages", named("V1")).status() == 401
-    expect admin().post("/villages", named("V1")).status() == 201
-    expect admin().post("/villages", named("v1")).text_at("code") == "code_taken"
-    expect admin().post("/villages", named("V1 ")).status() == 400
-  })
-}
-
-test "parcels and households have codes that are unique in their village" {
-  with_server(() => {
-    (east, west) = (add_village("east"), add_village("west"))
-    for (kind, first, second) in [
-      ("parcels", survey("7a", 10), survey("8", 10)),
-      ("households", named("7a"), named("8")),
-    ] {
-      id = admin().post("/villages/{east}/{kind}", first).int_at("id")
-      other = admin().post("/villages/{east}/{kind}", second).int_at("id")
-      expect admin().post("/villages/{east}/{kind}", first).text_at("code") == "code_taken"
-      expect admin().put("/{kind}/{other}", first).text_at("code") == "code_taken"
-      expect admin().post("/villages/{west}/{kind}", first).status() == 201
-      expect admin().post("/villages/99/{kind}", first).status() == 404
-
-      expect admin().get("/villages/{east}/{kind}").int_at("items.size") == 2
-      found = admin().get("/villages/{east}/{kind}?code=7A")
-      expect found.int_at("items.size") == 1 and found.int_at("items.0.id") == id
-      expect admin().get("/villages/99/{kind}").status() == 404
-    }
-  })
-}
-
-test "a parcel's size is a whole, positive number of square meters" {
-  with_server(() => {
-    path = "/villages/{add_village("east")}/parcels"
-    for size in ["0", "-1", "1.5", "100000000001"] {
-      expect admin().post(path, `{"code":"1","size":` + size + "}").status() == 400
-    }
-
-    expect admin().post(path, survey("1", 100_000_000_000)).status() == 201
-  })
-}
-
-test "a mistake in the register can be corrected or removed" {
-  with_server(() => {
-    village = add_village("est")
-    (parcel, household) = (add_parcel(village, "1", 10), add_household(village, "an"))
-    expect admin().put("/villages/{village}", named("east")).status() == 204
-    expect admin().put("/parcels/{parcel}", survey("1", 100)).status() == 204
-    expect admin().put("/households/{household}", named("ann")).status() == 204
-    expect admin().get("/villages?code=east").text_at("items.0.name") == "east"
-    expect admin().get("/parcels/{parcel}").int_at("size") == 100
-    expect admin().get("/households/{household}").text_at("name") == "ann"
-
-    expect admin().delete("/villages/{village}").text_at("code") == "in_use"
-    for path in ["/parcels/{parcel}", "/households/{household}", "/villages/{village}"] {
-      expect admin().delete(path).status() == 204 and admin().delete(path).status() == 404
-    }
-  })
-}
-
-test "an enumerator registers households, but not villages or parcels" {
-  with_server(() => {
-    (eve, village) = (add_user("eve", "enumerator"), add_village("east"))
-    parcel = add_parcel(village, "1", 10)
-    expect eve.post("/villages/{village}/households", named("ann")).status() == 201
-    expect eve.get("/villages/{village}/parcels").int_at("items.size") == 1
-    expect eve.post("/villages", named("west")).status() == 403
-    expect eve.put("/villages/{village}", named("west")).status() == 403
-    expect eve.delete("/villages/{village}").status() == 403
-    expect eve.post("/villages/{village}/parcels", survey("2", 10)).status() == 403
-    expect eve.put("/parcels/{parcel}", survey("1", 20)).status() == 403
-    expect eve.delete("/parcels/{parcel}").status() == 403
-  })
-}
+with main
 
 // ## Codes that read the same
 
@@ -588,128 +386,6 @@ test "parcels that were saved with either sigma are kept as twins" {
     }
 
     expect is_taken(Register.parcels.add("οδοσ 1"))
-  })
-}
-
-// ## Accounts
-
-fn saved_entries(household: Int) -> List<Entry> {
-  json.decode<List<Entry>>(admin().get("/households/{household}/account").json_at("parcels"))
-}
-
-test "an account reads back after a restart, and a new one replaces all of it" {
-  with_server(() => {
-    Site { village, field, ann, bo, cy, eve } = set_up_site()
-    expect eve.get("/households/{ann}/account").text_at("code") == "no_account"
-    first: List<Entry> = [
-      Entry { parcel: field, owned: 900, idle: 5, let_out: [lease(bo, 60), sharecrop(bo, 7)] },
-      Entry { parcel: add_parcel(village, "2", 50), taken_in: [lease(bo, 1), lease(cy, 2)] },
-    ]
-
-    expect enter(eve, ann, first).int_at("revision") == 1
-    kill()
-    start([])
-    expect saved_entries(ann) == first
-    expect eve.get("/households/{ann}/account").int_at("entered_by") == 2
-
-    second: List<Entry> = [Entry { parcel: field, owned: 1000 }]
-    expect enter(eve, ann, second, replaces: 1).int_at("revision") == 2
-    expect saved_entries(ann) == second
-  })
-}
-
-test "an account that can't be understood is refused, and the last one stays" {
-  with_server(() => {
-    Site { field, ann, bo, eve, .. } = set_up_site()
-    good = Entry { parcel: field, owned: 1000 }
-    _ = enter(eve, ann, [good])
-    refusals: List<(Str, List<Entry>)> = [
-      ("unknown_parcel", [good, Entry { parcel: 99, owned: 1 }]),
-      ("unknown_household", [Entry { parcel: field, taken_in: [lease(99, 1)] }]),
-      ("repeated_parcel", [good, good]),
-      ("repeated_letting", [Entry { parcel: field, let_out: [lease(bo, 1), lease(bo, 2)] }]),
-      ("own_letting", [Entry { parcel: field, taken_in: [lease(ann, 1)] }]),
-    ]
-
-    for (code, parcels) in refusals {
-      reply = enter(eve, ann, parcels, replaces: 1)
-      expect reply.status() == 400 and reply.text_at("code") == code
-    }
-
-    for body in [`{"replaces":1}`, `{"replaces":1,"parcels":[{"parcel":1,"owned":-1}]}`] {
-      expect eve.put("/households/{ann}/account", body).status() == 400
-    }
-
-    expect enter(eve, 99, [good]).status() == 404
-    expect saved_entries(ann) == [good]
-  })
-}
-
-test "of enumerators who enter one account at once, only one is saved" {
-  with_server(() => {
-    Site { field, ann, bo, eve, .. } = set_up_site()
-    versions = List.filled_by(3, at => Entry { parcel: field, let_out: [lease(bo, at + 1)] })
-    for replaces in [none, some(1)] {
-      statuses = tasks.map_index(3, at => enter(eve, ann, [versions[at]], replaces).status())
-      expect statuses.sorted() == [200, 409, 409]
-      expect saved_entries(ann) == [versions[statuses.find(200) else panic("one was saved")]]
-    }
-
-    expect enter(eve, ann, [], replaces: 1).text_at("code") == "stale_revision"
-    expect enter(eve, bo, [], replaces: 1).text_at("code") == "stale_revision"
-  })
-}
-
-test "whatever fails, an account is saved whole or not at all, and a retry saves it once" {
-  set_time_limit(5m)
-  with_server(() => {
-    Site { field, ann, bo, cy, eve, .. } = set_up_site()
-    first: List<Entry> = [Entry { parcel: field, owned: 1000, let_out: [lease(bo, 600)] }]
-    second: List<Entry> = [Entry { parcel: field, owned: 900, let_out: [lease(cy, 500)] }]
-    _ = enter(eve, ann, first)
-
-    retrying = eve.with_header("idempotency-key", "return visit")
-    reply = simulate(() => enter(retrying, ann, second, replaces: 1))
-    saved = saved_entries(ann)
-    expect saved == second or (saved == first and reply.end is not :status(200))
-    expect enter(retrying, ann, second, replaces: 1).int_at("revision") == 2
-    expect saved_entries(ann) == second
-  })
-}
-
-test "a parcel or a household can't be removed while an account needs it" {
-  with_server(() => {
-    Site { field, ann, bo, eve, .. } = set_up_site()
-    _ = enter(eve, ann, [Entry { parcel: field, owned: 1000, let_out: [lease(bo, 600)] }])
-    paths = ["/parcels/{field}", "/households/{ann}", "/households/{bo}"]
-    for path in paths { expect admin().delete(path).text_at("code") == "in_use" }
-    _ = enter(eve, ann, [], replaces: 1)
-    for path in paths { expect admin().delete(path).status() == 204 }
-  })
-}
-
-test "a parcel is never removed from under an account that's being entered" {
-  set_time_limit(5m)
-  with_server(() => {
-    Site { field, ann, eve, .. } = set_up_site()
-    entries: List<Entry> = [Entry { parcel: field, owned: 1000 }]
-    _ = enter(eve, ann, [])
-    statuses = simulate(only: [], () => tasks.map_index(2, at => {
-      reply = if at == 0 {
-        enter(eve, ann, entries, replaces: 1)
-      } else {
-        admin().delete("/parcels/{field}")
-      }
-
-      reply.status()
-    }))
-
-    if statuses[0] == 200 {
-      expect statuses[1] == 409 and saved_entries(ann) == entries
-    } else {
-      // It's 400 if the parcel had gone before it was looked up, and 409 if it went just after.
-      expect statuses is [400 | 409, 204] and saved_entries(ann).is_empty()
-    }
   })
 }
 
@@ -2056,58 +1732,4 @@ test "any build that lacks one of today's columns also lacks a migration that bl
     blocking = test_db.rows("select name from st_step where blocks_rollback")
     expect saved_columns() == columns or not blocking.all(name => known.has(name))
   })
-}
-
-// ## Every route
-
-test "text that Postgres can't store, and ids that don't exist, are the caller's mistakes" {
-  with_server(() => {
-    Site { village, ann, eve, .. } = set_up_site()
-    with_nul = `{"code":"a","name":"a\u0000b"}`
-    expect eve.post("/villages/{village}/households", with_nul).status() == 400
-    expect eve.get("/villages?code=a%00b").status() == 400
-    for id in [0, -1, Int.max_value(), Int.min_value()] {
-      expect eve.get("/households/{id}/account").status() == 404
-      expect enter(eve, ann, [Entry { parcel: id }]).text_at("code") == "unknown_parcel"
-      expect enter(eve, ann, [], replaces: id).text_at("code") == "stale_revision"
-    }
-  })
-}
-
-fn set_up_team(name: Str) -> Customer {
-  (supervisor, enumerator) =
-    (add_user("{name} sam", "supervisor"), add_user("{name} eve", "enumerator"))
-  village = add_village(name)
-  (field, owner) = (add_parcel(village, name, 1000), add_household(village, name))
-  _ = enter(enumerator, owner, [Entry { parcel: field, owned: 900 }])
-  tenant = add_household(village, "{name} tenant")
-  ruled = [
-    owning([(owner, 900), (tenant, 100)]),
-    leasing(owner, tenant, 5),
-    leasing(tenant, owner, 0),
-  ]
-  _ = rule_on(field, stamp_of(field), ruled, supervisor)
-  page = supervisor.get("/villages/{village}/rulings?limit=1")
-  _ = supervisor.get("/villages/{village}/rulings?after={page.text_at("next")}")
-  Customer {
-    people: [supervisor, enumerator],
-    refused: [
-      (enumerator, "/users/*"),
-      (enumerator, "POST PUT DELETE /villages/* except /villages/:village/households"),
-      (enumerator, "PUT DELETE /parcels/*"),
-      (enumerator, "/villages/:village/totals"),
-      (enumerator, "/villages/:village/visits"),
-      (enumerator, "/parcels/:parcel/tracing"),
-      (enumerator, "/parcels/:parcel/rulings"),
-      (enumerator, "/rulings/*"),
-      (enumerator, "/villages/:village/rulings"),
-      (enumerator, "/households/:household/holding"),
-    ],
-  }
-}
-
-// This finds each route by itself. All users work on one census, so only their roles differ.
-test "no route lets in a stranger, or gives an enumerator a supervisor's rights" {
-  set_time_limit(5m)
-  access_test.run(with_server, set_up_team, [:shared("/*")])
 }

@@ -1,5 +1,5 @@
 // What the scenes share. Each other file in this folder tests one subject, by running the real
-// server as src/main.tests does. A helper that only one subject needs is in that subject's file.
+// server through src/main.fakes. A helper that only one subject needs is in that subject's file.
 import json
 import server/scenarios { Reply, TestClient, as_user }
 import /src/accounts { Entry, NewAccount }
