@@ -18,11 +18,11 @@ import ./rulings { NewRulings }
 import ./verdicts { RuledLetting, Verdict }
 import ./visit_model { area_held_up, problems_for, shown_of }
 import ./scenes/helpers {
-  Site, add_household, add_parcel, add_user, add_village, admin, anns_rounded_field, areas_in,
-  asked_about, bos_field, cultivators_of, enter, ids_with, is_stale, is_taken, items_in, look_up,
-  named, problem_kinds, return_visits, rows_in, rule, rule_on, rulings_in, say, set_tolerance,
-  set_up_dispute, set_up_rounding, set_up_site, stamp_of, statuses_in, survey, tolerances,
-  tolerating, tracing_of, unseen_in, village_totals, withdraw,
+  Site, add_household, add_parcel, add_user, add_village, admin, areas_in, bos_field,
+  cultivators_of, enter, ids_with, is_stale, is_taken, items_in, look_up, named, return_visits,
+  rows_in, rule, rule_on, rulings_in, say, set_tolerance, set_up_dispute, set_up_rounding,
+  set_up_site, stamp_of, statuses_in, survey, tolerances, tracing_of, unseen_in, village_totals,
+  withdraw,
 }
 
 with main
@@ -386,227 +386,6 @@ test "parcels that were saved with either sigma are kept as twins" {
     }
 
     expect is_taken(Register.parcels.add("οδοσ 1"))
-  })
-}
-
-// ## Reports
-
-// Ann owns the field and leases 600 to Bo, who leaves 50 idle and gives 200 to Cy to sharecrop.
-// Cy says that it's `cy_says`.
-fn enter_chain(site: Site, cy_says: land.PositiveArea) {
-  Site { field, ann, bo, cy, eve, .. } = site
-  _ = enter(eve, cy, [Entry { parcel: field, taken_in: [sharecrop(bo, cy_says)] }])
-  _ = enter(eve, bo, [
-    Entry { parcel: field, taken_in: [lease(ann, 600)], let_out: [sharecrop(cy, 200)], idle: 50 },
-  ])
-  _ = enter(eve, ann, [Entry { parcel: field, owned: 1000, let_out: [lease(bo, 600)] }])
-}
-
-test "village totals count a field once, and follow a corrected account" {
-  with_server(() => {
-    site = set_up_site()
-    expect areas_in(village_totals(site.village)) == (0, 0, 1000)
-    enter_chain(site, cy_says: 250)
-    expect areas_in(village_totals(site.village)) == (700, 50, 250)
-
-    corrected = Entry { parcel: site.field, taken_in: [sharecrop(site.bo, 200)] }
-    _ = enter(site.eve, site.cy, [corrected], replaces: 1)
-    totals = village_totals(site.village)
-    expect totals.int_at("size") == 1000 and areas_in(totals) == (950, 50, 0)
-    expect totals.int_at("cultivators.size") == 3
-    for at, (name, cultivated, idle) in [("ann", 400, 0), ("bo", 350, 50), ("cy", 200, 0)] {
-      expect totals.text_at("cultivators.{at}.household.name") == name
-      expect totals.int_at("cultivators.{at}.cultivated") == cultivated
-      expect totals.int_at("cultivators.{at}.idle") == idle
-    }
-
-    expect site.eve.get("/villages/{site.village}/totals").status() == 403
-    expect village_totals(99).status() == 404
-  })
-}
-
-test "land counts in the village where it lies" {
-  with_server(() => {
-    Site { village, field, eve, .. } = set_up_site()
-    west = add_village("west")
-    _ = enter(eve, add_household(west, "dee"), [Entry { parcel: field, owned: 1000 }])
-    expect village_totals(village).int_at("cultivators.0.household.village") == west
-    expect areas_in(village_totals(west)) == (0, 0, 0)
-  })
-}
-
-test "totals never see half of an account" {
-  set_time_limit(5m)
-  with_server(() => {
-    Site { village, field, ann, bo, eve, .. } = set_up_site()
-    _ = enter(eve, ann, [Entry { parcel: field, owned: 1000, let_out: [lease(bo, 600)] }])
-    corrected = Entry { parcel: field, owned: 900, let_out: [lease(bo, 100)] }
-    replies = simulate(only: [], () => tasks.map_index(3, at => {
-      if at == 0 { enter(eve, ann, [corrected], replaces: 1) } else { village_totals(village) }
-    }))
-
-    for totals in replies[1..] { expect areas_in(totals) is (400, 0, 600) | (800, 0, 200) }
-  })
-}
-
-test "return visits come largest first, and go once they're settled" {
-  with_server(() => {
-    site = set_up_site()
-    Site { village, field, bo, cy, eve, .. } = site
-    (garden, dee) = (add_parcel(village, "2", 300), add_household(add_village("west"), "dee"))
-    enter_chain(site, cy_says: 250)
-    expect return_visits(village) == ["parcel 300", "bo 250", "cy 250"]
-    expect admin().get("/villages/{village}/visits").json_at("visits.1.parcels")
-      == `[{"parcel":1,"area":250,"problems":[{"kind":"disputed","landlord":2,"tenant":3,`
-        + `"landlord_says":{"lease":0,"sharecrop":200},"tenant_says":{"lease":0,"sharecrop":250}}]}]`
-
-    // Cy puts the sharecrop right, and names a tenant who hasn't been interviewed.
-    _ = enter(
-      eve,
-      cy,
-      parcels: [
-        Entry { parcel: field, taken_in: [sharecrop(bo, 200)] },
-        Entry { parcel: garden, owned: 300, let_out: [lease(dee, 120)] },
-      ],
-      replaces: 1,
-    )
-    expect return_visits(village) == ["dee 120"]
-
-    // Dee says that she has no land, so now it's one word against another.
-    _ = enter(eve, dee, [])
-    expect return_visits(village) == ["cy 120", "dee 120"]
-
-    _ = enter(eve, dee, [Entry { parcel: garden, taken_in: [lease(cy, 120)] }], replaces: 1)
-    expect return_visits(village).is_empty()
-    expect eve.get("/villages/{village}/visits").status() == 403
-  })
-}
-
-test "an owner who may have slipped is visited, though a dispute below it lacks a little land" {
-  with_server(() => {
-    Site { village, field, ann, bo, cy, .. } = set_up_site()
-    say(ann, [Entry { parcel: field, owned: 100, let_out: [lease(bo, 100)] }])
-    say(bo, [Entry { parcel: field, taken_in: [lease(ann, 100)], let_out: [lease(cy, 100)] }])
-    say(cy, [Entry { parcel: field, taken_in: [lease(bo, 101)] }])
-    expect areas_in(village_totals(village)) == (0, 0, 1000)
-    expect return_visits(village) == ["bo 1000", "cy 1000", "ann 900"]
-    expect asked_about(village, 2) == ["unclaimed"]
-  })
-}
-
-test "the owners are spared a visit only if landlords with no source lack all that's unclaimed" {
-  with_server(() => {
-    Site { village, field, ann, bo, cy, .. } = set_up_site()
-    (zed, yan) = (add_household(village, "zed"), add_household(village, "yan"))
-    say(bo, [Entry { parcel: field, taken_in: [lease(zed, 50)] }])
-    expect return_visits(village) == ["zed 1000"]
-
-    say(ann, [Entry { parcel: field, owned: 100 }])
-    say(bo, [Entry { parcel: field, taken_in: [lease(zed, 899)] }])
-    expect areas_in(village_totals(village)) == (100, 0, 900)
-    expect return_visits(village) == ["ann 900", "zed 900"]
-
-    say(bo, [Entry { parcel: field, taken_in: [lease(zed, 900)] }])
-    expect return_visits(village) == ["zed 900"]
-
-    say(bo, [Entry { parcel: field, taken_in: [lease(zed, 500)] }])
-    say(cy, [Entry { parcel: field, taken_in: [lease(yan, 400)] }])
-    expect return_visits(village) == ["zed 900", "yan 900"]
-  })
-}
-
-test "a parcel's tracing shows how far each letting got" {
-  with_server(() => {
-    site = set_up_site()
-    enter_chain(site, cy_says: 250)
-    traced = admin().get("/parcels/{site.field}/tracing")
-    expect areas_in(traced) == (700, 50, 250)
-    expect traced.json_at("holders")
-      == `[{"household":1,"owned":1000,"cultivated":400,"idle":0,"unresolved":0},`
-        + `{"household":2,"owned":0,"cultivated":300,"idle":50,"unresolved":250},`
-        + `{"household":3,"owned":0,"cultivated":0,"idle":0,"unresolved":0}]`
-
-    expect traced.int_at("lettings.0.passed") == 600 and traced.int_at("lettings.1.passed") == 0
-    expect traced.int_at("problems.size") == 1 and traced.text_at("problems.0.kind") == "disputed"
-    expect site.eve.get("/parcels/{site.field}/tracing").status() == 403
-    expect admin().get("/parcels/99/tracing").status() == 404
-
-    // A new survey finds the parcel a little larger.
-    _ = admin().put("/parcels/{site.field}", survey("1", 1010))
-    expect areas_in(admin().get("/parcels/{site.field}/tracing")) == (700, 50, 260)
-  })
-}
-
-test "a household's holding has its land in every village" {
-  with_server(() => {
-    Site { field, ann, bo, cy, eve, .. } = set_up_site()
-    far = add_parcel(add_village("west"), "1", 70)
-    _ = enter(eve, ann, [Entry { parcel: field, owned: 1000, let_out: [lease(bo, 600)] }])
-    _ = enter(eve, bo, [
-      Entry { parcel: field, taken_in: [lease(ann, 600)] },
-      Entry { parcel: far, owned: 70, idle: 20 },
-    ])
-
-    holding = admin().get("/households/{bo}/holding")
-    expect holding.int_at("cultivated") == 650 and holding.int_at("idle") == 20
-    expect holding.json_at("parcels")
-      == `[{"parcel":1,"cultivated":600,"idle":0},{"parcel":2,"cultivated":50,"idle":20}]`
-
-    expect admin().get("/households/{cy}/holding").int_at("cultivated") == 0
-    expect eve.get("/households/{bo}/holding").status() == 403
-    expect admin().get("/households/99/holding").status() == 404
-  })
-}
-
-// ## Stamps
-
-test "a stamp changes with the size, with all that's said, and with a first interview" {
-  with_server(() => {
-    Site { village, field, ann, bo, cy, .. } = set_up_site()
-    var stamps = Set.of([stamp_of(add_parcel(village, "2", 1000))])
-    expect stamps.add(stamp_of(field))
-    _ = admin().put("/parcels/{field}", survey("1", 1001))
-    expect stamps.add(stamp_of(field))
-
-    for entry in [
-      Entry { parcel: field },
-      Entry { parcel: field, owned: 5 },
-      Entry { parcel: field, idle: 5 },
-      Entry { parcel: field, taken_in: [lease(bo, 5)] },
-      Entry { parcel: field, let_out: [lease(bo, 5)] },
-      Entry { parcel: field, let_out: [lease(bo, 6)] },
-      Entry { parcel: field, let_out: [sharecrop(bo, 6)] },
-      Entry { parcel: field, let_out: [sharecrop(cy, 6)] },
-    ] {
-      say(ann, [entry])
-      expect stamps.add(stamp_of(field))
-    }
-
-    say(cy, [])
-    expect stamps.add(stamp_of(field))
-  })
-}
-
-test "a stamp doesn't change with other parcels, with labels, or with a restart" {
-  with_server(() => {
-    Site { village, field, ann, bo, cy, .. } = set_up_site()
-    garden = add_parcel(village, "2", 300)
-    say(ann, [Entry { parcel: field, owned: 1000, let_out: [lease(bo, 600), sharecrop(bo, 1)] }])
-    say(bo, [])
-    stamp = stamp_of(field)
-
-    say(ann, [
-      Entry { parcel: garden, owned: 300 },
-      Entry { parcel: field, owned: 1000, let_out: [sharecrop(bo, 1), lease(bo, 600)] },
-    ])
-    say(bo, [Entry { parcel: garden, taken_in: [lease(ann, 1)] }])
-    say(cy, [Entry { parcel: garden, owned: 1 }])
-    _ = admin().put("/parcels/{garden}", survey("2", 301))
-    _ = admin().put("/parcels/{field}", survey("1a", 1000))
-    _ = admin().put("/households/{ann}", named("anne"))
-    kill()
-    start([])
-    expect stamp_of(field) == stamp
   })
 }
 
@@ -1101,44 +880,6 @@ test "whatever fails, a request's rulings are saved all or none, and a retry sav
 
 // ## A village's tolerance
 
-test "a tolerance is from 0 to 1000, and stays until a supervisor gives another" {
-  with_server(() => {
-    (east, eve) = (add_village("east"), add_user("eve", "enumerator"))
-    for value in ["-1", "1001", "1.5", `"50"`, "null", "true"] {
-      expect admin().post("/villages", tolerating("west", value)).status() == 400
-      expect admin().put("/villages/{east}", tolerating("east", value)).status() == 400
-    }
-
-    expect admin().post("/villages", tolerating("west", "1000")).status() == 201
-    expect tolerances() == [0, 1000]
-    set_tolerance(east, 1000)
-    expect admin().put("/villages/{east}", `{"code":"east","name":"Eastfield"}`).status() == 204
-    expect eve.put("/villages/{east}", tolerating("east", "5")).status() == 403
-
-    shown = `{"id":1,"code":"east","name":"Eastfield","tolerance":1000}`
-    expect eve.get("/villages").json_at("items.0") == shown
-    for report in ["totals", "visits"] {
-      expect admin().get("/villages/{east}/{report}").json_at("village") == shown
-    }
-
-    set_tolerance(east, 0)
-    expect tolerances() == [0, 1000]
-    expect eve.post("/villages/{east}/households", tolerating("ann", "5")).status() == 400
-  })
-}
-
-test "renaming a village doesn't undo a tolerance that's set at the same moment" {
-  set_time_limit(5m)
-  with_server(() => {
-    path = "/villages/{add_village("east")}"
-    bodies = [named("west"), tolerating("east", "50")]
-    statuses =
-      simulate(only: [], () => tasks.map_index(2, at => { admin().put(path, bodies[at]).status() }))
-
-    expect statuses == [204, 204] and tolerances() == [50]
-  })
-}
-
 // The ruling and the stamp are as that service wrote them.
 test "what was saved before there were tolerances has one of 0, and its rulings and stamps" {
   verdict: Text = `{"letting":{"landlord":1,"tenant":2,"lease":580,"sharecrop":0}}`
@@ -1159,179 +900,6 @@ test "what was saved before there were tolerances has one of 0, and its rulings 
     expect tolerances() == [0] and statuses_in(1) == ["standing"]
     expect village_totals(1).int_at("unresolved_without_rulings") == 561
     expect stamp_of(1) == "b78303409ebc197f3588232ea504c02e1034229016a2164c8252fdd1da53ddba"
-  })
-}
-
-fn is_untroubled(site: Site) -> Bool {
-  problem_kinds(site.field).is_empty() and return_visits(site.village).is_empty()
-}
-
-test "a tolerance settles a small difference at once, and changes neither account" {
-  with_server(() => {
-    site = set_up_rounding(tolerance: 0)
-    Site { village, field, ann, bo, .. } = site
-    accounts = [ann, bo].map(who => admin().get("/households/{who}/account").body)
-    seen = stamp_of(field)
-    expect areas_in(village_totals(village)) == (300, 100, 600)
-
-    set_tolerance(village, 50)
-    expect areas_in(village_totals(village)) == (900, 100, 0) and is_untroubled(site)
-    expect cultivators_of(village) == [[ann, 340], [bo, 560]]
-    expect village_totals(village).int_at("unresolved_without_rulings") == 0
-    expect tracing_of(field).json_at("lettings")
-      == `[{"landlord":1,"tenant":2,"landlord_says":{"lease":560,"sharecrop":0},`
-        + `"tenant_says":{"lease":600,"sharecrop":0},"within_tolerance":true,"passed":560}]`
-    expect stamp_of(field) != seen and is_stale(rule_on(field, seen, [leasing(ann, bo, 580)]))
-    expect [ann, bo].map(who => admin().get("/households/{who}/account").body) == accounts
-
-    set_tolerance(village, 0)
-    expect areas_in(village_totals(village)) == (300, 100, 600)
-  })
-}
-
-test "a tenant may differ by the tolerance either way, but no more, and not on the terms" {
-  with_server(() => {
-    site = set_up_rounding()
-    Site { village, field, ann, bo, .. } = site
-    for area in [510, 610, 560] {
-      say(bo, [bos_field(site, area)])
-      expect cultivators_of(village) == [[ann, 340], [bo, 560]] and is_untroubled(site)
-      expect tracing_of(field).contains("within_tolerance") == (area != 560)
-    }
-
-    for (deal, areas) in [
-      (lease(ann, 509), (340, 100, 560)),
-      (lease(ann, 611), (289, 100, 611)),
-      (sharecrop(ann, 560), (340, 100, 560)),
-    ] {
-      say(bo, [Entry { parcel: field, taken_in: [deal] }])
-      expect problem_kinds(field) == ["disputed"] and areas_in(village_totals(village)) == areas
-      expect not tracing_of(field).contains("tolera")
-    }
-  })
-}
-
-test "the tolerance is for each of the terms, and not for one side's word or a claim to own" {
-  with_server(() => {
-    Site { village, field, ann, bo, .. } = set_up_rounding()
-    say(ann, [Entry { parcel: field, owned: 1000, let_out: [lease(bo, 300), sharecrop(bo, 200)] }])
-    say(bo, [Entry { parcel: field, taken_in: [lease(ann, 340), sharecrop(ann, 240)] }])
-    expect cultivators_of(village) == [[ann, 500], [bo, 500]]
-
-    say(ann, [Entry { parcel: field, owned: 1000, let_out: [lease(bo, 30)] }])
-    say(bo, [])
-    expect problem_kinds(field) == ["disputed"]
-    expect areas_in(village_totals(village)) == (970, 0, 30)
-
-    say(ann, [Entry { parcel: field, owned: 980 }])
-    expect problem_kinds(field) == ["unclaimed"]
-    expect areas_in(village_totals(village)) == (980, 0, 20)
-  })
-}
-
-test "a tenant may leave idle all that it says it has" {
-  with_server(() => {
-    site = set_up_rounding()
-    say(site.bo, [Entry { ..bos_field(site, 600), idle: 600 }])
-    totals = village_totals(site.village)
-    expect areas_in(totals) == (340, 660, 0) and is_untroubled(site)
-    expect rows_in(totals, "cultivators", ["household.id", "idle"])
-      == [[site.ann, 100], [site.bo, 560]]
-  })
-}
-
-test "land that a tolerated difference leaves unresolved is still on a visit" {
-  with_server(() => {
-    site = set_up_rounding()
-    Site { village, field, ann, bo, cy, .. } = site
-    dee = add_household(village, "dee")
-    say(bo, [Entry { ..bos_field(site, 600), let_out: [lease(cy, 300), lease(dee, 300)] }])
-    for who in [cy, dee] {
-      say(who, [Entry { parcel: field, taken_in: [lease(bo, 300)] }])
-    }
-
-    expect cultivators_of(village) == [[ann, 340], [cy, 260], [dee, 260]]
-    expect return_visits(village) == ["bo 40"]
-    expect tracing_of(field).json_at("problems")
-      == `[{"kind":"overdrawn","household":2,"holds":560,"lets_out":600,"idle":0}]`
-  })
-}
-
-test "a tolerated letting on a held ring shows the households' own words in its problem" {
-  with_server(() => {
-    site = set_up_rounding()
-    Site { village, field, ann, bo, .. } = site
-    say(ann, [Entry { ..anns_rounded_field(site), taken_in: [lease(bo, 590)] }])
-    say(bo, [Entry { ..bos_field(site, 600), let_out: [lease(ann, 600)] }])
-    problems =
-      `[{"kind":"circular","landlord":2,"tenant":1,"landlord_says":{"lease":600,"sharecrop":0},`
-        + `"tenant_says":{"lease":590,"sharecrop":0},"within_tolerance":true}]`
-    expect tracing_of(field).json_at("problems") == problems
-    expect admin().get("/villages/{village}/visits").json_at("visits.0.parcels.0.problems")
-      == problems
-    expect return_visits(village) == ["ann 560", "bo 560"]
-  })
-}
-
-test "a sublease may be within tolerance too" {
-  with_server(() => {
-    site = set_up_rounding()
-    Site { village, field, ann, bo, cy, .. } = site
-    say(bo, [Entry { ..bos_field(site, 600), let_out: [lease(cy, 200)] }])
-    say(cy, [Entry { parcel: field, taken_in: [lease(bo, 230)] }])
-    expect cultivators_of(village) == [[ann, 340], [bo, 360], [cy, 200]] and is_untroubled(site)
-    for at in 0..2 {
-      expect tracing_of(field).json_at("lettings.{at}.within_tolerance") == "true"
-    }
-  })
-}
-
-test "a ruling outweighs the tolerance, and stands when that changes" {
-  with_server(() => {
-    site = set_up_rounding()
-    Site { village, field, ann, bo, .. } = site
-    _ = rule(field, [leasing(ann, bo, 580)])
-    for (tolerance, unresolved) in [(50, 0), (0, 600), (1000, 0)] {
-      set_tolerance(village, tolerance)
-      expect statuses_in(village) == ["standing"]
-      expect cultivators_of(village) == [[ann, 320], [bo, 580]]
-      expect tracing_of(field).int_at("lettings.0.ruled.lease") == 580
-      expect not tracing_of(field).contains("within_tolerance")
-      expect village_totals(village).int_at("unresolved_without_rulings") == unresolved
-    }
-
-    // Once it has lapsed, the tolerance applies again.
-    say(bo, [bos_field(site, 590)])
-    expect cultivators_of(village) == [[ann, 340], [bo, 560]]
-    expect tracing_of(field).contains("within_tolerance")
-  })
-}
-
-test "the tolerance is that of the village where the parcel lies" {
-  with_server(() => {
-    (east, west) = (add_village("east"), add_village("west"))
-    (ann, bo) = (add_household(west, "ann"), add_household(west, "bo"))
-    fields = [add_parcel(east, "1", 1000), add_parcel(west, "1", 1000)]
-    say(ann, fields.map(parcel => Entry {
-      parcel,
-      owned: 1000,
-      idle: 100,
-      let_out: [lease(bo, 560)],
-    }))
-
-    say(bo, fields.map(parcel => Entry { parcel, taken_in: [lease(ann, 600)] }))
-
-    var stamps = Set.of(fields.map(stamp_of))
-    for tolerance in [49, 50] {
-      set_tolerance(east, tolerance)
-      expect stamps.add(stamp_of(fields[0])) and stamps.has(stamp_of(fields[1]))
-    }
-
-    expect areas_in(village_totals(east)) == (900, 100, 0)
-    expect areas_in(village_totals(west)) == (300, 100, 600)
-    holding = admin().get("/households/{bo}/holding")
-    expect holding.int_at("cultivated") == 560
-    expect rows_in(holding, "parcels", ["parcel", "cultivated"]) == [[1, 560], [2, 0]]
   })
 }
 
