@@ -2,13 +2,13 @@
 import error
 import json { Json }
 import sql { Row }
-import unicode
 import server/db { Page, Tx }
 import server/http { Created }
 import server/row
 import server/verbs { Verbs }
 import ./access { AnyUser, Supervisor }
 import ./api { Added, Name, Paging }
+import ./codes { Code }
 import ./land { HouseholdId, ParcelId, PositiveArea, Tolerance }
 
 pub fn add_routes(edit router: http.Router<access.Caller>) {
@@ -35,13 +35,6 @@ pub fn add_routes(edit router: http.Router<access.Caller>) {
   router.change("PUT /households/:id", correct_household)
   router.change("DELETE /households/:id", remove_household)
 }
-
-// The census's own label, such as a survey number, as it was typed. It keeps a thing from being
-// registered twice, so compare codes only by `reading_of`, which is in src/database.stet. The
-// database refuses a new one that's taken or has nothing to read.
-type Code = Text
-  where 1 <= it.char_count() <= 40 and it == unicode.trim(it),
-    "must have 1 to 40 characters, and no space at either end"
 
 data Labels is Json { code: Code, name: Name }
 data Filter is http.Query { code: Code? = none }
