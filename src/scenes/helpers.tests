@@ -1,8 +1,11 @@
 // What the scenes share. Each other file in this folder tests one subject, by running the real
 // server through src/main.fakes. A helper that only one subject needs is in that subject's file.
 import json
+import server/db { Step }
 import server/scenarios { Reply, TestClient, as_user }
 import /src/accounts { Entry, NewAccount }
+import /src/database
+import /src/codes
 import /src/examples { lease }
 import /src/land
 import /src/main { admin_token }
@@ -230,3 +233,11 @@ pub fn set_up_rounding(tolerance: Int = 50) -> Site {
   say(site.bo, [bos_field(site, 600)])
   site
 }
+
+// ## Older builds
+// Each of these is the list of migrations that a build had, to pass to `with_saved_data`.
+
+pub const before_twins: List<Step> = database.first_steps  // Codes only ignored case.
+pub const before_rulings: List<Step> = before_twins + codes.reading_steps
+pub const before_tolerances: List<Step> = before_rulings + database.ruling_steps
+pub const before_capitals: List<Step> = before_tolerances + database.tolerance_steps

@@ -1,17 +1,29 @@
-// These tests run the real server beside an empty database, on a simulated network and clock.
+// When two codes are the same. upgrades.tests has the twins that an upgrade finds.
 import sql { Sql }
 import tasks
 import unicode
-import server/db { Schema }
-import server/scenarios { Reply, anonymous, becomes_true, kill, start }
+import server/scenarios { Reply }
 import server/test_db
-import ./code_model { Codes, Piece, Spelling, spell }
-import ./scenes/helpers {
-  add_household, add_parcel, add_village, admin, areas_in, ids_with, is_taken, look_up, named,
-  set_up_rounding, stamp_of, statuses_in, survey, tolerances, village_totals,
+import /src/code_model { Codes, Piece, Spelling, spell }
+import /src/main { with_saved_data, with_server }
+import ./helpers {
+  add_household, add_parcel, add_village, admin, before_twins, ids_with, is_taken, look_up, named,
+  survey, village_totals,
 }
 
 with main
+
+table Register | list: Str                | records: Str {
+  villages     | "/villages"              | "/villages"
+  parcels      | "/villages/1/parcels"    | "/parcels"
+  households   | "/villages/1/households" | "/households"
+}
+
+fn Register.body(self, code: Str) -> Text {
+  if self == :parcels { survey(code, 10) } else { named(code) }
+}
+
+fn Register.add(self, code: Str) -> Reply { admin().post(@list, @body(code)) }
 
 // ## Codes that read the same
 
@@ -59,6 +71,23 @@ test "any white space is one space, but a letter that only looks like another di
   })
 }
 
+test "a final sigma, or a micro sign, doesn't let a record be registered twice" {
+  register = each(Register.all)
+  with_server(() => {
+    _ = add_village("east")
+    id = register.add("ΟΔΟΣ 1").int_at("id")
+    for code in ["Οδος 1", "οδοσ 1"] {
+      expect is_taken(register.add(code)) and look_up(register.list, code) == [(id, "ΟΔΟΣ 1")]
+    }
+
+    for code in ["Οδός 1", "\u{39c}1", "ilik", "ılık", "ss", "ß"] {
+      expect register.add(code).status() == 201
+    }
+
+    expect is_taken(register.add("\u{b5}1"))
+  })
+}
+
 test "a code can be corrected to another spelling of itself, but not of another's" {
   with_server(() => {
     village = add_village("east")
@@ -83,40 +112,7 @@ test "a new code needs something that can be seen" {
   })
 }
 
-test "of twenty spellings of a code that are added at once, one is saved" {
-  with_server(() => {
-    households = "/villages/{add_village("east")}/households"
-    replies = tasks.map_index(20, at => {
-      admin().post(households, named("77" + "\u{200b}".repeat(at + 1)))
-    })
-
-    expect replies.count(reply => reply.status() == 201) == 1 and replies.count(is_taken) == 19
-  })
-}
-
-// Starts the server on rows that were saved when only case was ignored.
-fn with_old_rows(inserts: [Sql], scene: fn()) {
-  test_db.run(main, database.Migrations.steps[..6], inserts: inserts, scene)
-}
-
-test "twins that were already saved are kept, and no more can be made" {
-  old_rows: [Sql; 2] = [
-    "insert into village (code, name) values ('east', 'east')",
-    "insert into parcel (village, code, size) values (1, '5', 1000), (1, '5\u{200b}', 1000)",
-  ]
-
-  with_old_rows(old_rows, () => {
-    parcels = "/villages/1/parcels"
-    expect village_totals(1).int_at("size") == 2000
-    expect look_up(parcels, "5") == [(1, "5"), (2, "5\u{200b}")]
-    expect is_taken(admin().post(parcels, survey("\u{feff}5", 1000)))
-
-    expect admin().put("/parcels/2", survey("5\u{200b}", 900)).status() == 204
-    expect admin().delete("/parcels/1").status() == 204
-    expect village_totals(1).int_at("size") == 900
-    expect is_taken(admin().post(parcels, survey("5", 1000)))
-  })
-}
+// ## Every character
 
 // The numbers of the characters `c` for which the database finds a condition true.
 fn characters_where(condition: Sql) -> List<Int> {
@@ -150,19 +146,28 @@ test "every letter still matches its lower case, with or without an accent" {
   })
 }
 
-// ## The register, against the model of codes
+test "of all small letters, the database reads alike just those that the model does" {
+  set_time_limit(5m)
+  small = List
+    .filled_by(0x110000, n => n)
+    .filter_map(n => Char.of(u32(n)))
+    .filter(c => unicode.category(c).label == "Ll")
 
-table Register | list: Str                | records: Str {
-  villages     | "/villages"              | "/villages"
-  parcels      | "/villages/1/parcels"    | "/parcels"
-  households   | "/villages/1/households" | "/households"
+  // An iota that's written under a letter is a mark, though Unicode gives it a capital.
+  codes = small.map(c => "{c}") + ["\u{3b1}\u{345}", "\u{3b1}\u{3b9}", "ss"]
+  with_server(() => {
+    rows = test_db.rows("""
+      select code, reading_of(code) from unnest({codes}::text[]) with ordinality as given (code, at)
+      order by at
+      """)
+
+    alike = rows.group_by(row => row[1]).map((_, same) => same.filter_map(row => row[0]))
+    expected = codes.group_by(code => code_model.reading(code)).values()
+    expect alike.filter(same => same.size > 1) == expected.filter(same => same.size > 1)
+  })
 }
 
-fn Register.body(self, code: Str) -> Text {
-  if self == :parcels { survey(code, 10) } else { named(code) }
-}
-
-fn Register.add(self, code: Str) -> Reply { admin().post(@list, @body(code)) }
+// ## Against the model, on data that has twins
 
 // These have twins, triplets, and codes with nothing to see. The last four are two pairs of twins
 // by one migration, and all the same by a later one.
@@ -226,7 +231,7 @@ fn give_code(edit model: Codes, register: Register, place: Size?, code: Str) {
 }
 
 fn expect_codes(register: Register, steps: [CodeStep]) {
-  with_old_rows(register.old_rows(), () => {
+  with_saved_data(before_twins, register.old_rows(), () => {
     var model = Codes { records: List.filled_by(old_codes.size, at => (at + 1, old_codes[at])) }
     for step in steps {
       size = model.records.size
@@ -279,11 +284,24 @@ test "an old twin may keep its code or take a free one, and can't go back" {
   expect_codes(each(Register.all), steps)
 }
 
+// ## Requests that race for a code
+
+test "of twenty spellings of a code that are added at once, one is saved" {
+  with_server(() => {
+    households = "/villages/{add_village("east")}/households"
+    replies = tasks.map_index(20, at => {
+      admin().post(households, named("77" + "\u{200b}".repeat(at + 1)))
+    })
+
+    expect replies.count(reply => reply.status() == 201) == 1 and replies.count(is_taken) == 19
+  })
+}
+
 // The second is an old twin, and the sixth isn't.
 test "a code goes to one of the additions and corrections that ask for it at once" {
   set_time_limit(5m)
   register = each(Register.all)
-  with_old_rows(register.old_rows(), () => {
+  with_saved_data(before_twins, register.old_rows(), () => {
     replies = simulate(only: [], () => tasks.map_index(3, at => match at {
       0 => admin().post(register.list, register.body("\u{f1} 1"))
       1 => admin().put("{register.records}/2", register.body("N\u{303}  1"))
@@ -298,7 +316,7 @@ test "a code goes to one of the additions and corrections that ask for it at onc
 test "a twin that's leaving its code can't end up sharing it with a new record" {
   set_time_limit(5m)
   register = each(Register.all)
-  with_old_rows(register.old_rows(), () => {
+  with_saved_data(before_twins, register.old_rows(), () => {
     expect admin().delete("{register.records}/4").status() == 204
     replies = simulate(only: [], () => tasks.map_index(3, at => match at {
       0 => admin().put("{register.records}/5", register.body("free"))
@@ -311,147 +329,5 @@ test "a twin that's leaving its code can't end up sharing it with a new record" 
     expect replies[2].status() == 201 or is_taken(replies[2])
     expect Codes { records: ids_with(admin().get(register.list), "code") }.same_as("\u{e9}").size
       <= 1
-  })
-}
-
-// ## Small letters that share a capital
-
-test "a final sigma, or a micro sign, doesn't let a record be registered twice" {
-  register = each(Register.all)
-  with_server(() => {
-    _ = add_village("east")
-    id = register.add("ΟΔΟΣ 1").int_at("id")
-    for code in ["Οδος 1", "οδοσ 1"] {
-      expect is_taken(register.add(code)) and look_up(register.list, code) == [(id, "ΟΔΟΣ 1")]
-    }
-
-    for code in ["Οδός 1", "\u{39c}1", "ilik", "ılık", "ss", "ß"] {
-      expect register.add(code).status() == 201
-    }
-
-    expect is_taken(register.add("\u{b5}1"))
-  })
-}
-
-test "of all small letters, the database reads alike just those that the model does" {
-  set_time_limit(5m)
-  small = List
-    .filled_by(0x110000, n => n)
-    .filter_map(n => Char.of(u32(n)))
-    .filter(c => unicode.category(c).label == "Ll")
-
-  // An iota that's written under a letter is a mark, though Unicode gives it a capital.
-  codes = small.map(c => "{c}") + ["\u{3b1}\u{345}", "\u{3b1}\u{3b9}", "ss"]
-  with_server(() => {
-    rows = test_db.rows("""
-      select code, reading_of(code) from unnest({codes}::text[]) with ordinality as given (code, at)
-      order by at
-      """)
-
-    alike = rows.group_by(row => row[1]).map((_, same) => same.filter_map(row => row[0]))
-    expected = codes.group_by(code => code_model.reading(code)).values()
-    expect alike.filter(same => same.size > 1) == expected.filter(same => same.size > 1)
-  })
-}
-
-test "parcels that were saved with either sigma are kept as twins" {
-  old_rows: List<Sql> = [
-    "insert into village (code, name) values ('east', 'east')",
-    "insert into parcel (village, code, size) values (1, 'ΟΔΟΣ 1', 1000), (1, 'Οδος 1', 1000)",
-    "insert into household (village, code, name) values (1, 'ann', 'ann'), (1, 'bo', 'bo')",
-    "insert into account select id, 1, 1, now() from household",
-    "insert into statement values (1, 1, 1000, 0), (2, 2, 1000, 0)",
-  ]
-
-  test_db.run(main, database.Migrations.steps[..13], inserts: old_rows, () => {
-    twins: List<(Int, Text)> = [(1, "ΟΔΟΣ 1"), (2, "Οδος 1")]
-    expect areas_in(village_totals(1)) == (2000, 0, 0)
-    expect look_up(Register.parcels.list, "οδοσ 1") == twins
-    for (id, code) in twins {
-      expect admin().put("/parcels/{id}", survey(code, 900)).status() == 204
-    }
-
-    expect is_taken(Register.parcels.add("οδοσ 1"))
-  })
-}
-
-// ## A village's tolerance
-
-// The ruling and the stamp are as that service wrote them.
-test "what was saved before there were tolerances has one of 0, and its rulings and stamps" {
-  verdict: Text = `{"letting":{"landlord":1,"tenant":2,"lease":580,"sharecrop":0}}`
-  grounds = `{"interviewed":[1,2],"figures":{"letting":{"landlord":1,"tenant":2,`
-    + `"landlord_says":{"lease":560,"sharecrop":0},"tenant_says":{"lease":561,"sharecrop":0}}}}`
-  old_rows: List<Sql> = [
-    "insert into village (code, name) values ('east', 'east')",
-    "insert into parcel (village, code, size) values (1, '1', 1000)",
-    "insert into household (village, code, name) values (1, 'ann', 'ann'), (1, 'bo', 'bo')",
-    "insert into account select id, 1, 1, now() from household",
-    "insert into statement values (1, 1, 1000, 0), (2, 1, 0, 0)",
-    "insert into deal values (1, 1, 'let_out', 2, 'lease', 560), (2, 1, 'taken_in', 1, 'lease', 561)",
-    "insert into ruling values (1, 1, {verdict}::text::json, {grounds}::text::json, 'why', 1, now())",
-    "insert into party values (1, 1, 1), (1, 1, 2)",
-  ]
-
-  test_db.run(main, database.Migrations.steps[..12], inserts: old_rows, () => {
-    expect tolerances() == [0] and statuses_in(1) == ["standing"]
-    expect village_totals(1).int_at("unresolved_without_rulings") == 561
-    expect stamp_of(1) == "b78303409ebc197f3588232ea504c02e1034229016a2164c8252fdd1da53ddba"
-  })
-}
-
-// ## Older builds
-
-type BeforeRulings {}
-BeforeRulings is Schema { steps = database.Migrations.steps[..11] }
-
-type BeforeTolerances {}
-BeforeTolerances is Schema { steps = database.Migrations.steps[..12] }
-
-type WithTolerances {}
-WithTolerances is Schema { steps = database.Migrations.steps[..13] }
-
-// Whether a build that has just these migrations would start on the scene's database.
-fn would_start<Build: Schema>() -> Bool {
-  var opened = test_db.of_scene()
-  with db.Pool = db.new_pool() {
-    opened.migrate<Build>() catch _ { return false }
-  }
-
-  true
-}
-
-test "builds from before tolerances won't start on a database that this one has opened" {
-  // The database is new, or was saved by the first build that had tolerances.
-  test_db.run(main, database.Migrations.steps[..each(0, 13)], () => {
-    site = set_up_rounding()
-    before = village_totals(site.village).body
-    kill()
-    expect not would_start<BeforeTolerances>()
-    expect not would_start<BeforeRulings>()
-    expect would_start<WithTolerances>()
-    start([])
-    expect village_totals(site.village).body == before
-  })
-}
-
-fn saved_columns() -> List<List<Text?>> {
-  test_db.rows("""
-    select table_name, column_name from information_schema.columns
-    where table_schema = current_schema() order by 1, 2
-    """)
-}
-
-// A build would report as if such a column weren't there, so a migration that adds one has to
-// block.
-test "any build that lacks one of today's columns also lacks a migration that blocks it" {
-  set_time_limit(5m)
-  steps = database.Migrations.steps
-  test_db.run(main, steps[..each(1..=steps.size)], autostart: false, () => {
-    (columns, known) = (saved_columns(), test_db.rows("select name from st_step"))
-    start([])
-    expect becomes_true(1m, () => anonymous().get("/healthz").end is :status(200))
-    blocking = test_db.rows("select name from st_step where blocks_rollback")
-    expect saved_columns() == columns or not blocking.all(name => known.has(name))
   })
 }
