@@ -88,6 +88,14 @@ test "a final sigma, or a micro sign, doesn't let a record be registered twice" 
   })
 }
 
+test "an iota under a letter is a mark, and not the letter iota" {
+  with_server(() => {
+    _ = add_parcel(add_village("east"), "\u{1fb3}", 1000)
+    expect is_taken(Register.parcels.add("\u{1fbc}"))
+    expect Register.parcels.add("αι").status() == 201
+  })
+}
+
 test "a code can be corrected to another spelling of itself, but not of another's" {
   with_server(() => {
     village = add_village("east")

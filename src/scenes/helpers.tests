@@ -241,3 +241,4 @@ pub const before_twins: List<Step> = database.first_steps  // Codes only ignored
 pub const before_rulings: List<Step> = before_twins + codes.reading_steps
 pub const before_tolerances: List<Step> = before_rulings + database.ruling_steps
 pub const before_capitals: List<Step> = before_tolerances + database.tolerance_steps
+pub const with_capitals: List<Step> = before_capitals + codes.capital_steps

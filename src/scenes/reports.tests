@@ -5,8 +5,8 @@ import /src/examples { lease, sharecrop }
 import /src/land
 import /src/main { with_server }
 import ./helpers {
-  Site, add_household, add_parcel, add_village, admin, areas_in, asked_about, enter, return_visits,
-  say, set_up_site, survey, village_totals,
+  Site, add_household, add_parcel, add_village, admin, areas_in, asked_about, cultivators_of, enter,
+  return_visits, say, set_up_site, survey, village_totals,
 }
 
 with main
@@ -136,6 +136,53 @@ test "the owners are spared a visit only if landlords with no source lack all th
     say(bo, [Entry { parcel: field, taken_in: [lease(zed, 500)] }])
     say(cy, [Entry { parcel: field, taken_in: [lease(yan, 400)] }])
     expect return_visits(village) == ["zed 900", "yan 900"]
+  })
+}
+
+test "rival owners are visited about the overclaim alone, and for what it cuts from tenants" {
+  with_server(() => {
+    Site { village, field, ann, bo, cy, .. } = set_up_site()
+    (dee, ed) = (add_household(village, "dee"), add_household(village, "ed"))
+    say(ann, [Entry { parcel: field, owned: 700, let_out: [lease(dee, 350), lease(ed, 350)] }])
+    say(bo, [Entry { parcel: field, owned: 400 }])
+    say(cy, [Entry { parcel: field, owned: 30 }])
+    for who in [dee, ed] {
+      say(who, [Entry { parcel: field, taken_in: [lease(ann, 350)] }])
+    }
+
+    expect areas_in(village_totals(village)) == (710, 0, 290)
+    expect cultivators_of(village) == [[bo, 270], [dee, 220], [ed, 220]]
+    expect return_visits(village) == ["ann 290", "bo 290", "cy 150"]
+    for place in 0..3 { expect asked_about(village, place) == ["overclaimed"] }
+  })
+}
+
+test "a ring that doesn't add up holds all its land, and both households are visited for it" {
+  with_server(() => {
+    Site { village, field, bo, cy, .. } = set_up_site()
+    _ = admin().put("/parcels/{field}", survey("1", 550))
+    say(bo, [
+      Entry { parcel: field, owned: 550, taken_in: [lease(cy, 20)], let_out: [lease(cy, 600)] },
+    ])
+    say(cy, [Entry { parcel: field, taken_in: [lease(bo, 600)], let_out: [lease(bo, 20)] }])
+
+    expect areas_in(village_totals(village)) == (0, 0, 550)
+    expect return_visits(village) == ["bo 550", "cy 550"]
+    expect asked_about(village, 0) == ["circular", "circular", "overdrawn"]
+    expect asked_about(village, 1) == ["circular", "circular"]
+  })
+}
+
+test "an owner's word stands against a landlord with no source, who is visited for no land" {
+  with_server(() => {
+    Site { village, field, ann, bo, cy, .. } = set_up_site()
+    say(ann, [Entry { parcel: field, owned: 1000 }])
+    say(bo, [Entry { parcel: field, let_out: [lease(cy, 500)] }])
+    say(cy, [Entry { parcel: field, taken_in: [lease(bo, 500)] }])
+
+    expect areas_in(village_totals(village)) == (1000, 0, 0)
+    expect cultivators_of(village) == [[ann, 1000]]
+    expect return_visits(village) == ["bo 0"] and asked_about(village, 0) == ["overdrawn"]
   })
 }
 

@@ -8,9 +8,9 @@ import /src/main { with_server }
 import /src/rulings { NewRulings }
 import /src/verdicts { RuledLetting, Verdict }
 import ./helpers {
-  Site, add_parcel, add_user, add_village, admin, areas_in, bos_field, cultivators_of, ids_with,
-  is_stale, return_visits, rule, rule_on, rulings_in, say, set_up_dispute, set_up_site, stamp_of,
-  survey, tracing_of, unseen_in, village_totals, withdraw,
+  Site, add_parcel, add_user, add_village, admin, areas_in, asked_about, bos_field, cultivators_of,
+  ids_with, is_stale, return_visits, rule, rule_on, rulings_in, say, set_up_dispute, set_up_site,
+  stamp_of, statuses_in, survey, tracing_of, unseen_in, village_totals, withdraw,
 }
 
 with main
@@ -86,6 +86,18 @@ test "a ruling can leave a landlord overdrawn" {
     expect tracing_of(field).json_at("problems")
       == `[{"kind":"overdrawn","household":1,"holds":1000,"lets_out":1200,"idle":0}]`
     expect return_visits(village) == ["ann 200"]
+  })
+}
+
+test "a landlord who hasn't been interviewed can be ruled into being overdrawn" {
+  with_server(() => {
+    Site { village, field, ann, bo, cy, .. } = set_up_site()
+    say(bo, [Entry { parcel: field, taken_in: [lease(ann, 700)] }])
+    say(cy, [Entry { parcel: field, taken_in: [lease(ann, 500)] }])
+    _ = rule(field, [owning([(ann, 1000)]), leasing(ann, bo, 700), leasing(ann, cy, 500)])
+    expect areas_in(village_totals(village)) == (800, 0, 200)
+    expect cultivators_of(village) == [[bo, 500], [cy, 300]]
+    expect return_visits(village) == ["ann 200"] and asked_about(village, 0) == ["overdrawn"]
   })
 }
 
@@ -341,6 +353,21 @@ test "a ruling lapses and stands again with its grounds, until it's replaced or 
     }
 
     expect withdraw(3).status() == 404
+  })
+}
+
+test "a ruling on a letting that nobody reports still stands when its landlord lets to another" {
+  with_server(() => {
+    Site { village, field, ann, bo, cy, .. } = set_up_site()
+    say(ann, [Entry { parcel: field, owned: 1000 }])
+    say(bo, [])
+    _ = rule(field, [leasing(ann, bo, 400)], heard: [bo])
+    say(ann, [Entry { parcel: field, owned: 1000, let_out: [lease(cy, 400)] }])
+    say(cy, [Entry { parcel: field, taken_in: [lease(ann, 400)] }])
+
+    expect statuses_in(village) == ["standing"]
+    expect cultivators_of(village) == [[ann, 200], [bo, 400], [cy, 400]]
+    expect return_visits(village).is_empty()
   })
 }
 

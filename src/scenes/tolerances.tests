@@ -5,9 +5,9 @@ import /src/examples { lease, leasing, sharecrop }
 import /src/main { with_server }
 import ./helpers {
   Site, add_household, add_parcel, add_user, add_village, admin, anns_rounded_field, areas_in,
-  bos_field, cultivators_of, is_stale, named, problem_kinds, return_visits, rows_in, rule, rule_on,
-  say, set_tolerance, set_up_rounding, stamp_of, statuses_in, tolerances, tolerating, tracing_of,
-  village_totals,
+  asked_about, bos_field, cultivators_of, is_stale, named, problem_kinds, return_visits, rows_in,
+  rule, rule_on, say, set_tolerance, set_up_rounding, set_up_site, stamp_of, statuses_in,
+  tolerances, tolerating, tracing_of, village_totals,
 }
 
 with main
@@ -175,6 +175,25 @@ test "a sublease may be within tolerance too" {
     for at in 0..2 {
       expect tracing_of(field).json_at("lettings.{at}.within_tolerance") == "true"
     }
+  })
+}
+
+test "raising the tolerance can unsettle land, and lowering it again brings the stamp back" {
+  with_server(() => {
+    Site { village, field, ann, bo, cy, .. } = set_up_site()
+    say(ann, [Entry { parcel: field, owned: 1000, let_out: [lease(cy, 1000), lease(bo, 50)] }])
+    say(bo, [Entry { parcel: field, taken_in: [lease(ann, 1)] }])
+    say(cy, [Entry { parcel: field, taken_in: [lease(ann, 1000)] }])
+    expect areas_in(village_totals(village)) == (999, 0, 1)
+    seen = stamp_of(field)
+
+    set_tolerance(village, 50)
+    expect areas_in(village_totals(village)) == (950, 0, 50)
+    expect return_visits(village) == ["ann 50"] and asked_about(village, 0) == ["overdrawn"]
+
+    set_tolerance(village, 0)
+    expect rule_on(field, seen, [leasing(ann, bo, 0)]).status() == 201
+    expect areas_in(village_totals(village)) == (1000, 0, 0) and return_visits(village).is_empty()
   })
 }
 
