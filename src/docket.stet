@@ -115,7 +115,8 @@ pub fn standing_on(
   by_parcel
 }
 
-// Neither count ever falls, so together they tell whether a parcel's rulings have changed.
+// Neither count ever falls, so together they tell whether a parcel's rulings have changed. A stamp
+// hashes this JSON, so it has to stay as it is.
 pub data History is Json, Row { made: Int, ended: Int }
 
 pub fn history(edit tx: Tx, parcel: ParcelId) -> History {

@@ -4,6 +4,7 @@ import ./land { HouseholdId, ReportedParcel, Statement }
 import ./ledger { Ledger, Transfer }
 import ./lettings { Letting, ShownLetting }
 
+// Each case's name is its `kind` in a reply. `unheard` has nothing to do with a ruling's `heard`.
 pub type Problem =
   | unclaimed(Ownership)    // The owners' claims don't cover the parcel.
   | overclaimed(Ownership)  // They come to more than the parcel.
@@ -50,11 +51,12 @@ pub fn find(
   claim (claimed < traced.size) == any finding in result { finding.problem is :unclaimed(_) }
   claim (claimed > traced.size) == any finding in result { finding.problem is :overclaimed(_) }
 
-  // Nor is land left with a household that hasn't been heard, without a visit to it for that land.
+  // Nor is land left with a household that hasn't been interviewed, without a visit to it for that
+  // land.
   claim every statement in parcel.counted() {
     who = statement.household
     left = traced.left_to(who) - traced.cultivated(who) - traced.idle(who)
-    if not statement.is_heard and left > 0 {
+    if not statement.is_interviewed and left > 0 {
       any finding in result {
         finding.problem is :unheard(remainder)
           and remainder.household == who
@@ -196,11 +198,11 @@ fn about_letting(
     return Finding { problem: :circular(parcel.show(letting)), ask: sides, losses }
   }
 
-  unheard = sides.filter(side => not interviewed.has(side))
-  if unheard.is_empty() {
+  not_interviewed = sides.filter(side => not interviewed.has(side))
+  if not_interviewed.is_empty() {
     Finding { problem: :disputed(letting), ask: sides, losses }
   } else {
-    Finding { problem: :unconfirmed(letting), ask: unheard, losses }
+    Finding { problem: :unconfirmed(letting), ask: not_interviewed, losses }
   }
 }
 
@@ -222,7 +224,7 @@ fn about_balance(statement: Statement, overstated: Map<HouseholdId, Int>) -> Fin
 }
 
 fn about_remainder(traced: Ledger, statement: Statement) -> Finding? {
-  if statement.is_heard { return none }
+  if statement.is_interviewed { return none }
 
   remainder = Remainder {
     household: statement.household,

@@ -7,8 +7,8 @@ fn problems(
   statements: [Statement],
   silent: [HouseholdId] = [],
 ) -> List<(Problem, List<HouseholdId>)> {
-  heard = statements.filter(statement => statement.is_heard)
-  interviewed = Set.of(heard.map(statement => statement.household) + silent)
+  speakers = statements.filter(statement => statement.is_interviewed)
+  interviewed = Set.of(speakers.map(statement => statement.household) + silent)
   parcel = ReportedParcel { id: 1, size: 1000, statements }
   found = find(tracing.trace_parcel(1000, statements), parcel, interviewed)
   found.map(finding => (finding.problem, finding.ask))
@@ -64,8 +64,9 @@ test "a ring that needs more land than enters it is circular" {
   expect found is [(:circular(_), _), (:circular(_), _)]
 }
 
-test "a household that hasn't been heard is asked about any land that's left to it" {
-  expect problems([Statement { ..ann_lets(600), is_heard: false }, bo_takes(600)])
+test "a household that hasn't been interviewed is asked about any land that's left to it" {
+  expect problems([Statement { ..ann_lets(600), is_interviewed: false }, bo_takes(600)])
     == [(:unheard(Remainder { household: ann, area: 400 }), [ann])]
-  expect problems([Statement { ..ann_lets(1000), is_heard: false }, bo_takes(1000)]).is_empty()
+  expect problems([Statement { ..ann_lets(1000), is_interviewed: false }, bo_takes(1000)])
+    .is_empty()
 }

@@ -25,14 +25,19 @@ pub Terms is Row
 pub data Deal is Json { household: HouseholdId, terms: Terms, area: PositiveArea }
 
 // The household cultivates whatever it holds and neither lets out nor leaves idle.
-pub data Statement is Json {
+pub data Statement {
   household: HouseholdId,
   owned: Area = 0,
   taken_in: List<Deal> = [],
   let_out: List<Deal> = [],
   idle: Area = 0,
-  is_heard: Bool = true,  // It's false if only rulings speak for a household with no account.
+  is_interviewed: Bool = true,  // It's false if only rulings speak for a household with no account.
 }
+
+// `stamps.stamp_of` hashes this JSON, and so Deal's too. Adding, moving or renaming a field of
+// either would change every stamp that's been given out, so keep the JSON as it is, by `as` or
+// `skip`. No request or reply has a Statement.
+pub Statement is Json { is_interviewed as "is_heard" }
 
 pub spec fn claimed_by(statements: [Statement], household: HouseholdId) -> Int {
   statements.sum(statement => if statement.household == household { statement.owned } else { 0 })

@@ -106,7 +106,7 @@ pub fn Model.ruled(
   tolerance: Int,
 ) -> Model {
   var said = by_id(statements)
-  for who in everyone() { said[who].is_heard = interviewed.has(who) }
+  for who in everyone() { said[who].is_interviewed = interviewed.has(who) }
   for verdict in verdicts {
     match verdict {
       :owners(shares) => for who in everyone() {
@@ -187,7 +187,7 @@ pub fn Model.left_to(self, who: HouseholdId) -> Int {
 }
 
 fn Model.kept(self, who: HouseholdId) -> Int {
-  if @said[who].is_heard { @left_to(who) } else { 0 }
+  if @said[who].is_interviewed { @left_to(who) } else { 0 }
 }
 
 pub fn Model.idle(self, who: HouseholdId) -> Int { min(@kept(who), @said[who].idle) }

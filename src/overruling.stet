@@ -21,9 +21,9 @@ pub fn apply(said: [Statement], standing: [Ruling]) -> Ruled {
 
   // A ruling doesn't stand in for an interview.
   claim every statement in result.statements {
-    statement.is_heard
+    statement.is_interviewed
       == if said.first_where(each => each.household == statement.household) is some(own) {
-        own.is_heard
+        own.is_interviewed
       } else {
         any ruling in standing { ruling.grounds.interviewed.has(statement.household) }
       }
@@ -62,9 +62,9 @@ fn as_if_said(
   claim replaces_lettings(result, said, ruled)
   claim replaces_claims(result, said, owners)
   claim every statement in result {
-    statement.is_heard
+    statement.is_interviewed
       == if said.first_where(each => each.household == statement.household) is some(own) {
-        own.is_heard
+        own.is_interviewed
       } else {
         interviewed.has(statement.household)
       }
@@ -88,7 +88,7 @@ fn as_if_said(
 fn what_stays(said: [Statement], ruled: Set<Pair>, keeps_claims: Bool) -> List<Statement> {
   claim result.size == said.size
   claim every at, own in said {
-    result[at].household == own.household and result[at].is_heard == own.is_heard
+    result[at].household == own.household and result[at].is_interviewed == own.is_interviewed
   }
 
   claim every pair: Pair, side: Side, terms: Terms {
@@ -119,7 +119,7 @@ fn for_owners(owners: [Share], interviewed: Set<HouseholdId>) -> List<Statement>
   owners.map(share => Statement {
     household: share.household,
     owned: share.area,
-    is_heard: interviewed.has(share.household),
+    is_interviewed: interviewed.has(share.household),
   })
 }
 
@@ -139,13 +139,13 @@ fn for_lettings(ruled: [RuledLetting], interviewed: Set<HouseholdId>) -> List<St
     spoken.push(Statement {
       household: landlord,
       let_out: deals_with(tenant, letting),
-      is_heard: interviewed.has(landlord),
+      is_interviewed: interviewed.has(landlord),
     })
 
     spoken.push(Statement {
       household: tenant,
       taken_in: deals_with(landlord, letting),
-      is_heard: interviewed.has(tenant),
+      is_interviewed: interviewed.has(tenant),
     })
   }
 
@@ -171,13 +171,13 @@ fn deals_with(household: HouseholdId, ruled: RuledLetting) -> List<Deal> {
   deals
 }
 
-// Joins each household's statements into one, which is heard if the first of them is.
+// Joins each household's statements into one, which is interviewed if the first of them is.
 fn join(take pieces: List<Statement>) -> List<Statement> {
   claim result.all_distinct(statement => statement.household)
   claim says_the_same(result, old pieces)
   claim every whole in result {
-    (old pieces).first_where(piece => piece.household == whole.household)?.is_heard
-      == whole.is_heard
+    (old pieces).first_where(piece => piece.household == whole.household)?.is_interviewed
+      == whole.is_interviewed
   }
 
   var joined = Map<HouseholdId, Statement>()
@@ -185,13 +185,13 @@ fn join(take pieces: List<Statement>) -> List<Statement> {
     invariant every household, each in joined { each.household == household }
     invariant says_the_same(joined.values(), (old pieces)[..at])
     invariant every household: HouseholdId {
-      joined.get(household)?.is_heard
-        == (old pieces)[..at].first_where(each => each.household == household)?.is_heard
+      joined.get(household)?.is_interviewed
+        == (old pieces)[..at].first_where(each => each.household == household)?.is_interviewed
     }
 
     edit whole = joined.get_or_insert(piece.household, Statement {
       household: piece.household,
-      is_heard: piece.is_heard,
+      is_interviewed: piece.is_interviewed,
     })
 
     whole.owned += piece.owned

@@ -20,12 +20,12 @@ test "a ruled letting replaces both sides' figures for it, and no others" {
   ]
 }
 
-test "ruled owners replace everyone's claims, whether or not they've been heard" {
+test "ruled owners replace everyone's claims, whether or not they've been interviewed" {
   expect counted([owning([(dee, 100), (cy, 200), (ann, 700)])]) == [
     Statement { ..said[0], owned: 700 },
     Statement { ..said[1], owned: 0 },
     Statement { household: cy, owned: 200 },
-    Statement { household: dee, owned: 100, is_heard: false },
+    Statement { household: dee, owned: 100, is_interviewed: false },
   ]
 }
 

@@ -34,7 +34,7 @@ pub fn Docket.withdraw(edit self, at: Size) -> Bool {
   true
 }
 
-fn is_heard_alike(then: Scene, now: Scene, who: HouseholdId) -> Bool {
+fn is_interviewed_alike(then: Scene, now: Scene, who: HouseholdId) -> Bool {
   then.interviewed.has(who) == now.interviewed.has(who)
 }
 
@@ -43,12 +43,12 @@ pub fn Docket.status(self, entry: Entry) -> Text {
 
   then = entry.then
   stands = match entry.verdict {
-    :owners(shares) => shares.all(share => is_heard_alike(then, @now, share.household))
+    :owners(shares) => shares.all(share => is_interviewed_alike(then, @now, share.household))
       and then.size == @now.size
       and everyone().all(who => then.said[who].owned == @now.said[who].owned)
     :letting(ruled) => {
       (from, to) = (ruled.landlord, ruled.tenant)
-      [from, to].all(who => is_heard_alike(then, @now, who))
+      [from, to].all(who => is_interviewed_alike(then, @now, who))
         and by_terms(then.said[from].let_out, to) == by_terms(@now.said[from].let_out, to)
         and by_terms(then.said[to].taken_in, from) == by_terms(@now.said[to].taken_in, from)
     }

@@ -30,7 +30,8 @@ pub fn add_routes(edit router: http.Router<access.Caller>) {
 type Reason = Text where 1 <= it.char_count() <= 500
 
 // `seen` is the stamp of the tracing that the supervisor last saw, and `heard` has households whose
-// accounts it has read besides.
+// accounts it has read besides. That's all that "heard" means in the code. A household that has
+// given an account is "interviewed", whether or not a supervisor has read it.
 pub data NewRulings is Json {
   seen: Text,
   reason: Reason,

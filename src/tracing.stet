@@ -87,11 +87,12 @@ spec fn is_met_in_full(made: [Transfer]) -> Bool {
 }
 
 // A household is counted for all that's left to it after its lettings, first as the idle land that
-// it reports and then as cultivated. One that made no statement, or that hasn't been heard, is
-// counted for nothing.
+// it reports and then as cultivated. One that made no statement, or that hasn't been interviewed,
+// is counted for nothing.
 spec fn is_counted(traced: Ledger, statements: [Statement], household: HouseholdId) -> Bool {
-  own = statements.first_where(statement => statement.household == household and statement.is_heard)
-    else return traced.cultivated(household) == 0 and traced.idle(household) == 0
+  own = statements.first_where(
+    statement => statement.household == household and statement.is_interviewed
+  ) else return traced.cultivated(household) == 0 and traced.idle(household) == 0
 
   traced.cultivated(household) + traced.idle(household) == traced.left_to(household)
     and traced.idle(household) == min(own.idle, traced.left_to(household))
@@ -106,7 +107,7 @@ fn count_everyone(edit traced: Ledger, statements: [Statement]) {
   for at, statement in statements {
     invariant every household: HouseholdId { is_counted(traced, statements[..at], household) }
 
-    if statement.is_heard { traced.count(statement.household, statement.idle) }
+    if statement.is_interviewed { traced.count(statement.household, statement.idle) }
   }
 }
 

@@ -106,9 +106,9 @@ test "a tenant can't pass on more than it took in" {
   expect cultivated(trace_parcel(1000, statements)) == [400, 0, 600, 0]
 }
 
-test "a household that hasn't been heard passes land on, and is counted for none" {
+test "a household that hasn't been interviewed passes land on, and is counted for none" {
   var statements = chain()
-  statements[1].is_heard = false
+  statements[1].is_interviewed = false
   traced = trace_parcel(1000, statements)
   expect cultivated(traced) == [400, 0, 200, 0] and traced.areas().unresolved == 400
 }

@@ -12,11 +12,16 @@ fn disputed() -> ReportedParcel {
 }
 
 // Whether a ruling on that parcel stands after a change to it, and after any first interviews.
-fn outlasts(verdict: Verdict, change: fn(edit ReportedParcel), heard: [HouseholdId] = []) -> Bool {
+fn outlasts(
+  verdict: Verdict,
+  change: fn(edit ReportedParcel),
+  newly_interviewed: [HouseholdId] = [],
+) -> Bool {
   var parcel = disputed()
   grounds = grounds_for([verdict], parcel, Set.of([ann, bo]))[0]
   change(edit parcel)
-  not standing([Ruling { id: 1, verdict, grounds }], parcel, Set.of(heard + [ann, bo])).is_empty()
+  not standing([Ruling { id: 1, verdict, grounds }], parcel, Set.of(newly_interviewed + [ann, bo]))
+    .is_empty()
 }
 
 test "a ruling on a letting stands on both sides' figures for it, and on no others" {
@@ -48,6 +53,6 @@ test "a ruling on ownership stands on the size and on everyone's claims, named o
 
 test "a ruling lapses at the first interview of a household that it names" {
   ruled = each(owning([(ann, 1), (cy, 999)]), leasing(cy, bo, 0), leasing(bo, cy, 1))
-  expect not outlasts(ruled, _ => {}, heard: [cy])
-  expect outlasts(ruled, _ => {}, heard: [dee])
+  expect not outlasts(ruled, _ => {}, newly_interviewed: [cy])
+  expect outlasts(ruled, _ => {}, newly_interviewed: [dee])
 }

@@ -81,7 +81,7 @@ fn problems_as_counted(parcel: Model, interviewed: [HouseholdId]) -> List<Proble
       problems.push(:overdrawn(Balance { household: from, holds, lets_out, idle: said.idle }))
     }
 
-    if not said.is_heard and parcel.left_to(from) > 0 {
+    if not said.is_interviewed and parcel.left_to(from) > 0 {
       problems.push(:unheard(Remainder { household: from, area: parcel.left_to(from) }))
     }
   }

@@ -9,8 +9,8 @@ import ./visit_model { area_held_up, problems_for }
 
 fn visits_for(size: Area, statements: [Statement], parcel: ParcelId = 1) -> List<Visit> {
   traced = tracing.trace_parcel(size, statements)
-  heard = statements.filter(statement => statement.is_heard)
-  interviewed = Set.of(heard.map(statement => statement.household))
+  speakers = statements.filter(statement => statement.is_interviewed)
+  interviewed = Set.of(speakers.map(statement => statement.household))
   reported = ReportedParcel { id: parcel, size, statements }
   for_parcel(parcel, traced, findings.find(traced, reported, interviewed))
 }
@@ -192,9 +192,9 @@ test "too much idle land isn't why a landlord is short" {
   expect summary(visits) == [(ann, 100), (bo, 0)]
 }
 
-test "a visit to a household that hasn't been heard is for its own land and its held lettings" {
+test "a household that hasn't been interviewed is visited for its own land and its held lettings" {
   visits = visits_for(1000, [
-    Statement { household: ann, owned: 1000, let_out: [lease(bo, 600)], is_heard: false },
+    Statement { household: ann, owned: 1000, let_out: [lease(bo, 600)], is_interviewed: false },
     Statement { household: bo, taken_in: [lease(ann, 600)] },
     Statement { household: cy, taken_in: [lease(ann, 150)] },
   ])

@@ -126,7 +126,7 @@ def check_estate():
     assert (visits[0]["household"]["id"], visits[0]["area"]) == (owner, 20 * 1000)
     assert [visit["area"] for visit in visits[1:]] == [20] * (count - 1000)
 
-    # A tolerance settles the disputes. The owner is still overdrawn, and the rest still unheard.
+    # A tolerance settles the disputes. The owner is still overdrawn, and the rest still unconfirmed.
     tolerate(village, "estate", 1000)
     tracing = report(f"/parcels/{parcel}/tracing")
     assert sum(letting.get("within_tolerance", False) for letting in tracing["lettings"]) == 1000

@@ -7,7 +7,7 @@ spec fn speaks_for(
   interviewed: Set<HouseholdId>,
 ) -> Bool {
   (every each in spoken {
-    each.owned == 0 and each.idle == 0 and each.is_heard == interviewed.has(each.household)
+    each.owned == 0 and each.idle == 0 and each.is_interviewed == interviewed.has(each.household)
   })
     and every pair: Pair, side: Side, terms: Terms {
       lettings.said(spoken, pair, side, terms) == ruled_area(ruled, pair, terms)

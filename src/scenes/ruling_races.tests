@@ -27,7 +27,7 @@ test "of twenty rulings that are made at once on one stamp, one is saved" {
   })
 }
 
-type Meanwhile = changes_figure | drops_parcel | is_first_heard | claims_to_own | is_resized
+type Meanwhile = changes_figure | drops_parcel | is_first_interviewed | claims_to_own | is_resized
 
 test "a ruling never stands over a change that raced it" {
   set_time_limit(5m)
@@ -37,7 +37,7 @@ test "a ruling never stands over a change that raced it" {
     Site { village, field, ann, bo, cy, eve } = site
     ruled = match meanwhile {
       :changes_figure | :drops_parcel => leasing(ann, bo, 550)
-      :is_first_heard => leasing(ann, cy, 50)
+      :is_first_interviewed => leasing(ann, cy, 50)
       :claims_to_own | :is_resized => owning([(ann, 1000)])
     }
 
@@ -46,7 +46,7 @@ test "a ruling never stands over a change that raced it" {
       _ if at == 0 => rule_on(field, seen, [ruled])
       :changes_figure => enter(eve, bo, [bos_field(site, 520)], replaces: 1)
       :drops_parcel => enter(eve, bo, [], replaces: 1)
-      :is_first_heard => enter(eve, cy, [Entry { parcel: field, taken_in: [lease(bo, 5)] }])
+      :is_first_interviewed => enter(eve, cy, [Entry { parcel: field, taken_in: [lease(bo, 5)] }])
       :claims_to_own => enter(eve, cy, [Entry { parcel: field, owned: 1 }])
       :is_resized => admin().put("/parcels/{field}", survey("1", 1100))
     }))

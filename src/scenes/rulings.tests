@@ -214,7 +214,7 @@ test "a ruling on a household that has no land needs the supervisor's word that 
   })
 }
 
-test "a household that has no land isn't made an owner unheard" {
+test "a household that has no land isn't made an owner without `heard`" {
   with_server(() => {
     Site { village, field, ann, .. } = set_up_site()
     seen = stamp_of(field)
