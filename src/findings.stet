@@ -11,7 +11,7 @@ pub type Problem =
   | disputed(Letting)       // Its two sides differ.
   | unconfirmed(Letting)    // One side hasn't been interviewed.
   | circular(ShownLetting)  // It's on a ring, and its landlord is short of land.
-  | overdrawn(Balance)      // By its own account, a household uses more than it holds.
+  | overdrawn(Balance)      // By its account and any rulings, a household uses more than it holds.
   | unheard(Remainder)      // Rulings leave land to a household that hasn't been interviewed.
 
 pub Problem is Json { tag = :member("kind") }

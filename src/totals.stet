@@ -1,10 +1,9 @@
 // Adds up the land in a set of parcels, under the households that work it.
-import json { Json }
 import ./land { HouseholdId, ReportedParcel }
 import ./ledger { Holder, Ledger }
 import ./tracing
 
-pub data Worked is Json { cultivated: Size = 0, idle: Size = 0 }
+pub data Worked { cultivated: Size = 0, idle: Size = 0 }
 
 pub type Totals {
   pub readonly size: Size = 0,
