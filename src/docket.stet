@@ -6,7 +6,8 @@ import sql { Row, Rows }
 import server/db { Tx }
 import server/row
 import ./access { Rulings, Supervisor }
-import ./land { HouseholdId, ParcelId, ReportedParcel }
+import ./land { HouseholdId, ParcelId, Statement }
+import ./register { Parcel }
 import ./statements
 import ./verdicts { Grounds, Ruling, Verdict }
 
@@ -90,7 +91,8 @@ fn live(edit tx: Tx, rows: Rows<Rulings>) -> List<LiveRow> {
 // Returns those of `rows` that stand on each of these parcels, if any do.
 pub fn standing_on(
   edit tx: Tx,
-  parcels: [ReportedParcel],
+  parcels: [Parcel],
+  said: Map<ParcelId, List<Statement>>,
   rows: Rows<Rulings>,
 ) -> Map<ParcelId, List<Ruling>> {
   ids = parcels.map(parcel => parcel.id)
@@ -107,7 +109,7 @@ pub fn standing_on(
   interviewed = statements.interviewed_among(edit tx, named.keys())
   for parcel in parcels {
     if edit by_parcel.get(parcel.id) is some(own) {
-      own = verdicts.standing(own, parcel, interviewed)
+      own = verdicts.standing(own, parcel.size, said[parcel.id], interviewed)
     }
   }
 

@@ -1,6 +1,8 @@
 // Helpers for writing out what households say, and what supervisors rule.
-import ./land { Area, Deal, HouseholdId, ParcelId, PositiveArea, ReportedParcel, Statement, Terms }
-import ./overruling
+import ./land { Area, Deal, HouseholdId, ParcelId, PositiveArea, Statement, Terms, Tolerance }
+import ./ledger { Ledger }
+import ./reported { ReportedParcel }
+import ./tracing
 import ./verdicts { RuledLetting, Ruling, Share, Verdict }
 
 pub const ann = 1
@@ -24,6 +26,20 @@ pub fn leasing(landlord: HouseholdId, tenant: HouseholdId, area: Area) -> Verdic
   :letting(RuledLetting { landlord, tenant, lease: area })
 }
 
+// Traces with no tolerance.
+pub fn trace_strictly(size: Area, statements: [Statement]) -> Ledger {
+  tracing.trace_parcel(size, statements, tolerance: 0)
+}
+
+pub fn unruled_parcel(
+  id: ParcelId,
+  size: Area,
+  statements: [Statement],
+  tolerance: Tolerance = 0,
+) -> ReportedParcel {
+  ReportedParcel(id, size, statements, standing: [], tolerance: tolerance)
+}
+
 // A parcel on which these have just been ruled.
 pub fn ruled_parcel(
   id: ParcelId,
@@ -31,12 +47,12 @@ pub fn ruled_parcel(
   statements: [Statement],
   ruled: [Verdict],
   interviewed: Set<HouseholdId>,
+  tolerance: Tolerance = 0,
 ) -> ReportedParcel {
-  parcel = ReportedParcel { id, size, statements }
-  grounds = verdicts.grounds_for(ruled, parcel, interviewed)
+  grounds = verdicts.grounds_for(ruled, size, statements, interviewed)
   standing =
     List.filled_by(ruled.size, at => Ruling { id: at, verdict: ruled[at], grounds: grounds[at] })
-  ReportedParcel { ..parcel, ruled: overruling.apply(statements, standing) }
+  ReportedParcel(id, size, statements, standing, tolerance)
 }
 
 // ## Generated accounts
@@ -150,6 +166,5 @@ pub fn Case.verdicts(self) -> List<Verdict> {
 }
 
 pub fn Case.parcel(self, id: ParcelId, interviewed: [HouseholdId]) -> ReportedParcel {
-  parcel = ruled_parcel(id, @size, @statements(interviewed), @verdicts(), Set.of(interviewed))
-  ReportedParcel { ..parcel, tolerance: @tolerance }
+  ruled_parcel(id, @size, @statements(interviewed), @verdicts(), Set.of(interviewed), @tolerance)
 }

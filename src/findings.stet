@@ -1,8 +1,9 @@
 // Finds where the accounts of one parcel disagree, and whom to ask about it.
 import json { Json }
-import ./land { HouseholdId, ReportedParcel, Statement }
+import ./land { HouseholdId, Statement }
 import ./ledger { Ledger, Transfer }
 import ./lettings { Letting, ShownLetting }
+import ./reported { ReportedParcel }
 
 // Each case's name is its `kind` in a reply. `unheard` has nothing to do with a ruling's `heard`.
 pub type Problem =

@@ -1,5 +1,4 @@
-import ./examples { ann, bo, cy, lease }
-import ./tracing
+import ./examples { ann, bo, cy, lease, unruled_parcel }
 
 // Returns each problem in a parcel of 1000, and whom to ask. `silent` households have been
 // interviewed, and didn't mention the parcel.
@@ -9,8 +8,8 @@ fn problems(
 ) -> List<(Problem, List<HouseholdId>)> {
   speakers = statements.filter(statement => statement.is_interviewed)
   interviewed = Set.of(speakers.map(statement => statement.household) + silent)
-  parcel = ReportedParcel { id: 1, size: 1000, statements }
-  found = find(tracing.trace_parcel(1000, statements), parcel, interviewed)
+  parcel = unruled_parcel(1, 1000, statements)
+  found = find(parcel.trace(), parcel, interviewed)
   found.map(finding => (finding.problem, finding.ask))
 }
 

@@ -3,10 +3,11 @@ import sql { Rows }
 import server/db { Tx }
 import ./access { Parcels, Rulings }
 import ./docket
-import ./land { HouseholdId, ReportedParcel }
-import ./overruling
+import ./land { HouseholdId }
 import ./register { Household, Parcel }
+import ./reported { ReportedParcel }
 import ./statements
+import ./verdicts { Ruling }
 
 // Some parcels, what's been said and ruled about them, and the households that have said it or are
 // named.
@@ -24,23 +25,18 @@ pub fn gather(edit tx: Tx, rows: Rows<Parcels>) -> Evidence {
   var parcels = List<ReportedParcel>(), involved = Set<HouseholdId>()
   for batch in tx.all<Parcel>("select * from {rows} order by id").chunks(batch_size) {
     tolerances = register.tolerances_for(edit tx, batch)
-    var reported = statements.on_parcels(edit tx, batch)
-    for at, parcel in batch { reported[at].tolerance = tolerances[parcel.village] }
-    standing = docket.standing_on(edit tx, reported, access.rulings())
-    for parcel in take reported {
-      for statement in parcel.statements {
+    var said = statements.on_parcels(edit tx, batch)
+    standing = docket.standing_on(edit tx, batch, said, access.rulings())
+    for Parcel { id, village, size, .. } in batch {
+      own = replace(edit said[id], [])
+      for statement in own {
         involved.add(statement.household)
         for deal in statement.taken_in + statement.let_out { involved.add(deal.household) }
       }
 
-      own = standing.get(parcel.id) else {
-        parcels.push(parcel)
-        continue
-      }
-
-      for ruling in own { involved.extend(ruling.verdict.named()) }
-      ruled = overruling.apply(parcel.statements, own)
-      parcels.push(ReportedParcel { ..parcel, ruled })
+      rulings: [Ruling] = if standing.get(id) is some(found) { found } else { [] }
+      for ruling in rulings { involved.extend(ruling.verdict.named()) }
+      parcels.push(ReportedParcel(id, size, own, rulings, tolerances[village]))
     }
   }
 
@@ -62,7 +58,8 @@ pub fn standing_ids(edit tx: Tx, rulings: Rows<Rulings>) -> Set<Int> {
 
   var ids = Set<Int>()
   for batch in parcels.chunks(batch_size) {
-    for _, own in docket.standing_on(edit tx, statements.on_parcels(edit tx, batch), rulings) {
+    said = statements.on_parcels(edit tx, batch)
+    for _, own in docket.standing_on(edit tx, batch, said, rulings) {
       ids.extend(own.map(ruling => ruling.id))
     }
   }

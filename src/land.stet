@@ -1,8 +1,6 @@
 // What a household says about one parcel. Every area is in whole square meters.
 import json { Json }
 import sql { Row }
-import ./lettings { Letting, ShownLetting }
-import ./overruling { Ruled }
 
 // 100,000 km², which is larger than any farm.
 const max_area = 100_000_000_000
@@ -41,29 +39,4 @@ pub Statement is Json { is_interviewed as "is_heard" }
 
 pub spec fn claimed_by(statements: [Statement], household: HouseholdId) -> Int {
   statements.sum(statement => if statement.household == household { statement.owned } else { 0 })
-}
-
-// A parcel, and all that has been said about it. `ruled` is none unless a ruling stands on it.
-pub data ReportedParcel {
-  id: ParcelId,
-  size: Area,
-  statements: List<Statement>,
-  ruled: Ruled? = none,
-  tolerance: Tolerance = 0,  // That of the village where it lies.
-}
-
-// The statements that the reports go by. A ruled letting's two sides are the same in these, so the
-// tolerance has no effect on it.
-pub fn ReportedParcel.counted(self) -> [Statement] {
-  if @ruled is some(ruled) { ruled.statements } else { @statements }
-}
-
-// Takes a letting from the counted statements, and puts the households' own words back.
-pub fn ReportedParcel.show(self, letting: Letting) -> ShownLetting {
-  if @ruled is some(ruled)
-      and ruled.lettings.get((letting.landlord, letting.tenant)) is some(shown) {
-    return shown
-  }
-
-  letting.shown(ruled: none)
 }

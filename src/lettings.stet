@@ -74,7 +74,7 @@ pub fn Letting.agreed_area(self) -> Int {
 }
 
 // Returns each letting that either side mentions, once, in order of landlord and then tenant.
-pub fn pair_up(statements: [Statement], tolerance: Tolerance = 0) -> List<Letting> {
+pub fn pair_up(statements: [Statement], tolerance: Tolerance) -> List<Letting> {
   claim result.all_distinct(letting => letting.pair())
   claim every letting in result { is_as_said(statements, letting) }
   claim every letting in result {

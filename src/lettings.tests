@@ -57,6 +57,6 @@ test "lettings in opposite directions are kept apart, and sorted" {
     taken_in: [lease(ann, 2)],
   }
 
-  pairs = pair_up([statement]).map(letting => (letting.landlord, letting.tenant))
+  pairs = pair_up([statement], tolerance: 0).map(letting => (letting.landlord, letting.tenant))
   expect pairs == [(ann, bo), (bo, ann), (bo, cy)]
 }

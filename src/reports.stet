@@ -9,10 +9,11 @@ import ./access { Supervisor }
 import ./docket
 import ./findings { Problem }
 import ./gathering { Evidence, gather }
-import ./land { HouseholdId, ParcelId, ReportedParcel }
+import ./land { HouseholdId, ParcelId }
 import ./ledger { Ledger }
 import ./lettings { ShownLetting, Version }
 import ./register { Household, Parcel, Village }
+import ./reported { ReportedParcel }
 import ./stamps
 import ./totals { cultivated_in, idle_in }
 import ./tracing
@@ -161,6 +162,7 @@ fn tracing_of(
   interviewed: Set<HouseholdId>,
   stamp: Str,
 ) -> Tracing {
+  require reported.size == parcel.size
   claim result.cultivated + result.idle + result.unresolved == result.parcel.size
   claim result.cultivated == result.holders.sum(holder => holder.cultivated)
   claim result.idle == result.holders.sum(holder => holder.idle)
@@ -178,7 +180,7 @@ fn tracing_of(
     }
   }
 
-  traced = tracing.trace_parcel(parcel.size, reported.counted(), reported.tolerance)
+  traced = reported.trace()
   found = visits.to_report(traced, findings.find(traced, reported, interviewed))
   areas = traced.areas()
   holders = traced.holders.map((household, holder) => {
@@ -261,7 +263,7 @@ fn holding_of(household: Household, parcels: [ReportedParcel]) -> Holding {
     )
 
     if not parcel.counted().any(said => said.household == household.id) { continue }
-    traced = tracing.trace_parcel(parcel.size, parcel.counted(), parcel.tolerance)
+    traced = parcel.trace()
     holder = traced.holders[household.id]
     plots.push(Plot { parcel: parcel.id, cultivated: holder.cultivated, idle: holder.idle })
   }

@@ -73,7 +73,7 @@ fn rule(supervisor: Supervisor, edit tx: Tx, parcel: ParcelId, new: NewRulings) 
   }
 
   check_heard(interviewed, evidence, new.heard)
-  grounds = verdicts.grounds_for(ruled, reported, interviewed)
+  grounds = verdicts.grounds_for(ruled, reported.size, reported.statements, interviewed)
   Created(Made { ids: docket.add_all(edit tx, supervisor, parcel, ruled, grounds, new.reason) })
 }
 

@@ -2,7 +2,7 @@
 import sql { Row, Rows }
 import server/db { Tx }
 import ./access { AnyUser, Deals, Statements }
-import ./land { Area, Deal, HouseholdId, ParcelId, PositiveArea, ReportedParcel, Statement, Terms }
+import ./land { Area, Deal, HouseholdId, ParcelId, PositiveArea, Statement, Terms }
 import ./register { Parcel }
 
 type Side = taken_in | let_out
@@ -56,8 +56,8 @@ pub fn by_household(edit tx: Tx, household: HouseholdId) -> List<(ParcelId, Stat
   )
 }
 
-// Returns the parcels in the same order.
-pub fn on_parcels(edit tx: Tx, parcels: [Parcel]) -> List<ReportedParcel> {
+// Returns what has been said of each of these parcels, even if that's nothing.
+pub fn on_parcels(edit tx: Tx, parcels: [Parcel]) -> Map<ParcelId, List<Statement>> {
   ids = parcels.map(parcel => parcel.id)
   found = load(
     edit tx,
@@ -65,12 +65,9 @@ pub fn on_parcels(edit tx: Tx, parcels: [Parcel]) -> List<ReportedParcel> {
     access.deals().where("parcel = any({ids})"),
   )
 
-  var by_parcel = Map.of(parcels, parcel => {
-    (parcel.id, ReportedParcel { id: parcel.id, size: parcel.size, statements: [] })
-  })
-
-  for (parcel, statement) in take found { by_parcel[parcel].statements.push(statement) }
-  by_parcel.values()
+  var by_parcel = Map.of(ids, id => (id, List<Statement>()))
+  for (parcel, statement) in take found { by_parcel[parcel].push(statement) }
+  by_parcel
 }
 
 pub fn interviewed_among(edit tx: Tx, households: [HouseholdId]) -> Set<HouseholdId> {

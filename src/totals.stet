@@ -1,6 +1,7 @@
 // Adds up the land in a set of parcels, under the households that work it.
-import ./land { HouseholdId, ReportedParcel }
+import ./land { HouseholdId }
 import ./ledger { Holder, Ledger }
+import ./reported { ReportedParcel }
 import ./tracing
 
 pub data Worked { cultivated: Size = 0, idle: Size = 0 }
@@ -37,12 +38,12 @@ pub fn add_up(parcels: [ReportedParcel]) -> Totals {
         and idle_by(totals.by_household, household) == idle_in(parcels[..at], household)
     }
 
-    traced = tracing.trace_parcel(parcel.size, parcel.counted(), parcel.tolerance)
+    traced = parcel.trace()
     totals.add(traced)
     totals.unresolved_without_rulings += if parcel.ruled is none {
       traced.areas().unresolved
     } else {
-      tracing.trace_parcel(parcel.size, parcel.statements, parcel.tolerance).areas().unresolved
+      parcel.trace_without_rulings().areas().unresolved
     }
   }
 
@@ -90,6 +91,7 @@ fn credit_workers(edit by_household: Map<HouseholdId, Worked>, holders: Map<Hous
 }
 
 // ## One household's land, for claims
+// These spell out how a parcel is traced, so that a slip in `ReportedParcel.trace` fails a proof.
 
 pub spec fn cultivated_by(by_household: Map<HouseholdId, Worked>, household: HouseholdId) -> Int {
   by_household.get(household)?.cultivated else 0

@@ -1,4 +1,4 @@
-import ./examples { ann, bo, lease }
+import ./examples { ann, bo, lease, unruled_parcel }
 import ./land { Statement }
 
 test "a household's land is added up across parcels, and a mere landlord has none" {
@@ -8,8 +8,8 @@ test "a household's land is added up across parcels, and a mere landlord has non
   ]
 
   totals = add_up([
-    ReportedParcel { id: 1, size: 600, statements: let_to_bo },
-    ReportedParcel { id: 2, size: 300, statements: [Statement { household: bo, owned: 200 }] },
+    unruled_parcel(1, 600, let_to_bo),
+    unruled_parcel(2, 300, [Statement { household: bo, owned: 200 }]),
   ])
 
   expect (totals.size, totals.cultivated, totals.idle, totals.unresolved) == (900, 750, 50, 100)

@@ -9,7 +9,7 @@ part proofs/tracing
 type ByLandlord = Map<HouseholdId, List<Letting>>
 
 // Takes at most one statement from each household.
-pub fn trace_parcel(size: Area, statements: [Statement], tolerance: Tolerance = 0) -> Ledger {
+pub fn trace_parcel(size: Area, statements: [Statement], tolerance: Tolerance) -> Ledger {
   claim result.size == size
   claim every household: HouseholdId {
     result.owned(household) == surely_owned(size, statements, household)

@@ -1,6 +1,6 @@
 import ./examples {
   Absentees, Case, Hearsay, Remark, Small, SmallParcel, Who, ann, bo, cy, dee, household_count,
-  lease, leasing, owning, ruled_parcel, sharecrop, statements_of,
+  lease, leasing, owning, ruled_parcel, sharecrop, statements_of, trace_strictly,
 }
 import ./land { PositiveArea }
 import ./verdicts { Verdict }
@@ -27,7 +27,7 @@ fn chain() -> List<Statement> {
 test "a field that an owner, a tenant and a subtenant all report is counted once" {
   var statements = chain()
   statements[1].idle = 50
-  traced = trace_parcel(1000, statements)
+  traced = trace_strictly(1000, statements)
   expect cultivated(traced) == [400, 350, 200, 0]
   expect traced.areas() == Areas { cultivated: 950, idle: 50 }
 }
@@ -35,7 +35,7 @@ test "a field that an owner, a tenant and a subtenant all report is counted once
 test "an agreed sublease below a disputed lease stays unresolved" {
   var statements = chain()
   statements[1].taken_in = [lease(ann, 500)]
-  traced = trace_parcel(1000, statements)
+  traced = trace_strictly(1000, statements)
   expect cultivated(traced) == [400, 0, 0, 0] and traced.areas().unresolved == 600
 }
 
@@ -50,12 +50,12 @@ test "land passes down lettings that are within tolerance, at the landlords' fig
 test "a disputed sublease leaves the land above it counted" {
   var statements = chain()
   statements[2].taken_in = [sharecrop(bo, 250)]
-  traced = trace_parcel(1000, statements)
+  traced = trace_strictly(1000, statements)
   expect cultivated(traced) == [400, 350, 0, 0] and traced.areas().unresolved == 250
 }
 
 test "one tenant's inflated claim takes nothing from the agreed lettings beside it" {
-  traced = trace_parcel(900, [
+  traced = trace_strictly(900, [
     Statement {
       household: ann,
       owned: 900,
@@ -80,7 +80,7 @@ fn let_twice() -> List<Statement> {
 test "land that both sides of a dispute say is let isn't counted for another tenant" {
   var statements = let_twice()
   statements[1].taken_in = [lease(ann, 99)]
-  traced = trace_parcel(100, statements)
+  traced = trace_strictly(100, statements)
   expect cultivated(traced) == [0, 0, 1, 0] and traced.areas().unresolved == 99
 }
 
@@ -88,14 +88,14 @@ test "land that's let along a held ring isn't counted for another tenant" {
   var statements = let_twice()
   statements[1].let_out = [lease(ann, 1)]
   statements[0].taken_in = [lease(bo, 1)]
-  expect trace_parcel(100, statements).areas() == Areas { unresolved: 100 }
+  expect trace_strictly(100, statements).areas() == Areas { unresolved: 100 }
 }
 
 test "a tenant's own land is counted beside what's disputed" {
   var statements = chain()
   statements[1].owned = 300
   statements[1].taken_in = []
-  traced = trace_parcel(1300, statements)
+  traced = trace_strictly(1300, statements)
   expect cultivated(traced) == [400, 100, 200, 0] and traced.areas().unresolved == 600
 }
 
@@ -103,30 +103,30 @@ test "a tenant can't pass on more than it took in" {
   var statements = chain()
   statements[1].let_out = [sharecrop(cy, 900)]
   statements[2].taken_in = [sharecrop(bo, 900)]
-  expect cultivated(trace_parcel(1000, statements)) == [400, 0, 600, 0]
+  expect cultivated(trace_strictly(1000, statements)) == [400, 0, 600, 0]
 }
 
 test "a household that hasn't been interviewed passes land on, and is counted for none" {
   var statements = chain()
   statements[1].is_interviewed = false
-  traced = trace_parcel(1000, statements)
+  traced = trace_strictly(1000, statements)
   expect cultivated(traced) == [400, 0, 200, 0] and traced.areas().unresolved == 400
 }
 
 test "land with no known owner is unresolved" {
-  expect trace_parcel(1000, []).areas() == Areas { unresolved: 1000 }
-  expect trace_parcel(1000, chain()[1..]).areas() == Areas { unresolved: 1000 }
-  expect trace_parcel(1001, chain()).areas() == Areas { cultivated: 1000, unresolved: 1 }
+  expect trace_strictly(1000, []).areas() == Areas { unresolved: 1000 }
+  expect trace_strictly(1000, chain()[1..]).areas() == Areas { unresolved: 1000 }
+  expect trace_strictly(1001, chain()).areas() == Areas { cultivated: 1000, unresolved: 1 }
 }
 
 test "owners who claim too much are counted for what's surely theirs" {
   rivals = [Statement { household: ann, owned: 700 }, Statement { household: bo, owned: 400 }]
-  expect cultivated(trace_parcel(1000, rivals)) == [600, 300, 0, 0]
-  expect cultivated(trace_parcel(400, rivals)) == [0, 0, 0, 0]
+  expect cultivated(trace_strictly(1000, rivals)) == [600, 300, 0, 0]
+  expect cultivated(trace_strictly(400, rivals)) == [0, 0, 0, 0]
 }
 
 test "when less is left than a household reports, its idle land is counted first" {
-  traced = trace_parcel(1000, [
+  traced = trace_strictly(1000, [
     Statement { household: ann, owned: 1000, idle: 200 },
     Statement { household: bo, taken_in: [lease(ann, 300)] },
   ])
@@ -141,25 +141,25 @@ fn let_back(owned: Area, back: Area) -> List<Statement> {
 }
 
 test "an owner may sharecrop part of its own field back" {
-  expect cultivated(trace_parcel(1000, let_back(owned: 1000, back: 200))) == [600, 400, 0, 0]
+  expect cultivated(trace_strictly(1000, let_back(owned: 1000, back: 200))) == [600, 400, 0, 0]
 }
 
 test "an owner may sublet land that it has taken back" {
   var statements = let_back(owned: 600, back: 200)
   statements[0].let_out.push(lease(cy, 150))
   statements.push(Statement { household: cy, taken_in: [lease(ann, 150)] })
-  expect cultivated(trace_parcel(600, statements)) == [50, 400, 150, 0]
+  expect cultivated(trace_strictly(600, statements)) == [50, 400, 150, 0]
 }
 
 test "a ring of lettings can't make land" {
-  expect trace_parcel(100, let_back(owned: 100, back: 600)).areas() == Areas { unresolved: 100 }
+  expect trace_strictly(100, let_back(owned: 100, back: 600)).areas() == Areas { unresolved: 100 }
 }
 
 test "a letting that leaves a held ring passes what those along it would leave" {
   var statements = let_back(owned: 650, back: 1)
   statements[0].let_out.push(lease(cy, 70))
   statements.push(Statement { household: cy, taken_in: [lease(ann, 70)] })
-  traced = trace_parcel(650, statements)
+  traced = trace_strictly(650, statements)
   expect cultivated(traced) == [0, 0, 50, 0] and traced.areas().unresolved == 600
 }
 
@@ -172,7 +172,7 @@ test "a chain of 20,000 subleases is followed to its end" {
     let_out: if household == last { [] } else { [lease(household + 1, 7)] },
   })
 
-  expect trace_parcel(7, statements).holders[last].cultivated == 7
+  expect trace_strictly(7, statements).holders[last].cultivated == 7
 }
 
 // ## Against the land itself
@@ -185,19 +185,20 @@ fn counted(traced: Ledger, household: HouseholdId) -> (Int, Int) {
 }
 
 test "true accounts put every square meter under its worker" (spots: List<Spot>) {
-  traced = trace_parcel(spots.size, true_statements(spots))
+  traced = trace_strictly(spots.size, true_statements(spots))
   expect traced.areas().unresolved == 0
   for who in 0..household_count { expect counted(traced, who) == really_worked(spots, who) }
 }
 
 test "true accounts leave nothing unresolved, however land goes round" (journeys: List<Journey>) {
-  traced = trace_parcel(journeys.size, statements_about(journeys))
+  traced = trace_strictly(journeys.size, statements_about(journeys))
   expect traced.areas().unresolved == 0 and not traced.transfers.any(made => made.is_held)
   for who in 0..household_count { expect counted(traced, who) == worked_after(journeys, who) }
 }
 
 test "a missing account unsettles only land near it" (spots: List<Spot>, absent: Who) {
-  traced = trace_parcel(spots.size, true_statements(spots).filter(each => each.household != absent))
+  traced =
+    trace_strictly(spots.size, true_statements(spots).filter(each => each.household != absent))
   expect counted(traced, absent) == (0, 0)
 
   // Land that was only let back to it may go to meet its landlord's agreed lettings instead.
@@ -217,7 +218,7 @@ test "a missing account gets nobody counted for more, however land goes round" (
   absent: Who,
 ) {
   statements = statements_about(journeys).filter(each => each.household != absent)
-  traced = trace_parcel(journeys.size, statements)
+  traced = trace_strictly(journeys.size, statements)
   for who in 0..household_count {
     (found, real) = (counted(traced, who), worked_after(journeys, who))
     expect found.0 <= real.0 and found.1 <= real.1
@@ -266,12 +267,12 @@ test "a dispute never gets anyone counted for more than agreement would" (
 
   statements[from].let_out.push(lease(to, area))
   statements[to].taken_in.push(lease(from, area))
-  agreed = trace_parcel(size, statements)
+  agreed = trace_strictly(size, statements)
 
   edit deals = if is_landlords { statements[from].let_out } else { statements[to].taken_in }
   edit deal = deals[deals.size - 1]
   if is_about_terms { deal.terms = :sharecrop } else { deal.area += 1 }
-  disputed = trace_parcel(size, statements)
+  disputed = trace_strictly(size, statements)
   for who in 0..household_count {
     expect disputed.holders[who].cultivated <= agreed.holders[who].cultivated
     expect disputed.holders[who].idle <= agreed.holders[who].idle
@@ -281,7 +282,7 @@ test "a dispute never gets anyone counted for more than agreement would" (
 // ## Against a slow model
 
 fn expect_as_modeled(size: Area, statements: [Statement]) {
-  expect_to_match(trace_parcel(size, statements), Model(size, statements))
+  expect_to_match(trace_strictly(size, statements), Model(size, statements))
 }
 
 fn expect_to_match(traced: Ledger, model: Model) {
@@ -351,7 +352,7 @@ test "every way for three households to let a little to each other matches the m
 
 test "nobody is counted for more than it says it keeps" (size: SmallParcel, remarks: List<Remark>) {
   statements = statements_of(remarks, (landlord, tenant) => landlord != tenant)
-  traced = trace_parcel(size, statements)
+  traced = trace_strictly(size, statements)
   for who, statement in statements {
     taken_in = statement.taken_in.sum(deal => deal.area)
     let_out = statement.let_out.sum(deal => deal.area)
@@ -369,7 +370,7 @@ test "order and ids make no difference" (size: SmallParcel, remarks: List<Remark
     for edit deal in statement.taken_in { deal.household = renumbered(deal.household, turn) }
   }
 
-  (before, after) = (trace_parcel(size, statements), trace_parcel(size, renamed))
+  (before, after) = (trace_strictly(size, statements), trace_strictly(size, renamed))
   for who in 0..household_count {
     expect before.holders[who] == after.holders[renumbered(who, turn)]
   }

@@ -1,6 +1,6 @@
 // What a supervisor may rule, and the grounds on which a ruling stands.
 import json { Json }
-import ./land { Area, HouseholdId, PositiveArea, ReportedParcel }
+import ./land { Area, HouseholdId, PositiveArea, Statement }
 import ./lettings { Letting, Pair, Version }
 
 pub data Share is Json { household: HouseholdId, area: PositiveArea }
@@ -50,21 +50,22 @@ fn sides_of(letting: Letting) -> Sides {
   Sides { landlord, tenant, landlord_says, tenant_says }
 }
 
-// The grounds that each of these would have, if it were ruled now.
+// The grounds that each of these would have, if it were ruled now on a parcel of that size.
 pub fn grounds_for(
   verdicts: [Verdict],
-  parcel: ReportedParcel,
+  size: Area,
+  said: [Statement],
   interviewed: Set<HouseholdId>,
 ) -> List<Grounds> {
   claim result.size == verdicts.size
-  claim every at, verdict in verdicts { are_grounds(result[at], verdict, parcel, interviewed) }
+  claim every at, verdict in verdicts { are_grounds(result[at], verdict, size, said, interviewed) }
 
-  own_words = lettings.look_up(parcel.statements, verdicts.filter_map(verdict => verdict.matter()))
+  own_words = lettings.look_up(said, verdicts.filter_map(verdict => verdict.matter()))
   verdicts.map(verdict => Grounds {
     interviewed: verdict.named().filter(household => interviewed.has(household)),
     figures: match verdict.matter() {
       some(pair) => :letting(sides_of(own_words[pair]))
-      none => :ownership(parcel.size, claims_to_own(parcel))
+      none => :ownership(size, claims_to_own(said))
     },
   })
 }
@@ -72,32 +73,28 @@ pub fn grounds_for(
 spec fn are_grounds(
   grounds: Grounds,
   verdict: Verdict,
-  parcel: ReportedParcel,
+  size: Area,
+  said: [Statement],
   interviewed: Set<HouseholdId>,
 ) -> Bool {
   match verdict {
-    :owners(shares) => grounds.figures is :ownership(size, claims)
-      and size == parcel.size
-      and are_claims(claims, parcel)
+    :owners(shares) => grounds.figures is :ownership(ruled_size, claims)
+      and ruled_size == size
+      and are_claims(claims, said)
       and grounds.interviewed
         == shares.map(share => share.household).filter(owner => interviewed.has(owner))
     :letting(ruled) => grounds.figures
         is :letting(Sides { landlord, tenant, landlord_says, tenant_says })
       and (landlord, tenant) == (ruled.landlord, ruled.tenant)
-      and lettings.is_as_said(parcel.statements, Letting {
-        landlord,
-        tenant,
-        landlord_says,
-        tenant_says,
-      })
+      and lettings.is_as_said(said, Letting { landlord, tenant, landlord_says, tenant_says })
       and grounds.interviewed
         == [ruled.landlord, ruled.tenant].filter(side => interviewed.has(side))
   }
 }
 
-spec fn are_claims(claims: [Share], parcel: ReportedParcel) -> Bool {
+spec fn are_claims(claims: [Share], said: [Statement]) -> Bool {
   every household: HouseholdId {
-    share_of(claims, household) == land.claimed_by(parcel.statements, household)
+    share_of(claims, household) == land.claimed_by(said, household)
   }
 }
 
@@ -105,11 +102,11 @@ pub spec fn share_of(shares: [Share], household: HouseholdId) -> Int {
   shares.sum(share => if share.household == household { share.area } else { 0 })
 }
 
-fn claims_to_own(parcel: ReportedParcel) -> List<Share> {
-  claim are_claims(result, parcel)
+fn claims_to_own(said: [Statement]) -> List<Share> {
+  claim are_claims(result, said)
 
-  claims = parcel.statements.filter_map(said => {
-    Share { household: said.household, area: try PositiveArea.of(said.owned) }
+  claims = said.filter_map(statement => {
+    Share { household: statement.household, area: try PositiveArea.of(statement.owned) }
   })
 
   claims.sorted_by(share => share.household)
@@ -121,15 +118,16 @@ pub data Ruling { id: Int, verdict: Verdict, grounds: Grounds }
 // Returns those whose grounds are as they were. The others have lapsed.
 pub fn standing(
   rulings: [Ruling],
-  parcel: ReportedParcel,
+  size: Area,
+  said: [Statement],
   interviewed: Set<HouseholdId>,
 ) -> List<Ruling> {
   // None stands over figures, or a first interview, that it wasn't made on.
   claim every ruling in result {
-    rulings.has(ruling) and are_grounds(ruling.grounds, ruling.verdict, parcel, interviewed)
+    rulings.has(ruling) and are_grounds(ruling.grounds, ruling.verdict, size, said, interviewed)
   }
 
-  now = grounds_for(rulings.map(ruling => ruling.verdict), parcel, interviewed)
+  now = grounds_for(rulings.map(ruling => ruling.verdict), size, said, interviewed)
   var found = List<Ruling>()
   for at, ruling in rulings {
     if ruling.grounds == now[at] { found.push(ruling) }

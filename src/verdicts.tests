@@ -1,27 +1,32 @@
 import ./examples { ann, bo, cy, dee, lease, leasing, owning, sharecrop }
-import ./land { Statement }
+
+data Parcel { size: Area, statements: List<Statement> }
 
 // Ann says that she leases 600 to Bo, and he says 500. Cy and Dee haven't been interviewed.
-fn disputed() -> ReportedParcel {
+fn disputed() -> Parcel {
   statements: List<Statement> = [
     Statement { household: ann, owned: 1000, let_out: [lease(bo, 600)] },
     Statement { household: bo, taken_in: [lease(ann, 500)] },
   ]
 
-  ReportedParcel { id: 1, size: 1000, statements }
+  Parcel { size: 1000, statements }
 }
 
 // Whether a ruling on that parcel stands after a change to it, and after any first interviews.
 fn outlasts(
   verdict: Verdict,
-  change: fn(edit ReportedParcel),
+  change: fn(edit Parcel),
   newly_interviewed: [HouseholdId] = [],
 ) -> Bool {
   var parcel = disputed()
-  grounds = grounds_for([verdict], parcel, Set.of([ann, bo]))[0]
+  grounds = grounds_for([verdict], parcel.size, parcel.statements, Set.of([ann, bo]))[0]
   change(edit parcel)
-  not standing([Ruling { id: 1, verdict, grounds }], parcel, Set.of(newly_interviewed + [ann, bo]))
-    .is_empty()
+  not standing(
+    [Ruling { id: 1, verdict, grounds }],
+    parcel.size,
+    parcel.statements,
+    Set.of(newly_interviewed + [ann, bo]),
+  ).is_empty()
 }
 
 test "a ruling on a letting stands on both sides' figures for it, and on no others" {

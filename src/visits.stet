@@ -1,10 +1,10 @@
 // Turns findings into return visits, and works out how much land each could settle.
 import json { Json }
 import ./findings { Finding, Loss, Problem }
-import ./land { HouseholdId, ParcelId, ReportedParcel }
+import ./land { HouseholdId, ParcelId }
 import ./landlords
 import ./ledger { Ledger, Transfer }
-import ./tracing
+import ./reported { ReportedParcel }
 
 // What to ask about one parcel. `area` is the unresolved land that those problems hold up.
 pub data Inquiry is Json { parcel: ParcelId, area: Size, problems: List<Problem> }
@@ -14,7 +14,7 @@ pub data Visit { household: HouseholdId?, area: Size, parcels: List<Inquiry> }
 
 pub fn plan(parcels: [ReportedParcel], interviewed: Set<HouseholdId>) -> List<Visit> {
   rank(parcels.flat_map(parcel => {
-    traced = tracing.trace_parcel(parcel.size, parcel.counted(), parcel.tolerance)
+    traced = parcel.trace()
     for_parcel(parcel.id, traced, to_report(traced, findings.find(traced, parcel, interviewed)))
   }))
 }

@@ -1,6 +1,6 @@
 import ./examples {
   Absentees, Case, Hearsay, Remark, Small, SmallParcel, Who, ann, bo, cy, dee, lease, sharecrop,
-  statements_of,
+  statements_of, trace_strictly, unruled_parcel,
 }
 import ./land { Area, Deal, Statement, Terms }
 import ./layouts { Journey, Pieces, Rounded, Tellers, statements_about }
@@ -8,10 +8,10 @@ import ./model { Model, everyone }
 import ./visit_model { area_held_up, problems_for }
 
 fn visits_for(size: Area, statements: [Statement], parcel: ParcelId = 1) -> List<Visit> {
-  traced = tracing.trace_parcel(size, statements)
+  reported = unruled_parcel(parcel, size, statements)
+  traced = reported.trace()
   speakers = statements.filter(statement => statement.is_interviewed)
   interviewed = Set.of(speakers.map(statement => statement.household))
-  reported = ReportedParcel { id: parcel, size, statements }
   for_parcel(parcel, traced, findings.find(traced, reported, interviewed))
 }
 
@@ -217,12 +217,12 @@ test "visits cover all unresolved land, and none promises more" (
   hearsay: Hearsay,
 ) {
   statements = hearsay.statements()
-  traced = tracing.trace_parcel(size, statements)
+  parcel = unruled_parcel(1, size, statements)
+  traced = parcel.trace()
   unresolved = traced.areas().unresolved
   expect visits_for(size, statements).all(visit => visit.area <= unresolved)
 
   // If the largest owner could answer for every finding, its visit would be for just that land.
-  parcel = ReportedParcel { id: 1, size, statements }
   found = findings.find(traced, parcel, Set.of(statements.map(each => each.household)))
   largest = statements.max_by(each => each.owned) else panic("only one household is absent")
   to_one = found.map(finding => Finding { ..finding, ask: [largest.household] })
@@ -245,7 +245,7 @@ test "whatever is tolerated, the visits cover all unresolved land" (
 
 fn expect_covered(case: Case, interviewed: [HouseholdId]) {
   parcel = case.parcel(1, interviewed)
-  traced = tracing.trace_parcel(parcel.size, parcel.counted(), parcel.tolerance)
+  traced = parcel.trace()
   unresolved = traced.areas().unresolved
   visits = plan([parcel], Set.of(interviewed))
   expect visits.all(visit => visit.area <= unresolved)
@@ -308,7 +308,7 @@ fn below_rounding(
   owned: Area = 1000,
 ) -> List<(HouseholdId?, Int, List<Problem>)> {
   statements = tenants + [Statement { household: ann, owned, let_out: [lease(bo, 560)] }]
-  parcel = ReportedParcel { id: 1, size: 1000, statements, tolerance: 50 }
+  parcel = unruled_parcel(1, 1000, statements, tolerance: 50)
   plan([parcel], Set.of(statements.map(statement => statement.household)))
     .map(visit => (visit.household, Int(visit.area), visit.parcels[0].problems))
 }
@@ -401,7 +401,7 @@ test "a visit is for just the land that one wrong letting holds up" (
   deals.retain(deal => deal.household != slip.other)
   if slip.deal is some((terms, area)) { deals.push(Deal { household: slip.other, terms, area }) }
 
-  unresolved = tracing.trace_parcel(journeys.size, statements).areas().unresolved
+  unresolved = trace_strictly(journeys.size, statements).areas().unresolved
   visits = visits_for(journeys.size, statements)
   expect area_of_visit(visits, slip.who) == unresolved
   expect area_of_visit(visits, slip.other) == unresolved
@@ -418,7 +418,7 @@ test "a visit is for just the land that one missing account holds up" (
   absent: Who,
 ) {
   statements = statements_about(journeys).filter(statement => statement.household != absent)
-  traced = tracing.trace_parcel(journeys.size, statements)
+  traced = trace_strictly(journeys.size, statements)
 
   // Nobody else may know that it owns land, so that part needn't lead to it.
   visits = visits_for(journeys.size, statements).filter(visit => visit.household == absent)
@@ -434,7 +434,7 @@ test "a visit is for just the land that one false claim to own holds up" (
 ) {
   var statements = statements_about(journeys)
   statements[who].owned += extra
-  unresolved = tracing.trace_parcel(journeys.size, statements).areas().unresolved
+  unresolved = trace_strictly(journeys.size, statements).areas().unresolved
   expect area_of_visit(visits_for(journeys.size, statements), who) == unresolved
 }
 
@@ -464,9 +464,8 @@ test "rounding alone sends nobody on a visit, unless it leaves land unresolved" 
   by_tenants =
     tellers.map(teller => if teller == :landlord { examples.Teller.tenant } else { teller })
   case = Rounded { pieces, tellers: by_tenants, tolerance: 0 }.case()
-  parcel = ReportedParcel { ..case.parcel(1, everyone()), tolerance: pieces.size }
-  unresolved =
-    tracing.trace_parcel(parcel.size, parcel.statements, parcel.tolerance).areas().unresolved
+  parcel = unruled_parcel(1, case.size, case.statements(everyone()), tolerance: pieces.size)
+  unresolved = parcel.trace().areas().unresolved
   visits = plan([parcel], Set.of(everyone()))
   expect visits.is_empty() == (unresolved == 0)
 }
@@ -481,7 +480,7 @@ test "each visit has the model's household, problems, area and place" (
   silent: Who,
 ) {
   parcels = List.filled_by(village.size, id => {
-    ReportedParcel { id, size: village[id].0, statements: village[id].1.statements() }
+    unruled_parcel(id, village[id].0, village[id].1.statements())
   })
 
   speakers = parcels.flat_map(parcel => parcel.statements.map(statement => statement.household))
