@@ -22,6 +22,8 @@ pub fn ReportedParcel.new(
   standing: [Ruling],
   tolerance: Tolerance,
 ) -> ReportedParcel {
+  claim result.size == size
+
   ruled = if standing.is_empty() { none } else { some(overruling.apply(statements, standing)) }
   ReportedParcel { id, size, statements, ruled, tolerance }
 }

@@ -6,9 +6,8 @@ import server/db { Tx }
 import server/http
 import server/verbs { Verbs }
 import ./access { Supervisor }
-import ./docket
 import ./findings { Problem }
-import ./gathering { Evidence, gather }
+import ./gathering { Evidence, ParcelEvidence, gather, gather_one }
 import ./land { HouseholdId, ParcelId }
 import ./ledger { Ledger }
 import ./lettings { ShownLetting, Version }
@@ -142,31 +141,19 @@ data Tracing is Json {
 }
 
 fn parcel_tracing(_: Supervisor, request: http.Request, parcel: ParcelId) -> Tracing {
-  (found, evidence, history) = db.snapshot(tx => {
-    (
-      register.find_parcel(edit tx, parcel),
-      gather(edit tx, access.parcels().where("id = {parcel}")),
-      docket.history(edit tx, parcel),
-    )
-  })
-
-  [reported] = evidence.parcels else panic("the parcel was found in the same snapshot")
-  request.compute(() => {
-    tracing_of(found, reported, evidence.interviewed, stamps.stamp_of(evidence, history))
-  })
+  evidence = db.snapshot(tx => gather_one(edit tx, parcel))
+  request.compute(() => tracing_of(evidence, stamps.stamp_of(evidence)))
 }
 
-fn tracing_of(
-  parcel: Parcel,
-  reported: ReportedParcel,
-  interviewed: Set<HouseholdId>,
-  stamp: Str,
-) -> Tracing {
-  require reported.size == parcel.size
+fn tracing_of(evidence: ParcelEvidence, stamp: Str) -> Tracing {
   claim result.cultivated + result.idle + result.unresolved == result.parcel.size
   claim result.cultivated == result.holders.sum(holder => holder.cultivated)
   claim result.idle == result.holders.sum(holder => holder.idle)
-  spec ledger = tracing.trace_parcel(parcel.size, reported.counted(), reported.tolerance)
+  spec ledger = tracing.trace_parcel(
+    evidence.parcel.size,
+    evidence.reported.counted(),
+    evidence.reported.tolerance,
+  )
   claim result.holders.all_distinct(holder => holder.household)
   claim every holder in result.holders {
     holder.owned == ledger.owned(holder.household)
@@ -180,8 +167,9 @@ fn tracing_of(
     }
   }
 
+  reported = evidence.reported
   traced = reported.trace()
-  found = visits.to_report(traced, findings.find(traced, reported, interviewed))
+  found = visits.to_report(traced, findings.find(traced, reported, evidence.interviewed))
   areas = traced.areas()
   holders = traced.holders.map((household, holder) => {
     TracedHolder {
@@ -194,7 +182,7 @@ fn tracing_of(
   })
 
   Tracing {
-    parcel,
+    parcel: evidence.parcel,
     cultivated: areas.cultivated,
     idle: areas.idle,
     unresolved: areas.unresolved,

@@ -8,7 +8,7 @@ import server/verbs { Verbs }
 import ./access { Rulings, Supervisor }
 import ./api { Paging }
 import ./docket { Ending }
-import ./gathering { Evidence }
+import ./gathering { ParcelEvidence }
 import ./land { HouseholdId, ParcelId }
 import ./lettings { Pair }
 import ./register
@@ -44,8 +44,8 @@ data Made is Json { ids: List<Int> }
 
 fn rule(supervisor: Supervisor, edit tx: Tx, parcel: ParcelId, new: NewRulings) -> Created<Made> {
   // Nothing is saved unless the stamp was found to be the latest, with the parcel locked.
-  claim before gathering.gather(_, _) { docket.lock_parcel(_, _, parcel) returned _ }
-  claim before docket.add_all(_, _, _, _, _, _) { last stamps.stamp_of(_, _) returned new.seen }
+  claim before gathering.gather_one(_, _) { docket.lock_parcel(_, _, parcel) returned _ }
+  claim before docket.add_all(_, _, _, _, _, _) { last stamps.stamp_of(_) returned new.seen }
 
   // Nor unless the households that aren't in that tracing were checked against `heard`.
   claim before docket.add_all(_, _, _, _, _, _) { check_heard(_, _, new.heard) returned _ }
@@ -58,12 +58,12 @@ fn rule(supervisor: Supervisor, edit tx: Tx, parcel: ParcelId, new: NewRulings) 
   // The grounds come from the evidence that the stamp vouches for, and from this. It's read first,
   // so that an interview which comes meanwhile fails the stamp or makes the ruling lapse.
   interviewed = statements.interviewed_among(edit tx, named)
-  evidence = gathering.gather(edit tx, access.parcels().where("id = {parcel}"))
-  if new.seen != stamps.stamp_of(evidence, docket.history(edit tx, parcel)) {
+  evidence = gathering.gather_one(edit tx, parcel)
+  if new.seen != stamps.stamp_of(evidence) {
     fail error.conflict("`seen` isn't the parcel's latest stamp", code: "stale_stamp")
   }
 
-  [reported] = evidence.parcels else panic("the parcel is locked")
+  reported = evidence.reported
   if new.owners is some(shares) {
     error.check(
       shares.sum(share => share.area) == reported.size,
@@ -118,12 +118,12 @@ fn check_registered(edit tx: Tx, supervisor: Supervisor, named: [HouseholdId]) {
 
 // A stamp only vouches for the households in the evidence. Any other may have been interviewed
 // since it was read, and have said that it has no land here.
-fn check_heard(interviewed: Set<HouseholdId>, evidence: Evidence, heard: [HouseholdId]) {
-  claim succeeds == every id in interviewed { evidence.households.has(id) or heard.has(id) }
+fn check_heard(interviewed: Set<HouseholdId>, evidence: ParcelEvidence, heard: [HouseholdId]) {
+  claim succeeds == every id in interviewed { evidence.involved.has(id) or heard.has(id) }
 
   listed = Set.of(heard)
   for id in interviewed {
-    if evidence.households.has(id) or listed.has(id) { continue }
+    if evidence.involved.has(id) or listed.has(id) { continue }
     fail error.conflict(
       "household {id} has an account that leaves this parcel out, and isn't in `heard`",
       code: "unseen_account",

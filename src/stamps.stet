@@ -3,19 +3,17 @@
 import codec
 import json
 import sha256 { Sha256 }
-import ./docket { History }
-import ./gathering { Evidence }
+import ./gathering { ParcelEvidence }
 
-// Takes the evidence on just one parcel.
-pub fn stamp_of(evidence: Evidence, history: History) -> Text {
-  [parcel] = evidence.parcels else panic("a stamp is for one parcel")
+pub fn stamp_of(evidence: ParcelEvidence) -> Text {
+  parcel = evidence.reported
   var hash = Sha256()
   hash.add(json.encode([parcel.id, parcel.size]))
 
   // Leaving out a 0 keeps the stamps that were given before there were tolerances.
   if parcel.tolerance > 0 { hash.add(json.encode(parcel.tolerance)) }
   hash.add(json.encode(evidence.interviewed.keys().sorted()))
-  hash.add(json.encode(history))
+  hash.add(json.encode(evidence.history))
 
   // A first interview may make a ruling lapse, and so take its household out of the evidence.
   if parcel.ruled is some(ruled) { hash.add(json.encode(ruled.ids)) }
