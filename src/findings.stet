@@ -1,5 +1,6 @@
 // Finds where the accounts of one parcel disagree, and whom to ask about it.
 import json { Json }
+import ./excuses
 import ./land { HouseholdId, Statement }
 import ./ledger { Ledger, Transfer }
 import ./lettings { Letting, ShownLetting }
@@ -31,9 +32,18 @@ pub data Finding {
 // The most by which a problem may leave a household short of the land that it needs.
 pub data Loss { household: HouseholdId, area: Int }
 
-// `interviewed` has each household that has given an account, even if it left this parcel out.
-// `visits.to_report` decides whether an excused finding is reported.
+// Returns the findings that are reported. `interviewed` has each household that has given an
+// account, even if it left this parcel out.
 pub fn find(
+  traced: Ledger,
+  parcel: ReportedParcel,
+  interviewed: Set<HouseholdId>,
+) -> List<Finding> {
+  excuses.to_report(traced, find_all(traced, parcel, interviewed))
+}
+
+// These include the ones that are excused.
+fn find_all(
   traced: Ledger,
   parcel: ReportedParcel,
   interviewed: Set<HouseholdId>,

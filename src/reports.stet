@@ -169,7 +169,7 @@ fn tracing_of(evidence: ParcelEvidence, stamp: Str) -> Tracing {
 
   reported = evidence.reported
   traced = reported.trace()
-  found = visits.to_report(traced, findings.find(traced, reported, evidence.interviewed))
+  found = findings.find(traced, reported, evidence.interviewed)
   areas = traced.areas()
   holders = traced.holders.map((household, holder) => {
     TracedHolder {

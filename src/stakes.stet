@@ -8,14 +8,14 @@ import ./overclaims { Overclaim, Rivals }
 import ./shortages { Place, Shortages, shortages_in }
 
 // What some findings call into question. Where they overlap, land is only counted once.
-data Stake {
+pub data Stake {
   has_unowned: Bool = false,                 // Whether they explain the land that has no owner.
   contested: Map<HouseholdId, Int> = Map(),  // Land in doubt, by its holder, if that isn't short.
   reserved: Map<Place, Int> = Map(),         // The same if it is, but only what both sides say.
   losses: Map<Place, Int> = Map(),           // How much of a shortage they may explain.
 }
 
-fn Stake.add(edit self, finding: Finding, shortages: Shortages) {
+pub fn Stake.add(edit self, finding: Finding, shortages: Shortages) {
   match finding.problem {
     :unclaimed(_) | :overclaimed(_) => @has_unowned = true
     :disputed(letting) | :unconfirmed(letting) => {
@@ -40,19 +40,14 @@ fn Stake.explained_at(self, place: Place, loss: Int, shortages: Shortages) -> In
   shortages.all[place].explained_by(loss, reserved: @reserved.get(place) else 0)
 }
 
-// ## All the findings together
-
-// For each shortage, whether it holds up land, there or further down, that these findings don't
+// For each shortage, whether it holds up land, there or further down, that the findings don't
 // account for.
-pub fn unexplained_by(found: [Finding], shortages: Shortages) -> List<Bool> {
-  var stake = Stake {}
-  for finding in found { stake.add(finding, shortages) }
-  losses =
-    shortages.spread(List.filled_by(shortages.all.size, place => stake.losses.get(place) else 0))
+pub fn Stake.leaves_unexplained(self, shortages: Shortages) -> List<Bool> {
+  losses = shortages.spread(List.filled_by(shortages.all.size, place => @losses.get(place) else 0))
 
   var is_unexplained = List.filled(shortages.all.size, false)
   for place, shortage in reverse shortages.all {
-    is_unexplained[place] = stake.explained_at(place, losses[place], shortages) < shortage.in_hand
+    is_unexplained[place] = @explained_at(place, losses[place], shortages) < shortage.in_hand
       or shortage.spreads_to.any(((below, _)) => is_unexplained[below])
   }
 

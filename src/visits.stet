@@ -4,7 +4,6 @@ import ./findings { Finding, Problem }
 import ./land { HouseholdId, ParcelId }
 import ./ledger { Ledger }
 import ./reported { ReportedParcel }
-import ./shortages { shortages_in }
 import ./stakes
 
 // What to ask about one parcel. `area` is the unresolved land that those problems hold up.
@@ -16,28 +15,8 @@ pub data Visit { household: HouseholdId?, area: Size, parcels: List<Inquiry> }
 pub fn plan(parcels: [ReportedParcel], interviewed: Set<HouseholdId>) -> List<Visit> {
   rank(parcels.flat_map(parcel => {
     traced = parcel.trace()
-    for_parcel(parcel.id, traced, to_report(traced, findings.find(traced, parcel, interviewed)))
+    for_parcel(parcel.id, traced, findings.find(traced, parcel, interviewed))
   }))
-}
-
-// Leaves out the excused findings, unless that would leave unresolved land on no visit. A tenant
-// who rounds up, and sublets it all in several pieces, may leave some in doubt between them.
-pub fn to_report(traced: Ledger, take found: List<Finding>) -> List<Finding> {
-  claim every finding in old found { finding.is_excused or result.has(finding) }
-
-  if not found.any(finding => finding.is_excused) { return found }
-
-  shortages = shortages_in(traced)
-  is_unexplained = stakes.unexplained_by(found.filter(finding => not finding.is_excused), shortages)
-  found.retain(finding => {
-    not finding.is_excused or finding.losses.any(loss => {
-      loss.area > 0
-        and shortages.places.get(loss.household) is some(place)
-        and is_unexplained[place]
-    })
-  })
-
-  found
 }
 
 // Returns the visits that one parcel calls for.

@@ -251,7 +251,7 @@ fn expect_covered(case: Case, interviewed: [HouseholdId]) {
   expect visits.all(visit => visit.area <= unresolved)
   expect visits.sum(visit => visit.area) >= unresolved
 
-  found = to_report(traced, findings.find(traced, parcel, Set.of(interviewed)))
+  found = findings.find(traced, parcel, Set.of(interviewed))
   largest = parcel.counted().max_by(each => each.owned)?.household else 0
   to_one = found.map(finding => Finding { ..finding, ask: [largest] })
   expect for_parcel(1, traced, to_one).sum(visit => visit.area) == unresolved
