@@ -3,15 +3,17 @@ import json { Json }
 import ./excuses
 import ./land { HouseholdId, Statement }
 import ./ledger { Ledger, Transfer }
-import ./lettings { Letting, ShownLetting }
+import ./lettings { Letting, ShownLetting, Sides }
 import ./reported { ReportedParcel }
 
 // Each case's name is its `kind` in a reply. `unheard` has nothing to do with a ruling's `heard`.
+// Only an agreed letting can be ruled or within tolerance, so only `circular` has more to show than
+// the two sides.
 pub type Problem =
   | unclaimed(Ownership)    // The owners' claims don't cover the parcel.
   | overclaimed(Ownership)  // They come to more than the parcel.
-  | disputed(Letting)       // Its two sides differ.
-  | unconfirmed(Letting)    // One side hasn't been interviewed.
+  | disputed(Sides)         // Its two sides differ.
+  | unconfirmed(Sides)      // One side hasn't been interviewed.
   | circular(ShownLetting)  // It's on a ring, and its landlord is short of land.
   | overdrawn(Balance)      // By its account and any rulings, a household uses more than it holds.
   | unheard(Remainder)      // Rulings leave land to a household that hasn't been interviewed.
@@ -102,14 +104,14 @@ spec fn is_asked_about(
   parcel: ReportedParcel,
   interviewed: Set<HouseholdId>,
 ) -> Bool {
-  sides: List<HouseholdId> = [letting.landlord, letting.tenant]
-  if letting.landlord_says == letting.tenant_says or letting.is_tolerated {
-    finding.problem == :circular(parcel.show(letting)) and finding.ask == sides
-  } else if interviewed.has(letting.landlord) and interviewed.has(letting.tenant) {
-    finding.problem == :disputed(letting) and finding.ask == sides
+  both: List<HouseholdId> = [letting.sides.landlord, letting.sides.tenant]
+  if letting.sides.landlord_says == letting.sides.tenant_says or letting.is_tolerated {
+    finding.problem == :circular(parcel.show(letting)) and finding.ask == both
+  } else if interviewed.has(letting.sides.landlord) and interviewed.has(letting.sides.tenant) {
+    finding.problem == :disputed(letting.sides) and finding.ask == both
   } else {
-    finding.problem == :unconfirmed(letting)
-      and every side in sides { finding.ask.has(side) != interviewed.has(side) }
+    finding.problem == :unconfirmed(letting.sides)
+      and every side in both { finding.ask.has(side) != interviewed.has(side) }
   }
 }
 
@@ -119,8 +121,8 @@ fn overstated_in(transfers: [Transfer]) -> Map<HouseholdId, Int> {
   var overstated = Map<HouseholdId, Int>()
   for Transfer { letting, .. } in transfers {
     if not letting.is_tolerated { continue }
-    taken = letting.tenant_says.lease + letting.tenant_says.sharecrop
-    overstated.get_or_insert(letting.tenant, 0) += taken - letting.area()
+    taken = letting.sides.tenant_says.total()
+    overstated.get_or_insert(letting.sides.tenant, 0) += taken - letting.area()
   }
 
   overstated
@@ -159,8 +161,8 @@ fn without_source(
 ) -> Map<HouseholdId, Int> {
   var spare = Map.of(statements, statement => (statement.household, Int(statement.owned)))
   for transfer in transfers {
-    spare.get_or_insert(transfer.letting.tenant, 0) += transfer.letting.area()
-    spare.get_or_insert(transfer.letting.landlord, 0) -= transfer.letting.area()
+    spare.get_or_insert(transfer.letting.sides.tenant, 0) += transfer.letting.area()
+    spare.get_or_insert(transfer.letting.sides.landlord, 0) -= transfer.letting.area()
   }
 
   for tenant, area in overstated { spare[tenant] += max(0, area) }
@@ -181,9 +183,11 @@ fn leads_to_owner(
   var leads = Set<HouseholdId>()
   for transfer in transfers {
     letting = transfer.letting
-    if not lacking.has(letting.landlord) { continue }
-    leads.add(letting.landlord)
-    if interviewed.has(letting.landlord) and not letting.is_agreed() { leads.add(letting.tenant) }
+    if not lacking.has(letting.sides.landlord) { continue }
+    leads.add(letting.sides.landlord)
+    if interviewed.has(letting.sides.landlord) and not letting.is_agreed() {
+      leads.add(letting.sides.tenant)
+    }
   }
 
   leads
@@ -197,23 +201,23 @@ fn about_letting(
   if not transfer.is_held { return none }
 
   letting = transfer.letting
-  sides: List<HouseholdId> = [letting.landlord, letting.tenant]
+  both: List<HouseholdId> = [letting.sides.landlord, letting.sides.tenant]
 
   // The tenant goes without the land, and the landlord's other lettings have to leave room for it.
   losses: List<Loss> = [
-    Loss { household: letting.tenant, area: letting.area() },
-    Loss { household: letting.landlord, area: letting.least_area() },
+    Loss { household: letting.sides.tenant, area: letting.area() },
+    Loss { household: letting.sides.landlord, area: letting.least_area() },
   ]
 
   if letting.is_agreed() {
-    return Finding { problem: :circular(parcel.show(letting)), ask: sides, losses }
+    return Finding { problem: :circular(parcel.show(letting)), ask: both, losses }
   }
 
-  not_interviewed = sides.filter(side => not interviewed.has(side))
+  not_interviewed = both.filter(side => not interviewed.has(side))
   if not_interviewed.is_empty() {
-    Finding { problem: :disputed(letting), ask: sides, losses }
+    Finding { problem: :disputed(letting.sides), ask: both, losses }
   } else {
-    Finding { problem: :unconfirmed(letting), ask: not_interviewed, losses }
+    Finding { problem: :unconfirmed(letting.sides), ask: not_interviewed, losses }
   }
 }
 

@@ -10,9 +10,9 @@ pub type Group = List<HouseholdId>
 pub fn in_order(all: [Letting]) -> List<Group> {
   claim is_in_order(result, all)
 
-  landlords = Set.of(all.map(letting => letting.landlord))
-  sublet = all.filter(letting => letting.is_agreed() and landlords.has(letting.tenant))
-  edges = sublet.map(letting => (letting.tenant, letting.landlord))
+  landlords = Set.of(all.map(letting => letting.sides.landlord))
+  sublet = all.filter(letting => letting.is_agreed() and landlords.has(letting.sides.tenant))
+  edges = sublet.map(letting => (letting.sides.tenant, letting.sides.landlord))
   groups = graph.strongly_connected_components(landlords.keys(), edges)
 
   // The library's search isn't proved, so its answer is checked.
@@ -23,11 +23,11 @@ pub fn in_order(all: [Letting]) -> List<Group> {
 // Each landlord is in the groups just once, and no agreed letting leads to an earlier group.
 pub spec fn is_in_order(groups: [Group], all: [Letting]) -> Bool {
   has_no_repeats(groups)
-    and (every letting in all { is_among(groups, letting.landlord) })
+    and (every letting in all { is_among(groups, letting.sides.landlord) })
     and every letting in all {
       every at, group in groups {
-        if letting.is_agreed() and group.has(letting.landlord) {
-          not is_among(groups[..at], letting.tenant)
+        if letting.is_agreed() and group.has(letting.sides.landlord) {
+          not is_among(groups[..at], letting.sides.tenant)
         }
       }
     }
@@ -64,7 +64,7 @@ fn check_order(groups: [Group], all: [Letting]) -> Bool {
   }
 
   all.all(letting => {
-    from = places.get(letting.landlord) else return false
-    not letting.is_agreed() or from <= (places.get(letting.tenant) else from)
+    from = places.get(letting.sides.landlord) else return false
+    not letting.is_agreed() or from <= (places.get(letting.sides.tenant) else from)
   })
 }

@@ -1,18 +1,14 @@
 import ./examples { ann, bo, cy, dee }
-import ./lettings { Version }
+import ./lettings { Sides, Version }
 
 fn agreed(landlord: HouseholdId, tenant: HouseholdId) -> Letting {
-  Letting {
-    landlord,
-    tenant,
-    landlord_says: Version { lease: 1 },
-    tenant_says: Version { lease: 1 },
-  }
+  said = Version { lease: 1 }
+  Letting { sides: Sides { landlord, tenant, landlord_says: said, tenant_says: said } }
 }
 
 // Bo and Cy are on a ring. Cy's letting to Ann isn't agreed, so it doesn't put her on it.
 fn ring_below_ann() -> List<Letting> {
-  disputed = Letting { ..agreed(cy, ann), tenant_says: Version {} }
+  disputed = Letting { sides: Sides { ..agreed(cy, ann).sides, tenant_says: Version {} } }
   [agreed(cy, dee), agreed(cy, bo), agreed(bo, cy), agreed(ann, bo), disputed]
 }
 

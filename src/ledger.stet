@@ -38,10 +38,11 @@ pub type Ledger {
   // more than the landlord says.
   claim every transfer in @transfers {
     if transfer.passed > 0 {
-      (transfer.letting.landlord_says == transfer.letting.tenant_says
+      (transfer.letting.sides.landlord_says == transfer.letting.sides.tenant_says
           or transfer.letting.is_tolerated)
         and transfer.passed
-          <= transfer.letting.landlord_says.lease + transfer.letting.landlord_says.sharecrop
+          <= transfer.letting.sides.landlord_says.lease
+            + transfer.letting.sides.landlord_says.sharecrop
     }
   }
 
@@ -67,14 +68,14 @@ pub spec fn is_cut_off(
   below: Set<HouseholdId>,
 ) -> Bool {
   (every household in below { owned_by(holders, household) == 0 }) and every transfer in transfers {
-    if below.has(transfer.letting.tenant) and transfer.passed > 0 {
-      below.has(transfer.letting.landlord)
+    if below.has(transfer.letting.sides.tenant) and transfer.passed > 0 {
+      below.has(transfer.letting.sides.landlord)
     }
   }
 }
 
 spec fn let_out_by(transfers: [Transfer], household: HouseholdId) -> Int {
-  transfers.sum(transfer => if transfer.letting.landlord == household {
+  transfers.sum(transfer => if transfer.letting.sides.landlord == household {
     transfer.passed
   } else {
     0
@@ -82,7 +83,11 @@ spec fn let_out_by(transfers: [Transfer], household: HouseholdId) -> Int {
 }
 
 spec fn passed_to(transfers: [Transfer], household: HouseholdId) -> Int {
-  transfers.sum(transfer => if transfer.letting.tenant == household { transfer.passed } else { 0 })
+  transfers.sum(transfer => if transfer.letting.sides.tenant == household {
+    transfer.passed
+  } else {
+    0
+  })
 }
 
 spec fn owned_by(holders: Map<HouseholdId, Holder>, household: HouseholdId) -> Int {
@@ -101,7 +106,7 @@ spec fn recorded_unmet(holders: Map<HouseholdId, Holder>, household: HouseholdId
 
 spec fn unmet_by(transfers: [Transfer], household: HouseholdId) -> Int {
   transfers.sum(transfer => {
-    if transfer.letting.landlord == household {
+    if transfer.letting.sides.landlord == household {
       transfer.letting.area() - transfer.passed
     } else {
       0
@@ -134,22 +139,22 @@ spec fn area_let_by(transfers: [Transfer], household: HouseholdId) -> Int {
   claim result == let_out_by(transfers, household) + unmet_by(transfers, household)
 
   transfers.sum(transfer => {
-    if transfer.letting.landlord == household { larger_figure(transfer.letting) } else { 0 }
+    if transfer.letting.sides.landlord == household { larger_figure(transfer.letting) } else { 0 }
   })
 }
 
 // Within tolerance, the tenant is taken to say what the landlord does.
 spec fn tenants_side(letting: Letting) -> Version {
-  if letting.is_tolerated { letting.landlord_says } else { letting.tenant_says }
+  if letting.is_tolerated { letting.sides.landlord_says } else { letting.sides.tenant_says }
 }
 
 spec fn larger_figure(letting: Letting) -> Int {
-  (given, taken) = (letting.landlord_says, tenants_side(letting))
+  (given, taken) = (letting.sides.landlord_says, tenants_side(letting))
   max(given.lease + given.sharecrop, taken.lease + taken.sharecrop)
 }
 
 pub spec fn smaller_figure(letting: Letting) -> Int {
-  (given, taken) = (letting.landlord_says, tenants_side(letting))
+  (given, taken) = (letting.sides.landlord_says, tenants_side(letting))
   min(given.lease + given.sharecrop, taken.lease + taken.sharecrop)
 }
 
@@ -165,7 +170,7 @@ spec fn shares_of(statements: [Statement], household: HouseholdId, size: Int, cl
 }
 
 pub spec fn Ledger.made_by(self, landlord: HouseholdId) -> [Transfer] {
-  @transfers.filter(transfer => transfer.letting.landlord == landlord)
+  @transfers.filter(transfer => transfer.letting.sides.landlord == landlord)
 }
 
 pub spec fn Ledger.has_counted_nobody(self) -> Bool {
@@ -227,7 +232,7 @@ pub fn Ledger.let_out(
   lettings: [Letting],
   ring: Set<HouseholdId>,
 ) {
-  require lettings.all(letting => letting.landlord == landlord)
+  require lettings.all(letting => letting.sides.landlord == landlord)
   claim @size == old @size and @has_same_owners(old self)
   claim if (old self).has_counted_nobody() { @has_counted_nobody() }
   claim @transfers == old @transfers + allot((old self).in_hand(landlord), lettings, ring)
@@ -244,7 +249,7 @@ pub fn Ledger.let_out(
     @received(household) == (old self).received(household)
       or (@received(household) > (old self).received(household)
         and not ring.has(household)
-        and any letting in lettings { letting.tenant == household and letting.is_agreed() })
+        and any letting in lettings { letting.sides.tenant == household and letting.is_agreed() })
   }
 
   available = @in_hand(landlord)
@@ -275,7 +280,7 @@ fn allot(available: Size, lettings: [Letting], ring: Set<HouseholdId>) -> List<T
   shares = sure_shares(available, lettings.map(letting => Size(letting.least_area())))
   List.filled_by(lettings.size, at => {
     letting = lettings[at]
-    is_held = not letting.is_agreed() or ring.has(letting.tenant)
+    is_held = not letting.is_agreed() or ring.has(letting.sides.tenant)
     Transfer { letting, is_held, passed: if is_held { 0 } else { shares[at] } }
   })
 }
@@ -290,7 +295,8 @@ pub spec fn is_allotted(
   made.map(transfer => transfer.letting) == lettings
     and is_shared_out(made, available)
     and every transfer in made {
-      transfer.is_held == (not transfer.letting.is_agreed() or ring.has(transfer.letting.tenant))
+      transfer.is_held
+        == (not transfer.letting.is_agreed() or ring.has(transfer.letting.sides.tenant))
     }
 }
 
@@ -307,25 +313,25 @@ spec fn wanted_by(transfer: Transfer) -> Int {
 }
 
 pub spec fn agreed_area(letting: Letting) -> Int {
-  if letting.landlord_says != tenants_side(letting) { return 0 }
-  letting.landlord_says.lease + letting.landlord_says.sharecrop
+  if letting.sides.landlord_says != tenants_side(letting) { return 0 }
+  letting.sides.landlord_says.lease + letting.sides.landlord_says.sharecrop
 }
 
 fn Ledger.record(edit self, transfer: Transfer) {
-  proved require transfer.passed <= @in_hand(transfer.letting.landlord)
+  proved require transfer.passed <= @in_hand(transfer.letting.sides.landlord)
   proved require transfer.passed <= transfer.letting.area()
   proved require transfer.passed == 0 or transfer.letting.is_agreed()
   claim @size == old @size and @transfers == old @transfers + [transfer]
   claim @has_same_owners(old self)
   claim if (old self).has_counted_nobody() { @has_counted_nobody() }
-  claim @in_hand(transfer.letting.landlord)
-    >= (old self).in_hand(transfer.letting.landlord) - transfer.passed
+  claim @in_hand(transfer.letting.sides.landlord)
+    >= (old self).in_hand(transfer.letting.sides.landlord) - transfer.passed
 
-  edit landlord = @holders.get_or_insert(transfer.letting.landlord, Holder {})
+  edit landlord = @holders.get_or_insert(transfer.letting.sides.landlord, Holder {})
   landlord.in_hand -= transfer.passed
   unmet = transfer.letting.area() - transfer.passed
   if transfer.is_held { landlord.contested += unmet } else { landlord.shortfall += unmet }
-  @holders.get_or_insert(transfer.letting.tenant, Holder {}).in_hand += transfer.passed
+  @holders.get_or_insert(transfer.letting.sides.tenant, Holder {}).in_hand += transfer.passed
   @transfers.push(transfer)
 }
 
@@ -343,7 +349,7 @@ pub fn Ledger.let_out_together(edit self, lettings: [Letting]) {
   claim every landlord: HouseholdId {
     @made_by(landlord)
       == (old self).made_by(landlord)
-        + in_full(lettings).filter(transfer => transfer.letting.landlord == landlord)
+        + in_full(lettings).filter(transfer => transfer.letting.sides.landlord == landlord)
   }
 
   claim every household: HouseholdId {
@@ -392,7 +398,7 @@ fn take_in_all(edit holders: Map<HouseholdId, Holder>, made: [Transfer]) {
   for at, Transfer { letting, passed, .. } in made {
     invariant has_moved(old holders, holders, made[..at], [])
 
-    holders.get_or_insert(letting.tenant, Holder {}).in_hand += passed
+    holders.get_or_insert(letting.sides.tenant, Holder {}).in_hand += passed
   }
 }
 
@@ -402,18 +408,18 @@ fn give_up_all(edit holders: Map<HouseholdId, Holder>, made: [Transfer]) {
   for at, Transfer { letting, passed, .. } in made {
     invariant has_moved(old holders, holders, [], made[..at])
 
-    edit landlord = holders.get_or_insert(letting.landlord, Holder {})
+    edit landlord = holders.get_or_insert(letting.sides.landlord, Holder {})
     landlord.in_hand -= passed
     landlord.contested += letting.area() - passed
   }
 }
 
 pub spec fn agreed_by(lettings: [Letting], landlord: HouseholdId) -> Int {
-  lettings.sum(letting => if letting.landlord == landlord { agreed_area(letting) } else { 0 })
+  lettings.sum(letting => if letting.sides.landlord == landlord { agreed_area(letting) } else { 0 })
 }
 
 pub spec fn agreed_to(lettings: [Letting], tenant: HouseholdId) -> Int {
-  lettings.sum(letting => if letting.tenant == tenant { agreed_area(letting) } else { 0 })
+  lettings.sum(letting => if letting.sides.tenant == tenant { agreed_area(letting) } else { 0 })
 }
 
 // The land that's left to a household after its lettings, and that it hasn't been counted for.

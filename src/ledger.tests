@@ -1,9 +1,9 @@
 import ./examples { ann, bo, cy }
-import ./lettings { Version }
+import ./lettings { Sides, Version }
 
 fn from_ann(tenant: HouseholdId, given: Size, taken: Size) -> Letting {
   (landlord_says, tenant_says) = (Version { lease: given }, Version { lease: taken })
-  Letting { landlord: ann, tenant, landlord_says, tenant_says }
+  Letting { sides: Sides { landlord: ann, tenant, landlord_says, tenant_says } }
 }
 
 test "land is unresolved until it's counted" {

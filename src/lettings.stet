@@ -1,4 +1,5 @@
 // Sets each landlord's word on a parcel beside the tenant's.
+import format { Flat }
 import json { Json }
 import ./land { Deal, HouseholdId, Statement, Terms, Tolerance }
 
@@ -7,6 +8,8 @@ part proofs/lettings
 // How much one side says is let. It's all zeros if that side doesn't mention the letting.
 pub data Version is Json { lease: Size = 0, sharecrop: Size = 0 }
 
+pub fn Version.total(self) -> Int { @lease + @sharecrop }
+
 fn Version.add(edit self, deal: Deal) {
   match deal.terms {
     :lease => @lease += deal.area
@@ -14,34 +17,22 @@ fn Version.add(edit self, deal: Deal) {
   }
 }
 
-// All that one household lets to another in one parcel.
-pub data Letting {
+// Each side's word on all that one household lets to another in one parcel. Replies show this
+// JSON, and it's saved in a ruling's grounds, so its fields have to stay as they are.
+pub data Sides is Json {
   landlord: HouseholdId,
   tenant: HouseholdId,
   landlord_says: Version = Version {},
   tenant_says: Version = Version {},
-  is_tolerated: Bool = false,  // The two sides differ, but are within tolerance.
 }
 
-pub Letting is Json { skip is_tolerated }
+// The larger of the two figures, since the tenant may be working that much.
+pub fn Sides.area(self) -> Int { max(@landlord_says.total(), @tenant_says.total()) }
 
-// A letting as a report has it. The two sides are the households' own words, even if it's ruled.
-pub data ShownLetting is Json {
-  landlord: HouseholdId,
-  tenant: HouseholdId,
-  landlord_says: Version,
-  tenant_says: Version,
-  ruled: Version? = none,
-  within_tolerance: Bool? = none,  // It's true, or else left out.
-}
+// The smaller of the two figures. Both sides say that at least this much is let.
+pub fn Sides.least_area(self) -> Int { min(@landlord_says.total(), @tenant_says.total()) }
 
-pub fn Letting.shown(self, ruled: Version?) -> ShownLetting {
-  Letting { landlord, tenant, landlord_says, tenant_says, is_tolerated } = self
-  within_tolerance = if is_tolerated { some(true) } else { none }
-  ShownLetting { landlord, tenant, landlord_says, tenant_says, ruled, within_tolerance }
-}
-
-fn Letting.is_within(self, tolerance: Tolerance) -> Bool {
+fn Sides.are_within(self, tolerance: Tolerance) -> Bool {
   are_close(@landlord_says.lease, @tenant_says.lease, tolerance)
     and are_close(@landlord_says.sharecrop, @tenant_says.sharecrop, tolerance)
 }
@@ -51,35 +42,49 @@ fn are_close(given: Size, taken: Size, tolerance: Tolerance) -> Bool {
   (given == 0) == (taken == 0) and (given - taken).abs() <= tolerance
 }
 
-pub fn Letting.is_agreed(self) -> Bool { @is_tolerated or @landlord_says == @tenant_says }
-
-// The larger of the two figures, since the tenant may be working that much. Within tolerance, only
-// the landlord's figure counts, here and below.
-pub fn Letting.area(self) -> Int {
-  claim result == @landlord_says.lease + @landlord_says.sharecrop
-    or result == @tenant_says.lease + @tenant_says.sharecrop
-
-  given = @landlord_says.lease + @landlord_says.sharecrop
-  if @is_tolerated { given } else { max(given, @tenant_says.lease + @tenant_says.sharecrop) }
+// A letting as it's traced. If it's ruled, both its sides say what the ruling does.
+pub data Letting {
+  sides: Sides,
+  is_tolerated: Bool = false,  // The two sides differ, but are within tolerance.
 }
 
-// The smaller of the two figures. Both sides say that at least this much is let.
+pub fn Letting.is_agreed(self) -> Bool {
+  @is_tolerated or @sides.landlord_says == @sides.tenant_says
+}
+
+// Within tolerance, only the landlord's figure counts, here and below.
+pub fn Letting.area(self) -> Int {
+  claim result == @sides.landlord_says.lease + @sides.landlord_says.sharecrop
+    or result == @sides.tenant_says.lease + @sides.tenant_says.sharecrop
+
+  if @is_tolerated { @sides.landlord_says.total() } else { @sides.area() }
+}
+
 pub fn Letting.least_area(self) -> Int {
-  given = @landlord_says.lease + @landlord_says.sharecrop
-  if @is_tolerated { given } else { min(given, @tenant_says.lease + @tenant_says.sharecrop) }
+  if @is_tolerated { @sides.landlord_says.total() } else { @sides.least_area() }
 }
 
 pub fn Letting.agreed_area(self) -> Int {
   if @is_agreed() { @area() } else { 0 }
 }
 
+// A letting as a reply shows it, so its JSON has to stay as it is. Unlike a Letting's, its sides
+// are the households' own words even if it's ruled.
+pub data ShownLetting is Json {
+  sides: Flat<Sides>,
+  ruled: Version? = none,
+  within_tolerance: Bool? = none,  // It's true, or else left out.
+}
+
+// ## Pairing up what was said
+
 // Returns each letting that either side mentions, once, in order of landlord and then tenant.
 pub fn pair_up(statements: [Statement], tolerance: Tolerance) -> List<Letting> {
   claim result.all_distinct(letting => letting.pair())
-  claim every letting in result { is_as_said(statements, letting) }
+  claim every letting in result { is_as_said(statements, letting.sides) }
   claim every letting in result {
     letting.is_tolerated
-      == (letting.landlord_says != letting.tenant_says
+      == (letting.sides.landlord_says != letting.sides.tenant_says
         and is_agreed_in(statements, letting.pair(), tolerance))
   }
 
@@ -92,7 +97,7 @@ pub fn pair_up(statements: [Statement], tolerance: Tolerance) -> List<Letting> {
     is_mentioned(statements, pair) == any letting in result { letting.pair() == pair }
   }
 
-  var lettings = Map<Pair, Letting>()
+  var lettings = Map<Pair, Sides>()
   for at, statement in statements {
     invariant is_well_kept(lettings)
     invariant has_noted(lettings, statements[..at])
@@ -101,12 +106,12 @@ pub fn pair_up(statements: [Statement], tolerance: Tolerance) -> List<Letting> {
     note(edit lettings, statement.household, :tenant, statement.taken_in)
   }
 
-  var all = lettings.values().sorted_by(letting => (letting.landlord, letting.tenant))
-  for edit letting in all {
-    letting.is_tolerated =
-      letting.landlord_says != letting.tenant_says and letting.is_within(tolerance)
-  }
+  var all = lettings.map((_, sides) => Letting {
+    sides,
+    is_tolerated: sides.landlord_says != sides.tenant_says and sides.are_within(tolerance),
+  })
 
+  all.sort_by(letting => (letting.sides.landlord, letting.sides.tenant))
   all
 }
 
@@ -115,7 +120,7 @@ pub type Pair = (HouseholdId, HouseholdId)
 pub type Side = landlord | tenant
 
 // Adds what one household says as a landlord, or as a tenant.
-fn note(edit lettings: Map<Pair, Letting>, household: HouseholdId, side: Side, deals: [Deal]) {
+fn note(edit lettings: Map<Pair, Sides>, household: HouseholdId, side: Side, deals: [Deal]) {
   proved require is_well_kept(lettings)
   claim is_well_kept(lettings)
   claim has_added(old lettings, lettings, household, side, deals)
@@ -130,21 +135,21 @@ fn note(edit lettings: Map<Pair, Letting>, household: HouseholdId, side: Side, d
       (deal.household, household)
     }
 
-    edit letting = lettings.get_or_insert((landlord, tenant), Letting { landlord, tenant })
+    edit letting = lettings.get_or_insert((landlord, tenant), Sides { landlord, tenant })
     if side == :landlord { letting.landlord_says.add(deal) } else { letting.tenant_says.add(deal) }
   }
 }
 
 // Returns each side's word on just these lettings, whether or not anyone mentions them.
-pub fn look_up(statements: [Statement], pairs: [Pair]) -> Map<Pair, Letting> {
+pub fn look_up(statements: [Statement], pairs: [Pair]) -> Map<Pair, Sides> {
   claim every pair in pairs { result.has(pair) }
-  claim every pair, letting in result { letting.pair() == pair and is_as_said(statements, letting) }
+  claim every pair, sides in result { sides.pair() == pair and is_as_said(statements, sides) }
 
-  var found = Map.of(pairs, pair => (pair, Letting { landlord: pair.0, tenant: pair.1 }))
+  var found = Map.of(pairs, pair => (pair, Sides { landlord: pair.0, tenant: pair.1 }))
   for at, statement in statements {
     invariant every pair in pairs { found.has(pair) }
-    invariant every pair, letting in found {
-      letting.pair() == pair and is_as_said(statements[..at], letting)
+    invariant every pair, sides in found {
+      sides.pair() == pair and is_as_said(statements[..at], sides)
     }
 
     note_wanted(edit found, statement.household, :landlord, statement.let_out)
@@ -155,12 +160,7 @@ pub fn look_up(statements: [Statement], pairs: [Pair]) -> Map<Pair, Letting> {
 }
 
 // Like `note`, but only for the lettings that are there already.
-fn note_wanted(
-  edit lettings: Map<Pair, Letting>,
-  household: HouseholdId,
-  side: Side,
-  deals: [Deal],
-) {
+fn note_wanted(edit lettings: Map<Pair, Sides>, household: HouseholdId, side: Side, deals: [Deal]) {
   claim has_added_to_same(old lettings, lettings, household, side, deals)
 
   for at, deal in deals {
@@ -174,7 +174,8 @@ fn note_wanted(
 
 // ## What the statements say, for claims
 
-pub spec fn Letting.pair(self) -> Pair { (@landlord, @tenant) }
+pub spec fn Sides.pair(self) -> Pair { (@landlord, @tenant) }
+pub spec fn Letting.pair(self) -> Pair { @sides.pair() }
 
 pub spec fn dealt(deals: [Deal], other: HouseholdId, terms: Terms) -> Int {
   claim result >= 0
@@ -214,9 +215,9 @@ spec fn is_agreed_on(statements: [Statement], pair: Pair, terms: Terms, toleranc
 }
 
 // Each side of the letting is that household's own word, and all of it.
-pub spec fn is_as_said(statements: [Statement], letting: Letting) -> Bool {
-  letting.landlord_says.lease == said(statements, letting.pair(), :landlord, :lease)
-    and letting.landlord_says.sharecrop == said(statements, letting.pair(), :landlord, :sharecrop)
-    and letting.tenant_says.lease == said(statements, letting.pair(), :tenant, :lease)
-    and letting.tenant_says.sharecrop == said(statements, letting.pair(), :tenant, :sharecrop)
+pub spec fn is_as_said(statements: [Statement], sides: Sides) -> Bool {
+  sides.landlord_says.lease == said(statements, sides.pair(), :landlord, :lease)
+    and sides.landlord_says.sharecrop == said(statements, sides.pair(), :landlord, :sharecrop)
+    and sides.tenant_says.lease == said(statements, sides.pair(), :tenant, :lease)
+    and sides.tenant_says.sharecrop == said(statements, sides.pair(), :tenant, :sharecrop)
 }

@@ -4,7 +4,7 @@ import ./examples { ann, bo, cy, lease, sharecrop }
 fn ann_to_bo(let_out: List<Deal>, taken_in: List<Deal>, tolerance: Tolerance = 0) -> Letting {
   statements = [Statement { household: ann, let_out }, Statement { household: bo, taken_in }]
   [letting] = pair_up(statements, tolerance) else panic("two sides make one letting")
-  expect letting.landlord == ann and letting.tenant == bo
+  expect letting.sides.landlord == ann and letting.sides.tenant == bo
   letting
 }
 
@@ -33,7 +33,7 @@ test "sides within tolerance agree on the landlord's figure, and keep their own 
   taken = each(510, 559, 560, 600, 610)
   letting = ann_to_bo([lease(bo, 560)], [lease(ann, taken)], tolerance: 50)
   expect letting.is_agreed() and letting.area() == 560 and letting.least_area() == 560
-  expect letting.tenant_says.lease == taken and letting.is_tolerated == (taken != 560)
+  expect letting.sides.tenant_says.lease == taken and letting.is_tolerated == (taken != 560)
 }
 
 test "the tolerance is for each of the terms, and not for their sum" {
@@ -57,6 +57,7 @@ test "lettings in opposite directions are kept apart, and sorted" {
     taken_in: [lease(ann, 2)],
   }
 
-  pairs = pair_up([statement], tolerance: 0).map(letting => (letting.landlord, letting.tenant))
+  pairs = pair_up([statement], tolerance: 0)
+    .map(letting => (letting.sides.landlord, letting.sides.tenant))
   expect pairs == [(ann, bo), (bo, ann), (bo, cy)]
 }

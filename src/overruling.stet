@@ -1,7 +1,8 @@
 // Writes standing rulings into a copy of a parcel's statements, as if the households had said so.
 // Tracing, problems and visits then go by their usual rules.
+import format { Flat }
 import ./land { Deal, HouseholdId, Statement, Terms, claimed_by }
-import ./lettings { Letting, Pair, ShownLetting, Side, Version }
+import ./lettings { Pair, ShownLetting, Side, Version }
 import ./verdicts { RuledLetting, Ruling, Share, share_of }
 
 part proofs/overruling
@@ -30,7 +31,7 @@ pub fn apply(said: [Statement], standing: [Ruling]) -> Ruled {
   }
 
   claim every pair, shown in result.lettings {
-    (shown.landlord, shown.tenant) == pair and lettings.is_as_said(said, own_words_in(shown))
+    shown.sides.value.pair() == pair and lettings.is_as_said(said, shown.sides.value)
   }
 
   owners = standing.flat_map(ruling => owners_in(ruling))
@@ -207,7 +208,8 @@ fn beside_own_words(said: [Statement], ruled: [RuledLetting]) -> Map<Pair, Shown
   own_words = lettings.look_up(said, ruled.map(letting => (letting.landlord, letting.tenant)))
   Map.of(ruled, letting => {
     pair = (letting.landlord, letting.tenant)
-    (pair, own_words[pair].shown(Version { lease: letting.lease, sharecrop: letting.sharecrop }))
+    figures = Version { lease: letting.lease, sharecrop: letting.sharecrop }
+    (pair, ShownLetting { sides: Flat(own_words[pair]), ruled: figures })
   })
 }
 
@@ -247,9 +249,4 @@ spec fn replaces_claims(counted: [Statement], said: [Statement], owners: [Share]
 
 spec fn idle_by(statements: [Statement], household: HouseholdId) -> Int {
   statements.sum(statement => if statement.household == household { statement.idle } else { 0 })
-}
-
-spec fn own_words_in(shown: ShownLetting) -> Letting {
-  ShownLetting { landlord, tenant, landlord_says, tenant_says, .. } = shown
-  Letting { landlord, tenant, landlord_says, tenant_says }
 }

@@ -1,4 +1,5 @@
 // A parcel, with all that the reports go by: what was said, what's ruled and the tolerance.
+import format { Flat }
 import ./land { Area, ParcelId, Statement, Tolerance }
 import ./ledger { Ledger }
 import ./lettings { Letting, ShownLetting }
@@ -43,9 +44,10 @@ pub fn ReportedParcel.trace_without_rulings(self) -> Ledger {
 // Takes a letting from the counted statements, and puts the households' own words back.
 pub fn ReportedParcel.show(self, letting: Letting) -> ShownLetting {
   if @ruled is some(ruled)
-      and ruled.lettings.get((letting.landlord, letting.tenant)) is some(shown) {
+      and ruled.lettings.get((letting.sides.landlord, letting.sides.tenant)) is some(shown) {
     return shown
   }
 
-  letting.shown(ruled: none)
+  within_tolerance = if letting.is_tolerated { some(true) } else { none }
+  ShownLetting { sides: Flat(letting.sides), within_tolerance }
 }

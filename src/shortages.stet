@@ -37,7 +37,7 @@ pub fn shortages_in(traced: Ledger) -> Shortages {
   unmet = traced.transfers.filter(transfer => transfer.passed < transfer.letting.agreed_area())
   if unmet.is_empty() { return shortages }
 
-  short = Set.of(unmet.map(transfer => transfer.letting.landlord))
+  short = Set.of(unmet.map(transfer => transfer.letting.sides.landlord))
   for group in landlords.in_order(traced.transfers.map(transfer => transfer.letting)) {
     members = group.filter(landlord => short.has(landlord))
     if members.is_empty() { continue }
@@ -47,9 +47,9 @@ pub fn shortages_in(traced: Ledger) -> Shortages {
   }
 
   for Transfer { letting, passed, .. } in unmet {
-    (place, cut) = (shortages.places[letting.landlord], letting.area() - passed)
+    (place, cut) = (shortages.places[letting.sides.landlord], letting.area() - passed)
     shortages.all[place].cuts.push(cut)
-    if shortages.places.get(letting.tenant) is some(below) and below != place {
+    if shortages.places.get(letting.sides.tenant) is some(below) and below != place {
       shortages.all[place].spreads_to.push((below, cut))
     }
   }

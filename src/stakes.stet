@@ -18,11 +18,11 @@ pub data Stake {
 pub fn Stake.add(edit self, finding: Finding, shortages: Shortages) {
   match finding.problem {
     :unclaimed(_) | :overclaimed(_) => @has_unowned = true
-    :disputed(letting) | :unconfirmed(letting) => {
-      if shortages.places.get(letting.landlord) is some(place) {
-        @reserved.get_or_insert(place, 0) += letting.least_area()
+    :disputed(sides) | :unconfirmed(sides) => {
+      if shortages.places.get(sides.landlord) is some(place) {
+        @reserved.get_or_insert(place, 0) += sides.least_area()
       } else {
-        @contested.get_or_insert(letting.landlord, 0) += letting.area()
+        @contested.get_or_insert(sides.landlord, 0) += sides.area()
       }
     }
     :unheard(remainder) => @contested.get_or_insert(remainder.household, 0) += remainder.area

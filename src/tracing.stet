@@ -117,7 +117,7 @@ fn let_out_all(edit traced: Ledger, all: [Letting]) {
   claim is_permutation(lettings_in(traced.transfers), all)
   claim every landlord: HouseholdId { has_let_fairly(traced, landlord) }
 
-  by_landlord = all.group_by(letting => letting.landlord)
+  by_landlord = all.group_by(letting => letting.sides.landlord)
   prove every landlord: HouseholdId { listed(by_landlord, landlord) == lettings_by(all, landlord) }
   groups = landlords.in_order(all)
   for at, group in groups {
@@ -195,7 +195,7 @@ fn let_out_together(edit traced: Ledger, short: [HouseholdId], by_landlord: ByLa
     }
 
     invariant every letting in waiting {
-      short.has(letting.landlord) and listed(by_landlord, letting.landlord).has(letting)
+      short.has(letting.sides.landlord) and listed(by_landlord, letting.sides.landlord).has(letting)
     }
 
     waiting.extend(by_landlord[landlord])
@@ -258,8 +258,8 @@ fn adds_up(traced: Ledger, short: [HouseholdId], waiting: [Letting]) -> Bool {
         == ledger.agreed_to(waiting[..at], household) - least_by(waiting[..at], household)
     }
 
-    gains.get_or_insert(letting.landlord, 0) -= letting.least_area()
-    gains.get_or_insert(letting.tenant, 0) += letting.agreed_area()
+    gains.get_or_insert(letting.sides.landlord, 0) -= letting.least_area()
+    gains.get_or_insert(letting.sides.tenant, 0) += letting.agreed_area()
   }
 
   proof ledger.in_hand_fits(traced, short)

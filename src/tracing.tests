@@ -298,7 +298,12 @@ fn expect_to_match(traced: Ledger, model: Model) {
   }
 
   made = traced.transfers.map(transfer => {
-    (transfer.letting.landlord, transfer.letting.tenant, transfer.is_held, Int(transfer.passed))
+    (
+      transfer.letting.sides.landlord,
+      transfer.letting.sides.tenant,
+      transfer.is_held,
+      Int(transfer.passed),
+    )
   })
 
   expect made.sorted() == lettings

@@ -1,7 +1,7 @@
 // What a supervisor may rule, and the grounds on which a ruling stands.
 import json { Json }
 import ./land { Area, HouseholdId, PositiveArea, Statement }
-import ./lettings { Letting, Pair, Version }
+import ./lettings { Pair, Sides }
 
 pub data Share is Json { household: HouseholdId, area: PositiveArea }
 
@@ -35,20 +35,9 @@ pub fn Verdict.named(self) -> List<HouseholdId> {
 pub data Grounds { interviewed: List<HouseholdId>, figures: Figures }
 pub Grounds is Json { is_saved = true }
 
+// A letting's sides are just the households' own words, so a change of tolerance can't make a
+// ruling lapse.
 pub type Figures = ownership(size: Area, claims: List<Share>) | letting(Sides)
-
-// Just the households' own words, so a change of tolerance can't make a ruling lapse.
-pub data Sides {
-  landlord: HouseholdId,
-  tenant: HouseholdId,
-  landlord_says: Version = Version {},
-  tenant_says: Version = Version {},
-}
-
-fn sides_of(letting: Letting) -> Sides {
-  Letting { landlord, tenant, landlord_says, tenant_says, .. } = letting
-  Sides { landlord, tenant, landlord_says, tenant_says }
-}
 
 // The grounds that each of these would have, if it were ruled now on a parcel of that size.
 pub fn grounds_for(
@@ -64,7 +53,7 @@ pub fn grounds_for(
   verdicts.map(verdict => Grounds {
     interviewed: verdict.named().filter(household => interviewed.has(household)),
     figures: match verdict.matter() {
-      some(pair) => :letting(sides_of(own_words[pair]))
+      some(pair) => :letting(own_words[pair])
       none => :ownership(size, claims_to_own(said))
     },
   })
@@ -83,10 +72,9 @@ spec fn are_grounds(
       and are_claims(claims, said)
       and grounds.interviewed
         == shares.map(share => share.household).filter(owner => interviewed.has(owner))
-    :letting(ruled) => grounds.figures
-        is :letting(Sides { landlord, tenant, landlord_says, tenant_says })
-      and (landlord, tenant) == (ruled.landlord, ruled.tenant)
-      and lettings.is_as_said(said, Letting { landlord, tenant, landlord_says, tenant_says })
+    :letting(ruled) => grounds.figures is :letting(sides)
+      and sides.pair() == (ruled.landlord, ruled.tenant)
+      and lettings.is_as_said(said, sides)
       and grounds.interviewed
         == [ruled.landlord, ruled.tenant].filter(side => interviewed.has(side))
   }

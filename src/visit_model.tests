@@ -1,15 +1,16 @@
 // A slow model of the return visits, written from README.md. It shares only types with the program.
+import format { Flat }
 import ./findings { Balance, Ownership, Problem, Remainder }
 import ./land { HouseholdId }
-import ./lettings { Letting, ShownLetting, Version }
+import ./lettings { ShownLetting, Sides, Version }
 import ./model { Model, by_terms, everyone }
 
 // ## Problems
 
-fn letting_of(parcel: Model, landlord: HouseholdId, tenant: HouseholdId) -> Letting {
+fn letting_of(parcel: Model, landlord: HouseholdId, tenant: HouseholdId) -> Sides {
   given = by_terms(parcel.own_words[landlord].let_out, tenant)
   taken = by_terms(parcel.own_words[tenant].taken_in, landlord)
-  Letting {
+  Sides {
     landlord,
     tenant,
     landlord_says: Version { lease: given[0], sharecrop: given[1] },
@@ -18,11 +19,11 @@ fn letting_of(parcel: Model, landlord: HouseholdId, tenant: HouseholdId) -> Lett
 }
 
 pub fn shown_of(parcel: Model, from: HouseholdId, to: HouseholdId) -> ShownLetting {
-  Letting { landlord, tenant, landlord_says, tenant_says, .. } = letting_of(parcel, from, to)
+  sides = letting_of(parcel, from, to)
   ruled = parcel.ruling_on(from, to)
     .map(found => Version { lease: found.lease, sharecrop: found.sharecrop })
-  var shown = ShownLetting { landlord, tenant, landlord_says, tenant_says, ruled }
-  if ruled is none and landlord_says != tenant_says and parcel.is_agreed(from, to) {
+  var shown = ShownLetting { sides: Flat(sides), ruled }
+  if ruled is none and sides.landlord_says != sides.tenant_says and parcel.is_agreed(from, to) {
     shown.within_tolerance = true
   }
 
@@ -101,7 +102,7 @@ fn is_asked(parcel: Model, interviewed: [HouseholdId], problem: Problem, who: Ho
   is_owner = parcel.said[who].owned > 0
   match problem {
     :disputed(letting) => who == letting.landlord or who == letting.tenant
-    :circular(letting) => who == letting.landlord or who == letting.tenant
+    :circular(shown) => who == shown.sides.value.landlord or who == shown.sides.value.tenant
     :unconfirmed(letting) =>
       (who == letting.landlord or who == letting.tenant) and not interviewed.has(who)
     :overdrawn(balance) => who == balance.household
@@ -141,7 +142,7 @@ fn is_on_held_ring(parcel: Model, who: HouseholdId) -> Bool {
   everyone().any(to => parcel.is_agreed(who, to) and parcel.is_held(who, to))
 }
 
-fn smaller_figure(letting: Letting) -> Int {
+fn smaller_figure(letting: Sides) -> Int {
   (given, taken) = (letting.landlord_says, letting.tenant_says)
   min(given.lease + given.sharecrop, taken.lease + taken.sharecrop)
 }
@@ -158,8 +159,10 @@ fn Asked.taken_from(self, owner: HouseholdId) -> Int {
 // How much the problems may cost a household, directly or by landlords who aren't in `ring`.
 fn Asked.loss(self, who: HouseholdId, ring: [HouseholdId]) -> Int {
   direct = @problems.sum(problem => match problem {
-    :circular(letting) if who == letting.landlord or who == letting.tenant =>
-      @parcel.area(letting.landlord, letting.tenant)
+    :circular(shown) => {
+      Sides { landlord, tenant, .. } = shown.sides.value
+      if who == landlord or who == tenant { @parcel.area(landlord, tenant) } else { 0 }
+    }
     :disputed(letting) | :unconfirmed(letting) => if who == letting.tenant {
       @parcel.area(letting.landlord, who)
     } else if who == letting.landlord {

@@ -40,11 +40,11 @@ spec fn kept_in(holders: Map<HouseholdId, Holder>, group: Set<HouseholdId>) -> I
 }
 
 spec fn passed_into(made: [Transfer], group: Set<HouseholdId>) -> Int {
-  made.sum(transfer => if group.has(transfer.letting.tenant) { transfer.passed } else { 0 })
+  made.sum(transfer => if group.has(transfer.letting.sides.tenant) { transfer.passed } else { 0 })
 }
 
 spec fn passed_from(made: [Transfer], group: Set<HouseholdId>) -> Int {
-  made.sum(transfer => if group.has(transfer.letting.landlord) { transfer.passed } else { 0 })
+  made.sum(transfer => if group.has(transfer.letting.sides.landlord) { transfer.passed } else { 0 })
 }
 
 // They had nothing and no more entered than left, so what they have adds up to 0 at most.
@@ -58,8 +58,8 @@ proof fn cut_off_keep_nothing(
     == kept_in(before, below) + passed_into(made, below) - passed_from(made, below)
   require every household in below { kept_by(before, household) == 0 }
   require every transfer in made {
-    if below.has(transfer.letting.tenant) and transfer.passed > 0 {
-      below.has(transfer.letting.landlord)
+    if below.has(transfer.letting.sides.tenant) and transfer.passed > 0 {
+      below.has(transfer.letting.sides.landlord)
     }
   }
 

@@ -1,17 +1,17 @@
 // What holds of the lettings while they're being paired up.
 part of lettings
 
-spec fn is_well_kept(lettings: Map<Pair, Letting>) -> Bool {
-  every pair, letting in lettings { letting.pair() == pair and letting.area() > 0 }
+spec fn is_well_kept(lettings: Map<Pair, Sides>) -> Bool {
+  every pair, sides in lettings { sides.pair() == pair and sides.area() > 0 }
 }
 
-spec fn noted(lettings: Map<Pair, Letting>, pair: Pair, side: Side, terms: Terms) -> Int {
-  letting = lettings.get(pair) else return 0
-  version = if side == :landlord { letting.landlord_says } else { letting.tenant_says }
+spec fn noted(lettings: Map<Pair, Sides>, pair: Pair, side: Side, terms: Terms) -> Int {
+  sides = lettings.get(pair) else return 0
+  version = if side == :landlord { sides.landlord_says } else { sides.tenant_says }
   if terms == :lease { version.lease } else { version.sharecrop }
 }
 
-spec fn has_noted(lettings: Map<Pair, Letting>, statements: [Statement]) -> Bool {
+spec fn has_noted(lettings: Map<Pair, Sides>, statements: [Statement]) -> Bool {
   every pair: Pair {
     every terms: Terms {
       noted(lettings, pair, :landlord, terms) == said(statements, pair, :landlord, terms)
@@ -21,8 +21,8 @@ spec fn has_noted(lettings: Map<Pair, Letting>, statements: [Statement]) -> Bool
 }
 
 spec fn has_added(
-  before: Map<Pair, Letting>,
-  after: Map<Pair, Letting>,
+  before: Map<Pair, Sides>,
+  after: Map<Pair, Sides>,
   household: HouseholdId,
   side: Side,
   deals: [Deal],
@@ -38,8 +38,8 @@ spec fn has_added(
 }
 
 spec fn has_added_to_same(
-  before: Map<Pair, Letting>,
-  after: Map<Pair, Letting>,
+  before: Map<Pair, Sides>,
+  after: Map<Pair, Sides>,
   household: HouseholdId,
   side: Side,
   deals: [Deal],

@@ -2,7 +2,7 @@
 part of tracing
 
 spec fn lettings_by(all: [Letting], landlord: HouseholdId) -> [Letting] {
-  all.filter(letting => letting.landlord == landlord)
+  all.filter(letting => letting.sides.landlord == landlord)
 }
 
 spec fn listed(by_landlord: ByLandlord, landlord: HouseholdId) -> [Letting] {
@@ -11,12 +11,16 @@ spec fn listed(by_landlord: ByLandlord, landlord: HouseholdId) -> [Letting] {
 
 spec fn is_grouped(by_landlord: ByLandlord) -> Bool {
   every landlord: HouseholdId {
-    every letting in listed(by_landlord, landlord) { letting.landlord == landlord }
+    every letting in listed(by_landlord, landlord) { letting.sides.landlord == landlord }
   }
 }
 
 spec fn least_by(all: [Letting], landlord: HouseholdId) -> Int {
-  all.sum(letting => if letting.landlord == landlord { ledger.smaller_figure(letting) } else { 0 })
+  all.sum(letting => if letting.sides.landlord == landlord {
+    ledger.smaller_figure(letting)
+  } else {
+    0
+  })
 }
 
 spec fn needed_by(by_landlord: ByLandlord, landlord: HouseholdId) -> Int {
@@ -46,7 +50,7 @@ spec fn has_only_let_out(traced: Ledger, before: Ledger) -> Bool {
 spec fn lets_to(group: [HouseholdId], by_landlord: ByLandlord, tenant: HouseholdId) -> Bool {
   any landlord in group {
     any letting in listed(by_landlord, landlord) {
-      letting.tenant == tenant and letting.is_agreed()
+      letting.sides.tenant == tenant and letting.is_agreed()
     }
   }
 }
@@ -66,7 +70,7 @@ spec fn has_left_others_alone(
 
 proof fn same_for_each_landlord(transfers: [Transfer], all: [Letting]) {
   require every landlord: HouseholdId {
-    lettings_in(transfers.filter(transfer => transfer.letting.landlord == landlord))
+    lettings_in(transfers.filter(transfer => transfer.letting.sides.landlord == landlord))
       == lettings_by(all, landlord)
   }
 
@@ -80,9 +84,9 @@ proof fn same_for_each_landlord(transfers: [Transfer], all: [Letting]) {
 }
 
 proof fn counted_by_landlord(transfers: [Transfer], letting: Letting) {
-  claim lettings_in(transfers.filter(transfer => transfer.letting.landlord == letting.landlord))
-      .count_of(letting)
-    == lettings_in(transfers).count_of(letting)
+  claim lettings_in(
+    transfers.filter(transfer => transfer.letting.sides.landlord == letting.sides.landlord)
+  ).count_of(letting) == lettings_in(transfers).count_of(letting)
 }
 
 proof fn allotted_fairly(made: [Transfer], available: Int, own: [Letting], ring: Set<HouseholdId>) {
@@ -94,7 +98,7 @@ proof fn allotted_fairly(made: [Transfer], available: Int, own: [Letting], ring:
 
 proof fn cut_off_as_said(traced: Ledger, statements: [Statement], tolerance: Int, all: [Letting]) {
   require is_permutation(lettings_in(traced.transfers), all)
-  require every letting in all { lettings.is_as_said(statements, letting) }
+  require every letting in all { lettings.is_as_said(statements, letting.sides) }
   require every letting in all {
     if letting.is_tolerated { lettings.is_agreed_in(statements, letting.pair(), tolerance) }
   }
@@ -120,7 +124,7 @@ proof fn cut_off_as_said(traced: Ledger, statements: [Statement], tolerance: Int
 }
 
 proof fn filtered_alike(made: [Transfer], landlord: HouseholdId) {
-  claim lettings_in(made.filter(transfer => transfer.letting.landlord == landlord))
+  claim lettings_in(made.filter(transfer => transfer.letting.sides.landlord == landlord))
     == lettings_by(lettings_in(made), landlord)
 }
 

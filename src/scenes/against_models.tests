@@ -1,11 +1,12 @@
 // Generated censuses go through the server, and its reports are compared with the slow models. The
 // models number households from 0, and the server from 1.
+import format { Flat }
 import json
 import /src/accounts { Entry }
 import /src/examples { Case, Figure, Hearsay, SmallParcel, Who, owning }
 import /src/land { Deal, Statement, Terms }
 import /src/layouts { Journey, Pieces, Rounded }
-import /src/lettings { ShownLetting }
+import /src/lettings { ShownLetting, Sides }
 import /src/main { with_server }
 import /src/model { Model, everyone }
 import /src/ruling_model { Docket, Scene }
@@ -68,15 +69,17 @@ fn expect_tracing(parcel: Entered) {
 
   expected = everyone().flat_map(from => everyone().filter_map(to => {
     if model.area(from, to) == 0 and model.ruling_on(from, to) is none { return none }
-    shown = ShownLetting { ..shown_of(model, from, to), landlord: from + 1, tenant: to + 1 }
-    (shown, model.passed(from, to))
+    shown = shown_of(model, from, to)
+    sides = Sides { ..shown.sides.value, landlord: from + 1, tenant: to + 1 }
+    (ShownLetting { ..shown, sides: Flat(sides) }, model.passed(from, to))
   }))
 
   lettings = items_in(reply, "lettings").map(letting => {
     (json.decode<ShownLetting>(letting.body), letting.int_at("passed"))
   })
 
-  expect lettings.sorted_by(((shown, _)) => (shown.landlord, shown.tenant)) == expected
+  expect lettings.sorted_by(((shown, _)) => (shown.sides.value.landlord, shown.sides.value.tenant))
+    == expected
 }
 
 fn expect_holding(who: Int, parcels: [Entered]) {
