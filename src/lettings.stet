@@ -102,8 +102,8 @@ pub fn pair_up(statements: [Statement], tolerance: Tolerance) -> List<Letting> {
     invariant is_well_kept(lettings)
     invariant has_noted(lettings, statements[..at])
 
-    note(edit lettings, statement.household, :landlord, statement.let_out)
-    note(edit lettings, statement.household, :tenant, statement.taken_in)
+    note(edit lettings, statement.household, :landlord, statement.let_out, :all)
+    note(edit lettings, statement.household, :tenant, statement.taken_in, :all)
   }
 
   var all = lettings.map((_, sides) => Letting {
@@ -119,27 +119,6 @@ pub fn pair_up(statements: [Statement], tolerance: Tolerance) -> List<Letting> {
 pub type Pair = (HouseholdId, HouseholdId)
 pub type Side = landlord | tenant
 
-// Adds what one household says as a landlord, or as a tenant.
-fn note(edit lettings: Map<Pair, Sides>, household: HouseholdId, side: Side, deals: [Deal]) {
-  proved require is_well_kept(lettings)
-  claim is_well_kept(lettings)
-  claim has_added(old lettings, lettings, household, side, deals)
-
-  for at, deal in deals {
-    invariant is_well_kept(lettings)
-    invariant has_added(old lettings, lettings, household, side, deals[..at])
-
-    (landlord, tenant) = if side == :landlord {
-      (household, deal.household)
-    } else {
-      (deal.household, household)
-    }
-
-    edit letting = lettings.get_or_insert((landlord, tenant), Sides { landlord, tenant })
-    if side == :landlord { letting.landlord_says.add(deal) } else { letting.tenant_says.add(deal) }
-  }
-}
-
 // Returns each side's word on just these lettings, whether or not anyone mentions them.
 pub fn look_up(statements: [Statement], pairs: [Pair]) -> Map<Pair, Sides> {
   claim every pair in pairs { result.has(pair) }
@@ -152,23 +131,34 @@ pub fn look_up(statements: [Statement], pairs: [Pair]) -> Map<Pair, Sides> {
       sides.pair() == pair and is_as_said(statements[..at], sides)
     }
 
-    note_wanted(edit found, statement.household, :landlord, statement.let_out)
-    note_wanted(edit found, statement.household, :tenant, statement.taken_in)
+    note(edit found, statement.household, :landlord, statement.let_out, :listed)
+    note(edit found, statement.household, :tenant, statement.taken_in, :listed)
   }
 
   found
 }
 
-// Like `note`, but only for the lettings that are there already.
-fn note_wanted(edit lettings: Map<Pair, Sides>, household: HouseholdId, side: Side, deals: [Deal]) {
-  claim has_added_to_same(old lettings, lettings, household, side, deals)
+// Whether to note every letting that's mentioned, or only those that are in the map already.
+type Scope = all | listed
+
+// Adds what one household says as a landlord, or as a tenant.
+fn note(
+  edit lettings: Map<Pair, Sides>,
+  household: HouseholdId,
+  side: Side,
+  deals: [Deal],
+  scope: Scope,
+) {
+  proved require scope == :listed or is_well_kept(lettings)
+  claim has_added(old lettings, lettings, household, side, deals, scope)
 
   for at, deal in deals {
-    invariant has_added_to_same(old lettings, lettings, household, side, deals[..at])
+    invariant has_added(old lettings, lettings, household, side, deals[..at], scope)
 
     pair = if side == :landlord { (household, deal.household) } else { (deal.household, household) }
-    edit letting = lettings.get(pair) else continue
-    if side == :landlord { letting.landlord_says.add(deal) } else { letting.tenant_says.add(deal) }
+    if scope == :listed and not lettings.has(pair) { continue }
+    edit sides = lettings.get_or_insert(pair, Sides { landlord: pair.0, tenant: pair.1 })
+    if side == :landlord { sides.landlord_says.add(deal) } else { sides.tenant_says.add(deal) }
   }
 }
 

@@ -5,15 +5,16 @@ import ./access { AnyUser, Deals, Statements }
 import ./land { Area, Deal, HouseholdId, ParcelId, PositiveArea, Statement, Terms }
 import ./register { Parcel }
 
-type Side = taken_in | let_out
-Side is Row
+// Which list of its statement a deal is in.
+type Direction = taken_in | let_out
+Direction is Row
 
 data StatementRow is Row { household: HouseholdId, parcel: ParcelId, owned: Area, idle: Area }
 
 data DealRow is Row {
   household: HouseholdId,
   parcel: ParcelId,
-  side: Side,
+  side: Direction,
   other: HouseholdId,
   terms: Terms,
   area: PositiveArea,
@@ -35,7 +36,10 @@ pub fn replace_all(
       idle: statement.idle,
     })
 
-    for (side, deals) in [(Side.taken_in, statement.taken_in), (Side.let_out, statement.let_out)] {
+    for (side, deals) in [
+      (Direction.taken_in, statement.taken_in),
+      (Direction.let_out, statement.let_out),
+    ] {
       for Deal { household: other, terms, area } in deals {
         deal_rows.push(DealRow { household, parcel, side, other, terms, area })
       }

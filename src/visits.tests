@@ -386,10 +386,10 @@ fn area_of_visit(visits: [Visit], household: HouseholdId) -> Int {
   visits.sum(visit => if visit.household == household { visit.area } else { 0 })
 }
 
-type Side = taken_in | let_out
+type Direction = taken_in | let_out
 
 // What one side says in place of the truth about a letting. With no `deal`, it leaves it out.
-data Slip { who: Who, side: Side, other: Who, deal: (Terms, Small)? } where who != other
+data Slip { who: Who, direction: Direction, other: Who, deal: (Terms, Small)? } where who != other
 
 test "a visit is for just the land that one wrong letting holds up" (
   journeys: List<Journey>,
@@ -397,7 +397,7 @@ test "a visit is for just the land that one wrong letting holds up" (
 ) {
   var statements = statements_about(journeys)
   edit wrong = statements[slip.who]
-  edit deals = if slip.side == :let_out { wrong.let_out } else { wrong.taken_in }
+  edit deals = if slip.direction == :let_out { wrong.let_out } else { wrong.taken_in }
   deals.retain(deal => deal.household != slip.other)
   if slip.deal is some((terms, area)) { deals.push(Deal { household: slip.other, terms, area }) }
 

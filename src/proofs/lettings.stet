@@ -20,35 +20,21 @@ spec fn has_noted(lettings: Map<Pair, Sides>, statements: [Statement]) -> Bool {
   }
 }
 
+// Each letting in scope has gained just what the deals say. If that's only the listed ones, none
+// has come or gone.
 spec fn has_added(
   before: Map<Pair, Sides>,
   after: Map<Pair, Sides>,
   household: HouseholdId,
   side: Side,
   deals: [Deal],
+  scope: Scope,
 ) -> Bool {
-  every pair: Pair {
-    every terms: Terms {
+  (scope == :listed or is_well_kept(after)) and every pair: Pair {
+    (scope == :all or before.get(pair)?.pair() == after.get(pair)?.pair()) and every terms: Terms {
       given = if (side, household) == (:landlord, pair.0) { dealt(deals, pair.1, terms) } else { 0 }
       taken = if (side, household) == (:tenant, pair.1) { dealt(deals, pair.0, terms) } else { 0 }
-      noted(after, pair, :landlord, terms) == noted(before, pair, :landlord, terms) + given
-        and noted(after, pair, :tenant, terms) == noted(before, pair, :tenant, terms) + taken
-    }
-  }
-}
-
-spec fn has_added_to_same(
-  before: Map<Pair, Sides>,
-  after: Map<Pair, Sides>,
-  household: HouseholdId,
-  side: Side,
-  deals: [Deal],
-) -> Bool {
-  every pair: Pair {
-    before.get(pair)?.pair() == after.get(pair)?.pair() and every terms: Terms {
-      given = if (side, household) == (:landlord, pair.0) { dealt(deals, pair.1, terms) } else { 0 }
-      taken = if (side, household) == (:tenant, pair.1) { dealt(deals, pair.0, terms) } else { 0 }
-      if before.has(pair) {
+      if scope == :all or before.has(pair) {
         noted(after, pair, :landlord, terms) == noted(before, pair, :landlord, terms) + given
           and noted(after, pair, :tenant, terms) == noted(before, pair, :tenant, terms) + taken
       }
