@@ -41,6 +41,11 @@ pub fn find(
   parcel: ReportedParcel,
   interviewed: Set<HouseholdId>,
 ) -> List<Finding> {
+  // Nothing is left out but a household's being overdrawn.
+  claim every finding in find_all(traced, parcel, interviewed) {
+    finding.problem is :overdrawn(_) or result.has(finding)
+  }
+
   excuses.to_report(traced, find_all(traced, parcel, interviewed))
 }
 
