@@ -19,37 +19,41 @@ These hold whatever is said, ruled or tolerated.
 15. Once this service has opened a database, no build from before tolerances starts on it.
 
 ## Other rules
-- A `tolerance` of `null` gets 400, like any other value that isn't a whole number from 0 to 1000.
-- Rule 5 outranks the tolerance. A tenant is `overdrawn` if a tolerated difference leaves land unresolved, with it or below it, that the other problems don't account for. That may be all of its land. Likewise, a ring that the difference leaves short is held, and is `circular`.
-- Apart from that, a tenant is `overdrawn` only if it uses more than it holds by both its own figures and its landlords'.
-- Raising the tolerance can unsettle land, since a letting that it lets through counts at the landlord's figure, which may leave that landlord short.
-- A tolerated difference doesn't make a tenant a landlord whose land has no source, so it isn't visited about unclaimed land for that. Nor does it add to what such a landlord lacks.
-- If the two sides of a letting differ, and it isn't within tolerance, it's disputed as a whole, and the smaller figure isn't counted. That's also so if they differ only on whether it's a lease or a sharecrop.
+### Counting and visits
 - A letting needs both sides, so the land of a landlord who can't be found stays unresolved until someone enters an account for that landlord, or a supervisor rules on its land and the letting.
+- One landlord may both lease and sharecrop to one tenant in a parcel. The two are agreed or disputed together.
 - Two accounts that agree outweigh one. If a landlord's agreed lettings use all its land, and only one side reports a further letting, the agreed tenants are counted, and the dispute is listed with an area of 0.
 - A dispute below another is listed with an area of 0 until the upper one is settled.
-- Land counts in the village where the parcel lies, wherever its cultivator lives.
-- An enumerator may work in any village.
-- If a ring doesn't add up, all the lettings along it whose landlords need land from each other are held, however little is missing. If Bo has 550, lets 600 to Cy and takes 20 back, all 550 is unresolved. The held ring counts in full toward the visit for any dispute that takes land from it, however small.
+- A ring that doesn't add up is held however little is missing. If Bo has 550, lets 600 to Cy and takes 20 back, and Cy has no land of his own, all 550 is unresolved.
 - If a parcel's owners fully account for it, their word stands against land that's let by someone with no source for it. If Ann says that she works all her field, while Bo and Cy agree that Bo lets half of it to Cy, Ann is counted for it all, and Bo's visit has an area of 0.
+- Visits of equal area have those to parcels first, and then go by id.
+- A holding lists each parcel that the household's account mentions, or in which a standing ruling has it own, take in or let out land. That's so even if it hasn't been interviewed, and is counted for none.
+
+### Accounts
 - An account that doesn't add up is saved, and shows as a problem. One is refused, with 400, only if it's malformed, names a parcel or household that isn't registered, repeats a parcel or a letting, or has the household deal with itself.
 - An account with no parcels means that the household was interviewed and has no land.
 - Only a household's latest account is kept, with who entered it and when. A wrong `replaces` gets 409 `stale_revision`.
-- One landlord may both lease and sharecrop to one tenant in a parcel. The two are agreed or disputed together.
+
+### Tolerance
+- A `tolerance` of `null` gets 400, like any other value that isn't a whole number from 0 to 1000.
+- A tenant is `overdrawn` only if it uses more than it holds by both its own figures and its landlords', or if a tolerated difference leaves land unresolved, with it or below it, that no other problem accounts for. That may be all of its land.
+- Raising the tolerance can unsettle land, since a letting that it lets through counts at the landlord's figure, which may leave that landlord short.
+- A tolerated difference doesn't make a tenant a landlord whose land has no source, so it isn't visited about unclaimed land for that. Nor does it add to what such a landlord lacks.
+
+### Rulings
+- A stamp goes by what's said now. Saving an account again as it was leaves the stamp alone, and undoing a change, even to the tolerance, brings the old stamp back. Making or withdrawing a ruling always gives a new one.
+- `heard` is taken on the supervisor's word. It doesn't say which revision of an account was read, and isn't saved.
+- `"owners": []` is a ruling that doesn't add up, and not the lack of one.
+- A letting from Ann to Bo and one from Bo to Ann are different matters.
+- A ruled letting may be larger than the parcel, or than its landlord has. It's saved, and shows as a problem. The landlord is then `overdrawn` even if it hasn't been interviewed.
+- A ruling on a letting that neither side reports still stands if the landlord then agrees a letting with someone else, and both tenants are counted.
+
+### The register and its users
 - A code with nothing to see isn't well-formed. But a record that already has one may keep it, and a lookup by any such code lists that record.
 - A twin keeps its code only exactly as it was typed. While another twin has that code, any other spelling of it gets 409 `code_taken`.
 - A capital is matched with its small letter by the database's `lower`, so I is i and never ı. İ is a capital of i, and is also I with a dot, so a dot above an i makes no difference.
 - An iota that's written under a letter is a mark, so ᾳ is ᾼ, and isn't αι.
 - A parcel or a household can't be moved to another village. Nothing can be removed while another record refers to it, except that an empty account goes with its household, and a ruling that's replaced or withdrawn keeps nothing. Such a ruling goes with its parcel, and still shows the id of a household that's gone.
-- A stamp goes by what's said now. Saving an account again as it was leaves the stamp alone, and undoing a change, even to the tolerance, brings the old stamp back. Making or withdrawing a ruling always gives a new one.
-- A household that hasn't been interviewed is `overdrawn` if it's ruled to let out more than it's ruled to hold.
-- Ruled owners who don't add up get 409 `stale_stamp` if the stamp is stale too. Every other 400 comes before that.
-- `heard` is taken on the supervisor's word. It doesn't say which revision of an account was read, and isn't saved.
-- A ruling on a letting that neither side reports still stands if the landlord then agrees a letting with someone else, and both tenants are counted.
-- A ruled letting may be larger than the parcel, or than its landlord has. It's saved, and shows as a problem.
-- A letting from Ann to Bo and one from Bo to Ann are different matters.
-- `"owners": []` gets 400, since it doesn't add up.
-- A holding lists each parcel that the household's account mentions, or in which a standing ruling has it own, take in or let out land. That's so even if it hasn't been interviewed, and is counted for none.
-- Visits of equal area have those to parcels first, and then go by id.
+- An enumerator may work in any village.
 - The admin's token can only be changed through `ADMIN_TOKEN`.
-- An area is at most 100,000 km², a code 40 characters, a name 200, a reason 500, the body of an account or of a request for rulings 1 MiB, and any other body 64 KiB.
+- An area is at most 100,000 km², a code 40 characters, a name 200, the body of an account or of a request for rulings 1 MiB, and any other body 64 KiB.
